@@ -1,0 +1,40 @@
+// Depths, and intervals between them. They're exact, so two layers that touch on paper touch here.
+
+// The range is what lets the distance between any two depths fit in a Distance.
+pub const max_depth = 1_000_000_000_000
+
+pub type Distance = Decimal(6)
+
+// Measured downward, in any one unit. Litter above the mineral surface may have a negative depth.
+pub type Depth = Distance where -max_depth <= it <= max_depth
+
+pub data Interval { top: Depth, bottom: Depth } where top < bottom
+
+Interval is Shown {
+  fn text(self) -> Text { "{depth_text(@top)}-{depth_text(@bottom)}" }
+}
+
+// Returns none for text that isn't a number, and for a number that would have to be rounded.
+pub fn read_depth(text: Str) -> Depth? { Depth.of(try Distance.read(text)) }
+
+pub fn depth_text(depth: Depth) -> Text { depth.text().without_trailing_zeros() }
+
+// Returns none unless the top is above the bottom.
+pub fn Interval.between(top: Depth, bottom: Depth) -> Interval? {
+  if top < bottom { Interval { top, bottom } } else { none }
+}
+
+pub fn Interval.thickness(self) -> Distance { @bottom - @top }
+
+// Returns the thickness that lies inside both intervals.
+pub fn Interval.shared_thickness(self, other: Interval) -> Distance {
+  claim 0 <= result <= min(@thickness(), other.thickness())
+  claim (result > 0) == @overlaps(other)
+
+  max(min(@bottom, other.bottom) - max(@top, other.top), 0)
+}
+
+// Intervals that only touch don't overlap.
+pub fn Interval.overlaps(self, other: Interval) -> Bool {
+  @top < other.bottom and other.top < @bottom
+}

@@ -1,0 +1,27 @@
+fn interval(top: Depth, bottom: Depth) -> Interval { Interval { top, bottom } }
+
+test "a depth is read exactly, or not at all" {
+  expect read_depth("15.24") == 15.24
+  expect read_depth("-3") == -3
+  expect read_depth("1e12") == 1_000_000_000_000
+  expect read_depth(each("", "deep", "150+", "0.0000001", "1000000000000.000001")) is none
+}
+
+test "a depth reads back from its text" (depth: Depth) {
+  expect read_depth(depth_text(depth)) == depth
+}
+
+test "an interval needs its top above its bottom" {
+  expect Interval.between(0, 5) == interval(0, 5)
+  expect Interval.between(5, 5) is none
+  expect Interval.between(5, 0) is none
+}
+
+test "intervals share only the thickness that's inside both" {
+  expect interval(0, 10).shared_thickness(interval(7.5, 30)) == 2.5
+  expect interval(0, 10).shared_thickness(interval(2, 3)) == 1
+  expect interval(0, 10).shared_thickness(interval(10, 30)) == 0
+  expect interval(0, 10).shared_thickness(interval(20, 30)) == 0
+}
+
+expect "{interval(-2.5, 100)}" == "-2.5-100"
