@@ -1,0 +1,62 @@
+// Exact decimal numbers, for measurements and their averages. With floats, a sum's rounding would
+// depend on where the horizons were split.
+import big
+
+// A soil property can be as small as 1e-14 (a conductivity) or as large as 1e12 (cells per gram),
+// and other programs write it with up to 17 digits. That's too wide a range for a Decimal.
+pub const places = 40
+
+// A number of any size, counted in units of its last decimal place.
+pub data Number { units: big.Integer }
+
+const one = Number { units: power_of_ten(places) }
+
+fn power_of_ten(exponent: Size) -> big.Integer { big.Integer.from_int(10).pow(exponent) }
+
+pub fn Number.whole(n: Int) -> Number { Number { units: one.units.mul_int(n) } }
+
+// Reads a number such as 12, -.5 or 1.2e-9. Returns none for any other text, and for a number that
+// would have to be rounded.
+pub fn Number.read(text: Str) -> Number? {
+  (mantissa, exponent) = try split_exponent(text)
+  (whole, after_point) = mantissa.cut('.')
+  fraction = after_point else ""
+  if not fraction.bytes.all(byte => byte.is_digit()) { return none }
+
+  digits = try big.Integer.parse_decimal("{whole}{fraction}")
+  shift = places + exponent - fraction.size
+  if shift >= 0 { return Number { units: digits.mul(power_of_ten(shift)) } }
+
+  division = digits.div_rem_truncated(power_of_ten(-shift)) else panic("a power of ten isn't 0")
+  if division.remainder.is_zero() { Number { units: division.quotient } } else { none }
+}
+
+// As in a Decimal, so that a few bytes of input can't ask for a number that fills the memory.
+type Exponent = Int where -999 <= it <= 999
+
+fn split_exponent(text: Str) -> (Str, Exponent)? {
+  at = text.bytes.find_where(byte => byte is 'e' | 'E') else return (text, 0)
+  (text[..at], try Exponent.of(try text[at + 1..].to_int()))
+}
+
+// The text has no exponent, and no zeros at the end of its fraction.
+Number is Shown {
+  fn text(self) -> Text {
+    sign = if @units.negative { "-" } else { "" }
+    digits = @units.magnitude.decimal().pad_start(places + 1, '0')
+    point = digits.size - places
+    "{sign}{digits[..point]}.{digits[point..]}".without_trailing_zeros()
+  }
+}
+
+pub type SignificantDigits = Int where it >= 1
+
+// It keeps significant digits and not decimal places, so a small number never rounds to zero.
+pub fn Number.rounded(self, digits: SignificantDigits, rounding: Round) -> Number {
+  extra_digits = @units.magnitude.decimal().size - digits
+  if extra_digits <= 0 { return self }
+
+  step = power_of_ten(extra_digits)
+  steps = @units.div_rounded(step, rounding) else panic("a power of ten isn't 0")
+  Number { units: steps.mul(step) }
+}

@@ -1,0 +1,43 @@
+fn number(text: Str) -> Number { Number.read(text) else panic("the test's number is valid") }
+
+test "a number is read in any of its usual spellings" {
+  expect number(each("12.5", "+12.50", "012.5", "1.25e1", "125E-1", ".125e+2")).text() == "12.5"
+  expect number(each("0", "-0", "0.", ".0", "0e-999")) == Number.whole(0)
+  expect number(each("-100", "-1e2", "-100.")).text() == "-100"
+  expect number("-.5").text() == "-0.5"
+}
+
+test "very small and very large numbers keep every digit" {
+  expect number("1.2345678901234567e-14").text() == "0.000000000000012345678901234567"
+  expect number("1e-40").units == big.Integer.from_int(1)
+  expect number("1.000e-40") == number("1e-40")
+  expect number("9e30").text() == "9000000000000000000000000000000"
+}
+
+test "text that isn't a number is refused" {
+  expect Number.read(each("", ".", "-", "-.", "e5", "1e", "1e1.5", "1e2e3", "1.2.3", ".-5")) is none
+  expect Number.read(each(" 1", "1 ", "1,5", "<0.1", "12%", "NaN", "inf", "0x10", "１")) is none
+}
+
+test "a number is refused rather than rounded" {
+  expect Number.read(each("1e-41", "1.5e-40", "1e1000", "1e-9223372036854775808")) is none
+}
+
+test "a number reads back from its text" (units: Int, shift: u8) {
+  original = Number { units: big.Integer.from_int(units).mul(power_of_ten(shift)) }
+  expect Number.read(original.text()) == original
+}
+
+test "rounding keeps significant digits" {
+  expect number("23.456").rounded(3, :half_up) == number("23.5")
+  expect number("23.456").rounded(3, :down) == number("23.4")
+  expect number("-0.125").rounded(2, :half_up) == number("-0.13")
+  expect number("999.5").rounded(3, :half_up) == number("1000")
+  expect number("1.26e-20").rounded(2, :half_up) == number("1.3e-20")
+  expect number("23.456").rounded(each(5, 42, 1000), :half_up) == number("23.456")
+}
+
+test "rounding never changes a sign, or makes a zero" (units: Int, digits: SignificantDigits) {
+  original = Number { units: big.Integer.from_int(units) }
+  expect original.rounded(digits, each(:half_up, :down)).units.sign() == units.sign()
+}
