@@ -13,7 +13,27 @@ const one = Number { units: power_of_ten(places) }
 
 fn power_of_ten(exponent: Size) -> big.Integer { big.Integer.from_int(10).pow(exponent) }
 
-pub fn Number.whole(n: Int) -> Number { Number { units: one.units.mul_int(n) } }
+// For claims, which count in units of the last place.
+pub spec fn Number.exact(self) -> Int { @units.value() }
+
+pub fn Number.whole(n: Int) -> Number {
+  claim result.exact() == n * pow10(places)
+
+  Number { units: one.units.mul_int(n) }
+}
+
+pub fn Number.plus(self, other: Number) -> Number { Number { units: @units.add(other.units) } }
+pub fn Number.times(self, factor: Int) -> Number { Number { units: @units.mul_int(factor) } }
+
+// Cuts the quotient off after the last place. Unlike rounding to the nearest, that can't tip a
+// later rounding to fewer places over a half.
+pub fn Number.divided_by(self, divisor: Int) -> Number {
+  require divisor > 0
+  claim big.is_rounded_quotient(result.exact(), @exact(), divisor, :down)
+
+  quotient = @units.div_rounded(big.Integer.from_int(divisor), :down)
+  Number { units: quotient else panic("the divisor is positive") }
+}
 
 // Reads a number such as 12, -.5 or 1.2e-9. Returns none for any other text, and for a number that
 // would have to be rounded.

@@ -41,3 +41,8 @@ test "rounding never changes a sign, or makes a zero" (units: Int, digits: Signi
   original = Number { units: big.Integer.from_int(units) }
   expect original.rounded(digits, each(:half_up, :down)).units.sign() == units.sign()
 }
+
+test "sums are exact, and a quotient is cut off toward zero" {
+  expect number("0.1").plus(number("0.2")).times(-10) == Number.whole(-3)
+  expect Number.whole(-2).divided_by(3).text() == "-0.{"6".repeat(places)}"
+}

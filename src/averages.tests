@@ -1,0 +1,92 @@
+import ./depths { Depth }
+
+fn number(text: Str) -> Number { Number.read(text) else panic("the test's number is valid") }
+fn interval(top: Depth, bottom: Depth) -> Interval { Interval { top, bottom } }
+
+fn horizon(top: Depth, bottom: Depth, values: [(Str, Str)]) -> Horizon {
+  measurements = Map<Text, Number>.of(values, ((property, value)) => (property, number(value)))
+  Horizon { name: "", depths: interval(top, bottom), measurements }
+}
+
+fn known(mean: Str, coverage: Str) -> Average {
+  Average { mean: number(mean), coverage: number(coverage) }
+}
+
+fn no_data() -> Average { Average { mean: none, coverage: number("0") } }
+
+// The second horizon has no pH, and nothing was sampled from 30 to 40.
+fn sample_pit() -> Pit {
+  Pit([
+    horizon(0, 10, [("clay", "20"), ("ph", "6")]),
+    horizon(10, 30, [("clay", "35")]),
+    horizon(40, 50, [("clay", "0"), ("ph", "7.5")]),
+  ])
+}
+
+test "a horizon is weighted by its thickness inside the interval" {
+  expect average(sample_pit(), interval(0, 30), "clay") == known("30", "1")
+  expect average(sample_pit(), interval(5, 15), "clay") == known("27.5", "1")
+}
+
+test "a gap or a missing measurement lowers the coverage, and not the mean" {
+  expect average(sample_pit(), interval(20, 40), "clay") == known("35", "0.5")
+  expect average(sample_pit(), interval(0, 50), "ph") == known("6.75", "0.4")
+}
+
+test "a measured zero counts" {
+  expect average(sample_pit(), interval(20, 60), "clay") == known("17.5", "0.5")
+  expect average(sample_pit(), interval(40, 50), "clay") == known("0", "1")
+}
+
+test "an interval with no data gets no value" {
+  expect average(sample_pit(), interval(30, 40), "clay") == no_data()
+  expect average(sample_pit(), interval(10, 30), "ph") == no_data()
+  expect average(sample_pit(), interval(0, 50), "sand") == no_data()
+  expect average(Pit([]), interval(0, 50), "clay") == no_data()
+}
+
+test "the widest interval holds the thickest horizon and the thinnest" {
+  widest = interval(-depths.max_depth, depths.max_depth)
+  thickest = Pit([horizon(widest.top, widest.bottom, [("clay", "-9e999")])])
+  expect average(thickest, widest, "clay") == known("-9e999", "1")
+
+  thinnest = Pit([horizon(0, 0.000001, [("clay", "1e-40")])])
+  expect average(thinnest, widest, "clay") == known("1e-40", "5e-19")
+}
+
+test "rows follow the order of the intervals, and then of the properties" {
+  expect harmonize(sample_pit(), [interval(10, 30), interval(0, 30)], ["ph", "clay"]).map(row => {
+    "{row.interval} {row.property} {row.average.mean?.text() else "none"}"
+  }) == ["10-30 ph none", "10-30 clay 35", "0-30 ph 6", "0-30 clay 30"]
+}
+
+type Small = Int where 1 <= it <= 8
+type Stretch = gap(Small) | layer(Small, i8?)
+
+// The model cuts the pit into slices one unit thick, and takes the plain mean of those with data.
+test "matches a mean of thin slices" (stretches: List<Stretch>, top: Small, thickness: u8) {
+  var slices = List<Int?>(), horizons = List<Horizon>()
+  for stretch in stretches {
+    match stretch {
+      :gap(size) => slices.grow_by(size, none)
+      :layer(size, clay) => {
+        var layer = horizon(Depth(slices.size), Depth(slices.size + size), [("ph", "7")])
+        if clay is some(value) { layer.measurements["clay"] = Number.whole(value) }
+        horizons.insert(horizons.size / 2, layer)
+        slices.grow_by(size, clay.map(value => Int(value)))
+      }
+    }
+  }
+
+  var sum = 0, count = 0
+  for at in top..=top + thickness {
+    if at < slices.size and slices[at] is some(value) {
+      sum += value
+      count += 1
+    }
+  }
+
+  found = average(Pit(horizons), interval(Depth(top), Depth(top + thickness + 1)), "clay")
+  expect found.coverage == Number.whole(count).divided_by(Int(thickness) + 1)
+  expect found.mean == if count > 0 { Number.whole(sum).divided_by(count) } else { none }
+}
