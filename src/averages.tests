@@ -90,3 +90,14 @@ test "matches a mean of thin slices" (stretches: List<Stretch>, top: Small, thic
   expect found.coverage == Number.whole(count).divided_by(Int(thickness) + 1)
   expect found.mean == if count > 0 { Number.whole(sum).divided_by(count) } else { none }
 }
+
+test "splitting a horizon changes no row, even where floats would round" {
+  values = [("clay", "0.1"), ("ph", "6.123456789012345")]
+  below = horizon(30, 47, [("clay", "1e15")])
+  cut: Depth = each(0.000001, 5, 7.3, 29.999999)
+  whole = Pit([horizon(0, 30, values), below])
+  split = Pit([horizon(0, cut, values), horizon(cut, 30, values), below])
+
+  intervals = [interval(0, 5), interval(5, 15), interval(15, 60)]
+  expect harmonize(split, intervals, ["clay", "ph"]) == harmonize(whole, intervals, ["clay", "ph"])
+}
