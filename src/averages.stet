@@ -14,6 +14,9 @@ pub data Row { interval: Interval, property: Text, average: Average }
 
 // Returns a row for each property in the first interval, then for each in the second, and so on.
 pub fn harmonize(pit: Pit, intervals: [Interval], properties: [Text]) -> List<Row> {
+  claim result.size == intervals.size * properties.size
+  claim every row in result { row.average == average(pit, row.interval, row.property) }
+
   intervals.flat_map(interval => {
     properties.map(property => Row {
       interval,

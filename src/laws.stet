@@ -1,6 +1,8 @@
 // Rules that follow from what `average` claims. Nothing here is compiled.
 import big { is_rounded_quotient }
-import ./averages { average, total_weight, weight_of, weighted_total, weighted_value }
+import ./averages {
+  average, thickness_between, total_weight, weight_of, weighted_total, weighted_value,
+}
 import ./depths { Interval }
 import ./numbers { Number }
 import ./pits { Horizon, Pit, are_apart }
@@ -42,6 +44,97 @@ pub proof fn order_changes_no_average(a: Pit, b: Pit, interval: Interval, proper
   claim average(a, interval, property) == average(b, interval, property)
 
   equal_totals_give_equal_averages(a, b, interval, property)
+}
+
+// Whether a horizon has a measurement that belongs to some of the interval.
+pub spec fn has_data(horizon: Horizon, interval: Interval, property: Str) -> Bool {
+  horizon.measurements.has(property)
+    and horizon.depths.top < interval.bottom
+    and interval.top < horizon.depths.bottom
+}
+
+pub proof fn only_data_gives_a_value(pit: Pit, interval: Interval, property: Str) {
+  claim (average(pit, interval, property).mean is not none)
+    == any horizon in pit.horizons { has_data(horizon, interval, property) }
+}
+
+// A gap or a missing measurement that counted as zero would pull the mean out of this range.
+pub proof fn mean_is_within_the_measurements(
+  pit: Pit,
+  interval: Interval,
+  property: Str,
+  low: Int,
+  high: Int,
+) {
+  require every horizon in pit.horizons {
+    if has_data(horizon, interval, property) {
+      horizon.measurements.get(property) is some(value) and low <= value.exact() <= high
+    }
+  }
+
+  claim if average(pit, interval, property).mean is some(mean) { low <= mean.exact() <= high }
+
+  total_is_within(pit.horizons, interval, property, low, high)
+}
+
+// No depth is counted twice, and cutting the coverage off never makes a little data look like none.
+pub proof fn coverage_is_a_share(pit: Pit, interval: Interval, property: Str) {
+  spec found = average(pit, interval, property)
+  claim 0 <= found.coverage.exact() <= pow10(numbers.places)
+  claim (found.coverage.exact() == 0) == (found.mean is none)
+
+  horizons_fit_between(pit.horizons, interval.top.units, interval.bottom.units)
+  sum_le(
+    pit.horizons,
+    horizon => weight_of(horizon, interval, property),
+    horizon => thickness_between(horizon, interval.top.units, interval.bottom.units),
+  )
+}
+
+proof fn total_is_within(
+  horizons: [Horizon],
+  interval: Interval,
+  property: Str,
+  low: Int,
+  high: Int,
+) {
+  require every horizon in horizons {
+    if has_data(horizon, interval, property) {
+      horizon.measurements.get(property) is some(value) and low <= value.exact() <= high
+    }
+  }
+
+  spec weight = total_weight(horizons, interval, property)
+  claim low * weight <= weighted_total(horizons, interval, property) <= high * weight
+
+  if horizons.size > 0 {
+    total_is_within(horizons[..horizons.size - 1], interval, property, low, high)
+  }
+}
+
+spec fn total_between(horizons: [Horizon], top: Int, bottom: Int) -> Int {
+  horizons.sum(horizon => thickness_between(horizon, top, bottom))
+}
+
+// The other horizons lie either above the last one or below it, so each side is a smaller case.
+proof fn horizons_fit_between(horizons: [Horizon], top: Int, bottom: Int) {
+  require are_apart(horizons)
+  claim total_between(horizons, top, bottom) <= max(0, bottom - top)
+
+  if horizons.last() is some(last) {
+    others = horizons[..horizons.size - 1]
+    above = min(bottom, last.depths.top.units)
+    below = max(top, last.depths.bottom.units)
+    horizons_fit_between(others, top, above)
+    horizons_fit_between(others, below, bottom)
+    prove every other in others {
+      thickness_between(other, top, bottom)
+        == thickness_between(other, top, above) + thickness_between(other, below, bottom)
+    }
+
+    prove total_between(others, top, bottom)
+      == total_between(others, top, above) + total_between(others, below, bottom)
+  }
 }
 
 proof fn splitting_keeps_totals(
