@@ -1,0 +1,152 @@
+// Reads a CSV file that has a row for each horizon.
+import csv
+import unicode
+import ./depths { Depth, Interval, max_depth, read_depth }
+import ./numbers { Number }
+import ./pits { Horizon, Pit }
+
+// Any other column that has a name is a property.
+const layout_columns: List<Text> = ["pit", "horizon", "top", "bottom"]
+
+// The cells stay as text until their pit is asked for, which takes much less memory.
+pub type PitFile { columns: Columns, records_by_pit: Map<Text, List<Record>> }
+
+type Columns { pit: Size, horizon: Size?, top: Size, bottom: Size, properties: Map<Text, Size> }
+type Record { line: Size, cells: List<Text> }
+
+// A mistake that can't be put down to one pit, so that no pit's result could be trusted.
+pub type BadFile = missing_column(Text) | no_properties | unnamed_pit(line: Size)
+
+BadFile is Shown {
+  fn text(self) -> Text {
+    match self {
+      :missing_column(name) => "there's no column named \"{name}\""
+      :no_properties => "there's no column of measurements"
+      :unnamed_pit(line) => "line {line}: the pit has no name"
+    }
+  }
+}
+
+// All that's wrong with one pit, with a sentence for each mistake.
+pub data BadPit { reasons: List<Text> }
+
+pub fn PitFile.read(text: Str) -> PitFile fails csv.ParseError | BadFile {
+  var reader = csv.named_reader(text, ',')
+  reader.rename_columns(heading => column_name(heading))
+  columns = Columns.find(reader.names)
+
+  var records_by_pit = Map<Text, List<Record>>()
+  while reader.next() {
+    cells = reader.row.map(cell => Text(unicode.trim(cell)))
+    if cells.all(cell => cell.is_empty()) { continue }
+    if cells[columns.pit].is_empty() { fail BadFile.unnamed_pit(reader.line) }
+    records_by_pit.get_or_insert(cells[columns.pit], []).push(Record { line: reader.line, cells })
+  }
+
+  PitFile { columns, records_by_pit }
+}
+
+// A property keeps its capitals, as in pH.
+fn column_name(heading: Str) -> Text {
+  name = unicode.trim(heading)
+  if layout_columns.has(name.lower_ascii()) { name.lower_ascii() } else { name }
+}
+
+fn Columns.find(names: [Text]) -> Columns fails BadFile {
+  var columns = Columns {
+    pit: required_column(names, "pit"),
+    horizon: names.find("horizon"),
+    top: required_column(names, "top"),
+    bottom: required_column(names, "bottom"),
+    properties: Map(),
+  }
+
+  for at, name in names {
+    if not name.is_empty() and not layout_columns.has(name) { columns.properties[name] = at }
+  }
+
+  if columns.properties.is_empty() { fail :no_properties }
+  columns
+}
+
+fn required_column(names: [Text], name: Str) -> Size fails BadFile {
+  names.find(name) else fail :missing_column(name)
+}
+
+pub fn PitFile.properties(self) -> List<Text> { @columns.properties.keys() }
+
+// Returns the names in the order that they first appear.
+pub fn PitFile.pit_names(self) -> List<Text> { @records_by_pit.keys() }
+
+// The name has to be one of `pit_names`.
+pub fn PitFile.pit(self, name: Str) -> Pit fails BadPit {
+  records = @records_by_pit.get(name) else panic("the file has a pit of this name")
+  var horizons = List<Horizon>(), reasons = List<Text>()
+  for record in records {
+    if record.horizon(@columns, edit reasons) is some(horizon) { horizons.push(horizon) }
+  }
+
+  pit = Pit(horizons) catch overlapping {
+    fail BadPit { reasons: reasons + overlapping.pairs.map(pair => pair.text()) }
+  }
+
+  if not reasons.is_empty() { fail BadPit { reasons } }
+  pit
+}
+
+// Adds each mistake to `reasons`. If the depths are good, it still returns the horizon, so that a
+// mistyped measurement doesn't hide an overlap.
+fn Record.horizon(self, columns: Columns, edit reasons: List<Text>) -> Horizon? {
+  name = @horizon_name(columns)
+  interval = @interval(columns) catch mistake {
+    reasons.push("{name}: {mistake}")
+    return none
+  }
+
+  var measurements = Map<Text, Number>()
+  for property, at in columns.properties {
+    cell = @cells[at]
+    if cell.is_empty() or cell == "NA" { continue }
+    match Number.read(cell) {
+      some(value) => measurements[property] = value
+      none => reasons.push("{name}: {Mistake.bad_number(property, cell)}")
+    }
+  }
+
+  Horizon { name, depths: interval, measurements }
+}
+
+// The line is always included, since a pit can have two horizons with the same name.
+fn Record.horizon_name(self, columns: Columns) -> Text {
+  if columns.horizon is some(at) and not @cells[at].is_empty() {
+    "{@cells[at]} on line {@line}"
+  } else {
+    "line {@line}"
+  }
+}
+
+fn Record.interval(self, columns: Columns) -> Interval fails Mistake {
+  top = depth_in("top", @cells[columns.top])
+  bottom = depth_in("bottom", @cells[columns.bottom])
+  Interval.between(top, bottom) else fail :no_thickness
+}
+
+fn depth_in(column: Str, cell: Str) -> Depth fails Mistake {
+  read_depth(cell) else fail :bad_depth(column, cell)
+}
+
+type Mistake =
+  | bad_depth(column: Text, cell: Text)
+  | bad_number(column: Text, cell: Text)
+  | no_thickness
+
+Mistake is Shown {
+  fn text(self) -> Text {
+    match self {
+      :bad_depth(column, cell) => "{column} \"{cell}\" isn't a number of up to 6 decimal places, within {max_depth.with_commas()} of 0"
+      :bad_number(column, cell) =>
+        "{column} \"{cell}\" isn't NA or a number of up to {numbers.places} decimal places"
+      :no_thickness => "the top isn't above the bottom"
+    }
+  }
+}

@@ -1,0 +1,59 @@
+// Describes each of a pit's horizons, or else gives the reasons why it's refused.
+fn described(text: Str, name: Str) -> List<Text> {
+  file = PitFile.read(text)
+  pit = file.pit(name) catch refusal { return refusal.reasons }
+  pit.horizons.map(horizon => {
+    values = horizon.measurements.map((property, value) => " {property}={value}")
+    "{horizon.name} ({horizon.depths}){values.join("")}"
+  })
+}
+
+test "a pit's rows needn't be together, and columns may be in any order" {
+  text = "clay,bottom,top,pit\n20,10,0,west\n5,8,0,east\n35,30,10,west\n"
+  expect PitFile.read(text).pit_names() == ["west", "east"]
+  expect described(text, "west") == ["line 2 (0-10) clay=20", "line 4 (10-30) clay=35"]
+}
+
+test "an empty cell or NA is missing, and 0 isn't" {
+  expect described("pit,top,bottom,a,b,c,d\np,0,5,,NA, ,0\n", "p") == ["line 2 (0-5) d=0"]
+}
+
+test "a spreadsheet's export is read" {
+  text = "\u{feff}Pit, Horizon ,TOP,Bottom,pH,\r\n,,,,,\r\n\"hill, top\u{a0}\",Ap, 0 ,5,6.5,\r\n"
+  expect PitFile.read(text).properties() == ["pH"]
+  expect described(text, "hill, top") == ["Ap on line 3 (0-5) pH=6.5"]
+}
+
+test "a refusal gives each bad row and each overlap" {
+  text = """
+    pit,horizon,top,bottom,clay
+    p,A,0,12,<1
+    p,Bt,10,30,35
+    p,,30,30,35
+    p,R,30,,
+    q,A,0,10,1
+    """
+
+  expect described(text, "p") == [
+    `A on line 2: clay "<1" isn't NA or a number of up to 40 decimal places`,
+    "line 4: the top isn't above the bottom",
+    `R on line 5: bottom "" isn't a number of up to 6 decimal places, within 1,000,000,000,000 of 0`,
+    "A on line 2 (0-12) overlaps Bt on line 3 (10-30)",
+  ]
+
+  expect described(text, "q") == ["A on line 6 (0-10) clay=1"]
+}
+
+test "one bad cell is enough to refuse a pit" {
+  row = each("p,5,9,n/a", "p,9,5,1", "p,NA,9,1", "p,5,9.0000001,1")
+  expect PitFile.read("pit,top,bottom,clay\np,0,5,1\n{row}\n").pit("p") fails BadPit { .. }
+}
+
+test "a mistake that belongs to no pit refuses the file" {
+  expect PitFile.read("") fails BadFile.missing_column("pit")
+  expect PitFile.read("pit,top,clay\n") fails BadFile.missing_column("bottom")
+  expect PitFile.read("pit,horizon,top,bottom\n") fails BadFile.no_properties
+  expect PitFile.read("pit,top,bottom,clay\np,0,5,1\n,5,9,1\n") fails BadFile.unnamed_pit(3)
+  expect PitFile.read("pit,top,bottom,clay\np,0,5\n") fails csv.ParseError { line: 2, .. }
+  expect PitFile.read("pit,top,Top,bottom,clay\n") fails csv.ParseError { line: 1, .. }
+}
