@@ -22,7 +22,7 @@ BadFile is Shown {
     match self {
       :missing_column(name) => "there's no column named \"{name}\""
       :no_properties => "there's no column of measurements"
-      :unnamed_pit(line) => "line {line}: the pit has no name"
+      :unnamed_pit(line) => "the pit has no name, on line {line}"
     }
   }
 }

@@ -1,0 +1,66 @@
+// These tests run the real main on a simulated machine.
+import server/scenarios { CommandResult, run_command, write_file }
+
+fn with_tool(scene: fn()) { scenarios.run(main, autostart: false, scene) }
+
+test "a file is put on the standard intervals" with scenarios {
+  with_tool(() => {
+    write_file("pits.csv", "pit,top,bottom,clay\n\"a, b\",0,10,20\n\"a, b\",10,50,35\n")
+    expected = """
+      pit,top,bottom,property,mean,coverage
+      "a, b",0,5,clay,20,1
+      "a, b",5,15,clay,27.5,1
+      "a, b",15,30,clay,35,1
+      "a, b",30,60,clay,35,0.666666
+      "a, b",60,100,clay,,0
+      "a, b",100,200,clay,,0
+
+      """
+
+    expect run_command("pits.csv") == CommandResult { stdout: expected }
+  })
+}
+
+test "a mean is rounded to the nearest, and a coverage never to 0 or 1" with scenarios {
+  with_tool(() => {
+    input = "pit,top,bottom,k\np,0.000001,5.000001,1.25e-9\n"
+    expect run_command("- --digits 2", input: input).stdout.lines()[1..3]
+      == ["p,0,5,k,0.0000000013,0.99", "p,5,15,k,0.0000000013,0.0000001"]
+    expect run_command("- --digits 0", input: input).exit_code == 2
+  })
+}
+
+test "a refused pit prints no rows, and the others are unaffected" with scenarios {
+  with_tool(() => {
+    good = "pit,horizon,top,bottom,clay\ngood,A,0,10,20\n"
+    expect run_command("-", input: "{good}bad,A,0,12,20\nbad,Bt,10,30,35\nlast,A,0,5,1\n")
+      == CommandResult {
+        exit_code: 1,
+        stdout: run_command("-", input: "{good}last,A,0,5,1\n").stdout,
+        stderr: "harmonize: pit bad is refused: A on line 3 (0-12) overlaps Bt on line 4 (10-30)\n",
+      }
+  })
+}
+
+test "a file with no pits gives just the header" with scenarios {
+  with_tool(() => {
+    expect run_command("-", input: "pit,top,bottom,clay\n")
+      == CommandResult { stdout: "pit,top,bottom,property,mean,coverage\n" }
+  })
+}
+
+fn bad_input(message: Str) -> CommandResult {
+  CommandResult { exit_code: 2, stderr: "harmonize: {message}\n" }
+}
+
+test "a file that can't be used prints no results" with scenarios {
+  with_tool(() => {
+    expect run_command("pits.csv") == bad_input(`"pits.csv": no such file or folder`)
+    write_file("pits.csv", [0xff])
+    expect run_command("pits.csv") == bad_input("pits.csv: the text isn't UTF-8")
+    write_file("pits.csv", "pit,top,clay\n")
+    expect run_command("pits.csv") == bad_input(`pits.csv: there's no column named "bottom"`)
+    write_file("pits.csv", "pit,top,bottom,clay\np,0,5,1\nq,0,5,\"1\n")
+    expect run_command("pits.csv") == bad_input("pits.csv: a quote isn't closed, on line 3")
+  })
+}
