@@ -24,6 +24,18 @@ pub fn Interval.between(top: Depth, bottom: Depth) -> Interval? {
   if top < bottom { Interval { top, bottom } } else { none }
 }
 
+// Reads an interval as it's shown, such as 5-15 or -2.5-0.
+pub fn Interval.read(text: Str) -> Interval? {
+  // A minus sign comes first or after an exponent's e, so any other hyphen is the separator.
+  for at in 1..text.size {
+    if text[at] == '-' and text[at - 1] is not 'e' | 'E' {
+      return Interval.between(try read_depth(text[..at]), try read_depth(text[at + 1..]))
+    }
+  }
+
+  none
+}
+
 pub fn Interval.thickness(self) -> Distance { @bottom - @top }
 
 // Returns the thickness that lies inside both intervals.

@@ -25,3 +25,13 @@ test "intervals share only the thickness that's inside both" {
 }
 
 expect "{interval(-2.5, 100)}" == "-2.5-100"
+
+test "an interval reads back from its text" (original: Interval) {
+  expect Interval.read("{original}") == original
+}
+
+test "a hyphen in an interval may be a minus sign" {
+  expect Interval.read("-5--2") == interval(-5, -2)
+  expect Interval.read("5e-2-1") == interval(0.05, 1)
+  expect Interval.read(each("", "5", "-5", "5-", "5-5", "15-5", "0-5-15", "é-5")) is none
+}

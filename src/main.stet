@@ -8,23 +8,32 @@ import ./numbers { SignificantDigits }
 import ./pit_file { PitFile }
 import ./report
 
-// Averages each pit's horizons over standard depth intervals, and prints the results as CSV.
+// Averages each pit's horizons over the same depth intervals, and prints the results as CSV.
 data Options {
-  file: cli.FileOrDash,           // CSV with the columns pit, top, bottom and one for each property
+  file: cli.FileOrDash,  // CSV with the columns pit, top, bottom and one for each property
+  intervals: Intervals = globalsoilmap_intervals,  // in the same unit as the file's depths
   digits: SignificantDigits = 6,  // how many significant digits to print
 }
 
 Options is cli.Cli { file as "FILE" }
 
-// GlobalSoilMap's intervals, in centimeters.
-const standard_intervals: List<Interval> = [
-  Interval { top: 0, bottom: 5 },
-  Interval { top: 5, bottom: 15 },
-  Interval { top: 15, bottom: 30 },
-  Interval { top: 30, bottom: 60 },
-  Interval { top: 60, bottom: 100 },
-  Interval { top: 100, bottom: 200 },
-]
+data Intervals { list: List<Interval> }
+
+Intervals is Shown, FromText {
+  misfit = "must be like 0-30,30-100, with each top above its bottom"
+
+  fn text(self) -> Text { @list.map(interval => interval.text()).join(",") }
+
+  fn read(text: Str) -> Intervals? {
+    var list = List<Interval>()
+    for part in text.split(',') { list.push(try Interval.read(part.trim())) }
+    Intervals { list }
+  }
+}
+
+// These are in centimeters.
+const globalsoilmap_intervals =
+  Intervals.read("0-5,5-15,15-30,30-60,60-100,100-200") else panic("these are valid")
 
 table Outcome  | exit_code: u8 {
   done         | 0
@@ -72,7 +81,7 @@ fn print_results(file: PitFile, options: Options) -> Outcome {
         continue
       }
 
-      rows = averages.harmonize(pit, standard_intervals, properties)
+      rows = averages.harmonize(pit, options.intervals.list, properties)
       print(report.rows_text(name, rows, options.digits))
     }
   })

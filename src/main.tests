@@ -21,6 +21,23 @@ test "a file is put on the standard intervals" with scenarios {
   })
 }
 
+test "the user's intervals may overlap, and reach above the surface" with scenarios {
+  with_tool(() => {
+    input = "pit,top,bottom,carbon\np,-2.5,0,40\np,0,10,4\n"
+    expect run_command("- --intervals -5-0,-2.5-10,0-20", input: input).stdout.lines()[1..]
+      == ["p,-5,0,carbon,40,0.5", "p,-2.5,10,carbon,11.2,1", "p,0,20,carbon,4,0.5"]
+  })
+}
+
+test "intervals that make no sense are refused" with scenarios {
+  intervals = each("0,5,15", "0-5,", "5-0", "0-5,5-5")
+  with_tool(() => {
+    refusal = run_command("- --intervals {intervals}", input: "pit,top,bottom,clay\n")
+    expect refusal.exit_code == 2 and refusal.stdout == ""
+    expect refusal.stderr.contains("must be like 0-30,30-100")
+  })
+}
+
 test "a mean is rounded to the nearest, and a coverage never to 0 or 1" with scenarios {
   with_tool(() => {
     input = "pit,top,bottom,k\np,0.000001,5.000001,1.25e-9\n"
