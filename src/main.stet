@@ -12,10 +12,13 @@ import ./report
 data Options {
   file: cli.FileOrDash,  // CSV with the columns pit, top, bottom and one for each property
   intervals: Intervals = globalsoilmap_intervals,  // in the same unit as the file's depths
+  properties: List<Text>,  // average just this column, and any others that are named this way
   digits: SignificantDigits = 6,  // how many significant digits to print
 }
 
-Options is cli.Cli { file as "FILE" }
+Options is cli.Cli {
+  file as "FILE", intervals as "--intervals LIST", properties as "--property NAME"
+}
 
 data Intervals { list: List<Interval> }
 
@@ -58,7 +61,7 @@ fn run(options: Options) -> Outcome {
     return :bad_input
   }
 
-  file = PitFile.read(text) catch e {
+  file = PitFile.read(text, options.properties) catch e {
     complain("{options.file.text()}: {e}")
     return :bad_input
   }

@@ -38,6 +38,20 @@ test "intervals that make no sense are refused" with scenarios {
   })
 }
 
+test "choosing properties leaves out a column of words" with scenarios {
+  with_tool(() => {
+    write_file("pits.csv", "pit,top,bottom,clay,texture,pH\np,0,5,20,loam,6.5\n")
+    expect run_command("pits.csv").exit_code == 1
+    expect run_command("pits.csv --intervals 0-5 --property pH --property clay") == CommandResult {
+      stdout: "pit,top,bottom,property,mean,coverage\np,0,5,pH,6.5,1\np,0,5,clay,20,1\n",
+    }
+
+    unknown = each("silt", "ph", "top")
+    expect run_command("pits.csv --property {unknown}")
+      == bad_input("pits.csv: there's no property named \"{unknown}\"")
+  })
+}
+
 test "a mean is rounded to the nearest, and a coverage never to 0 or 1" with scenarios {
   with_tool(() => {
     input = "pit,top,bottom,k\np,0.000001,5.000001,1.25e-9\n"

@@ -15,13 +15,18 @@ type Columns { pit: Size, horizon: Size?, top: Size, bottom: Size, properties: M
 type Record { line: Size, cells: List<Text> }
 
 // A mistake that can't be put down to one pit, so that no pit's result could be trusted.
-pub type BadFile = missing_column(Text) | no_properties | unnamed_pit(line: Size)
+pub type BadFile =
+  | missing_column(Text)
+  | no_properties
+  | unknown_property(Text)
+  | unnamed_pit(line: Size)
 
 BadFile is Shown {
   fn text(self) -> Text {
     match self {
       :missing_column(name) => "there's no column named \"{name}\""
       :no_properties => "there's no column of measurements"
+      :unknown_property(name) => "there's no property named \"{name}\""
       :unnamed_pit(line) => "the pit has no name, on line {line}"
     }
   }
@@ -30,10 +35,11 @@ BadFile is Shown {
 // All that's wrong with one pit, with a sentence for each mistake.
 pub data BadPit { reasons: List<Text> }
 
-pub fn PitFile.read(text: Str) -> PitFile fails csv.ParseError | BadFile {
+// Reads the properties that are chosen, in that order, or all of them if none is.
+pub fn PitFile.read(text: Str, chosen: [Text] = []) -> PitFile fails csv.ParseError | BadFile {
   var reader = csv.named_reader(text, ',')
   reader.rename_columns(heading => column_name(heading))
-  columns = Columns.find(reader.names)
+  columns = Columns.find(reader.names, chosen)
 
   var records_by_pit = Map<Text, List<Record>>()
   while reader.next() {
@@ -52,7 +58,7 @@ fn column_name(heading: Str) -> Text {
   if layout_columns.has(name.lower_ascii()) { name.lower_ascii() } else { name }
 }
 
-fn Columns.find(names: [Text]) -> Columns fails BadFile {
+fn Columns.find(names: [Text], chosen: [Text]) -> Columns fails BadFile {
   var columns = Columns {
     pit: required_column(names, "pit"),
     horizon: names.find("horizon"),
@@ -61,11 +67,16 @@ fn Columns.find(names: [Text]) -> Columns fails BadFile {
     properties: Map(),
   }
 
-  for at, name in names {
-    if not name.is_empty() and not layout_columns.has(name) { columns.properties[name] = at }
+  available = names.filter(name => not name.is_empty() and not layout_columns.has(name))
+  if available.is_empty() { fail :no_properties }
+  if chosen.first_where(name => not available.has(name)) is some(name) {
+    fail :unknown_property(name)
   }
 
-  if columns.properties.is_empty() { fail :no_properties }
+  for name in if chosen.is_empty() { available[..] } else { chosen } {
+    columns.properties[name] = required_column(names, name)
+  }
+
   columns
 }
 
