@@ -1,0 +1,26 @@
+#!/bin/sh
+# Runs the built program on a large survey, on one very deep pit, and on a pit that's all overlaps.
+set -eu
+
+awk 'BEGIN {
+  print "pit,top,bottom,clay,pH"
+  for (pit = 0; pit < 50000; pit++)
+    for (layer = 0; layer < 6; layer++) print "P" pit "," layer * 20 "," layer * 20 + 20 "," layer ",6.5"
+}' > survey.csv
+"$PROGRAM" survey.csv > out
+test "$(wc -l < out)" -eq 600001
+test "$(grep -c ',30,60,clay,1.66667,1$' out)" -eq 50000
+
+awk 'BEGIN {
+  print "pit,top,bottom,clay"
+  for (top = 299999; top >= 0; top--) print "core," top "," top + 1 "," top
+}' > core.csv
+"$PROGRAM" core.csv --intervals 0-600000 --digits 7 > out
+test "$(tail -n 1 out)" = "core,0,600000,clay,149999.5,0.5"
+
+awk 'BEGIN { print "pit,top,bottom,clay"; for (n = 0; n < 100000; n++) print "p,0,5,1" }' > copies.csv
+code=0
+"$PROGRAM" copies.csv > out 2> err || code=$?
+test "$code" -eq 1
+test "$(wc -l < out)" -eq 1
+test "$(grep -c overlaps err)" -eq 99999
