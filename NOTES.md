@@ -11,3 +11,17 @@
 4. Coverage is the share of the interval that had data for that property.
 5. A pit is refused if its horizons overlap, and every offending layer is named. Layers that only touch are fine.
 6. Splitting a horizon into two with the same values never changes a result.
+
+## Other rules
+- A depth may be negative, for litter above the mineral surface. It has up to 6 decimal places, and is within 10^12 of 0.
+- A measurement has up to 40 decimal places and 5,000 digits, and may have an exponent from -999 to 999.
+- Input is never rounded or guessed at. A depth or a measurement that can't be read exactly, such as `<0.1`, refuses its pit.
+- A refusal names each offending layer at least once, but needn't list every pair that overlaps.
+- The whole file is refused, with no output, if it isn't UTF-8 CSV with commas, lacks or repeats a column, or has a row with no pit name or the wrong number of cells.
+- Rows with the same pit name are one pit, wherever they are in the file. Pits are printed in the order that they first appear.
+- Spaces around a cell are ignored, and so are empty rows and columns with no heading.
+- The headings pit, horizon, top and bottom may have any capitals. Capitals do matter in the names of pits and properties.
+- The intervals may overlap each other, and are printed in the order given.
+- A printed mean is rounded to the nearest, with a tie going away from zero. A printed coverage is rounded down, so 1 means no gap at all.
+- Every property is averaged as it's given, so pH is averaged on its log scale, and nothing is weighted by bulk density.
+- Names are written to the output unchanged, even if a spreadsheet would take one for a formula.
