@@ -84,11 +84,6 @@ pub proof fn coverage_is_a_share(pit: Pit, interval: Interval, property: Str) {
   claim (found.coverage.exact() == 0) == (found.mean is none)
 
   horizons_fit_between(pit.horizons, interval.top.units, interval.bottom.units)
-  sum_le(
-    pit.horizons,
-    horizon => weight_of(horizon, interval, property),
-    horizon => thickness_between(horizon, interval.top.units, interval.bottom.units),
-  )
 }
 
 proof fn total_is_within(
@@ -127,6 +122,8 @@ proof fn horizons_fit_between(horizons: [Horizon], top: Int, bottom: Int) {
     below = max(top, last.depths.bottom.units)
     horizons_fit_between(others, top, above)
     horizons_fit_between(others, below, bottom)
+
+    // No other horizon has any thickness where the last one is.
     prove every other in others {
       thickness_between(other, top, bottom)
         == thickness_between(other, top, above) + thickness_between(other, below, bottom)
@@ -182,8 +179,6 @@ proof fn quotient_is_unique(a: Number, b: Number, dividend: Int, divisor: Int) {
   require is_rounded_quotient(a.exact(), dividend, divisor, :down)
   require is_rounded_quotient(b.exact(), dividend, divisor, :down)
   claim a == b
-
-  prove a.exact() == b.exact()
 
   a.units.equals_by_value(b.units)
 }

@@ -24,7 +24,6 @@ pub fn find(layers: [Interval]) -> List<Pair> {
   for step in 1..order.size {
     invariant any earlier in 0..step { order[earlier] == deepest }
     invariant every earlier in 0..step { layers[order[earlier]].bottom <= layers[deepest].bottom }
-    invariant every pair in pairs { do_overlap(layers, pair.upper, pair.lower) }
 
     // A layer that hasn't been named is clear of all the others so far.
     invariant every a in 0..step {
@@ -52,10 +51,7 @@ fn top_down(layers: [Interval]) -> List<Size> {
   }
 
   var order = List.filled_by(layers.size, position => Size(position))
-  spec unsorted = order
-  prove every position in 0..layers.size { unsorted[position] == position }
   order.sort_by_int(position => layers[position].top.units)
-  proof permutation_distinct(order, unsorted, position => position)
   order
 }
 
