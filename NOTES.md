@@ -19,7 +19,8 @@
 - A refusal names each offending layer at least once, but needn't list every pair that overlaps.
 - The whole file is refused, with no output, if it isn't UTF-8 CSV with commas, lacks or repeats a column, or has a row with no pit name or the wrong number of cells.
 - Rows with the same pit name are one pit, wherever they are in the file. Pits are printed in the order that they first appear.
-- Spaces around a cell are ignored, and so are empty rows and columns with no heading.
+- Spaces around a cell are ignored, and so are columns with no heading.
+- A row with nothing but spaces and commas is ignored, however many cells it has, even above the headings.
 - The headings pit, horizon, top and bottom may have any capitals. Capitals do matter in the names of pits and properties.
 - The intervals may overlap each other, and are printed in the order given.
 - A printed mean is rounded to the nearest, with a tie going away from zero. A printed coverage is rounded down, so 1 means no gap at all.

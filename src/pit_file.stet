@@ -1,9 +1,9 @@
 // Reads a CSV file that has a row for each horizon.
 import csv
-import unicode
 import ./depths { Depth, Interval, max_depth, read_depth }
 import ./numbers { Number }
 import ./pits { Horizon, Pit }
+import ./sheets { next_row }
 
 // Any other column that has a name is a property.
 const layout_columns: List<Text> = ["pit", "horizon", "top", "bottom"]
@@ -37,25 +37,38 @@ pub data BadPit { reasons: List<Text> }
 
 // Reads the properties that are chosen, in that order, or all of them if none is.
 pub fn PitFile.read(text: Str, chosen: [Text] = []) -> PitFile fails csv.ParseError | BadFile {
-  var reader = csv.named_reader(text, ',')
-  reader.rename_columns(heading => column_name(heading))
-  columns = Columns.find(reader.names, chosen)
+  var reader = csv.reader(text, ',')
+  headings = next_row(edit reader) else fail BadFile.missing_column("pit")
+  names = headings.map(heading => column_name(heading))
+  if has_repeat(names) {
+    fail csv.ParseError { line: reader.line, kind: :duplicate_column }
+  }
+
+  columns = Columns.find(names, chosen)
 
   var records_by_pit = Map<Text, List<Record>>()
-  while reader.next() {
-    cells = reader.row.map(cell => Text(unicode.trim(cell)))
-    if cells.all(cell => cell.is_empty()) { continue }
-    if cells[columns.pit].is_empty() { fail BadFile.unnamed_pit(reader.line) }
-    records_by_pit.get_or_insert(cells[columns.pit], []).push(Record { line: reader.line, cells })
+  while next_row(edit reader) is some(cells) {
+    line = reader.line
+    if cells.size != names.size { fail csv.ParseError { line, kind: :wrong_cell_count } }
+    if cells[columns.pit].is_empty() { fail BadFile.unnamed_pit(line) }
+    records_by_pit.get_or_insert(cells[columns.pit], []).push(Record { line, cells })
   }
 
   PitFile { columns, records_by_pit }
 }
 
+// Any number of columns may have no name.
+fn has_repeat(names: [Text]) -> Bool {
+  for at, name in names {
+    if not name.is_empty() and names[..at].has(name) { return true }
+  }
+
+  false
+}
+
 // A property keeps its capitals, as in pH.
 fn column_name(heading: Str) -> Text {
-  name = unicode.trim(heading)
-  if layout_columns.has(name.lower_ascii()) { name.lower_ascii() } else { name }
+  if layout_columns.has(heading.lower_ascii()) { heading.lower_ascii() } else { heading }
 }
 
 fn Columns.find(names: [Text], chosen: [Text]) -> Columns fails BadFile {

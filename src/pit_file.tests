@@ -24,6 +24,31 @@ test "a spreadsheet's export is read" {
   expect described(text, "hill, top") == ["Ap on line 3 (0-5) pH=6.5"]
 }
 
+test "an empty row is ignored, wherever it is and however many cells it has" {
+  empty = each("", "  ", "\t\u{a0}", ",,", ",,,", " , ,,,,", `""`)
+  header = "pit,top,bottom,clay"
+  expect described("{header}\na,0,10,4\n{empty}\n", "a") == ["line 2 (0-10) clay=4"]
+  expect described("{header}\na,0,10,4\n{empty}", "a") == ["line 2 (0-10) clay=4"]
+  expect described("{header}\n{empty}\na,0,10,4\n", "a") == ["line 3 (0-10) clay=4"]
+  expect described("{empty}\n{header}\na,0,10,4\n", "a") == ["line 3 (0-10) clay=4"]
+  expect PitFile.read("{empty}\n") fails BadFile.missing_column("pit")
+}
+
+test "a row that isn't empty needs a cell for each heading" {
+  row = each("a", " ,,4", "a,0,10", "a,0,10,4,", ",,,,4")
+  expect PitFile.read("pit,top,bottom,clay\n,,\n{row}\n") fails csv.ParseError {
+    line: 3,
+    kind: :wrong_cell_count,
+  }
+}
+
+test "a heading can't be repeated, unless it's empty" {
+  expect PitFile.read(
+    ",\npit,top,bottom,clay,{each("clay", " clay ", "PIT")}\n"
+  ) fails csv.ParseError { line: 2, kind: :duplicate_column }
+  expect PitFile.read("pit,top,bottom,clay,, ,Clay\n").properties() == ["clay", "Clay"]
+}
+
 test "a refusal gives each bad row and each overlap" {
   text = """
     pit,horizon,top,bottom,clay
