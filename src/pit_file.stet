@@ -37,6 +37,16 @@ pub data BadPit { reasons: List<Text> }
 
 // Reads the properties that are chosen, in that order, or all of them if none is.
 pub fn PitFile.read(text: Str, chosen: [Text] = []) -> PitFile fails csv.ParseError | BadFile {
+  // Strict CSV has no spaces outside a cell's quotes. Only a file that has some pays for a copy.
+  PitFile.read_strict(text, chosen) catch csv.ParseError {
+    kind: :bare_quote | :text_after_quote,
+    ..,
+  } {
+    PitFile.read_strict(csv.repair(text, ',', csv.Leniency { trim_around_quotes: true }), chosen)
+  }
+}
+
+fn PitFile.read_strict(text: Str, chosen: [Text]) -> PitFile fails csv.ParseError | BadFile {
   var reader = csv.reader(text, ',')
   headings = next_row(edit reader) else fail BadFile.missing_column("pit")
   names = headings.map(heading => column_name(heading))

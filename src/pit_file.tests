@@ -24,6 +24,21 @@ test "a spreadsheet's export is read" {
   expect described(text, "hill, top") == ["Ap on line 3 (0-5) pH=6.5"]
 }
 
+test "spaces outside a cell's quotes are ignored" {
+  cell = each(` "hill, top"`, `"hill, top" `, "\t\" hill, top\"  ")
+  text = "pit,top,bottom,clay\n\"hill, top\",0,5,1\n{cell}, 5, 9, 2\n"
+  expect described(text, "hill, top") == ["line 2 (0-5) clay=1", "line 3 (5-9) clay=2"]
+}
+
+test "any other stray quote refuses the file" {
+  start = "pit,top,bottom,clay\n \"a\",0,5,1\n"
+  expect PitFile.read("{start}a,5,9\",1\n") fails csv.ParseError { line: 3, kind: :bare_quote }
+  expect PitFile.read("{start}\"a\" b,5,9,1\n") fails csv.ParseError {
+    line: 3,
+    kind: :text_after_quote,
+  }
+}
+
 test "an empty row is ignored, wherever it is and however many cells it has" {
   empty = each("", "  ", "\t\u{a0}", ",,", ",,,", " , ,,,,", `""`)
   header = "pit,top,bottom,clay"
