@@ -17,6 +17,14 @@ pub fn harmonize(pit: Pit, intervals: [Interval], properties: [Text]) -> List<Ro
   claim result.size == intervals.size * properties.size
   claim every row in result { row.average == average(pit, row.interval, row.property) }
 
+  // Each interval and property has a row of its own, in order.
+  claim every i, interval in intervals {
+    every j, property in properties {
+      row = result[i * properties.size + j]
+      row.interval == interval and row.property == property
+    }
+  }
+
   intervals.flat_map(interval => {
     properties.map(property => Row {
       interval,

@@ -60,6 +60,14 @@ test "rows follow the order of the intervals, and then of the properties" {
   }) == ["10-30 ph none", "10-30 clay 35", "0-30 ph 6", "0-30 clay 30"]
 }
 
+test "an interval or a property that's given twice gets its rows twice" {
+  twice = [interval(0, 10), interval(0, 10)]
+  expect harmonize(sample_pit(), twice, ["ph", "ph"]).map(row => row.average)
+    == List.filled(4, known("6", "1"))
+  expect harmonize(sample_pit(), twice, []).is_empty()
+  expect harmonize(sample_pit(), [], ["ph"]).is_empty()
+}
+
 type Small = Int where 1 <= it <= 8
 type Stretch = gap(Small) | layer(Small, i8?)
 

@@ -9,6 +9,7 @@ pub data Pair { upper: Size, lower: Size }
 pub fn find(layers: [Interval]) -> List<Pair> {
   // No layer is blamed wrongly.
   claim every pair in result { do_overlap(layers, pair.upper, pair.lower) }
+  claim every pair in result { layers[pair.upper].top <= layers[pair.lower].top }
 
   // No offending layer goes unnamed.
   claim every i in 0..layers.size {

@@ -29,11 +29,12 @@ pub fn Pit.new(horizons: [Horizon]) -> Pit fails Overlapping {
   claim succeeds == are_apart(horizons)
   claim if succeeds { identical(result.horizons, horizons) }
 
-  // A refusal names every offending horizon, and each pair that it names does overlap.
+  // No horizon is blamed wrongly: each pair is two different ones of these, and they do overlap.
   claim if fails Overlapping { pairs } {
-    every pair in pairs { pair.upper.depths.overlaps(pair.lower.depths) }
+    every pair in pairs { is_overlap_in(horizons, pair) }
   }
 
+  // A refusal names every offending horizon.
   claim if fails Overlapping { pairs } {
     every i, horizon in horizons {
       every j, other in horizons {
@@ -62,4 +63,14 @@ pub spec fn are_apart(horizons: [Horizon]) -> Bool {
         or horizons[j].depths.bottom <= horizons[i].depths.top
     }
   }
+}
+
+// Whether the pair is two horizons at different positions, the lower starting inside the upper.
+pub spec fn is_overlap_in(horizons: [Horizon], pair: Overlap) -> Bool {
+  pair.upper.depths.top <= pair.lower.depths.top < pair.upper.depths.bottom
+    and any i, upper in horizons {
+      any j, lower in horizons {
+        i != j and identical(pair.upper, upper) and identical(pair.lower, lower)
+      }
+    }
 }
