@@ -86,6 +86,70 @@ pub proof fn coverage_is_a_share(pit: Pit, interval: Interval, property: Str) {
   horizons_fit_between(pit.horizons, interval.top.units, interval.bottom.units)
 }
 
+// Whether the thinnest slice below a depth, which is in units of a Distance's last place, has data.
+pub spec fn is_sampled(horizons: [Horizon], property: Str, depth: Int) -> Bool {
+  any horizon in horizons {
+    horizon.measurements.has(property)
+      and horizon.depths.top.units <= depth < horizon.depths.bottom.units
+  }
+}
+
+pub spec fn has_no_gap(horizons: [Horizon], interval: Interval, property: Str) -> Bool {
+  every depth in interval.top.units..interval.bottom.units { is_sampled(horizons, property, depth) }
+}
+
+// Counts the slices between two depths that have data. It adds up no horizons' thicknesses, so it
+// can't share a mistake with `average`.
+pub spec fn sampled_slices(horizons: [Horizon], property: Str, top: Int, bottom: Int) -> Int {
+  decreases bottom - top
+  claim 0 <= result <= max(0, bottom - top)
+  claim (result >= bottom - top)
+    == every depth in top..bottom { is_sampled(horizons, property, depth) }
+
+  if bottom <= top { return 0 }
+  sampled_slices(horizons, property, top, bottom - 1)
+    + Int(is_sampled(horizons, property, bottom - 1))
+}
+
+pub proof fn coverage_counts_the_sampled_slices(pit: Pit, interval: Interval, property: Str) {
+  spec coverage = average(pit, interval, property).coverage.exact()
+  claim is_rounded_quotient(
+    coverage,
+    sampled_slices(pit.horizons, property, interval.top.units, interval.bottom.units)
+      * pow10(numbers.places),
+    interval.bottom.units - interval.top.units,
+    :down,
+  )
+  claim (coverage == pow10(numbers.places)) == has_no_gap(pit.horizons, interval, property)
+
+  weight_counts_slices(pit.horizons, interval, property)
+}
+
+proof fn weight_counts_slices(horizons: [Horizon], interval: Interval, property: Str) {
+  require are_apart(horizons)
+  claim total_weight(horizons, interval, property)
+    == sampled_slices(horizons, property, interval.top.units, interval.bottom.units)
+
+  if horizons.size > 0 {
+    weight_counts_slices(horizons[..horizons.size - 1], interval, property)
+    last_horizon_adds_its_slices(horizons, property, interval.top.units, interval.bottom.units)
+  }
+}
+
+proof fn last_horizon_adds_its_slices(horizons: [Horizon], property: Str, top: Int, bottom: Int) {
+  require are_apart(horizons), horizons.size > 0
+  decreases bottom - top
+
+  spec last = horizons[horizons.size - 1]
+  claim sampled_slices(horizons, property, top, bottom)
+    == sampled_slices(horizons[..horizons.size - 1], property, top, bottom)
+      + if last.measurements.has(property) { thickness_between(last, top, bottom) } else { 0 }
+
+  if top < bottom {
+    last_horizon_adds_its_slices(horizons, property, top, bottom - 1)
+  }
+}
+
 proof fn total_is_within(
   horizons: [Horizon],
   interval: Interval,
