@@ -1,5 +1,7 @@
 // Exact decimal numbers, for measurements and their averages. With floats, a sum's rounding would
 // depend on where the horizons were split.
+part proofs/digits
+
 import big
 
 // A soil property can be as small as 1e-14 (a conductivity) or as large as 1e12 (cells per gram),
@@ -11,7 +13,12 @@ pub data Number { units: big.Integer }
 
 const one = Number { units: power_of_ten(places) }
 
-fn power_of_ten(exponent: Size) -> big.Integer { big.Integer.from_int(10).pow(exponent) }
+fn power_of_ten(exponent: Size) -> big.Integer {
+  claim result.value() == pow10(exponent)
+
+  proof powers_agree(exponent)
+  big.Integer.from_int(10).pow(exponent)
+}
 
 // For claims, which count in units of the last place.
 pub spec fn Number.exact(self) -> Int { @units.value() }
@@ -73,10 +80,31 @@ pub type SignificantDigits = Int where it >= 1
 
 // It keeps significant digits and not decimal places, so a small number never rounds to zero.
 pub fn Number.rounded(self, digits: SignificantDigits, rounding: Round) -> Number {
+  claim is_rounded(result.exact(), @exact(), digits, rounding)
+  claim (result.exact() < 0) == (@exact() < 0) and (result.exact() == 0) == (@exact() == 0)
+
+  proof rounding_keeps_first_digit(@units.magnitude.value(), digits)
   extra_digits = @units.magnitude.decimal().size - digits
   if extra_digits <= 0 { return self }
 
   step = power_of_ten(extra_digits)
   steps = @units.div_rounded(step, rounding) else panic("a power of ten isn't 0")
   Number { units: steps.mul(step) }
+}
+
+// Whether `rounded` is `exact` to that many significant digits, both in units of the last place.
+pub spec fn is_rounded(rounded: Int, exact: Int, digits: Int, rounding: Round) -> Bool {
+  step = pow10(decimal(max(exact, -exact)).size - digits)
+  rounded % step == 0 and big.is_rounded_quotient(rounded / step, exact, step, rounding)
+}
+
+pub proof fn only_one_rounds_down_to_one(share: Number, digits: SignificantDigits) {
+  require 0 <= share.exact() <= pow10(places)
+  claim 0 <= share.rounded(digits, :down).exact() <= share.exact()
+  claim (share.rounded(digits, :down).exact() == pow10(places)) == (share.exact() == pow10(places))
+
+  if share.exact() == pow10(places) and digits <= places {
+    digits_in_power(places)
+    pow10_of_sum(places + 1 - digits, digits - 1)
+  }
 }
