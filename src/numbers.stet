@@ -69,11 +69,42 @@ fn split_exponent(text: Str) -> (Str, Exponent)? {
 // The text has no exponent, and no zeros at the end of its fraction.
 Number is Shown {
   fn text(self) -> Text {
+    claim spells(result, @exact())
+    claim (result == "0") == (@exact() == 0)
+    claim (result == "1") == (@exact() == pow10(places))
+
     sign = if @units.negative { "-" } else { "" }
     digits = @units.magnitude.decimal().pad_start(places + 1, '0')
     point = digits.size - places
-    "{sign}{digits[..point]}.{digits[point..]}".without_trailing_zeros()
+    whole = digits[..point]
+    fraction = digits[point..].trim_end_chars("0")
+    proof padded_digits(@units.magnitude.value())
+    prove digits == padded(@units.magnitude.value())
+    proof digits_of_one()
+    proof split_at_point(digits, point, fraction)
+    proof parts_spell(sign, whole, fraction, @exact())
+    if fraction.is_empty() { "{sign}{whole}" } else { "{sign}{whole}.{fraction}" }
   }
+}
+
+// Whether the text is an optional minus sign, some digits and an optional fraction, whose value is
+// this many units of the last place.
+pub spec fn spells(text: [u8], units: Int) -> Bool {
+  is_negative = text.size > 0 and text[0] == '-'
+  (whole, after_point) = (if is_negative { text[1..] } else { text }).cut('.')
+  fraction = after_point else []
+  magnitude = value_of_digits(whole, 10) * pow10(places)
+    + value_of_digits(fraction, 10) * pow10(places - fraction.size)
+
+  whole.size > 0
+    and fraction.size <= places
+    and are_digits(whole)
+    and are_digits(fraction)
+    and units == if is_negative { -magnitude } else { magnitude }
+}
+
+pub spec fn are_digits(text: [u8]) -> Bool {
+  every byte in text { '0' <= byte <= '9' }
 }
 
 pub type SignificantDigits = Int where it >= 1
@@ -104,7 +135,7 @@ pub proof fn only_one_rounds_down_to_one(share: Number, digits: SignificantDigit
   claim (share.rounded(digits, :down).exact() == pow10(places)) == (share.exact() == pow10(places))
 
   if share.exact() == pow10(places) and digits <= places {
-    digits_in_power(places)
+    power_is_one_and_zeros(places)
     pow10_of_sum(places + 1 - digits, digits - 1)
   }
 }

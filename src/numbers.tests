@@ -26,6 +26,7 @@ test "a number is refused rather than rounded" {
 test "a number reads back from its text" (units: Int, shift: u8) {
   original = Number { units: big.Integer.from_int(units).mul(power_of_ten(shift)) }
   expect Number.read(original.text()) == original
+  expect original.text() == original.text().without_trailing_zeros()
 }
 
 test "rounding keeps significant digits" {
