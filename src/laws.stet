@@ -1,11 +1,12 @@
 // Rules that follow from what `average` claims. Nothing here is compiled.
 import big { is_rounded_quotient }
 import ./averages {
-  average, thickness_between, total_weight, weight_of, weighted_total, weighted_value,
+  Row, average, thickness_between, total_weight, weight_of, weighted_total, weighted_value,
 }
 import ./depths { Interval }
-import ./numbers { Number }
+import ./numbers { Number, SignificantDigits }
 import ./pits { Horizon, Pit, are_apart }
+import ./report
 
 // Whether `after` is `before` with the horizon at `at` cut in two. The halves may have any names.
 pub spec fn is_split(before: [Horizon], after: [Horizon], at: Int) -> Bool {
@@ -123,6 +124,26 @@ pub proof fn coverage_counts_the_sampled_slices(pit: Pit, interval: Interval, pr
   claim (coverage == pow10(numbers.places)) == has_no_gap(pit.horizons, interval, property)
 
   weight_counts_slices(pit.horizons, interval, property)
+}
+
+// However few digits are printed, they don't hide a gap, or hide or invent data.
+pub proof fn printing_hides_nothing(pit: Pit, name: Str, row: Row, digits: SignificantDigits) {
+  require row.average == average(pit, row.interval, row.property)
+
+  spec mean = report.row_cells(name, row, digits)[4]
+  spec coverage = report.row_cells(name, row, digits)[5]
+  spec has_no_data = not any horizon in pit.horizons {
+    has_data(horizon, row.interval, row.property)
+  }
+
+  claim (mean == "") == has_no_data
+  claim (coverage == "0") == has_no_data
+  claim (coverage == "1") == has_no_gap(pit.horizons, row.interval, row.property)
+
+  only_data_gives_a_value(pit, row.interval, row.property)
+  coverage_is_a_share(pit, row.interval, row.property)
+  coverage_counts_the_sampled_slices(pit, row.interval, row.property)
+  numbers.only_one_rounds_down_to_one(row.average.coverage, digits)
 }
 
 proof fn weight_counts_slices(horizons: [Horizon], interval: Interval, property: Str) {

@@ -2,23 +2,50 @@
 import csv
 import ./averages { Row }
 import ./depths { depth_text }
-import ./numbers { SignificantDigits }
+import ./numbers { SignificantDigits, spells }
 
 pub const header = "pit,top,bottom,property,mean,coverage\n"
 
 pub fn rows_text(pit_name: Str, rows: [Row], digits: SignificantDigits) -> Text {
-  var writer = csv.Writer.for_programs(',', line_ending: :lf)
-  for row in rows {
-    writer.write_cell(pit_name)
-    writer.write_cell(depth_text(row.interval.top))
-    writer.write_cell(depth_text(row.interval.bottom))
-    writer.write_cell(row.property)
-    writer.write_cell(row.average.mean.map(mean => mean.rounded(digits, :half_up).text()) else "")
+  // Whatever is in the names, a CSV reader finds just these cells.
+  claim csv.has_same_cells(
+    rows.map(row => row_cells(pit_name, row, digits)),
+    csv.table_of(result, ','),
+  )
 
-    // Rounding down means that a coverage of 1 is only printed if there's no gap at all.
-    writer.write_cell(row.average.coverage.rounded(digits, :down).text())
-    writer.end_row()
+  lines = rows.map(row => row_cells(pit_name, row, digits))
+  var writer = csv.Writer.for_programs(',', line_ending: :lf)
+  for at, cells in lines {
+    invariant csv.is_written_table(writer.pending_text(), lines[..at], ',', false)
+    invariant not writer.escapes_formulas() and writer.separator_byte() == ','
+
+    spec before = writer.pending_text()
+    writer.write_row(cells)
+    proof csv.written_table_grows(writer.pending_text(), before, lines, at, writer)
   }
 
+  proof csv.written_table_reads_back(writer.pending_text(), lines, ',', false)
   writer.take_text()
+}
+
+// Returns a cell for each heading in `header`.
+pub fn row_cells(pit_name: Str, row: Row, digits: SignificantDigits) -> List<Text> {
+  claim result.size == 6 and result[0] == pit_name and result[3] == row.property
+  claim result[1] == depth_text(row.interval.top) and result[2] == depth_text(row.interval.bottom)
+  claim match row.average.mean {
+    some(mean) => spells(result[4], mean.rounded(digits, :half_up).exact())
+    none => result[4] == ""
+  }
+
+  claim spells(result[5], row.average.coverage.rounded(digits, :down).exact())
+
+  [
+    pit_name,
+    depth_text(row.interval.top),
+    depth_text(row.interval.bottom),
+    row.property,
+    row.average.mean.map(mean => mean.rounded(digits, :half_up).text()) else "",
+    // Rounding down means that a coverage of 1 is only printed if there's no gap at all.
+    row.average.coverage.rounded(digits, :down).text(),
+  ]
 }
