@@ -114,9 +114,26 @@ pub fn PitFile.pit_names(self) -> List<Text> { @records_by_pit.keys() }
 
 // The name has to be one of `pit_names`.
 pub fn PitFile.pit(self, name: Str) -> Pit fails BadPit {
+  spec rows = @rows_of(name)
+
+  // Each row becomes a horizon, or else the pit is refused with a reason.
+  claim succeeds == make_a_pit(rows, @columns)
+  claim if fails BadPit { reasons } { reasons.size > 0 }
+  claim if succeeds {
+    result.horizons.size == rows.size
+      and every at, row in rows { is_horizon_of(result.horizons[at], row, @columns) }
+  }
+
   records = @records_by_pit.get(name) else panic("the file has a pit of this name")
   var horizons = List<Horizon>(), reasons = List<Text>()
-  for record in records {
+  for at, record in records {
+    invariant reasons.is_empty()
+      == every done in 0..at { is_readable(records[done].cells, @columns) }
+    invariant if reasons.is_empty() {
+      horizons.size == at
+        and every done in 0..at { is_horizon_of(horizons[done], records[done].cells, @columns) }
+    }
+
     if record.horizon(@columns, edit reasons) is some(horizon) { horizons.push(horizon) }
   }
 
@@ -131,6 +148,12 @@ pub fn PitFile.pit(self, name: Str) -> Pit fails BadPit {
 // Adds each mistake to `reasons`. If the depths are good, it still returns the horizon, so that a
 // mistyped measurement doesn't hide an overlap.
 fn Record.horizon(self, columns: Columns, edit reasons: List<Text>) -> Horizon? {
+  claim reasons.size >= old reasons.size
+  claim (reasons.size == old reasons.size) == is_readable(@cells, columns)
+  claim if is_readable(@cells, columns) {
+    result is some(horizon) and is_horizon_of(horizon, @cells, columns)
+  }
+
   name = @horizon_name(columns)
   interval = @interval(columns) catch mistake {
     reasons.push("{name}: {mistake}")
@@ -181,6 +204,50 @@ Mistake is Shown {
       :bad_number(column, cell) =>
         "{column} \"{cell}\" isn't NA or a number of up to {numbers.places} decimal places"
       :no_thickness => "the top isn't above the bottom"
+    }
+  }
+}
+
+// The claims are written in these terms. A row is its cells, without the spaces around them.
+
+spec fn PitFile.rows_of(self, name: Str) -> [List<Text>] {
+  records = @records_by_pit.get(name) else return []
+  records.map(record => record.cells)
+}
+
+spec fn cell_at(row: [Text], at: Int) -> Str { row.get(at) else "" }
+spec fn is_missing(cell: Str) -> Bool { cell == "" or cell == "NA" }
+
+spec fn depths_of(row: [Text], columns: Columns) -> Interval? {
+  top = try read_depth(cell_at(row, columns.top))
+  bottom = try read_depth(cell_at(row, columns.bottom))
+  if top < bottom { Interval { top, bottom } } else { none }
+}
+
+spec fn is_readable(row: [Text], columns: Columns) -> Bool {
+  depths_of(row, columns) is not none and every _, at in columns.properties {
+    is_missing(cell_at(row, at)) or Number.read(cell_at(row, at)) is not none
+  }
+}
+
+// Whether the horizon has the row's depths and measurements, and no others.
+spec fn is_horizon_of(horizon: Horizon, row: [Text], columns: Columns) -> Bool {
+  depths_of(row, columns) == horizon.depths and every property: Text {
+    if columns.properties.get(property) is some(at) and not is_missing(cell_at(row, at)) {
+      horizon.measurements.has(property)
+        and horizon.measurements.get(property) == Number.read(cell_at(row, at))
+    } else {
+      not horizon.measurements.has(property)
+    }
+  }
+}
+
+spec fn make_a_pit(rows: [List<Text>], columns: Columns) -> Bool {
+  every j in 0..rows.size {
+    is_readable(rows[j], columns) and every i in 0..j {
+      if depths_of(rows[i], columns) is some(a) and depths_of(rows[j], columns) is some(b) {
+        a.bottom <= b.top or b.bottom <= a.top
+      }
     }
   }
 }
