@@ -1,9 +1,11 @@
 // Reads a CSV file that has a row for each horizon.
+part pit_file_rules
+
 import csv
 import ./depths { Depth, Interval, max_depth, read_depth }
 import ./numbers { Number }
 import ./pits { Horizon, Pit }
-import ./sheets { next_row }
+import ./sheets { is_csv, next_row, rows_in }
 
 // Any other column that has a name is a property.
 const layout_columns: List<Text> = ["pit", "horizon", "top", "bottom"]
@@ -37,6 +39,12 @@ pub data BadPit { reasons: List<Text> }
 
 // Reads the properties that are chosen, in that order, or all of them if none is.
 pub fn PitFile.read(text: Str, chosen: [Text] = []) -> PitFile fails csv.ParseError | BadFile {
+  spec body = csv.without_bom(text, true)
+
+  // No file is refused without cause, and no row is lost, repeated or given to another pit.
+  claim if is_csv(body) { succeeds == is_usable(rows_in(body), chosen) }
+  claim if is_csv(body) and succeeds { result.holds(rows_in(body), chosen) }
+
   // Strict CSV has no spaces outside a cell's quotes. Only a file that has some pays for a copy.
   PitFile.read_strict(text, chosen) catch csv.ParseError {
     kind: :bare_quote | :text_after_quote,
@@ -47,9 +55,20 @@ pub fn PitFile.read(text: Str, chosen: [Text] = []) -> PitFile fails csv.ParseEr
 }
 
 fn PitFile.read_strict(text: Str, chosen: [Text]) -> PitFile fails csv.ParseError | BadFile {
+  spec body = csv.without_bom(text, true)
+  spec rows = rows_in(body)
+  claim if is_csv(body) { succeeds == is_usable(rows, chosen) }
+  claim if is_csv(body) and fails csv.ParseError { kind, .. } {
+    kind is :duplicate_column | :wrong_cell_count
+  }
+
+  claim if succeeds { result.holds(rows, chosen) }
+
   var reader = csv.reader(text, ',')
   headings = next_row(edit reader) else fail BadFile.missing_column("pit")
   names = headings.map(heading => column_name(heading))
+  prove headings == rows[0]
+  prove names == names_in(rows[0])
   if has_repeat(names) {
     fail csv.ParseError { line: reader.line, kind: :duplicate_column }
   }
@@ -57,7 +76,19 @@ fn PitFile.read_strict(text: Str, chosen: [Text]) -> PitFile fails csv.ParseErro
   columns = Columns.find(names, chosen)
 
   var records_by_pit = Map<Text, List<Record>>()
+  spec var done = 1
   while next_row(edit reader) is some(cells) {
+    invariant sheets.is_plain(reader) and if is_csv(body) { is_csv(reader.remaining()) }
+    invariant 1 <= done <= rows.size and rows[done..] == rows_in(reader.remaining())
+    invariant every at in 1..done {
+      rows[at].size == names.size and rows[at][columns.pit].size > 0
+    }
+
+    invariant are_grouped(records_by_pit, rows[1..done], columns.pit)
+
+    prove cells == rows[done]
+    prove rows[1..done + 1] == rows[1..done] + [rows[done]]
+    spec done += 1
     line = reader.line
     if cells.size != names.size { fail csv.ParseError { line, kind: :wrong_cell_count } }
     if cells[columns.pit].is_empty() { fail BadFile.unnamed_pit(line) }
@@ -69,6 +100,8 @@ fn PitFile.read_strict(text: Str, chosen: [Text]) -> PitFile fails csv.ParseErro
 
 // Any number of columns may have no name.
 fn has_repeat(names: [Text]) -> Bool {
+  claim result == not are_distinct(names)
+
   for at, name in names {
     if not name.is_empty() and names[..at].has(name) { return true }
   }
@@ -82,6 +115,9 @@ fn column_name(heading: Str) -> Text {
 }
 
 fn Columns.find(names: [Text], chosen: [Text]) -> Columns fails BadFile {
+  claim succeeds == has_columns(names, chosen)
+  claim if succeeds { result.are_found_in(names, chosen) }
+
   var columns = Columns {
     pit: required_column(names, "pit"),
     horizon: names.find("horizon"),
@@ -96,7 +132,14 @@ fn Columns.find(names: [Text], chosen: [Text]) -> Columns fails BadFile {
     fail :unknown_property(name)
   }
 
-  for name in if chosen.is_empty() { available[..] } else { chosen } {
+  wanted = if chosen.is_empty() { available[..] } else { chosen }
+  prove every name: Text { wanted.has(name) == is_wanted(names, chosen, name) }
+  for at, name in wanted {
+    invariant every other: Text {
+      columns.properties.get(other)
+        == if wanted[..at].has(other) { names.find(other) } else { none }
+    }
+
     columns.properties[name] = required_column(names, name)
   }
 
@@ -107,10 +150,18 @@ fn required_column(names: [Text], name: Str) -> Size fails BadFile {
   names.find(name) else fail :missing_column(name)
 }
 
-pub fn PitFile.properties(self) -> List<Text> { @columns.properties.keys() }
+pub fn PitFile.properties(self) -> List<Text> {
+  claim every name: Text { result.count_of(name) == Int(@columns.properties.has(name)) }
+
+  @columns.properties.keys()
+}
 
 // Returns the names in the order that they first appear.
-pub fn PitFile.pit_names(self) -> List<Text> { @records_by_pit.keys() }
+pub fn PitFile.pit_names(self) -> List<Text> {
+  claim every name: Text { result.count_of(name) == Int(@records_by_pit.has(name)) }
+
+  @records_by_pit.keys()
+}
 
 // The name has to be one of `pit_names`.
 pub fn PitFile.pit(self, name: Str) -> Pit fails BadPit {
@@ -204,50 +255,6 @@ Mistake is Shown {
       :bad_number(column, cell) =>
         "{column} \"{cell}\" isn't NA or a number of up to {numbers.places} decimal places"
       :no_thickness => "the top isn't above the bottom"
-    }
-  }
-}
-
-// The claims are written in these terms. A row is its cells, without the spaces around them.
-
-spec fn PitFile.rows_of(self, name: Str) -> [List<Text>] {
-  records = @records_by_pit.get(name) else return []
-  records.map(record => record.cells)
-}
-
-spec fn cell_at(row: [Text], at: Int) -> Str { row.get(at) else "" }
-spec fn is_missing(cell: Str) -> Bool { cell == "" or cell == "NA" }
-
-spec fn depths_of(row: [Text], columns: Columns) -> Interval? {
-  top = try read_depth(cell_at(row, columns.top))
-  bottom = try read_depth(cell_at(row, columns.bottom))
-  if top < bottom { Interval { top, bottom } } else { none }
-}
-
-spec fn is_readable(row: [Text], columns: Columns) -> Bool {
-  depths_of(row, columns) is not none and every _, at in columns.properties {
-    is_missing(cell_at(row, at)) or Number.read(cell_at(row, at)) is not none
-  }
-}
-
-// Whether the horizon has the row's depths and measurements, and no others.
-spec fn is_horizon_of(horizon: Horizon, row: [Text], columns: Columns) -> Bool {
-  depths_of(row, columns) == horizon.depths and every property: Text {
-    if columns.properties.get(property) is some(at) and not is_missing(cell_at(row, at)) {
-      horizon.measurements.has(property)
-        and horizon.measurements.get(property) == Number.read(cell_at(row, at))
-    } else {
-      not horizon.measurements.has(property)
-    }
-  }
-}
-
-spec fn make_a_pit(rows: [List<Text>], columns: Columns) -> Bool {
-  every j in 0..rows.size {
-    is_readable(rows[j], columns) and every i in 0..j {
-      if depths_of(rows[i], columns) is some(a) and depths_of(rows[j], columns) is some(b) {
-        a.bottom <= b.top or b.bottom <= a.top
-      }
     }
   }
 }

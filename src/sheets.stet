@@ -1,14 +1,71 @@
 // Reads CSV as people and spreadsheets write it, with stray spaces and empty rows.
 import csv
+import system { no_limit }
 import unicode
 
 // Returns the next row that isn't empty, without the spaces around its cells. An empty row may have
 // any number of cells, so this needs a `csv.reader`, which doesn't count them.
 pub fn next_row(edit reader: csv.Reader) -> List<Text>? fails csv.ParseError {
+  proved require is_plain(reader)
+  claim if succeeds { is_plain(reader) }
+  claim if is_csv((old reader).remaining()) { succeeds and is_csv(reader.remaining()) }
+  claim if succeeds {
+    match result {
+      some(cells) => rows_in((old reader).remaining()) == [cells] + rows_in(reader.remaining())
+      none => rows_in((old reader).remaining()).size == 0
+    }
+  }
+
+  spec var rest = reader.remaining()
   while reader.next() {
+    invariant rest == reader.remaining()
+    invariant is_plain(reader)
+    invariant if is_csv((old reader).remaining()) { is_csv(reader.remaining()) }
+    invariant rows_in(reader.remaining()) == rows_in((old reader).remaining())
+
     cells = reader.row.map(cell => Text(unicode.trim(cell)))
+    spec first = csv.table_of(rest, ',')[0]
+    prove cells == trimmed_row(first)
+    proof first_row_is_kept_if_filled(rest, first, reader.remaining())
+    spec rest = reader.remaining()
     if cells.any(cell => not cell.is_empty()) { return cells }
   }
 
   none
+}
+
+// Whether the reader is from `csv.reader`, and can go on.
+pub spec fn is_plain(reader: csv.Reader) -> Bool {
+  reader.separator_byte() == ','
+    and reader.names.size == 0
+    and reader.max_cells == no_limit
+    and not reader.is_exact()
+    and not reader.has_failed()
+}
+
+// Whether the text is strict CSV, though its rows may differ in length.
+pub spec fn is_csv(text: [u8]) -> Bool { csv.is_table(text, ',', no_limit) }
+
+// The rows that the csv library's grammar finds in a text, trimmed, apart from the empty ones.
+pub spec fn rows_in(text: [u8]) -> [List<List<u8>>] {
+  opaque
+  csv.table_of(text, ',').map(row => trimmed_row(row)).filter(row => is_filled(row))
+}
+
+spec fn is_filled(row: [List<u8>]) -> Bool {
+  any cell in row { cell.size > 0 }
+}
+
+spec fn trimmed_row(row: [List<u8>]) -> [List<u8>] { row.map(cell => trimmed(cell)) }
+
+// Every cell is text. The test is only there for the prover.
+spec fn trimmed(cell: [u8]) -> [u8] {
+  if is_utf8(cell) and cell.size <= Size.max_items() { unicode.trim(cell) } else { cell }
+}
+
+proof fn first_row_is_kept_if_filled(text: [u8], first: [List<u8>], rest: [u8]) {
+  require csv.table_of(text, ',') == [first] + csv.table_of(rest, ',')
+
+  spec row = trimmed_row(first)
+  claim rows_in(text) == if is_filled(row) { [row] + rows_in(rest) } else { rows_in(rest) }
 }

@@ -1,0 +1,123 @@
+// The terms that pit_file's claims are written in. Nothing here is compiled.
+part of pit_file
+
+// ## From the file to each pit's rows
+// A row is its cells, as `sheets.rows_in` gives them. The first row has the headings.
+
+// Whether the file has none of the mistakes that refuse all of it.
+spec fn is_usable(rows: [List<List<u8>>], chosen: [Text]) -> Bool {
+  headings = rows.first() else return false
+  names = names_in(headings)
+  pit = names.find("pit") else return false
+  are_distinct(names)
+    and has_columns(names, chosen)
+    and every at in 1..rows.size { rows[at].size == names.size and rows[at][pit].size > 0 }
+}
+
+spec fn PitFile.holds(self, rows: [List<List<u8>>], chosen: [Text]) -> Bool {
+  rows.size > 0
+    and @columns.are_found_in(names_in(rows[0]), chosen)
+    and are_grouped(@records_by_pit, rows[1..], @columns.pit)
+}
+
+// Whether each name has just the rows with that name in `column`, in their order.
+spec fn are_grouped(groups: Map<Text, List<Record>>, rows: [List<List<u8>>], column: Int) -> Bool {
+  every name: Text {
+    own = rows.filter(row => row.get(column) == name)
+    match groups.get(name) {
+      some(records) => own.size > 0 and records.map(record => record.cells) == own
+      none => own.size == 0
+    }
+  }
+}
+
+spec fn Columns.are_found_in(self, names: [List<u8>], chosen: [Text]) -> Bool {
+  names.find("pit") == @pit
+    and names.find("top") == @top
+    and names.find("bottom") == @bottom
+    and names.find("horizon") == @horizon
+    and every name: Text {
+      @properties.get(name) == if is_wanted(names, chosen, name) { names.find(name) } else { none }
+    }
+}
+
+spec fn has_columns(names: [List<u8>], chosen: [Text]) -> Bool {
+  names.has("pit")
+    and names.has("top")
+    and names.has("bottom")
+    and any name in names { is_property(names, name) }
+    and every name in chosen { is_property(names, name) }
+}
+
+spec fn names_in(headings: [List<u8>]) -> [List<u8>] {
+  headings.map(heading => if is_layout(heading.lower_ascii()) {
+    heading.lower_ascii()
+  } else {
+    heading
+  })
+}
+
+// Any number of columns may have no name.
+spec fn are_distinct(names: [List<u8>]) -> Bool {
+  every j in 0..names.size {
+    every i in 0..j { names[j] == "" or names[i] != names[j] }
+  }
+}
+
+spec fn is_layout(name: [u8]) -> Bool {
+  name == "pit" or name == "horizon" or name == "top" or name == "bottom"
+}
+
+spec fn is_property(names: [List<u8>], name: [u8]) -> Bool {
+  names.has(name) and name != "" and not is_layout(name)
+}
+
+spec fn is_wanted(names: [List<u8>], chosen: [Text], name: Str) -> Bool {
+  is_property(names, name) and (chosen.size == 0 or chosen.has(name))
+}
+
+// ## From a pit's rows to its horizons
+
+spec fn PitFile.rows_of(self, name: Str) -> [List<Text>] {
+  records = @records_by_pit.get(name) else return []
+  records.map(record => record.cells)
+}
+
+// Whether every row can be read, and no two overlap.
+spec fn make_a_pit(rows: [List<Text>], columns: Columns) -> Bool {
+  every j in 0..rows.size {
+    is_readable(rows[j], columns) and every i in 0..j {
+      if depths_of(rows[i], columns) is some(a) and depths_of(rows[j], columns) is some(b) {
+        a.bottom <= b.top or b.bottom <= a.top
+      }
+    }
+  }
+}
+
+spec fn is_readable(row: [Text], columns: Columns) -> Bool {
+  depths_of(row, columns) is not none and every _, at in columns.properties {
+    is_missing(cell_at(row, at)) or Number.read(cell_at(row, at)) is not none
+  }
+}
+
+// Whether the horizon has the row's depths and measurements, and no others.
+spec fn is_horizon_of(horizon: Horizon, row: [Text], columns: Columns) -> Bool {
+  depths_of(row, columns) == horizon.depths and every property: Text {
+    if columns.properties.get(property) is some(at) and not is_missing(cell_at(row, at)) {
+      horizon.measurements.has(property)
+        and horizon.measurements.get(property) == Number.read(cell_at(row, at))
+    } else {
+      not horizon.measurements.has(property)
+    }
+  }
+}
+
+spec fn depths_of(row: [Text], columns: Columns) -> Interval? {
+  top = try read_depth(cell_at(row, columns.top))
+  bottom = try read_depth(cell_at(row, columns.bottom))
+  if top < bottom { Interval { top, bottom } } else { none }
+}
+
+spec fn cell_at(row: [Text], at: Int) -> Str { row.get(at) else "" }
+
+spec fn is_missing(cell: Str) -> Bool { cell == "" or cell == "NA" }
