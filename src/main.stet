@@ -5,7 +5,7 @@ import system
 import ./averages
 import ./depths { Interval }
 import ./numbers { SignificantDigits }
-import ./pit_file { PitFile }
+import ./pit_file { BadPit, PitFile }
 import ./report
 
 // Averages each pit's horizons over the same depth intervals, and prints the results as CSV.
@@ -73,23 +73,55 @@ fn run(options: Options) -> Outcome {
 }
 
 fn print_results(file: PitFile, options: Options) -> Outcome {
-  properties = file.properties()
+  spec names = file.pit_names()
+
+  // Each pit that isn't refused is printed once, and the outcome says whether that's all of them.
+  claim if succeeds {
+    io.printed() == report.header + names.flat_map(name => printed_for(file, name, options))
+  }
+
+  claim if succeeds {
+    result
+      == if every name in names { results_text(file, name, options) succeeds } {
+        :done
+      } else {
+        :pits_refused
+      }
+  }
+
   var outcome = Outcome.done
   io.with_stdout(print => {
     print(report.header)
     for name in file.pit_names() {
-      pit = file.pit(name) catch refusal {
+      text = results_text(file, name, options) catch refusal {
         for reason in refusal.reasons { complain("pit {name} is refused: {reason}") }
         outcome = :pits_refused
         continue
       }
 
-      rows = averages.harmonize(pit, options.intervals.list, properties)
-      print(report.rows_text(name, rows, options.digits))
+      print(text)
     }
   })
 
   outcome
+}
+
+fn results_text(file: PitFile, name: Str, options: Options) -> Text fails BadPit {
+  claim succeeds == (file.pit(name) succeeds)
+  claim if succeeds {
+    result == report.rows_text(
+      name,
+      averages.harmonize(file.pit(name), options.intervals.list, file.properties()),
+      options.digits,
+    )
+  }
+
+  rows = averages.harmonize(file.pit(name), options.intervals.list, file.properties())
+  report.rows_text(name, rows, options.digits)
+}
+
+spec fn printed_for(file: PitFile, name: Str, options: Options) -> [u8] {
+  if results_text(file, name, options) returns text { text.bytes } else { [] }
 }
 
 // Prints one line on standard error, with any control characters from the file escaped.

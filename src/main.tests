@@ -73,6 +73,14 @@ test "a refused pit prints no rows, and the others are unaffected" with scenario
   })
 }
 
+test "a line of spaces or commas changes nothing" with scenarios {
+  empty = each("   ", ",,")
+  with_tool(() => {
+    expect run_command("- --intervals 0-10", input: "pit,top,bottom,clay\na,0,10,4\n{empty}\n")
+      == CommandResult { stdout: "pit,top,bottom,property,mean,coverage\na,0,10,clay,4,1\n" }
+  })
+}
+
 test "a file with no pits gives just the header" with scenarios {
   with_tool(() => {
     expect run_command("-", input: "pit,top,bottom,clay\n")
@@ -91,6 +99,10 @@ test "a file that can't be used prints no results" with scenarios {
     expect run_command("pits.csv") == bad_input("pits.csv: the text isn't UTF-8")
     write_file("pits.csv", "pit,top,clay\n")
     expect run_command("pits.csv") == bad_input(`pits.csv: there's no column named "bottom"`)
+    write_file("pits.csv", "pit,top,bottom\n")
+    expect run_command("pits.csv") == bad_input("pits.csv: there's no column of measurements")
+    write_file("pits.csv", "pit,top,bottom,clay\np,0,5,1\n ,5,9,1\n")
+    expect run_command("pits.csv") == bad_input("pits.csv: the pit has no name, on line 3")
     write_file("pits.csv", "pit,top,bottom,clay\np,0,5,1\nq,0,5,\"1\n")
     expect run_command("pits.csv") == bad_input("pits.csv: a quote isn't closed, on line 3")
   })
