@@ -1,5 +1,6 @@
 // These tests run the real main on a simulated machine.
 import server/scenarios { CommandResult, run_command, write_file }
+import ./numbers { Number }
 
 fn with_tool(scene: fn()) { scenarios.run(main, autostart: false, scene) }
 
@@ -105,5 +106,90 @@ test "a file that can't be used prints no results" with scenarios {
     expect run_command("pits.csv") == bad_input("pits.csv: the pit has no name, on line 3")
     write_file("pits.csv", "pit,top,bottom,clay\np,0,5,1\nq,0,5,\"1\n")
     expect run_command("pits.csv") == bad_input("pits.csv: a quote isn't closed, on line 3")
+  })
+}
+
+// With so few names and depths, generated rows often share a pit, touch and overlap.
+type PitName = west | east | north
+type Top = Int where 0 <= it <= 11
+type Thickness = Int where 0 <= it <= 3
+type Commas = Int where 0 <= it <= 5
+type Clay = measured(i8) | empty | not_available | mistyped
+data Layer { pit: PitName, top: Top, thickness: Thickness, clay: Clay, is_quoted: Bool }
+type Line = layer(Layer) | blank(Commas)
+type Lines = List<Line> where it.size <= 12
+
+fn Layer.covers(self, depth: Int) -> Bool { @top <= depth < @top + @thickness }
+
+fn line_text(line: Line) -> Text {
+  match line {
+    :blank(commas) => " {",".repeat(commas)}"
+    :layer(layer) => {
+      name = if layer.is_quoted { " \"{layer.pit.name}\" " } else { "{layer.pit.name}" }
+      clay = match layer.clay {
+        :measured(value) => "{value}"
+        :empty => ""
+        :not_available => "NA"
+        :mistyped => "<1"
+      }
+
+      "{layer.top + layer.thickness}, {clay} ,{name},{layer.top}"
+    }
+  }
+}
+
+fn is_at_fault(layer: Layer, layers: [Layer]) -> Bool {
+  for depth in layer.top..layer.top + layer.thickness {
+    if layers.count(other => other.pit == layer.pit and other.covers(depth)) > 1 { return true }
+  }
+
+  layer.thickness == 0 or layer.clay is :mistyped
+}
+
+// The mean and the coverage from 2 to 12, from slices that are one unit thick.
+fn modeled_cells(pit: PitName, layers: [Layer]) -> Text {
+  var sum = 0, count = 0
+  for depth in 2..12 {
+    for layer in layers {
+      if layer.pit == pit and layer.covers(depth) and layer.clay is :measured(value) {
+        sum += value
+        count += 1
+      }
+    }
+  }
+
+  if count == 0 { return ",0" }
+  mean = Number.whole(sum).divided_by(count).rounded(6, :half_up)
+  if count == 10 { "{mean},1" } else { "{mean},0.{count}" }
+}
+
+test "an untidy file gives a model's rows, and just its faulty lines are named" (lines: Lines)
+    with scenarios {
+  layers = lines.filter_map(line => if line is :layer(layer) { layer } else { none })
+  var pits = List<PitName>(), expected = "pit,top,bottom,property,mean,coverage\n"
+  for layer in layers { pits.push_unique(layer.pit) }
+  for pit in pits {
+    if layers.any(layer => layer.pit == pit and is_at_fault(layer, layers)) { continue }
+    expected.add("{pit.name},2,12,clay,{modeled_cells(pit, layers)}\n")
+  }
+
+  with_tool(() => {
+    input = "Bottom,clay,Pit,Top\n{lines.map(line => line_text(line)).join("\n")}"
+    found = run_command("- --intervals 2-12", input: input)
+    expect found.stdout == expected
+    expect found.exit_code == if layers.any(layer => is_at_fault(layer, layers)) { 1 } else { 0 }
+
+    for at, line in lines {
+      naming = found.stderr.lines().filter(message => {
+        message.contains("line {at + 2}:") or message.contains("line {at + 2} (")
+      })
+
+      if line is :layer(layer) and is_at_fault(layer, layers) {
+        expect naming.size > 0
+        expect naming.all(message => message.starts_with("harmonize: pit {layer.pit.name} is "))
+      } else {
+        expect naming.is_empty()
+      }
+    }
   })
 }

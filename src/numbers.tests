@@ -23,6 +23,31 @@ test "a number is refused rather than rounded" {
   expect Number.read(each("1e-41", "1.5e-40", "1e1000", "1e-9223372036854775808")) is none
 }
 
+type Shift = Int where -60 <= it <= 60
+type Point = Int where 0 <= it <= 12
+
+// The model moves the point one place at a time, and gives up if that would drop a digit.
+test "any spelling is read exactly, or else refused" (n: i32, point: Point, exponent: Shift) {
+  digits = Int(n).abs().zero_pad(12)
+  text = "{if n < 0 { "-" } else { "" }}{digits[..point]}.{digits[point..]}e{exponent}"
+
+  var kept = Int(n), zeros = 40 + exponent - (12 - point)
+  while zeros < 0 and kept % 10 == 0 {
+    kept /= 10
+    zeros += 1
+  }
+
+  expect Number.read(text)?.units
+    == if zeros < 0 { none } else { big.Integer.parse_decimal("{kept}{"0".repeat(zeros)}") }
+}
+
+test "a number may have 5,000 digits, and an exponent up to 999" {
+  expect number("9".repeat(5000)).text() == "9".repeat(5000)
+  expect number("1e999").text() == "1{"0".repeat(999)}"
+  expect number("1{"0".repeat(999)}e-999") == Number.whole(1)
+  expect Number.read(each("9".repeat(5001), "0e1000", "0e-1000")) is none
+}
+
 test "a number reads back from its text" (units: Int, shift: u8) {
   original = Number { units: big.Integer.from_int(units).mul(power_of_ten(shift)) }
   expect Number.read(original.text()) == original
