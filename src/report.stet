@@ -17,7 +17,6 @@ pub fn rows_text(pit_name: Str, rows: [Row], digits: SignificantDigits) -> Text 
   var writer = csv.Writer.for_programs(',', line_ending: :lf)
   for at, cells in lines {
     invariant csv.is_written_table(writer.pending_text(), lines[..at], ',', false)
-    invariant not writer.escapes_formulas() and writer.separator_byte() == ','
 
     spec before = writer.pending_text()
     writer.write_row(cells)

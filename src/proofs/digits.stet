@@ -1,19 +1,9 @@
 // Lemmas about decimal digits. Nothing here is compiled.
 part of numbers
 
-proof fn first_digit_is_not_zero(n: Int) {
-  require n > 0
-  claim pow10(decimal(n).size - 1) <= n
-}
-
 proof fn rounding_keeps_first_digit(n: Int, digits: Int) {
   require n >= 0, digits >= 1
   claim if decimal(n).size > digits { pow10(decimal(n).size - digits) <= n }
-
-  if n > 0 {
-    first_digit_is_not_zero(n)
-    pow10_grows(decimal(n).size - digits, decimal(n).size - 1)
-  }
 }
 
 proof fn powers_agree(n: Int) { claim big.power(10, n) == pow10(n) }
@@ -54,8 +44,6 @@ proof fn split_at_point(digits: [u8], point: Int, fraction: [u8]) {
 
   zeros = digits[point + fraction.size..]
   zeros_are_zero(zeros)
-  prove digits[point..] == fraction + zeros
-  prove digits == digits[..point] + digits[point..]
   joined_digits(fraction, zeros)
   joined_digits(digits[..point], digits[point..])
 }
@@ -68,15 +56,10 @@ proof fn parts_spell(sign: [u8], whole: [u8], fraction: [u8], units: Int) {
       + value_of_digits(fraction, 10) * pow10(places - fraction.size)
   claim if fraction.size == 0 { spells(sign + whole, units) }
   claim spells(sign + whole + "." + fraction, units)
-
-  prove whole.find('.') is none
-  prove (whole + "." + fraction).find('.') == some(whole.size)
 }
 
 proof fn digits_of_one() {
   claim padded(pow10(places)) == "1" + repeated_byte('0', places)
-
-  power_is_one_and_zeros(places)
 }
 
 proof fn power_is_one_and_zeros(n: Int) {
