@@ -49,8 +49,29 @@ It's these modules in src/, which do no input or output. examples/library.stet i
 For the library, with any horizons and any interval:
 - A mean is the thickness-weighted average of the horizons that have that measurement, cut off after 40 decimal places. It lies between the lowest and the highest of those inside the interval, so a gap or a missing measurement can't pull it toward zero.
 - There's a mean exactly when some of the interval has data.
-- Coverage is the thickness that had data over the interval's thickness, cut off in the same way. It's from 0 to 1, and is 0 only when there's no mean.
-- A pit is refused exactly when two of its horizons overlap, and touching isn't overlapping. The refusal holds every horizon that overlaps another.
+- Coverage is the thickness that had data over the interval's thickness, cut off in the same way. It's from 0 to 1. It's 0 exactly when there's no mean, and 1 exactly when every depth in the interval has data.
+- `harmonize` gives each interval and property a row of its own, in the order given.
+- A pit is refused exactly when two of its horizons overlap, and touching isn't overlapping. The refusal holds every horizon that overlaps another, and each of its pairs is two of the pit's horizons that do overlap.
 - Splitting a horizon into two with the same values changes no mean and no coverage, nor whether the pit is refused. Reordering the horizons changes no mean or coverage either.
 
-Reading numbers, files and options, rounding and printing the results, the order of the rows and the wording of refusals are only tested. One test compares the built command's output for 1,000 pits with exact fractions in Python. Overflow and indexes that the compiler can't rule out are checked at run time.
+For the command's input, with any text that's valid CSV:
+- The file is refused exactly when it lacks or repeats a column, has no property or not one that you asked for, or has a row with no pit name or the wrong number of cells. Empty rows are ignored.
+- Every other row below the headings goes to the pit that it names, once, and its cells are read by their headings.
+- A pit is refused, with at least one reason, exactly when a depth or a measurement can't be read, a top isn't above its bottom, or two rows overlap. Otherwise each row becomes one horizon, with that row's depths and measurements and no others. An empty cell or `NA` becomes no measurement.
+
+For its output, once the file has been read, with any `--digits`:
+- Unless writing fails, it's the header and then the rows of each pit that wasn't refused, once each. They read back as CSV with the same cells, whatever is in the names.
+- A printed mean is the library's, rounded to the nearest, and a printed coverage is the library's, rounded down. Neither rounds to 0 unless it was 0.
+- The mean is empty, and the coverage prints as 0, exactly when there's no data. The coverage prints as 1 exactly when there's no gap.
+
+The proofs are about runs that finish, and they rely on what Stet's own libraries claim about CSV and big integers. Overflow and indexes that the compiler can't rule out are checked at run time.
+
+## What's only tested
+
+- Which texts count as a depth or a measurement, and which number each one stands for. The proofs take these two readers' answers as given.
+- Which characters count as spaces, and reading a file that has spaces outside a cell's quotes, which isn't valid CSV. Refusing other invalid CSV is only tested too.
+- The wording of a refusal, and that it gives the line of every faulty row and of no other.
+- The order of the pits and of the properties, and how the header and the depths are printed.
+- The options, the exit codes, and the few lines of src/main.stet that load the file and hand it to the proved steps.
+
+One test compares the built command's output for 1,000 pits with exact fractions in Python. Another runs the command on generated files that have gaps, overlaps, mistyped cells and empty rows, and compares its rows, refusals and exit code with a plain model's.
