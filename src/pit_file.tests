@@ -39,6 +39,17 @@ test "any other stray quote refuses the file" {
   }
 }
 
+test "two ditto marks don't hide the row between them" {
+  text = """
+    pit, top, bottom, clay, notes
+    a, 0, 10, 4, roots
+    a, 10, 20, 5, "
+    a, 20, 30, 60, "
+    """
+
+  expect PitFile.read(text, ["clay"]) fails csv.ParseError { line: 3, kind: :bare_quote }
+}
+
 test "an empty row is ignored, wherever it is and however many cells it has" {
   empty = each("", "  ", "\t\u{a0}", ",,", ",,,", " , ,,,,", `""`)
   header = "pit,top,bottom,clay"
