@@ -50,6 +50,39 @@ test "two ditto marks don't hide the row between them" {
   expect PitFile.read(text, ["clay"]) fails csv.ParseError { line: 3, kind: :bare_quote }
 }
 
+table Note   | cell: Str               | is_stray: Bool {
+  plain      | "roots"                 | false
+  quoted     | `"roots, few"`          | false
+  spaced     | ` "a ""B"", b" `        | false
+  on_3_lines | "\"a\n \"\"b\"\" \nc\"" | false
+  ditto      | ` "`                    | true
+  unclosed   | ` "roots`               | true
+  inches     | `stones to 2"`          | true
+}
+
+type Notes = List<Note> where 1 <= it.size <= 6
+
+test "every typed row becomes a horizon, or the first stray quote is named" (notes: Notes) {
+  line_end = each("\n", "\r\n")
+  var text = "pit,top,bottom,clay,notes{line_end}"
+  var expected = List<Text>()
+  var stray_lines = List<Int>()
+  for at, note in notes {
+    line = text.count("\n") + 1
+    if note.is_stray { stray_lines.push(line) }
+    expected.push("line {line}")
+    text.add("a,{at},{at + 1},4,{note.cell}{line_end}")
+  }
+
+  file = PitFile.read(text, ["clay"]) catch csv.ParseError(error) {
+    expect error.line == stray_lines.first()
+    return
+  }
+
+  expect file.pit("a").horizons.map(horizon => horizon.name) == expected
+  expect stray_lines.is_empty()
+}
+
 test "an empty row is ignored, wherever it is and however many cells it has" {
   empty = each("", "  ", "\t\u{a0}", ",,", ",,,", " , ,,,,", `""`)
   header = "pit,top,bottom,clay"
