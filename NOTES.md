@@ -20,6 +20,7 @@
 - The whole file is refused, with no output, if it isn't UTF-8 CSV with commas, lacks or repeats a column, or has a row with no pit name or the wrong number of cells.
 - Rows with the same pit name are one pit, wherever they are in the file. Pits are printed in the order that they first appear.
 - Spaces around a cell are ignored, and so are columns with no heading.
+- Outside a cell's quotes, that covers just plain spaces and tabs, in a row that's on one line. Any others refuse the file, so that a stray quote can't swallow the rows below it.
 - A row with nothing but spaces and commas is ignored, however many cells it has, even above the headings.
 - The headings pit, horizon, top and bottom may have any capitals. Capitals do matter in the names of pits and properties.
 - The intervals may overlap each other, and are printed in the order given.

@@ -50,7 +50,7 @@ pub fn PitFile.read(text: Str, chosen: [Text] = []) -> PitFile fails csv.ParseEr
     kind: :bare_quote | :text_after_quote,
     ..,
   } {
-    PitFile.read_strict(csv.repair(text, ',', csv.Leniency { trim_around_quotes: true }), chosen)
+    PitFile.read_strict(sheets.trim_around_quotes(text), chosen)
   }
 }
 

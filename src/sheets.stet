@@ -34,6 +34,24 @@ pub fn next_row(edit reader: csv.Reader) -> List<Text>? fails csv.ParseError {
   none
 }
 
+// Drops the spaces and tabs outside a cell's quotes, but only in rows that are on one line.
+// Otherwise a stray quote after a space, such as a ditto mark, would swallow the rows below it.
+pub fn trim_around_quotes(text: Str) -> Text {
+  var output = "", ends_in_quotes = false
+  for line in text.split('\n') {
+    starts_in_quotes = ends_in_quotes
+    if line.count("\"") % 2 == 1 { ends_in_quotes = not ends_in_quotes }
+    if starts_in_quotes or ends_in_quotes {
+      output.add("{line}\n")
+    } else {
+      output.add(csv.repair("{line}\n", ',', csv.Leniency { trim_around_quotes: true }))
+    }
+  }
+
+  _ = output.pop()  // The last part had no line break after it.
+  output
+}
+
 // Whether the reader is from `csv.reader`, and can go on.
 pub spec fn is_plain(reader: csv.Reader) -> Bool {
   reader.separator_byte() == ','
