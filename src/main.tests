@@ -109,6 +109,15 @@ test "a file that can't be used prints no results" with scenarios {
   })
 }
 
+test "two joined files aren't read by the first one's headings" with scenarios {
+  first = "pit,top,bottom,clay,sand\na,0,30,10,80\n"
+  second = "pit,top,bottom,sand,clay\nb,0,30,80,10\n"
+  with_tool(() => {
+    expect run_command("- --intervals 0-30", input: "{first}{second}")
+      == bad_input("-: there's a second row of headings, on line 3, and it differs from the first")
+  })
+}
+
 // With so few names and depths, generated rows often share a pit, touch and overlap.
 type PitName = west | east | north
 type Top = Int where 0 <= it <= 11
