@@ -1,3 +1,5 @@
+import random
+
 // Describes each of a pit's horizons, or else gives the reasons why it's refused.
 fn described(text: Str, name: Str) -> List<Text> {
   file = PitFile.read(text)
@@ -140,4 +142,43 @@ test "a mistake that belongs to no pit refuses the file" {
   expect PitFile.read("pit,top,bottom,clay\np,0,5,1\n,5,9,1\n") fails BadFile.unnamed_pit(3)
   expect PitFile.read("pit,top,bottom,clay\np,0,5\n") fails csv.ParseError { line: 2, .. }
   expect PitFile.read("pit,top,Top,bottom,clay\n") fails csv.ParseError { line: 1, .. }
+}
+
+// A file of one pit, with its columns in the order given.
+fn survey(name: Str, headings: [Text]) -> Text {
+  cells = Map<Text, Text>.of_pairs([
+    ("Pit", name),
+    ("top", "0"),
+    ("BOTTOM", "30"),
+    ("clay", "10"),
+    ("sand", "80"),
+    ("silt", "5"),
+  ])
+
+  "{headings.join(",")}\n{headings.map(heading => cells[heading]).join(",")}\n"
+}
+
+test "joined files are read just if their headings are the same" (seed: u64) {
+  var rng = random.new(seed)
+  var first: List<Text> = ["Pit", "top", "BOTTOM", "clay", "sand"]
+  rng.shuffle(edit first)
+  var second = copy first
+  second.swap(rng.below(5), rng.below(5))
+  if each(false, true) {
+    second = second.map(heading => heading.replace("sand", "silt"))
+  }
+
+  text = "{survey("a", first)}{each("", "\u{feff}", "\u{feff} ")}{survey("b", second)}"
+  if first == second {
+    expect described(text, "b") == described("\n\n{survey("b", second)}", "b")
+  } else {
+    expect PitFile.read(text) fails BadFile(_)
+  }
+}
+
+test "a horizon isn't taken for headings because of its words" {
+  text = "pit,horizon,top,bottom,clay,slope\npit,top,0,5,1,bottom\ntop,bottom,?,5,1,\n"
+  file = PitFile.read(text, ["clay"])
+  expect file.pit("pit").horizons.size == 1
+  expect file.pit("top") fails BadPit { .. }
 }

@@ -8,10 +8,28 @@ part of pit_file
 spec fn is_usable(rows: [List<List<u8>>], chosen: [Text]) -> Bool {
   headings = rows.first() else return false
   names = names_in(headings)
-  pit = names.find("pit") else return false
   are_distinct(names)
     and has_columns(names, chosen)
-    and every at in 1..rows.size { rows[at].size == names.size and rows[at][pit].size > 0 }
+    and every at in 1..rows.size { fits_under(rows[at], names) }
+}
+
+spec fn fits_under(row: [List<u8>], names: [List<u8>]) -> Bool {
+  row.size == names.size
+    and names.find("pit") is some(pit)
+    and row[pit].size > 0
+    and names.find("top") is some(top)
+    and if not is_depth(row[top]) { not gives_other_names(row, names) }
+}
+
+// Whether the row could be the headings of another file, whose columns aren't these.
+spec fn gives_other_names(row: [List<u8>], names: [List<u8>]) -> Bool {
+  own = names_in(row.map(cell => sheets.trimmed(csv.without_bom(cell, true))))
+  own != names and own.has("pit") and own.has("top") and own.has("bottom")
+}
+
+// Every cell is text. The other tests are only there for the prover.
+spec fn is_depth(cell: [u8]) -> Bool {
+  is_utf8(cell) and cell.size <= Size.max_items() and read_depth(cell) is not none
 }
 
 spec fn PitFile.holds(self, rows: [List<List<u8>>], chosen: [Text]) -> Bool {

@@ -77,7 +77,7 @@ spec fn is_filled(row: [List<u8>]) -> Bool {
 spec fn trimmed_row(row: [List<u8>]) -> [List<u8>] { row.map(cell => trimmed(cell)) }
 
 // Every cell is text. The test is only there for the prover.
-spec fn trimmed(cell: [u8]) -> [u8] {
+pub spec fn trimmed(cell: [u8]) -> [u8] {
   if is_utf8(cell) and cell.size <= Size.max_items() { unicode.trim(cell) } else { cell }
 }
 
