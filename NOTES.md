@@ -18,6 +18,7 @@
 - Input is never rounded or guessed at. A depth or a measurement that can't be read exactly, such as `<0.1`, refuses its pit.
 - A refusal names each offending layer at least once, but needn't list every pair that overlaps.
 - The whole file is refused, with no output, if it isn't UTF-8 CSV with commas, lacks or repeats a column, or has a row with no pit name or the wrong number of cells.
+- Where files were joined, a later row of headings that differs from the first refuses the whole file. One that's the same is reported as a refused pit, and the real pits are still printed. A row counts as headings if it has the cells pit, top and bottom, and no top depth.
 - Rows with the same pit name are one pit, wherever they are in the file. Pits are printed in the order that they first appear.
 - Spaces around a cell are ignored, and so are columns with no heading.
 - Outside a cell's quotes, that covers just plain spaces and tabs, in a row that's on one line. Any others refuse the file, so that a stray quote can't swallow the rows below it.

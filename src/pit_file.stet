@@ -2,6 +2,7 @@
 part pit_file_rules
 
 import csv
+import unicode
 import ./depths { Depth, Interval, max_depth, read_depth }
 import ./numbers { Number }
 import ./pits { Horizon, Pit }
@@ -22,6 +23,7 @@ pub type BadFile =
   | no_properties
   | unknown_property(Text)
   | unnamed_pit(line: Size)
+  | other_headings(line: Size)
 
 BadFile is Shown {
   fn text(self) -> Text {
@@ -30,6 +32,8 @@ BadFile is Shown {
       :no_properties => "there's no column of measurements"
       :unknown_property(name) => "there's no property named \"{name}\""
       :unnamed_pit(line) => "the pit has no name, on line {line}"
+      :other_headings(line) =>
+        "there's a second row of headings, on line {line}, and it differs from the first"
     }
   }
 }
@@ -80,10 +84,7 @@ fn PitFile.read_strict(text: Str, chosen: [Text]) -> PitFile fails csv.ParseErro
   while next_row(edit reader) is some(cells) {
     invariant sheets.is_plain(reader) and if is_csv(body) { is_csv(reader.remaining()) }
     invariant 1 <= done <= rows.size and rows[done..] == rows_in(reader.remaining())
-    invariant every at in 1..done {
-      rows[at].size == names.size and rows[at][columns.pit].size > 0
-    }
-
+    invariant every at in 1..done { fits_under(rows[at], names) }
     invariant are_grouped(records_by_pit, rows[1..done], columns.pit)
 
     prove cells == rows[done]
@@ -92,6 +93,10 @@ fn PitFile.read_strict(text: Str, chosen: [Text]) -> PitFile fails csv.ParseErro
     line = reader.line
     if cells.size != names.size { fail csv.ParseError { line, kind: :wrong_cell_count } }
     if cells[columns.pit].is_empty() { fail BadFile.unnamed_pit(line) }
+    if read_depth(cells[columns.top]) is none and are_other_headings(cells, names) {
+      fail BadFile.other_headings(line)
+    }
+
     records_by_pit.get_or_insert(cells[columns.pit], []).push(Record { line, cells })
   }
 
@@ -107,6 +112,18 @@ fn has_repeat(names: [Text]) -> Bool {
   }
 
   false
+}
+
+// Where two files were joined, the second one's rows would be read by the wrong headings. It may
+// have brought its byte-order mark along.
+fn are_other_headings(cells: [Text], names: [Text]) -> Bool {
+  claim result == gives_other_names(cells, names)
+
+  headings = cells.map(cell => Text(unicode.trim(cell.trim_prefix("\u{feff}"))))
+  own = headings.map(heading => column_name(heading))
+  prove headings == as_headings(cells)
+  prove own == names_in(as_headings(cells))
+  own != names and own.has("pit") and own.has("top") and own.has("bottom")
 }
 
 // A property keeps its capitals, as in pH.

@@ -23,8 +23,12 @@ spec fn fits_under(row: [List<u8>], names: [List<u8>]) -> Bool {
 
 // Whether the row could be the headings of another file, whose columns aren't these.
 spec fn gives_other_names(row: [List<u8>], names: [List<u8>]) -> Bool {
-  own = names_in(row.map(cell => sheets.trimmed(csv.without_bom(cell, true))))
+  own = names_in(as_headings(row))
   own != names and own.has("pit") and own.has("top") and own.has("bottom")
+}
+
+spec fn as_headings(row: [List<u8>]) -> [List<u8>] {
+  row.map(cell => sheets.trimmed(csv.without_bom(cell, true)))
 }
 
 // Every cell is text. The other tests are only there for the prover.
