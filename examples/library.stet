@@ -1,8 +1,5 @@
 // Uses the library without the command.
-import ../src/averages { average }
-import ../src/depths { Depth, Interval }
-import ../src/numbers { Number }
-import ../src/pits { Horizon, Pit }
+import harmonizer { Depth, Horizon, Interval, Number, Pit, average }
 
 fn horizon(name: Str, top: Depth, bottom: Depth, clay: Number) -> Horizon {
   Horizon { name, depths: Interval { top, bottom }, measurements: Map.of_pairs([("clay", clay)]) }

@@ -1,0 +1,34 @@
+// These tests see only what another project would.
+import harmonizer { Average, Depth, Horizon, Interval, Number, Overlapping, Pit, Row, harmonize }
+
+fn horizon(name: Str, top: Depth, bottom: Depth) -> Horizon {
+  measurements = Map<Text, Number>.of_pairs([("clay", Number.whole(20))])
+  Horizon { name, depths: Interval { top, bottom }, measurements }
+}
+
+test "a caller can make a table of averages" {
+  interval = Interval { top: 0, bottom: 10 }
+  expect harmonize(Pit([horizon("A", 0, 10)]), [interval], ["clay", "pH"]) == [
+    Row {
+      interval,
+      property: "clay",
+      average: Average { mean: Number.read("20.0"), coverage: Number.whole(1) },
+    },
+    Row { interval, property: "pH", average: Average { mean: none, coverage: Number.whole(0) } },
+  ]
+}
+
+test "a caller can see which horizons overlap" {
+  layers = [horizon("A", 0, 12), horizon("Bt", 10, 30)]
+  _ = Pit(layers) catch Overlapping { pairs } {
+    expect pairs.map(pair => "{pair.upper.name} {pair.lower.name}") == ["A Bt"]
+    return
+  }
+
+  panic("the pit wasn't refused")
+}
+
+test "a caller can read a depth from text" {
+  expect harmonizer.read_depth("15.24") == 15.24
+  expect harmonizer.read_depth("deep") is none
+}
