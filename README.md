@@ -35,14 +35,15 @@ A refused pit gets no rows, and its reasons go to standard error. The exit code 
 
 ## The library
 
-It's these modules in src/, which do no input or output. examples/library.stet is a short program that uses them.
+In your own project, run `stet add DIR soil/harmonizer`, where DIR is this folder, and write `import soil/harmonizer`. It does no input or output. examples/library.stet is a short program that uses it.
 
-| Module | What it has |
+| Name | What it is |
 |-|-|
-| pits | `Horizon`, and `Pit(horizons)`, which fails with the pairs that overlap |
-| averages | `average(pit, interval, property)`, and `harmonize(pit, intervals, properties)` for a whole table |
-| depths | `Depth` and `Interval`, exact to 6 decimal places |
-| numbers | `Number`, for measurements and results, exact to 40 decimal places |
+| `Horizon`, `Pit(horizons)` | A layer, and a stack of them, which fails with the pairs that overlap |
+| `average(pit, interval, property)` | One mean and its coverage |
+| `harmonize(pit, intervals, properties)` | A whole table of them |
+| `Depth`, `Interval`, `read_depth(text)` | Depths, exact to 6 decimal places |
+| `Number`, `Number.read(text)` | Measurements and results, exact to 40 decimal places |
 
 ## What's proved
 

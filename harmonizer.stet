@@ -1,0 +1,43 @@
+// Puts soil horizons on common depth intervals, by thickness-weighted averaging. Make a `Pit` from
+// its horizons, and pass it to `average` or `harmonize`. Nothing here does any input or output.
+
+pub module
+
+import ./src/averages
+import ./src/depths
+import ./src/numbers
+import ./src/pits
+
+pub type Horizon = pits.Horizon
+pub type Pit = pits.Pit
+pub type Overlapping = pits.Overlapping
+pub type Overlap = pits.Overlap
+
+pub type Depth = depths.Depth
+pub type Distance = depths.Distance
+pub type Interval = depths.Interval
+
+pub type Number = numbers.Number
+pub type SignificantDigits = numbers.SignificantDigits
+
+pub type Average = averages.Average
+pub type Row = averages.Row
+
+// The two claims below carry what's proved in src/ over to the functions that callers use.
+
+// Returns the property's mean over the interval, and the share of the interval that had data.
+pub fn average(pit: Pit, interval: Interval, property: Str) -> Average {
+  claim result == averages.average(pit, interval, property)
+
+  averages.average(pit, interval, property)
+}
+
+// Returns a row for each property in the first interval, then for each in the second, and so on.
+pub fn harmonize(pit: Pit, intervals: [Interval], properties: [Text]) -> List<Row> {
+  claim result == averages.harmonize(pit, intervals, properties)
+
+  averages.harmonize(pit, intervals, properties)
+}
+
+// Returns none for text that isn't a number, and for a number that would have to be rounded.
+pub fn read_depth(text: Str) -> Depth? { depths.read_depth(text) }
