@@ -13,6 +13,9 @@ pub fn rows_text(pit_name: Str, rows: [Row], digits: SignificantDigits) -> Text 
     csv.table_of(result, ','),
   )
 
+  // Every row ends its line, so the last one can't run into the next pit's first.
+  claim csv.is_written_table(result, rows.map(row => row_cells(pit_name, row, digits)), ',', false)
+
   lines = rows.map(row => row_cells(pit_name, row, digits))
   var writer = csv.Writer.for_programs(',', line_ending: :lf)
   for at, cells in lines {
