@@ -3,6 +3,11 @@
 ## Open questions about the spec
 - **Is a horizon with no thickness, or with no bottom depth, an error?** Surveys sometimes record bedrock in those ways. Here it refuses its pit, because its measurements would otherwise vanish without a word.
 - **Does a refused pit stop the whole file?** Here it doesn't. The other pits are still printed, and the exit code says that some were refused.
+- **Should a depth with more than 6 decimal places be rounded?** Programs that convert units write depths such as 27.939999999999998, and splitting 0-10 in thirds gives 3.3333333. Here either refuses its pit. Rounding to 6 places would accept both, but would hide an overlap of less than a millionth.
+- **Is `NA` a pit's name?** R writes a missing name that way. Here it's a name, so such rows are averaged as one pit, while an empty name refuses the file. Refusing it too would shut out a pit that really is called NA.
+- **Should codes such as -9999 mean a missing measurement?** Here they're numbers, so 4 over 0-10 and -9999 over 10-30 give a mean of -6664.67, with a coverage of 1. An option could name the codes.
+- **May a cell in quotes span lines?** Here it may, as in a spreadsheet's notes. So two ditto marks, each straight after a comma in the same column, are valid CSV, and the rows between them become part of one cell without a warning. Refusing every such cell would stop that, and would refuse those notes too.
+- **Should a cell under an empty heading refuse the file?** Here it's ignored, since R and pandas put row numbers there. But if the headings end with a comma, a clay content typed as `4,5` is read as 4.
 
 ## Rules that must always hold
 1. An average weights each horizon by how much of its thickness lies inside the interval.
@@ -23,8 +28,8 @@
 - Spaces around a cell are ignored, and so are columns with no heading.
 - Outside a cell's quotes, that covers just plain spaces and tabs, in a row that's on one line. Any others refuse the file, so that a stray quote can't swallow the rows below it.
 - A row with nothing but spaces and commas is ignored, however many cells it has, even above the headings.
-- The headings pit, horizon, top and bottom may have any capitals. Capitals do matter in the names of pits and properties.
-- The intervals may overlap each other, and are printed in the order given.
+- The headings pit, horizon, top and bottom may have any capitals. The names of pits and properties have to match exactly, in their capitals and in how Unicode spells an accent.
+- The intervals may overlap each other, and are printed in the order given. If `--intervals` is repeated, only the last one counts.
 - A printed mean is rounded to the nearest, with a tie going away from zero. A printed coverage is rounded down, so 1 means no gap at all.
 - Every property is averaged as it's given, so pH is averaged on its log scale, and nothing is weighted by bulk density.
 - Names are written to the output unchanged, even if a spreadsheet would take one for a formula.

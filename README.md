@@ -31,7 +31,9 @@ The `horizon` column is optional, and every column besides the first four here i
 | `--property NAME` | A column to average. Repeat it for more. Use it if the file also has columns of words | All of them |
 | `--digits N` | How many significant digits to print | 6 |
 
-A refused pit gets no rows, and its reasons go to standard error. The exit code is 0 if every pit was averaged, 1 if some were refused, 2 if the file or an option couldn't be used, and 3 if the output couldn't be written. A million horizons with five properties take about 6 seconds and 500 MB.
+A refused pit gets no rows, and its reasons go to standard error. The exit code is 0 if every pit was averaged, 1 if some were refused, 2 if the file or an option couldn't be used, and 3 if the output couldn't be written. A closed pipe, as after `| head`, ends it quietly with 141.
+
+A million horizons with five properties take 5 to 10 seconds and 500 MB. The time also grows with the number of intervals: one core of 100,000 layers and 20 properties takes about 16 seconds for 2,000 intervals.
 
 ## The library
 
@@ -55,13 +57,13 @@ For the library, with any horizons and any interval:
 - A pit is refused exactly when two of its horizons overlap, and touching isn't overlapping. The refusal holds every horizon that overlaps another, and each of its pairs is two of the pit's horizons that do overlap.
 - Splitting a horizon into two with the same values changes no mean and no coverage, nor whether the pit is refused. Reordering the horizons changes no mean or coverage either.
 
-For the command's input, with any text that's valid CSV:
-- The file is refused exactly when it lacks or repeats a column, has no property or not one that you asked for, or has a row with no pit name or the wrong number of cells. Empty rows are ignored.
+For the command's input, with any text that's valid CSV, where a cell in quotes may span lines:
+- The file is refused exactly when it lacks or repeats a column, has no property or not one that you asked for, has a second row of headings that differs from the first, or has a row with no pit name or the wrong number of cells. Empty rows are ignored.
 - Every other row below the headings goes to the pit that it names, once, and its cells are read by their headings.
 - A pit is refused, with at least one reason, exactly when a depth or a measurement can't be read, a top isn't above its bottom, or two rows overlap. Otherwise each row becomes one horizon, with that row's depths and measurements and no others. An empty cell or `NA` becomes no measurement.
 
 For its output, once the file has been read, with any `--digits`:
-- Unless writing fails, it's the header and then the rows of each pit that wasn't refused, once each. They read back as CSV with the same cells, whatever is in the names.
+- Unless the command reports that writing failed, it's the header and then the rows of each pit that wasn't refused, once each. They read back as CSV with the same cells, whatever is in the names.
 - A printed mean is the library's, rounded to the nearest, and a printed coverage is the library's, rounded down. Neither rounds to 0 unless it was 0.
 - The mean is empty, and the coverage prints as 0, exactly when there's no data. The coverage prints as 1 exactly when there's no gap.
 
@@ -71,8 +73,9 @@ The proofs are about runs that finish, and they rely on what Stet's own librarie
 
 - Which texts count as a depth or a measurement, and which number each one stands for. The proofs take these two readers' answers as given.
 - Which characters count as spaces, and reading a file that has spaces outside a cell's quotes, which isn't valid CSV. Refusing other invalid CSV is only tested too.
-- The wording of a refusal, and that it gives the line of every faulty row and of no other.
+- That a refused pit's reasons are printed, how they're worded, and that they give the line of every faulty row and of no other. So the command's naming of overlapping layers is tested, and only the library's is proved.
 - The order of the pits and of the properties, and how the header and the depths are printed.
+- That another project can add and use the library.
 - The options, the exit codes, and the few lines of src/main.stet that load the file and hand it to the proved steps.
 
 One test compares the built command's output for 1,000 pits with exact fractions in Python. Another runs the command on generated files that have gaps, overlaps, mistyped cells and empty rows, and compares its rows, refusals and exit code with a plain model's.
