@@ -118,6 +118,24 @@ test "two joined files aren't read by the first one's headings" with scenarios {
   })
 }
 
+test "a named code is a missing measurement, but never a missing depth" with scenarios {
+  input = "pit,top,bottom,clay,pH\na,0,10,4,n.d.\na,10,20,-9999,6\na,20,30,-9999.0,7\n"
+  expected = """
+    pit,top,bottom,property,mean,coverage
+    a,0,30,clay,4,0.333333
+    a,0,30,pH,6.5,0.666666
+    a,10,30,clay,,0
+    a,10,30,pH,6.5,1
+
+    """
+
+  with_tool(() => {
+    codes = "--missing -9999 --missing n.d. --missing 10"
+    expect run_command("- --intervals 0-30,10-30 {codes}", input: input)
+      == CommandResult { stdout: expected }
+  })
+}
+
 // With so few names and depths, generated rows often share a pit, touch and overlap.
 type PitName = west | east | north
 type Top = Int where 0 <= it <= 11
