@@ -165,6 +165,10 @@ fn line_text(line: Line) -> Text {
   }
 }
 
+fn file_text(lines: [Line]) -> Text {
+  "Bottom,clay,Pit,Top\n{lines.map(line => line_text(line)).join("\n")}"
+}
+
 fn is_at_fault(layer: Layer, layers: [Layer]) -> Bool {
   for depth in layer.top..layer.top + layer.thickness {
     if layers.count(other => other.pit == layer.pit and other.covers(depth)) > 1 { return true }
@@ -201,8 +205,7 @@ test "an untidy file gives a model's rows, and just its faulty lines are named" 
   }
 
   with_tool(() => {
-    input = "Bottom,clay,Pit,Top\n{lines.map(line => line_text(line)).join("\n")}"
-    found = run_command("- --intervals 2-12", input: input)
+    found = run_command("- --intervals 2-12", input: file_text(lines))
     expect found.stdout == expected
     expect found.exit_code == if layers.any(layer => is_at_fault(layer, layers)) { 1 } else { 0 }
 
@@ -218,5 +221,34 @@ test "an untidy file gives a model's rows, and just its faulty lines are named" 
         expect naming.is_empty()
       }
     }
+  })
+}
+
+test "a named code gives just what an empty cell would" (lines: Lines) with scenarios {
+  // The codes come from every other line, so that they match depths and names too.
+  var words = List<Text>(), values = List<Int>()
+  for at, line in lines {
+    if at % 2 == 0 and line is :layer(layer) {
+      words.push(layer.pit.name)
+      values.push(layer.top)
+      if layer.clay is :mistyped { words.push("<1") }
+      if layer.clay is :measured(value) { values.push(value) }
+    }
+  }
+
+  var emptied = copy lines
+  for edit line in emptied {
+    if edit line is :layer(layer) {
+      if layer.clay is :mistyped and words.has("<1") { layer.clay = :empty }
+      if layer.clay is :measured(value) and values.has(value) { layer.clay = :empty }
+    }
+  }
+
+  ending = each("", ".0", "0e-1")
+  codes = words + values.map(value => "{value}{ending}")
+  options = codes.map(code => " --missing {code}").join("")
+  with_tool(() => {
+    expect run_command("- --intervals 2-12{options}", input: file_text(lines))
+      == run_command("- --intervals 2-12", input: file_text(emptied))
   })
 }
