@@ -5,7 +5,6 @@
 - **Does a refused pit stop the whole file?** Here it doesn't. The other pits are still printed, and the exit code says that some were refused.
 - **Should a depth with more than 6 decimal places be rounded?** Programs that convert units write depths such as 27.939999999999998, and splitting 0-10 in thirds gives 3.3333333. Here either refuses its pit. Rounding to 6 places would accept both, but would hide an overlap of less than a millionth.
 - **Is `NA` a pit's name?** R writes a missing name that way. Here it's a name, so such rows are averaged as one pit, while an empty name refuses the file. Refusing it too would shut out a pit that really is called NA.
-- **Should codes such as -9999 mean a missing measurement?** Here they're numbers, so 4 over 0-10 and -9999 over 10-30 give a mean of -6664.67, with a coverage of 1. An option could name the codes.
 - **May a cell in quotes span lines?** Here it may, as in a spreadsheet's notes. So two ditto marks, each straight after a comma in the same column, are valid CSV, and the rows between them become part of one cell without a warning. Refusing every such cell would stop that, and would refuse those notes too.
 - **Should a cell under an empty heading refuse the file?** Here it's ignored, since R and pandas put row numbers there. But if the headings end with a comma, a clay content typed as `4,5` is read as 4.
 
@@ -16,11 +15,13 @@
 4. Coverage is the share of the interval that had data for that property.
 5. A pit is refused if its horizons overlap, and every offending layer is named. Layers that only touch are fine.
 6. Splitting a horizon into two with the same values never changes a result.
+7. A measurement written as a named code gives just the results that an empty cell would.
 
 ## Other rules
 - A depth may be negative, for litter above the mineral surface. It has up to 6 decimal places, and is within 10^12 of 0.
 - A measurement has up to 40 decimal places and 5,000 digits, and may have an exponent from -999 to 999.
 - Input is never rounded or guessed at. A depth or a measurement that can't be read exactly, such as `<0.1`, refuses its pit.
+- Spaces around a code for `--missing` are ignored. A row that has nothing but codes isn't empty, just as one of `NA`s isn't, so it refuses the file for having no pit name.
 - A refusal names each offending layer at least once, but needn't list every pair that overlaps.
 - The whole file is refused, with no output, if it isn't UTF-8 CSV with commas, lacks or repeats a column, or has a row with no pit name or the wrong number of cells.
 - Where files were joined, a later row of headings that differs from the first refuses the whole file. One that's the same is reported as a refused pit, and the real pits are still printed. A row counts as headings if it has the cells pit, top and bottom, and no top depth.

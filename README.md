@@ -13,7 +13,7 @@ A library and a small command that put soil horizons on common depth intervals, 
     ridge,A,0,12,18,5.1
     ridge,Bw,10,35,22,5.4
 
-The `horizon` column is optional, and every column besides the first four here is a property. A missing measurement is an empty cell or `NA`. A code such as -9999 would be averaged like any other number.
+The `horizon` column is optional, and every column besides the first four here is a property. A missing measurement is an empty cell, `NA` or a code that you name with `--missing`.
 
     $ tmp/harmonize examples/pits.csv --intervals 0-30,30-40,0-60
     pit,top,bottom,property,mean,coverage
@@ -29,6 +29,7 @@ The `horizon` column is optional, and every column besides the first four here i
 |-|-|-|
 | `--intervals LIST` | The intervals, in the same unit as the file's depths | GlobalSoilMap's, in centimeters: `0-5,5-15,15-30,30-60,60-100,100-200` |
 | `--property NAME` | A column to average. Repeat it for more. Use it if the file also has columns of words | All of them |
+| `--missing CODE` | A code for a missing measurement. Repeat it for more. It matches the same text, such as `n.d.`, or a number of equal value, so -9999 matches -9999.0. It never applies to a depth or a name | None |
 | `--digits N` | How many significant digits to print | 6 |
 
 A refused pit gets no rows, and its reasons go to standard error. The exit code is 0 if every pit was averaged, 1 if some were refused, 2 if the file or an option couldn't be used, and 3 if the output couldn't be written. A closed pipe, as after `| head`, ends it quietly with 141.

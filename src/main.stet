@@ -4,6 +4,7 @@ import io
 import system
 import ./averages
 import ./depths { Interval }
+import ./missing { Code }
 import ./numbers { SignificantDigits }
 import ./pit_file { BadPit, PitFile }
 import ./report
@@ -13,11 +14,15 @@ data Options {
   file: cli.FileOrDash,  // CSV with the columns pit, top, bottom and one for each property
   intervals: Intervals = globalsoilmap_intervals,  // in the same unit as the file's depths
   properties: List<Text>,  // average just this column, and any others that are named this way
+  codes: List<Code>,  // treat a measurement that's written this way, such as -9999, as missing
   digits: SignificantDigits = 6,  // how many significant digits to print
 }
 
 Options is cli.Cli {
-  file as "FILE", intervals as "--intervals LIST", properties as "--property NAME"
+  file as "FILE",
+  intervals as "--intervals LIST",
+  properties as "--property NAME",
+  codes as "--missing CODE"
 }
 
 data Intervals { list: List<Interval> }
@@ -107,16 +112,17 @@ fn print_results(file: PitFile, options: Options) -> Outcome {
 }
 
 fn results_text(file: PitFile, name: Str, options: Options) -> Text fails BadPit {
-  claim succeeds == (file.pit(name) succeeds)
+  claim succeeds == (file.pit(name, options.codes) succeeds)
   claim if succeeds {
     result == report.rows_text(
       name,
-      averages.harmonize(file.pit(name), options.intervals.list, file.properties()),
+      averages.harmonize(file.pit(name, options.codes), options.intervals.list, file.properties()),
       options.digits,
     )
   }
 
-  rows = averages.harmonize(file.pit(name), options.intervals.list, file.properties())
+  pit = file.pit(name, options.codes)
+  rows = averages.harmonize(pit, options.intervals.list, file.properties())
   report.rows_text(name, rows, options.digits)
 }
 

@@ -42,20 +42,37 @@ pub fn Number.divided_by(self, divisor: Int) -> Number {
   Number { units: quotient else panic("the divisor is positive") }
 }
 
-// Reads a number such as 12, -.5 or 1.2e-9. Returns none for any other text, and for a number that
-// would have to be rounded.
+// Returns none for text that isn't a Numeral, and for a number that would have to be rounded.
 pub fn Number.read(text: Str) -> Number? {
+  Numeral { digits, exponent } = try Numeral.read(text)
+  shift = places + exponent
+  if shift >= 0 { return Number { units: digits.mul(power_of_ten(shift)) } }
+
+  division = digits.div_rem_truncated(power_of_ten(-shift)) else panic("a power of ten isn't 0")
+  if division.remainder.is_zero() { Number { units: division.quotient } } else { none }
+}
+
+// A number as it's written, with any count of decimal places: `digits` times ten to the `exponent`.
+pub type Numeral { digits: big.Integer, exponent: Int }
+
+// Reads a number such as 12, -.5 or 1.2e-9, and returns none for any other text.
+pub fn Numeral.read(text: Str) -> Numeral? {
   (mantissa, exponent) = try split_exponent(text)
   (whole, after_point) = mantissa.cut('.')
   fraction = after_point else ""
   if not fraction.bytes.all(byte => byte.is_digit()) { return none }
 
   digits = try big.Integer.parse_decimal("{whole}{fraction}")
-  shift = places + exponent - fraction.size
-  if shift >= 0 { return Number { units: digits.mul(power_of_ten(shift)) } }
+  Numeral { digits, exponent: exponent - fraction.size }
+}
 
-  division = digits.div_rem_truncated(power_of_ten(-shift)) else panic("a power of ten isn't 0")
-  if division.remainder.is_zero() { Number { units: division.quotient } } else { none }
+// Unlike `==`, this is true of 1.5 and 1.50.
+pub fn Numeral.has_value_of(self, other: Numeral) -> Bool {
+  if @exponent >= other.exponent {
+    @digits.mul(power_of_ten(@exponent - other.exponent)) == other.digits
+  } else {
+    other.digits.mul(power_of_ten(other.exponent - @exponent)) == @digits
+  }
 }
 
 // As in a Decimal, so that a few bytes of input can't ask for a number that fills the memory.

@@ -4,7 +4,8 @@ part pit_file_rules
 import csv
 import unicode
 import ./depths { Depth, Interval, max_depth, read_depth }
-import ./numbers { Number }
+import ./missing { Code, is_unmeasured }
+import ./numbers { Number, Numeral }
 import ./pits { Horizon, Pit }
 import ./sheets { is_csv, next_row, rows_in }
 
@@ -181,28 +182,29 @@ pub fn PitFile.pit_names(self) -> List<Text> {
 }
 
 // The name has to be one of `pit_names`.
-pub fn PitFile.pit(self, name: Str) -> Pit fails BadPit {
+pub fn PitFile.pit(self, name: Str, codes: [Code] = []) -> Pit fails BadPit {
   spec rows = @rows_of(name)
 
   // Each row becomes a horizon, or else the pit is refused with a reason.
-  claim succeeds == make_a_pit(rows, @columns)
+  claim succeeds == make_a_pit(rows, @columns, codes)
   claim if fails BadPit { reasons } { reasons.size > 0 }
   claim if succeeds {
     result.horizons.size == rows.size
-      and every at, row in rows { is_horizon_of(result.horizons[at], row, @columns) }
+      and every at, row in rows { is_horizon_of(result.horizons[at], row, @columns, codes) }
   }
 
   records = @records_by_pit.get(name) else panic("the file has a pit of this name")
   var horizons = List<Horizon>(), reasons = List<Text>()
   for at, record in records {
     invariant reasons.is_empty()
-      == every done in 0..at { is_readable(records[done].cells, @columns) }
+      == every done in 0..at { is_readable(records[done].cells, @columns, codes) }
     invariant if reasons.is_empty() {
-      horizons.size == at
-        and every done in 0..at { is_horizon_of(horizons[done], records[done].cells, @columns) }
+      horizons.size == at and every done in 0..at {
+        is_horizon_of(horizons[done], records[done].cells, @columns, codes)
+      }
     }
 
-    if record.horizon(@columns, edit reasons) is some(horizon) { horizons.push(horizon) }
+    if record.horizon(@columns, codes, edit reasons) is some(horizon) { horizons.push(horizon) }
   }
 
   pit = Pit(horizons) catch overlapping {
@@ -215,11 +217,11 @@ pub fn PitFile.pit(self, name: Str) -> Pit fails BadPit {
 
 // Adds each mistake to `reasons`. If the depths are good, it still returns the horizon, so that a
 // mistyped measurement doesn't hide an overlap.
-fn Record.horizon(self, columns: Columns, edit reasons: List<Text>) -> Horizon? {
+fn Record.horizon(self, columns: Columns, codes: [Code], edit reasons: List<Text>) -> Horizon? {
   claim reasons.size >= old reasons.size
-  claim (reasons.size == old reasons.size) == is_readable(@cells, columns)
-  claim if is_readable(@cells, columns) {
-    result is some(horizon) and is_horizon_of(horizon, @cells, columns)
+  claim (reasons.size == old reasons.size) == is_readable(@cells, columns, codes)
+  claim if is_readable(@cells, columns, codes) {
+    result is some(horizon) and is_horizon_of(horizon, @cells, columns, codes)
   }
 
   name = @horizon_name(columns)
@@ -231,7 +233,7 @@ fn Record.horizon(self, columns: Columns, edit reasons: List<Text>) -> Horizon? 
   var measurements = Map<Text, Number>()
   for property, at in columns.properties {
     cell = @cells[at]
-    if cell.is_empty() or cell == "NA" { continue }
+    if is_unmeasured(cell, codes) { continue }
     match Number.read(cell) {
       some(value) => measurements[property] = value
       none => reasons.push("{name}: {Mistake.bad_number(property, cell)}")

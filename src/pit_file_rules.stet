@@ -106,9 +106,9 @@ spec fn PitFile.rows_of(self, name: Str) -> [List<Text>] {
 }
 
 // Whether every row can be read, and no two overlap.
-spec fn make_a_pit(rows: [List<Text>], columns: Columns) -> Bool {
+spec fn make_a_pit(rows: [List<Text>], columns: Columns, codes: [Code]) -> Bool {
   every j in 0..rows.size {
-    is_readable(rows[j], columns) and every i in 0..j {
+    is_readable(rows[j], columns, codes) and every i in 0..j {
       if depths_of(rows[i], columns) is some(a) and depths_of(rows[j], columns) is some(b) {
         a.bottom <= b.top or b.bottom <= a.top
       }
@@ -116,16 +116,16 @@ spec fn make_a_pit(rows: [List<Text>], columns: Columns) -> Bool {
   }
 }
 
-spec fn is_readable(row: [Text], columns: Columns) -> Bool {
+spec fn is_readable(row: [Text], columns: Columns, codes: [Code]) -> Bool {
   depths_of(row, columns) is not none and every _, at in columns.properties {
-    is_missing(cell_at(row, at)) or Number.read(cell_at(row, at)) is not none
+    is_missing(cell_at(row, at), codes) or Number.read(cell_at(row, at)) is not none
   }
 }
 
 // Whether the horizon has the row's depths and measurements, and no others.
-spec fn is_horizon_of(horizon: Horizon, row: [Text], columns: Columns) -> Bool {
+spec fn is_horizon_of(horizon: Horizon, row: [Text], columns: Columns, codes: [Code]) -> Bool {
   depths_of(row, columns) == horizon.depths and every property: Text {
-    if columns.properties.get(property) is some(at) and not is_missing(cell_at(row, at)) {
+    if columns.properties.get(property) is some(at) and not is_missing(cell_at(row, at), codes) {
       horizon.measurements.has(property)
         and horizon.measurements.get(property) == Number.read(cell_at(row, at))
     } else {
@@ -142,4 +142,9 @@ spec fn depths_of(row: [Text], columns: Columns) -> Interval? {
 
 spec fn cell_at(row: [Text], at: Int) -> Str { row.get(at) else "" }
 
-spec fn is_missing(cell: Str) -> Bool { cell == "" or cell == "NA" }
+spec fn is_missing(cell: Str, codes: [Code]) -> Bool {
+  cell == "" or cell == "NA" or any code in codes {
+    cell == code.spelling
+      or (code.number is some(a) and Numeral.read(cell) is some(b) and a.has_value_of(b))
+  }
+}
