@@ -136,6 +136,14 @@ test "a named code is a missing measurement, but never a missing depth" with sce
   })
 }
 
+test "a row whose pit is NA refuses the file" with scenarios {
+  with_tool(() => {
+    input = "pit,top,bottom,clay\nna,0,30,12\nNA,0,10,4\nNA,10,30,40\n"
+    expect run_command("- --intervals 0-30", input: input)
+      == bad_input("-: the pit has no name, on line 3")
+  })
+}
+
 // With so few names and depths, generated rows often share a pit, touch and overlap.
 type PitName = west | east | north
 type Top = Int where 0 <= it <= 11
