@@ -182,3 +182,12 @@ test "a horizon isn't taken for headings because of its words" {
   expect file.pit("pit").horizons.size == 1
   expect file.pit("top") fails BadPit { .. }
 }
+
+test "a name is missing just if it's empty or NA" {
+  start = "pit,top,bottom,clay\np,0,5,1\n"
+  blank = each("", "NA", " NA ", `"NA"`)
+  expect PitFile.read("{start}{blank},5,9,1\n") fails BadFile.unnamed_pit(3)
+
+  name = each("na", "Na", "NA1", "N A", "-9999")
+  expect PitFile.read("{start}{name},5,9,1\n").pit_names() == ["p", name]
+}

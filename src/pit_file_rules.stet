@@ -16,10 +16,13 @@ spec fn is_usable(rows: [List<List<u8>>], chosen: [Text]) -> Bool {
 spec fn fits_under(row: [List<u8>], names: [List<u8>]) -> Bool {
   row.size == names.size
     and names.find("pit") is some(pit)
-    and row[pit].size > 0
+    and not is_blank(row[pit])
     and names.find("top") is some(top)
     and if not is_depth(row[top]) { not gives_other_names(row, names) }
 }
+
+// Whether the cell says that it has no value, whichever column it's in.
+spec fn is_blank(cell: [u8]) -> Bool { cell == "" or cell == "NA" }
 
 // Whether the row could be the headings of another file, whose columns aren't these.
 spec fn gives_other_names(row: [List<u8>], names: [List<u8>]) -> Bool {
@@ -143,7 +146,7 @@ spec fn depths_of(row: [Text], columns: Columns) -> Interval? {
 spec fn cell_at(row: [Text], at: Int) -> Str { row.get(at) else "" }
 
 spec fn is_missing(cell: Str, codes: [Code]) -> Bool {
-  cell == "" or cell == "NA" or any code in codes {
+  is_blank(cell) or any code in codes {
     cell == code.spelling
       or (code.number is some(a) and Numeral.read(cell) is some(b) and a.has_value_of(b))
   }
