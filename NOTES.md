@@ -4,7 +4,6 @@
 - **Is a horizon with no thickness, or with no bottom depth, an error?** Surveys sometimes record bedrock in those ways. Here it refuses its pit, because its measurements would otherwise vanish without a word.
 - **Does a refused pit stop the whole file?** Here it doesn't. The other pits are still printed, and the exit code says that some were refused.
 - **Should a depth with more than 6 decimal places be rounded?** Programs that convert units write depths such as 27.939999999999998, and splitting 0-10 in thirds gives 3.3333333. Here either refuses its pit. Rounding to 6 places would accept both, but would hide an overlap of less than a millionth.
-- **Is `NA` a pit's name?** R writes a missing name that way. Here it's a name, so such rows are averaged as one pit, while an empty name refuses the file. Refusing it too would shut out a pit that really is called NA.
 - **May a cell in quotes span lines?** Here it may, as in a spreadsheet's notes. So two ditto marks, each straight after a comma in the same column, are valid CSV, and the rows between them become part of one cell without a warning. Refusing every such cell would stop that, and would refuse those notes too.
 - **Should a cell under an empty heading refuse the file?** Here it's ignored, since R and pandas put row numbers there. But if the headings end with a comma, a clay content typed as `4,5` is read as 4.
 
@@ -23,7 +22,7 @@
 - Input is never rounded or guessed at. A depth or a measurement that can't be read exactly, such as `<0.1`, refuses its pit.
 - Spaces around a code for `--missing` are ignored. A row that has nothing but codes isn't empty, just as one of `NA`s isn't, so it refuses the file for having no pit name.
 - A refusal names each offending layer at least once, but needn't list every pair that overlaps.
-- The whole file is refused, with no output, if it isn't UTF-8 CSV with commas, lacks or repeats a column, or has a row with no pit name or the wrong number of cells.
+- The whole file is refused, with no output, if it isn't UTF-8 CSV with commas, lacks or repeats a column, or has a row with no pit name or the wrong number of cells. `NA` counts as no name, even in quotes, but `na` and `NA1` are names.
 - Where files were joined, a later row of headings that differs from the first refuses the whole file. One that's the same is reported as a refused pit, and the real pits are still printed. A row counts as headings if it has the cells pit, top and bottom, and no top depth.
 - Rows with the same pit name are one pit, wherever they are in the file. Pits are printed in the order that they first appear.
 - Spaces around a cell are ignored, and so are columns with no heading.

@@ -4,7 +4,7 @@ part pit_file_rules
 import csv
 import unicode
 import ./depths { Depth, Interval, max_depth, read_depth }
-import ./missing { Code, is_unmeasured }
+import ./missing { Code, is_absent, is_unmeasured }
 import ./numbers { Number, Numeral }
 import ./pits { Horizon, Pit }
 import ./sheets { is_csv, next_row, rows_in }
@@ -93,7 +93,7 @@ fn PitFile.read_strict(text: Str, chosen: [Text]) -> PitFile fails csv.ParseErro
     spec done += 1
     line = reader.line
     if cells.size != names.size { fail csv.ParseError { line, kind: :wrong_cell_count } }
-    if cells[columns.pit].is_empty() { fail BadFile.unnamed_pit(line) }
+    if is_absent(cells[columns.pit]) { fail BadFile.unnamed_pit(line) }
     if read_depth(cells[columns.top]) is none and are_other_headings(cells, names) {
       fail BadFile.other_headings(line)
     }
