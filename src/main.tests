@@ -144,6 +144,23 @@ test "a row whose pit is NA refuses the file" with scenarios {
   })
 }
 
+test "a number under an empty heading refuses the file" with scenarios {
+  with_tool(() => {
+    input = "pit,top,bottom,clay,\na,0,10,4,5\na,10,30,6,\n"
+    expect run_command("- --intervals 0-30", input: input)
+      == bad_input("-: the number 5 is under an empty heading, on line 2")
+  })
+}
+
+test "row numbers and words may have no heading, and an unnamed code is a number" with scenarios {
+  with_tool(() => {
+    input = ",pit,top,bottom,clay,\n1,NA1,0,10,3,wet\n2,NA1,10,30,6,\n3,na,0,30,-9999,\n"
+    expect run_command("- --intervals 0-30", input: input) == CommandResult {
+      stdout: "pit,top,bottom,property,mean,coverage\nNA1,0,30,clay,5,1\nna,0,30,clay,-9999,1\n",
+    }
+  })
+}
+
 // With so few names and depths, generated rows often share a pit, touch and overlap.
 type PitName = west | east | north
 type Top = Int where 0 <= it <= 11
