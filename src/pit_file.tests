@@ -191,3 +191,21 @@ test "a name is missing just if it's empty or NA" {
   name = each("na", "Na", "NA1", "N A", "-9999")
   expect PitFile.read("{start}{name},5,9,1\n").pit_names() == ["p", name]
 }
+
+test "a cell with no heading refuses the file just if it's a number past the first column" {
+  number = each("5", " -0.5 ", `"5"`, "0", "1e-50")
+  is_number = each(true, false)
+  column = each(0..=5)
+  var headings: List<Text> = ["pit", "top", "bottom", "clay", "sand"]
+  var cells: List<Text> = ["p", "0", "5", "1", "2"]
+  headings.insert(column, " ")
+  cells.insert(column, if is_number { number } else { each("", "NA", "wet", "5 cm") })
+
+  text = "{headings.join(",")}\n{cells.join(",")}\n"
+  if is_number and column > 0 {
+    expect PitFile.read(text) fails BadFile(_)
+    expect PitFile.read(text, ["clay"]) fails BadFile(_)
+  } else {
+    expect described(text, "p") == ["line 2 (0-5) clay=1 sand=2"]
+  }
+}

@@ -19,6 +19,12 @@ spec fn fits_under(row: [List<u8>], names: [List<u8>]) -> Bool {
     and not is_blank(row[pit])
     and names.find("top") is some(top)
     and if not is_depth(row[top]) { not gives_other_names(row, names) }
+    and not hides_a_number(row, names)
+}
+
+// Whether some number has no heading. The first column may have row numbers.
+spec fn hides_a_number(row: [List<u8>], names: [List<u8>]) -> Bool {
+  any at in 1..min(row.size, names.size) { names[at] == "" and is_number(row[at]) }
 }
 
 // Whether the cell says that it has no value, whichever column it's in.
@@ -34,10 +40,11 @@ spec fn as_headings(row: [List<u8>]) -> [List<u8>] {
   row.map(cell => sheets.trimmed(csv.without_bom(cell, true)))
 }
 
-// Every cell is text. The other tests are only there for the prover.
-spec fn is_depth(cell: [u8]) -> Bool {
-  is_utf8(cell) and cell.size <= Size.max_items() and read_depth(cell) is not none
-}
+spec fn is_depth(cell: [u8]) -> Bool { is_text(cell) and read_depth(cell) is not none }
+spec fn is_number(cell: [u8]) -> Bool { is_text(cell) and Numeral.read(cell) is not none }
+
+// Every cell is text. The test is only there for the prover.
+spec fn is_text(cell: [u8]) -> Bool { is_utf8(cell) and cell.size <= Size.max_items() }
 
 spec fn PitFile.holds(self, rows: [List<List<u8>>], chosen: [Text]) -> Bool {
   rows.size > 0
