@@ -5,7 +5,6 @@
 - **Does a refused pit stop the whole file?** Here it doesn't. The other pits are still printed, and the exit code says that some were refused.
 - **Should a depth with more than 6 decimal places be rounded?** Programs that convert units write depths such as 27.939999999999998, and splitting 0-10 in thirds gives 3.3333333. Here either refuses its pit. Rounding to 6 places would accept both, but would hide an overlap of less than a millionth.
 - **May a cell in quotes span lines?** Here it may, as in a spreadsheet's notes. So two ditto marks, each straight after a comma in the same column, are valid CSV, and the rows between them become part of one cell without a warning. Refusing every such cell would stop that, and would refuse those notes too.
-- **Should a cell under an empty heading refuse the file?** Here it's ignored, since R and pandas put row numbers there. But if the headings end with a comma, a clay content typed as `4,5` is read as 4.
 
 ## Rules that must always hold
 1. An average weights each horizon by how much of its thickness lies inside the interval.
@@ -25,7 +24,8 @@
 - The whole file is refused, with no output, if it isn't UTF-8 CSV with commas, lacks or repeats a column, or has a row with no pit name or the wrong number of cells. `NA` counts as no name, even in quotes, but `na` and `NA1` are names.
 - Where files were joined, a later row of headings that differs from the first refuses the whole file. One that's the same is reported as a refused pit, and the real pits are still printed. A row counts as headings if it has the cells pit, top and bottom, and no top depth.
 - Rows with the same pit name are one pit, wherever they are in the file. Pits are printed in the order that they first appear.
-- Spaces around a cell are ignored, and so are columns with no heading.
+- A number under an empty heading refuses the whole file, even with `--property`, and even if it's a named code. The first column is exempt. Any other cell with no heading is ignored.
+- Spaces around a cell are ignored.
 - Outside a cell's quotes, that covers just plain spaces and tabs, in a row that's on one line. Any others refuse the file, so that a stray quote can't swallow the rows below it.
 - A row with nothing but spaces and commas is ignored, however many cells it has, even above the headings.
 - The headings pit, horizon, top and bottom may have any capitals. The names of pits and properties have to match exactly, in their capitals and in how Unicode spells an accent.

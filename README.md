@@ -59,7 +59,7 @@ For the library, with any horizons and any interval:
 - Splitting a horizon into two with the same values changes no mean and no coverage, nor whether the pit is refused. Reordering the horizons changes no mean or coverage either.
 
 For the command's input, with any text that's valid CSV, where a cell in quotes may span lines:
-- The file is refused exactly when it lacks or repeats a column, has no property or not one that you asked for, has a second row of headings that differs from the first, or has a row with the wrong number of cells or a pit name that's empty or `NA`. Empty rows are ignored.
+- The file is refused exactly when it lacks or repeats a column, has no property or not one that you asked for, has a second row of headings that differs from the first, or has a row with the wrong number of cells, a pit name that's empty or `NA`, or a number under an empty heading past the first column. Empty rows are ignored.
 - Every other row below the headings goes to the pit that it names, once, and its cells are read by their headings.
 - A pit is refused, with at least one reason, exactly when a depth or a measurement can't be read, a top isn't above its bottom, or two rows overlap. Otherwise each row becomes one horizon, with that row's depths and measurements and no others. An empty cell or `NA` becomes no measurement.
 

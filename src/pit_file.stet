@@ -25,6 +25,7 @@ pub type BadFile =
   | unknown_property(Text)
   | unnamed_pit(line: Size)
   | other_headings(line: Size)
+  | stray_number(cell: Text, line: Size)
 
 BadFile is Shown {
   fn text(self) -> Text {
@@ -35,6 +36,7 @@ BadFile is Shown {
       :unnamed_pit(line) => "the pit has no name, on line {line}"
       :other_headings(line) =>
         "there's a second row of headings, on line {line}, and it differs from the first"
+      :stray_number(cell, line) => "the number {cell} is under an empty heading, on line {line}"
     }
   }
 }
@@ -98,6 +100,8 @@ fn PitFile.read_strict(text: Str, chosen: [Text]) -> PitFile fails csv.ParseErro
       fail BadFile.other_headings(line)
     }
 
+    if find_stray_number(cells, names) is some(at) { fail BadFile.stray_number(cells[at], line) }
+
     records_by_pit.get_or_insert(cells[columns.pit], []).push(Record { line, cells })
   }
 
@@ -125,6 +129,19 @@ fn are_other_headings(cells: [Text], names: [Text]) -> Bool {
   prove headings == as_headings(cells)
   prove own == names_in(as_headings(cells))
   own != names and own.has("pit") and own.has("top") and own.has("bottom")
+}
+
+// A number with no heading may be the rest of one with a decimal comma, as in 4,5. The first column
+// is left out, since R and pandas put row numbers there.
+fn find_stray_number(cells: [Text], names: [Text]) -> Size? {
+  require cells.size == names.size
+  claim (result is not none) == hides_a_number(cells, names)
+
+  for at in 1..names.size {
+    if names[at].is_empty() and Numeral.read(cells[at]) is not none { return at }
+  }
+
+  none
 }
 
 // A property keeps its capitals, as in pH.
