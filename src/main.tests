@@ -225,11 +225,14 @@ type Top = Int where 0 <= it <= 11
 type Thickness = Int where 0 <= it <= 3
 type Commas = Int where 0 <= it <= 5
 type Clay = measured(i8) | empty | not_available | mistyped
-data Layer { pit: PitName, top: Top, thickness: Thickness, clay: Clay, is_quoted: Bool }
+data Layer { pit: PitName, top: Top, thickness: Thickness?, clay: Clay, is_quoted: Bool }
 type Line = layer(Layer) | blank(Commas)
 type Lines = List<Line> where it.size <= 12
 
-fn Layer.covers(self, depth: Int) -> Bool { @top <= depth < @top + @thickness }
+// A layer that isn't given a thickness goes down without end.
+fn Layer.covers(self, depth: Int) -> Bool {
+  @top <= depth and (@thickness is not some(thickness) or depth < @top + thickness)
+}
 
 fn line_text(line: Line) -> Text {
   match line {
@@ -243,7 +246,9 @@ fn line_text(line: Line) -> Text {
         :mistyped => "<1"
       }
 
-      "{layer.top + layer.thickness}, {clay} ,{name},{layer.top}"
+      no_bottom = if layer.top % 2 == 0 { "" } else { "NA" }
+      bottom = layer.thickness.map(thickness => "{layer.top + thickness}") else no_bottom
+      "{bottom}, {clay} ,{name},{layer.top}"
     }
   }
 }
@@ -253,11 +258,13 @@ fn file_text(lines: [Line]) -> Text {
 }
 
 fn is_at_fault(layer: Layer, layers: [Layer]) -> Bool {
-  for depth in layer.top..layer.top + layer.thickness {
+  for depth in 0..20 {
+    if not layer.covers(depth) { continue }
     if layers.count(other => other.pit == layer.pit and other.covers(depth)) > 1 { return true }
   }
 
-  layer.thickness == 0 or layer.clay is :mistyped
+  is_bedrock = layer.thickness is none | some(0)
+  layer.clay is :mistyped or (is_bedrock and layer.clay is :measured(_))
 }
 
 // The mean and the coverage from 2 to 12, from slices that are one unit thick.

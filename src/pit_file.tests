@@ -209,3 +209,10 @@ test "a cell with no heading refuses the file just if it's a number past the fir
     expect described(text, "p") == ["line 2 (0-5) clay=1 sand=2"]
   }
 }
+
+test "a row with no bottom overlaps just what reaches below its top, even at the deepest depth" {
+  start = "pit,top,bottom,clay\np,1e12,,\n"
+  expect described("{start}p,0,1e12,4\n", "p") == ["line 3 (0-1000000000000) clay=4"]
+  expect described("{start}p,1e12,NA,\n", "p")
+    == ["line 3 (1000000000000 and below) overlaps line 2 (1000000000000 and below)"]
+}

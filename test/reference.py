@@ -57,13 +57,26 @@ def split(pit):
         yield from [(cut, bottom, cells), (top, cut, cells)]
 
 
+def with_bedrock(pit):
+    """Adds an absent layer anywhere, and a row with no bottom at or below the pit's end."""
+    absent = rng.randrange(-8, 400)
+    end = pit[-1][1] + rng.choice([0, 0, 7])
+    cells = [rng.choice(["", "NA"]) for _ in PROPERTIES]
+    rows = [*pit, (absent, absent, cells), (end, None, cells)]
+    return rng.sample(rows, len(rows))
+
+
+def depth_text(slices):
+    return "" if slices is None else float(slices / 2)
+
+
 def run(pits):
     with open("pits.csv", "w", newline="") as file:
         writer = csv.writer(file)
         writer.writerow(["pit", "top", "bottom", *PROPERTIES])
         for name, pit in pits.items():
             for top, bottom, cells in pit:
-                writer.writerow([name, float(top / 2), float(bottom / 2), *cells])
+                writer.writerow([name, depth_text(top), depth_text(bottom), *cells])
 
     intervals = ",".join(f"{top}-{bottom}" for top, bottom in INTERVALS)
     command = [os.environ["PROGRAM"], "pits.csv", "--intervals", intervals]
@@ -79,3 +92,4 @@ for row, expected_row in zip(rows, expected):
     assert row == expected_row, (row, expected_row)
 
 assert run({name: split(pit) for name, pit in pits.items()}) == rows, "splitting changed a result"
+assert run({name: with_bedrock(pit) for name, pit in pits.items()}) == rows, "bedrock changed one"
