@@ -1,7 +1,6 @@
 # Notes
 
 ## Open questions about the spec
-- **Is a horizon with no thickness, or with no bottom depth, an error?** Surveys sometimes record bedrock in those ways. Here it refuses its pit, because its measurements would otherwise vanish without a word.
 - **Does a refused pit stop the whole file?** Here it doesn't. The other pits are still printed, and the exit code says that some were refused.
 - **Should a depth with more than 6 decimal places be rounded?** Programs that convert units write depths such as 27.939999999999998, and splitting 0-10 in thirds gives 3.3333333. Here either refuses its pit. Rounding to 6 places would accept both, but would hide an overlap of less than a millionth.
 - **May a cell in quotes span lines?** Here it may, as in a spreadsheet's notes. So two ditto marks, each straight after a comma in the same column, are valid CSV, and the rows between them become part of one cell without a warning. Refusing every such cell would stop that, and would refuse those notes too.
@@ -14,12 +13,14 @@
 5. A pit is refused if its horizons overlap, and every offending layer is named. Layers that only touch are fine.
 6. Splitting a horizon into two with the same values never changes a result.
 7. A measurement written as a named code gives just the results that an empty cell would.
+8. Adding an accepted bedrock row to a pit changes none of its means or coverages.
 
 ## Other rules
 - A depth may be negative, for litter above the mineral surface. It has up to 6 decimal places, and is within 10^12 of 0.
 - A measurement has up to 40 decimal places and 5,000 digits, and may have an exponent from -999 to 999.
 - Input is never rounded or guessed at. A depth or a measurement that can't be read exactly, such as `<0.1`, refuses its pit.
 - Spaces around a code for `--missing` are ignored. A row that has nothing but codes isn't empty, just as one of `NA`s isn't, so it refuses the file for having no pit name.
+- In a row with no bottom or no thickness, a cell that can't be read, such as `<0.1` or `granite`, counts as a measurement if its column is being averaged, and refuses the pit.
 - A refusal names each offending layer at least once, but needn't list every pair that overlaps.
 - The whole file is refused, with no output, if it isn't UTF-8 CSV with commas, lacks or repeats a column, or has a row with no pit name or the wrong number of cells. `NA` counts as no name, even in quotes, but `na` and `NA1` are names.
 - Where files were joined, a later row of headings that differs from the first refuses the whole file. One that's the same is reported as a refused pit, and the real pits are still printed. A row counts as headings if it has the cells pit, top and bottom, and no top depth.

@@ -3,6 +3,7 @@ part pit_file_rules
 
 import csv
 import unicode
+import ./bedrock { Bottomless }
 import ./depths { Depth, Interval, max_depth, read_depth }
 import ./missing { Code, is_absent, is_unmeasured }
 import ./numbers { Number, Numeral }
@@ -202,28 +203,26 @@ pub fn PitFile.pit_names(self) -> List<Text> {
 pub fn PitFile.pit(self, name: Str, codes: [Code] = []) -> Pit fails BadPit {
   spec rows = @rows_of(name)
 
-  // Each row becomes a horizon, or else the pit is refused with a reason.
+  // Each row that has a thickness becomes a horizon, or else the pit is refused with a reason.
   claim succeeds == make_a_pit(rows, @columns, codes)
   claim if fails BadPit { reasons } { reasons.size > 0 }
-  claim if succeeds {
-    result.horizons.size == rows.size
-      and every at, row in rows { is_horizon_of(result.horizons[at], row, @columns, codes) }
-  }
+  claim if succeeds { are_horizons_of(result.horizons, rows, @columns, codes) }
 
   records = @records_by_pit.get(name) else panic("the file has a pit of this name")
-  var horizons = List<Horizon>(), reasons = List<Text>()
+  var horizons = List<Horizon>(), bottomless = List<Bottomless>(), reasons = List<Text>()
   for at, record in records {
     invariant reasons.is_empty()
       == every done in 0..at { is_readable(records[done].cells, @columns, codes) }
-    invariant if reasons.is_empty() {
-      horizons.size == at and every done in 0..at {
-        is_horizon_of(horizons[done], records[done].cells, @columns, codes)
-      }
-    }
+    invariant if reasons.is_empty() { are_horizons_of(horizons, rows[..at], @columns, codes) }
 
-    if record.horizon(@columns, codes, edit reasons) is some(horizon) { horizons.push(horizon) }
+    match record.layer(@columns, codes, edit reasons) {
+      :horizon(horizon) => horizons.push(horizon)
+      :bottomless(row) => bottomless.push(row)
+      :nothing => {}
+    }
   }
 
+  reasons.append(bedrock.overlaps(bottomless, horizons))
   pit = Pit(horizons) catch overlapping {
     fail BadPit { reasons: reasons + overlapping.pairs.map(pair => pair.text()) }
   }
@@ -232,21 +231,46 @@ pub fn PitFile.pit(self, name: Str, codes: [Code] = []) -> Pit fails BadPit {
   pit
 }
 
-// Adds each mistake to `reasons`. If the depths are good, it still returns the horizon, so that a
-// mistyped measurement doesn't hide an overlap.
-fn Record.horizon(self, columns: Columns, codes: [Code], edit reasons: List<Text>) -> Horizon? {
+// What a row adds to its pit.
+type Layer = horizon(Horizon) | bottomless(Bottomless) | nothing
+
+// Adds each mistake to `reasons`. If the depths are good, it still returns the layer, so that a
+// mistake in a measurement doesn't hide an overlap.
+fn Record.layer(self, columns: Columns, codes: [Code], edit reasons: List<Text>) -> Layer {
   claim reasons.size >= old reasons.size
   claim (reasons.size == old reasons.size) == is_readable(@cells, columns, codes)
-  claim if is_readable(@cells, columns, codes) {
-    result is some(horizon) and is_horizon_of(horizon, @cells, columns, codes)
-  }
+  claim if is_readable(@cells, columns, codes) { is_layer_of(result, @cells, columns, codes) }
 
   name = @horizon_name(columns)
-  interval = @interval(columns) catch mistake {
+  extent = @extent(columns) catch mistake {
     reasons.push("{name}: {mistake}")
-    return none
+    return :nothing
   }
 
+  match extent {
+    :between(interval) => {
+      measurements = @measurements(name, columns, codes, edit reasons)
+      :horizon(Horizon { name, depths: interval, measurements })
+    }
+    :below(top) => {
+      if @has_measurement(columns, codes) { reasons.push("{name}: {Mistake.no_bottom}") }
+      :bottomless(Bottomless { name, top })
+    }
+    :flat => {
+      if @has_measurement(columns, codes) { reasons.push("{name}: {Mistake.no_thickness}") }
+      :nothing
+    }
+  }
+}
+
+// Adds a reason for each cell that can't be read.
+fn Record.measurements(
+  self,
+  name: Str,
+  columns: Columns,
+  codes: [Code],
+  edit reasons: List<Text>,
+) -> Map<Text, Number> {
   var measurements = Map<Text, Number>()
   for property, at in columns.properties {
     cell = @cells[at]
@@ -257,7 +281,12 @@ fn Record.horizon(self, columns: Columns, codes: [Code], edit reasons: List<Text
     }
   }
 
-  Horizon { name, depths: interval, measurements }
+  measurements
+}
+
+// A measurement counts even if it can't be read.
+fn Record.has_measurement(self, columns: Columns, codes: [Code]) -> Bool {
+  columns.properties.any((_, at) => not is_unmeasured(@cells[at], codes))
 }
 
 // The line is always included, since a pit can have two horizons with the same name.
@@ -269,10 +298,18 @@ fn Record.horizon_name(self, columns: Columns) -> Text {
   }
 }
 
-fn Record.interval(self, columns: Columns) -> Interval fails Mistake {
+// Where a row's depths put it.
+type Extent =
+  | between(Interval)
+  | below(top: Depth)  // it has no bottom
+  | flat               // its bottom is its top
+
+fn Record.extent(self, columns: Columns) -> Extent fails Mistake {
   top = depth_in("top", @cells[columns.top])
+  if is_absent(@cells[columns.bottom]) { return :below(top) }
   bottom = depth_in("bottom", @cells[columns.bottom])
-  Interval.between(top, bottom) else fail :no_thickness
+  if top == bottom { return :flat }
+  :between(Interval.between(top, bottom) else fail :no_thickness)
 }
 
 fn depth_in(column: Str, cell: Str) -> Depth fails Mistake {
@@ -283,6 +320,7 @@ type Mistake =
   | bad_depth(column: Text, cell: Text)
   | bad_number(column: Text, cell: Text)
   | no_thickness
+  | no_bottom
 
 Mistake is Shown {
   fn text(self) -> Text {
@@ -291,6 +329,7 @@ Mistake is Shown {
       :bad_number(column, cell) =>
         "{column} \"{cell}\" isn't NA or a number of up to {numbers.places} decimal places"
       :no_thickness => "the top isn't above the bottom"
+      :no_bottom => "it has a measurement, but no bottom"
     }
   }
 }

@@ -116,14 +116,14 @@ test "a refusal gives each bad row and each overlap" {
     p,A,0,12,<1
     p,Bt,10,30,35
     p,,30,30,35
-    p,R,30,,
+    p,R,30,60+,
     q,A,0,10,1
     """
 
   expect described(text, "p") == [
     `A on line 2: clay "<1" isn't NA or a number of up to 40 decimal places`,
     "line 4: the top isn't above the bottom",
-    `R on line 5: bottom "" isn't a number of up to 6 decimal places, within 1,000,000,000,000 of 0`,
+    `R on line 5: bottom "60+" isn't a number of up to 6 decimal places, within 1,000,000,000,000 of 0`,
     "A on line 2 (0-12) overlaps Bt on line 3 (10-30)",
   ]
 

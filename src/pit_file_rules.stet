@@ -118,17 +118,56 @@ spec fn PitFile.rows_of(self, name: Str) -> [List<Text>] {
 // Whether every row can be read, and no two overlap.
 spec fn make_a_pit(rows: [List<Text>], columns: Columns, codes: [Code]) -> Bool {
   every j in 0..rows.size {
-    is_readable(rows[j], columns, codes) and every i in 0..j {
-      if depths_of(rows[i], columns) is some(a) and depths_of(rows[j], columns) is some(b) {
-        a.bottom <= b.top or b.bottom <= a.top
-      }
-    }
+    is_readable(rows[j], columns, codes)
+      and every i in 0..j { not do_overlap(rows[i], rows[j], columns) }
   }
 }
 
+spec fn do_overlap(a: [Text], b: [Text], columns: Columns) -> Bool {
+  if bottomless_top(a, columns) is some(top) { return reaches_below(b, top, columns) }
+  if bottomless_top(b, columns) is some(top) { return reaches_below(a, top, columns) }
+  depths_of(a, columns) is some(x)
+    and depths_of(b, columns) is some(y)
+    and max(x.top, y.top) < min(x.bottom, y.bottom)
+}
+
+spec fn reaches_below(row: [Text], depth: Depth, columns: Columns) -> Bool {
+  bottomless_top(row, columns) is not none
+    or (depths_of(row, columns) is some(own) and own.bottom > depth)
+}
+
 spec fn is_readable(row: [Text], columns: Columns, codes: [Code]) -> Bool {
+  if is_bedrock(row, columns, codes) { return true }
   depths_of(row, columns) is not none and every _, at in columns.properties {
     is_missing(cell_at(row, at), codes) or Number.read(cell_at(row, at)) is not none
+  }
+}
+
+// Whether the row has a top, no bottom or no thickness, and no measurement.
+spec fn is_bedrock(row: [Text], columns: Columns, codes: [Code]) -> Bool {
+  bottom = cell_at(row, columns.bottom)
+  read_depth(cell_at(row, columns.top)) is some(top)
+    and (is_blank(bottom) or read_depth(bottom) == top)
+    and every _, at in columns.properties { is_missing(cell_at(row, at), codes) }
+}
+
+// Whether there's a horizon for each row that has a thickness, in their order, and no other.
+spec fn are_horizons_of(
+  horizons: [Horizon],
+  rows: [List<Text>],
+  columns: Columns,
+  codes: [Code],
+) -> Bool {
+  thick = rows.filter(row => depths_of(row, columns) is not none)
+  horizons.size == thick.size
+    and every at, row in thick { is_horizon_of(horizons[at], row, columns, codes) }
+}
+
+spec fn is_layer_of(layer: Layer, row: [Text], columns: Columns, codes: [Code]) -> Bool {
+  match layer {
+    :horizon(horizon) => is_horizon_of(horizon, row, columns, codes)
+    :bottomless(own) => bottomless_top(row, columns) == own.top
+    :nothing => depths_of(row, columns) is none and bottomless_top(row, columns) is none
   }
 }
 
@@ -145,9 +184,14 @@ spec fn is_horizon_of(horizon: Horizon, row: [Text], columns: Columns, codes: [C
 }
 
 spec fn depths_of(row: [Text], columns: Columns) -> Interval? {
+  if is_blank(cell_at(row, columns.bottom)) { return none }
   top = try read_depth(cell_at(row, columns.top))
   bottom = try read_depth(cell_at(row, columns.bottom))
   if top < bottom { Interval { top, bottom } } else { none }
+}
+
+spec fn bottomless_top(row: [Text], columns: Columns) -> Depth? {
+  if is_blank(cell_at(row, columns.bottom)) { read_depth(cell_at(row, columns.top)) } else { none }
 }
 
 spec fn cell_at(row: [Text], at: Int) -> Str { row.get(at) else "" }
