@@ -31,7 +31,7 @@ test "the user's intervals may overlap, and reach above the surface" with scenar
 }
 
 test "intervals that make no sense are refused" with scenarios {
-  intervals = each("0,5,15", "0-5,", "5-0", "0-5,5-5")
+  intervals = each("0,5,15", "0-5,", "5-0", "0-5,5-5", "0-5.0000001")
   with_tool(() => {
     refusal = run_command("- --intervals {intervals}", input: "pit,top,bottom,clay\n")
     expect refusal.exit_code == 2 and refusal.stdout == ""
@@ -269,13 +269,30 @@ type Top = Int where 0 <= it <= 11
 type Thickness = Int where 0 <= it <= 3
 type Commas = Int where 0 <= it <= 5
 type Clay = measured(i8) | empty | not_available | mistyped
-data Layer { pit: PitName, top: Top, thickness: Thickness?, clay: Clay, is_quoted: Bool }
+type Noise = Int where -1 <= it <= 1  // what a script added to a depth, in its 14th decimal place
+
+data Layer {
+  pit: PitName,
+  top: Top,
+  thickness: Thickness?,
+  top_noise: Noise,
+  bottom_noise: Noise,
+  clay: Clay,
+  is_quoted: Bool,
+}
+
 type Line = layer(Layer) | blank(Commas)
 type Lines = List<Line> where it.size <= 12
 
 // A layer that isn't given a thickness goes down without end.
 fn Layer.covers(self, depth: Int) -> Bool {
   @top <= depth and (@thickness is not some(thickness) or depth < @top + thickness)
+}
+
+type FineDepth = Decimal(14)
+
+fn noisy_text(depth: Int, noise: Noise) -> Text {
+  if noise == 0 { "{depth}" } else { FineDepth.units(depth * 100_000_000_000_000 + noise).text() }
 }
 
 fn line_text(line: Line) -> Text {
@@ -290,9 +307,12 @@ fn line_text(line: Line) -> Text {
         :mistyped => "<1"
       }
 
-      no_bottom = if layer.top % 2 == 0 { "" } else { "NA" }
-      bottom = layer.thickness.map(thickness => "{layer.top + thickness}") else no_bottom
-      "{bottom}, {clay} ,{name},{layer.top}"
+      bottom = match layer.thickness {
+        some(thickness) => noisy_text(layer.top + thickness, layer.bottom_noise)
+        none => if layer.top % 2 == 0 { "" } else { "NA" }
+      }
+
+      "{bottom}, {clay} ,{name},{noisy_text(layer.top, layer.top_noise)}"
     }
   }
 }
@@ -305,6 +325,10 @@ fn is_at_fault(layer: Layer, layers: [Layer]) -> Bool {
   for depth in 0..20 {
     if not layer.covers(depth) { continue }
     if layers.count(other => other.pit == layer.pit and other.covers(depth)) > 1 { return true }
+  }
+
+  if layer.thickness == 0 and layer.top_noise != layer.bottom_noise {
+    return layer.top_noise > layer.bottom_noise
   }
 
   is_bedrock = layer.thickness is none | some(0)

@@ -53,7 +53,10 @@ def expected_rows(name, pit):
 
 def split(pit):
     for top, bottom, cells in pit:
-        cut = top + rng.randrange(1, 1000) * Fraction(bottom - top, 1000)
+        # The cut may have 40 decimal places, and be close enough to an end to round to it.
+        parts = 10 ** rng.choice([3, 7, 15, 39])
+        part = rng.choice([1, rng.randrange(1, parts), parts - 1])
+        cut = top + part * Fraction(bottom - top, parts)
         yield from [(cut, bottom, cells), (top, cut, cells)]
 
 
@@ -67,7 +70,9 @@ def with_bedrock(pit):
 
 
 def depth_text(slices):
-    return "" if slices is None else float(slices / 2)
+    if slices is None:
+        return ""
+    return f"{decimal.Context(prec=50).divide(slices.numerator, 2 * slices.denominator):f}"
 
 
 def run(pits):
