@@ -2,7 +2,6 @@
 
 ## Open questions about the spec
 - **Does a refused pit stop the whole file?** Here it doesn't. The other pits are still printed, and the exit code says that some were refused.
-- **Should a depth with more than 6 decimal places be rounded?** Programs that convert units write depths such as 27.939999999999998, and splitting 0-10 in thirds gives 3.3333333. Here either refuses its pit. Rounding to 6 places would accept both, but would hide an overlap of less than a millionth.
 - **May a cell in quotes span lines?** Here it may, as in a spreadsheet's notes. So two ditto marks, each straight after a comma in the same column, are valid CSV, and the rows between them become part of one cell without a warning. Refusing every such cell would stop that, and would refuse those notes too.
 
 ## Rules that must always hold
@@ -11,14 +10,14 @@
 3. An interval with no data for a property gets no value, and one with any data gets a value.
 4. Coverage is the share of the interval that had data for that property.
 5. A pit is refused if its horizons overlap, and every offending layer is named. Layers that only touch are fine.
-6. Splitting a horizon into two with the same values never changes a result.
+6. Splitting a horizon into two with the same values never changes a result, even at a depth with more than 6 decimal places.
 7. A measurement written as a named code gives just the results that an empty cell would.
 8. Adding an accepted bedrock row to a pit changes none of its means or coverages.
 
 ## Other rules
-- A depth may be negative, for litter above the mineral surface. It has up to 6 decimal places, and is within 10^12 of 0.
+- A depth may be negative, for litter above the mineral surface. Once it's rounded, it has to be within 10^12 of 0. A refusal shows the rounded depths of layers that overlap.
 - A measurement has up to 40 decimal places and 5,000 digits, and may have an exponent from -999 to 999.
-- Input is never rounded or guessed at. A depth or a measurement that can't be read exactly, such as `<0.1`, refuses its pit.
+- A measurement is never rounded or guessed at. A depth or a measurement that can't be read, such as `<0.1`, refuses its pit. The measurements of a row that only rounding leaves with no thickness aren't read.
 - Spaces around a code for `--missing` are ignored. A row that has nothing but codes isn't empty, just as one of `NA`s isn't, so it refuses the file for having no pit name.
 - In a row with no bottom or no thickness, a cell that can't be read, such as `<0.1` or `granite`, counts as a measurement if its column is being averaged, and refuses the pit.
 - A refusal names each offending layer at least once, but needn't list every pair that overlaps.

@@ -15,6 +15,8 @@ A library and a small command that put soil horizons on common depth intervals, 
 
 The `horizon` column is optional, and every column besides the first four here is a property. A missing measurement is an empty cell, `NA` or a code that you name with `--missing`.
 
+A depth in the file may have up to 40 decimal places, and is rounded to 6, with a tie going away from zero. So 83.82000000000001 is 83.82, for overlaps, means and coverage alike. A row whose top is above its bottom as written, but which rounds to no thickness, counts for nothing. Depths in `--intervals` and in the library are never rounded, and may have up to 6 places.
+
 A row for bedrock or an absent layer, such as `R,20,,` or `O,0,0,`, adds to no mean and no coverage. It refuses its pit if it has a measurement of a property that's being averaged. If its bottom equals its top, it overlaps nothing. If its bottom is empty or `NA`, it goes down without end, and overlaps whatever reaches below its top. A pit that has only such rows is printed, with no means and a coverage of 0.
 
     $ tmp/harmonize examples/pits.csv --intervals 0-30,30-40,0-60

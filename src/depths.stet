@@ -1,4 +1,6 @@
 // Depths, and intervals between them. They're exact, so two layers that touch on paper touch here.
+import big { is_rounded_quotient }
+import ./numbers { Number }
 
 // The range is what lets the distance between any two depths fit in a Distance.
 pub const max_depth = 1_000_000_000_000
@@ -16,6 +18,26 @@ Interval is Shown {
 
 // Returns none for text that isn't a number, and for a number that would have to be rounded.
 pub fn read_depth(text: Str) -> Depth? { Depth.of(try Distance.read(text)) }
+
+// A depth in a file, where a script may have written 83.82 as 83.82000000000001.
+pub type WrittenDepth { pub readonly number: Number, pub readonly rounded: Depth }
+  claim is_rounded_quotient(@rounded.units, @number.exact(), pow10(extra_places), :half_up)
+
+const extra_places = numbers.places - Distance.places
+const units_per_step = numbers.power_of_ten(extra_places)
+
+// Returns none for text that isn't a Number, and for one that rounds to outside a Depth's range.
+pub fn WrittenDepth.read(text: Str) -> WrittenDepth? {
+  // Most depths need no rounding, and this is much faster.
+  if read_depth(text) is some(depth) {
+    number = Number { units: units_per_step.mul_int(depth.units) }
+    return WrittenDepth { number, rounded: depth }
+  }
+
+  number = try Number.read(text)
+  steps = number.units.div_rounded(units_per_step, :half_up) else panic("a power of ten isn't 0")
+  WrittenDepth { number, rounded: try Depth.of(Distance.units(try steps.to_int())) }
+}
 
 pub fn depth_text(depth: Depth) -> Text { depth.text().without_trailing_zeros() }
 

@@ -11,6 +11,26 @@ test "a depth reads back from its text" (depth: Depth) {
   expect read_depth(depth_text(depth)) == depth
 }
 
+fn rounded(text: Str) -> Depth? { WrittenDepth.read(text)?.rounded }
+
+test "a written depth is rounded to the nearest, with a tie going away from zero" {
+  expect rounded(each("83.82", "83.82000000000001", "83.8199995", "8.38200004e1")) == 83.82
+  expect rounded("0.0000025") == 0.000003 and rounded("-0.0000025") == -0.000003
+  expect rounded("{each("", "-")}0.0000004{"9".repeat(33)}") == 0
+  expect rounded("1000000000000.0000004") == 1_000_000_000_000
+}
+
+test "a written depth has up to 40 places, and rounds to within the range" {
+  expect rounded(each("", "NA", "60+", "1e-41", "1000000000000.0000005", "-1e999")) is none
+  expect rounded(each("9223372036854.7758071", "-9223372036854.7758081")) is none
+}
+
+test "a depth that needs no rounding is the number that its text spells" (depth: Depth) {
+  text = depth_text(depth)
+  expect rounded(text) == depth
+  expect WrittenDepth.read(text)?.number == Number.read(text)
+}
+
 test "an interval needs its top above its bottom" {
   expect Interval.between(0, 5) == interval(0, 5)
   expect Interval.between(5, 5) is none

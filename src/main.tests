@@ -214,7 +214,7 @@ test "a bedrock row that overlaps, has a measurement or is mistyped refuses its 
       "b is refused: C on line 5: it has a measurement, but no bottom",
       "c is refused: C on line 7: the top isn't above the bottom",
       "d is refused: R on line 10 (50 and below) overlaps Cr on line 9 (20 and below)",
-      `e is refused: R on line 12: bottom "60+" isn't a number of up to 6 decimal places, within 1,000,000,000,000 of 0`,
+      `e is refused: R on line 12: bottom "60+" isn't a number of up to 40 decimal places, within 1,000,000,000,000 of 0`,
     ]
   })
 }

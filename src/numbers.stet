@@ -13,7 +13,7 @@ pub data Number { units: big.Integer }
 
 const one = Number { units: power_of_ten(places) }
 
-fn power_of_ten(exponent: Size) -> big.Integer {
+pub fn power_of_ten(exponent: Size) -> big.Integer {
   claim result.value() == pow10(exponent)
 
   proof powers_agree(exponent)
@@ -29,6 +29,7 @@ pub fn Number.whole(n: Int) -> Number {
   Number { units: one.units.mul_int(n) }
 }
 
+pub fn Number.compare(self, other: Number) -> Int { @units.compare(other.units) }
 pub fn Number.plus(self, other: Number) -> Number { Number { units: @units.add(other.units) } }
 pub fn Number.times(self, factor: Int) -> Number { Number { units: @units.mul_int(factor) } }
 

@@ -4,7 +4,7 @@ part pit_file_rules
 import csv
 import unicode
 import ./bedrock { Bottomless }
-import ./depths { Depth, Interval, max_depth, read_depth }
+import ./depths { Depth, Interval, WrittenDepth, max_depth }
 import ./missing { Code, is_absent, is_unmeasured }
 import ./numbers { Number, Numeral }
 import ./pits { Horizon, Pit }
@@ -97,7 +97,7 @@ fn PitFile.read_strict(text: Str, chosen: [Text]) -> PitFile fails csv.ParseErro
     line = reader.line
     if cells.size != names.size { fail csv.ParseError { line, kind: :wrong_cell_count } }
     if is_absent(cells[columns.pit]) { fail BadFile.unnamed_pit(line) }
-    if read_depth(cells[columns.top]) is none and are_other_headings(cells, names) {
+    if WrittenDepth.read(cells[columns.top]) is none and are_other_headings(cells, names) {
       fail BadFile.other_headings(line)
     }
 
@@ -260,6 +260,7 @@ fn Record.layer(self, columns: Columns, codes: [Code], edit reasons: List<Text>)
       if @has_measurement(columns, codes) { reasons.push("{name}: {Mistake.no_thickness}") }
       :nothing
     }
+    :sliver => :nothing
   }
 }
 
@@ -303,17 +304,21 @@ type Extent =
   | between(Interval)
   | below(top: Depth)  // it has no bottom
   | flat               // its bottom is its top
+  | sliver             // it has a thickness as written, but none once it's rounded
 
 fn Record.extent(self, columns: Columns) -> Extent fails Mistake {
   top = depth_in("top", @cells[columns.top])
-  if is_absent(@cells[columns.bottom]) { return :below(top) }
+  if is_absent(@cells[columns.bottom]) { return :below(top.rounded) }
   bottom = depth_in("bottom", @cells[columns.bottom])
-  if top == bottom { return :flat }
-  :between(Interval.between(top, bottom) else fail :no_thickness)
+  if Interval.between(top.rounded, bottom.rounded) is some(interval) { return :between(interval) }
+
+  order = top.number.compare(bottom.number)
+  if order > 0 { fail :no_thickness }
+  if order == 0 { :flat } else { :sliver }
 }
 
-fn depth_in(column: Str, cell: Str) -> Depth fails Mistake {
-  read_depth(cell) else fail :bad_depth(column, cell)
+fn depth_in(column: Str, cell: Str) -> WrittenDepth fails Mistake {
+  WrittenDepth.read(cell) else fail :bad_depth(column, cell)
 }
 
 type Mistake =
@@ -325,7 +330,7 @@ type Mistake =
 Mistake is Shown {
   fn text(self) -> Text {
     match self {
-      :bad_depth(column, cell) => "{column} \"{cell}\" isn't a number of up to 6 decimal places, within {max_depth.with_commas()} of 0"
+      :bad_depth(column, cell) => "{column} \"{cell}\" isn't a number of up to {numbers.places} decimal places, within {max_depth.with_commas()} of 0"
       :bad_number(column, cell) =>
         "{column} \"{cell}\" isn't NA or a number of up to {numbers.places} decimal places"
       :no_thickness => "the top isn't above the bottom"

@@ -123,7 +123,7 @@ test "a refusal gives each bad row and each overlap" {
   expect described(text, "p") == [
     `A on line 2: clay "<1" isn't NA or a number of up to 40 decimal places`,
     "line 4: the top isn't above the bottom",
-    `R on line 5: bottom "60+" isn't a number of up to 6 decimal places, within 1,000,000,000,000 of 0`,
+    `R on line 5: bottom "60+" isn't a number of up to 40 decimal places, within 1,000,000,000,000 of 0`,
     "A on line 2 (0-12) overlaps Bt on line 3 (10-30)",
   ]
 
@@ -131,7 +131,7 @@ test "a refusal gives each bad row and each overlap" {
 }
 
 test "one bad cell is enough to refuse a pit" {
-  row = each("p,5,9,n/a", "p,9,5,1", "p,NA,9,1", "p,5,9.0000001,1")
+  row = each("p,5,9,n/a", "p,9,5,1", "p,NA,9,1", "p,5,9.{"0".repeat(40)}1,1")
   expect PitFile.read("pit,top,bottom,clay\np,0,5,1\n{row}\n").pit("p") fails BadPit { .. }
 }
 
@@ -178,7 +178,7 @@ test "joined files are read just if their headings are the same" (seed: u64) {
 
 test "a horizon isn't taken for headings because of its words" {
   text = "pit,horizon,top,bottom,clay,slope\npit,top,0,5,1,bottom\ntop,bottom,?,5,1,\n"
-  file = PitFile.read(text, ["clay"])
+  file = PitFile.read(text.replace(",0,", each(",0,", ",0.00000001,")), ["clay"])
   expect file.pit("pit").horizons.size == 1
   expect file.pit("top") fails BadPit { .. }
 }
@@ -215,4 +215,19 @@ test "a row with no bottom overlaps just what reaches below its top, even at the
   expect described("{start}p,0,1e12,4\n", "p") == ["line 3 (0-1000000000000) clay=4"]
   expect described("{start}p,1e12,NA,\n", "p")
     == ["line 3 (1000000000000 and below) overlaps line 2 (1000000000000 and below)"]
+}
+
+test "a row that rounds to no thickness counts for nothing, if its top is above its bottom" {
+  start = "pit,top,bottom,clay\np,0,10,4\n"
+  clay = each("", "99", "<1")
+  expect described("{start}p,5,5.0000004,{clay}\n", "p") == ["line 2 (0-10) clay=4"]
+  expect described("{start}p,5.0000004,5,{clay}\n", "p")
+    == ["line 3: the top isn't above the bottom"]
+}
+
+test "a row with no bottom starts at its rounded top" {
+  start = "pit,top,bottom,clay\np,0,10,4\n"
+  expect described("{start}p,9.9999995,,\n", "p") == ["line 2 (0-10) clay=4"]
+  expect described("{start}p,9.9999994,,\n", "p")
+    == ["line 2 (0-10) overlaps line 3 (9.999999 and below)"]
 }

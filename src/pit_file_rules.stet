@@ -40,7 +40,7 @@ spec fn as_headings(row: [List<u8>]) -> [List<u8>] {
   row.map(cell => sheets.trimmed(csv.without_bom(cell, true)))
 }
 
-spec fn is_depth(cell: [u8]) -> Bool { is_text(cell) and read_depth(cell) is not none }
+spec fn is_depth(cell: [u8]) -> Bool { is_text(cell) and WrittenDepth.read(cell) is not none }
 spec fn is_number(cell: [u8]) -> Bool { is_text(cell) and Numeral.read(cell) is not none }
 
 // Every cell is text. The test is only there for the prover.
@@ -137,7 +137,7 @@ spec fn reaches_below(row: [Text], depth: Depth, columns: Columns) -> Bool {
 }
 
 spec fn is_readable(row: [Text], columns: Columns, codes: [Code]) -> Bool {
-  if is_bedrock(row, columns, codes) { return true }
+  if is_bedrock(row, columns, codes) or is_sliver(row, columns) { return true }
   depths_of(row, columns) is not none and every _, at in columns.properties {
     is_missing(cell_at(row, at), codes) or Number.read(cell_at(row, at)) is not none
   }
@@ -145,10 +145,20 @@ spec fn is_readable(row: [Text], columns: Columns, codes: [Code]) -> Bool {
 
 // Whether the row has a top, no bottom or no thickness, and no measurement.
 spec fn is_bedrock(row: [Text], columns: Columns, codes: [Code]) -> Bool {
-  bottom = cell_at(row, columns.bottom)
-  read_depth(cell_at(row, columns.top)) is some(top)
-    and (is_blank(bottom) or read_depth(bottom) == top)
+  top = depth_at(row, columns.top) else return false
+  is_flat =
+    depth_at(row, columns.bottom) is some(bottom) and bottom.number.exact() == top.number.exact()
+
+  (is_flat or is_blank(cell_at(row, columns.bottom)))
     and every _, at in columns.properties { is_missing(cell_at(row, at), codes) }
+}
+
+// Whether the row's top is above its bottom as written, but not once they're rounded.
+spec fn is_sliver(row: [Text], columns: Columns) -> Bool {
+  depth_at(row, columns.top) is some(top)
+    and depth_at(row, columns.bottom) is some(bottom)
+    and top.number.exact() < bottom.number.exact()
+    and top.rounded == bottom.rounded
 }
 
 // Whether there's a horizon for each row that has a thickness, in their order, and no other.
@@ -184,14 +194,17 @@ spec fn is_horizon_of(horizon: Horizon, row: [Text], columns: Columns, codes: [C
 }
 
 spec fn depths_of(row: [Text], columns: Columns) -> Interval? {
-  if is_blank(cell_at(row, columns.bottom)) { return none }
-  top = try read_depth(cell_at(row, columns.top))
-  bottom = try read_depth(cell_at(row, columns.bottom))
+  top = (try depth_at(row, columns.top)).rounded
+  bottom = (try depth_at(row, columns.bottom)).rounded
   if top < bottom { Interval { top, bottom } } else { none }
 }
 
 spec fn bottomless_top(row: [Text], columns: Columns) -> Depth? {
-  if is_blank(cell_at(row, columns.bottom)) { read_depth(cell_at(row, columns.top)) } else { none }
+  if is_blank(cell_at(row, columns.bottom)) { depth_at(row, columns.top)?.rounded } else { none }
+}
+
+spec fn depth_at(row: [Text], at: Int) -> WrittenDepth? {
+  if is_blank(cell_at(row, at)) { none } else { WrittenDepth.read(cell_at(row, at)) }
 }
 
 spec fn cell_at(row: [Text], at: Int) -> Str { row.get(at) else "" }
