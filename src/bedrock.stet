@@ -17,13 +17,18 @@ pub fn overlaps(rows: [Bottomless], horizons: [Horizon]) -> List<Text> {
   at = rows.find_min_by(row => row.top.units) else return []
   highest = rows[at]
   var found = List<Text>()
-  for horizon in horizons {
+  for done, horizon in horizons {
+    invariant found.is_empty() == are_clear([highest], horizons[..done])
+
     if horizon.depths.bottom > highest.top {
       found.push("{horizon.name} ({horizon.depths}) overlaps {highest}")
     }
   }
 
   for other, row in rows {
+    invariant found.is_empty()
+      == (are_clear([highest], horizons) and (other == 0 or (other == 1 and at == 0)))
+
     if other != at { found.push("{row} overlaps {highest}") }
   }
 

@@ -1,5 +1,5 @@
 // Reads a CSV file that has a row for each horizon.
-part pit_file_rules
+part pit_file_rules, proofs/layers
 
 import csv
 import unicode
@@ -214,12 +214,17 @@ pub fn PitFile.pit(self, name: Str, codes: [Code] = []) -> Pit fails BadPit {
     invariant reasons.is_empty()
       == every done in 0..at { is_readable(records[done].cells, @columns, codes) }
     invariant if reasons.is_empty() { are_horizons_of(horizons, rows[..at], @columns, codes) }
+    invariant if reasons.is_empty() { are_bottomless_in(bottomless, rows[..at], @columns) }
 
     match record.layer(@columns, codes, edit reasons) {
       :horizon(horizon) => horizons.push(horizon)
       :bottomless(row) => bottomless.push(row)
       :nothing => {}
     }
+  }
+
+  proof if reasons.is_empty() {
+    layers_overlap_as_rows_do(horizons, bottomless, rows, @columns, codes)
   }
 
   reasons.append(bedrock.overlaps(bottomless, horizons))
@@ -272,6 +277,12 @@ fn Record.measurements(
   codes: [Code],
   edit reasons: List<Text>,
 ) -> Map<Text, Number> {
+  claim reasons.size >= old reasons.size
+  claim (reasons.size == old reasons.size) == has_readable_cells(@cells, columns, codes)
+  claim every property: Text {
+    result.get(property) == measurement_in(@cells, property, columns, codes)
+  }
+
   var measurements = Map<Text, Number>()
   for property, at in columns.properties {
     cell = @cells[at]
@@ -287,6 +298,8 @@ fn Record.measurements(
 
 // A measurement counts even if it can't be read.
 fn Record.has_measurement(self, columns: Columns, codes: [Code]) -> Bool {
+  claim result == not is_all_missing(@cells, columns, codes)
+
   columns.properties.any((_, at) => not is_unmeasured(@cells[at], codes))
 }
 

@@ -117,9 +117,12 @@ spec fn PitFile.rows_of(self, name: Str) -> [List<Text>] {
 
 // Whether every row can be read, and no two overlap.
 spec fn make_a_pit(rows: [List<Text>], columns: Columns, codes: [Code]) -> Bool {
+  are_apart(rows, columns) and every row in rows { is_readable(row, columns, codes) }
+}
+
+spec fn are_apart(rows: [List<Text>], columns: Columns) -> Bool {
   every j in 0..rows.size {
-    is_readable(rows[j], columns, codes)
-      and every i in 0..j { not do_overlap(rows[i], rows[j], columns) }
+    every i in 0..j { not do_overlap(rows[i], rows[j], columns) }
   }
 }
 
@@ -138,25 +141,31 @@ spec fn reaches_below(row: [Text], depth: Depth, columns: Columns) -> Bool {
 
 spec fn is_readable(row: [Text], columns: Columns, codes: [Code]) -> Bool {
   if is_bedrock(row, columns, codes) or is_sliver(row, columns) { return true }
-  depths_of(row, columns) is not none and every _, at in columns.properties {
+  depths_of(row, columns) is not none and has_readable_cells(row, columns, codes)
+}
+
+spec fn has_readable_cells(row: [Text], columns: Columns, codes: [Code]) -> Bool {
+  every _, at in columns.properties {
     is_missing(cell_at(row, at), codes) or Number.read(cell_at(row, at)) is not none
   }
 }
 
 // Whether the row has a top, no bottom or no thickness, and no measurement.
 spec fn is_bedrock(row: [Text], columns: Columns, codes: [Code]) -> Bool {
-  top = depth_at(row, columns.top) else return false
-  is_flat =
-    depth_at(row, columns.bottom) is some(bottom) and bottom.number.exact() == top.number.exact()
+  top = top_of(row, columns) else return false
+  is_flat = bottom_of(row, columns) is some(bottom) and bottom.number.exact() == top.number.exact()
 
-  (is_flat or is_blank(cell_at(row, columns.bottom)))
-    and every _, at in columns.properties { is_missing(cell_at(row, at), codes) }
+  (is_flat or is_blank(cell_at(row, columns.bottom))) and is_all_missing(row, columns, codes)
+}
+
+spec fn is_all_missing(row: [Text], columns: Columns, codes: [Code]) -> Bool {
+  every _, at in columns.properties { is_missing(cell_at(row, at), codes) }
 }
 
 // Whether the row's top is above its bottom as written, but not once they're rounded.
 spec fn is_sliver(row: [Text], columns: Columns) -> Bool {
-  depth_at(row, columns.top) is some(top)
-    and depth_at(row, columns.bottom) is some(bottom)
+  top_of(row, columns) is some(top)
+    and bottom_of(row, columns) is some(bottom)
     and top.number.exact() < bottom.number.exact()
     and top.rounded == bottom.rounded
 }
@@ -173,6 +182,11 @@ spec fn are_horizons_of(
     and every at, row in thick { is_horizon_of(horizons[at], row, columns, codes) }
 }
 
+spec fn are_bottomless_in(found: [Bottomless], rows: [List<Text>], columns: Columns) -> Bool {
+  own = rows.filter(row => bottomless_top(row, columns) is not none)
+  found.size == own.size and every at, row in own { bottomless_top(row, columns) == found[at].top }
+}
+
 spec fn is_layer_of(layer: Layer, row: [Text], columns: Columns, codes: [Code]) -> Bool {
   match layer {
     :horizon(horizon) => is_horizon_of(horizon, row, columns, codes)
@@ -184,30 +198,38 @@ spec fn is_layer_of(layer: Layer, row: [Text], columns: Columns, codes: [Code]) 
 // Whether the horizon has the row's depths and measurements, and no others.
 spec fn is_horizon_of(horizon: Horizon, row: [Text], columns: Columns, codes: [Code]) -> Bool {
   depths_of(row, columns) == horizon.depths and every property: Text {
-    if columns.properties.get(property) is some(at) and not is_missing(cell_at(row, at), codes) {
-      horizon.measurements.has(property)
-        and horizon.measurements.get(property) == Number.read(cell_at(row, at))
-    } else {
-      not horizon.measurements.has(property)
-    }
+    horizon.measurements.get(property) == measurement_in(row, property, columns, codes)
   }
 }
 
+spec fn measurement_in(row: [Text], property: Str, columns: Columns, codes: [Code]) -> Number? {
+  cell = cell_at(row, try columns.properties.get(property))
+  if is_missing(cell, codes) { none } else { Number.read(cell) }
+}
+
 spec fn depths_of(row: [Text], columns: Columns) -> Interval? {
-  top = (try depth_at(row, columns.top)).rounded
-  bottom = (try depth_at(row, columns.bottom)).rounded
+  top = (try top_of(row, columns)).rounded
+  bottom = (try bottom_of(row, columns)).rounded
   if top < bottom { Interval { top, bottom } } else { none }
 }
 
 spec fn bottomless_top(row: [Text], columns: Columns) -> Depth? {
-  if is_blank(cell_at(row, columns.bottom)) { depth_at(row, columns.top)?.rounded } else { none }
+  if is_blank(cell_at(row, columns.bottom)) { top_of(row, columns)?.rounded } else { none }
 }
 
-spec fn depth_at(row: [Text], at: Int) -> WrittenDepth? {
-  if is_blank(cell_at(row, at)) { none } else { WrittenDepth.read(cell_at(row, at)) }
+spec fn top_of(row: [Text], columns: Columns) -> WrittenDepth? {
+  WrittenDepth.read(cell_at(row, columns.top))
 }
 
-spec fn cell_at(row: [Text], at: Int) -> Str { row.get(at) else "" }
+spec fn bottom_of(row: [Text], columns: Columns) -> WrittenDepth? {
+  cell = cell_at(row, columns.bottom)
+  if is_blank(cell) { none } else { WrittenDepth.read(cell) }
+}
+
+// The test of its size is only there for the prover.
+spec fn cell_at(row: [Text], at: Int) -> Str {
+  if row.get(at) is some(cell) and cell.size <= Size.max_items() { cell } else { "" }
+}
 
 spec fn is_missing(cell: Str, codes: [Code]) -> Bool {
   is_blank(cell) or any code in codes {
