@@ -239,7 +239,7 @@ proof fn splitting_keeps_totals(
   prove identical(after, before[..at] + [after[at], after[at + 1]] + before[at + 1..])
 }
 
-proof fn equal_totals_give_equal_averages(a: Pit, b: Pit, interval: Interval, property: Str) {
+pub proof fn equal_totals_give_equal_averages(a: Pit, b: Pit, interval: Interval, property: Str) {
   require total_weight(a.horizons, interval, property)
     == total_weight(b.horizons, interval, property)
   require weighted_total(a.horizons, interval, property)

@@ -1,10 +1,12 @@
 // Reads a CSV file that has a row for each horizon.
-part pit_file_rules, proofs/layers
+part pit_file_rules, pit_file_laws, proofs/layers
 
 import csv
 import unicode
+import ./averages { average }
 import ./bedrock { Bottomless }
 import ./depths { Depth, Interval, WrittenDepth, max_depth }
+import ./laws
 import ./missing { Code, is_absent, is_unmeasured }
 import ./numbers { Number, Numeral }
 import ./pits { Horizon, Pit }

@@ -68,3 +68,114 @@ proof fn layers_overlap_as_rows_do(
     }
   }
 }
+
+spec fn row_weight(
+  row: [Text],
+  interval: Interval,
+  property: Str,
+  columns: Columns,
+  codes: [Code],
+) -> Int {
+  if measurement_in(row, property, columns, codes) is none { return 0 }
+  own = depths_of(row, columns) else return 0
+  max(0, min(own.bottom.units, interval.bottom.units) - max(own.top.units, interval.top.units))
+}
+
+spec fn row_total(
+  row: [Text],
+  interval: Interval,
+  property: Str,
+  columns: Columns,
+  codes: [Code],
+) -> Int {
+  value = measurement_in(row, property, columns, codes) else return 0
+  value.exact() * row_weight(row, interval, property, columns, codes)
+}
+
+proof fn rows_give_totals(
+  horizons: [Horizon],
+  rows: [List<Text>],
+  interval: Interval,
+  property: Str,
+  columns: Columns,
+  codes: [Code],
+) {
+  require are_horizons_of(horizons, rows, columns, codes)
+  claim averages.total_weight(horizons, interval, property)
+    == rows.sum(row => row_weight(row, interval, property, columns, codes))
+  claim averages.weighted_total(horizons, interval, property)
+    == rows.sum(row => row_total(row, interval, property, columns, codes))
+  decreases rows.size
+
+  if rows.last() is some(last) {
+    others = rows[..rows.size - 1]
+    earlier = horizons[..horizons.size - Int(depths_of(last, columns) is not none)]
+    prove rows == others + [last]
+    rows_give_totals(earlier, others, interval, property, columns, codes)
+    if depths_of(last, columns) is not none {
+      horizon = horizons[horizons.size - 1]
+      prove is_horizon_of(horizon, last, columns, codes)
+      prove horizon.measurements.get(property) == measurement_in(last, property, columns, codes)
+      prove averages.weight_of(horizon, interval, property)
+        == row_weight(last, interval, property, columns, codes)
+      prove averages.weighted_value(horizon, interval, property)
+        == row_total(last, interval, property, columns, codes)
+    }
+  }
+}
+
+proof fn halves_add_up(
+  whole: [Text],
+  upper: [Text],
+  lower: [Text],
+  interval: Interval,
+  property: Str,
+  columns: Columns,
+  codes: [Code],
+) {
+  require are_halves(whole, upper, lower, columns), is_readable(whole, columns, codes)
+  claim row_weight(whole, interval, property, columns, codes)
+    == row_weight(upper, interval, property, columns, codes)
+      + row_weight(lower, interval, property, columns, codes)
+  claim row_total(whole, interval, property, columns, codes)
+    == row_total(upper, interval, property, columns, codes)
+      + row_total(lower, interval, property, columns, codes)
+
+  prove measurement_in(upper, property, columns, codes)
+    == measurement_in(whole, property, columns, codes)
+  prove measurement_in(lower, property, columns, codes)
+    == measurement_in(whole, property, columns, codes)
+}
+
+proof fn halves_are_readable(
+  whole: [Text],
+  upper: [Text],
+  lower: [Text],
+  columns: Columns,
+  codes: [Code],
+) {
+  require are_halves(whole, upper, lower, columns)
+  claim is_readable(whole, columns, codes)
+    == (is_readable(upper, columns, codes) and is_readable(lower, columns, codes))
+
+  prove has_readable_cells(upper, columns, codes) == has_readable_cells(whole, columns, codes)
+  prove has_readable_cells(lower, columns, codes) == has_readable_cells(whole, columns, codes)
+  prove is_all_missing(upper, columns, codes) == is_all_missing(whole, columns, codes)
+  prove is_all_missing(lower, columns, codes) == is_all_missing(whole, columns, codes)
+}
+
+proof fn halves_overlap(
+  whole: [Text],
+  upper: [Text],
+  lower: [Text],
+  other: [Text],
+  columns: Columns,
+  codes: [Code],
+) {
+  require are_halves(whole, upper, lower, columns), is_readable(whole, columns, codes)
+  claim not do_overlap(upper, lower, columns)
+  claim do_overlap(whole, other, columns)
+    == (do_overlap(upper, other, columns) or do_overlap(lower, other, columns))
+  claim do_overlap(other, whole, columns)
+    == (do_overlap(other, upper, columns) or do_overlap(other, lower, columns))
+}

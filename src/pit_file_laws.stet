@@ -1,0 +1,165 @@
+// Edits to a pit's rows that change none of its results. Nothing here is compiled.
+// `PitFile.pit` claims to succeed just when the rows `make_a_pit`, and then to return horizons that
+// `are_horizons_of` them. So `a` and `b` stand for what it returns before and after each edit.
+part of pit_file
+
+// Whether `after` is `before` with each missing measurement, however it's written, left empty.
+spec fn is_emptied(before: [Text], after: [Text], columns: Columns, codes: [Code]) -> Bool {
+  cell_at(after, columns.top) == cell_at(before, columns.top)
+    and cell_at(after, columns.bottom) == cell_at(before, columns.bottom)
+    and every _, at in columns.properties {
+      cell = cell_at(before, at)
+      cell_at(after, at) == if is_missing(cell, codes) { "" } else { cell }
+    }
+}
+
+pub proof fn a_code_is_an_empty_cell(
+  before: [List<Text>],
+  after: [List<Text>],
+  columns: Columns,
+  codes: [Code],
+  a: Pit,
+  b: Pit,
+  interval: Interval,
+  property: Str,
+) {
+  require after.size == before.size
+  require every at, row in before { is_emptied(row, after[at], columns, codes) }
+  claim make_a_pit(before, columns, codes) == make_a_pit(after, columns, [])
+  claim if are_horizons_of(a.horizons, before, columns, codes)
+      and are_horizons_of(b.horizons, after, columns, []) {
+    average(a, interval, property) == average(b, interval, property)
+  }
+
+  prove every at, row in before {
+    is_readable(row, columns, codes) == is_readable(after[at], columns, [])
+      and depths_of(row, columns) == depths_of(after[at], columns)
+      and bottomless_top(row, columns) == bottomless_top(after[at], columns)
+      and measurement_in(row, property, columns, codes)
+        == measurement_in(after[at], property, columns, [])
+  }
+
+  prove every i in 0..before.size {
+    every j in 0..before.size {
+      do_overlap(before[i], before[j], columns) == do_overlap(after[i], after[j], columns)
+    }
+  }
+
+  prove are_apart(before, columns) == are_apart(after, columns)
+  prove before.map(row => row_weight(row, interval, property, columns, codes))
+    == after.map(row => row_weight(row, interval, property, columns, []))
+  prove before.map(row => row_total(row, interval, property, columns, codes))
+    == after.map(row => row_total(row, interval, property, columns, []))
+
+  if are_horizons_of(a.horizons, before, columns, codes)
+      and are_horizons_of(b.horizons, after, columns, []) {
+    rows_give_totals(a.horizons, before, interval, property, columns, codes)
+    rows_give_totals(b.horizons, after, interval, property, columns, [])
+    laws.equal_totals_give_equal_averages(a, b, interval, property)
+  }
+}
+
+pub proof fn bedrock_changes_no_average(
+  before: [List<Text>],
+  after: [List<Text>],
+  at: Int,
+  columns: Columns,
+  codes: [Code],
+  a: Pit,
+  b: Pit,
+  interval: Interval,
+  property: Str,
+) {
+  require 0 <= at < after.size and is_bedrock(after[at], columns, codes)
+  require before == after[..at] + after[at + 1..]
+  require are_horizons_of(a.horizons, before, columns, codes)
+  require are_horizons_of(b.horizons, after, columns, codes)
+  claim average(a, interval, property) == average(b, interval, property)
+
+  prove after == after[..at] + [after[at]] + after[at + 1..]
+  prove measurement_in(after[at], property, columns, codes) is none
+
+  rows_give_totals(a.horizons, before, interval, property, columns, codes)
+  rows_give_totals(b.horizons, after, interval, property, columns, codes)
+  laws.equal_totals_give_equal_averages(a, b, interval, property)
+}
+
+// Whether `after` is `before` with the row at `at` cut in two.
+spec fn is_split(before: [List<Text>], after: [List<Text>], at: Int, columns: Columns) -> Bool {
+  0 <= at < before.size
+    and after.size == before.size + 1
+    and after == before[..at] + [after[at], after[at + 1]] + before[at + 1..]
+    and are_halves(before[at], after[at], after[at + 1], columns)
+}
+
+// Whether `upper` and `lower` are `whole`, cut at any depth that's inside it as written.
+spec fn are_halves(whole: [Text], upper: [Text], lower: [Text], columns: Columns) -> Bool {
+  top = top_of(whole, columns) else return false
+  cut = bottom_of(upper, columns) else return false
+  top.number.exact() < cut.number.exact()
+    and if bottom_of(whole, columns) is some(bottom) { cut.number.exact() < bottom.number.exact() }
+    and top_of(upper, columns) == top
+    and top_of(lower, columns) == cut
+    and cell_at(lower, columns.bottom) == cell_at(whole, columns.bottom)
+    and every _, at in columns.properties {
+      cell_at(upper, at) == cell_at(whole, at) and cell_at(lower, at) == cell_at(whole, at)
+    }
+}
+
+pub proof fn splitting_a_row_changes_no_refusal(
+  before: [List<Text>],
+  after: [List<Text>],
+  at: Int,
+  columns: Columns,
+  codes: [Code],
+) {
+  require is_split(before, after, at, columns)
+  claim make_a_pit(after, columns, codes) == make_a_pit(before, columns, codes)
+
+  whole = before[at]
+  upper = after[at]
+  lower = after[at + 1]
+  halves_are_readable(whole, upper, lower, columns, codes)
+  prove every i in 0..at { after[i] == before[i] }
+  prove every i in at + 1..before.size { after[i + 1] == before[i] }
+  prove every i in at + 2..after.size { after[i] == before[i - 1] }
+  if is_readable(whole, columns, codes) {
+    halves_overlap(whole, upper, lower, whole, columns, codes)
+    prove every other in before {
+      do_overlap(whole, other, columns)
+          == (do_overlap(upper, other, columns) or do_overlap(lower, other, columns))
+        and do_overlap(other, whole, columns)
+          == (do_overlap(other, upper, columns) or do_overlap(other, lower, columns))
+    } by {
+      halves_overlap(whole, upper, lower, other, columns, codes)
+    }
+
+    prove are_apart(after, columns) == are_apart(before, columns)
+    prove if every row in after { is_readable(row, columns, codes) } {
+      every i in 0..before.size { is_readable(before[i], columns, codes) }
+    }
+  }
+}
+
+pub proof fn splitting_a_row_changes_no_average(
+  before: [List<Text>],
+  after: [List<Text>],
+  at: Int,
+  columns: Columns,
+  codes: [Code],
+  a: Pit,
+  b: Pit,
+  interval: Interval,
+  property: Str,
+) {
+  require is_split(before, after, at, columns) and make_a_pit(before, columns, codes)
+  require are_horizons_of(a.horizons, before, columns, codes)
+  require are_horizons_of(b.horizons, after, columns, codes)
+  claim average(a, interval, property) == average(b, interval, property)
+
+  halves_add_up(before[at], after[at], after[at + 1], interval, property, columns, codes)
+  prove before == before[..at] + [before[at]] + before[at + 1..]
+  rows_give_totals(a.horizons, before, interval, property, columns, codes)
+  rows_give_totals(b.horizons, after, interval, property, columns, codes)
+  laws.equal_totals_give_equal_averages(a, b, interval, property)
+}
