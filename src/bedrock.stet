@@ -17,9 +17,7 @@ pub fn overlaps(rows: [Bottomless], horizons: [Horizon]) -> List<Text> {
   at = rows.find_min_by(row => row.top.units) else return []
   highest = rows[at]
   var found = List<Text>()
-  for done, horizon in horizons {
-    invariant found.is_empty() == are_clear([highest], horizons[..done])
-
+  for horizon in horizons {
     if horizon.depths.bottom > highest.top {
       found.push("{horizon.name} ({horizon.depths}) overlaps {highest}")
     }

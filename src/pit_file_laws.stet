@@ -76,7 +76,6 @@ pub proof fn bedrock_changes_no_average(
   require are_horizons_of(b.horizons, after, columns, codes)
   claim average(a, interval, property) == average(b, interval, property)
 
-  prove after == after[..at] + [after[at]] + after[at + 1..]
   prove measurement_in(after[at], property, columns, codes) is none
 
   rows_give_totals(a.horizons, before, interval, property, columns, codes)

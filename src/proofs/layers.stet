@@ -110,7 +110,6 @@ proof fn rows_give_totals(
   if rows.last() is some(last) {
     others = rows[..rows.size - 1]
     earlier = horizons[..horizons.size - Int(depths_of(last, columns) is not none)]
-    prove rows == others + [last]
     rows_give_totals(earlier, others, interval, property, columns, codes)
     if depths_of(last, columns) is not none {
       horizon = horizons[horizons.size - 1]
@@ -118,8 +117,6 @@ proof fn rows_give_totals(
       prove horizon.measurements.get(property) == measurement_in(last, property, columns, codes)
       prove averages.weight_of(horizon, interval, property)
         == row_weight(last, interval, property, columns, codes)
-      prove averages.weighted_value(horizon, interval, property)
-        == row_total(last, interval, property, columns, codes)
     }
   }
 }
