@@ -24,3 +24,14 @@ code=0
 test "$code" -eq 1
 test "$(wc -l < out)" -eq 1
 test "$(grep -c overlaps err)" -eq 99999
+
+# Every row with no bottom overlaps every other row, but each is reported only once.
+awk 'BEGIN {
+  print "pit,top,bottom,clay"
+  for (n = 0; n < 100000; n++) print "p," n ".00000000000001," n + 1 ",1\np," n ",,-9999"
+}' > bedrock.csv
+code=0
+"$PROGRAM" bedrock.csv --missing -9999.0 > out 2> err || code=$?
+test "$code" -eq 1
+test "$(wc -l < out)" -eq 1
+test "$(grep -c 'overlaps line 3 (0 and below)$' err)" -eq 199999
