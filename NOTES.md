@@ -1,8 +1,8 @@
 # Notes
 
 ## Open questions about the spec
-- **Does a refused pit stop the whole file?** Here it doesn't. The other pits are still printed, and the exit code says that some were refused.
-- **May a cell in quotes span lines?** Here it may, as in a spreadsheet's notes. So two ditto marks, each straight after a comma in the same column, are valid CSV, and the rows between them become part of one cell without a warning. Refusing every such cell would stop that, and would refuse those notes too.
+- **Is a top below its bottom still a mistake if the two round to the same depth?** Here it is, so `R,83.82000000000001,83.82,` refuses its pit. It could be taken for a bedrock row with no thickness.
+- **Is a row that has nothing but codes an empty row?** Here it isn't, just as a row of `NA`s isn't. So `,,,-9999` refuses the file for having no pit name, though `,,,` is ignored.
 
 ## Rules that must always hold
 1. An average weights each horizon by how much of its thickness lies inside the interval.
@@ -17,8 +17,8 @@
 ## Other rules
 - A depth may be negative, for litter above the mineral surface. Once it's rounded, it has to be within 10^12 of 0. A refusal shows the rounded depths of layers that overlap.
 - A measurement has up to 40 decimal places and 5,000 digits, and may have an exponent from -999 to 999.
-- A measurement is never rounded or guessed at. A depth or a measurement that can't be read, such as `<0.1`, refuses its pit. The measurements of a row that only rounding leaves with no thickness aren't read.
-- Spaces around a code for `--missing` are ignored. A row that has nothing but codes isn't empty, just as one of `NA`s isn't, so it refuses the file for having no pit name.
+- A measurement is never rounded or guessed at. A depth or a measurement that can't be read, such as `<0.1`, refuses its pit, unless it's a measurement in a row that only rounding leaves with no thickness.
+- Spaces around a code for `--missing` are ignored.
 - In a row with no bottom or no thickness, a cell that can't be read, such as `<0.1` or `granite`, counts as a measurement if its column is being averaged, and refuses the pit.
 - A refusal names each offending layer at least once, but needn't list every pair that overlaps.
 - The whole file is refused, with no output, if it isn't UTF-8 CSV with commas, lacks or repeats a column, or has a row with no pit name or the wrong number of cells. `NA` counts as no name, even in quotes, but `na` and `NA1` are names.

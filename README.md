@@ -36,9 +36,16 @@ A row for bedrock or an absent layer, such as `R,20,,` or `O,0,0,`, adds to no m
 | `--missing CODE` | A code for a missing measurement. Repeat it for more. It matches the same text, such as `n.d.`, or a number of equal value, so -9999 matches -9999.0. It never applies to a depth or a name | None |
 | `--digits N` | How many significant digits to print | 6 |
 
-A refused pit gets no rows, and its reasons go to standard error. The exit code is 0 if every pit was averaged, 1 if some were refused, 2 if the file or an option couldn't be used, and 3 if the output couldn't be written. A closed pipe, as after `| head`, ends it quietly with 141.
+A refused pit gets no rows, and its reasons go to standard error. It doesn't stop the others. The exit code is 0 if every pit was averaged, 1 if some were refused, 2 if the file or an option couldn't be used, and 3 if the output couldn't be written. A closed pipe, as after `| head`, ends it quietly with 141.
 
 A million horizons with five properties take 5 to 10 seconds and 500 MB. The time also grows with the number of intervals: one core of 100,000 layers and 20 properties takes about 16 seconds for 2,000 intervals.
+
+## Limits
+
+- A cell in quotes may span lines, as a spreadsheet's notes do. So two bare ditto marks, each straight after a comma in the same column, can hide the rows between them, with no warning.
+- A code such as -9999 is averaged as a number unless you name it with `--missing`.
+- A pit can't be called `NA`. That's how R writes a missing name, so it refuses the file.
+- An overlap of under a millionth can go unseen, since the file's depths are rounded.
 
 ## The library
 
@@ -65,7 +72,12 @@ For the library, with any horizons and any interval:
 For the command's input, with any text that's valid CSV, where a cell in quotes may span lines:
 - The file is refused exactly when it lacks or repeats a column, has no property or not one that you asked for, has a second row of headings that differs from the first, or has a row with the wrong number of cells, a pit name that's empty or `NA`, or a number under an empty heading past the first column. Empty rows are ignored.
 - Every other row below the headings goes to the pit that it names, once, and its cells are read by their headings.
-- A pit is refused, with at least one reason, exactly when a depth or a measurement can't be read, a top isn't above its bottom, or two rows overlap. Otherwise each row becomes one horizon, with that row's depths and measurements and no others. An empty cell or `NA` becomes no measurement.
+- A depth is the number that was read, rounded to 6 decimal places, with a tie going away from zero.
+- A pit is refused, with at least one reason, exactly when two of its rows overlap or one is faulty. A row is faulty if a depth or a measurement can't be read, if its top is below its bottom as written, or if it has a measurement but no bottom or no thickness. One that only rounding leaves with no thickness is never faulty.
+- Otherwise each row that has a thickness becomes one horizon, with that row's rounded depths and its measurements and no others. An empty cell, `NA` or a named code becomes no measurement.
+- Among a pit's rows, writing a measurement as a named code gives the same means, coverages and refusal as leaving it empty.
+- Adding a bedrock row changes none of a pit's means or coverages, if the pit is still accepted.
+- Splitting a row into two with the same values changes no mean and no coverage, nor whether the pit is refused, at any depth inside it that can be read.
 
 For its output, once the file has been read, with any `--digits`:
 - Unless the command reports that writing failed, it's the header and then the rows of each pit that wasn't refused, once each. They read back as CSV with the same cells, whatever is in the names.
@@ -76,11 +88,11 @@ The proofs are about runs that finish, and they rely on what Stet's own librarie
 
 ## What's only tested
 
-- Which texts count as a depth or a measurement, and which number each one stands for. The proofs take these two readers' answers as given.
+- Which texts count as a number or a depth, which number each one stands for, and whether a cell's number equals a code's. The proofs take those answers as given.
 - Which characters count as spaces, and reading a file that has spaces outside a cell's quotes, which isn't valid CSV. Refusing other invalid CSV is only tested too.
-- That a refused pit's reasons are printed, how they're worded, and that they give the line of every faulty row and of no other. So the command's naming of overlapping layers is tested, and only the library's is proved.
+- That a refused pit's reasons are printed, how they're worded, and that they give the line of every faulty row and of no other. So the command's naming of overlapping layers, including those with no bottom, is tested, and only the library's is proved.
 - The order of the pits and of the properties, and how the header and the depths are printed.
 - That another project can add and use the library.
 - The options, the exit codes, and the few lines of src/main.stet that load the file and hand it to the proved steps.
 
-One test compares the built command's output for 1,000 pits with exact fractions in Python. Another runs the command on generated files that have gaps, overlaps, mistyped cells and empty rows, and compares its rows, refusals and exit code with a plain model's.
+One test compares the built command's output for 1,000 pits with exact fractions in Python, and then splits their horizons and adds bedrock rows. Another runs the command on generated files that have gaps, overlaps, bedrock rows, converted depths, mistyped cells and empty rows, and compares its rows, refusals and exit code with a plain model's.
