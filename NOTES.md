@@ -1,25 +1,28 @@
 # Notes
 
 ## Open questions about the spec
-- **Is a top below its bottom still a mistake if the two round to the same depth?** Here it is, so `R,83.82000000000001,83.82,` refuses its pit. It could be taken for a bedrock row with no thickness.
-- **Is a row that has nothing but codes an empty row?** Here it isn't, just as a row of `NA`s isn't. So `,,,-9999` refuses the file for having no pit name, though `,,,` is ignored.
+None.
 
 ## Rules that must always hold
-1. An average weights each horizon by how much of its thickness lies inside the interval.
-2. A gap or a missing measurement never counts as zero.
-3. An interval with no data for a property gets no value, and one with any data gets a value.
-4. Coverage is the share of the interval that had data for that property.
+1. An average weights each horizon by how much of its thickness lies inside the interval. With `--density`, it weights it by its mass of fine earth there, except in the means of the density and the stones themselves.
+2. A gap, or a missing measurement, density or stones, never counts as zero in a mean or a stock.
+3. An interval with no data for a property gets no mean, and one with any data gets a mean. Rock is never data, and a mean by mass needs the horizon's density and, with `--stones`, its stones.
+4. Coverage is the share of the interval's thickness that had data for that property.
 5. A pit is refused if its horizons overlap, and every offending layer is named. Layers that only touch are fine.
-6. Splitting a horizon into two with the same values never changes a result, even at a depth with more than 6 decimal places.
+6. Splitting a horizon or rock into two with the same values never changes a mean, a coverage or a stock, even at a depth with more than 6 decimal places.
 7. A measurement written as a named code gives just the results that an empty cell would.
-8. Adding an accepted bedrock row to a pit changes none of its means or coverages.
+8. Adding an accepted bedrock row to a pit changes none of its means or coverages. Unless it's rock, it changes no stock either.
+9. An interval has a stock exactly when every depth in it has data for the property or is rock.
+10. Stocks add up. Before any rounding, an interval has a stock exactly when both parts of it do, wherever it's cut, and it's their sum.
 
 ## Other rules
 - A depth may be negative, for litter above the mineral surface. Once it's rounded, it has to be within 10^12 of 0. A refusal shows the rounded depths of layers that overlap.
 - A measurement has up to 40 decimal places and 5,000 digits, and may have an exponent from -999 to 999.
-- A measurement is never rounded or guessed at. A depth or a measurement that can't be read, such as `<0.1`, refuses its pit, unless it's a measurement in a row that only rounding leaves with no thickness.
+- A measurement is never rounded or guessed at. A depth or a measurement that can't be read, such as `<0.1`, refuses its pit, unless it's a measurement in rock, or in a row that only rounding leaves with no thickness. Nor is a density or a figure for stones checked for its range in such a row.
+- A top below its bottom as written refuses its pit, even if the two round to the same depth, and even in rock.
 - Spaces around a code for `--missing` are ignored.
-- In a row with no bottom or no thickness, a cell that can't be read, such as `<0.1` or `granite`, counts as a measurement if its column is being averaged, and refuses the pit.
+- A code comes before any other meaning of a number, so with `--missing 100` no row is rock.
+- In a row with no bottom or no thickness, a cell that can't be read, such as `<0.1` or `granite`, counts as a measurement if its column is being averaged, or is the density or the stones. It refuses the pit, unless the row is rock.
 - A refusal names each offending layer at least once, but needn't list every pair that overlaps.
 - The whole file is refused, with no output, if it isn't UTF-8 CSV with commas, lacks or repeats a column, or has a row with no pit name or the wrong number of cells. `NA` counts as no name, even in quotes, but `na` and `NA1` are names.
 - Where files were joined, a later row of headings that differs from the first refuses the whole file. One that's the same is reported as a refused pit, and the real pits are still printed. A row counts as headings if it has the cells pit, top and bottom, and no top depth.
@@ -27,9 +30,10 @@
 - A number under an empty heading refuses the whole file, even with `--property`, and even if it's a named code. The first column is exempt. Any other cell with no heading is ignored.
 - Spaces around a cell are ignored.
 - Outside a cell's quotes, that covers just plain spaces and tabs, in a row that's on one line. Any others refuse the file, so that a stray quote can't swallow the rows below it.
-- A row with nothing but spaces and commas is ignored, however many cells it has, even above the headings.
+- A row with nothing but spaces and commas is ignored, however many cells it has, even above the headings. A row of `NA`s or codes isn't empty, so `,,,-9999` refuses the file for having no pit name.
 - The headings pit, horizon, top and bottom may have any capitals. The names of pits and properties have to match exactly, in their capitals and in how Unicode spells an accent.
-- The intervals may overlap each other, and are printed in the order given. If `--intervals` is repeated, only the last one counts.
-- A printed mean is rounded to the nearest, with a tie going away from zero. A printed coverage is rounded down, so 1 means no gap at all.
-- Every property is averaged as it's given, so pH is averaged on its log scale, and nothing is weighted by bulk density.
+- The intervals may overlap each other, and are printed in the order given. If `--intervals`, `--density` or `--stones` is repeated, only the last one counts.
+- Two stocks of one property are refused even if their units are the same. A unit has to be spelled exactly.
+- A mean or a stock is cut off after 40 decimal places. A printed one is then rounded to the nearest, with a tie going away from zero. A printed coverage is rounded down, so 1 means no gap at all.
+- Every property is averaged as it's given, so pH is averaged on its log scale.
 - Names are written to the output unchanged, even if a spreadsheet would take one for a formula.
