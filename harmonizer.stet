@@ -1,5 +1,6 @@
 // Puts soil horizons on common depth intervals, by thickness-weighted averaging. Make a `Pit` from
-// its horizons, and pass it to `average` or `harmonize`. Nothing here does any input or output.
+// its horizons, and pass it to `average` or `harmonize`. To weight by soil mass, pass
+// `pit.weighed(weighing)` in its place. Nothing here does any input or output.
 
 pub module
 
@@ -7,11 +8,18 @@ import ./src/averages
 import ./src/depths
 import ./src/numbers
 import ./src/pits
+import ./src/weighing
 
 pub type Horizon = pits.Horizon
 pub type Pit = pits.Pit
 pub type Overlapping = pits.Overlapping
 pub type Overlap = pits.Overlap
+
+pub type Weighing = weighing.Weighing
+pub type BadWeighing = weighing.BadWeighing
+pub type Unweighable = pits.Unweighable
+pub type Implausible = pits.Implausible
+pub type OutOfRange = weighing.OutOfRange
 
 pub type Depth = depths.Depth
 pub type Distance = depths.Distance

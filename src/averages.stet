@@ -1,8 +1,9 @@
-// Puts a pit's measurements on other depth intervals, by thickness-weighted averaging.
+// Puts a pit's measurements on other depth intervals, weighted by thickness or by mass.
 import big { is_rounded_quotient }
 import ./depths { Distance, Interval }
 import ./numbers { Number }
 import ./pits { Horizon, Pit }
+import ./weighing { Sample, Weighing, by_mass, by_thickness, stones_among }
 
 // Both numbers are exact up to their last place, and are cut off there.
 pub data Average {
@@ -35,34 +36,62 @@ pub fn harmonize(pit: Pit, intervals: [Interval], properties: [Text]) -> List<Ro
 }
 
 pub fn average(pit: Pit, interval: Interval, property: Str) -> Average {
-  spec weight = total_weight(pit.horizons, interval, property)
-  spec total = weighted_total(pit.horizons, interval, property)
+  spec sampled = amount_in_pit(:sampled, pit, interval, property)
+  spec weight = amount_in_pit(:weight, pit, interval, property)
+  spec total = amount_in_pit(:total, pit, interval, property)
 
-  claim (result.mean is none) == (weight == 0)
+  claim (result.mean is none) == (sampled == 0)
   claim if result.mean is some(mean) { is_rounded_quotient(mean.exact(), total, weight, :down) }
   claim is_rounded_quotient(
     result.coverage.exact(),
-    weight * pow10(numbers.places),
+    sampled * pow10(numbers.places),
     interval.bottom.units - interval.top.units,
     :down,
   )
 
-  var sampled: Distance = 0, sum = Number.whole(0)
-  for at, horizon in pit.horizons {
-    invariant sampled.units == total_weight(pit.horizons[..at], interval, property) >= 0
-    invariant sum.exact() == weighted_total(pit.horizons[..at], interval, property)
-
-    if not horizon.depths.overlaps(interval) { continue }
-    value = horizon.measurements.get(property) else continue
-    inside = horizon.depths.shared_thickness(interval)
-    sampled += inside
-    sum = sum.plus(value.times(inside.units))
-  }
-
+  sums = Sums.of(pit, interval, property)
   Average {
-    mean: if sampled > 0 { sum.divided_by(sampled.units) } else { none },
-    coverage: Number.whole(sampled.units).divided_by(interval.thickness().units),
+    mean: if sums.sampled > 0 { sums.total.divided_by_big(sums.weight) } else { none },
+    coverage: Number.whole(sums.sampled.units).divided_by(interval.thickness().units),
   }
+}
+
+// What the horizons add up to inside one interval, for one property. Nothing here is rounded.
+type Sums {
+  sampled: Distance,    // the thickness that had data
+  weight: big.Integer,  // the same, or else its mass
+  total: Number,        // each measurement times its weight
+}
+
+fn Sums.of(pit: Pit, interval: Interval, property: Str) -> Sums {
+  claim result.are_of(pit.horizons, pit.weighing, interval, property)
+
+  var sums = Sums { sampled: 0, weight: big.Integer.from_int(0), total: Number.whole(0) }
+  for at, horizon in pit.horizons {
+    invariant sums.are_of(pit.horizons[..at], pit.weighing, interval, property)
+
+    if horizon.depths.overlaps(interval) {
+      sums.add(horizon, horizon.depths.shared_thickness(interval), pit.weighing, property)
+    }
+  }
+
+  sums
+}
+
+fn Sums.add(edit self, horizon: Horizon, inside: Distance, weighing: Weighing?, property: Str) {
+  if weighing is some(own) and own.is_rock(horizon.measurements) { return }
+  value = horizon.measurements.get(property) else return
+  if weighing is some(own) and own.applies_to(property) {
+    fine_earth = own.fine_earth(horizon.measurements) else return
+    mass = fine_earth.mul_int(inside.units)
+    @weight = @weight.add(mass)
+    @total = @total.plus(value.times_big(mass))
+  } else {
+    @weight = @weight.add_int(inside.units)
+    @total = @total.plus(value.times(inside.units))
+  }
+
+  @sampled += inside
 }
 
 // The claims are written in these terms. They share no arithmetic with the code.
@@ -72,23 +101,55 @@ pub spec fn thickness_between(horizon: Horizon, top: Int, bottom: Int) -> Int {
   max(0, min(horizon.depths.bottom.units, bottom) - max(horizon.depths.top.units, top))
 }
 
-pub spec fn weight_of(horizon: Horizon, interval: Interval, property: Str) -> Int {
-  if horizon.measurements.has(property) {
-    thickness_between(horizon, interval.top.units, interval.bottom.units)
-  } else {
-    0
+pub spec fn sample_of(horizon: Horizon, weighing: Weighing?, property: Str) -> Sample {
+  value = horizon.measurements.get(property)
+  own = weighing else return by_thickness(value)
+  density = horizon.measurements.get(own.density)
+  by_mass(value, density, stones_among(horizon.measurements, own), own, property)
+}
+
+// Every result is made from these, and each of them is a sum over the layers.
+pub type Amount = sampled | weight | total
+
+pub spec fn amount_in_layer(amount: Amount, sample: Sample, thickness: Int) -> Int {
+  :measured(value, weight) = sample else return 0
+  match amount {
+    :sampled => thickness
+    :weight => weight * thickness
+    :total => value * weight * thickness
   }
 }
 
-pub spec fn weighted_value(horizon: Horizon, interval: Interval, property: Str) -> Int {
-  value = horizon.measurements.get(property) else return 0
-  value.exact() * weight_of(horizon, interval, property)
+pub spec fn amount_in_horizons(
+  amount: Amount,
+  horizons: [Horizon],
+  weighing: Weighing?,
+  interval: Interval,
+  property: Str,
+) -> Int {
+  horizons.sum(
+    horizon => amount_in_layer(
+      amount,
+      sample_of(horizon, weighing, property),
+      thickness_between(horizon, interval.top.units, interval.bottom.units),
+    )
+  )
 }
 
-pub spec fn total_weight(horizons: [Horizon], interval: Interval, property: Str) -> Int {
-  horizons.sum(horizon => weight_of(horizon, interval, property))
+pub spec fn amount_in_pit(amount: Amount, pit: Pit, interval: Interval, property: Str) -> Int {
+  amount_in_horizons(amount, pit.horizons, pit.weighing, interval, property)
 }
 
-pub spec fn weighted_total(horizons: [Horizon], interval: Interval, property: Str) -> Int {
-  horizons.sum(horizon => weighted_value(horizon, interval, property))
+spec fn Sums.are_of(
+  self,
+  horizons: [Horizon],
+  weighing: Weighing?,
+  interval: Interval,
+  property: Str,
+) -> Bool {
+  @sampled.units == amount_in_horizons(:sampled, horizons, weighing, interval, property)
+    and @weight.value() == amount_in_horizons(:weight, horizons, weighing, interval, property)
+    and @total.exact() == amount_in_horizons(:total, horizons, weighing, interval, property)
+    and 0 <= @sampled.units <= @weight.value()
+    and (@sampled == 0) == (@weight.value() == 0)
 }

@@ -109,3 +109,46 @@ test "splitting a horizon changes no row, even where floats would round" {
   intervals = [interval(0, 5), interval(5, 15), interval(15, 60)]
   expect harmonize(split, intervals, ["clay", "ph"]) == harmonize(whole, intervals, ["clay", "ph"])
 }
+
+fn weighed(horizons: [Horizon]) -> Pit { Pit(horizons).weighed(Weighing("bd", "stones")) }
+
+test "a horizon is weighted by its fine earth inside the interval" {
+  pit = Pit([
+    horizon(0, 10, [("soc", "2"), ("bd", "1"), ("stones", "0")]),
+    horizon(10, 50, [("soc", "6"), ("bd", "3"), ("stones", "50")]),
+  ])
+
+  expect average(pit, interval(0, 20), "soc") == known("4", "1")
+  expect average(pit.weighed(Weighing("bd")), interval(0, 20), "soc") == known("5", "1")
+  expect average(weighed(pit.horizons), interval(0, 20), "soc") == known("4.4", "1")
+}
+
+test "a missing density or stones lowers the coverage, but not each other's" {
+  pit = weighed([
+    horizon(0, 10, [("soc", "2"), ("bd", "1"), ("stones", "0")]),
+    horizon(10, 20, [("soc", "9"), ("bd", "2")]),
+    horizon(20, 40, [("soc", "9"), ("stones", "30")]),
+  ])
+
+  expect average(pit, interval(0, 40), "soc") == known("2", "0.25")
+  expect average(pit, interval(10, 40), "soc") == no_data()
+  expect average(pit, interval(0, 40), "bd") == known("1.5", "0.5")
+  expect average(pit, interval(0, 40), "stones") == known("20", "0.75")
+}
+
+test "rock adds to no mean and no coverage" {
+  soil = horizon(0, 10, [("soc", "2"), ("bd", "2"), ("stones", "2")])
+  rock = horizon(10, 20, [("soc", "9"), ("bd", "2650"), ("stones", "100")])
+  property = each("soc", "bd", "stones")
+  expect average(weighed([soil, rock]), interval(0, 20), property) == known("2", "0.5")
+}
+
+test "the least fine earth that can be written still gives a mean" {
+  values = [
+    ("soc", "7"),
+    ("bd", "1e-40"),
+    ("stones", "99.9999999999999999999999999999999999999999"),
+  ]
+  pit = weighed([horizon(0, 0.000001, values)])
+  expect average(pit, interval(0, 1), "soc") == known("7", "0.000001")
+}

@@ -1,12 +1,14 @@
 // Rules that follow from what `average` claims. Nothing here is compiled.
 import big { is_rounded_quotient }
 import ./averages {
-  Row, average, thickness_between, total_weight, weight_of, weighted_total, weighted_value,
+  Amount, Row, amount_in_horizons, amount_in_layer, amount_in_pit, average, sample_of,
+  thickness_between,
 }
 import ./depths { Interval }
 import ./numbers { Number, SignificantDigits }
 import ./pits { Horizon, Pit, are_apart }
 import ./report
+import ./weighing { Weighing }
 
 // Whether `after` is `before` with the horizon at `at` cut in two. The halves may have any names.
 pub spec fn is_split(before: [Horizon], after: [Horizon], at: Int) -> Bool {
@@ -33,30 +35,43 @@ pub proof fn splitting_changes_no_average(
   interval: Interval,
   property: Str,
 ) {
-  require is_split(before.horizons, after.horizons, at)
+  require is_split(before.horizons, after.horizons, at) and after.weighing == before.weighing
   claim average(after, interval, property) == average(before, interval, property)
 
-  splitting_keeps_totals(before.horizons, after.horizons, at, interval, property)
+  prove every amount: Amount {
+    amount_in_pit(amount, before, interval, property)
+      == amount_in_pit(amount, after, interval, property)
+  } by {
+    splitting_keeps_amount(
+      amount, before.horizons, after.horizons, at, before.weighing, interval, property,
+    )
+  }
+
   equal_totals_give_equal_averages(before, after, interval, property)
 }
 
 pub proof fn order_changes_no_average(a: Pit, b: Pit, interval: Interval, property: Str) {
-  require is_permutation(a.horizons, b.horizons)
+  require is_permutation(a.horizons, b.horizons) and a.weighing == b.weighing
   claim average(a, interval, property) == average(b, interval, property)
 
   equal_totals_give_equal_averages(a, b, interval, property)
 }
 
-// Whether a horizon has a measurement that belongs to some of the interval.
-pub spec fn has_data(horizon: Horizon, interval: Interval, property: Str) -> Bool {
-  horizon.measurements.has(property)
+// Whether a horizon has data that belongs to some of the interval.
+pub spec fn has_data(
+  horizon: Horizon,
+  weighing: Weighing?,
+  interval: Interval,
+  property: Str,
+) -> Bool {
+  sample_of(horizon, weighing, property) is :measured(_, _)
     and horizon.depths.top < interval.bottom
     and interval.top < horizon.depths.bottom
 }
 
 pub proof fn only_data_gives_a_value(pit: Pit, interval: Interval, property: Str) {
   claim (average(pit, interval, property).mean is not none)
-    == any horizon in pit.horizons { has_data(horizon, interval, property) }
+    == any horizon in pit.horizons { has_data(horizon, pit.weighing, interval, property) }
 }
 
 // A gap or a missing measurement that counted as zero would pull the mean out of this range.
@@ -68,14 +83,14 @@ pub proof fn mean_is_within_the_measurements(
   high: Int,
 ) {
   require every horizon in pit.horizons {
-    if has_data(horizon, interval, property) {
+    if has_data(horizon, pit.weighing, interval, property) {
       horizon.measurements.get(property) is some(value) and low <= value.exact() <= high
     }
   }
 
   claim if average(pit, interval, property).mean is some(mean) { low <= mean.exact() <= high }
 
-  total_is_within(pit.horizons, interval, property, low, high)
+  total_is_within(pit.horizons, pit.weighing, interval, property, low, high)
 }
 
 // No depth is counted twice, and cutting the coverage off never makes a little data look like none.
@@ -88,42 +103,61 @@ pub proof fn coverage_is_a_share(pit: Pit, interval: Interval, property: Str) {
 }
 
 // Whether the thinnest slice below a depth, which is in units of a Distance's last place, has data.
-pub spec fn is_sampled(horizons: [Horizon], property: Str, depth: Int) -> Bool {
+pub spec fn is_sampled(
+  horizons: [Horizon],
+  weighing: Weighing?,
+  property: Str,
+  depth: Int,
+) -> Bool {
   any horizon in horizons {
-    horizon.measurements.has(property)
+    sample_of(horizon, weighing, property) is :measured(_, _)
       and horizon.depths.top.units <= depth < horizon.depths.bottom.units
   }
 }
 
-pub spec fn has_no_gap(horizons: [Horizon], interval: Interval, property: Str) -> Bool {
-  every depth in interval.top.units..interval.bottom.units { is_sampled(horizons, property, depth) }
+pub spec fn has_no_gap(
+  horizons: [Horizon],
+  weighing: Weighing?,
+  interval: Interval,
+  property: Str,
+) -> Bool {
+  every depth in interval.top.units..interval.bottom.units {
+    is_sampled(horizons, weighing, property, depth)
+  }
 }
 
 // Counts the slices between two depths that have data. It adds up no horizons' thicknesses, so it
 // can't share a mistake with `average`.
-pub spec fn sampled_slices(horizons: [Horizon], property: Str, top: Int, bottom: Int) -> Int {
+pub spec fn sampled_slices(
+  horizons: [Horizon],
+  weighing: Weighing?,
+  property: Str,
+  top: Int,
+  bottom: Int,
+) -> Int {
   decreases bottom - top
   claim 0 <= result <= max(0, bottom - top)
   claim (result >= bottom - top)
-    == every depth in top..bottom { is_sampled(horizons, property, depth) }
+    == every depth in top..bottom { is_sampled(horizons, weighing, property, depth) }
 
   if bottom <= top { return 0 }
-  sampled_slices(horizons, property, top, bottom - 1)
-    + Int(is_sampled(horizons, property, bottom - 1))
+  sampled_slices(horizons, weighing, property, top, bottom - 1)
+    + Int(is_sampled(horizons, weighing, property, bottom - 1))
 }
 
 pub proof fn coverage_counts_the_sampled_slices(pit: Pit, interval: Interval, property: Str) {
   spec coverage = average(pit, interval, property).coverage.exact()
   claim is_rounded_quotient(
     coverage,
-    sampled_slices(pit.horizons, property, interval.top.units, interval.bottom.units)
+    sampled_slices(pit.horizons, pit.weighing, property, interval.top.units, interval.bottom.units)
       * pow10(numbers.places),
     interval.bottom.units - interval.top.units,
     :down,
   )
-  claim (coverage == pow10(numbers.places)) == has_no_gap(pit.horizons, interval, property)
+  claim (coverage == pow10(numbers.places))
+    == has_no_gap(pit.horizons, pit.weighing, interval, property)
 
-  weight_counts_slices(pit.horizons, interval, property)
+  weight_counts_slices(pit.horizons, pit.weighing, interval, property)
 }
 
 // However few digits are printed, they don't hide a gap, or hide or invent data.
@@ -133,12 +167,12 @@ pub proof fn printing_hides_nothing(pit: Pit, name: Str, row: Row, digits: Signi
   spec mean = report.row_cells(name, row, digits)[4]
   spec coverage = report.row_cells(name, row, digits)[5]
   spec has_no_data = not any horizon in pit.horizons {
-    has_data(horizon, row.interval, row.property)
+    has_data(horizon, pit.weighing, row.interval, row.property)
   }
 
   claim (mean == "") == has_no_data
   claim (coverage == "0") == has_no_data
-  claim (coverage == "1") == has_no_gap(pit.horizons, row.interval, row.property)
+  claim (coverage == "1") == has_no_gap(pit.horizons, pit.weighing, row.interval, row.property)
 
   only_data_gives_a_value(pit, row.interval, row.property)
   coverage_is_a_share(pit, row.interval, row.property)
@@ -146,49 +180,70 @@ pub proof fn printing_hides_nothing(pit: Pit, name: Str, row: Row, digits: Signi
   numbers.only_one_rounds_down_to_one(row.average.coverage, digits)
 }
 
-proof fn weight_counts_slices(horizons: [Horizon], interval: Interval, property: Str) {
+proof fn weight_counts_slices(
+  horizons: [Horizon],
+  weighing: Weighing?,
+  interval: Interval,
+  property: Str,
+) {
   require are_apart(horizons)
-  claim total_weight(horizons, interval, property)
-    == sampled_slices(horizons, property, interval.top.units, interval.bottom.units)
+  claim amount_in_horizons(:sampled, horizons, weighing, interval, property)
+    == sampled_slices(horizons, weighing, property, interval.top.units, interval.bottom.units)
 
   if horizons.size > 0 {
-    weight_counts_slices(horizons[..horizons.size - 1], interval, property)
-    last_horizon_adds_its_slices(horizons, property, interval.top.units, interval.bottom.units)
+    weight_counts_slices(horizons[..horizons.size - 1], weighing, interval, property)
+    last_horizon_adds_its_slices(
+      horizons, weighing, property, interval.top.units, interval.bottom.units,
+    )
   }
 }
 
-proof fn last_horizon_adds_its_slices(horizons: [Horizon], property: Str, top: Int, bottom: Int) {
+proof fn last_horizon_adds_its_slices(
+  horizons: [Horizon],
+  weighing: Weighing?,
+  property: Str,
+  top: Int,
+  bottom: Int,
+) {
   require are_apart(horizons), horizons.size > 0
   decreases bottom - top
 
   spec last = horizons[horizons.size - 1]
-  claim sampled_slices(horizons, property, top, bottom)
-    == sampled_slices(horizons[..horizons.size - 1], property, top, bottom)
-      + if last.measurements.has(property) { thickness_between(last, top, bottom) } else { 0 }
+  claim sampled_slices(horizons, weighing, property, top, bottom)
+    == sampled_slices(horizons[..horizons.size - 1], weighing, property, top, bottom)
+      + if sample_of(last, weighing, property) is :measured(_, _) {
+        thickness_between(last, top, bottom)
+      } else {
+        0
+      }
 
   if top < bottom {
-    last_horizon_adds_its_slices(horizons, property, top, bottom - 1)
+    last_horizon_adds_its_slices(horizons, weighing, property, top, bottom - 1)
   }
 }
 
 proof fn total_is_within(
   horizons: [Horizon],
+  weighing: Weighing?,
   interval: Interval,
   property: Str,
   low: Int,
   high: Int,
 ) {
   require every horizon in horizons {
-    if has_data(horizon, interval, property) {
+    if has_data(horizon, weighing, interval, property) {
       horizon.measurements.get(property) is some(value) and low <= value.exact() <= high
     }
   }
 
-  spec weight = total_weight(horizons, interval, property)
-  claim low * weight <= weighted_total(horizons, interval, property) <= high * weight
+  require pits.can_all_be_weighed(horizons, weighing)
+
+  spec weight = amount_in_horizons(:weight, horizons, weighing, interval, property)
+  spec total = amount_in_horizons(:total, horizons, weighing, interval, property)
+  claim low * weight <= total <= high * weight
 
   if horizons.size > 0 {
-    total_is_within(horizons[..horizons.size - 1], interval, property, low, high)
+    total_is_within(horizons[..horizons.size - 1], weighing, interval, property, low, high)
   }
 }
 
@@ -219,44 +274,41 @@ proof fn horizons_fit_between(horizons: [Horizon], top: Int, bottom: Int) {
   }
 }
 
-proof fn splitting_keeps_totals(
+proof fn splitting_keeps_amount(
+  amount: Amount,
   before: [Horizon],
   after: [Horizon],
   at: Int,
+  weighing: Weighing?,
   interval: Interval,
   property: Str,
 ) {
   require is_split(before, after, at)
-  claim total_weight(after, interval, property) == total_weight(before, interval, property)
-  claim weighted_total(after, interval, property) == weighted_total(before, interval, property)
+  claim amount_in_horizons(amount, after, weighing, interval, property)
+    == amount_in_horizons(amount, before, weighing, interval, property)
 
-  prove weight_of(before[at], interval, property)
-    == weight_of(after[at], interval, property) + weight_of(after[at + 1], interval, property)
-  prove weighted_value(before[at], interval, property)
-    == weighted_value(after[at], interval, property)
-      + weighted_value(after[at + 1], interval, property)
   prove identical(before, before[..at] + [before[at]] + before[at + 1..])
   prove identical(after, before[..at] + [after[at], after[at + 1]] + before[at + 1..])
 }
 
 pub proof fn equal_totals_give_equal_averages(a: Pit, b: Pit, interval: Interval, property: Str) {
-  require total_weight(a.horizons, interval, property)
-    == total_weight(b.horizons, interval, property)
-  require weighted_total(a.horizons, interval, property)
-    == weighted_total(b.horizons, interval, property)
+  require every amount: Amount {
+    amount_in_pit(amount, a, interval, property) == amount_in_pit(amount, b, interval, property)
+  }
+
   claim average(a, interval, property) == average(b, interval, property)
 
   first = average(a, interval, property)
   second = average(b, interval, property)
-  weight = total_weight(a.horizons, interval, property)
   quotient_is_unique(
     first.coverage,
     second.coverage,
-    weight * pow10(numbers.places),
+    amount_in_pit(:sampled, a, interval, property) * pow10(numbers.places),
     interval.bottom.units - interval.top.units,
   )
   if first.mean is some(x) and second.mean is some(y) {
-    quotient_is_unique(x, y, weighted_total(a.horizons, interval, property), weight)
+    total = amount_in_pit(:total, a, interval, property)
+    quotient_is_unique(x, y, total, amount_in_pit(:weight, a, interval, property))
   }
 }
 

@@ -33,14 +33,24 @@ pub fn Number.compare(self, other: Number) -> Int { @units.compare(other.units) 
 pub fn Number.plus(self, other: Number) -> Number { Number { units: @units.add(other.units) } }
 pub fn Number.times(self, factor: Int) -> Number { Number { units: @units.mul_int(factor) } }
 
+internal fn Number.times_big(self, factor: big.Integer) -> Number {
+  Number { units: @units.mul(factor) }
+}
+
 // Cuts the quotient off after the last place. Unlike rounding to the nearest, that can't tip a
 // later rounding to fewer places over a half.
 pub fn Number.divided_by(self, divisor: Int) -> Number {
   require divisor > 0
   claim big.is_rounded_quotient(result.exact(), @exact(), divisor, :down)
 
-  quotient = @units.div_rounded(big.Integer.from_int(divisor), :down)
-  Number { units: quotient else panic("the divisor is positive") }
+  @divided_by_big(big.Integer.from_int(divisor))
+}
+
+internal fn Number.divided_by_big(self, divisor: big.Integer) -> Number {
+  require divisor.sign() > 0
+  claim big.is_rounded_quotient(result.exact(), @exact(), divisor.value(), :down)
+
+  Number { units: @units.div_rounded(divisor, :down) else panic("the divisor is positive") }
 }
 
 // Returns none for text that isn't a Numeral, and for a number that would have to be rounded.

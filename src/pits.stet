@@ -2,13 +2,16 @@
 import ./depths { Interval }
 import ./numbers { Number }
 import ./overlaps
+import ./weighing { OutOfRange, Weighing, can_be_weighed }
 
 // The measurements are by property, such as "clay". One that wasn't made is left out.
 pub data Horizon { name: Text, depths: Interval, measurements: Map<Text, Number> }
 
-// The horizons may be in any order, with gaps between them.
-pub type Pit { pub readonly horizons: List<Horizon> }
+// The horizons may be in any order, with gaps between them. They count by their thickness, unless
+// the pit has a weighing.
+pub type Pit { pub readonly horizons: List<Horizon>, pub readonly weighing: Weighing? = none }
   claim are_apart(@horizons)
+  claim can_all_be_weighed(@horizons, @weighing)
 
 pub data Overlap { upper: Horizon, lower: Horizon }
 
@@ -27,7 +30,9 @@ Overlapping is Shown {
 
 pub fn Pit.new(horizons: [Horizon]) -> Pit fails Overlapping {
   claim succeeds == are_apart(horizons)
-  claim if succeeds { identical(result.horizons, horizons) }
+  claim if succeeds {
+    identical(result.horizons, horizons) and result.weighing is none
+  }
 
   // No horizon is blamed wrongly: each pair is two different ones of these, and they do overlap.
   claim if fails Overlapping { pairs } {
@@ -52,6 +57,41 @@ pub fn Pit.new(horizons: [Horizon]) -> Pit fails Overlapping {
 
   fail Overlapping {
     pairs: found.map(pair => Overlap { upper: horizons[pair.upper], lower: horizons[pair.lower] }),
+  }
+}
+
+pub data Implausible { horizon: Horizon, measurement: OutOfRange }
+
+// Why a pit can't be weighed: each density, and each figure for stones, that's out of range.
+pub data Unweighable { faults: List<Implausible> }
+
+Unweighable is Shown {
+  fn text(self) -> Text {
+    @faults.map(fault => "{fault.horizon.name}: {fault.measurement}").join("; ")
+  }
+}
+
+// Returns the pit with its horizons counting by their mass of fine earth.
+pub fn Pit.weighed(self, weighing: Weighing) -> Pit fails Unweighable {
+  claim succeeds == can_all_be_weighed(@horizons, weighing)
+  claim if succeeds {
+    identical(result.horizons, @horizons) and result.weighing == weighing
+  }
+
+  var faults = List<Implausible>()
+  for horizon in @horizons {
+    for measurement in weighing.out_of_range(horizon.measurements) {
+      faults.push(Implausible { horizon, measurement })
+    }
+  }
+
+  if not faults.is_empty() { fail Unweighable { faults } }
+  Pit { horizons: @horizons, weighing }
+}
+
+pub spec fn can_all_be_weighed(horizons: [Horizon], weighing: Weighing?) -> Bool {
+  if weighing is some(own) {
+    every horizon in horizons { can_be_weighed(horizon.measurements, own) }
   }
 }
 

@@ -30,3 +30,38 @@ test "a horizon that's given twice overlaps itself" {
   twice = horizon("A", 0, 10)
   expect Pit([twice, twice]) fails Overlapping { pairs: [Overlap { upper: twice, lower: twice }] }
 }
+
+fn soil(name: Str, top: Depth, density: Str, stones: Str) -> Horizon {
+  var layer = horizon(name, top, top + 10)
+  if Number.read(density) is some(value) { layer.measurements["bd"] = value }
+  if Number.read(stones) is some(value) { layer.measurements["stones"] = value }
+  layer
+}
+
+test "a pit is weighed if each density and figure for stones is in range, missing or in rock" {
+  horizons = [
+    soil("A", 0, "1e-40", "0"),
+    soil("B", 10, "5", "99.9"),
+    soil("C", 20, "", ""),
+    soil("R", 30, "0", "100"),
+  ]
+
+  expect Pit(horizons).weighed(Weighing("bd", "stones")).horizons == horizons
+  expect Pit(horizons).weighed(Weighing("bd")) fails Unweighable { .. }
+}
+
+test "a pit that can't be weighed gives each measurement that's out of range" {
+  horizons = [soil("A", 0, "0", "-0.1"), soil("B", 10, "1", "0"), soil("C", 20, "5.01", "100.1")]
+  _ = Pit(horizons).weighed(Weighing("bd", "stones")) catch Unweighable(refusal) {
+    expect "{refusal}".split(';').map(reason => Text(reason.trim())) == [
+      "A: bd 0 isn't a density above 0 and up to 5 g/cm³",
+      "A: stones -0.1 isn't a percentage from 0 to 100",
+      "C: bd 5.01 isn't a density above 0 and up to 5 g/cm³",
+      "C: stones 100.1 isn't a percentage from 0 to 100",
+    ]
+
+    return
+  }
+
+  panic("the pit should have been refused")
+}

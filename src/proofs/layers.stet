@@ -101,9 +101,9 @@ proof fn rows_give_totals(
   codes: [Code],
 ) {
   require are_horizons_of(horizons, rows, columns, codes)
-  claim averages.total_weight(horizons, interval, property)
+  claim averages.amount_in_horizons(:weight, horizons, none, interval, property)
     == rows.sum(row => row_weight(row, interval, property, columns, codes))
-  claim averages.weighted_total(horizons, interval, property)
+  claim averages.amount_in_horizons(:total, horizons, none, interval, property)
     == rows.sum(row => row_total(row, interval, property, columns, codes))
   decreases rows.size
 
@@ -115,7 +115,7 @@ proof fn rows_give_totals(
       horizon = horizons[horizons.size - 1]
       prove is_horizon_of(horizon, last, columns, codes)
       prove horizon.measurements.get(property) == measurement_in(last, property, columns, codes)
-      prove averages.weight_of(horizon, interval, property)
+      prove averages.amount_in_horizons(:weight, [horizon], none, interval, property)
         == row_weight(last, interval, property, columns, codes)
     }
   }
