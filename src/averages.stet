@@ -3,7 +3,7 @@ import big { is_rounded_quotient }
 import ./depths { Distance, Interval }
 import ./numbers { Number }
 import ./pits { Horizon, Pit }
-import ./weighing { Sample, Weighing, by_mass, by_thickness, stones_among }
+import ./weighing { Sample, Unit, Weighing, by_mass, by_thickness, stock_divisor, stones_among }
 
 // Both numbers are exact up to their last place, and are cut off there.
 pub data Average {
@@ -11,12 +11,13 @@ pub data Average {
   coverage: Number,  // the share of the interval that had data, from 0 to 1
 }
 
-pub data Row { interval: Interval, property: Text, average: Average }
+pub data Row { interval: Interval, property: Text, average: Average, stock: Number? = none }
 
 // Returns a row for each property in the first interval, then for each in the second, and so on.
 pub fn harmonize(pit: Pit, intervals: [Interval], properties: [Text]) -> List<Row> {
   claim result.size == intervals.size * properties.size
   claim every row in result { row.average == average(pit, row.interval, row.property) }
+  claim every row in result { row.stock == stock(pit, row.interval, row.property) }
 
   // Each interval and property has a row of its own, in order.
   claim every i, interval in intervals {
@@ -31,6 +32,7 @@ pub fn harmonize(pit: Pit, intervals: [Interval], properties: [Text]) -> List<Ro
       interval,
       property,
       average: average(pit, interval, property),
+      stock: stock(pit, interval, property),
     })
   })
 }
@@ -56,8 +58,29 @@ pub fn average(pit: Pit, interval: Interval, property: Str) -> Average {
   }
 }
 
+// Returns the stock in t/ha, taking depths as centimeters, and cut off as a mean is. Returns none
+// unless the pit's weighing asks for it, and every depth in the interval has data or is rock.
+pub fn stock(pit: Pit, interval: Interval, property: Str) -> Number? {
+  spec known = amount_in_pit(:known, pit, interval, property)
+  spec total = amount_in_pit(:total, pit, interval, property)
+
+  claim (result is not none)
+    == (stock_unit(pit, property) is not none
+      and known == interval.bottom.units - interval.top.units)
+  claim if result is some(tonnes) and stock_unit(pit, property) is some(unit) {
+    is_rounded_quotient(tonnes.exact(), total, stock_divisor(unit), :down)
+  }
+
+  some(weighing) = pit.weighing else return none
+  unit = try weighing.stocks.get(property)
+  sums = Sums.of(pit, interval, property)
+  if sums.sampled + sums.rock != interval.thickness() { return none }
+  unit.tonnes_per_hectare(sums.total)
+}
+
 // What the horizons add up to inside one interval, for one property. Nothing here is rounded.
 type Sums {
+  rock: Distance,       // the thickness of rock
   sampled: Distance,    // the thickness that had data
   weight: big.Integer,  // the same, or else its mass
   total: Number,        // each measurement times its weight
@@ -66,7 +89,7 @@ type Sums {
 fn Sums.of(pit: Pit, interval: Interval, property: Str) -> Sums {
   claim result.are_of(pit.horizons, pit.weighing, interval, property)
 
-  var sums = Sums { sampled: 0, weight: big.Integer.from_int(0), total: Number.whole(0) }
+  var sums = Sums { rock: 0, sampled: 0, weight: big.Integer.from_int(0), total: Number.whole(0) }
   for at, horizon in pit.horizons {
     invariant sums.are_of(pit.horizons[..at], pit.weighing, interval, property)
 
@@ -79,7 +102,11 @@ fn Sums.of(pit: Pit, interval: Interval, property: Str) -> Sums {
 }
 
 fn Sums.add(edit self, horizon: Horizon, inside: Distance, weighing: Weighing?, property: Str) {
-  if weighing is some(own) and own.is_rock(horizon.measurements) { return }
+  if weighing is some(own) and own.is_rock(horizon.measurements) {
+    @rock += inside
+    return
+  }
+
   value = horizon.measurements.get(property) else return
   if weighing is some(own) and own.applies_to(property) {
     fine_earth = own.fine_earth(horizon.measurements) else return
@@ -109,12 +136,17 @@ pub spec fn sample_of(horizon: Horizon, weighing: Weighing?, property: Str) -> S
 }
 
 // Every result is made from these, and each of them is a sum over the layers.
-pub type Amount = sampled | weight | total
+pub type Amount =
+  | sampled  // the thickness that has data
+  | known    // the thickness that has data or is rock
+  | weight
+  | total  // of each value times its weight
 
 pub spec fn amount_in_layer(amount: Amount, sample: Sample, thickness: Int) -> Int {
+  if sample is :rock and amount is :known { return thickness }
   :measured(value, weight) = sample else return 0
   match amount {
-    :sampled => thickness
+    :sampled | :known => thickness
     :weight => weight * thickness
     :total => value * weight * thickness
   }
@@ -140,6 +172,8 @@ pub spec fn amount_in_pit(amount: Amount, pit: Pit, interval: Interval, property
   amount_in_horizons(amount, pit.horizons, pit.weighing, interval, property)
 }
 
+pub spec fn stock_unit(pit: Pit, property: Str) -> Unit? { (try pit.weighing).stocks.get(property) }
+
 spec fn Sums.are_of(
   self,
   horizons: [Horizon],
@@ -148,6 +182,8 @@ spec fn Sums.are_of(
   property: Str,
 ) -> Bool {
   @sampled.units == amount_in_horizons(:sampled, horizons, weighing, interval, property)
+    and @sampled.units + @rock.units
+      == amount_in_horizons(:known, horizons, weighing, interval, property)
     and @weight.value() == amount_in_horizons(:weight, horizons, weighing, interval, property)
     and @total.exact() == amount_in_horizons(:total, horizons, weighing, interval, property)
     and 0 <= @sampled.units <= @weight.value()

@@ -1,4 +1,5 @@
 import ./depths { Depth }
+import ./weighing { Stock }
 
 fn number(text: Str) -> Number { Number.read(text) else panic("the test's number is valid") }
 fn interval(top: Depth, bottom: Depth) -> Interval { Interval { top, bottom } }
@@ -110,7 +111,9 @@ test "splitting a horizon changes no row, even where floats would round" {
   expect harmonize(split, intervals, ["clay", "ph"]) == harmonize(whole, intervals, ["clay", "ph"])
 }
 
-fn weighed(horizons: [Horizon]) -> Pit { Pit(horizons).weighed(Weighing("bd", "stones")) }
+fn weighed(horizons: [Horizon], unit: Unit = :percent) -> Pit {
+  Pit(horizons).weighed(Weighing("bd", "stones", [Stock { property: "soc", unit }]))
+}
 
 test "a horizon is weighted by its fine earth inside the interval" {
   pit = Pit([
@@ -151,4 +154,73 @@ test "the least fine earth that can be written still gives a mean" {
   ]
   pit = weighed([horizon(0, 0.000001, values)])
   expect average(pit, interval(0, 1), "soc") == known("7", "0.000001")
+}
+
+test "a stock is in t/ha, whatever the unit of the measurements" {
+  layers = [horizon(0, 50, [("soc", "2"), ("bd", "1.5"), ("stones", "20")])]
+  expect stock(weighed(layers, :percent), interval(10, 20), "soc") == number("24")
+  expect stock(weighed(layers, :g_per_kg), interval(10, 20), "soc") == number("2.4")
+  expect stock(weighed(layers, :mg_per_kg), interval(10, 20), "soc") == number("0.0024")
+}
+
+test "there's no stock unless it's asked for" {
+  layers = [horizon(0, 10, [("soc", "2"), ("n", "1"), ("bd", "1"), ("stones", "0")])]
+  expect stock(Pit(layers), interval(0, 10), "soc") is none
+  expect stock(weighed(layers), interval(0, 10), each("n", "bd", "stones")) is none
+}
+
+test "the thinnest gap or missing figure leaves no stock, but rock holds 0" {
+  var values: List<(Str, Str)> = [("soc", "2"), ("bd", "1"), ("stones", "0")]
+  var layers: List<Horizon> = [horizon(0, 10, values), horizon(10.000001, 20, [("stones", "100")])]
+  _ = values.remove(each(0..3))
+  if each(false, true) { layers.push(horizon(10, 10.000001, values)) }
+  expect stock(weighed(layers), interval(0, 20), "soc") is none
+  expect stock(weighed(layers), interval(0, 10), "soc") == number("20")
+  expect stock(weighed(layers), interval(15, 20), "soc") == number("0")
+}
+
+type Density = Int where 1 <= it <= 5
+type Quarters = Int where 0 <= it <= 3
+type Ground = unsampled | rock | soil(soc: i8?, density: Density?, stones: Quarters?)
+
+// The model weighs slices that are 1 cm thick, in quarters of a g/cm².
+test "matches the mean and the stock of thin slices, by mass" (
+  stretches: List<(Small, Ground)>,
+  top: Small,
+  thickness: Small,
+) {
+  var slices = List<Ground>(), horizons = List<Horizon>()
+  for (size, ground) in stretches {
+    var layer = horizon(Depth(slices.size), Depth(slices.size + size), [])
+    slices.grow_by(size, ground)
+    match ground {
+      :unsampled => continue
+      :rock => layer.measurements["stones"] = Number.whole(100)
+      :soil(soc, density, stones) => {
+        if soc is some(value) { layer.measurements["soc"] = Number.whole(value) }
+        if density is some(value) { layer.measurements["bd"] = Number.whole(value) }
+        if stones is some(value) { layer.measurements["stones"] = Number.whole(25 * value) }
+      }
+    }
+
+    horizons.insert(horizons.size / 2, layer)
+  }
+
+  slices.grow_by(top + thickness, :unsampled)
+  var carbon = 0, mass = 0, sampled = 0, is_complete = true
+  for slice in slices[top..top + thickness] {
+    if slice is :soil(some(soc), some(density), some(stones)) {
+      carbon += Int(soc) * density * (4 - stones)
+      mass += density * (4 - stones)
+      sampled += 1
+    } else if slice is not :rock {
+      is_complete = false
+    }
+  }
+
+  [row] = harmonize(weighed(horizons), [interval(Depth(top), Depth(top + thickness))], ["soc"])
+    else panic("there's one interval and one property")
+  expect row.average.coverage == Number.whole(sampled).divided_by(thickness)
+  expect row.average.mean == if mass > 0 { Number.whole(carbon).divided_by(mass) } else { none }
+  expect row.stock == if is_complete { Number.whole(carbon).divided_by(4) } else { none }
 }

@@ -1,27 +1,62 @@
 // Weighting by soil mass: which measurements give a horizon's fine earth, and how much that is.
 import big
+import ./depths { Distance }
 import ./numbers { Number }
 
 // Names the properties that hold the fine earth's bulk density, in g/cm³, and the stones, in
 // percent by volume. If none is named for the stones, there are no stones.
-pub type Weighing { pub readonly density: Text, pub readonly stones: Text? }
+pub type Weighing {
+  pub readonly density: Text,
+  pub readonly stones: Text?,
+  pub readonly stocks: Map<Text, Unit>,  // the properties whose stocks are wanted
+}
+  claim not @stocks.has(@density) and if @stones is some(name) { not @stocks.has(name) }
 
-pub type BadWeighing = density_is_stones(property: Text)
+// Asks for a property's stock. The unit is that of its measurements.
+pub data Stock { property: Text, unit: Unit }
+
+pub table Unit | symbol: Str | in_one_percent: Int {
+  percent      | "%"         | 1
+  g_per_kg     | "g/kg"      | 10
+  mg_per_kg    | "mg/kg"     | 10_000
+}
+
+pub type BadWeighing =
+  | density_is_stones(property: Text)
+  | stock_of_density_or_stones(property: Text)
+  | repeated_stock(property: Text)
 
 BadWeighing is Shown {
   fn text(self) -> Text {
     match self {
       :density_is_stones(property) => "\"{property}\" can't be both the density and the stones"
+      :stock_of_density_or_stones(property) =>
+        "\"{property}\" is the density or the stones, so it can't have a stock"
+      :repeated_stock(property) => "the stock of \"{property}\" is asked for twice"
     }
   }
 }
 
-pub fn Weighing.new(density: Str, stones: Str? = none) -> Weighing fails BadWeighing {
-  claim succeeds == (stones != density)
+pub fn Weighing.new(density: Str, stones: Str? = none, stocks: [Stock] = []) -> Weighing
+    fails BadWeighing {
+  claim succeeds == (stones != density and can_be_stocked(stocks, density, stones))
   claim if succeeds { result.density == density and result.stones == stones }
+  claim if succeeds { are_units_of(result.stocks, stocks) }
 
   if stones == density { fail :density_is_stones(density) }
-  Weighing { density, stones }
+  var units = Map<Text, Unit>()
+  for at, stock in stocks {
+    invariant can_be_stocked(stocks[..at], density, stones) and are_units_of(units, stocks[..at])
+
+    if stock.property == density or stones == stock.property {
+      fail :stock_of_density_or_stones(stock.property)
+    }
+
+    if units.has(stock.property) { fail :repeated_stock(stock.property) }
+    units[stock.property] = stock.unit
+  }
+
+  Weighing { density, stones, stocks: units }
 }
 
 const no_stones = Number.whole(0)
@@ -48,6 +83,15 @@ internal fn Weighing.fine_earth(self, measurements: Map<Text, Number>) -> big.In
   stones = if @stones is some(name) { try measurements.get(name) } else { no_stones }
   density.units.mul(all_stones.units.sub(stones.units))
 }
+
+// Takes a sum of measurement × `fine_earth` × thickness, with the thickness in units of its last
+// place. One percent of a g/cm² is a t/ha.
+internal fn Unit.tonnes_per_hectare(self, total: Number) -> Number {
+  total.divided_by_big(mass_of_one_gram.mul_int(@in_one_percent))
+}
+
+// This is what `fine_earth` × thickness comes to for a g/cm², which is 100% of 1 g/cm³ for 1 cm.
+const mass_of_one_gram = numbers.power_of_ten(2 * numbers.places + Distance.places).mul_int(100)
 
 // A measurement that no soil could have.
 pub type OutOfRange = density(property: Text, value: Number) | stones(property: Text, value: Number)
@@ -83,6 +127,32 @@ internal fn Weighing.out_of_range(self, measurements: Map<Text, Number>) -> List
 
 // The claims are written in these terms, which count in units of a Number's last place. They share
 // no arithmetic with the code.
+
+spec fn can_be_stocked(stocks: [Stock], density: Str, stones: Str?) -> Bool {
+  every j, stock in stocks {
+    stock.property != density
+      and stones != stock.property
+      and every i in 0..j { stocks[i].property != stock.property }
+  }
+}
+
+spec fn are_units_of(units: Map<Text, Unit>, stocks: [Stock]) -> Bool {
+  every stock in stocks { units.get(stock.property) == stock.unit } and every property, _ in units {
+    any stock in stocks { stock.property == property }
+  }
+}
+
+// What a total of value × weight × thickness is divided by to give a stock: the places of the
+// density, of the stones and of the thickness, the stones' percent, and the unit's 1, 0.1 or
+// 0.0001.
+pub spec fn stock_divisor(unit: Unit) -> Int {
+  scale = pow10(numbers.places) * pow10(numbers.places) * pow10(Distance.places) * 100
+  match unit {
+    :percent => scale
+    :g_per_kg => scale * 10
+    :mg_per_kg => scale * 10_000
+  }
+}
 
 pub spec fn can_be_weighed(measurements: Map<Text, Number>, weighing: Weighing) -> Bool {
   are_in_range(measurements.get(weighing.density), stones_among(measurements, weighing))

@@ -1,5 +1,7 @@
 // These tests see only what another project would.
-import harmonizer { Average, Depth, Horizon, Interval, Number, Overlapping, Pit, Row, harmonize }
+import harmonizer {
+  Average, Depth, Horizon, Interval, Number, Overlapping, Pit, Row, Stock, Weighing, harmonize,
+}
 
 fn horizon(name: Str, top: Depth, bottom: Depth) -> Horizon {
   measurements = Map<Text, Number>.of_pairs([("clay", Number.whole(20))])
@@ -31,4 +33,18 @@ test "a caller can see which horizons overlap" {
 test "a caller can read a depth from text" {
   expect harmonizer.read_depth("15.24") == 15.24
   expect harmonizer.read_depth("deep") is none
+}
+
+test "a caller can weight by mass, and get a stock down into rock" {
+  var soil = horizon("A", 0, 10), rock = horizon("R", 10, harmonizer.max_depth)
+  soil.measurements["bd"] = Number.whole(2)
+  soil.measurements["stones"] = Number.whole(25)
+  rock.measurements["stones"] = Number.whole(100)
+  weighing = Weighing("bd", "stones", [Stock { property: "clay", unit: :percent }])
+  pit = Pit([soil, rock]).weighed(weighing)
+
+  interval = Interval { top: 0, bottom: 100 }
+  expect harmonizer.stock(pit, interval, "clay") == Number.whole(300)
+  expect harmonize(pit, [interval], ["clay", "bd"]).map(row => row.stock)
+    == [Number.whole(300), none]
 }
