@@ -8,6 +8,7 @@ import ./missing { Code }
 import ./numbers { SignificantDigits }
 import ./pit_file { BadPit, PitFile }
 import ./report
+import ./weighing { Weighing }
 
 // Averages each pit's horizons over the same depth intervals, and prints the results as CSV.
 data Options {
@@ -15,6 +16,8 @@ data Options {
   intervals: Intervals = globalsoilmap_intervals,  // in the same unit as the file's depths
   properties: List<Text>,  // average just this column, and any others that are named this way
   codes: List<Code>,  // treat a measurement that's written this way, such as -9999, as missing
+  density: Text?,  // weight by soil mass, with this column as the fine earth's density in g/cm³
+  stones: Text?,  // the column of stones, in percent by volume. A row with 100 is rock
   digits: SignificantDigits = 6,  // how many significant digits to print
 }
 
@@ -22,7 +25,9 @@ Options is cli.Cli {
   file as "FILE",
   intervals as "--intervals LIST",
   properties as "--property NAME",
-  codes as "--missing CODE"
+  codes as "--missing CODE",
+  density as "--density NAME",
+  stones as "--stones NAME"
 }
 
 data Intervals { list: List<Interval> }
@@ -43,6 +48,23 @@ Intervals is Shown, FromText {
 const globalsoilmap_intervals =
   Intervals.read("0-5,5-15,15-30,30-60,60-100,100-200") else panic("these are valid")
 
+type BadOptions = needs_density(option: Text)
+
+BadOptions is Shown {
+  fn text(self) -> Text {
+    match self {
+      :needs_density(option) => "{option} needs --density"
+    }
+  }
+}
+
+// Returns none if the horizons are to count by their thickness.
+fn Options.weighing(self) -> Weighing? {
+  if @density is some(density) { return Weighing(density, @stones) }
+  if @stones is not none { fail BadOptions.needs_density("--stones") }
+  none
+}
+
 table Outcome  | exit_code: u8 {
   done         | 0
   pits_refused | 1
@@ -56,6 +78,11 @@ fn main() -> u8 {
 }
 
 fn run(options: Options) -> Outcome {
+  weighing = options.weighing() catch e {
+    complain("{e}")
+    return :bad_input
+  }
+
   bytes = io.reader_or_stdin(options.file.path()).read_all() catch e {
     complain("{e}")
     return :bad_input
@@ -66,7 +93,7 @@ fn run(options: Options) -> Outcome {
     return :bad_input
   }
 
-  file = PitFile.read(text, options.properties) catch e {
+  file = PitFile.read(text, options.properties, weighing) catch e {
     complain("{options.file.text()}: {e}")
     return :bad_input
   }

@@ -11,6 +11,7 @@ import ./missing { Code, is_absent, is_unmeasured }
 import ./numbers { Number, Numeral }
 import ./pits { Horizon, Pit }
 import ./sheets { is_csv, next_row, rows_in }
+import ./weighing { Weighing, are_in_range, is_all_stones, means_rock }
 
 // Any other column that has a name is a property.
 const layout_columns: List<Text> = ["pit", "horizon", "top", "bottom"]
@@ -18,7 +19,16 @@ const layout_columns: List<Text> = ["pit", "horizon", "top", "bottom"]
 // The cells stay as text until their pit is asked for, which takes much less memory.
 pub type PitFile { columns: Columns, records_by_pit: Map<Text, List<Record>> }
 
-type Columns { pit: Size, horizon: Size?, top: Size, bottom: Size, properties: Map<Text, Size> }
+type Columns {
+  pit: Size,
+  horizon: Size?,
+  top: Size,
+  bottom: Size,
+  properties: Map<Text, Size>,  // those that are read
+  printed: List<Text>,          // the same, less any that are only read for the weighing
+  weighing: Weighing?,
+}
+
 type Record { line: Size, cells: List<Text> }
 
 // A mistake that can't be put down to one pit, so that no pit's result could be trusted.
@@ -47,32 +57,35 @@ BadFile is Shown {
 // All that's wrong with one pit, with a sentence for each mistake.
 pub data BadPit { reasons: List<Text> }
 
-// Reads the properties that are chosen, in that order, or all of them if none is.
-pub fn PitFile.read(text: Str, chosen: [Text] = []) -> PitFile fails csv.ParseError | BadFile {
+// Reads the properties that are chosen, in that order, or all of them if none is. The pits get
+// the weighing, and its properties are read even if they aren't chosen.
+pub fn PitFile.read(text: Str, chosen: [Text] = [], weighing: Weighing? = none) -> PitFile
+    fails csv.ParseError | BadFile {
   spec body = csv.without_bom(text, true)
 
   // No file is refused without cause, and no row is lost, repeated or given to another pit.
-  claim if is_csv(body) { succeeds == is_usable(rows_in(body), chosen) }
-  claim if is_csv(body) and succeeds { result.holds(rows_in(body), chosen) }
+  claim if is_csv(body) { succeeds == is_usable(rows_in(body), chosen, weighing) }
+  claim if is_csv(body) and succeeds { result.holds(rows_in(body), chosen, weighing) }
 
   // Strict CSV has no spaces outside a cell's quotes. Only a file that has some pays for a copy.
-  PitFile.read_strict(text, chosen) catch csv.ParseError {
+  PitFile.read_strict(text, chosen, weighing) catch csv.ParseError {
     kind: :bare_quote | :text_after_quote,
     ..,
   } {
-    PitFile.read_strict(sheets.trim_around_quotes(text), chosen)
+    PitFile.read_strict(sheets.trim_around_quotes(text), chosen, weighing)
   }
 }
 
-fn PitFile.read_strict(text: Str, chosen: [Text]) -> PitFile fails csv.ParseError | BadFile {
+fn PitFile.read_strict(text: Str, chosen: [Text], weighing: Weighing?) -> PitFile
+    fails csv.ParseError | BadFile {
   spec body = csv.without_bom(text, true)
   spec rows = rows_in(body)
-  claim if is_csv(body) { succeeds == is_usable(rows, chosen) }
+  claim if is_csv(body) { succeeds == is_usable(rows, chosen, weighing) }
   claim if is_csv(body) and fails csv.ParseError { kind, .. } {
     kind is :duplicate_column | :wrong_cell_count
   }
 
-  claim if succeeds { result.holds(rows, chosen) }
+  claim if succeeds { result.holds(rows, chosen, weighing) }
 
   var reader = csv.reader(text, ',')
   headings = next_row(edit reader) else fail BadFile.missing_column("pit")
@@ -83,7 +96,7 @@ fn PitFile.read_strict(text: Str, chosen: [Text]) -> PitFile fails csv.ParseErro
     fail csv.ParseError { line: reader.line, kind: :duplicate_column }
   }
 
-  columns = Columns.find(names, chosen)
+  columns = Columns.find(names, chosen, weighing)
 
   var records_by_pit = Map<Text, List<Record>>()
   spec var done = 1
@@ -152,9 +165,9 @@ fn column_name(heading: Str) -> Text {
   if layout_columns.has(heading.lower_ascii()) { heading.lower_ascii() } else { heading }
 }
 
-fn Columns.find(names: [Text], chosen: [Text]) -> Columns fails BadFile {
-  claim succeeds == has_columns(names, chosen)
-  claim if succeeds { result.are_found_in(names, chosen) }
+fn Columns.find(names: [Text], chosen: [Text], weighing: Weighing?) -> Columns fails BadFile {
+  claim succeeds == has_columns(names, chosen, weighing)
+  claim if succeeds { result.are_found_in(names, chosen, weighing) }
 
   var columns = Columns {
     pit: required_column(names, "pit"),
@@ -162,20 +175,25 @@ fn Columns.find(names: [Text], chosen: [Text]) -> Columns fails BadFile {
     top: required_column(names, "top"),
     bottom: required_column(names, "bottom"),
     properties: Map(),
+    printed: [],
+    weighing,
   }
 
   available = names.filter(name => not name.is_empty() and not layout_columns.has(name))
   if available.is_empty() { fail :no_properties }
-  if chosen.first_where(name => not available.has(name)) is some(name) {
+  needed = weighing?.properties() else []
+  if (chosen + needed).first_where(name => not available.has(name)) is some(name) {
     fail :unknown_property(name)
   }
 
   wanted = if chosen.is_empty() { available[..] } else { chosen }
   prove every name: Text { wanted.has(name) == is_wanted(names, chosen, name) }
-  for at, name in wanted {
+  columns.printed = Set.of(wanted).keys()
+
+  all = wanted + needed
+  for at, name in all {
     invariant every other: Text {
-      columns.properties.get(other)
-        == if wanted[..at].has(other) { names.find(other) } else { none }
+      columns.properties.get(other) == if all[..at].has(other) { names.find(other) } else { none }
     }
 
     columns.properties[name] = required_column(names, name)
@@ -189,9 +207,9 @@ fn required_column(names: [Text], name: Str) -> Size fails BadFile {
 }
 
 pub fn PitFile.properties(self) -> List<Text> {
-  claim every name: Text { result.count_of(name) == Int(@columns.properties.has(name)) }
+  claim result == @columns.printed
 
-  @columns.properties.keys()
+  @columns.printed
 }
 
 // Returns the names in the order that they first appear.
@@ -208,7 +226,7 @@ pub fn PitFile.pit(self, name: Str, codes: [Code] = []) -> Pit fails BadPit {
   // Each row that has a thickness becomes a horizon, or else the pit is refused with a reason.
   claim succeeds == make_a_pit(rows, @columns, codes)
   claim if fails BadPit { reasons } { reasons.size > 0 }
-  claim if succeeds { are_horizons_of(result.horizons, rows, @columns, codes) }
+  claim if succeeds { is_pit_of(result, rows, @columns, codes) }
 
   records = @records_by_pit.get(name) else panic("the file has a pit of this name")
   var horizons = List<Horizon>(), bottomless = List<Bottomless>(), reasons = List<Text>()
@@ -235,7 +253,8 @@ pub fn PitFile.pit(self, name: Str, codes: [Code] = []) -> Pit fails BadPit {
   }
 
   if not reasons.is_empty() { fail BadPit { reasons } }
-  pit
+  some(weighing) = @columns.weighing else return pit
+  pit.weighed(weighing) catch _ { panic("a row that's out of range gives a reason") }
 }
 
 // What a row adds to its pit.
@@ -271,7 +290,7 @@ fn Record.layer(self, columns: Columns, codes: [Code], edit reasons: List<Text>)
   }
 }
 
-// Adds a reason for each cell that can't be read.
+// Adds a reason for each cell that can't be read or is out of range, unless the row is rock.
 fn Record.measurements(
   self,
   name: Str,
@@ -280,22 +299,35 @@ fn Record.measurements(
   edit reasons: List<Text>,
 ) -> Map<Text, Number> {
   claim reasons.size >= old reasons.size
-  claim (reasons.size == old reasons.size) == has_readable_cells(@cells, columns, codes)
+  claim (reasons.size == old reasons.size) == has_good_cells(@cells, columns, codes)
   claim every property: Text {
     result.get(property) == measurement_in(@cells, property, columns, codes)
   }
 
+  is_rock = @is_rock(columns, codes)
   var measurements = Map<Text, Number>()
   for property, at in columns.properties {
     cell = @cells[at]
     if is_unmeasured(cell, codes) { continue }
     match Number.read(cell) {
       some(value) => measurements[property] = value
-      none => reasons.push("{name}: {Mistake.bad_number(property, cell)}")
+      none => if not is_rock { reasons.push("{name}: {Mistake.bad_number(property, cell)}") }
     }
   }
 
+  if columns.weighing is some(weighing) {
+    reasons.append(weighing.out_of_range(measurements).map(mistake => "{name}: {mistake}"))
+  }
+
   measurements
+}
+
+fn Record.is_rock(self, columns: Columns, codes: [Code]) -> Bool {
+  claim result == is_rock_row(@cells, columns, codes)
+
+  some(Weighing { stones: some(name), .. }) = columns.weighing else return false
+  cell = @cells[columns.properties[name]]
+  not is_unmeasured(cell, codes) and Number.read(cell) is some(stones) and means_rock(stones)
 }
 
 // A measurement counts even if it can't be read.

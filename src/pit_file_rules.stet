@@ -5,11 +5,11 @@ part of pit_file
 // A row is its cells, as `sheets.rows_in` gives them. The first row has the headings.
 
 // Whether the file has none of the mistakes that refuse all of it.
-spec fn is_usable(rows: [List<List<u8>>], chosen: [Text]) -> Bool {
+spec fn is_usable(rows: [List<List<u8>>], chosen: [Text], weighing: Weighing?) -> Bool {
   headings = rows.first() else return false
   names = names_in(headings)
   are_distinct(names)
-    and has_columns(names, chosen)
+    and has_columns(names, chosen, weighing)
     and every at in 1..rows.size { fits_under(rows[at], names) }
 }
 
@@ -46,9 +46,9 @@ spec fn is_number(cell: [u8]) -> Bool { is_text(cell) and Numeral.read(cell) is 
 // Every cell is text. The test is only there for the prover.
 spec fn is_text(cell: [u8]) -> Bool { is_utf8(cell) and cell.size <= Size.max_items() }
 
-spec fn PitFile.holds(self, rows: [List<List<u8>>], chosen: [Text]) -> Bool {
+spec fn PitFile.holds(self, rows: [List<List<u8>>], chosen: [Text], weighing: Weighing?) -> Bool {
   rows.size > 0
-    and @columns.are_found_in(names_in(rows[0]), chosen)
+    and @columns.are_found_in(names_in(rows[0]), chosen, weighing)
     and are_grouped(@records_by_pit, rows[1..], @columns.pit)
 }
 
@@ -63,22 +63,34 @@ spec fn are_grouped(groups: Map<Text, List<Record>>, rows: [List<List<u8>>], col
   }
 }
 
-spec fn Columns.are_found_in(self, names: [List<u8>], chosen: [Text]) -> Bool {
+spec fn Columns.are_found_in(self, names: [List<u8>], chosen: [Text], weighing: Weighing?) -> Bool {
   names.find("pit") == @pit
     and names.find("top") == @top
     and names.find("bottom") == @bottom
     and names.find("horizon") == @horizon
+    and @weighing == weighing
     and every name: Text {
-      @properties.get(name) == if is_wanted(names, chosen, name) { names.find(name) } else { none }
+      @printed.count_of(name) == Int(is_wanted(names, chosen, name))
+    }
+    and every name: Text {
+      is_read = is_wanted(names, chosen, name) or is_needed(weighing, name)
+      @properties.get(name) == if is_read { names.find(name) } else { none }
     }
 }
 
-spec fn has_columns(names: [List<u8>], chosen: [Text]) -> Bool {
+spec fn has_columns(names: [List<u8>], chosen: [Text], weighing: Weighing?) -> Bool {
   names.has("pit")
     and names.has("top")
     and names.has("bottom")
     and any name in names { is_property(names, name) }
     and every name in chosen { is_property(names, name) }
+    and every name: Text {
+      if is_needed(weighing, name) { is_property(names, name) }
+    }
+}
+
+spec fn is_needed(weighing: Weighing?, name: Str) -> Bool {
+  weighing is some(own) and own.names(name)
 }
 
 spec fn names_in(headings: [List<u8>]) -> [List<u8>] {
@@ -141,7 +153,25 @@ spec fn reaches_below(row: [Text], depth: Depth, columns: Columns) -> Bool {
 
 spec fn is_readable(row: [Text], columns: Columns, codes: [Code]) -> Bool {
   if is_bedrock(row, columns, codes) or is_sliver(row, columns) { return true }
-  depths_of(row, columns) is not none and has_readable_cells(row, columns, codes)
+  depths_of(row, columns) is not none and has_good_cells(row, columns, codes)
+}
+
+spec fn has_good_cells(row: [Text], columns: Columns, codes: [Code]) -> Bool {
+  is_rock_row(row, columns, codes)
+    or (has_readable_cells(row, columns, codes)
+      and are_in_range(density_in(row, columns, codes), stones_in(row, columns, codes)))
+}
+
+spec fn is_rock_row(row: [Text], columns: Columns, codes: [Code]) -> Bool {
+  is_all_stones(stones_in(row, columns, codes))
+}
+
+spec fn density_in(row: [Text], columns: Columns, codes: [Code]) -> Number? {
+  measurement_in(row, (try columns.weighing).density, columns, codes)
+}
+
+spec fn stones_in(row: [Text], columns: Columns, codes: [Code]) -> Number? {
+  measurement_in(row, try (try columns.weighing).stones, columns, codes)
 }
 
 spec fn has_readable_cells(row: [Text], columns: Columns, codes: [Code]) -> Bool {
@@ -168,6 +198,10 @@ spec fn is_sliver(row: [Text], columns: Columns) -> Bool {
     and bottom_of(row, columns) is some(bottom)
     and top.number.exact() < bottom.number.exact()
     and top.rounded == bottom.rounded
+}
+
+spec fn is_pit_of(pit: Pit, rows: [List<Text>], columns: Columns, codes: [Code]) -> Bool {
+  pit.weighing == columns.weighing and are_horizons_of(pit.horizons, rows, columns, codes)
 }
 
 // Whether there's a horizon for each row that has a thickness, in their order, and no other.

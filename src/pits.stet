@@ -72,7 +72,7 @@ Unweighable is Shown {
 }
 
 // Returns the pit with its horizons counting by their mass of fine earth.
-pub fn Pit.weighed(self, weighing: Weighing) -> Pit fails Unweighable {
+pub fn Pit.weighed(take self, weighing: Weighing) -> Pit fails Unweighable {
   claim succeeds == can_all_be_weighed(@horizons, weighing)
   claim if succeeds {
     identical(result.horizons, @horizons) and result.weighing == weighing
@@ -86,7 +86,7 @@ pub fn Pit.weighed(self, weighing: Weighing) -> Pit fails Unweighable {
   }
 
   if not faults.is_empty() { fail Unweighable { faults } }
-  Pit { horizons: @horizons, weighing }
+  Pit { ..self, weighing }
 }
 
 pub spec fn can_all_be_weighed(horizons: [Horizon], weighing: Weighing?) -> Bool {

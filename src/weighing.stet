@@ -59,6 +59,15 @@ pub fn Weighing.new(density: Str, stones: Str? = none, stocks: [Stock] = []) -> 
   Weighing { density, stones, stocks: units }
 }
 
+// Returns each property that the weighing names.
+internal fn Weighing.properties(self) -> List<Text> {
+  claim every name: Text { result.has(name) == @names(name) }
+
+  var names: List<Text> = [@density]
+  if @stones is some(name) { names.push(name) }
+  names + @stocks.keys()
+}
+
 const no_stones = Number.whole(0)
 const all_stones = Number.whole(100)
 
@@ -127,6 +136,10 @@ internal fn Weighing.out_of_range(self, measurements: Map<Text, Number>) -> List
 
 // The claims are written in these terms, which count in units of a Number's last place. They share
 // no arithmetic with the code.
+
+pub spec fn Weighing.names(self, property: Str) -> Bool {
+  property == @density or @stones == property or @stocks.has(property)
+}
 
 spec fn can_be_stocked(stocks: [Stock], density: Str, stones: Str?) -> Bool {
   every j, stock in stocks {
