@@ -1,5 +1,4 @@
-// Rows that have a top but no bottom, and so go down without end. They have no measurements, and
-// only matter for what they overlap.
+// Rows that have a top but no bottom, and so go down without end. This finds what they overlap.
 import ./depths { Depth, depth_text }
 import ./pits { Horizon }
 

@@ -223,22 +223,28 @@ pub fn PitFile.pit_names(self) -> List<Text> {
 pub fn PitFile.pit(self, name: Str, codes: [Code] = []) -> Pit fails BadPit {
   spec rows = @rows_of(name)
 
-  // Each row that has a thickness becomes a horizon, or else the pit is refused with a reason.
+  // Each row that has a thickness becomes a horizon, and so does rock with no bottom, or else the
+  // pit is refused with a reason.
   claim succeeds == make_a_pit(rows, @columns, codes)
   claim if fails BadPit { reasons } { reasons.size > 0 }
   claim if succeeds { is_pit_of(result, rows, @columns, codes) }
 
   records = @records_by_pit.get(name) else panic("the file has a pit of this name")
   var horizons = List<Horizon>(), bottomless = List<Bottomless>(), reasons = List<Text>()
+  var deep_rock = List<Horizon>()
   for at, record in records {
     invariant reasons.is_empty()
       == every done in 0..at { is_readable(records[done].cells, @columns, codes) }
     invariant if reasons.is_empty() { are_horizons_of(horizons, rows[..at], @columns, codes) }
     invariant if reasons.is_empty() { are_bottomless_in(bottomless, rows[..at], @columns) }
+    invariant if reasons.is_empty() { are_deep_rock_of(deep_rock, rows[..at], @columns, codes) }
 
     match record.layer(@columns, codes, edit reasons) {
       :horizon(horizon) => horizons.push(horizon)
-      :bottomless(row) => bottomless.push(row)
+      :bottomless(row, rock) => {
+        bottomless.push(row)
+        if rock is some(horizon) { deep_rock.push(horizon) }
+      }
       :nothing => {}
     }
   }
@@ -248,6 +254,9 @@ pub fn PitFile.pit(self, name: Str, codes: [Code] = []) -> Pit fails BadPit {
   }
 
   reasons.append(bedrock.overlaps(bottomless, horizons))
+
+  // If the rock overlapped anything, that's been reported, and `Pit` would report it again.
+  if reasons.is_empty() { horizons.append(deep_rock) }
   pit = Pit(horizons) catch overlapping {
     fail BadPit { reasons: reasons + overlapping.pairs.map(pair => pair.text()) }
   }
@@ -257,8 +266,8 @@ pub fn PitFile.pit(self, name: Str, codes: [Code] = []) -> Pit fails BadPit {
   pit.weighed(weighing) catch _ { panic("a row that's out of range gives a reason") }
 }
 
-// What a row adds to its pit.
-type Layer = horizon(Horizon) | bottomless(Bottomless) | nothing
+// What a row adds to its pit. Rock that has no bottom is also a horizon, down to the deepest depth.
+type Layer = horizon(Horizon) | bottomless(Bottomless, rock: Horizon?) | nothing
 
 // Adds each mistake to `reasons`. If the depths are good, it still returns the layer, so that a
 // mistake in a measurement doesn't hide an overlap.
@@ -279,11 +288,21 @@ fn Record.layer(self, columns: Columns, codes: [Code], edit reasons: List<Text>)
       :horizon(Horizon { name, depths: interval, measurements })
     }
     :below(top) => {
+      if @is_rock(columns, codes) {
+        measurements = @measurements(name, columns, codes, edit reasons)
+        rock = Interval.between(top, max_depth)
+          .map(interval => Horizon { name, depths: interval, measurements })
+        return :bottomless(Bottomless { name, top }, rock)
+      }
+
       if @has_measurement(columns, codes) { reasons.push("{name}: {Mistake.no_bottom}") }
-      :bottomless(Bottomless { name, top })
+      :bottomless(Bottomless { name, top }, none)
     }
     :flat => {
-      if @has_measurement(columns, codes) { reasons.push("{name}: {Mistake.no_thickness}") }
+      if @has_measurement(columns, codes) and not @is_rock(columns, codes) {
+        reasons.push("{name}: {Mistake.no_thickness}")
+      }
+
       :nothing
     }
     :sliver => :nothing

@@ -1,8 +1,8 @@
 import random
 
 // Describes each of a pit's horizons, or else gives the reasons why it's refused.
-fn described(text: Str, name: Str) -> List<Text> {
-  file = PitFile.read(text)
+fn described(text: Str, name: Str, weighing: Weighing? = none) -> List<Text> {
+  file = PitFile.read(text, [], weighing)
   pit = file.pit(name) catch refusal { return refusal.reasons }
   pit.horizons.map(horizon => {
     values = horizon.measurements.map((property, value) => " {property}={value}")
@@ -230,4 +230,40 @@ test "a row with no bottom starts at its rounded top" {
   expect described("{start}p,9.9999995,,\n", "p") == ["line 2 (0-10) clay=4"]
   expect described("{start}p,9.9999994,,\n", "p")
     == ["line 2 (0-10) overlaps line 3 (9.999999 and below)"]
+}
+
+fn weighed_rows(rows: Str) -> List<Text> {
+  described("pit,top,bottom,soc,bd,stones\n{rows}", "p", Weighing("bd", "stones"))
+}
+
+test "rock may have no bottom or no thickness, whatever its other cells say" {
+  expect weighed_rows("p,10,NA,granite,0,100\np,0,10,2,1,0\np,5,5,9,2650,100.0\n")
+    == ["line 3 (0-10) soc=2 bd=1 stones=0", "line 2 (10-1000000000000) bd=0 stones=100"]
+
+  expect weighed_rows("p,1e12,,,,100\n").is_empty()
+}
+
+test "rock overlaps as any row with its depths would, and each overlap is given once" {
+  expect weighed_rows("p,0,10,2,1,0\np,5,,,,100\n")
+    == ["line 2 (0-10) overlaps line 3 (5 and below)"]
+  expect weighed_rows("p,0,10,2,1,0\np,5,20,,,100\n") == ["line 2 (0-10) overlaps line 3 (5-20)"]
+  expect weighed_rows("p,0,,,,100\np,5,,,,{each("", "100")}\n")
+    == ["line 3 (5 and below) overlaps line 2 (0 and below)"]
+}
+
+test "rock needs good depths, and nothing less than 100 is rock" {
+  expect weighed_rows("p,10,5,,,100\n") == ["line 2: the top isn't above the bottom"]
+  expect weighed_rows("p,10,,,,99.99\n") == ["line 2: it has a measurement, but no bottom"]
+  expect weighed_rows("p,10,10,,,100.01\n") == ["line 2: the top isn't above the bottom"]
+}
+
+test "stones of 100 aren't rock if that's a code, or if they aren't named as the stones" {
+  text = "pit,top,bottom,bd,stones\np,0,10,2650,100\n"
+  codes = [Code.read("100") else panic("any text is a code")]
+  expect PitFile.read(text, [], Weighing("bd", "stones")).pit("p", codes) fails BadPit { .. }
+  expect PitFile.read(text, [], Weighing("bd")).pit("p") fails BadPit { .. }
+}
+
+test "a row that rounds to no thickness isn't weighed" {
+  expect weighed_rows("p,5,5.0000004,2,1400,101\n").is_empty()
 }

@@ -180,12 +180,13 @@ spec fn has_readable_cells(row: [Text], columns: Columns, codes: [Code]) -> Bool
   }
 }
 
-// Whether the row has a top, no bottom or no thickness, and no measurement.
+// Whether the row has a top, no bottom or no thickness, and is rock or has no measurement.
 spec fn is_bedrock(row: [Text], columns: Columns, codes: [Code]) -> Bool {
   top = top_of(row, columns) else return false
   is_flat = bottom_of(row, columns) is some(bottom) and bottom.number.exact() == top.number.exact()
 
-  (is_flat or is_blank(cell_at(row, columns.bottom))) and is_all_missing(row, columns, codes)
+  (is_flat or is_blank(cell_at(row, columns.bottom)))
+    and (is_rock_row(row, columns, codes) or is_all_missing(row, columns, codes))
 }
 
 spec fn is_all_missing(row: [Text], columns: Columns, codes: [Code]) -> Bool {
@@ -201,7 +202,11 @@ spec fn is_sliver(row: [Text], columns: Columns) -> Bool {
 }
 
 spec fn is_pit_of(pit: Pit, rows: [List<Text>], columns: Columns, codes: [Code]) -> Bool {
-  pit.weighing == columns.weighing and are_horizons_of(pit.horizons, rows, columns, codes)
+  thick = rows.filter(row => depths_of(row, columns) is not none).size
+  pit.weighing == columns.weighing
+    and thick <= pit.horizons.size
+    and are_horizons_of(pit.horizons[..thick], rows, columns, codes)
+    and are_deep_rock_of(pit.horizons[thick..], rows, columns, codes)
 }
 
 // Whether there's a horizon for each row that has a thickness, in their order, and no other.
@@ -216,6 +221,18 @@ spec fn are_horizons_of(
     and every at, row in thick { is_horizon_of(horizons[at], row, columns, codes) }
 }
 
+// Whether there's a horizon for each row of rock that has no bottom, and no other.
+spec fn are_deep_rock_of(
+  horizons: [Horizon],
+  rows: [List<Text>],
+  columns: Columns,
+  codes: [Code],
+) -> Bool {
+  deep = rows.filter(row => deep_rock_in(row, columns, codes) is not none)
+  horizons.size == deep.size
+    and every at, row in deep { is_deep_rock_of(horizons[at], row, columns, codes) }
+}
+
 spec fn are_bottomless_in(found: [Bottomless], rows: [List<Text>], columns: Columns) -> Bool {
   own = rows.filter(row => bottomless_top(row, columns) is not none)
   found.size == own.size and every at, row in own { bottomless_top(row, columns) == found[at].top }
@@ -224,14 +241,26 @@ spec fn are_bottomless_in(found: [Bottomless], rows: [List<Text>], columns: Colu
 spec fn is_layer_of(layer: Layer, row: [Text], columns: Columns, codes: [Code]) -> Bool {
   match layer {
     :horizon(horizon) => is_horizon_of(horizon, row, columns, codes)
-    :bottomless(own) => bottomless_top(row, columns) == own.top
+    :bottomless(own, rock) => bottomless_top(row, columns) == own.top and match rock {
+      some(horizon) => is_deep_rock_of(horizon, row, columns, codes)
+      none => deep_rock_in(row, columns, codes) is none
+    }
     :nothing => depths_of(row, columns) is none and bottomless_top(row, columns) is none
   }
 }
 
 // Whether the horizon has the row's depths and measurements, and no others.
 spec fn is_horizon_of(horizon: Horizon, row: [Text], columns: Columns, codes: [Code]) -> Bool {
-  depths_of(row, columns) == horizon.depths and every property: Text {
+  depths_of(row, columns) == horizon.depths and has_values_of(horizon, row, columns, codes)
+}
+
+spec fn is_deep_rock_of(horizon: Horizon, row: [Text], columns: Columns, codes: [Code]) -> Bool {
+  deep_rock_in(row, columns, codes) == horizon.depths
+    and has_values_of(horizon, row, columns, codes)
+}
+
+spec fn has_values_of(horizon: Horizon, row: [Text], columns: Columns, codes: [Code]) -> Bool {
+  every property: Text {
     horizon.measurements.get(property) == measurement_in(row, property, columns, codes)
   }
 }
@@ -245,6 +274,16 @@ spec fn depths_of(row: [Text], columns: Columns) -> Interval? {
   top = (try top_of(row, columns)).rounded
   bottom = (try bottom_of(row, columns)).rounded
   if top < bottom { Interval { top, bottom } } else { none }
+}
+
+// The depths that a row of rock with no bottom fills. No interval reaches below them.
+spec fn deep_rock_in(row: [Text], columns: Columns, codes: [Code]) -> Interval? {
+  top = try bottomless_top(row, columns)
+  if is_rock_row(row, columns, codes) and top < max_depth {
+    Interval { top, bottom: max_depth }
+  } else {
+    none
+  }
 }
 
 spec fn bottomless_top(row: [Text], columns: Columns) -> Depth? {
