@@ -5,7 +5,7 @@ import ./averages {
   thickness_between,
 }
 import ./depths { Interval }
-import ./numbers { Number, SignificantDigits }
+import ./numbers { Number }
 import ./pits { Horizon, Pit, are_apart }
 import ./report
 import ./weighing { Weighing }
@@ -161,11 +161,11 @@ pub proof fn coverage_counts_the_sampled_slices(pit: Pit, interval: Interval, pr
 }
 
 // However few digits are printed, they don't hide a gap, or hide or invent data.
-pub proof fn printing_hides_nothing(pit: Pit, name: Str, row: Row, digits: SignificantDigits) {
+pub proof fn printing_hides_nothing(pit: Pit, name: Str, row: Row, layout: report.Layout) {
   require row.average == average(pit, row.interval, row.property)
 
-  spec mean = report.row_cells(name, row, digits)[4]
-  spec coverage = report.row_cells(name, row, digits)[5]
+  spec mean = report.row_cells(name, row, layout)[4]
+  spec coverage = report.row_cells(name, row, layout)[5]
   spec has_no_data = not any horizon in pit.horizons {
     has_data(horizon, pit.weighing, row.interval, row.property)
   }
@@ -177,7 +177,7 @@ pub proof fn printing_hides_nothing(pit: Pit, name: Str, row: Row, digits: Signi
   only_data_gives_a_value(pit, row.interval, row.property)
   coverage_is_a_share(pit, row.interval, row.property)
   coverage_counts_the_sampled_slices(pit, row.interval, row.property)
-  numbers.only_one_rounds_down_to_one(row.average.coverage, digits)
+  numbers.only_one_rounds_down_to_one(row.average.coverage, layout.digits)
 }
 
 proof fn weight_counts_slices(

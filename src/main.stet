@@ -8,7 +8,7 @@ import ./missing { Code }
 import ./numbers { SignificantDigits }
 import ./pit_file { BadPit, PitFile }
 import ./report
-import ./weighing { Weighing }
+import ./weighing { Stock, Unit, Weighing }
 
 // Averages each pit's horizons over the same depth intervals, and prints the results as CSV.
 data Options {
@@ -18,6 +18,7 @@ data Options {
   codes: List<Code>,  // treat a measurement that's written this way, such as -9999, as missing
   density: Text?,  // weight by soil mass, with this column as the fine earth's density in g/cm³
   stones: Text?,  // the column of stones, in percent by volume. A row with 100 is rock
+  stocks: List<Text>,  // also give this property's stock in t/ha. UNIT is %, g/kg or mg/kg
   digits: SignificantDigits = 6,  // how many significant digits to print
 }
 
@@ -27,7 +28,8 @@ Options is cli.Cli {
   properties as "--property NAME",
   codes as "--missing CODE",
   density as "--density NAME",
-  stones as "--stones NAME"
+  stones as "--stones NAME",
+  stocks as "--stock NAME=UNIT"
 }
 
 data Intervals { list: List<Interval> }
@@ -48,21 +50,47 @@ Intervals is Shown, FromText {
 const globalsoilmap_intervals =
   Intervals.read("0-5,5-15,15-30,30-60,60-100,100-200") else panic("these are valid")
 
-type BadOptions = needs_density(option: Text)
+type BadOptions =
+  | needs_density(option: Text)
+  | bad_unit(stock: Text)
+  | stock_left_out(property: Text)
 
 BadOptions is Shown {
   fn text(self) -> Text {
     match self {
       :needs_density(option) => "{option} needs --density"
+      :bad_unit(stock) => "--stock \"{stock}\" must end in =%, =g/kg or =mg/kg"
+      :stock_left_out(property) => "--stock names \"{property}\", which --property leaves out"
     }
   }
 }
 
 // Returns none if the horizons are to count by their thickness.
 fn Options.weighing(self) -> Weighing? {
-  if @density is some(density) { return Weighing(density, @stones) }
-  if @stones is not none { fail BadOptions.needs_density("--stones") }
-  none
+  density = @density else {
+    if @stones is not none { fail BadOptions.needs_density("--stones") }
+    if not @stocks.is_empty() { fail BadOptions.needs_density("--stock") }
+    return none
+  }
+
+  stocks = @stocks.map(text => read_stock(text) else fail BadOptions.bad_unit(text))
+  for stock in stocks {
+    if not @properties.is_empty() and not @properties.has(stock.property) {
+      fail BadOptions.stock_left_out(stock.property)
+    }
+  }
+
+  Weighing(density, @stones, stocks)
+}
+
+// The name may have an = of its own.
+fn read_stock(text: Str) -> Stock? {
+  (property, some(symbol)) = text.cut_last('=') else return none
+  Stock { property, unit: try Unit.all.first_where(unit => unit.symbol == symbol) }
+}
+
+fn Options.layout(self) -> report.Layout {
+  report.Layout { digits: @digits, has_stock: not @stocks.is_empty() }
 }
 
 table Outcome  | exit_code: u8 {
@@ -109,7 +137,8 @@ fn print_results(file: PitFile, options: Options) -> Outcome {
 
   // Each pit that isn't refused is printed once, and the outcome says whether that's all of them.
   claim if succeeds {
-    io.printed() == report.header + names.flat_map(name => printed_for(file, name, options))
+    io.printed()
+      == report.header(options.layout()) + names.flat_map(name => printed_for(file, name, options))
   }
 
   claim if succeeds {
@@ -123,7 +152,7 @@ fn print_results(file: PitFile, options: Options) -> Outcome {
 
   var outcome = Outcome.done
   io.with_stdout(print => {
-    print(report.header)
+    print(report.header(options.layout()))
     for name in file.pit_names() {
       text = results_text(file, name, options) catch refusal {
         for reason in refusal.reasons { complain("pit {name} is refused: {reason}") }
@@ -144,13 +173,13 @@ fn results_text(file: PitFile, name: Str, options: Options) -> Text fails BadPit
     result == report.rows_text(
       name,
       averages.harmonize(file.pit(name, options.codes), options.intervals.list, file.properties()),
-      options.digits,
+      options.layout(),
     )
   }
 
   pit = file.pit(name, options.codes)
   rows = averages.harmonize(pit, options.intervals.list, file.properties())
-  report.rows_text(name, rows, options.digits)
+  report.rows_text(name, rows, options.layout())
 }
 
 spec fn printed_for(file: PitFile, name: Str, options: Options) -> [u8] {

@@ -332,6 +332,159 @@ test "a density or stones that can't be used prints no results" with scenarios {
   })
 }
 
+const forest = """
+  pit,horizon,top,bottom,soc,bd,stones
+  forest,Oa,0,8,380,0.2,0
+  forest,A,8,20,45,1.0,10
+  forest,Bw,20,55,9,1.4,40
+  forest,R,55,,,,100
+  """
+
+const by_mass = "--density bd --stones stones"
+const stock_header = "pit,top,bottom,property,mean,coverage,stock\n"
+
+test "a stock goes down into rock" with scenarios {
+  expected = """
+    {stock_header}forest,0,30,soc,56.2308,1,116.96
+    forest,30,100,soc,9,0.357142,18.9
+    forest,0,100,soc,32.5024,0.55,135.86
+    forest,60,100,soc,,0,0
+
+    """
+
+  with_tool(() => {
+    options = "--intervals 0-30,30-100,0-100,60-100 --property soc {by_mass} --stock soc=g/kg"
+    expect run_command("- {options}", input: forest) == CommandResult { stdout: expected }
+  })
+}
+
+test "a gap, a missing figure or bedrock that isn't rock leaves no stock" with scenarios {
+  input = """
+    pit,top,bottom,soc,bd,stones
+    a,0,10,2,1.2,0
+    a,10,20,1,-9999,0
+    a,20,30,4,1.5,
+    b,0,10,2,1,50
+    b,10,,,,
+    c,0,10,0,1,0
+    c,11,,,,100
+    """
+
+  expected = """
+    {stock_header}a,0,10,soc,2,1,24
+    a,0,30,soc,2,0.333333,
+    a,10,30,soc,,0,
+    b,0,10,soc,2,1,10
+    b,0,30,soc,2,0.333333,
+    b,10,30,soc,,0,
+    c,0,10,soc,0,1,0
+    c,0,30,soc,0,0.333333,
+    c,10,30,soc,,0,
+
+    """
+
+  with_tool(() => {
+    options = "--intervals 0-10,0-30,10-30 --property soc --missing -9999 {by_mass} --stock soc=%"
+    expect run_command("- {options}", input: input) == CommandResult { stdout: expected }
+  })
+}
+
+test "each stock has its own unit, and rock's other cells are ignored" with scenarios {
+  input = """
+    pit,top,bottom,N,P,pH,bd,stones
+    a,0,10,0.2,30,5,1,0
+    a,10,15,granite,0,9,0,100.0
+    a,15,25,0.1,10,7,1.5,20
+    a,25,25,,,,2.65,100
+    """
+
+  expected = """
+    {stock_header}a,0,25,N,0.145,0.8,3.2
+    a,0,25,P,19.1,0.8,0.042
+    a,0,25,pH,6.09,0.8,
+    a,0,25,bd,1.25,0.8,
+    a,0,25,stones,10,0.8,
+
+    """
+
+  with_tool(() => {
+    options = "--intervals 0-25 {by_mass} --stock N=% --stock P=mg/kg --digits 3"
+    expect run_command("- {options}", input: input) == CommandResult { stdout: expected }
+  })
+}
+
+test "a density or stones out of range refuses its pit, and so does rock that overlaps"
+    with scenarios {
+  input = """
+    pit,top,bottom,soc,bd,stones
+    a,0,10,2,1400,0
+    b,0,10,2,0,0
+    c,0,10,2,1,101
+    d,0,10,2,1,-1
+    e,0,10,2,1,0
+    e,5,,,,100
+    f,0,10,2,1,0
+    f,10,,,1.5,
+    g,0,10,2,5,99
+    """
+
+  with_tool(() => {
+    found = run_command("- --intervals 0-10 --property soc {by_mass} --stock soc=%", input: input)
+    expect found.exit_code == 1 and found.stdout == "{stock_header}g,0,10,soc,2,1,1\n"
+    expect found.stderr.lines().map(line => line.trim_prefix("harmonize: pit ")) == [
+      "a is refused: line 2: bd 1400 isn't a density above 0 and up to 5 g/cm³",
+      "b is refused: line 3: bd 0 isn't a density above 0 and up to 5 g/cm³",
+      "c is refused: line 4: stones 101 isn't a percentage from 0 to 100",
+      "d is refused: line 5: stones -1 isn't a percentage from 0 to 100",
+      "e is refused: line 6 (0-10) overlaps line 7 (5 and below)",
+      "f is refused: line 9: it has a measurement, but no bottom",
+    ]
+  })
+}
+
+test "without --stones there are none, and no rock" with scenarios {
+  input = "pit,top,bottom,soc,bd,stones\na,0,10,2,1,0\na,10,20,4,3,100\n"
+  expected = "{stock_header}a,0,20,soc,3.5,1,140\na,0,20,bd,2,1,\na,0,20,stones,75,1,\n"
+  with_tool(() => {
+    expect run_command("- --intervals 0-20 --density bd --stock soc=%", input: input)
+      == CommandResult { stdout: expected }
+  })
+}
+
+test "a stock's unit follows the last =" with scenarios {
+  with_tool(() => {
+    input = "pit,top,bottom,C=org,bd\na,0,10,2,1\n"
+    found = run_command("- --intervals 0-10 --density bd --stock C=org=g/kg", input: input)
+    expect found.stdout.lines()[1] == "a,0,10,C=org,2,1,2"
+  })
+}
+
+test "a stock that can't be given prints no results" with scenarios {
+  with_tool(() => {
+    write_file("pits.csv", forest)
+    expect run_command("pits.csv --intervals 0-30 --stock soc=g/kg")
+      == bad_input("--stock needs --density")
+    expect run_command("pits.csv --intervals 0-30 --property bd {by_mass} --stock soc=g/kg")
+      == bad_input(`--stock names "soc", which --property leaves out`)
+    expect run_command("pits.csv {by_mass} --stock soc=% --stock soc=g/kg")
+      == bad_input(`the stock of "soc" is asked for twice`)
+    for name in ["bd", "stones"] {
+      expect run_command("pits.csv {by_mass} --stock {name}=%")
+        == bad_input("\"{name}\" is the density or the stones, so it can't have a stock")
+    }
+
+    for name in ["silt", "top", ""] {
+      expect run_command("pits.csv {by_mass} --stock {name}=%")
+        == bad_input("pits.csv: there's no property named \"{name}\"")
+    }
+
+    for stock in ["soc", "soc=", "soc=ppm", "soc=G/KG", "%"] {
+      expect run_command("pits.csv {by_mass} --stock {stock}")
+        == bad_input("--stock \"{stock}\" must end in =%, =g/kg or =mg/kg")
+    }
+  })
+}
+
 // With so few names and depths, generated rows often share a pit, touch and overlap.
 type PitName = west | east | north
 type Top = Int where 0 <= it <= 11
