@@ -35,3 +35,11 @@ code=0
 test "$code" -eq 1
 test "$(wc -l < out)" -eq 1
 test "$(grep -c 'overlaps line 3 (0 and below)$' err)" -eq 199999
+
+# The deep pit by mass, with every other layer rock, and rock with no bottom below them.
+awk 'BEGIN {
+  print "pit,top,bottom,soc,bd,stones\ncore,300000,,granite,,100"
+  for (top = 0; top < 300000; top++) print "core," top "," top + 1 ",2,1.5," (top % 2 ? 100 : 20)
+}' > stony.csv
+"$PROGRAM" stony.csv --intervals 0-600000 --property soc --density bd --stones stones --stock soc=% > out
+test "$(tail -n 1 out)" = "core,0,600000,soc,2,0.25,360000"
