@@ -3,7 +3,9 @@ import big { is_rounded_quotient }
 import ./depths { Distance, Interval }
 import ./numbers { Number }
 import ./pits { Horizon, Pit }
-import ./weighing { Sample, Unit, Weighing, by_mass, by_thickness, stock_divisor, stones_among }
+import ./weighing {
+  Sample, Unit, Weighing, by_mass, by_thickness, can_be_weighed, stock_divisor, stones_among,
+}
 
 // Both numbers are exact up to their last place, and are cut off there.
 pub data Average {
@@ -93,6 +95,7 @@ fn Sums.of(pit: Pit, interval: Interval, property: Str) -> Sums {
   for at, horizon in pit.horizons {
     invariant sums.are_of(pit.horizons[..at], pit.weighing, interval, property)
 
+    proof data_has_weight(horizon, pit.weighing, property)
     if horizon.depths.overlaps(interval) {
       sums.add(horizon, horizon.depths.shared_thickness(interval), pit.weighing, property)
     }
@@ -102,6 +105,14 @@ fn Sums.of(pit: Pit, interval: Interval, property: Str) -> Sums {
 }
 
 fn Sums.add(edit self, horizon: Horizon, inside: Distance, weighing: Weighing?, property: Str) {
+  spec sample = sample_of(horizon, weighing, property)
+  spec before = old self
+  claim @sampled.units == before.sampled.units + amount_in_layer(:sampled, sample, inside.units)
+  claim @sampled.units + @rock.units
+    == before.sampled.units + before.rock.units + amount_in_layer(:known, sample, inside.units)
+  claim @weight.value() == before.weight.value() + amount_in_layer(:weight, sample, inside.units)
+  claim @total.exact() == before.total.exact() + amount_in_layer(:total, sample, inside.units)
+
   if weighing is some(own) and own.is_rock(horizon.measurements) {
     @rock += inside
     return
@@ -110,6 +121,9 @@ fn Sums.add(edit self, horizon: Horizon, inside: Distance, weighing: Weighing?, 
   value = horizon.measurements.get(property) else return
   if weighing is some(own) and own.applies_to(property) {
     fine_earth = own.fine_earth(horizon.measurements) else return
+    prove sample is :measured(exact, weight)
+      and exact == value.exact()
+      and weight == fine_earth.value()
     mass = fine_earth.mul_int(inside.units)
     @weight = @weight.add(mass)
     @total = @total.plus(value.times_big(mass))
@@ -133,6 +147,12 @@ pub spec fn sample_of(horizon: Horizon, weighing: Weighing?, property: Str) -> S
   own = weighing else return by_thickness(value)
   density = horizon.measurements.get(own.density)
   by_mass(value, density, stones_among(horizon.measurements, own), own, property)
+}
+
+// A horizon that has data always has some fine earth, so a mean never divides by 0.
+pub proof fn data_has_weight(horizon: Horizon, weighing: Weighing?, property: Str) {
+  require if weighing is some(own) { can_be_weighed(horizon.measurements, own) }
+  claim if sample_of(horizon, weighing, property) is :measured(_, weight) { weight >= 1 }
 }
 
 // Every result is made from these, and each of them is a sum over the layers.

@@ -1,14 +1,14 @@
-// Rules that follow from what `average` claims. Nothing here is compiled.
+// Rules that follow from what `average` and `stock` claim. Nothing here is compiled.
 import big { is_rounded_quotient }
 import ./averages {
-  Amount, Row, amount_in_horizons, amount_in_layer, amount_in_pit, average, sample_of,
-  thickness_between,
+  Amount, Row, amount_in_horizons, amount_in_layer, amount_in_pit, average, sample_of, stock,
+  stock_unit, thickness_between,
 }
 import ./depths { Interval }
 import ./numbers { Number }
-import ./pits { Horizon, Pit, are_apart }
+import ./pits { Horizon, Pit, are_apart, can_all_be_weighed }
 import ./report
-import ./weighing { Weighing }
+import ./weighing { Sample, Weighing, stock_divisor }
 
 // Whether `after` is `before` with the horizon at `at` cut in two. The halves may have any names.
 pub spec fn is_split(before: [Horizon], after: [Horizon], at: Int) -> Bool {
@@ -23,20 +23,28 @@ pub spec fn is_split(before: [Horizon], after: [Horizon], at: Int) -> Bool {
     and after[at + 1].measurements == before[at].measurements
 }
 
-pub proof fn splitting_changes_no_refusal(before: [Horizon], after: [Horizon], at: Int) {
+pub proof fn splitting_changes_no_refusal(
+  before: [Horizon],
+  after: [Horizon],
+  at: Int,
+  weighing: Weighing,
+) {
   require is_split(before, after, at)
   claim are_apart(after) == are_apart(before)
+  claim can_all_be_weighed(after, weighing) == can_all_be_weighed(before, weighing)
 }
 
-pub proof fn splitting_changes_no_average(
+pub proof fn splitting_changes_no_result(
   before: Pit,
   after: Pit,
   at: Int,
   interval: Interval,
   property: Str,
 ) {
-  require is_split(before.horizons, after.horizons, at) and after.weighing == before.weighing
+  require is_split(before.horizons, after.horizons, at)
+    and identical(after.weighing, before.weighing)
   claim average(after, interval, property) == average(before, interval, property)
+  claim stock(after, interval, property) == stock(before, interval, property)
 
   prove every amount: Amount {
     amount_in_pit(amount, before, interval, property)
@@ -47,14 +55,15 @@ pub proof fn splitting_changes_no_average(
     )
   }
 
-  equal_totals_give_equal_averages(before, after, interval, property)
+  equal_amounts_give_equal_results(before, after, interval, property)
 }
 
-pub proof fn order_changes_no_average(a: Pit, b: Pit, interval: Interval, property: Str) {
-  require is_permutation(a.horizons, b.horizons) and a.weighing == b.weighing
+pub proof fn order_changes_no_result(a: Pit, b: Pit, interval: Interval, property: Str) {
+  require is_permutation(a.horizons, b.horizons) and identical(a.weighing, b.weighing)
   claim average(a, interval, property) == average(b, interval, property)
+  claim stock(a, interval, property) == stock(b, interval, property)
 
-  equal_totals_give_equal_averages(a, b, interval, property)
+  equal_amounts_give_equal_results(a, b, interval, property)
 }
 
 // Whether a horizon has data that belongs to some of the interval.
@@ -99,36 +108,39 @@ pub proof fn coverage_is_a_share(pit: Pit, interval: Interval, property: Str) {
   claim 0 <= found.coverage.exact() <= pow10(numbers.places)
   claim (found.coverage.exact() == 0) == (found.mean is none)
 
-  horizons_fit_between(pit.horizons, interval.top.units, interval.bottom.units)
+  thickness_counts_slices(:sampled, pit.horizons, pit.weighing, interval, property)
 }
 
-// Whether the thinnest slice below a depth, which is in units of a Distance's last place, has data.
-pub spec fn is_sampled(
+// Whether a layer is part of the thickness that's `:sampled`, or of that which is `:known`.
+pub spec fn counts_as(amount: Amount, sample: Sample) -> Bool {
+  sample is :measured(_, _) or (amount is :known and sample is :rock)
+}
+
+// Whether the thinnest slice below a depth, which is in units of a Distance's last place, is in a
+// layer that counts.
+pub spec fn is_covered(
+  amount: Amount,
   horizons: [Horizon],
   weighing: Weighing?,
   property: Str,
   depth: Int,
 ) -> Bool {
   any horizon in horizons {
-    sample_of(horizon, weighing, property) is :measured(_, _)
+    counts_as(amount, sample_of(horizon, weighing, property))
       and horizon.depths.top.units <= depth < horizon.depths.bottom.units
   }
 }
 
-pub spec fn has_no_gap(
-  horizons: [Horizon],
-  weighing: Weighing?,
-  interval: Interval,
-  property: Str,
-) -> Bool {
+pub spec fn has_no_gap(amount: Amount, pit: Pit, interval: Interval, property: Str) -> Bool {
   every depth in interval.top.units..interval.bottom.units {
-    is_sampled(horizons, weighing, property, depth)
+    is_covered(amount, pit.horizons, pit.weighing, property, depth)
   }
 }
 
-// Counts the slices between two depths that have data. It adds up no horizons' thicknesses, so it
-// can't share a mistake with `average`.
-pub spec fn sampled_slices(
+// Counts the slices between two depths that are covered. It adds up no horizons' thicknesses, so it
+// can't share a mistake with `average` or `stock`.
+pub spec fn covered_slices(
+  amount: Amount,
   horizons: [Horizon],
   weighing: Weighing?,
   property: Str,
@@ -138,26 +150,66 @@ pub spec fn sampled_slices(
   decreases bottom - top
   claim 0 <= result <= max(0, bottom - top)
   claim (result >= bottom - top)
-    == every depth in top..bottom { is_sampled(horizons, weighing, property, depth) }
+    == every depth in top..bottom { is_covered(amount, horizons, weighing, property, depth) }
 
   if bottom <= top { return 0 }
-  sampled_slices(horizons, weighing, property, top, bottom - 1)
-    + Int(is_sampled(horizons, weighing, property, bottom - 1))
+  covered_slices(amount, horizons, weighing, property, top, bottom - 1)
+    + Int(is_covered(amount, horizons, weighing, property, bottom - 1))
 }
 
 pub proof fn coverage_counts_the_sampled_slices(pit: Pit, interval: Interval, property: Str) {
   spec coverage = average(pit, interval, property).coverage.exact()
   claim is_rounded_quotient(
     coverage,
-    sampled_slices(pit.horizons, pit.weighing, property, interval.top.units, interval.bottom.units)
-      * pow10(numbers.places),
+    covered_slices(
+      :sampled, pit.horizons, pit.weighing, property, interval.top.units, interval.bottom.units,
+    ) * pow10(numbers.places),
     interval.bottom.units - interval.top.units,
     :down,
   )
-  claim (coverage == pow10(numbers.places))
-    == has_no_gap(pit.horizons, pit.weighing, interval, property)
+  claim (coverage == pow10(numbers.places)) == has_no_gap(:sampled, pit, interval, property)
 
-  weight_counts_slices(pit.horizons, pit.weighing, interval, property)
+  thickness_counts_slices(:sampled, pit.horizons, pit.weighing, interval, property)
+}
+
+// So a gap, or a missing measurement, density or stones, can't count as zero in a stock.
+pub proof fn a_stock_needs_every_depth(pit: Pit, interval: Interval, property: Str) {
+  claim (stock(pit, interval, property) is not none)
+    == (stock_unit(pit, property) is not none and has_no_gap(:known, pit, interval, property))
+
+  thickness_counts_slices(:known, pit.horizons, pit.weighing, interval, property)
+}
+
+pub spec fn is_cut(whole: Interval, upper: Interval, lower: Interval) -> Bool {
+  upper.top == whole.top and upper.bottom == lower.top and lower.bottom == whole.bottom
+}
+
+pub proof fn stocks_add_up(
+  pit: Pit,
+  whole: Interval,
+  upper: Interval,
+  lower: Interval,
+  property: Str,
+) {
+  require is_cut(whole, upper, lower)
+  claim (stock(pit, whole, property) is not none)
+    == (stock(pit, upper, property) is not none and stock(pit, lower, property) is not none)
+
+  // Before it's cut off, a stock is this total over a divisor that depends on just its unit.
+  claim amount_in_pit(:total, pit, whole, property)
+    == amount_in_pit(:total, pit, upper, property) + amount_in_pit(:total, pit, lower, property)
+
+  // Cutting the three off leaves them within one unit of the last place.
+  claim if stock(pit, whole, property) is some(sum)
+      and stock(pit, upper, property) is some(a)
+      and stock(pit, lower, property) is some(b) {
+    -1 <= sum.exact() - a.exact() - b.exact() <= 1
+  }
+
+  cutting_keeps_amount(:known, pit.horizons, pit.weighing, whole, upper, lower, property)
+  cutting_keeps_amount(:total, pit.horizons, pit.weighing, whole, upper, lower, property)
+  thickness_counts_slices(:known, pit.horizons, pit.weighing, upper, property)
+  thickness_counts_slices(:known, pit.horizons, pit.weighing, lower, property)
 }
 
 // However few digits are printed, they don't hide a gap, or hide or invent data.
@@ -172,7 +224,7 @@ pub proof fn printing_hides_nothing(pit: Pit, name: Str, row: Row, layout: repor
 
   claim (mean == "") == has_no_data
   claim (coverage == "0") == has_no_data
-  claim (coverage == "1") == has_no_gap(pit.horizons, pit.weighing, row.interval, row.property)
+  claim (coverage == "1") == has_no_gap(:sampled, pit, row.interval, row.property)
 
   only_data_gives_a_value(pit, row.interval, row.property)
   coverage_is_a_share(pit, row.interval, row.property)
@@ -180,25 +232,28 @@ pub proof fn printing_hides_nothing(pit: Pit, name: Str, row: Row, layout: repor
   numbers.only_one_rounds_down_to_one(row.average.coverage, layout.digits)
 }
 
-proof fn weight_counts_slices(
+proof fn thickness_counts_slices(
+  amount: Amount,
   horizons: [Horizon],
   weighing: Weighing?,
   interval: Interval,
   property: Str,
 ) {
-  require are_apart(horizons)
-  claim amount_in_horizons(:sampled, horizons, weighing, interval, property)
-    == sampled_slices(horizons, weighing, property, interval.top.units, interval.bottom.units)
+  require are_apart(horizons), amount is :sampled | :known
+  claim amount_in_horizons(amount, horizons, weighing, interval, property) == covered_slices(
+    amount, horizons, weighing, property, interval.top.units, interval.bottom.units,
+  )
 
   if horizons.size > 0 {
-    weight_counts_slices(horizons[..horizons.size - 1], weighing, interval, property)
+    thickness_counts_slices(amount, horizons[..horizons.size - 1], weighing, interval, property)
     last_horizon_adds_its_slices(
-      horizons, weighing, property, interval.top.units, interval.bottom.units,
+      amount, horizons, weighing, property, interval.top.units, interval.bottom.units,
     )
   }
 }
 
 proof fn last_horizon_adds_its_slices(
+  amount: Amount,
   horizons: [Horizon],
   weighing: Weighing?,
   property: Str,
@@ -209,16 +264,16 @@ proof fn last_horizon_adds_its_slices(
   decreases bottom - top
 
   spec last = horizons[horizons.size - 1]
-  claim sampled_slices(horizons, weighing, property, top, bottom)
-    == sampled_slices(horizons[..horizons.size - 1], weighing, property, top, bottom)
-      + if sample_of(last, weighing, property) is :measured(_, _) {
+  claim covered_slices(amount, horizons, weighing, property, top, bottom)
+    == covered_slices(amount, horizons[..horizons.size - 1], weighing, property, top, bottom)
+      + if counts_as(amount, sample_of(last, weighing, property)) {
         thickness_between(last, top, bottom)
       } else {
         0
       }
 
   if top < bottom {
-    last_horizon_adds_its_slices(horizons, weighing, property, top, bottom - 1)
+    last_horizon_adds_its_slices(amount, horizons, weighing, property, top, bottom - 1)
   }
 }
 
@@ -236,7 +291,7 @@ proof fn total_is_within(
     }
   }
 
-  require pits.can_all_be_weighed(horizons, weighing)
+  require can_all_be_weighed(horizons, weighing)
 
   spec weight = amount_in_horizons(:weight, horizons, weighing, interval, property)
   spec total = amount_in_horizons(:total, horizons, weighing, interval, property)
@@ -247,30 +302,32 @@ proof fn total_is_within(
   }
 }
 
-spec fn total_between(horizons: [Horizon], top: Int, bottom: Int) -> Int {
-  horizons.sum(horizon => thickness_between(horizon, top, bottom))
+pub proof fn parts_add_up(amount: Amount, sample: Sample, upper: Int, lower: Int) {
+  claim amount_in_layer(amount, sample, upper + lower)
+    == amount_in_layer(amount, sample, upper) + amount_in_layer(amount, sample, lower)
 }
 
-// The other horizons lie either above the last one or below it, so each side is a smaller case.
-proof fn horizons_fit_between(horizons: [Horizon], top: Int, bottom: Int) {
-  require are_apart(horizons)
-  claim total_between(horizons, top, bottom) <= max(0, bottom - top)
+proof fn cutting_keeps_amount(
+  amount: Amount,
+  horizons: [Horizon],
+  weighing: Weighing?,
+  whole: Interval,
+  upper: Interval,
+  lower: Interval,
+  property: Str,
+) {
+  require is_cut(whole, upper, lower)
+  claim amount_in_horizons(amount, horizons, weighing, whole, property)
+    == amount_in_horizons(amount, horizons, weighing, upper, property)
+      + amount_in_horizons(amount, horizons, weighing, lower, property)
 
   if horizons.last() is some(last) {
     others = horizons[..horizons.size - 1]
-    above = min(bottom, last.depths.top.units)
-    below = max(top, last.depths.bottom.units)
-    horizons_fit_between(others, top, above)
-    horizons_fit_between(others, below, bottom)
-
-    // No other horizon has any thickness where the last one is.
-    prove every other in others {
-      thickness_between(other, top, bottom)
-        == thickness_between(other, top, above) + thickness_between(other, below, bottom)
-    }
-
-    prove total_between(others, top, bottom)
-      == total_between(others, top, above) + total_between(others, below, bottom)
+    cutting_keeps_amount(amount, others, weighing, whole, upper, lower, property)
+    above = thickness_between(last, upper.top.units, upper.bottom.units)
+    below = thickness_between(last, lower.top.units, lower.bottom.units)
+    prove thickness_between(last, whole.top.units, whole.bottom.units) == above + below
+    parts_add_up(amount, sample_of(last, weighing, property), above, below)
   }
 }
 
@@ -287,16 +344,30 @@ proof fn splitting_keeps_amount(
   claim amount_in_horizons(amount, after, weighing, interval, property)
     == amount_in_horizons(amount, before, weighing, interval, property)
 
+  sample = sample_of(before[at], weighing, property)
+  upper = thickness_between(after[at], interval.top.units, interval.bottom.units)
+  lower = thickness_between(after[at + 1], interval.top.units, interval.bottom.units)
+  prove sample_of(after[at], weighing, property) == sample
+  prove sample_of(after[at + 1], weighing, property) == sample
+  prove thickness_between(before[at], interval.top.units, interval.bottom.units) == upper + lower
+  parts_add_up(amount, sample, upper, lower)
   prove identical(before, before[..at] + [before[at]] + before[at + 1..])
   prove identical(after, before[..at] + [after[at], after[at + 1]] + before[at + 1..])
 }
 
-pub proof fn equal_totals_give_equal_averages(a: Pit, b: Pit, interval: Interval, property: Str) {
+pub proof fn equal_amounts_give_equal_results(a: Pit, b: Pit, interval: Interval, property: Str) {
+  require identical(a.weighing, b.weighing)
   require every amount: Amount {
-    amount_in_pit(amount, a, interval, property) == amount_in_pit(amount, b, interval, property)
+    amount is :known
+      or amount_in_pit(amount, a, interval, property)
+        == amount_in_pit(amount, b, interval, property)
   }
 
   claim average(a, interval, property) == average(b, interval, property)
+  claim if amount_in_pit(:known, a, interval, property)
+      == amount_in_pit(:known, b, interval, property) {
+    stock(a, interval, property) == stock(b, interval, property)
+  }
 
   first = average(a, interval, property)
   second = average(b, interval, property)
@@ -309,6 +380,12 @@ pub proof fn equal_totals_give_equal_averages(a: Pit, b: Pit, interval: Interval
   if first.mean is some(x) and second.mean is some(y) {
     total = amount_in_pit(:total, a, interval, property)
     quotient_is_unique(x, y, total, amount_in_pit(:weight, a, interval, property))
+  }
+
+  if stock(a, interval, property) is some(x)
+      and stock(b, interval, property) is some(y)
+      and stock_unit(a, property) is some(unit) {
+    quotient_is_unique(x, y, amount_in_pit(:total, a, interval, property), stock_divisor(unit))
   }
 }
 

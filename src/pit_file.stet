@@ -3,7 +3,7 @@ part pit_file_rules, pit_file_laws, proofs/layers
 
 import csv
 import unicode
-import ./averages { average }
+import ./averages { Amount, amount_in_horizons, amount_in_layer, amount_in_pit, average, stock }
 import ./bedrock { Bottomless }
 import ./depths { Depth, Interval, WrittenDepth, max_depth }
 import ./laws
@@ -11,7 +11,9 @@ import ./missing { Code, is_absent, is_unmeasured }
 import ./numbers { Number, Numeral }
 import ./pits { Horizon, Pit }
 import ./sheets { is_csv, next_row, rows_in }
-import ./weighing { Weighing, are_in_range, is_all_stones, means_rock }
+import ./weighing {
+  Sample, Weighing, are_in_range, by_mass, by_thickness, is_all_stones, means_rock,
+}
 
 // Any other column that has a name is a property.
 const layout_columns: List<Text> = ["pit", "horizon", "top", "bottom"]
@@ -25,7 +27,7 @@ type Columns {
   top: Size,
   bottom: Size,
   properties: Map<Text, Size>,  // those that are read
-  printed: List<Text>,          // the same, less any that are only read for the weighing
+  printed: Set<Text>,           // the same, less any that are only read for the weighing
   weighing: Weighing?,
 }
 
@@ -175,7 +177,7 @@ fn Columns.find(names: [Text], chosen: [Text], weighing: Weighing?) -> Columns f
     top: required_column(names, "top"),
     bottom: required_column(names, "bottom"),
     properties: Map(),
-    printed: [],
+    printed: Set(),
     weighing,
   }
 
@@ -188,8 +190,6 @@ fn Columns.find(names: [Text], chosen: [Text], weighing: Weighing?) -> Columns f
 
   wanted = if chosen.is_empty() { available[..] } else { chosen }
   prove every name: Text { wanted.has(name) == is_wanted(names, chosen, name) }
-  columns.printed = Set.of(wanted).keys()
-
   all = wanted + needed
   for at, name in all {
     invariant every other: Text {
@@ -199,6 +199,7 @@ fn Columns.find(names: [Text], chosen: [Text], weighing: Weighing?) -> Columns f
     columns.properties[name] = required_column(names, name)
   }
 
+  columns.printed = Set.of(wanted)
   columns
 }
 
@@ -207,9 +208,9 @@ fn required_column(names: [Text], name: Str) -> Size fails BadFile {
 }
 
 pub fn PitFile.properties(self) -> List<Text> {
-  claim result == @columns.printed
+  claim every name: Text { result.count_of(name) == Int(@columns.printed.has(name)) }
 
-  @columns.printed
+  @columns.printed.keys()
 }
 
 // Returns the names in the order that they first appear.
@@ -284,12 +285,12 @@ fn Record.layer(self, columns: Columns, codes: [Code], edit reasons: List<Text>)
 
   match extent {
     :between(interval) => {
-      measurements = @measurements(name, columns, codes, edit reasons)
+      measurements = @checked_measurements(name, columns, codes, edit reasons)
       :horizon(Horizon { name, depths: interval, measurements })
     }
     :below(top) => {
       if @is_rock(columns, codes) {
-        measurements = @measurements(name, columns, codes, edit reasons)
+        measurements = @checked_measurements(name, columns, codes, edit reasons)
         rock = Interval.between(top, max_depth)
           .map(interval => Horizon { name, depths: interval, measurements })
         return :bottomless(Bottomless { name, top }, rock)
@@ -310,7 +311,7 @@ fn Record.layer(self, columns: Columns, codes: [Code], edit reasons: List<Text>)
 }
 
 // Adds a reason for each cell that can't be read or is out of range, unless the row is rock.
-fn Record.measurements(
+fn Record.checked_measurements(
   self,
   name: Str,
   columns: Columns,
@@ -323,19 +324,39 @@ fn Record.measurements(
     result.get(property) == measurement_in(@cells, property, columns, codes)
   }
 
-  is_rock = @is_rock(columns, codes)
+  var mistakes = List<Text>()
+  measurements = @measurements(name, columns, codes, edit mistakes)
+  if columns.weighing is some(weighing) {
+    if weighing.is_rock(measurements) { return measurements }
+    mistakes.append(weighing.out_of_range(measurements).map(mistake => "{name}: {mistake}"))
+  }
+
+  reasons.append(mistakes)
+  measurements
+}
+
+// Adds a reason for each cell that can't be read.
+fn Record.measurements(
+  self,
+  name: Str,
+  columns: Columns,
+  codes: [Code],
+  edit reasons: List<Text>,
+) -> Map<Text, Number> {
+  claim reasons.size >= old reasons.size
+  claim (reasons.size == old reasons.size) == has_readable_cells(@cells, columns, codes)
+  claim every property: Text {
+    result.get(property) == measurement_in(@cells, property, columns, codes)
+  }
+
   var measurements = Map<Text, Number>()
   for property, at in columns.properties {
     cell = @cells[at]
     if is_unmeasured(cell, codes) { continue }
     match Number.read(cell) {
       some(value) => measurements[property] = value
-      none => if not is_rock { reasons.push("{name}: {Mistake.bad_number(property, cell)}") }
+      none => reasons.push("{name}: {Mistake.bad_number(property, cell)}")
     }
-  }
-
-  if columns.weighing is some(weighing) {
-    reasons.append(weighing.out_of_range(measurements).map(mistake => "{name}: {mistake}"))
   }
 
   measurements

@@ -1,6 +1,6 @@
 // Edits to a pit's rows that change none of its results. Nothing here is compiled.
-// `PitFile.pit` claims to succeed just when the rows `make_a_pit`, and then to return horizons that
-// `are_horizons_of` them. So `a` and `b` stand for what it returns before and after each edit.
+// `PitFile.pit` claims to succeed just when the rows `make_a_pit`, and then to return a pit that
+// `is_pit_of` them. So `a` and `b` stand for what it returns before and after each edit.
 part of pit_file
 
 // Whether `after` is `before` with each missing measurement, however it's written, left empty.
@@ -26,17 +26,17 @@ pub proof fn a_code_is_an_empty_cell(
   require after.size == before.size
   require every at, row in before { is_emptied(row, after[at], columns, codes) }
   claim make_a_pit(before, columns, codes) == make_a_pit(after, columns, [])
-  claim if are_horizons_of(a.horizons, before, columns, codes)
-      and are_horizons_of(b.horizons, after, columns, []) {
+  claim if is_pit_of(a, before, columns, codes) and is_pit_of(b, after, columns, []) {
     average(a, interval, property) == average(b, interval, property)
+      and stock(a, interval, property) == stock(b, interval, property)
   }
 
   prove every at, row in before {
     is_readable(row, columns, codes) == is_readable(after[at], columns, [])
       and depths_of(row, columns) == depths_of(after[at], columns)
       and bottomless_top(row, columns) == bottomless_top(after[at], columns)
-      and measurement_in(row, property, columns, codes)
-        == measurement_in(after[at], property, columns, [])
+  } by {
+    emptied_row_is_the_same(row, after[at], interval, property, columns, codes)
   }
 
   prove every i in 0..before.size {
@@ -46,16 +46,25 @@ pub proof fn a_code_is_an_empty_cell(
   }
 
   prove are_apart(before, columns) == are_apart(after, columns)
-  prove before.map(row => row_weight(row, interval, property, columns, codes))
-    == after.map(row => row_weight(row, interval, property, columns, []))
-  prove before.map(row => row_total(row, interval, property, columns, codes))
-    == after.map(row => row_total(row, interval, property, columns, []))
+  prove every amount: Amount {
+    amount_in_rows(amount, before, interval, property, columns, codes)
+      == amount_in_rows(amount, after, interval, property, columns, [])
+  } by {
+    prove every at, row in before {
+      row_amount(amount, row, interval, property, columns, codes)
+        == row_amount(amount, after[at], interval, property, columns, [])
+    } by {
+      emptied_row_is_the_same(row, after[at], interval, property, columns, codes)
+    }
 
-  if are_horizons_of(a.horizons, before, columns, codes)
-      and are_horizons_of(b.horizons, after, columns, []) {
-    rows_give_totals(a.horizons, before, interval, property, columns, codes)
-    rows_give_totals(b.horizons, after, interval, property, columns, [])
-    laws.equal_totals_give_equal_averages(a, b, interval, property)
+    prove before.map(row => row_amount(amount, row, interval, property, columns, codes))
+      == after.map(row => row_amount(amount, row, interval, property, columns, []))
+  }
+
+  if is_pit_of(a, before, columns, codes) and is_pit_of(b, after, columns, []) {
+    rows_give_amounts(a, before, interval, property, columns, codes)
+    rows_give_amounts(b, after, interval, property, columns, [])
+    laws.equal_amounts_give_equal_results(a, b, interval, property)
   }
 }
 
@@ -72,15 +81,26 @@ pub proof fn bedrock_changes_no_average(
 ) {
   require 0 <= at < after.size and is_bedrock(after[at], columns, codes)
   require before == after[..at] + after[at + 1..]
-  require are_horizons_of(a.horizons, before, columns, codes)
-  require are_horizons_of(b.horizons, after, columns, codes)
+  require is_pit_of(a, before, columns, codes)
+  require is_pit_of(b, after, columns, codes)
   claim average(a, interval, property) == average(b, interval, property)
+  claim is_rock_row(after[at], columns, codes)
+    or stock(a, interval, property) == stock(b, interval, property)
 
-  prove measurement_in(after[at], property, columns, codes) is none
+  prove after == after[..at] + [after[at]] + after[at + 1..]
+  prove depths_of(after[at], columns) is none
+  prove every amount: Amount {
+    (amount is :known and is_rock_row(after[at], columns, codes))
+      or amount_in_rows(amount, before, interval, property, columns, codes)
+        == amount_in_rows(amount, after, interval, property, columns, codes)
+  } by {
+    prove (amount is :known and is_rock_row(after[at], columns, codes))
+      or row_amount(amount, after[at], interval, property, columns, codes) == 0
+  }
 
-  rows_give_totals(a.horizons, before, interval, property, columns, codes)
-  rows_give_totals(b.horizons, after, interval, property, columns, codes)
-  laws.equal_totals_give_equal_averages(a, b, interval, property)
+  rows_give_amounts(a, before, interval, property, columns, codes)
+  rows_give_amounts(b, after, interval, property, columns, codes)
+  laws.equal_amounts_give_equal_results(a, b, interval, property)
 }
 
 // Whether `after` is `before` with the row at `at` cut in two.
@@ -140,7 +160,7 @@ pub proof fn splitting_a_row_changes_no_refusal(
   }
 }
 
-pub proof fn splitting_a_row_changes_no_average(
+pub proof fn splitting_a_row_changes_no_result(
   before: [List<Text>],
   after: [List<Text>],
   at: Int,
@@ -152,13 +172,20 @@ pub proof fn splitting_a_row_changes_no_average(
   property: Str,
 ) {
   require is_split(before, after, at, columns) and make_a_pit(before, columns, codes)
-  require are_horizons_of(a.horizons, before, columns, codes)
-  require are_horizons_of(b.horizons, after, columns, codes)
+  require is_pit_of(a, before, columns, codes)
+  require is_pit_of(b, after, columns, codes)
   claim average(a, interval, property) == average(b, interval, property)
+  claim stock(a, interval, property) == stock(b, interval, property)
 
-  halves_add_up(before[at], after[at], after[at + 1], interval, property, columns, codes)
   prove before == before[..at] + [before[at]] + before[at + 1..]
-  rows_give_totals(a.horizons, before, interval, property, columns, codes)
-  rows_give_totals(b.horizons, after, interval, property, columns, codes)
-  laws.equal_totals_give_equal_averages(a, b, interval, property)
+  prove every amount: Amount {
+    amount_in_rows(amount, before, interval, property, columns, codes)
+      == amount_in_rows(amount, after, interval, property, columns, codes)
+  } by {
+    halves_add_up(amount, before[at], after[at], after[at + 1], interval, property, columns, codes)
+  }
+
+  rows_give_amounts(a, before, interval, property, columns, codes)
+  rows_give_amounts(b, after, interval, property, columns, codes)
+  laws.equal_amounts_give_equal_results(a, b, interval, property)
 }

@@ -68,10 +68,8 @@ spec fn Columns.are_found_in(self, names: [List<u8>], chosen: [Text], weighing: 
     and names.find("top") == @top
     and names.find("bottom") == @bottom
     and names.find("horizon") == @horizon
-    and @weighing == weighing
-    and every name: Text {
-      @printed.count_of(name) == Int(is_wanted(names, chosen, name))
-    }
+    and identical(@weighing, weighing)
+    and every name: Text { @printed.has(name) == is_wanted(names, chosen, name) }
     and every name: Text {
       is_read = is_wanted(names, chosen, name) or is_needed(weighing, name)
       @properties.get(name) == if is_read { names.find(name) } else { none }
@@ -203,7 +201,7 @@ spec fn is_sliver(row: [Text], columns: Columns) -> Bool {
 
 spec fn is_pit_of(pit: Pit, rows: [List<Text>], columns: Columns, codes: [Code]) -> Bool {
   thick = rows.filter(row => depths_of(row, columns) is not none).size
-  pit.weighing == columns.weighing
+  identical(pit.weighing, columns.weighing)
     and thick <= pit.horizons.size
     and are_horizons_of(pit.horizons[..thick], rows, columns, codes)
     and are_deep_rock_of(pit.horizons[thick..], rows, columns, codes)

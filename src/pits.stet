@@ -75,7 +75,7 @@ Unweighable is Shown {
 pub fn Pit.weighed(take self, weighing: Weighing) -> Pit fails Unweighable {
   claim succeeds == can_all_be_weighed(@horizons, weighing)
   claim if succeeds {
-    identical(result.horizons, @horizons) and result.weighing == weighing
+    identical(result.horizons, @horizons) and identical(result.weighing, weighing)
   }
 
   var faults = List<Implausible>()

@@ -88,9 +88,17 @@ pub fn means_rock(stones: Number) -> Bool { stones.compare(all_stones) == 0 }
 // Returns the density times the percentage that isn't stones, with the places of both, or none if
 // either is missing.
 internal fn Weighing.fine_earth(self, measurements: Map<Text, Number>) -> big.Integer? {
+  spec share = if @stones is none { 0 } else { stones_among(measurements, self)?.exact() else 0 }
+  claim if result is some(mass) {
+    measurements.get(@density) is some(bulk)
+      and mass.value() == bulk.exact() * (100 * pow10(numbers.places) - share)
+  }
+
   density = try measurements.get(@density)
   stones = if @stones is some(name) { try measurements.get(name) } else { no_stones }
-  density.units.mul(all_stones.units.sub(stones.units))
+  earth = all_stones.units.sub(stones.units)
+  prove earth.value() == 100 * pow10(numbers.places) - share
+  density.units.mul(earth)
 }
 
 // Takes a sum of measurement × `fine_earth` × thickness, with the thickness in units of its last

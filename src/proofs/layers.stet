@@ -69,31 +69,86 @@ proof fn layers_overlap_as_rows_do(
   }
 }
 
-spec fn row_weight(
-  row: [Text],
-  interval: Interval,
-  property: Str,
-  columns: Columns,
-  codes: [Code],
-) -> Int {
-  if measurement_in(row, property, columns, codes) is none { return 0 }
-  own = depths_of(row, columns) else return 0
+spec fn row_sample(row: [Text], property: Str, columns: Columns, codes: [Code]) -> Sample {
+  value = measurement_in(row, property, columns, codes)
+  weighing = columns.weighing else return by_thickness(value)
+  by_mass(
+    value,
+    density_in(row, columns, codes),
+    stones_in(row, columns, codes),
+    weighing,
+    property,
+  )
+}
+
+spec fn thickness_inside(layer: Interval?, interval: Interval) -> Int {
+  own = layer else return 0
   max(0, min(own.bottom.units, interval.bottom.units) - max(own.top.units, interval.top.units))
 }
 
-spec fn row_total(
+spec fn row_thickness(row: [Text], interval: Interval, columns: Columns, codes: [Code]) -> Int {
+  thickness_inside(depths_of(row, columns), interval)
+    + thickness_inside(deep_rock_in(row, columns, codes), interval)
+}
+
+spec fn row_amount(
+  amount: Amount,
   row: [Text],
   interval: Interval,
   property: Str,
   columns: Columns,
   codes: [Code],
 ) -> Int {
-  value = measurement_in(row, property, columns, codes) else return 0
-  value.exact() * row_weight(row, interval, property, columns, codes)
+  amount_in_layer(
+    amount,
+    row_sample(row, property, columns, codes),
+    row_thickness(row, interval, columns, codes),
+  )
 }
 
-proof fn rows_give_totals(
+spec fn amount_in_rows(
+  amount: Amount,
+  rows: [List<Text>],
+  interval: Interval,
+  property: Str,
+  columns: Columns,
+  codes: [Code],
+) -> Int {
+  rows.sum(row => row_amount(amount, row, interval, property, columns, codes))
+}
+
+proof fn rows_give_amounts(
+  pit: Pit,
+  rows: [List<Text>],
+  interval: Interval,
+  property: Str,
+  columns: Columns,
+  codes: [Code],
+) {
+  require is_pit_of(pit, rows, columns, codes)
+  claim every amount: Amount {
+    amount_in_pit(amount, pit, interval, property)
+      == amount_in_rows(amount, rows, interval, property, columns, codes)
+  } by {
+    thick = rows.filter(row => depths_of(row, columns) is not none).size
+    prove identical(pit.horizons, pit.horizons[..thick] + pit.horizons[thick..])
+    layers_give_amount(
+      amount,
+      pit.horizons[..thick],
+      pit.horizons[thick..],
+      rows,
+      interval,
+      property,
+      columns,
+      codes,
+    )
+  }
+}
+
+proof fn layers_give_amount(
+  amount: Amount,
   horizons: [Horizon],
+  deep_rock: [Horizon],
   rows: [List<Text>],
   interval: Interval,
   property: Str,
@@ -101,27 +156,115 @@ proof fn rows_give_totals(
   codes: [Code],
 ) {
   require are_horizons_of(horizons, rows, columns, codes)
-  claim averages.amount_in_horizons(:weight, horizons, none, interval, property)
-    == rows.sum(row => row_weight(row, interval, property, columns, codes))
-  claim averages.amount_in_horizons(:total, horizons, none, interval, property)
-    == rows.sum(row => row_total(row, interval, property, columns, codes))
+  require are_deep_rock_of(deep_rock, rows, columns, codes)
+  claim amount_in_rows(amount, rows, interval, property, columns, codes)
+    == amount_in_horizons(amount, horizons, columns.weighing, interval, property)
+      + amount_in_horizons(amount, deep_rock, columns.weighing, interval, property)
   decreases rows.size
 
   if rows.last() is some(last) {
     others = rows[..rows.size - 1]
     earlier = horizons[..horizons.size - Int(depths_of(last, columns) is not none)]
-    rows_give_totals(earlier, others, interval, property, columns, codes)
+    earlier_rock = deep_rock[..deep_rock.size - Int(deep_rock_in(last, columns, codes) is not none)]
+    prove rows == others + [last]
+    layers_give_amount(amount, earlier, earlier_rock, others, interval, property, columns, codes)
     if depths_of(last, columns) is not none {
-      horizon = horizons[horizons.size - 1]
-      prove is_horizon_of(horizon, last, columns, codes)
-      prove horizon.measurements.get(property) == measurement_in(last, property, columns, codes)
-      prove averages.amount_in_horizons(:weight, [horizon], none, interval, property)
-        == row_weight(last, interval, property, columns, codes)
+      prove identical(earlier_rock, deep_rock)
+      row_gives_amount(
+        amount,
+        horizons[horizons.size - 1],
+        last,
+        interval,
+        property,
+        columns,
+        codes,
+      )
+    } else if deep_rock_in(last, columns, codes) is not none {
+      prove identical(earlier, horizons)
+      row_gives_amount(
+        amount,
+        deep_rock[deep_rock.size - 1],
+        last,
+        interval,
+        property,
+        columns,
+        codes,
+      )
+    } else {
+      prove identical(earlier, horizons) and identical(earlier_rock, deep_rock)
+      prove row_amount(amount, last, interval, property, columns, codes) == 0
     }
   }
 }
 
+proof fn row_gives_amount(
+  amount: Amount,
+  horizon: Horizon,
+  row: [Text],
+  interval: Interval,
+  property: Str,
+  columns: Columns,
+  codes: [Code],
+) {
+  require is_horizon_of(horizon, row, columns, codes)
+    or is_deep_rock_of(horizon, row, columns, codes)
+
+  spec sample = averages.sample_of(horizon, columns.weighing, property)
+  spec thickness = averages.thickness_between(horizon, interval.top.units, interval.bottom.units)
+  claim row_amount(amount, row, interval, property, columns, codes)
+    == amount_in_layer(amount, sample, thickness)
+
+  prove sample == row_sample(row, property, columns, codes)
+  prove thickness == row_thickness(row, interval, columns, codes)
+}
+
+proof fn emptied_row_is_the_same(
+  before: [Text],
+  after: [Text],
+  interval: Interval,
+  property: Str,
+  columns: Columns,
+  codes: [Code],
+) {
+  require is_emptied(before, after, columns, codes)
+  claim is_readable(before, columns, codes) == is_readable(after, columns, [])
+  claim row_sample(before, property, columns, codes) == row_sample(after, property, columns, [])
+  claim row_thickness(before, interval, columns, codes)
+    == row_thickness(after, interval, columns, [])
+
+  prove every name: Text {
+    measurement_in(before, name, columns, codes) == measurement_in(after, name, columns, [])
+  }
+
+  prove density_in(before, columns, codes) == density_in(after, columns, [])
+  prove stones_in(before, columns, codes) == stones_in(after, columns, [])
+  prove has_readable_cells(before, columns, codes) == has_readable_cells(after, columns, [])
+  prove is_all_missing(before, columns, codes) == is_all_missing(after, columns, [])
+}
+
+proof fn halves_have_same_values(
+  whole: [Text],
+  upper: [Text],
+  lower: [Text],
+  columns: Columns,
+  codes: [Code],
+) {
+  require are_halves(whole, upper, lower, columns)
+  claim every property: Text {
+    measurement_in(upper, property, columns, codes)
+        == measurement_in(whole, property, columns, codes)
+      and measurement_in(lower, property, columns, codes)
+        == measurement_in(whole, property, columns, codes)
+  }
+
+  claim density_in(upper, columns, codes) == density_in(whole, columns, codes)
+  claim density_in(lower, columns, codes) == density_in(whole, columns, codes)
+  claim stones_in(upper, columns, codes) == stones_in(whole, columns, codes)
+  claim stones_in(lower, columns, codes) == stones_in(whole, columns, codes)
+}
+
 proof fn halves_add_up(
+  amount: Amount,
   whole: [Text],
   upper: [Text],
   lower: [Text],
@@ -131,17 +274,45 @@ proof fn halves_add_up(
   codes: [Code],
 ) {
   require are_halves(whole, upper, lower, columns), is_readable(whole, columns, codes)
-  claim row_weight(whole, interval, property, columns, codes)
-    == row_weight(upper, interval, property, columns, codes)
-      + row_weight(lower, interval, property, columns, codes)
-  claim row_total(whole, interval, property, columns, codes)
-    == row_total(upper, interval, property, columns, codes)
-      + row_total(lower, interval, property, columns, codes)
+  claim row_amount(amount, whole, interval, property, columns, codes)
+    == row_amount(amount, upper, interval, property, columns, codes)
+      + row_amount(amount, lower, interval, property, columns, codes)
 
-  prove measurement_in(upper, property, columns, codes)
-    == measurement_in(whole, property, columns, codes)
-  prove measurement_in(lower, property, columns, codes)
-    == measurement_in(whole, property, columns, codes)
+  halves_have_same_values(whole, upper, lower, columns, codes)
+  sample = row_sample(whole, property, columns, codes)
+  prove row_sample(upper, property, columns, codes) == sample
+  prove row_sample(lower, property, columns, codes) == sample
+  if bottom_of(whole, columns) is none and not is_rock_row(whole, columns, codes) {
+    prove measurement_in(whole, property, columns, codes) is none
+    prove sample is :no_data
+  } else {
+    halves_fill_the_whole(whole, upper, lower, interval, columns, codes)
+    above = row_thickness(upper, interval, columns, codes)
+    laws.parts_add_up(amount, sample, above, row_thickness(lower, interval, columns, codes))
+  }
+}
+
+proof fn halves_fill_the_whole(
+  whole: [Text],
+  upper: [Text],
+  lower: [Text],
+  interval: Interval,
+  columns: Columns,
+  codes: [Code],
+) {
+  require are_halves(whole, upper, lower, columns)
+  require bottom_of(whole, columns) is not none
+    or (bottomless_top(whole, columns) is not none and is_rock_row(whole, columns, codes))
+  claim row_thickness(whole, interval, columns, codes)
+    == row_thickness(upper, interval, columns, codes)
+      + row_thickness(lower, interval, columns, codes)
+
+  halves_have_same_values(whole, upper, lower, columns, codes)
+  prove bottom_of(lower, columns) == bottom_of(whole, columns)
+  prove if top_of(whole, columns) is some(top) and bottom_of(upper, columns) is some(cut) {
+    top.rounded <= cut.rounded
+      and if bottom_of(whole, columns) is some(bottom) { cut.rounded <= bottom.rounded }
+  }
 }
 
 proof fn halves_are_readable(
@@ -155,6 +326,7 @@ proof fn halves_are_readable(
   claim is_readable(whole, columns, codes)
     == (is_readable(upper, columns, codes) and is_readable(lower, columns, codes))
 
+  halves_have_same_values(whole, upper, lower, columns, codes)
   prove has_readable_cells(upper, columns, codes) == has_readable_cells(whole, columns, codes)
   prove has_readable_cells(lower, columns, codes) == has_readable_cells(whole, columns, codes)
   prove is_all_missing(upper, columns, codes) == is_all_missing(whole, columns, codes)
