@@ -208,7 +208,6 @@ pub proof fn stocks_add_up(
 
   cutting_keeps_amount(:known, pit.horizons, pit.weighing, whole, upper, lower, property)
   cutting_keeps_amount(:total, pit.horizons, pit.weighing, whole, upper, lower, property)
-  thickness_counts_slices(:known, pit.horizons, pit.weighing, upper, property)
   thickness_counts_slices(:known, pit.horizons, pit.weighing, lower, property)
 }
 
@@ -327,7 +326,6 @@ proof fn cutting_keeps_amount(
     above = thickness_between(last, upper.top.units, upper.bottom.units)
     below = thickness_between(last, lower.top.units, lower.bottom.units)
     prove thickness_between(last, whole.top.units, whole.bottom.units) == above + below
-    parts_add_up(amount, sample_of(last, weighing, property), above, below)
   }
 }
 
@@ -349,9 +347,7 @@ proof fn splitting_keeps_amount(
   lower = thickness_between(after[at + 1], interval.top.units, interval.bottom.units)
   prove sample_of(after[at], weighing, property) == sample
   prove sample_of(after[at + 1], weighing, property) == sample
-  prove thickness_between(before[at], interval.top.units, interval.bottom.units) == upper + lower
   parts_add_up(amount, sample, upper, lower)
-  prove identical(before, before[..at] + [before[at]] + before[at + 1..])
   prove identical(after, before[..at] + [after[at], after[at + 1]] + before[at + 1..])
 }
 

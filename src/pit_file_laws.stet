@@ -39,13 +39,6 @@ pub proof fn a_code_is_an_empty_cell(
     emptied_row_is_the_same(row, after[at], interval, property, columns, codes)
   }
 
-  prove every i in 0..before.size {
-    every j in 0..before.size {
-      do_overlap(before[i], before[j], columns) == do_overlap(after[i], after[j], columns)
-    }
-  }
-
-  prove are_apart(before, columns) == are_apart(after, columns)
   prove every amount: Amount {
     amount_in_rows(amount, before, interval, property, columns, codes)
       == amount_in_rows(amount, after, interval, property, columns, [])
@@ -56,9 +49,6 @@ pub proof fn a_code_is_an_empty_cell(
     } by {
       emptied_row_is_the_same(row, after[at], interval, property, columns, codes)
     }
-
-    prove before.map(row => row_amount(amount, row, interval, property, columns, codes))
-      == after.map(row => row_amount(amount, row, interval, property, columns, []))
   }
 
   if is_pit_of(a, before, columns, codes) and is_pit_of(b, after, columns, []) {
@@ -87,8 +77,6 @@ pub proof fn bedrock_changes_no_average(
   claim is_rock_row(after[at], columns, codes)
     or stock(a, interval, property) == stock(b, interval, property)
 
-  prove after == after[..at] + [after[at]] + after[at + 1..]
-  prove depths_of(after[at], columns) is none
   prove every amount: Amount {
     (amount is :known and is_rock_row(after[at], columns, codes))
       or amount_in_rows(amount, before, interval, property, columns, codes)

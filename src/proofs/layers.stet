@@ -131,7 +131,6 @@ proof fn rows_give_amounts(
       == amount_in_rows(amount, rows, interval, property, columns, codes)
   } by {
     thick = rows.filter(row => depths_of(row, columns) is not none).size
-    prove identical(pit.horizons, pit.horizons[..thick] + pit.horizons[thick..])
     layers_give_amount(
       amount,
       pit.horizons[..thick],
@@ -166,10 +165,8 @@ proof fn layers_give_amount(
     others = rows[..rows.size - 1]
     earlier = horizons[..horizons.size - Int(depths_of(last, columns) is not none)]
     earlier_rock = deep_rock[..deep_rock.size - Int(deep_rock_in(last, columns, codes) is not none)]
-    prove rows == others + [last]
     layers_give_amount(amount, earlier, earlier_rock, others, interval, property, columns, codes)
     if depths_of(last, columns) is not none {
-      prove identical(earlier_rock, deep_rock)
       row_gives_amount(
         amount,
         horizons[horizons.size - 1],
@@ -180,7 +177,6 @@ proof fn layers_give_amount(
         codes,
       )
     } else if deep_rock_in(last, columns, codes) is not none {
-      prove identical(earlier, horizons)
       row_gives_amount(
         amount,
         deep_rock[deep_rock.size - 1],
@@ -191,7 +187,6 @@ proof fn layers_give_amount(
         codes,
       )
     } else {
-      prove identical(earlier, horizons) and identical(earlier_rock, deep_rock)
       prove row_amount(amount, last, interval, property, columns, codes) == 0
     }
   }
@@ -213,9 +208,6 @@ proof fn row_gives_amount(
   spec thickness = averages.thickness_between(horizon, interval.top.units, interval.bottom.units)
   claim row_amount(amount, row, interval, property, columns, codes)
     == amount_in_layer(amount, sample, thickness)
-
-  prove sample == row_sample(row, property, columns, codes)
-  prove thickness == row_thickness(row, interval, columns, codes)
 }
 
 proof fn emptied_row_is_the_same(
@@ -236,7 +228,6 @@ proof fn emptied_row_is_the_same(
     measurement_in(before, name, columns, codes) == measurement_in(after, name, columns, [])
   }
 
-  prove density_in(before, columns, codes) == density_in(after, columns, [])
   prove stones_in(before, columns, codes) == stones_in(after, columns, [])
   prove has_readable_cells(before, columns, codes) == has_readable_cells(after, columns, [])
   prove is_all_missing(before, columns, codes) == is_all_missing(after, columns, [])
@@ -280,11 +271,8 @@ proof fn halves_add_up(
 
   halves_have_same_values(whole, upper, lower, columns, codes)
   sample = row_sample(whole, property, columns, codes)
-  prove row_sample(upper, property, columns, codes) == sample
-  prove row_sample(lower, property, columns, codes) == sample
   if bottom_of(whole, columns) is none and not is_rock_row(whole, columns, codes) {
     prove measurement_in(whole, property, columns, codes) is none
-    prove sample is :no_data
   } else {
     halves_fill_the_whole(whole, upper, lower, interval, columns, codes)
     above = row_thickness(upper, interval, columns, codes)
@@ -308,7 +296,6 @@ proof fn halves_fill_the_whole(
       + row_thickness(lower, interval, columns, codes)
 
   halves_have_same_values(whole, upper, lower, columns, codes)
-  prove bottom_of(lower, columns) == bottom_of(whole, columns)
   prove if top_of(whole, columns) is some(top) and bottom_of(upper, columns) is some(cut) {
     top.rounded <= cut.rounded
       and if bottom_of(whole, columns) is some(bottom) { cut.rounded <= bottom.rounded }
