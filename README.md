@@ -1,6 +1,6 @@
 # Soil horizon depth harmonizer
 
-A library and a small command that put soil horizons on common depth intervals, by thickness-weighted averaging. Each average comes with its coverage, the share of the interval that had data for that property.
+A library and a small command that put soil horizons on common depth intervals, by thickness-weighted averaging. Each average comes with its coverage, the share of the interval that had data for that property. It can also weight by soil mass, and give stocks.
 
 ## The command
 
@@ -17,7 +17,7 @@ The `horizon` column is optional, and every column besides the first four here i
 
 A depth in the file may have up to 40 decimal places, and is rounded to 6, with a tie going away from zero. So 83.82000000000001 is 83.82, for overlaps, means and coverage alike. A row whose top is above its bottom as written, but which rounds to no thickness, counts for nothing. Depths in `--intervals` and in the library are never rounded, and may have up to 6 places.
 
-A row for bedrock or an absent layer, such as `R,20,,` or `O,0,0,`, adds to no mean and no coverage. It refuses its pit if it has a measurement of a property that's being averaged. If its bottom equals its top, it overlaps nothing. If its bottom is empty or `NA`, it goes down without end, and overlaps whatever reaches below its top. A pit that has only such rows is printed, with no means and a coverage of 0.
+A row for bedrock or an absent layer, such as `R,20,,` or `O,0,0,`, adds to no mean and no coverage. Unless it's rock, as described below, it refuses its pit if it has a measurement of a property that's being averaged. If its bottom equals its top, it overlaps nothing. If its bottom is empty or `NA`, it goes down without end, and overlaps whatever reaches below its top. A pit that has only such rows is printed, with no means and a coverage of 0.
 
     $ tmp/harmonize examples/pits.csv --intervals 0-30,30-40,0-60
     pit,top,bottom,property,mean,coverage
@@ -34,11 +34,37 @@ A row for bedrock or an absent layer, such as `R,20,,` or `O,0,0,`, adds to no m
 | `--intervals LIST` | The intervals, in the same unit as the file's depths | GlobalSoilMap's, in centimeters: `0-5,5-15,15-30,30-60,60-100,100-200` |
 | `--property NAME` | A column to average. Repeat it for more. Use it if the file also has columns of words | All of them |
 | `--missing CODE` | A code for a missing measurement. Repeat it for more. It matches the same text, such as `n.d.`, or a number of equal value, so -9999 matches -9999.0. It never applies to a depth or a name | None |
+| `--density NAME` | The column of fine-earth bulk density, in g/cm³, to weight by soil mass | Weight by thickness |
+| `--stones NAME` | The column of stones, in percent by volume. It needs `--density` | No stones |
+| `--stock NAME=UNIT` | A property whose stock to give, in t/ha, and the unit of its measurements: `%`, `g/kg` or `mg/kg`. Repeat it for more. It needs `--density` | None |
 | `--digits N` | How many significant digits to print | 6 |
 
 A refused pit gets no rows, and its reasons go to standard error. It doesn't stop the others. The exit code is 0 if every pit was averaged, 1 if some were refused, 2 if the file or an option couldn't be used, and 3 if the output couldn't be written. A closed pipe, as after `| head`, ends it quietly with 141.
 
-A million horizons with five properties take 5 to 10 seconds and 500 MB. The time also grows with the number of intervals: one core of 100,000 layers and 20 properties takes about 16 seconds for 2,000 intervals.
+A million horizons with five properties take 5 to 10 seconds and 500 MB, and about a third longer by mass with two stocks. The time also grows with the number of intervals: one core of 100,000 layers and 20 properties takes about 16 seconds for 2,000 intervals.
+
+## Soil mass and stocks
+
+This is examples/forest.csv, with carbon in g/kg:
+
+    pit,horizon,top,bottom,soc,bd,stones
+    forest,Oa,0,8,380,0.2,0
+    forest,A,8,20,45,1.0,10
+    forest,Bw,20,55,9,1.4,40
+    forest,R,55,,,,100
+
+    $ tmp/harmonize examples/forest.csv --intervals 0-30,30-100,60-100 --property soc \
+        --density bd --stones stones --stock soc=g/kg
+    pit,top,bottom,property,mean,coverage,stock
+    forest,0,30,soc,56.2308,1,116.96
+    forest,30,100,soc,9,0.357142,18.9
+    forest,60,100,soc,,0,0
+
+With `--density`, a horizon's weight is its mass inside the interval: thickness × density × (1 − stones/100). It has data for a property only if it has that measurement, a density and, with `--stones`, a figure for stones. Coverage is still a share of the thickness. The density and the stones are themselves averaged by thickness, and are read even if `--property` leaves them out. A density of 0 or less or above 5, or stones outside 0 to 100, refuses the pit.
+
+With `--stones`, a row whose stones are 100 is rock. Its other measurements are ignored, and it adds to no mean and no coverage. It may have no bottom or no thickness, and overlaps as any row would.
+
+A stock is the sum of measurement × mass. It's given only if every depth in the interval has data or is rock, so a bedrock row without stones of 100 leaves a gap. The `stock` column is empty for the other properties. There can't be a stock of the density, of the stones or of a property that `--property` leaves out, nor two of one property.
 
 ## Limits
 
@@ -46,6 +72,9 @@ A million horizons with five properties take 5 to 10 seconds and 500 MB. The tim
 - A code such as -9999 is averaged as a number unless you name it with `--missing`.
 - A pit can't be called `NA`. That's how R writes a missing name, so it refuses the file.
 - An overlap of under a millionth can go unseen, since the file's depths are rounded.
+- A stock takes depths as centimeters, and the program can't tell if they aren't. Depths in meters give a stock that's 100 times too small.
+- It can't tell if stones are a fraction either, so 0.4 is taken as 0.4%.
+- `--density` also reweights properties that were measured per volume, such as water content. Average those in a run without it.
 
 ## The library
 
@@ -56,32 +85,39 @@ In your own project, run `stet add DIR soil/harmonizer`, where DIR is this folde
 | `Horizon`, `Pit(horizons)` | A layer, and a stack of them, which fails with the pairs that overlap |
 | `average(pit, interval, property)` | One mean and its coverage |
 | `harmonize(pit, intervals, properties)` | A whole table of them |
+| `Weighing(density, stones, stocks)` | What `--density`, `--stones` and `--stock` say. The last two are optional, and each `Stock` is a property and its `Unit` |
+| `pit.weighed(weighing)` | The same pit, for averaging by mass. It fails with each density or figure for stones that's out of range |
+| `stock(pit, interval, property)` | One of the stocks that the pit's weighing asks for. The rows of `harmonize` have them too |
+| `max_depth` | The bottom to give a horizon of rock that has none |
 | `Depth`, `Interval`, `read_depth(text)` | Depths, exact to 6 decimal places |
 | `Number`, `Number.read(text)` | Measurements and results, exact to 40 decimal places |
 
 ## What's proved
 
 For the library, with any horizons and any interval:
-- A mean is the thickness-weighted average of the horizons that have that measurement, cut off after 40 decimal places. It lies between the lowest and the highest of those inside the interval, so a gap or a missing measurement can't pull it toward zero.
+- A mean is the average of the horizons that have data, cut off after 40 decimal places. They're weighted by thickness, or in a weighed pit by mass, as described above. It lies between the lowest and the highest of those inside the interval, so a gap, rock, or a missing measurement, density or stones can't pull it toward zero.
 - There's a mean exactly when some of the interval has data.
 - Coverage is the thickness that had data over the interval's thickness, cut off in the same way. It's from 0 to 1. It's 0 exactly when there's no mean, and 1 exactly when every depth in the interval has data.
+- A stock that's asked for is given exactly when every depth in the interval has data or is rock. It's the sum of measurement × mass, times its unit's factor, cut off after 40 decimal places.
+- Stocks add up. Wherever an interval is cut, it has a stock exactly when both parts do. It's their sum before it's cut off, and within one unit of the 40th decimal place after.
+- A weighing is refused exactly when it has one property for both the density and the stones, a stock of either, or two stocks of one property. A pit can be weighed exactly when each density and figure for stones outside its rock is in range.
 - `harmonize` gives each interval and property a row of its own, in the order given.
-- A pit is refused exactly when two of its horizons overlap, and touching isn't overlapping. The refusal holds every horizon that overlaps another, and each of its pairs is two of the pit's horizons that do overlap.
-- Splitting a horizon into two with the same values changes no mean and no coverage, nor whether the pit is refused. Reordering the horizons changes no mean or coverage either.
+- `Pit(horizons)` fails exactly when two of the horizons overlap, and touching isn't overlapping. The refusal holds every horizon that overlaps another, and each of its pairs is two of the pit's horizons that do overlap.
+- Splitting a horizon or rock into two with the same values changes no mean, coverage or stock, nor whether the pit is refused or can be weighed. Reordering the horizons changes no mean, coverage or stock either.
 
 For the command's input, with any text that's valid CSV, where a cell in quotes may span lines:
-- The file is refused exactly when it lacks or repeats a column, has no property or not one that you asked for, has a second row of headings that differs from the first, or has a row with the wrong number of cells, a pit name that's empty or `NA`, or a number under an empty heading past the first column. Empty rows are ignored.
+- The file is refused exactly when it lacks or repeats a column, has no property or not one that you named, has a second row of headings that differs from the first, or has a row with the wrong number of cells, a pit name that's empty or `NA`, or a number under an empty heading past the first column. Empty rows are ignored.
 - Every other row below the headings goes to the pit that it names, once, and its cells are read by their headings.
 - A depth is the number that was read, rounded to 6 decimal places, with a tie going away from zero.
-- A pit is refused, with at least one reason, exactly when two of its rows overlap or one is faulty. A row is faulty if a depth or a measurement can't be read, if its top is below its bottom as written, or if it has a measurement but no bottom or no thickness. One that only rounding leaves with no thickness is never faulty.
-- Otherwise each row that has a thickness becomes one horizon, with that row's rounded depths and its measurements and no others. An empty cell, `NA` or a named code becomes no measurement.
-- Among a pit's rows, writing a measurement as a named code gives the same means, coverages and refusal as leaving it empty.
-- Adding a bedrock row changes none of a pit's means or coverages, if the pit is still accepted.
-- Splitting a row into two with the same values changes no mean and no coverage, nor whether the pit is refused, at any depth inside it that can be read.
+- A pit is refused, with at least one reason, exactly when two of its rows overlap or one is faulty. A row is faulty if a depth can't be read, or if its top is below its bottom as written. Unless it's rock, it's also faulty if a measurement can't be read, if its density or stones are out of range, or if it has a measurement but no bottom or no thickness. One that only rounding leaves with no thickness is never faulty.
+- Otherwise each row that has a thickness becomes one horizon, with that row's rounded depths and its measurements and no others. So does rock with no bottom, which goes down to the deepest depth. An empty cell, `NA` or a named code becomes no measurement.
+- Among a pit's rows, writing a measurement as a named code gives the same means, coverages, stocks and refusal as leaving it empty.
+- Adding a bedrock row changes none of a pit's means or coverages, if the pit is still accepted. Unless it's rock, it changes no stock either.
+- Splitting a row into two with the same values changes no mean, coverage or stock, nor whether the pit is refused, at any depth inside it that can be read.
 
 For its output, once the file has been read, with any `--digits`:
 - Unless the command reports that writing failed, it's the header and then the rows of each pit that wasn't refused, once each. They read back as CSV with the same cells, whatever is in the names.
-- A printed mean is the library's, rounded to the nearest, and a printed coverage is the library's, rounded down. Neither rounds to 0 unless it was 0.
+- A printed mean or stock is the library's, rounded to the nearest, and a printed coverage is the library's, rounded down. None rounds to 0 unless it was 0. A stock's cell is empty exactly when the library gives none.
 - The mean is empty, and the coverage prints as 0, exactly when there's no data. The coverage prints as 1 exactly when there's no gap.
 
 The proofs are about runs that finish, and they rely on what Stet's own libraries claim about CSV and big integers. Overflow and indexes that the compiler can't rule out are checked at run time.
@@ -91,8 +127,9 @@ The proofs are about runs that finish, and they rely on what Stet's own librarie
 - Which texts count as a number or a depth, which number each one stands for, and whether a cell's number equals a code's. The proofs take those answers as given.
 - Which characters count as spaces, and reading a file that has spaces outside a cell's quotes, which isn't valid CSV. Refusing other invalid CSV is only tested too.
 - That a refused pit's reasons are printed, how they're worded, and that they give the line of every faulty row and of no other. So the command's naming of overlapping layers, including those with no bottom, is tested, and only the library's is proved.
+- Which measurements the library names when a pit can't be weighed.
 - The order of the pits and of the properties, and how the header and the depths are printed.
 - That another project can add and use the library.
-- The options, the exit codes, and the few lines of src/main.stet that load the file and hand it to the proved steps.
+- The options, including how they become a weighing and whether there's a `stock` column, the exit codes, and the few lines of src/main.stet that load the file and hand it to the proved steps.
 
-One test compares the built command's output for 1,000 pits with exact fractions in Python, and then splits their horizons and adds bedrock rows. Another runs the command on generated files that have gaps, overlaps, bedrock rows, converted depths, mistyped cells and empty rows, and compares its rows, refusals and exit code with a plain model's.
+One test compares the built command's output for 1,000 pits with exact fractions in Python, and then splits their horizons and adds bedrock rows. It also compares the results by mass for 200 pits that have rock and stocks, whole and split. Another runs the command on generated files that have gaps, overlaps, bedrock rows, converted depths, mistyped cells and empty rows, and compares its rows, refusals and exit code with a plain model's.

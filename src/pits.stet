@@ -71,7 +71,7 @@ Unweighable is Shown {
   }
 }
 
-// Returns the pit with its horizons counting by their mass of fine earth.
+// Returns the same pit, with its horizons counting by their mass of fine earth.
 pub fn Pit.weighed(take self, weighing: Weighing) -> Pit fails Unweighable {
   claim succeeds == can_all_be_weighed(@horizons, weighing)
   claim if succeeds {
