@@ -250,6 +250,9 @@ pub fn PitFile.pit(self, name: Str, codes: [Code] = []) -> Pit fails BadPit {
     }
   }
 
+  // Without these steps, the claim about refusals needs a long search.
+  prove reasons.is_empty() == every row in rows { is_readable(row, @columns, codes) }
+  spec thick = horizons
   proof if reasons.is_empty() {
     layers_overlap_as_rows_do(horizons, bottomless, rows, @columns, codes)
   }
@@ -263,6 +266,8 @@ pub fn PitFile.pit(self, name: Str, codes: [Code] = []) -> Pit fails BadPit {
   }
 
   if not reasons.is_empty() { fail BadPit { reasons } }
+  prove pits.are_apart(thick)
+  prove make_a_pit(rows, @columns, codes)
   some(weighing) = @columns.weighing else return pit
   pit.weighed(weighing) catch _ { panic("a row that's out of range gives a reason") }
 }
