@@ -1,19 +1,21 @@
 # Notes
 
 ## Open questions about the spec
-None.
+- **Should `--fill-density` fill several horizons in a row?** The ticket fills a horizon only if both that touch it have a measured density. Then splitting it in two would lose its fill and its stock, against rule 6. So touching horizons with the same values are filled as one, from the two that touch the whole run. If their values differ, they stay missing, as the ticket has it. Only the columns that are read are compared, so two rows that differ just in a column that `--property` leaves out are filled with that option, and not without it. Filling every run, whatever its values, would keep rule 6 too and be simpler to explain, but would estimate more than the ticket asks for.
 
 ## Rules that must always hold
 1. An average weights each horizon by how much of its thickness lies inside the interval. With `--density`, it weights it by its mass of fine earth there, except in the means of the density and the stones themselves.
 2. A gap, or a missing measurement, density or stones, never counts as zero in a mean or a stock.
-3. An interval with no data for a property gets no mean, and one with any data gets a mean. Rock is never data, and a mean by mass needs the horizon's density and, with `--stones`, its stones.
+3. An interval with no data for a property gets no mean, and one with any data gets a mean. Rock is never data, and a mean by mass needs the horizon's density, measured or filled, and, with `--stones`, its stones.
 4. Coverage is the share of the interval's thickness that had data for that property.
 5. A pit is refused if its horizons overlap, and every offending layer is named. Layers that only touch are fine.
-6. Splitting a horizon or rock into two with the same values never changes a mean, a coverage or a stock, even at a depth with more than 6 decimal places.
+6. Splitting a horizon or rock into two with the same values never changes a mean, a coverage or a stock, even at a depth with more than 6 decimal places, and even if its density is filled.
 7. A measurement written as a named code gives just the results that an empty cell would.
 8. Adding an accepted bedrock row to a pit changes none of its means or coverages. Unless it's rock, it changes no stock either.
 9. An interval has a stock exactly when every depth in it has data for the property or is rock.
 10. Stocks add up. Before any rounding, an interval has a stock exactly when both parts of it do, wherever it's cut, and it's their sum.
+11. A measured density is never replaced, and a filled one lies between the two that it came from.
+12. `--fill-density` changes no pit's refusal, and no mean or coverage of the density or the stones.
 
 ## Other rules
 - A depth may be negative, for litter above the mineral surface. Once it's rounded, it has to be within 10^12 of 0. A refusal shows the rounded depths of layers that overlap.
@@ -33,6 +35,8 @@ None.
 - A row with nothing but spaces and commas is ignored, however many cells it has, even above the headings. A row of `NA`s or codes isn't empty, so `,,,-9999` refuses the file for having no pit name.
 - The headings pit, horizon, top and bottom may have any capitals. The names of pits and properties have to match exactly, in their capitals and in how Unicode spells an accent.
 - The intervals may overlap each other, and are printed in the order given. If `--intervals`, `--density` or `--stones` is repeated, only the last one counts.
+- For `--fill-density`, horizons touch if their rounded depths do. A row with no thickness doesn't come between them, even if it's rock (rule 8), and gives no density.
+- Horizons have the same values if their numbers are equal and the same ones are missing, however either is written. Their names don't matter.
 - Two stocks of one property are refused even if their units are the same. A unit has to be spelled exactly.
 - A mean or a stock is cut off after 40 decimal places. A printed one is then rounded to the nearest, with a tie going away from zero. A printed coverage is rounded down, so 1 means no gap at all.
 - Every property is averaged as it's given, so pH is averaged on its log scale.
