@@ -89,23 +89,23 @@ type Sums {
 }
 
 fn Sums.of(pit: Pit, interval: Interval, property: Str) -> Sums {
-  claim result.are_of(pit.horizons, pit.weighing, interval, property)
+  claim result.are_of(pit.horizons, pit, interval, property)
 
   var sums = Sums { rock: 0, sampled: 0, weight: big.Integer.from_int(0), total: Number.whole(0) }
   for at, horizon in pit.horizons {
-    invariant sums.are_of(pit.horizons[..at], pit.weighing, interval, property)
+    invariant sums.are_of(pit.horizons[..at], pit, interval, property)
 
-    proof data_has_weight(horizon, pit.weighing, property)
+    proof data_has_weight(horizon, pit, property)
     if horizon.depths.overlaps(interval) {
-      sums.add(horizon, horizon.depths.shared_thickness(interval), pit.weighing, property)
+      sums.add(horizon, horizon.depths.shared_thickness(interval), pit, property)
     }
   }
 
   sums
 }
 
-fn Sums.add(edit self, horizon: Horizon, inside: Distance, weighing: Weighing?, property: Str) {
-  spec sample = sample_of(horizon, weighing, property)
+fn Sums.add(edit self, horizon: Horizon, inside: Distance, pit: Pit, property: Str) {
+  spec sample = sample_of(horizon, pit, property)
   spec before = old self
   claim @sampled.units == before.sampled.units + amount_in_layer(:sampled, sample, inside.units)
   claim @sampled.units + @rock.units
@@ -113,14 +113,17 @@ fn Sums.add(edit self, horizon: Horizon, inside: Distance, weighing: Weighing?, 
   claim @weight.value() == before.weight.value() + amount_in_layer(:weight, sample, inside.units)
   claim @total.exact() == before.total.exact() + amount_in_layer(:total, sample, inside.units)
 
-  if weighing is some(own) and own.is_rock(horizon.measurements) {
+  if pit.weighing is some(own) and own.is_rock(horizon.measurements) {
     @rock += inside
     return
   }
 
   value = horizon.measurements.get(property) else return
-  if weighing is some(own) and own.applies_to(property) {
-    fine_earth = own.fine_earth(horizon.measurements) else return
+  if pit.weighing is some(own) and own.applies_to(property) {
+    density = horizon.measurements.get(own.density)
+      else pit.filled_densities.get(horizon.depths.top)
+      else return
+    fine_earth = own.fine_earth(density, horizon.measurements) else return
     prove sample is :measured(exact, weight)
       and exact == value.exact()
       and weight == fine_earth.value()
@@ -142,17 +145,17 @@ pub spec fn thickness_between(horizon: Horizon, top: Int, bottom: Int) -> Int {
   max(0, min(horizon.depths.bottom.units, bottom) - max(horizon.depths.top.units, top))
 }
 
-pub spec fn sample_of(horizon: Horizon, weighing: Weighing?, property: Str) -> Sample {
+pub spec fn sample_of(horizon: Horizon, pit: Pit, property: Str) -> Sample {
   value = horizon.measurements.get(property)
-  own = weighing else return by_thickness(value)
-  density = horizon.measurements.get(own.density)
+  own = pit.weighing else return by_thickness(value)
+  density = horizon.measurements.get(own.density) else pit.filled_densities.get(horizon.depths.top)
   by_mass(value, density, stones_among(horizon.measurements, own), own, property)
 }
 
 // A horizon that has data always has some fine earth, so a mean never divides by 0.
-pub proof fn data_has_weight(horizon: Horizon, weighing: Weighing?, property: Str) {
-  require if weighing is some(own) { can_be_weighed(horizon.measurements, own) }
-  claim if sample_of(horizon, weighing, property) is :measured(_, weight) { weight >= 1 }
+pub proof fn data_has_weight(horizon: Horizon, pit: Pit, property: Str) {
+  require if pit.weighing is some(own) { can_be_weighed(horizon.measurements, own) }
+  claim if sample_of(horizon, pit, property) is :measured(_, weight) { weight >= 1 }
 }
 
 // Every result is made from these, and each of them is a sum over the layers.
@@ -175,21 +178,21 @@ pub spec fn amount_in_layer(amount: Amount, sample: Sample, thickness: Int) -> I
 pub spec fn amount_in_horizons(
   amount: Amount,
   horizons: [Horizon],
-  weighing: Weighing?,
+  pit: Pit,
   interval: Interval,
   property: Str,
 ) -> Int {
   horizons.sum(
     horizon => amount_in_layer(
       amount,
-      sample_of(horizon, weighing, property),
+      sample_of(horizon, pit, property),
       thickness_between(horizon, interval.top.units, interval.bottom.units),
     )
   )
 }
 
 pub spec fn amount_in_pit(amount: Amount, pit: Pit, interval: Interval, property: Str) -> Int {
-  amount_in_horizons(amount, pit.horizons, pit.weighing, interval, property)
+  amount_in_horizons(amount, pit.horizons, pit, interval, property)
 }
 
 pub spec fn stock_unit(pit: Pit, property: Str) -> Unit? { (try pit.weighing).stocks.get(property) }
@@ -197,15 +200,15 @@ pub spec fn stock_unit(pit: Pit, property: Str) -> Unit? { (try pit.weighing).st
 spec fn Sums.are_of(
   self,
   horizons: [Horizon],
-  weighing: Weighing?,
+  pit: Pit,
   interval: Interval,
   property: Str,
 ) -> Bool {
-  @sampled.units == amount_in_horizons(:sampled, horizons, weighing, interval, property)
+  @sampled.units == amount_in_horizons(:sampled, horizons, pit, interval, property)
     and @sampled.units + @rock.units
-      == amount_in_horizons(:known, horizons, weighing, interval, property)
-    and @weight.value() == amount_in_horizons(:weight, horizons, weighing, interval, property)
-    and @total.exact() == amount_in_horizons(:total, horizons, weighing, interval, property)
+      == amount_in_horizons(:known, horizons, pit, interval, property)
+    and @weight.value() == amount_in_horizons(:weight, horizons, pit, interval, property)
+    and @total.exact() == amount_in_horizons(:total, horizons, pit, interval, property)
     and 0 <= @sampled.units <= @weight.value()
     and (@sampled == 0) == (@weight.value() == 0)
 }

@@ -50,9 +50,7 @@ pub proof fn splitting_changes_no_result(
     amount_in_pit(amount, before, interval, property)
       == amount_in_pit(amount, after, interval, property)
   } by {
-    splitting_keeps_amount(
-      amount, before.horizons, after.horizons, at, before.weighing, interval, property,
-    )
+    splitting_keeps_amount(amount, before.horizons, after.horizons, at, before, interval, property)
   }
 
   equal_amounts_give_equal_results(before, after, interval, property)
@@ -67,20 +65,15 @@ pub proof fn order_changes_no_result(a: Pit, b: Pit, interval: Interval, propert
 }
 
 // Whether a horizon has data that belongs to some of the interval.
-pub spec fn has_data(
-  horizon: Horizon,
-  weighing: Weighing?,
-  interval: Interval,
-  property: Str,
-) -> Bool {
-  sample_of(horizon, weighing, property) is :measured(_, _)
+pub spec fn has_data(horizon: Horizon, pit: Pit, interval: Interval, property: Str) -> Bool {
+  sample_of(horizon, pit, property) is :measured(_, _)
     and horizon.depths.top < interval.bottom
     and interval.top < horizon.depths.bottom
 }
 
 pub proof fn only_data_gives_a_value(pit: Pit, interval: Interval, property: Str) {
   claim (average(pit, interval, property).mean is not none)
-    == any horizon in pit.horizons { has_data(horizon, pit.weighing, interval, property) }
+    == any horizon in pit.horizons { has_data(horizon, pit, interval, property) }
 }
 
 // A gap or a missing measurement that counted as zero would pull the mean out of this range.
@@ -92,14 +85,14 @@ pub proof fn mean_is_within_the_measurements(
   high: Int,
 ) {
   require every horizon in pit.horizons {
-    if has_data(horizon, pit.weighing, interval, property) {
+    if has_data(horizon, pit, interval, property) {
       horizon.measurements.get(property) is some(value) and low <= value.exact() <= high
     }
   }
 
   claim if average(pit, interval, property).mean is some(mean) { low <= mean.exact() <= high }
 
-  total_is_within(pit.horizons, pit.weighing, interval, property, low, high)
+  total_is_within(pit.horizons, pit, interval, property, low, high)
 }
 
 // No depth is counted twice, and cutting the coverage off never makes a little data look like none.
@@ -108,7 +101,7 @@ pub proof fn coverage_is_a_share(pit: Pit, interval: Interval, property: Str) {
   claim 0 <= found.coverage.exact() <= pow10(numbers.places)
   claim (found.coverage.exact() == 0) == (found.mean is none)
 
-  thickness_counts_slices(:sampled, pit.horizons, pit.weighing, interval, property)
+  thickness_counts_slices(:sampled, pit.horizons, pit, interval, property)
 }
 
 // Whether a layer is part of the thickness that's `:sampled`, or of that which is `:known`.
@@ -121,19 +114,19 @@ pub spec fn counts_as(amount: Amount, sample: Sample) -> Bool {
 pub spec fn is_covered(
   amount: Amount,
   horizons: [Horizon],
-  weighing: Weighing?,
+  pit: Pit,
   property: Str,
   depth: Int,
 ) -> Bool {
   any horizon in horizons {
-    counts_as(amount, sample_of(horizon, weighing, property))
+    counts_as(amount, sample_of(horizon, pit, property))
       and horizon.depths.top.units <= depth < horizon.depths.bottom.units
   }
 }
 
 pub spec fn has_no_gap(amount: Amount, pit: Pit, interval: Interval, property: Str) -> Bool {
   every depth in interval.top.units..interval.bottom.units {
-    is_covered(amount, pit.horizons, pit.weighing, property, depth)
+    is_covered(amount, pit.horizons, pit, property, depth)
   }
 }
 
@@ -142,7 +135,7 @@ pub spec fn has_no_gap(amount: Amount, pit: Pit, interval: Interval, property: S
 pub spec fn covered_slices(
   amount: Amount,
   horizons: [Horizon],
-  weighing: Weighing?,
+  pit: Pit,
   property: Str,
   top: Int,
   bottom: Int,
@@ -150,26 +143,25 @@ pub spec fn covered_slices(
   decreases bottom - top
   claim 0 <= result <= max(0, bottom - top)
   claim (result >= bottom - top)
-    == every depth in top..bottom { is_covered(amount, horizons, weighing, property, depth) }
+    == every depth in top..bottom { is_covered(amount, horizons, pit, property, depth) }
 
   if bottom <= top { return 0 }
-  covered_slices(amount, horizons, weighing, property, top, bottom - 1)
-    + Int(is_covered(amount, horizons, weighing, property, bottom - 1))
+  covered_slices(amount, horizons, pit, property, top, bottom - 1)
+    + Int(is_covered(amount, horizons, pit, property, bottom - 1))
 }
 
 pub proof fn coverage_counts_the_sampled_slices(pit: Pit, interval: Interval, property: Str) {
   spec coverage = average(pit, interval, property).coverage.exact()
   claim is_rounded_quotient(
     coverage,
-    covered_slices(
-      :sampled, pit.horizons, pit.weighing, property, interval.top.units, interval.bottom.units,
-    ) * pow10(numbers.places),
+    covered_slices(:sampled, pit.horizons, pit, property, interval.top.units, interval.bottom.units)
+      * pow10(numbers.places),
     interval.bottom.units - interval.top.units,
     :down,
   )
   claim (coverage == pow10(numbers.places)) == has_no_gap(:sampled, pit, interval, property)
 
-  thickness_counts_slices(:sampled, pit.horizons, pit.weighing, interval, property)
+  thickness_counts_slices(:sampled, pit.horizons, pit, interval, property)
 }
 
 // So a gap, or a missing measurement, density or stones, can't count as zero in a stock.
@@ -177,7 +169,7 @@ pub proof fn a_stock_needs_every_depth(pit: Pit, interval: Interval, property: S
   claim (stock(pit, interval, property) is not none)
     == (stock_unit(pit, property) is not none and has_no_gap(:known, pit, interval, property))
 
-  thickness_counts_slices(:known, pit.horizons, pit.weighing, interval, property)
+  thickness_counts_slices(:known, pit.horizons, pit, interval, property)
 }
 
 pub spec fn is_cut(whole: Interval, upper: Interval, lower: Interval) -> Bool {
@@ -206,9 +198,9 @@ pub proof fn stocks_add_up(
     -1 <= sum.exact() - a.exact() - b.exact() <= 1
   }
 
-  cutting_keeps_amount(:known, pit.horizons, pit.weighing, whole, upper, lower, property)
-  cutting_keeps_amount(:total, pit.horizons, pit.weighing, whole, upper, lower, property)
-  thickness_counts_slices(:known, pit.horizons, pit.weighing, lower, property)
+  cutting_keeps_amount(:known, pit.horizons, pit, whole, upper, lower, property)
+  cutting_keeps_amount(:total, pit.horizons, pit, whole, upper, lower, property)
+  thickness_counts_slices(:known, pit.horizons, pit, lower, property)
 }
 
 // However few digits are printed, they don't hide a gap, or hide or invent data.
@@ -218,7 +210,7 @@ pub proof fn printing_hides_nothing(pit: Pit, name: Str, row: Row, layout: repor
   spec mean = report.row_cells(name, row, layout)[4]
   spec coverage = report.row_cells(name, row, layout)[5]
   spec has_no_data = not any horizon in pit.horizons {
-    has_data(horizon, pit.weighing, row.interval, row.property)
+    has_data(horizon, pit, row.interval, row.property)
   }
 
   claim (mean == "") == has_no_data
@@ -234,19 +226,18 @@ pub proof fn printing_hides_nothing(pit: Pit, name: Str, row: Row, layout: repor
 proof fn thickness_counts_slices(
   amount: Amount,
   horizons: [Horizon],
-  weighing: Weighing?,
+  pit: Pit,
   interval: Interval,
   property: Str,
 ) {
   require are_apart(horizons), amount is :sampled | :known
-  claim amount_in_horizons(amount, horizons, weighing, interval, property) == covered_slices(
-    amount, horizons, weighing, property, interval.top.units, interval.bottom.units,
-  )
+  claim amount_in_horizons(amount, horizons, pit, interval, property)
+    == covered_slices(amount, horizons, pit, property, interval.top.units, interval.bottom.units)
 
   if horizons.size > 0 {
-    thickness_counts_slices(amount, horizons[..horizons.size - 1], weighing, interval, property)
+    thickness_counts_slices(amount, horizons[..horizons.size - 1], pit, interval, property)
     last_horizon_adds_its_slices(
-      amount, horizons, weighing, property, interval.top.units, interval.bottom.units,
+      amount, horizons, pit, property, interval.top.units, interval.bottom.units,
     )
   }
 }
@@ -254,7 +245,7 @@ proof fn thickness_counts_slices(
 proof fn last_horizon_adds_its_slices(
   amount: Amount,
   horizons: [Horizon],
-  weighing: Weighing?,
+  pit: Pit,
   property: Str,
   top: Int,
   bottom: Int,
@@ -263,41 +254,41 @@ proof fn last_horizon_adds_its_slices(
   decreases bottom - top
 
   spec last = horizons[horizons.size - 1]
-  claim covered_slices(amount, horizons, weighing, property, top, bottom)
-    == covered_slices(amount, horizons[..horizons.size - 1], weighing, property, top, bottom)
-      + if counts_as(amount, sample_of(last, weighing, property)) {
+  claim covered_slices(amount, horizons, pit, property, top, bottom)
+    == covered_slices(amount, horizons[..horizons.size - 1], pit, property, top, bottom)
+      + if counts_as(amount, sample_of(last, pit, property)) {
         thickness_between(last, top, bottom)
       } else {
         0
       }
 
   if top < bottom {
-    last_horizon_adds_its_slices(amount, horizons, weighing, property, top, bottom - 1)
+    last_horizon_adds_its_slices(amount, horizons, pit, property, top, bottom - 1)
   }
 }
 
 proof fn total_is_within(
   horizons: [Horizon],
-  weighing: Weighing?,
+  pit: Pit,
   interval: Interval,
   property: Str,
   low: Int,
   high: Int,
 ) {
   require every horizon in horizons {
-    if has_data(horizon, weighing, interval, property) {
+    if has_data(horizon, pit, interval, property) {
       horizon.measurements.get(property) is some(value) and low <= value.exact() <= high
     }
   }
 
-  require can_all_be_weighed(horizons, weighing)
+  require can_all_be_weighed(horizons, pit.weighing)
 
-  spec weight = amount_in_horizons(:weight, horizons, weighing, interval, property)
-  spec total = amount_in_horizons(:total, horizons, weighing, interval, property)
+  spec weight = amount_in_horizons(:weight, horizons, pit, interval, property)
+  spec total = amount_in_horizons(:total, horizons, pit, interval, property)
   claim low * weight <= total <= high * weight
 
   if horizons.size > 0 {
-    total_is_within(horizons[..horizons.size - 1], weighing, interval, property, low, high)
+    total_is_within(horizons[..horizons.size - 1], pit, interval, property, low, high)
   }
 }
 
@@ -309,20 +300,20 @@ pub proof fn parts_add_up(amount: Amount, sample: Sample, upper: Int, lower: Int
 proof fn cutting_keeps_amount(
   amount: Amount,
   horizons: [Horizon],
-  weighing: Weighing?,
+  pit: Pit,
   whole: Interval,
   upper: Interval,
   lower: Interval,
   property: Str,
 ) {
   require is_cut(whole, upper, lower)
-  claim amount_in_horizons(amount, horizons, weighing, whole, property)
-    == amount_in_horizons(amount, horizons, weighing, upper, property)
-      + amount_in_horizons(amount, horizons, weighing, lower, property)
+  claim amount_in_horizons(amount, horizons, pit, whole, property)
+    == amount_in_horizons(amount, horizons, pit, upper, property)
+      + amount_in_horizons(amount, horizons, pit, lower, property)
 
   if horizons.last() is some(last) {
     others = horizons[..horizons.size - 1]
-    cutting_keeps_amount(amount, others, weighing, whole, upper, lower, property)
+    cutting_keeps_amount(amount, others, pit, whole, upper, lower, property)
     above = thickness_between(last, upper.top.units, upper.bottom.units)
     below = thickness_between(last, lower.top.units, lower.bottom.units)
     prove thickness_between(last, whole.top.units, whole.bottom.units) == above + below
@@ -334,19 +325,19 @@ proof fn splitting_keeps_amount(
   before: [Horizon],
   after: [Horizon],
   at: Int,
-  weighing: Weighing?,
+  pit: Pit,
   interval: Interval,
   property: Str,
 ) {
   require is_split(before, after, at)
-  claim amount_in_horizons(amount, after, weighing, interval, property)
-    == amount_in_horizons(amount, before, weighing, interval, property)
+  claim amount_in_horizons(amount, after, pit, interval, property)
+    == amount_in_horizons(amount, before, pit, interval, property)
 
-  sample = sample_of(before[at], weighing, property)
+  sample = sample_of(before[at], pit, property)
   upper = thickness_between(after[at], interval.top.units, interval.bottom.units)
   lower = thickness_between(after[at + 1], interval.top.units, interval.bottom.units)
-  prove sample_of(after[at], weighing, property) == sample
-  prove sample_of(after[at + 1], weighing, property) == sample
+  prove sample_of(after[at], pit, property) == sample
+  prove sample_of(after[at + 1], pit, property) == sample
   parts_add_up(amount, sample, upper, lower)
   prove identical(after, before[..at] + [after[at], after[at + 1]] + before[at + 1..])
 }

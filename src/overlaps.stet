@@ -42,7 +42,7 @@ pub fn find(layers: [Interval]) -> List<Pair> {
 }
 
 // Returns the layers' positions, in order of their tops.
-fn top_down(layers: [Interval]) -> List<Size> {
+internal fn top_down(layers: [Interval]) -> List<Size> {
   claim result.size == layers.size and every position in result { position < layers.size }
   claim every position in 0..layers.size { result.has(position) }
   claim every b in 0..result.size {

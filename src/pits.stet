@@ -1,5 +1,6 @@
 // A soil pit, which is a stack of horizons that don't overlap.
-import ./depths { Interval }
+import ./depths { Depth, Interval }
+import ./filling
 import ./numbers { Number }
 import ./overlaps
 import ./weighing { OutOfRange, Weighing, can_be_weighed }
@@ -9,7 +10,13 @@ pub data Horizon { name: Text, depths: Interval, measurements: Map<Text, Number>
 
 // The horizons may be in any order, with gaps between them. They count by their thickness, unless
 // the pit has a weighing.
-pub type Pit { pub readonly horizons: List<Horizon>, pub readonly weighing: Weighing? = none }
+pub type Pit {
+  pub readonly horizons: List<Horizon>,
+  pub readonly weighing: Weighing? = none,
+
+  // By their horizons' tops. They're kept apart, so that none is ever taken for a measurement.
+  pub readonly filled_densities: Map<Depth, Number> = Map(),
+}
   claim are_apart(@horizons)
   claim can_all_be_weighed(@horizons, @weighing)
 
@@ -86,7 +93,8 @@ pub fn Pit.weighed(take self, weighing: Weighing) -> Pit fails Unweighable {
   }
 
   if not faults.is_empty() { fail Unweighable { faults } }
-  Pit { ..self, weighing }
+  filled_densities = filling.filled_densities(@horizons, weighing)
+  Pit { ..self, weighing, filled_densities }
 }
 
 pub spec fn can_all_be_weighed(horizons: [Horizon], weighing: Weighing?) -> Bool {

@@ -9,6 +9,7 @@ pub type Weighing {
   pub readonly density: Text,
   pub readonly stones: Text?,
   pub readonly stocks: Map<Text, Unit>,  // the properties whose stocks are wanted
+  pub readonly fill_density: Bool,  // whether to estimate a missing one from those that touch it
 }
   claim not @stocks.has(@density) and if @stones is some(name) { not @stocks.has(name) }
 
@@ -37,11 +38,17 @@ BadWeighing is Shown {
   }
 }
 
-pub fn Weighing.new(density: Str, stones: Str? = none, stocks: [Stock] = []) -> Weighing
-    fails BadWeighing {
+pub fn Weighing.new(
+  density: Str,
+  stones: Str? = none,
+  stocks: [Stock] = [],
+  fill_density: Bool = false,
+) -> Weighing fails BadWeighing {
   claim succeeds == (stones != density and can_be_stocked(stocks, density, stones))
   claim if succeeds { result.density == density and result.stones == stones }
-  claim if succeeds { are_units_of(result.stocks, stocks) }
+  claim if succeeds {
+    are_units_of(result.stocks, stocks) and result.fill_density == fill_density
+  }
 
   if stones == density { fail :density_is_stones(density) }
   var units = Map<Text, Unit>()
@@ -56,7 +63,7 @@ pub fn Weighing.new(density: Str, stones: Str? = none, stocks: [Stock] = []) -> 
     units[stock.property] = stock.unit
   }
 
-  Weighing { density, stones, stocks: units }
+  Weighing { density, stones, stocks: units, fill_density }
 }
 
 // Returns each property that the weighing names.
@@ -86,15 +93,17 @@ internal fn Weighing.is_rock(self, measurements: Map<Text, Number>) -> Bool {
 pub fn means_rock(stones: Number) -> Bool { stones.compare(all_stones) == 0 }
 
 // Returns the density times the percentage that isn't stones, with the places of both, or none if
-// either is missing.
-internal fn Weighing.fine_earth(self, measurements: Map<Text, Number>) -> big.Integer? {
+// the stones are missing.
+internal fn Weighing.fine_earth(
+  self,
+  density: Number,
+  measurements: Map<Text, Number>,
+) -> big.Integer? {
   spec share = if @stones is none { 0 } else { stones_among(measurements, self)?.exact() else 0 }
   claim if result is some(mass) {
-    measurements.get(@density) is some(bulk)
-      and mass.value() == bulk.exact() * (100 * pow10(numbers.places) - share)
+    mass.value() == density.exact() * (100 * pow10(numbers.places) - share)
   }
 
-  density = try measurements.get(@density)
   stones = if @stones is some(name) { try measurements.get(name) } else { no_stones }
   earth = all_stones.units.sub(stones.units)
   prove earth.value() == 100 * pow10(numbers.places) - share

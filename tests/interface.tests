@@ -48,3 +48,15 @@ test "a caller can weight by mass, and get a stock down into rock" {
   expect harmonize(pit, [interval], ["clay", "bd"]).map(row => row.stock)
     == [Number.whole(300), none]
 }
+
+test "a caller can have a density filled in, and tell it from a measured one" {
+  var layers = [horizon("A", 0, 10), horizon("B", 10, 20), horizon("C", 20, 30)]
+  layers[0].measurements["bd"] = Number.whole(1)
+  layers[2].measurements["bd"] = Number.whole(3)
+  stocks = [Stock { property: "clay", unit: :percent }]
+  pit = Pit(layers).weighed(Weighing("bd", stocks: stocks, fill_density: true))
+
+  expect harmonizer.stock(pit, Interval { top: 0, bottom: 30 }, "clay") == Number.whole(1200)
+  expect pit.filled_densities == Map<Depth, Number>.of_pairs([(10, Number.whole(2))])
+  expect not pit.horizons[1].measurements.has("bd")
+}

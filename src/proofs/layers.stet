@@ -132,6 +132,7 @@ proof fn rows_give_amounts(
   } by {
     thick = rows.filter(row => depths_of(row, columns) is not none).size
     layers_give_amount(
+      pit,
       amount,
       pit.horizons[..thick],
       pit.horizons[thick..],
@@ -145,6 +146,7 @@ proof fn rows_give_amounts(
 }
 
 proof fn layers_give_amount(
+  pit: Pit,
   amount: Amount,
   horizons: [Horizon],
   deep_rock: [Horizon],
@@ -157,17 +159,20 @@ proof fn layers_give_amount(
   require are_horizons_of(horizons, rows, columns, codes)
   require are_deep_rock_of(deep_rock, rows, columns, codes)
   claim amount_in_rows(amount, rows, interval, property, columns, codes)
-    == amount_in_horizons(amount, horizons, columns.weighing, interval, property)
-      + amount_in_horizons(amount, deep_rock, columns.weighing, interval, property)
+    == amount_in_horizons(amount, horizons, pit, interval, property)
+      + amount_in_horizons(amount, deep_rock, pit, interval, property)
   decreases rows.size
 
   if rows.last() is some(last) {
     others = rows[..rows.size - 1]
     earlier = horizons[..horizons.size - Int(depths_of(last, columns) is not none)]
     earlier_rock = deep_rock[..deep_rock.size - Int(deep_rock_in(last, columns, codes) is not none)]
-    layers_give_amount(amount, earlier, earlier_rock, others, interval, property, columns, codes)
+    layers_give_amount(
+      pit, amount, earlier, earlier_rock, others, interval, property, columns, codes,
+    )
     if depths_of(last, columns) is not none {
       row_gives_amount(
+        pit,
         amount,
         horizons[horizons.size - 1],
         last,
@@ -178,6 +183,7 @@ proof fn layers_give_amount(
       )
     } else if deep_rock_in(last, columns, codes) is not none {
       row_gives_amount(
+        pit,
         amount,
         deep_rock[deep_rock.size - 1],
         last,
@@ -193,6 +199,7 @@ proof fn layers_give_amount(
 }
 
 proof fn row_gives_amount(
+  pit: Pit,
   amount: Amount,
   horizon: Horizon,
   row: [Text],
@@ -204,7 +211,7 @@ proof fn row_gives_amount(
   require is_horizon_of(horizon, row, columns, codes)
     or is_deep_rock_of(horizon, row, columns, codes)
 
-  spec sample = averages.sample_of(horizon, columns.weighing, property)
+  spec sample = averages.sample_of(horizon, pit, property)
   spec thickness = averages.thickness_between(horizon, interval.top.units, interval.bottom.units)
   claim row_amount(amount, row, interval, property, columns, codes)
     == amount_in_layer(amount, sample, thickness)
