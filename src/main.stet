@@ -19,6 +19,7 @@ data Options {
   density: Text?,  // weight by soil mass, with this column as the fine earth's density in g/cm³
   stones: Text?,  // the column of stones, in percent by volume. A row with 100 is rock
   stocks: List<Text>,  // also give this property's stock in t/ha. UNIT is %, g/kg or mg/kg
+  fill_density: Bool,  // estimate a missing density as the average of those above and below it
   digits: SignificantDigits = 6,  // how many significant digits to print
 }
 
@@ -70,6 +71,7 @@ fn Options.weighing(self) -> Weighing? {
   density = @density else {
     if @stones is not none { fail BadOptions.needs_density("--stones") }
     if not @stocks.is_empty() { fail BadOptions.needs_density("--stock") }
+    if @fill_density { fail BadOptions.needs_density("--fill-density") }
     return none
   }
 
@@ -80,7 +82,7 @@ fn Options.weighing(self) -> Weighing? {
     }
   }
 
-  Weighing(density, @stones, stocks)
+  Weighing(density, @stones, stocks, @fill_density)
 }
 
 // The name may have an = of its own.
