@@ -43,3 +43,11 @@ awk 'BEGIN {
 }' > stony.csv
 "$PROGRAM" stony.csv --intervals 0-600000 --property soc --density bd --stones stones --stock soc=% > out
 test "$(tail -n 1 out)" = "core,0,600000,soc,2,0.25,360000"
+
+# One density is filled into 300,000 parts of a horizon, which are listed from the bottom up.
+awk 'BEGIN {
+  print "pit,top,bottom,soc,bd\ncore,-1,0,2,1\ncore,300000,300001,2,2"
+  for (top = 299999; top >= 0; top--) print "core," top "," top + 1 ",2,"
+}' > lost.csv
+"$PROGRAM" lost.csv --intervals 0-300000 --property soc --density bd --stock soc=% --fill-density > out
+test "$(tail -n 1 out)" = "core,0,300000,soc,2,1,900000"

@@ -3,6 +3,7 @@
 
 The reference cuts each pit into slices half a centimeter thick, and takes their plain mean.
 For a second survey, it weighs each slice, and adds up the stocks.
+Then it loses some of that survey's densities, and fills them in.
 """
 import csv
 import decimal
@@ -136,15 +137,28 @@ def read_slice(cells, has_stones):
     return {prop: Fraction(cell) for prop, cell in made.items()}
 
 
-def weighed_rows(name, pit, has_stones):
+def filled_slices(pit, slices):
+    """Returns the slices, with a density in each horizon that touches two measured ones."""
+    filled = dict(slices)
+    for top, bottom, _ in pit:
+        own, above, below = (slices.get(at) or {} for at in (top, top - 1, bottom))
+        if own and "bd" not in own and "bd" in above and "bd" in below:
+            density = (above["bd"] + below["bd"]) / 2
+            filled.update(dict.fromkeys(range(top, bottom), {**own, "bd": density}))
+    return filled
+
+
+def weighed_rows(name, pit, has_stones, fills):
     slices = {}
     for top, bottom, cells in pit:
         slices.update(dict.fromkeys(range(top, bottom), read_slice(cells, has_stones)))
 
+    filled = filled_slices(pit, slices) if fills else slices
     figures = ["bd", "stones"] if has_stones else ["bd"]
     for top, bottom in INTERVALS:
-        inside = [slices.get(at, {}) for at in range(2 * top, 2 * bottom)]
         for prop in SOIL:
+            source = slices if prop in figures else filled
+            inside = [source.get(at, {}) for at in range(2 * top, 2 * bottom)]
             needed = {prop} if prop in figures else {prop, *figures}
             sampled = [made for made in inside if made is not None and needed <= made.keys()]
             total = mass = Fraction(0)
@@ -162,9 +176,10 @@ def weighed_rows(name, pit, has_stones):
             yield [name, str(top), str(bottom), prop, mean, coverage, stock]
 
 
-def run_weighed(pits, has_stones):
+def run_weighed(pits, has_stones, fills):
     options = ["--missing", "-9999", "--density", "bd", *["--stones", "stones"] * has_stones]
     options += [f"--stock={prop}={unit}" for prop, (unit, _) in STOCKS.items()]
+    options += ["--fill-density"] * fills
     written = {
         name: [(top, None if bottom == DEEPEST else bottom, cells) for top, bottom, cells in pit]
         for name, pit in pits.items()
@@ -172,10 +187,14 @@ def run_weighed(pits, has_stones):
     return run(written, SOIL, options)
 
 
-def check_weighed(pits, has_stones):
-    expected = [row for name, pit in pits.items() for row in weighed_rows(name, pit, has_stones)]
-    compare(run_weighed(pits, has_stones), expected)
-    compare(run_weighed({name: split(pit) for name, pit in pits.items()}, has_stones), expected)
+def check_weighed(pits, has_stones, fills=False):
+    expected = [
+        row for name, pit in pits.items() for row in weighed_rows(name, pit, has_stones, fills)
+    ]
+    compare(run_weighed(pits, has_stones, fills), expected)
+    halves = {name: split(pit) for name, pit in pits.items()}
+    compare(run_weighed(halves, has_stones, fills), expected)
+    return expected
 
 
 pits = {f"P{number}": weighed_pit() for number in range(200)}
@@ -184,3 +203,17 @@ check_weighed(pits, has_stones=True)
 # Without --stones, rock's cells would refuse the pit.
 soils = {name: [row for row in pit if read_slice(row[2], True)] for name, pit in pits.items()}
 check_weighed({name: pit for name, pit in soils.items() if pit}, has_stones=False)
+
+
+def with_lost_densities(pit):
+    rows = [
+        (top, bottom, [*cells[:4], "", cells[5]] if rng.random() < 0.25 else cells)
+        for top, bottom, cells in pit
+    ]
+    return rng.sample(rows, len(rows))
+
+
+for survey, has_stones in [(pits, True), (soils, False)]:
+    lost = {name: with_lost_densities(pit) for name, pit in survey.items() if pit}
+    rows = check_weighed(lost, has_stones, fills=True)
+    assert rows != run_weighed(lost, has_stones, fills=False), "nothing was filled"
