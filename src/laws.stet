@@ -1,10 +1,15 @@
 // Rules that follow from what `average` and `stock` claim. Nothing here is compiled.
+part proofs/slices
+
 import big { is_rounded_quotient }
 import ./averages {
   Amount, Row, amount_in_horizons, amount_in_layer, amount_in_pit, average, sample_of, stock,
   stock_unit, thickness_between,
 }
 import ./depths { Interval }
+import ./filling {
+  fill_at, have_same_soil, holds, horizon_at, is_found_at, is_rock, is_source, soil_at,
+}
 import ./numbers { Number }
 import ./pits { Horizon, Pit, are_apart, can_all_be_weighed }
 import ./report
@@ -46,20 +51,126 @@ pub proof fn splitting_changes_no_result(
   claim average(after, interval, property) == average(before, interval, property)
   claim stock(after, interval, property) == stock(before, interval, property)
 
-  prove every amount: Amount {
-    amount_in_pit(amount, before, interval, property)
-      == amount_in_pit(amount, after, interval, property)
+  prove every depth: Int {
+    values_at(before.horizons, depth) == values_at(after.horizons, depth)
   } by {
-    splitting_keeps_amount(amount, before.horizons, after.horizons, at, before, interval, property)
+    splitting_keeps_values(before.horizons, after.horizons, at, depth)
   }
 
-  equal_amounts_give_equal_results(before, after, interval, property)
+  same_values_give_same_results(before, after, interval, property)
 }
 
 pub proof fn order_changes_no_result(a: Pit, b: Pit, interval: Interval, property: Str) {
   require is_permutation(a.horizons, b.horizons) and identical(a.weighing, b.weighing)
   claim average(a, interval, property) == average(b, interval, property)
   claim stock(a, interval, property) == stock(b, interval, property)
+
+  prove every depth: Int { values_at(a.horizons, depth) == values_at(b.horizons, depth) } by {
+    if horizon_at(a.horizons, depth) is some(horizon) { is_found_at(b.horizons, horizon, depth) }
+    if horizon_at(b.horizons, depth) is some(horizon) { is_found_at(a.horizons, horizon, depth) }
+  }
+
+  same_values_give_same_results(a, b, interval, property)
+}
+
+// The rule for filling, in terms of three horizons.
+pub proof fn a_missing_density_takes_the_average(
+  pit: Pit,
+  weighing: Weighing,
+  upper: Horizon,
+  middle: Horizon,
+  lower: Horizon,
+) {
+  require identical(pit.weighing, weighing), weighing.fill_density
+  require is_soil_in(pit, upper), is_soil_in(pit, middle), is_soil_in(pit, lower)
+  require upper.depths.bottom == middle.depths.top, middle.depths.bottom == lower.depths.top
+  require not middle.measurements.has(weighing.density)
+  claim if upper.measurements.get(weighing.density) is some(a)
+      and lower.measurements.get(weighing.density) is some(b) {
+    pit.filled_densities.get(middle.depths.top)?.exact() == (a.exact() + b.exact()) / 2
+  }
+
+  top = middle.depths.top.units
+  bottom = middle.depths.bottom.units
+  is_found_at(pit.horizons, upper, top - 1)
+  is_found_at(pit.horizons, middle, top)
+  is_found_at(pit.horizons, middle, bottom - 1)
+  is_found_at(pit.horizons, lower, bottom)
+  filling.is_the_same_throughout(:below, pit.horizons, weighing, middle, bottom - 1)
+  prove filling.has_its_fill(middle, pit.filled_densities, pit.horizons, pit.weighing)
+}
+
+pub spec fn is_soil_in(pit: Pit, horizon: Horizon) -> Bool {
+  not is_rock(horizon, pit.weighing) and any own in pit.horizons { identical(own, horizon) }
+}
+
+// So nothing is filled at either end of a pit, or next to a gap, rock or a different horizon that
+// has no density.
+pub proof fn a_filled_density_lies_between_two_measured_ones(
+  pit: Pit,
+  weighing: Weighing,
+  horizon: Horizon,
+  filled: Number,
+) {
+  require identical(pit.weighing, weighing), any own in pit.horizons { identical(own, horizon) }
+  require pit.filled_densities.get(horizon.depths.top) == filled
+
+  spec top = horizon.depths.top.units
+  claim weighing.fill_density and not is_rock(horizon, weighing)
+  claim not horizon.measurements.has(weighing.density)
+  claim any upper in pit.horizons {
+    any lower in pit.horizons {
+      is_source(:above, upper, pit.horizons, weighing, top)
+        and is_source(:below, lower, pit.horizons, weighing, top)
+        and upper.measurements.get(weighing.density) is some(a)
+        and lower.measurements.get(weighing.density) is some(b)
+        and min(a.exact(), b.exact()) <= filled.exact() <= max(a.exact(), b.exact())
+    }
+  }
+
+  is_found_at(pit.horizons, horizon, top)
+  prove filling.has_its_fill(horizon, pit.filled_densities, pit.horizons, pit.weighing)
+  filling.density_has_a_source(:above, pit.horizons, weighing, top)
+  filling.density_has_a_source(:below, pit.horizons, weighing, top)
+}
+
+// Whether the two differ in nothing but whether they fill.
+pub spec fn weigh_alike(a: Weighing, b: Weighing) -> Bool {
+  a.density == b.density and a.stones == b.stones and identical(a.stocks, b.stocks)
+}
+
+pub proof fn filling_changes_no_refusal(horizons: [Horizon], a: Weighing, b: Weighing) {
+  require weigh_alike(a, b)
+  claim can_all_be_weighed(horizons, a) == can_all_be_weighed(horizons, b)
+}
+
+pub proof fn filling_changes_nothing_that_was_measured(
+  a: Pit,
+  b: Pit,
+  one: Weighing,
+  other: Weighing,
+  interval: Interval,
+  property: Str,
+) {
+  require identical(a.horizons, b.horizons), weigh_alike(one, other)
+  require identical(a.weighing, one), identical(b.weighing, other)
+
+  // That's the density and the stones, and any property where no density is missing.
+  require property == one.density or one.stones == property or every horizon in a.horizons {
+    if horizon.depths.overlaps(interval) { horizon.measurements.has(one.density) }
+  }
+
+  claim average(a, interval, property) == average(b, interval, property)
+  claim stock(a, interval, property) == stock(b, interval, property)
+
+  prove every amount: Amount {
+    amount_in_pit(amount, a, interval, property) == amount_in_pit(amount, b, interval, property)
+  } by {
+    prove every horizon in a.horizons {
+      thickness_between(horizon, interval.top.units, interval.bottom.units) == 0
+        or sample_of(horizon, a, property) == sample_of(horizon, b, property)
+    }
+  }
 
   equal_amounts_give_equal_results(a, b, interval, property)
 }
@@ -292,7 +403,7 @@ proof fn total_is_within(
   }
 }
 
-pub proof fn parts_add_up(amount: Amount, sample: Sample, upper: Int, lower: Int) {
+proof fn parts_add_up(amount: Amount, sample: Sample, upper: Int, lower: Int) {
   claim amount_in_layer(amount, sample, upper + lower)
     == amount_in_layer(amount, sample, upper) + amount_in_layer(amount, sample, lower)
 }
@@ -320,30 +431,8 @@ proof fn cutting_keeps_amount(
   }
 }
 
-proof fn splitting_keeps_amount(
-  amount: Amount,
-  before: [Horizon],
-  after: [Horizon],
-  at: Int,
-  pit: Pit,
-  interval: Interval,
-  property: Str,
-) {
-  require is_split(before, after, at)
-  claim amount_in_horizons(amount, after, pit, interval, property)
-    == amount_in_horizons(amount, before, pit, interval, property)
-
-  sample = sample_of(before[at], pit, property)
-  upper = thickness_between(after[at], interval.top.units, interval.bottom.units)
-  lower = thickness_between(after[at + 1], interval.top.units, interval.bottom.units)
-  prove sample_of(after[at], pit, property) == sample
-  prove sample_of(after[at + 1], pit, property) == sample
-  parts_add_up(amount, sample, upper, lower)
-  prove identical(after, before[..at] + [after[at], after[at + 1]] + before[at + 1..])
-}
-
-pub proof fn equal_amounts_give_equal_results(a: Pit, b: Pit, interval: Interval, property: Str) {
-  require identical(a.weighing, b.weighing)
+proof fn equal_amounts_give_equal_results(a: Pit, b: Pit, interval: Interval, property: Str) {
+  require stock_unit(a, property) == stock_unit(b, property)
   require every amount: Amount {
     amount is :known
       or amount_in_pit(amount, a, interval, property)

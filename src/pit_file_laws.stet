@@ -36,25 +36,36 @@ pub proof fn a_code_is_an_empty_cell(
       and depths_of(row, columns) == depths_of(after[at], columns)
       and bottomless_top(row, columns) == bottomless_top(after[at], columns)
   } by {
-    emptied_row_is_the_same(row, after[at], interval, property, columns, codes)
-  }
-
-  prove every amount: Amount {
-    amount_in_rows(amount, before, interval, property, columns, codes)
-      == amount_in_rows(amount, after, interval, property, columns, [])
-  } by {
-    prove every at, row in before {
-      row_amount(amount, row, interval, property, columns, codes)
-        == row_amount(amount, after[at], interval, property, columns, [])
-    } by {
-      emptied_row_is_the_same(row, after[at], interval, property, columns, codes)
-    }
+    emptied_row_is_the_same(row, after[at], columns, codes)
   }
 
   if is_pit_of(a, before, columns, codes) and is_pit_of(b, after, columns, []) {
-    rows_give_amounts(a, before, interval, property, columns, codes)
-    rows_give_amounts(b, after, interval, property, columns, [])
-    laws.equal_amounts_give_equal_results(a, b, interval, property)
+    prove every depth: Int {
+      every name: Text {
+        soil_at(a.horizons, a.weighing, depth)?.get(name)
+          == soil_at(b.horizons, a.weighing, depth)?.get(name)
+      }
+    } by {
+      rows_give_soil(a, before, depth, name, columns, codes)
+      rows_give_soil(b, after, depth, name, columns, [])
+      prove every at, row in before {
+        row_soil(row, depth, name, columns, codes) == row_soil(after[at], depth, name, columns, [])
+      } by {
+        emptied_row_is_the_same(row, after[at], columns, codes)
+      }
+    }
+
+    prove every depth: Int { is_rock_at(a, depth) == is_rock_at(b, depth) } by {
+      rows_give_rock(a, before, depth, columns, codes)
+      rows_give_rock(b, after, depth, columns, [])
+      prove every at, row in before {
+        row_has_rock(row, depth, columns, codes) == row_has_rock(after[at], depth, columns, [])
+      } by {
+        emptied_row_is_the_same(row, after[at], columns, codes)
+      }
+    }
+
+    laws.same_soil_gives_same_results(a, b, interval, property)
   }
 }
 
@@ -77,18 +88,27 @@ pub proof fn bedrock_changes_no_average(
   claim is_rock_row(after[at], columns, codes)
     or stock(a, interval, property) == stock(b, interval, property)
 
-  prove every amount: Amount {
-    (amount is :known and is_rock_row(after[at], columns, codes))
-      or amount_in_rows(amount, before, interval, property, columns, codes)
-        == amount_in_rows(amount, after, interval, property, columns, codes)
+  prove every row in before { after.has(row) }
+  prove every row in after { row == after[at] or before.has(row) }
+  prove every depth: Int {
+    every name: Text {
+      soil_at(a.horizons, a.weighing, depth)?.get(name)
+        == soil_at(b.horizons, a.weighing, depth)?.get(name)
+    }
   } by {
-    prove (amount is :known and is_rock_row(after[at], columns, codes))
-      or row_amount(amount, after[at], interval, property, columns, codes) == 0
+    rows_give_soil(a, before, depth, name, columns, codes)
+    rows_give_soil(b, after, depth, name, columns, codes)
+    prove row_soil(after[at], depth, name, columns, codes) is none
   }
 
-  rows_give_amounts(a, before, interval, property, columns, codes)
-  rows_give_amounts(b, after, interval, property, columns, codes)
-  laws.equal_amounts_give_equal_results(a, b, interval, property)
+  prove every depth: Int {
+    is_rock_row(after[at], columns, codes) or is_rock_at(a, depth) == is_rock_at(b, depth)
+  } by {
+    rows_give_rock(a, before, depth, columns, codes)
+    rows_give_rock(b, after, depth, columns, codes)
+  }
+
+  laws.same_soil_gives_same_results(a, b, interval, property)
 }
 
 // Whether `after` is `before` with the row at `at` cut in two.
@@ -166,14 +186,47 @@ pub proof fn splitting_a_row_changes_no_result(
   claim stock(a, interval, property) == stock(b, interval, property)
 
   prove before == before[..at] + [before[at]] + before[at + 1..]
-  prove every amount: Amount {
-    amount_in_rows(amount, before, interval, property, columns, codes)
-      == amount_in_rows(amount, after, interval, property, columns, codes)
+  prove every row in before { row == before[at] or after.has(row) }
+  prove every row in after { row == after[at] or row == after[at + 1] or before.has(row) }
+  prove every depth: Int {
+    every name: Text {
+      soil_at(a.horizons, a.weighing, depth)?.get(name)
+        == soil_at(b.horizons, a.weighing, depth)?.get(name)
+    }
   } by {
-    halves_add_up(amount, before[at], after[at], after[at + 1], interval, property, columns, codes)
+    rows_give_soil(a, before, depth, name, columns, codes)
+    rows_give_soil(b, after, depth, name, columns, codes)
+    halves_have_same_soil(before[at], after[at], after[at + 1], depth, name, columns, codes)
   }
 
-  rows_give_amounts(a, before, interval, property, columns, codes)
-  rows_give_amounts(b, after, interval, property, columns, codes)
-  laws.equal_amounts_give_equal_results(a, b, interval, property)
+  prove every depth: Int { is_rock_at(a, depth) == is_rock_at(b, depth) } by {
+    rows_give_rock(a, before, depth, columns, codes)
+    rows_give_rock(b, after, depth, columns, codes)
+    halves_have_same_rock(before[at], after[at], after[at + 1], depth, columns, codes)
+  }
+
+  laws.same_soil_gives_same_results(a, b, interval, property)
+}
+
+pub proof fn filling_refuses_no_file(
+  rows: [List<List<u8>>],
+  chosen: [Text],
+  a: Weighing,
+  b: Weighing,
+) {
+  require laws.weigh_alike(a, b)
+  claim is_usable(rows, chosen, a) == is_usable(rows, chosen, b)
+}
+
+pub proof fn filling_refuses_no_pit(rows: [List<Text>], a: Columns, b: Columns, codes: [Code]) {
+  require a.weighing is some(one) and b.weighing is some(other) and laws.weigh_alike(one, other)
+  require a.top == b.top, a.bottom == b.bottom, a.properties == b.properties
+  claim make_a_pit(rows, a, codes) == make_a_pit(rows, b, codes)
+
+  prove every row in rows { is_readable(row, a, codes) == is_readable(row, b, codes) } by {
+    prove stones_in(row, a, codes) == stones_in(row, b, codes)
+    prove density_in(row, a, codes) == density_in(row, b, codes)
+    prove has_readable_cells(row, a, codes) == has_readable_cells(row, b, codes)
+    prove is_all_missing(row, a, codes) == is_all_missing(row, b, codes)
+  }
 }

@@ -19,6 +19,8 @@ pub type Pit {
 }
   claim are_apart(@horizons)
   claim can_all_be_weighed(@horizons, @weighing)
+  claim filling.are_filled(@filled_densities, @horizons, @weighing)
+  claim every _, density in @filled_densities { density.exact() > 0 }
 
 pub data Overlap { upper: Horizon, lower: Horizon }
 

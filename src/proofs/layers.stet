@@ -69,167 +69,123 @@ proof fn layers_overlap_as_rows_do(
   }
 }
 
-spec fn row_sample(row: [Text], property: Str, columns: Columns, codes: [Code]) -> Sample {
-  value = measurement_in(row, property, columns, codes)
-  weighing = columns.weighing else return by_thickness(value)
-  by_mass(
-    value,
-    density_in(row, columns, codes),
-    stones_in(row, columns, codes),
-    weighing,
-    property,
-  )
+spec fn is_within(depth: Int, layer: Interval?) -> Bool {
+  layer is some(own) and own.top.units <= depth < own.bottom.units
 }
 
-spec fn thickness_inside(layer: Interval?, interval: Interval) -> Int {
-  own = layer else return 0
-  max(0, min(own.bottom.units, interval.bottom.units) - max(own.top.units, interval.top.units))
+spec fn row_holds(row: [Text], depth: Int, columns: Columns, codes: [Code]) -> Bool {
+  is_within(depth, depths_of(row, columns)) or is_within(depth, deep_rock_in(row, columns, codes))
 }
 
-spec fn row_thickness(row: [Text], interval: Interval, columns: Columns, codes: [Code]) -> Int {
-  thickness_inside(depths_of(row, columns), interval)
-    + thickness_inside(deep_rock_in(row, columns, codes), interval)
+spec fn row_has_rock(row: [Text], depth: Int, columns: Columns, codes: [Code]) -> Bool {
+  row_holds(row, depth, columns, codes) and is_rock_row(row, columns, codes)
 }
 
-spec fn row_amount(
-  amount: Amount,
+spec fn row_soil(
   row: [Text],
-  interval: Interval,
+  depth: Int,
   property: Str,
   columns: Columns,
   codes: [Code],
-) -> Int {
-  amount_in_layer(
-    amount,
-    row_sample(row, property, columns, codes),
-    row_thickness(row, interval, columns, codes),
-  )
+) -> Number? {
+  if not row_holds(row, depth, columns, codes) or is_rock_row(row, columns, codes) { return none }
+  measurement_in(row, property, columns, codes)
 }
 
-spec fn amount_in_rows(
-  amount: Amount,
-  rows: [List<Text>],
-  interval: Interval,
-  property: Str,
-  columns: Columns,
-  codes: [Code],
-) -> Int {
-  rows.sum(row => row_amount(amount, row, interval, property, columns, codes))
-}
-
-proof fn rows_give_amounts(
+proof fn rows_give_slice(
   pit: Pit,
   rows: [List<Text>],
-  interval: Interval,
+  depth: Int,
+  columns: Columns,
+  codes: [Code],
+) {
+  require is_pit_of(pit, rows, columns, codes)
+
+  spec found = filling.horizon_at(pit.horizons, depth)
+  claim every row in rows {
+    if row_holds(row, depth, columns, codes) {
+      found is some(horizon) and has_values_of(horizon, row, columns, codes)
+    }
+  }
+
+  claim if found is not none {
+    any row in rows { row_holds(row, depth, columns, codes) }
+  }
+
+  thick = rows.filter(row => depths_of(row, columns) is not none)
+  deep = rows.filter(row => deep_rock_in(row, columns, codes) is not none)
+  prove every row in rows {
+    if row_holds(row, depth, columns, codes) {
+      found is some(horizon) and has_values_of(horizon, row, columns, codes)
+    }
+  } by {
+    if depths_of(row, columns) is not none {
+      prove thick.has(row)
+      if thick.find(row) is some(at) {
+        prove is_horizon_of(pit.horizons[..thick.size][at], row, columns, codes)
+        filling.is_found_at(pit.horizons, pit.horizons[at], depth)
+      }
+    } else {
+      prove deep.has(row)
+      if deep.find(row) is some(at) {
+        prove is_deep_rock_of(pit.horizons[thick.size..][at], row, columns, codes)
+        filling.is_found_at(pit.horizons, pit.horizons[thick.size + at], depth)
+      }
+    }
+  }
+
+  if pit.horizons.find_where(horizon => filling.holds(horizon, depth)) is some(at) {
+    if at < thick.size {
+      prove is_horizon_of(pit.horizons[..thick.size][at], thick[at], columns, codes)
+      prove rows.has(thick[at]) and row_holds(thick[at], depth, columns, codes)
+    } else {
+      row = deep[at - thick.size]
+      prove is_deep_rock_of(pit.horizons[thick.size..][at - thick.size], row, columns, codes)
+      prove rows.has(row) and row_holds(row, depth, columns, codes)
+    }
+  }
+}
+
+proof fn rows_give_rock(pit: Pit, rows: [List<Text>], depth: Int, columns: Columns, codes: [Code]) {
+  require is_pit_of(pit, rows, columns, codes)
+  claim laws.is_rock_at(pit, depth) == any row in rows { row_has_rock(row, depth, columns, codes) }
+
+  rows_give_slice(pit, rows, depth, columns, codes)
+}
+
+proof fn rows_give_soil(
+  pit: Pit,
+  rows: [List<Text>],
+  depth: Int,
   property: Str,
   columns: Columns,
   codes: [Code],
 ) {
   require is_pit_of(pit, rows, columns, codes)
-  claim every amount: Amount {
-    amount_in_pit(amount, pit, interval, property)
-      == amount_in_rows(amount, rows, interval, property, columns, codes)
-  } by {
-    thick = rows.filter(row => depths_of(row, columns) is not none).size
-    layers_give_amount(
-      pit,
-      amount,
-      pit.horizons[..thick],
-      pit.horizons[thick..],
-      rows,
-      interval,
-      property,
-      columns,
-      codes,
-    )
+
+  spec found = filling.soil_at(pit.horizons, pit.weighing, depth)?.get(property)
+  claim every row in rows {
+    row_soil(row, depth, property, columns, codes) is none
+      or row_soil(row, depth, property, columns, codes) == found
   }
+
+  claim found is none or any row in rows { row_soil(row, depth, property, columns, codes) == found }
+
+  rows_give_slice(pit, rows, depth, columns, codes)
 }
 
-proof fn layers_give_amount(
-  pit: Pit,
-  amount: Amount,
-  horizons: [Horizon],
-  deep_rock: [Horizon],
-  rows: [List<Text>],
-  interval: Interval,
-  property: Str,
-  columns: Columns,
-  codes: [Code],
-) {
-  require are_horizons_of(horizons, rows, columns, codes)
-  require are_deep_rock_of(deep_rock, rows, columns, codes)
-  claim amount_in_rows(amount, rows, interval, property, columns, codes)
-    == amount_in_horizons(amount, horizons, pit, interval, property)
-      + amount_in_horizons(amount, deep_rock, pit, interval, property)
-  decreases rows.size
-
-  if rows.last() is some(last) {
-    others = rows[..rows.size - 1]
-    earlier = horizons[..horizons.size - Int(depths_of(last, columns) is not none)]
-    earlier_rock = deep_rock[..deep_rock.size - Int(deep_rock_in(last, columns, codes) is not none)]
-    layers_give_amount(
-      pit, amount, earlier, earlier_rock, others, interval, property, columns, codes,
-    )
-    if depths_of(last, columns) is not none {
-      row_gives_amount(
-        pit,
-        amount,
-        horizons[horizons.size - 1],
-        last,
-        interval,
-        property,
-        columns,
-        codes,
-      )
-    } else if deep_rock_in(last, columns, codes) is not none {
-      row_gives_amount(
-        pit,
-        amount,
-        deep_rock[deep_rock.size - 1],
-        last,
-        interval,
-        property,
-        columns,
-        codes,
-      )
-    } else {
-      prove row_amount(amount, last, interval, property, columns, codes) == 0
-    }
-  }
-}
-
-proof fn row_gives_amount(
-  pit: Pit,
-  amount: Amount,
-  horizon: Horizon,
-  row: [Text],
-  interval: Interval,
-  property: Str,
-  columns: Columns,
-  codes: [Code],
-) {
-  require is_horizon_of(horizon, row, columns, codes)
-    or is_deep_rock_of(horizon, row, columns, codes)
-
-  spec sample = averages.sample_of(horizon, pit, property)
-  spec thickness = averages.thickness_between(horizon, interval.top.units, interval.bottom.units)
-  claim row_amount(amount, row, interval, property, columns, codes)
-    == amount_in_layer(amount, sample, thickness)
-}
-
-proof fn emptied_row_is_the_same(
-  before: [Text],
-  after: [Text],
-  interval: Interval,
-  property: Str,
-  columns: Columns,
-  codes: [Code],
-) {
+proof fn emptied_row_is_the_same(before: [Text], after: [Text], columns: Columns, codes: [Code]) {
   require is_emptied(before, after, columns, codes)
   claim is_readable(before, columns, codes) == is_readable(after, columns, [])
-  claim row_sample(before, property, columns, codes) == row_sample(after, property, columns, [])
-  claim row_thickness(before, interval, columns, codes)
-    == row_thickness(after, interval, columns, [])
+  claim every depth: Int {
+    row_has_rock(before, depth, columns, codes) == row_has_rock(after, depth, columns, [])
+  }
+
+  claim every depth: Int {
+    every name: Text {
+      row_soil(before, depth, name, columns, codes) == row_soil(after, depth, name, columns, [])
+    }
+  }
 
   prove every name: Text {
     measurement_in(before, name, columns, codes) == measurement_in(after, name, columns, [])
@@ -261,29 +217,43 @@ proof fn halves_have_same_values(
   claim stones_in(lower, columns, codes) == stones_in(whole, columns, codes)
 }
 
-proof fn halves_add_up(
-  amount: Amount,
+proof fn halves_have_same_rock(
   whole: [Text],
   upper: [Text],
   lower: [Text],
-  interval: Interval,
+  depth: Int,
+  columns: Columns,
+  codes: [Code],
+) {
+  require are_halves(whole, upper, lower, columns), is_readable(whole, columns, codes)
+  claim row_has_rock(whole, depth, columns, codes)
+    == (row_has_rock(upper, depth, columns, codes) or row_has_rock(lower, depth, columns, codes))
+
+  halves_have_same_values(whole, upper, lower, columns, codes)
+  if is_rock_row(whole, columns, codes) {
+    halves_fill_the_whole(whole, upper, lower, depth, columns, codes)
+  }
+}
+
+proof fn halves_have_same_soil(
+  whole: [Text],
+  upper: [Text],
+  lower: [Text],
+  depth: Int,
   property: Str,
   columns: Columns,
   codes: [Code],
 ) {
   require are_halves(whole, upper, lower, columns), is_readable(whole, columns, codes)
-  claim row_amount(amount, whole, interval, property, columns, codes)
-    == row_amount(amount, upper, interval, property, columns, codes)
-      + row_amount(amount, lower, interval, property, columns, codes)
+  claim row_soil(whole, depth, property, columns, codes)
+    == (row_soil(upper, depth, property, columns, codes)
+      else row_soil(lower, depth, property, columns, codes))
 
   halves_have_same_values(whole, upper, lower, columns, codes)
-  sample = row_sample(whole, property, columns, codes)
   if bottom_of(whole, columns) is none and not is_rock_row(whole, columns, codes) {
     prove measurement_in(whole, property, columns, codes) is none
   } else {
-    halves_fill_the_whole(whole, upper, lower, interval, columns, codes)
-    above = row_thickness(upper, interval, columns, codes)
-    laws.parts_add_up(amount, sample, above, row_thickness(lower, interval, columns, codes))
+    halves_fill_the_whole(whole, upper, lower, depth, columns, codes)
   }
 }
 
@@ -291,16 +261,15 @@ proof fn halves_fill_the_whole(
   whole: [Text],
   upper: [Text],
   lower: [Text],
-  interval: Interval,
+  depth: Int,
   columns: Columns,
   codes: [Code],
 ) {
   require are_halves(whole, upper, lower, columns)
   require bottom_of(whole, columns) is not none
     or (bottomless_top(whole, columns) is not none and is_rock_row(whole, columns, codes))
-  claim row_thickness(whole, interval, columns, codes)
-    == row_thickness(upper, interval, columns, codes)
-      + row_thickness(lower, interval, columns, codes)
+  claim row_holds(whole, depth, columns, codes)
+    == (row_holds(upper, depth, columns, codes) or row_holds(lower, depth, columns, codes))
 
   halves_have_same_values(whole, upper, lower, columns, codes)
   prove if top_of(whole, columns) is some(top) and bottom_of(upper, columns) is some(cut) {
