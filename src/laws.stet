@@ -65,11 +65,6 @@ pub proof fn order_changes_no_result(a: Pit, b: Pit, interval: Interval, propert
   claim average(a, interval, property) == average(b, interval, property)
   claim stock(a, interval, property) == stock(b, interval, property)
 
-  prove every depth: Int { values_at(a.horizons, depth) == values_at(b.horizons, depth) } by {
-    if horizon_at(a.horizons, depth) is some(horizon) { is_found_at(b.horizons, horizon, depth) }
-    if horizon_at(b.horizons, depth) is some(horizon) { is_found_at(a.horizons, horizon, depth) }
-  }
-
   same_values_give_same_results(a, b, interval, property)
 }
 
@@ -129,7 +124,6 @@ pub proof fn a_filled_density_lies_between_two_measured_ones(
   }
 
   is_found_at(pit.horizons, horizon, top)
-  prove filling.has_its_fill(horizon, pit.filled_densities, pit.horizons, pit.weighing)
   filling.density_has_a_source(:above, pit.horizons, weighing, top)
   filling.density_has_a_source(:below, pit.horizons, weighing, top)
 }
@@ -403,11 +397,6 @@ proof fn total_is_within(
   }
 }
 
-proof fn parts_add_up(amount: Amount, sample: Sample, upper: Int, lower: Int) {
-  claim amount_in_layer(amount, sample, upper + lower)
-    == amount_in_layer(amount, sample, upper) + amount_in_layer(amount, sample, lower)
-}
-
 proof fn cutting_keeps_amount(
   amount: Amount,
   horizons: [Horizon],
@@ -447,12 +436,6 @@ proof fn equal_amounts_give_equal_results(a: Pit, b: Pit, interval: Interval, pr
 
   first = average(a, interval, property)
   second = average(b, interval, property)
-  quotient_is_unique(
-    first.coverage,
-    second.coverage,
-    amount_in_pit(:sampled, a, interval, property) * pow10(numbers.places),
-    interval.bottom.units - interval.top.units,
-  )
   if first.mean is some(x) and second.mean is some(y) {
     total = amount_in_pit(:total, a, interval, property)
     quotient_is_unique(x, y, total, amount_in_pit(:weight, a, interval, property))

@@ -57,7 +57,7 @@ pub proof fn a_code_is_an_empty_cell(
 
     prove every depth: Int { is_rock_at(a, depth) == is_rock_at(b, depth) } by {
       rows_give_rock(a, before, depth, columns, codes)
-      rows_give_rock(b, after, depth, columns, [])
+      rows_give_rock(b, after, depth, columns, [])  // Each pit has just its own rows' rock.
       prove every at, row in before {
         row_has_rock(row, depth, columns, codes) == row_has_rock(after[at], depth, columns, [])
       } by {
@@ -88,8 +88,6 @@ pub proof fn bedrock_changes_no_average(
   claim is_rock_row(after[at], columns, codes)
     or stock(a, interval, property) == stock(b, interval, property)
 
-  prove every row in before { after.has(row) }
-  prove every row in after { row == after[at] or before.has(row) }
   prove every depth: Int {
     every name: Text {
       soil_at(a.horizons, a.weighing, depth)?.get(name)
@@ -105,7 +103,7 @@ pub proof fn bedrock_changes_no_average(
     is_rock_row(after[at], columns, codes) or is_rock_at(a, depth) == is_rock_at(b, depth)
   } by {
     rows_give_rock(a, before, depth, columns, codes)
-    rows_give_rock(b, after, depth, columns, codes)
+    rows_give_rock(b, after, depth, columns, codes)  // Each pit has just its own rows' rock.
   }
 
   laws.same_soil_gives_same_results(a, b, interval, property)

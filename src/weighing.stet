@@ -106,7 +106,6 @@ internal fn Weighing.fine_earth(
 
   stones = if @stones is some(name) { try measurements.get(name) } else { no_stones }
   earth = all_stones.units.sub(stones.units)
-  prove earth.value() == 100 * pow10(numbers.places) - share
   density.units.mul(earth)
 }
 

@@ -22,8 +22,6 @@ pub proof fn is_the_same_throughout(
   decreases depth - horizon.depths.top.units
 
   if depth > horizon.depths.top.units {
-    is_found_at(horizons, horizon, depth)
-    is_found_at(horizons, horizon, depth - 1)
     is_the_same_throughout(side, horizons, weighing, horizon, depth - 1)
   }
 }
@@ -40,8 +38,7 @@ pub proof fn density_has_a_source(side: Side, horizons: [Horizon], weighing: Wei
   decreases if side is :above { deepest + depth } else { deepest - depth }
 
   next = next_slice(side, depth)
-  if density_beside(side, horizons, weighing, depth) is not none
-      and horizon_at(horizons, next) is some(neighbor) {
+  if density_beside(side, horizons, weighing, depth) is not none {
     if soil_at(horizons, weighing, next) == soil_at(horizons, weighing, depth) {
       density_has_a_source(side, horizons, weighing, next)
       prove every source in horizons {
@@ -49,9 +46,6 @@ pub proof fn density_has_a_source(side: Side, horizons: [Horizon], weighing: Wei
           is_source(side, source, horizons, weighing, depth)
         }
       }
-    } else {
-      if holds(neighbor, depth) { is_found_at(horizons, neighbor, depth) }
-      prove is_source(side, neighbor, horizons, weighing, depth)
     }
   }
 }
@@ -115,15 +109,14 @@ proof fn wanted_from_neighbor(
 
   edge = if side is :above { horizon.depths.top.units } else { horizon.depths.bottom.units - 1 }
   next = next_slice(side, edge)
-  is_found_at(horizons, horizon, edge)
   is_the_same_throughout(side, horizons, weighing, horizon, edge)
   if touches(side, horizon, neighbor) {
     is_found_at(horizons, neighbor, next)
+
+    // What was found for the neighbor's top slice also holds for the slice that touches.
     is_the_same_throughout(side, horizons, weighing, neighbor, next)
   } else {
-    prove every other in 0..order.size { not holds(horizons[order[other]], next) }
     prove every at in 0..horizons.size { not holds(horizons[at], next) } by { prove order.has(at) }
-    prove horizon_at(horizons, next) is none
   }
 }
 

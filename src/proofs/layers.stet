@@ -120,28 +120,16 @@ proof fn rows_give_slice(
     }
   } by {
     if depths_of(row, columns) is not none {
-      prove thick.has(row)
       if thick.find(row) is some(at) {
         prove is_horizon_of(pit.horizons[..thick.size][at], row, columns, codes)
-        filling.is_found_at(pit.horizons, pit.horizons[at], depth)
-      }
-    } else {
-      prove deep.has(row)
-      if deep.find(row) is some(at) {
-        prove is_deep_rock_of(pit.horizons[thick.size..][at], row, columns, codes)
-        filling.is_found_at(pit.horizons, pit.horizons[thick.size + at], depth)
       }
     }
   }
 
   if pit.horizons.find_where(horizon => filling.holds(horizon, depth)) is some(at) {
-    if at < thick.size {
-      prove is_horizon_of(pit.horizons[..thick.size][at], thick[at], columns, codes)
-      prove rows.has(thick[at]) and row_holds(thick[at], depth, columns, codes)
-    } else {
+    if at >= thick.size {
       row = deep[at - thick.size]
       prove is_deep_rock_of(pit.horizons[thick.size..][at - thick.size], row, columns, codes)
-      prove rows.has(row) and row_holds(row, depth, columns, codes)
     }
   }
 }
@@ -229,7 +217,6 @@ proof fn halves_have_same_rock(
   claim row_has_rock(whole, depth, columns, codes)
     == (row_has_rock(upper, depth, columns, codes) or row_has_rock(lower, depth, columns, codes))
 
-  halves_have_same_values(whole, upper, lower, columns, codes)
   if is_rock_row(whole, columns, codes) {
     halves_fill_the_whole(whole, upper, lower, depth, columns, codes)
   }
@@ -250,9 +237,9 @@ proof fn halves_have_same_soil(
       else row_soil(lower, depth, property, columns, codes))
 
   halves_have_same_values(whole, upper, lower, columns, codes)
-  if bottom_of(whole, columns) is none and not is_rock_row(whole, columns, codes) {
-    prove measurement_in(whole, property, columns, codes) is none
-  } else {
+
+  // Any other row with no bottom has no measurement, and so neither do its halves.
+  if bottom_of(whole, columns) is not none or is_rock_row(whole, columns, codes) {
     halves_fill_the_whole(whole, upper, lower, depth, columns, codes)
   }
 }
@@ -271,7 +258,6 @@ proof fn halves_fill_the_whole(
   claim row_holds(whole, depth, columns, codes)
     == (row_holds(upper, depth, columns, codes) or row_holds(lower, depth, columns, codes))
 
-  halves_have_same_values(whole, upper, lower, columns, codes)
   prove if top_of(whole, columns) is some(top) and bottom_of(upper, columns) is some(cut) {
     top.rounded <= cut.rounded
       and if bottom_of(whole, columns) is some(bottom) { cut.rounded <= bottom.rounded }

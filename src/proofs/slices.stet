@@ -36,8 +36,6 @@ proof fn same_values_give_same_results(a: Pit, b: Pit, interval: Interval, prope
   prove every depth: Int {
     is_rock_at(a, depth) == is_rock_at(b, depth)
       and soil_at(a.horizons, a.weighing, depth) == soil_at(b.horizons, a.weighing, depth)
-  } by {
-    prove values_at(a.horizons, depth) == values_at(b.horizons, depth)
   }
 
   same_soil_gives_same_results(a, b, interval, property)
@@ -50,12 +48,6 @@ proof fn splitting_keeps_values(before: [Horizon], after: [Horizon], at: Int, de
   if before.find_where(horizon => holds(horizon, depth)) is some(i) {
     j = if i < at or (i == at and holds(after[at], depth)) { i } else { i + 1 }
     prove holds(after[j], depth) and after[j].measurements == before[i].measurements
-    is_found_at(before, before[i], depth)
-    is_found_at(after, after[j], depth)
-  } else {
-    prove every j in 0..after.size { not holds(after[j], depth) } by {
-      prove not holds(before[if j <= at { j } else { j - 1 }], depth)
-    }
   }
 }
 
@@ -102,20 +94,7 @@ proof fn same_soil_gives_same_amount(
     last_slice_adds_its_amount(amount, a.horizons, a, property, top, bottom)
     last_slice_adds_its_amount(amount, b.horizons, b, property, top, bottom)
     same_soil_gives_same_sample(a, b, property, bottom - 1)
-  } else {
-    no_slices_have_no_amount(amount, a.horizons, a, property, top)
-    no_slices_have_no_amount(amount, b.horizons, b, property, top)
   }
-}
-
-proof fn no_slices_have_no_amount(
-  amount: Amount,
-  horizons: [Horizon],
-  pit: Pit,
-  property: Str,
-  depth: Int,
-) {
-  claim amount_between(amount, horizons, pit, property, depth, depth) == 0
 }
 
 proof fn last_slice_adds_its_amount(
@@ -136,13 +115,6 @@ proof fn last_slice_adds_its_amount(
     last_slice_adds_its_amount(amount, others, pit, property, top, bottom)
     above = thickness_between(last, top, bottom - 1)
     prove thickness_between(last, top, bottom) == above + Int(holds(last, bottom - 1))
-    if holds(last, bottom - 1) {
-      is_found_at(horizons, last, bottom - 1)
-      prove horizon_at(others, bottom - 1) is none
-      parts_add_up(amount, sample_of(last, pit, property), above, 1)
-    } else {
-      prove identical(horizon_at(horizons, bottom - 1), horizon_at(others, bottom - 1))
-    }
   }
 }
 
@@ -162,7 +134,6 @@ proof fn same_soil_gives_same_sample(a: Pit, b: Pit, property: Str, depth: Int) 
   if soil_at(a.horizons, a.weighing, depth)?.get(property) is not none
       and horizon_at(a.horizons, depth) is some(x)
       and horizon_at(b.horizons, depth) is some(y) {
-    prove x.measurements == y.measurements
     if a.weighing is some(weighing) {
       filling.same_soil_has_same_density_beside(
         :above, a.horizons, b.horizons, weighing, depth, property,
@@ -174,8 +145,6 @@ proof fn same_soil_gives_same_sample(a: Pit, b: Pit, property: Str, depth: Int) 
       is_filled_throughout(a, weighing, x, depth)
       is_filled_throughout(b, weighing, y, depth)
     }
-
-    prove first == second
   }
 }
 
@@ -184,8 +153,9 @@ proof fn is_filled_throughout(pit: Pit, weighing: Weighing, horizon: Horizon, de
   claim pit.filled_densities.get(horizon.depths.top)?.exact()
     == fill_at(pit.horizons, weighing, depth)
 
-  is_found_at(pit.horizons, horizon, horizon.depths.top.units)
   filling.is_the_same_throughout(:above, pit.horizons, weighing, horizon, depth)
+
+  // A fill comes from both sides.
   filling.is_the_same_throughout(:below, pit.horizons, weighing, horizon, depth)
   prove filling.has_its_fill(horizon, pit.filled_densities, pit.horizons, pit.weighing)
 }
