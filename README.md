@@ -37,6 +37,7 @@ A row for bedrock or an absent layer, such as `R,20,,` or `O,0,0,`, adds to no m
 | `--density NAME` | The column of fine-earth bulk density, in g/cm³, to weight by soil mass | Weight by thickness |
 | `--stones NAME` | The column of stones, in percent by volume. It needs `--density` | No stones |
 | `--stock NAME=UNIT` | A property whose stock to give, in t/ha, and the unit of its measurements: `%`, `g/kg` or `mg/kg`. Repeat it for more. It needs `--density` | None |
+| `--fill-density` | Whether to estimate a missing density from the horizons above and below it. It needs `--density` | It stays missing |
 | `--digits N` | How many significant digits to print | 6 |
 
 A refused pit gets no rows, and its reasons go to standard error. It doesn't stop the others. The exit code is 0 if every pit was averaged, 1 if some were refused, 2 if the file or an option couldn't be used, and 3 if the output couldn't be written. A closed pipe, as after `| head`, ends it quietly with 141.
@@ -66,6 +67,28 @@ With `--stones`, a row whose stones are 100 is rock. Its other measurements are 
 
 A stock is the sum of measurement × mass. It's given only if every depth in the interval has data or is rock, so a bedrock row without stones of 100 leaves a gap. The `stock` column is empty for the other properties. There can't be a stock of the density, of the stones or of a property that `--property` leaves out, nor two of one property.
 
+## Filling in a density
+
+This is examples/core.csv, whose middle density was lost:
+
+    pit,top,bottom,soc,bd
+    core,0,10,25,1.1
+    core,10,20,18,
+    core,20,30,12,1.4
+
+    $ tmp/harmonize examples/core.csv --intervals 0-30 --density bd --stock soc=g/kg --fill-density
+    pit,top,bottom,property,mean,coverage,stock
+    core,0,30,soc,17.8133,1,66.8
+    core,0,30,bd,1.25,0.666666,
+
+With `--fill-density`, a horizon whose density is missing takes the plain average of the measured densities of the two horizons that touch it, which is 1.25 here. It doesn't matter how thick they are, what else they lack, or whether they're inside the interval.
+
+**A filled density is an estimate, and a poor one next to litter or peat,** which are far lighter than mineral soil. Between litter of 0.2 and subsoil of 1.4, a topsoil of 1.2 would be given 0.8, and lose a third of its stock.
+
+A filled density counts as a measured one does in the other properties' means, coverages and stocks. The density's own mean and coverage come from the measured ones alone, so its coverage still shows how much was measured. Nothing else is filled in, not even stones, and a density that can't be read or is out of range still refuses its pit.
+
+The density stays missing at the top or the bottom of a pit, and next to a gap, rock or a different horizon that has no density. Touching horizons that have the same values in every column that's read are filled as one, so that splitting a horizon changes no result.
+
 ## Limits
 
 - A cell in quotes may span lines, as a spreadsheet's notes do. So two bare ditto marks, each straight after a comma in the same column, can hide the rows between them, with no warning.
@@ -74,6 +97,7 @@ A stock is the sum of measurement × mass. It's given only if every depth in the
 - An overlap of under a millionth can go unseen, since the file's depths are rounded.
 - A stock takes depths as centimeters, and the program can't tell if they aren't. Depths in meters give a stock that's 100 times too small.
 - It can't tell if stones are a fraction either, so 0.4 is taken as 0.4%.
+- `--fill-density` can't tell two horizons from the halves of one if they differ only in columns that `--property` leaves out, so it fills both.
 - `--density` also reweights properties that were measured per volume, such as water content. Average those in a run without it.
 
 ## The library
@@ -85,8 +109,9 @@ In your own project, run `stet add DIR soil/harmonizer`, where DIR is this folde
 | `Horizon`, `Pit(horizons)` | A layer, and a stack of them, which fails with the pairs that overlap |
 | `average(pit, interval, property)` | One mean and its coverage |
 | `harmonize(pit, intervals, properties)` | A whole table of them |
-| `Weighing(density, stones, stocks)` | What `--density`, `--stones` and `--stock` say. The last two are optional, and each `Stock` is a property and its `Unit` |
+| `Weighing(density, stones, stocks, fill_density)` | What `--density`, `--stones`, `--stock` and `--fill-density` say. The last three are optional, and each `Stock` is a property and its `Unit` |
 | `pit.weighed(weighing)` | The same pit, for averaging by mass. It fails with each density or figure for stones that's out of range |
+| `pit.filled_densities` | Each density that the weighing filled in, by its horizon's top. The horizons keep just what was measured |
 | `stock(pit, interval, property)` | One of the stocks that the pit's weighing asks for. The rows of `harmonize` have them too |
 | `max_depth` | The bottom to give a horizon of rock that has none |
 | `Depth`, `Interval`, `read_depth(text)` | Depths, exact to 6 decimal places |
@@ -101,9 +126,12 @@ For the library, with any horizons and any interval:
 - A stock that's asked for is given exactly when every depth in the interval has data or is rock. It's the sum of measurement × mass, times its unit's factor, cut off after 40 decimal places.
 - Stocks add up. Wherever an interval is cut, it has a stock exactly when both parts do. It's their sum before it's cut off, and within one unit of the 40th decimal place after.
 - A weighing is refused exactly when it has one property for both the density and the stones, a stock of either, or two stocks of one property. A pit can be weighed exactly when each density and figure for stones outside its rock is in range.
+- If the weighing asks for it, a missing density between two touching horizons of soil that have theirs is filled with their average, cut off after 40 decimal places. Touching horizons with the same values count as one, and no other density is filled.
+- A measured density is never replaced, and a filled one lies between the two that it came from.
+- Filling changes no mean or coverage of the density or the stones, no result for an interval whose horizons all have a density, nor whether a pit can be weighed.
 - `harmonize` gives each interval and property a row of its own, in the order given.
 - `Pit(horizons)` fails exactly when two of the horizons overlap, and touching isn't overlapping. The refusal holds every horizon that overlaps another, and each of its pairs is two of the pit's horizons that do overlap.
-- Splitting a horizon or rock into two with the same values changes no mean, coverage or stock, nor whether the pit is refused or can be weighed. Reordering the horizons changes no mean, coverage or stock either.
+- Splitting a horizon or rock into two with the same values changes no mean, coverage or stock, nor whether the pit is refused or can be weighed. Reordering the horizons changes no mean, coverage or stock either. Both hold with filled densities too.
 
 For the command's input, with any text that's valid CSV, where a cell in quotes may span lines:
 - The file is refused exactly when it lacks or repeats a column, has no property or not one that you named, has a second row of headings that differs from the first, or has a row with the wrong number of cells, a pit name that's empty or `NA`, or a number under an empty heading past the first column. Empty rows are ignored.
@@ -112,6 +140,7 @@ For the command's input, with any text that's valid CSV, where a cell in quotes 
 - A pit is refused, with at least one reason, exactly when two of its rows overlap or one is faulty. A row is faulty if a depth can't be read, or if its top is below its bottom as written. Unless it's rock, it's also faulty if a measurement can't be read, if its density or stones are out of range, or if it has a measurement but no bottom or no thickness. One that only rounding leaves with no thickness is never faulty.
 - Otherwise each row that has a thickness becomes one horizon, with that row's rounded depths and its measurements and no others. So does rock with no bottom, which goes down to the deepest depth. An empty cell, `NA` or a named code becomes no measurement.
 - Among a pit's rows, writing a measurement as a named code gives the same means, coverages, stocks and refusal as leaving it empty.
+- Filling densities doesn't change whether the file or a pit is refused.
 - Adding a bedrock row changes none of a pit's means or coverages, if the pit is still accepted. Unless it's rock, it changes no stock either.
 - Splitting a row into two with the same values changes no mean, coverage or stock, nor whether the pit is refused, at any depth inside it that can be read.
 
@@ -132,4 +161,4 @@ The proofs are about runs that finish, and they rely on what Stet's own librarie
 - That another project can add and use the library.
 - The options, including how they become a weighing and whether there's a `stock` column, the exit codes, and the few lines of src/main.stet that load the file and hand it to the proved steps.
 
-One test compares the built command's output for 1,000 pits with exact fractions in Python, and then splits their horizons and adds bedrock rows. It also compares the results by mass for 200 pits that have rock and stocks, whole and split. Another runs the command on generated files that have gaps, overlaps, bedrock rows, converted depths, mistyped cells and empty rows, and compares its rows, refusals and exit code with a plain model's.
+One test compares the built command's output for 1,000 pits with exact fractions in Python, and then splits their horizons and adds bedrock rows. It also compares the results by mass for 200 pits that have rock and stocks, whole and split, and again with some densities lost and filled in. Another runs the command on generated files that have gaps, overlaps, bedrock rows, converted depths, mistyped cells and empty rows, and compares its rows, refusals and exit code with a plain model's.
