@@ -91,7 +91,8 @@ The density stays missing at the top or the bottom of a pit, and next to a gap, 
 
 ## Limits
 
-- A cell in quotes may span lines, as a spreadsheet's notes do. So two bare ditto marks, each straight after a comma in the same column, can hide the rows between them, with no warning.
+- A cell in quotes may span lines, as a spreadsheet's notes do. So a bare ditto mark (`"`) can hide the rows below it with no warning, down to the next ditto mark or inch mark in its column.
+- Where files were joined, a later row counts as headings only if it has the cells pit, top and bottom. Otherwise it's refused as if it were a pit, and the rows below it are read by the first file's headings, even if their columns are in another order.
 - A code such as -9999 is averaged as a number unless you name it with `--missing`.
 - A pit can't be called `NA`. That's how R writes a missing name, so it refuses the file.
 - An overlap of under a millionth can go unseen, since the file's depths are rounded.
@@ -121,23 +122,26 @@ In your own project, run `stet add DIR soil/harmonizer`, where DIR is this folde
 
 For the library, with any horizons and any interval:
 - A mean is the average of the horizons that have data, cut off after 40 decimal places. They're weighted by thickness, or in a weighed pit by mass, as described above. It lies between the lowest and the highest of those inside the interval, so a gap, rock, or a missing measurement, density or stones can't pull it toward zero.
-- There's a mean exactly when some of the interval has data.
+- There's a mean exactly when some of the interval has data. Rock isn't data, but a horizon with a filled density can be.
 - Coverage is the thickness that had data over the interval's thickness, cut off in the same way. It's from 0 to 1. It's 0 exactly when there's no mean, and 1 exactly when every depth in the interval has data.
 - A stock that's asked for is given exactly when every depth in the interval has data or is rock. It's the sum of measurement × mass, times its unit's factor, cut off after 40 decimal places.
 - Stocks add up. Wherever an interval is cut, it has a stock exactly when both parts do. It's their sum before it's cut off, and within one unit of the 40th decimal place after.
 - A weighing is refused exactly when it has one property for both the density and the stones, a stock of either, or two stocks of one property. A pit can be weighed exactly when each density and figure for stones outside its rock is in range.
 - If the weighing asks for it, a missing density between two touching horizons of soil that have theirs is filled with their average, cut off after 40 decimal places. Touching horizons with the same values count as one, and no other density is filled.
 - A measured density is never replaced, and a filled one lies between the two that it came from.
-- Filling changes no mean or coverage of the density or the stones, no result for an interval whose horizons all have a density, nor whether a pit can be weighed.
+- Filling changes no mean or coverage of the density or the stones, nor whether a pit can be weighed. It changes no result for an interval whose horizons all have a measured density.
 - `harmonize` gives each interval and property a row of its own, in the order given.
 - `Pit(horizons)` fails exactly when two of the horizons overlap, and touching isn't overlapping. The refusal holds every horizon that overlaps another, and each of its pairs is two of the pit's horizons that do overlap.
 - Splitting a horizon or rock into two with the same values changes no mean, coverage or stock, nor whether the pit is refused or can be weighed. Reordering the horizons changes no mean, coverage or stock either. Both hold with filled densities too.
 
-For the command's input, with any text that's valid CSV, where a cell in quotes may span lines:
-- The file is refused exactly when it lacks or repeats a column, has no property or not one that you named, has a second row of headings that differs from the first, or has a row with the wrong number of cells, a pit name that's empty or `NA`, or a number under an empty heading past the first column. Empty rows are ignored.
-- Every other row below the headings goes to the pit that it names, once, and its cells are read by their headings.
+For the command's input, with any text that's valid CSV. A row here is what CSV makes of the text, so these rules don't cover lines that a ditto mark hides (see Limits). A measurement is a cell in a column that's read: one that's averaged, the density or the stones.
+- The file is refused exactly when:
+  - it lacks pit, top, bottom or a column that you named, has no property, or repeats a heading, or
+  - a row has the wrong number of cells, a pit name that's empty or `NA`, or a number under an empty heading past the first column, or
+  - a later row has the cells pit, top and bottom and no top depth, and differs from the first headings. Other rows of headings don't refuse it (see Limits).
+- Empty rows are ignored. Every other row below the headings goes to the pit that it names, once, and its cells are read by the first row of headings.
 - A depth is the number that was read, rounded to 6 decimal places, with a tie going away from zero.
-- A pit is refused, with at least one reason, exactly when two of its rows overlap or one is faulty. A row is faulty if a depth can't be read, or if its top is below its bottom as written. Unless it's rock, it's also faulty if a measurement can't be read, if its density or stones are out of range, or if it has a measurement but no bottom or no thickness. One that only rounding leaves with no thickness is never faulty.
+- A pit is refused, with at least one reason, exactly when two of its rows overlap or one is faulty. A row is faulty if its top is missing, if a depth that's given can't be read, or if its top is below its bottom as written. Unless it's rock, it's also faulty if a measurement can't be read, if its density or stones are out of range, or if it has a measurement but no bottom or no thickness. One that only rounding leaves with no thickness is never faulty.
 - Otherwise each row that has a thickness becomes one horizon, with that row's rounded depths and its measurements and no others. So does rock with no bottom, which goes down to the deepest depth. An empty cell, `NA` or a named code becomes no measurement.
 - Among a pit's rows, writing a measurement as a named code gives the same means, coverages, stocks and refusal as leaving it empty.
 - Filling densities doesn't change whether the file or a pit is refused.
@@ -147,7 +151,7 @@ For the command's input, with any text that's valid CSV, where a cell in quotes 
 For its output, once the file has been read, with any `--digits`:
 - Unless the command reports that writing failed, it's the header and then the rows of each pit that wasn't refused, once each. They read back as CSV with the same cells, whatever is in the names.
 - A printed mean or stock is the library's, rounded to the nearest, and a printed coverage is the library's, rounded down. None rounds to 0 unless it was 0. A stock's cell is empty exactly when the library gives none.
-- The mean is empty, and the coverage prints as 0, exactly when there's no data. The coverage prints as 1 exactly when there's no gap.
+- The mean is empty, and the coverage prints as 0, exactly when there's no data. The coverage prints as 1 exactly when every depth in the interval has data.
 
 The proofs are about runs that finish, and they rely on what Stet's own libraries claim about CSV and big integers. Overflow and indexes that the compiler can't rule out are checked at run time.
 
