@@ -644,6 +644,32 @@ test "only the columns that are read tell two horizons from the halves of one" w
   })
 }
 
+fn names_ditto_mark(found: CommandResult, line: Int) -> Bool {
+  found.exit_code == 2
+    and found.stdout == ""
+    and found.stderr.contains("ditto mark")
+    and found.stderr.ends_with(", on line {line}\n")
+}
+
+test "a ditto mark refuses the file, even in a column that isn't read" with scenarios {
+  input = each(
+    "pit,horizon,top,bottom,c\na,A,0,10,4\na,\",10,20,5\nb,A,0,20,9\nb,\",20,30,60\n",
+    "pit,top,bottom,c,note\r\na,0,10,4,x\r\na,10,20,6,\" \r\nb,0,30,9,y\r\nb,30,40,9,roots to 5\"\r\n",
+  )
+
+  with_tool(() => {
+    expect names_ditto_mark(run_command("- --intervals 0-30 --property c", input: input), 3)
+  })
+}
+
+test "a note may span lines, or begin with a comma" with scenarios {
+  input = "pit,top,bottom,c,note\na,0,10,4,\"wet,\nroots to 5\"\"\n\"\na,10,30,7,\", as above\"\n"
+  with_tool(() => {
+    expect run_command("- --intervals 0-30 --property c", input: input)
+      == CommandResult { stdout: "pit,top,bottom,property,mean,coverage\na,0,30,c,6,1\n" }
+  })
+}
+
 // With so few names and depths, generated rows often share a pit, touch and overlap.
 type PitName = west | east | north
 type Top = Int where 0 <= it <= 11
