@@ -817,3 +817,45 @@ test "a named code gives just what an empty cell would" (lines: Lines) with scen
       == run_command("- --intervals 2-12", input: file_text(emptied))
   })
 }
+
+table Remark  | cell: Str           | is_ditto: Bool {
+  plain       | "roots"             | false
+  quoted      | `", as above"`      | false
+  on_3_lines  | "\"wet,\n\"\",\n\"" | false
+  after_quote | "\"\"\"\n,\""       | false
+  ditto       | `"`                 | true
+  loose_ditto | "\" \t"             | true
+}
+
+// For a row's first, middle and last cells.
+type Remarks = List<(Remark, Remark, Remark)> where it.size <= 5
+
+test "each typed row gives its own pit's result, or a ditto mark refuses the file" (rows: Remarks)
+    with scenarios {
+  var input = "left,pit,horizon,top,bottom,c,right\n"
+  var expected = "pit,top,bottom,property,mean,coverage\n"
+  var dittos = List<(Int, Bool)>()
+  for at, (left, middle, right) in rows {
+    remarks = [left, middle, right]
+    if remarks.find_where(remark => remark.is_ditto) is some(first) {
+      spans_lines = remarks[first + 1..].all(remark => remark is :plain)
+      dittos.push((input.count("\n") + 1, spans_lines))
+    }
+
+    input.add("{left.cell},p{at},{middle.cell},0,10,{at},{right.cell}\n")
+    expected.add("p{at},0,10,c,{at},1\n")
+  }
+
+  file = input.replace("\n", each("\n", "\r\n"))
+  with_tool(() => {
+    found = run_command("- --intervals 0-10 --property c", input: file)
+    if dittos.first() is some((line, spans_lines)) {
+      expect found.exit_code == 2 and found.stdout == ""
+
+      // If a quote on the same line closes the mark's cell, the row is refused for its shape.
+      if spans_lines { expect names_ditto_mark(found, line) }
+    } else {
+      expect found == CommandResult { stdout: expected }
+    }
+  })
+}
