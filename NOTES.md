@@ -16,6 +16,7 @@
 10. Stocks add up. Before any rounding, an interval has a stock exactly when both parts of it do, wherever it's cut, and it's their sum.
 11. A measured density is never replaced, and a filled one lies between the two that it came from.
 12. `--fill-density` changes no pit's refusal, and no mean or coverage of the density or the stones.
+13. A bare ditto mark never hides a row, or gives one pit another's measurement.
 
 ## Other rules
 - A depth may be negative, for litter above the mineral surface. Once it's rounded, it has to be within 10^12 of 0. A refusal shows the rounded depths of layers that overlap.
@@ -32,6 +33,7 @@
 - A number under an empty heading refuses the whole file, even with `--property`, and even if it's a named code. The first column is exempt. Any other cell with no heading is ignored.
 - Spaces around a cell are ignored.
 - Outside a cell's quotes, that covers just plain spaces and tabs, in a row that's on one line. Any others refuse the file, so that a stray quote can't swallow the rows below it.
+- The message mentions a ditto mark even if its cell is never closed, or is closed wrongly on a later line. A mark that has a space before it, or that a quote on its own line closes, refuses the file with CSV's own message. Only plain spaces and tabs may come between a ditto mark and its comma or line's end.
 - A row with nothing but spaces and commas is ignored, however many cells it has, even above the headings. A row of `NA`s or codes isn't empty, so `,,,-9999` refuses the file for having no pit name.
 - The headings pit, horizon, top and bottom may have any capitals. The names of pits and properties have to match exactly, in their capitals and in how Unicode spells an accent.
 - The intervals may overlap each other, and are printed in the order given. If `--intervals`, `--density` or `--stones` is repeated, only the last one counts.

@@ -15,6 +15,8 @@ A library and a small command that put soil horizons on common depth intervals, 
 
 The `horizon` column is optional, and every column besides the first four here is a property. A missing measurement is an empty cell, `NA` or a code that you name with `--missing`.
 
+A cell in quotes may span lines, as a spreadsheet's notes do. But if such a cell's opening quote is followed, spaces and tabs aside, by a comma or the line's end, it's taken for a bare ditto mark (`"`), which would hide the rows below it. That refuses the whole file, even in a column that isn't read, and the message gives the row's line.
+
 A depth in the file may have up to 40 decimal places, and is rounded to 6, with a tie going away from zero. So 83.82000000000001 is 83.82, for overlaps, means and coverage alike. A row whose top is above its bottom as written, but which rounds to no thickness, counts for nothing. Depths in `--intervals` and in the library are never rounded, and may have up to 6 places.
 
 A row for bedrock or an absent layer, such as `R,20,,` or `O,0,0,`, adds to no mean and no coverage. Unless it's rock, as described below, it refuses its pit if it has a measurement of a property that's being averaged. If its bottom equals its top, it overlaps nothing. If its bottom is empty or `NA`, it goes down without end, and overlaps whatever reaches below its top. A pit that has only such rows is printed, with no means and a coverage of 0.
@@ -91,7 +93,7 @@ The density stays missing at the top or the bottom of a pit, and next to a gap, 
 
 ## Limits
 
-- A cell in quotes may span lines, as a spreadsheet's notes do. So a bare ditto mark (`"`) can hide the rows below it with no warning, down to the next ditto mark or inch mark in its column.
+- A real note that spans lines is refused as a ditto mark if it begins with a comma or a line break. A quote that's left open before anything else, as in `"roots`, isn't a ditto mark, and can still hide the rows down to the next quote in its column.
 - Where files were joined, a later row counts as headings only if it has the cells pit, top and bottom. Otherwise it's refused as if it were a pit, and the rows below it are read by the first file's headings, even if their columns are in another order.
 - A code such as -9999 is averaged as a number unless you name it with `--missing`.
 - A pit can't be called `NA`. That's how R writes a missing name, so it refuses the file.
@@ -134,8 +136,9 @@ For the library, with any horizons and any interval:
 - `Pit(horizons)` fails exactly when two of the horizons overlap, and touching isn't overlapping. The refusal holds every horizon that overlaps another, and each of its pairs is two of the pit's horizons that do overlap.
 - Splitting a horizon or rock into two with the same values changes no mean, coverage or stock, nor whether the pit is refused or can be weighed. Reordering the horizons changes no mean, coverage or stock either. Both hold with filled densities too.
 
-For the command's input, with any text that's valid CSV. A row here is what CSV makes of the text, so these rules don't cover lines that a ditto mark hides (see Limits). A measurement is a cell in a column that's read: one that's averaged, the density or the stones.
+For the command's input, with any text that's valid CSV. A row here is what CSV makes of the text, so these rules don't cover lines that a note's unclosed quote hides (see Limits). A measurement is a cell in a column that's read: one that's averaged, the density or the stones.
 - The file is refused exactly when:
+  - any cell spans lines and begins, spaces and tabs aside, with a comma or a line's end, as after a ditto mark, or
   - it lacks pit, top, bottom or a column that you named, has no property, or repeats a heading, or
   - a row has the wrong number of cells, a pit name that's empty or `NA`, or a number under an empty heading past the first column, or
   - a later row has the cells pit, top and bottom and no top depth, and differs from the first headings. Other rows of headings don't refuse it (see Limits).
@@ -158,7 +161,7 @@ The proofs are about runs that finish, and they rely on what Stet's own librarie
 ## What's only tested
 
 - Which texts count as a number or a depth, which number each one stands for, and whether a cell's number equals a code's. The proofs take those answers as given.
-- Which characters count as spaces, and reading a file that has spaces outside a cell's quotes, which isn't valid CSV. Refusing other invalid CSV is only tested too.
+- Which characters count as spaces, and reading a file that has spaces outside a cell's quotes, which isn't valid CSV. Refusing other invalid CSV is only tested too. So is the line that's given for a ditto mark.
 - That a refused pit's reasons are printed, how they're worded, and that they give the line of every faulty row and of no other. So the command's naming of overlapping layers, including those with no bottom, is tested, and only the library's is proved.
 - Which measurements the library names when a pit can't be weighed.
 - The order of the pits and of the properties, and how the header and the depths are printed.

@@ -11,7 +11,7 @@ import ./laws { is_rock_at }
 import ./missing { Code, is_absent, is_unmeasured }
 import ./numbers { Number, Numeral }
 import ./pits { Horizon, Pit }
-import ./sheets { is_csv, next_row, rows_in }
+import ./sheets { DittoMark, has_ditto, is_csv, next_row, rows_in }
 import ./weighing {
   Sample, Weighing, are_in_range, by_mass, by_thickness, is_all_stones, means_rock,
 }
@@ -63,27 +63,37 @@ pub data BadPit { reasons: List<Text> }
 // Reads the properties that are chosen, in that order, or all of them if none is. The pits get
 // the weighing, and its properties are read even if they aren't chosen.
 pub fn PitFile.read(text: Str, chosen: [Text] = [], weighing: Weighing? = none) -> PitFile
-    fails csv.ParseError | BadFile {
+    fails csv.ParseError | DittoMark | BadFile {
   spec body = csv.without_bom(text, true)
 
   // No file is refused without cause, and no row is lost, repeated or given to another pit.
-  claim if is_csv(body) { succeeds == is_usable(rows_in(body), chosen, weighing) }
+  claim if is_csv(body) {
+    succeeds == (not has_ditto(body) and is_usable(rows_in(body), chosen, weighing))
+  }
+
   claim if is_csv(body) and succeeds { result.holds(rows_in(body), chosen, weighing) }
 
   // Strict CSV has no spaces outside a cell's quotes. Only a file that has some pays for a copy.
   PitFile.read_strict(text, chosen, weighing) catch csv.ParseError {
-    kind: :bare_quote | :text_after_quote,
+    kind: :bare_quote | :text_after_quote | :unclosed_quote,
     ..,
   } {
-    PitFile.read_strict(sheets.trim_around_quotes(text), chosen, weighing)
+    trimmed = sheets.trim_around_quotes(text)
+    PitFile.read_strict(trimmed, chosen, weighing) catch csv.ParseError(mistake) {
+      sheets.check_for_ditto(trimmed, mistake)
+      fail mistake
+    }
   }
 }
 
 fn PitFile.read_strict(text: Str, chosen: [Text], weighing: Weighing?) -> PitFile
-    fails csv.ParseError | BadFile {
+    fails csv.ParseError | DittoMark | BadFile {
   spec body = csv.without_bom(text, true)
   spec rows = rows_in(body)
-  claim if is_csv(body) { succeeds == is_usable(rows, chosen, weighing) }
+  claim if is_csv(body) {
+    succeeds == (not has_ditto(body) and is_usable(rows, chosen, weighing))
+  }
+
   claim if is_csv(body) and fails csv.ParseError { kind, .. } {
     kind is :duplicate_column | :wrong_cell_count
   }
@@ -106,6 +116,7 @@ fn PitFile.read_strict(text: Str, chosen: [Text], weighing: Weighing?) -> PitFil
   while next_row(edit reader) is some(cells) {
     invariant sheets.is_plain(reader) and if is_csv(body) { is_csv(reader.remaining()) }
     invariant 1 <= done <= rows.size and rows[done..] == rows_in(reader.remaining())
+    invariant has_ditto(reader.remaining()) == has_ditto(body)
     invariant every at in 1..done { fits_under(rows[at], names) }
     invariant are_grouped(records_by_pit, rows[1..done], columns.pit)
 

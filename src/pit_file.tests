@@ -52,6 +52,17 @@ test "two ditto marks don't hide the row between them" {
   expect PitFile.read(text, ["clay"]) fails csv.ParseError { line: 3, kind: :bare_quote }
 }
 
+test "a ditto mark is named by its row's line, however its cell ends" {
+  start = "pit,top,bottom,clay,a,b\n{each("", " ")}\"p\",0,5,1,,\np,5,9,1,\"wet\nroots\",\"\n"
+  ending = each(`"`, `" `, `5"`, `5" deep`, `"few"`, "")
+  expect PitFile.read("{start}q,0,5,1,,{ending}\n") fails DittoMark { line: 3 }
+}
+
+test "a ditto mark refuses the file in the headings, and in a row that's otherwise empty" {
+  expect PitFile.read("pit,top,bottom,clay,\"\np,0,5,1,\"\n") fails DittoMark { line: 1 }
+  expect PitFile.read("pit,top,bottom,clay\n,,,\"\n\",,,\n") fails DittoMark { line: 2 }
+}
+
 table Note   | cell: Str               | is_stray: Bool {
   plain      | "roots"                 | false
   quoted     | `"roots, few"`          | false

@@ -3,16 +3,34 @@ import csv
 import system { no_limit }
 import unicode
 
+// A bare `"`, which CSV takes for the start of a cell that swallows the rows below it. The line is
+// the one that its row starts on.
+pub data DittoMark { line: Size }
+
+DittoMark is Shown {
+  fn text(self) -> Text {
+    "a quote looks like a ditto mark, which can hide the rows below it, on line {@line}"
+  }
+}
+
 // Returns the next row that isn't empty, without the spaces around its cells. An empty row may have
 // any number of cells, so this needs a `csv.reader`, which doesn't count them.
-pub fn next_row(edit reader: csv.Reader) -> List<Text>? fails csv.ParseError {
+pub fn next_row(edit reader: csv.Reader) -> List<Text>? fails csv.ParseError | DittoMark {
   proved require is_plain(reader)
   claim if succeeds { is_plain(reader) }
-  claim if is_csv((old reader).remaining()) { succeeds and is_csv(reader.remaining()) }
+  claim if is_csv((old reader).remaining()) {
+    fails DittoMark(_) or (succeeds and is_csv(reader.remaining()))
+  }
+
+  claim if fails DittoMark(_) { has_ditto((old reader).remaining()) }
+  claim if succeeds {
+    has_ditto(reader.remaining()) == has_ditto((old reader).remaining())
+  }
+
   claim if succeeds {
     match result {
       some(cells) => rows_in((old reader).remaining()) == [cells] + rows_in(reader.remaining())
-      none => rows_in((old reader).remaining()).size == 0
+      none => rows_in((old reader).remaining()).size == 0 and not has_ditto(reader.remaining())
     }
   }
 
@@ -22,16 +40,49 @@ pub fn next_row(edit reader: csv.Reader) -> List<Text>? fails csv.ParseError {
     invariant is_plain(reader)
     invariant if is_csv((old reader).remaining()) { is_csv(reader.remaining()) }
     invariant rows_in(reader.remaining()) == rows_in((old reader).remaining())
+    invariant has_ditto(reader.remaining()) == has_ditto((old reader).remaining())
 
     cells = reader.row.map(cell => Text(unicode.trim(cell)))
     spec first = csv.table_of(rest, ',')[0]
     prove cells == trimmed_row(first)
     proof first_row_is_kept_if_filled(rest, first, reader.remaining())
+    proof ditto_is_first_or_later(rest, first, reader.remaining())
+    prove reader.row == first
     spec rest = reader.remaining()
+    if reader.row.any(cell => is_opened_by_ditto(cell)) { fail DittoMark { line: reader.line } }
     if cells.any(cell => not cell.is_empty()) { return cells }
   }
 
   none
+}
+
+// Takes a cell that still has its spaces. If it has a line break, it must have been in quotes.
+fn is_opened_by_ditto(cell: Str) -> Bool {
+  claim result == is_ditto_cell(cell)
+
+  if not cell.has('\n') { return false }
+  rest = cell.trim_start_chars(spaces_and_tabs)
+  rest.starts_with(",") or rest.starts_with("\n") or rest.starts_with("\r\n")
+}
+
+const spaces_and_tabs = ascii_set(" \t")
+
+// A ditto mark's cell may never be closed, or be closed wrongly on some later line, which CSV then
+// blames. To find the mark, this closes the cell just above that mistake.
+pub fn check_for_ditto(text: Str, mistake: csv.ParseError) fails DittoMark {
+  lines = text.lines()
+  above = if mistake.kind is :unclosed_quote {
+    lines[..]
+  } else {
+    lines.first_items(mistake.line - 1)
+  }
+
+  closed = "{above.join("\n")}\n\""
+  var reader = csv.reader(closed, ',')
+  loop {
+    row = next_row(edit reader) catch csv.ParseError(_) { return }
+    if row is none { return }
+  }
 }
 
 // Drops the spaces and tabs outside a cell's quotes, but only in rows that are on one line.
@@ -70,6 +121,21 @@ pub spec fn rows_in(text: [u8]) -> [List<List<u8>>] {
   csv.table_of(text, ',').map(row => trimmed_row(row)).filter(row => is_filled(row))
 }
 
+pub spec fn has_ditto(text: [u8]) -> Bool {
+  opaque
+  any row in csv.table_of(text, ',') {
+    any cell in row { is_ditto_cell(cell) }
+  }
+}
+
+// Whether the cell spans lines, and has only spaces and tabs before a comma or a line's end.
+spec fn is_ditto_cell(cell: [u8]) -> Bool {
+  cell.has('\n') and any at, byte in cell {
+    (byte == ',' or byte == '\n' or (byte == '\r' and cell.get(at + 1) == '\n'))
+      and every earlier in 0..at { cell[earlier] == ' ' or cell[earlier] == '\t' }
+  }
+}
+
 spec fn is_filled(row: [List<u8>]) -> Bool {
   any cell in row { cell.size > 0 }
 }
@@ -86,4 +152,9 @@ proof fn first_row_is_kept_if_filled(text: [u8], first: [List<u8>], rest: [u8]) 
 
   spec row = trimmed_row(first)
   claim rows_in(text) == if is_filled(row) { [row] + rows_in(rest) } else { rows_in(rest) }
+}
+
+proof fn ditto_is_first_or_later(text: [u8], first: [List<u8>], rest: [u8]) {
+  require csv.table_of(text, ',') == [first] + csv.table_of(rest, ',')
+  claim has_ditto(text) == (has_ditto(rest) or any cell in first { is_ditto_cell(cell) })
 }
