@@ -670,6 +670,16 @@ test "a note may span lines, or begin with a comma" with scenarios {
   })
 }
 
+test "commas separate codes" with scenarios {
+  input = "pit,top,bottom,clay\na,0,10,4\na,10,20,-9999\na,20,30,-99.0\nb,0,15,n.d.\nb,15,30,0\n"
+  expected = "pit,top,bottom,property,mean,coverage\na,0,30,clay,4,0.333333\nb,0,30,clay,0,0.5\n"
+  codes = each("-9999,-99,n.d.", "'-9999, -99,' --missing n.d.")
+  with_tool(() => {
+    expect run_command("- --intervals 0-30 --missing {codes}", input: input)
+      == CommandResult { stdout: expected }
+  })
+}
+
 // With so few names and depths, generated rows often share a pit, touch and overlap.
 type PitName = west | east | north
 type Top = Int where 0 <= it <= 11
