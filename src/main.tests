@@ -869,3 +869,33 @@ test "each typed row gives its own pit's result, or a ditto mark refuses the fil
     }
   })
 }
+
+table Mark | cell: Str {
+  large    | "-9999"
+  small    | "-99"
+  zero     | "0"
+  empty    | ""
+}
+
+table Joint | typed: Str {
+  comma     | ","
+  spaced    | " , "
+  option    | "' --missing '"
+}
+
+test "a cell is missing just if its code is named, however the codes are listed" (
+  codes: List<(Joint, Mark)>,
+) with scenarios {
+  var input = "pit,top,bottom,c\n", expected = "pit,top,bottom,property,mean,coverage\n"
+  for mark in Mark.all {
+    is_missing = mark is :empty or codes.any(((_, named)) => named == mark)
+    input.add("{mark.name},0,5,{mark.cell}\n")
+    expected.add("{mark.name},0,5,c,{if is_missing { ",0" } else { "{mark.cell},1" }}\n")
+  }
+
+  list = codes.map(((joint, mark)) => "{joint.typed}{mark.cell}").join("")
+  with_tool(() => {
+    expect run_command("- --intervals 0-5 --missing '{list}'", input: input)
+      == CommandResult { stdout: expected }
+  })
+}
