@@ -23,7 +23,6 @@
 - A measurement has up to 40 decimal places and 5,000 digits, and may have an exponent from -999 to 999.
 - A measurement is never rounded or guessed at. A depth or a measurement that can't be read, such as `<0.1`, refuses its pit, unless it's a measurement in rock, or in a row that only rounding leaves with no thickness. Nor is a density or a figure for stones checked for its range in such a row.
 - A top below its bottom as written refuses its pit, even if the two round to the same depth, and even in rock.
-- Spaces around a code for `--missing` are ignored.
 - A code comes before any other meaning of a number, so with `--missing 100` no row is rock.
 - In a row with no bottom or no thickness, a cell that can't be read, such as `<0.1` or `granite`, counts as a measurement if its column is being averaged, or is the density or the stones. It refuses the pit, unless the row is rock.
 - A refusal names each offending layer at least once, but needn't list every pair that overlaps.

@@ -35,7 +35,7 @@ A row for bedrock or an absent layer, such as `R,20,,` or `O,0,0,`, adds to no m
 |-|-|-|
 | `--intervals LIST` | The intervals, in the same unit as the file's depths | GlobalSoilMap's, in centimeters: `0-5,5-15,15-30,30-60,60-100,100-200` |
 | `--property NAME` | A column to average. Repeat it for more. Use it if the file also has columns of words | All of them |
-| `--missing CODE` | A code for a missing measurement. Repeat it for more. It matches the same text, such as `n.d.`, or a number of equal value, so -9999 matches -9999.0. It never applies to a depth or a name | None |
+| `--missing LIST` | Codes for a missing measurement. Commas separate them, just as repeating the option does. Spaces around a code, and empty codes, are ignored. A code matches the same text, such as `n.d.`, or a number of equal value, so -9999 matches -9999.0. It never applies to a depth or a name | None |
 | `--density NAME` | The column of fine-earth bulk density, in g/cm³, to weight by soil mass | Weight by thickness |
 | `--stones NAME` | The column of stones, in percent by volume. It needs `--density` | No stones |
 | `--stock NAME=UNIT` | A property whose stock to give, in t/ha, and the unit of its measurements: `%`, `g/kg` or `mg/kg`. Repeat it for more. It needs `--density` | None |
@@ -95,7 +95,7 @@ The density stays missing at the top or the bottom of a pit, and next to a gap, 
 
 - A real note that spans lines is refused as a ditto mark if it begins with a comma or a line break. A quote that's left open before anything else, as in `"roots`, isn't a ditto mark, and can still hide the rows down to the next quote in its column.
 - Where files were joined, a later row counts as headings only if it has the cells pit, top and bottom. Otherwise it's refused as if it were a pit, and the rows below it are read by the first file's headings, even if their columns are in another order.
-- A code such as -9999 is averaged as a number unless you name it with `--missing`.
+- A code such as -9999 is averaged as a number unless you name it with `--missing`. A code can't hold a comma, and one that matches nothing isn't reported.
 - A pit can't be called `NA`. That's how R writes a missing name, so it refuses the file.
 - An overlap of under a millionth can go unseen, since the file's depths are rounded.
 - A stock takes depths as centimeters, and the program can't tell if they aren't. Depths in meters give a stock that's 100 times too small.

@@ -4,7 +4,7 @@ import io
 import system
 import ./averages
 import ./depths { Interval }
-import ./missing { Code }
+import ./missing { Code, Codes }
 import ./numbers { SignificantDigits }
 import ./pit_file { BadPit, PitFile }
 import ./report
@@ -15,7 +15,7 @@ data Options {
   file: cli.FileOrDash,  // CSV with the columns pit, top, bottom and one for each property
   intervals: Intervals = globalsoilmap_intervals,  // in the same unit as the file's depths
   properties: List<Text>,  // average just this column, and any others that are named this way
-  codes: List<Code>,  // treat a measurement that's written this way, such as -9999, as missing
+  missing: List<Codes>,  // codes for a missing value, such as -9999,n.d.
   density: Text?,  // weight by soil mass, with this column as the fine earth's density in g/cm³
   stones: Text?,  // the column of stones, in percent by volume. A row with 100 is rock
   stocks: List<Text>,  // also give this property's stock in t/ha. UNIT is %, g/kg or mg/kg
@@ -27,7 +27,7 @@ Options is cli.Cli {
   file as "FILE",
   intervals as "--intervals LIST",
   properties as "--property NAME",
-  codes as "--missing CODE",
+  missing as "--missing LIST",
   density as "--density NAME",
   stones as "--stones NAME",
   stocks as "--stock NAME=UNIT"
@@ -90,6 +90,8 @@ fn read_stock(text: Str) -> Stock? {
   (property, some(symbol)) = text.cut_last('=') else return none
   Stock { property, unit: try Unit.all.first_where(unit => unit.symbol == symbol) }
 }
+
+fn Options.codes(self) -> List<Code> { @missing.flat_map(codes => codes.list) }
 
 fn Options.layout(self) -> report.Layout {
   report.Layout { digits: @digits, has_stock: not @stocks.is_empty() }
@@ -170,16 +172,20 @@ fn print_results(file: PitFile, options: Options) -> Outcome {
 }
 
 fn results_text(file: PitFile, name: Str, options: Options) -> Text fails BadPit {
-  claim succeeds == (file.pit(name, options.codes) succeeds)
+  claim succeeds == (file.pit(name, options.codes()) succeeds)
   claim if succeeds {
     result == report.rows_text(
       name,
-      averages.harmonize(file.pit(name, options.codes), options.intervals.list, file.properties()),
+      averages.harmonize(
+        file.pit(name, options.codes()),
+        options.intervals.list,
+        file.properties(),
+      ),
       options.layout(),
     )
   }
 
-  pit = file.pit(name, options.codes)
+  pit = file.pit(name, options.codes())
   rows = averages.harmonize(pit, options.intervals.list, file.properties())
   report.rows_text(name, rows, options.layout())
 }

@@ -5,13 +5,21 @@ import ./numbers { Numeral }
 // A survey's own mark for a measurement that wasn't made, such as -9999 or n.d.
 pub data Code { spelling: Text, number: Numeral? }
 
-pub Code is Shown, FromText {
-  fn text(self) -> Text { @spelling }
+// A cell is read without the spaces around it, so a code that kept its own would match nothing.
+pub fn Code.new(text: Str) -> Code {
+  spelling = unicode.trim(text)
+  Code { spelling, number: Numeral.read(spelling) }
+}
 
-  // A cell is read without the spaces around it, so a code that kept its own would match nothing.
-  fn read(text: Str) -> Code? {
-    spelling = unicode.trim(text)
-    Code { spelling, number: Numeral.read(spelling) }
+// Any number of codes, with commas between them.
+pub data Codes { list: List<Code> }
+
+pub Codes is Shown, FromText {
+  fn text(self) -> Text { @list.map(code => code.spelling).join(",") }
+
+  fn read(text: Str) -> Codes? {
+    codes = text.split(',').map(part => Code(part))
+    Codes { list: codes.filter(code => not code.spelling.is_empty()) }
   }
 }
 

@@ -1,6 +1,4 @@
-fn is_missing_with(code: Str, cell: Str) -> Bool {
-  is_unmeasured(cell, [Code.read(code) else panic("any text is a code")])
-}
+fn is_missing_with(code: Str, cell: Str) -> Bool { is_unmeasured(cell, [Code(code)]) }
 
 test "a code in words matches just its own text" {
   expect is_missing_with(each("n.d.", " n.d. "), each("n.d.", "", "NA"))

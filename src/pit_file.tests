@@ -270,7 +270,7 @@ test "rock needs good depths, and nothing less than 100 is rock" {
 
 test "stones of 100 aren't rock if that's a code, or if they aren't named as the stones" {
   text = "pit,top,bottom,bd,stones\np,0,10,2650,100\n"
-  codes = [Code.read("100") else panic("any text is a code")]
+  codes = [Code("100")]
   expect PitFile.read(text, [], Weighing("bd", "stones")).pit("p", codes) fails BadPit { .. }
   expect PitFile.read(text, [], Weighing("bd")).pit("p") fails BadPit { .. }
 }
