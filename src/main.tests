@@ -644,6 +644,57 @@ test "only the columns that are read tell two horizons from the halves of one" w
   })
 }
 
+test "a run of lost densities is filled alike with and without --property" with scenarios {
+  input = """
+    pit,top,bottom,soc,clay,bd
+    core,0,10,25,18,1.1
+    core,10,20,18,22,
+    core,20,30,18,31,
+    core,30,40,12,35,1.5
+    """
+
+  carbon = "{stock_header}core,0,40,soc,17.75,1,92.3\n"
+  with_tool(() => {
+    command = "- --intervals 0-40 --density bd --stock soc=g/kg --fill-density"
+    expect run_command("{command} --property soc", input: input) == CommandResult { stdout: carbon }
+    expect run_command(command, input: input)
+      == CommandResult { stdout: "{carbon}core,0,40,clay,27.1538,1,\ncore,0,40,bd,1.3,0.5,\n" }
+  })
+}
+
+test "a run is filled through a horizon with no measurements, but not through a gap"
+    with scenarios {
+  input = """
+    pit,top,bottom,soc,bd
+    run,0,10,5,1
+    run,10,20,4,
+    run,20,25,3,
+    run,25,30,2,
+    run,30,40,1,1.4
+    gap,0,10,5,1
+    gap,10,20,4,
+    gap,20,29,3,
+    gap,30,40,1,1.4
+    blank,0,10,5,1
+    blank,10,20,4,
+    blank,20,30,,
+    blank,30,40,1,1.4
+    """
+
+  expected = """
+    {stock_header}run,0,40,soc,2.95833,1,142
+    gap,0,40,soc,2.66667,0.5,
+    blank,0,40,soc,3.11111,0.75,
+
+    """
+
+  with_tool(() => {
+    options = "--intervals 0-40 --property soc --density bd --stock soc=%"
+    expect run_command("- {options} --fill-density", input: input)
+      == CommandResult { stdout: expected }
+  })
+}
+
 fn names_ditto_mark(found: CommandResult, line: Int) -> Bool {
   found.exit_code == 2
     and found.stdout == ""
