@@ -206,6 +206,29 @@ pub proof fn splitting_a_row_changes_no_result(
   laws.same_soil_gives_same_results(a, b, interval, property)
 }
 
+// `one` and `other` are what `PitFile.read` finds under the same headings, for two choices of
+// properties.
+pub proof fn other_columns_change_no_result(
+  names: [List<u8>],
+  rows: [List<Text>],
+  one: Columns,
+  other: Columns,
+  chosen: [Text],
+  other_chosen: [Text],
+  codes: [Code],
+  a: Pit,
+  b: Pit,
+  interval: Interval,
+  property: Str,
+) {
+  require one.are_found_in(names, chosen, one.weighing), is_wanted(names, chosen, property)
+  require other.are_found_in(names, other_chosen, one.weighing)
+  require is_wanted(names, other_chosen, property)
+  require is_pit_of(a, rows, one, codes), is_pit_of(b, rows, other, codes)
+  claim average(a, interval, property) == average(b, interval, property)
+  claim stock(a, interval, property) == stock(b, interval, property)
+}
+
 pub proof fn filling_refuses_no_file(
   rows: [List<List<u8>>],
   chosen: [Text],
