@@ -1,7 +1,7 @@
 # Notes
 
 ## Open questions about the spec
-- **Should `--fill-density` fill several horizons in a row?** The ticket fills a horizon only if both that touch it have a measured density. Then splitting it in two would lose its fill and its stock, against rule 6. So touching horizons with the same values are filled as one, from the two that touch the whole run. If their values differ, they stay missing, as the ticket has it. Only the columns that are read are compared, so two rows that differ just in a column that `--property` leaves out are filled with that option, and not without it. Filling every run, whatever its values, would keep rule 6 too and be simpler to explain, but would estimate more than the ticket asks for.
+None.
 
 ## Rules that must always hold
 1. An average weights each horizon by how much of its thickness lies inside the interval. With `--density`, it weights it by its mass of fine earth there, except in the means of the density and the stones themselves.
@@ -17,6 +17,7 @@
 11. A measured density is never replaced, and a filled one lies between the two that it came from.
 12. `--fill-density` changes no pit's refusal, and no mean or coverage of the density or the stones.
 13. A bare ditto mark never hides a row, or gives one pit another's measurement.
+14. Leaving other columns out with `--property` changes no mean, coverage or stock of a pit that's accepted either way.
 
 ## Other rules
 - A depth may be negative, for litter above the mineral surface. Once it's rounded, it has to be within 10^12 of 0. A refusal shows the rounded depths of layers that overlap.
@@ -37,7 +38,6 @@
 - The headings pit, horizon, top and bottom may have any capitals. The names of pits and properties have to match exactly, in their capitals and in how Unicode spells an accent.
 - The intervals may overlap each other, and are printed in the order given. If `--intervals`, `--density` or `--stones` is repeated, only the last one counts.
 - For `--fill-density`, horizons touch if their rounded depths do. A row with no thickness doesn't come between them, even if it's rock (rule 8), and gives no density.
-- Horizons have the same values if their numbers are equal and the same ones are missing, however either is written. Their names don't matter.
 - Two stocks of one property are refused even if their units are the same. A unit has to be spelled exactly.
 - A mean or a stock is cut off after 40 decimal places. A printed one is then rounded to the nearest, with a tie going away from zero. A printed coverage is rounded down, so 1 means no gap at all.
 - Every property is averaged as it's given, so pH is averaged on its log scale.

@@ -89,7 +89,7 @@ With `--fill-density`, a horizon whose density is missing takes the plain averag
 
 A filled density counts as a measured one does in the other properties' means, coverages and stocks. The density's own mean and coverage come from the measured ones alone, so its coverage still shows how much was measured. Nothing else is filled in, not even stones, and a density that can't be read or is out of range still refuses its pit.
 
-The density stays missing at the top or the bottom of a pit, and next to a gap, rock or a different horizon that has no density. Touching horizons that have the same values in every column that's read are filled as one, so that splitting a horizon changes no result.
+A run of touching horizons that lack a density is filled as one, whatever their values, from the two measured densities that touch the run. So neither splitting a horizon nor leaving other columns out with `--property` changes a fill. A run that ends at a gap, rock, or the pit's top or bottom stays missing.
 
 ## Limits
 
@@ -100,7 +100,7 @@ The density stays missing at the top or the bottom of a pit, and next to a gap, 
 - An overlap of under a millionth can go unseen, since the file's depths are rounded.
 - A stock takes depths as centimeters, and the program can't tell if they aren't. Depths in meters give a stock that's 100 times too small.
 - It can't tell if stones are a fraction either, so 0.4 is taken as 0.4%.
-- `--fill-density` can't tell two horizons from the halves of one if they differ only in columns that `--property` leaves out, so it fills both.
+- `--fill-density` gives a whole run one density, however long it is, so a long run gets a poor estimate.
 - `--density` also reweights properties that were measured per volume, such as water content. Average those in a run without it.
 
 ## The library

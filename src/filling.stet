@@ -1,4 +1,4 @@
-// Estimates a horizon's missing density from the horizons that touch it.
+// Estimates the density of a run of horizons that lack one, from the two that touch the run.
 part proofs/filling
 
 import ./depths { Depth, Distance, max_depth }
@@ -44,8 +44,8 @@ internal fn filled_densities(horizons: [Horizon], weighing: Weighing) -> Map<Dep
 
 pub type Side = above | below
 
-// For each horizon of soil that has no density, returns the measured one that touches it on that
-// side. `order` has the horizons' positions, starting from that side of the pit.
+// For each horizon of soil that has no density, returns the measured one that touches its run on
+// that side. `order` has the horizons' positions, starting from that side of the pit.
 fn densities_beside(
   side: Side,
   horizons: [Horizon],
@@ -78,12 +78,7 @@ fn densities_beside(
       continue
     }
 
-    // Two with the same values may be the halves of one horizon, and a split mustn't lose its fill.
-    found[order[step]] = if neighbor.measurements == horizon.measurements {
-      found[order[step - 1]]
-    } else {
-      neighbor.measurements.get(weighing.density)
-    }
+    found[order[step]] = neighbor.measurements.get(weighing.density) else found[order[step - 1]]
   }
 
   found

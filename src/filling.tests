@@ -58,9 +58,11 @@ test "a horizon keeps its filled density when it's split" {
   expect fills(ends[..] + parts[..]) == ["10: 1.5", "11: 1.5", "19: 1.5"]
 }
 
-test "two different horizons in a row both stay missing" {
-  second = each(horizon(15, 20, "", "3"), horizon(15, 20, "", ""), horizon(15, 20, "", stones: "1"))
-  expect fills([horizon(0, 10, "1"), horizon(10, 15, ""), second, horizon(20, 30, "2")]).is_empty()
+test "a run is filled whatever its values, unless rock interrupts it" {
+  others = [horizon(0, 10, "1"), horizon(10, 15, ""), horizon(20, 30, "2")]
+  second = horizon(15, 20, "", each("2", "3", ""), each("0", "1", ""))
+  expect fills(others[..] + [second]) == ["10: 1.5", "15: 1.5"]
+  expect fills(others[..] + [horizon(15, 20, "", stones: "100")]).is_empty()
 }
 
 test "weighing a pit again forgets what was filled" {
@@ -71,7 +73,7 @@ test "weighing a pit again forgets what was filled" {
 
 // With so few values, generated horizons often have the same ones.
 type Density = Int where 1 <= it <= 3
-type Ground = gap | rock | measured(Density) | lost(is_rich: Bool) | lost_with_stones
+type Ground = gap | rock | measured(Density) | lost(is_rich: Bool) | lost_with_stones | all_lost
 type Column = List<Ground> where it.size <= 12
 
 fn Ground.horizon(self, top: Depth, bottom: Depth) -> Horizon? {
@@ -81,10 +83,13 @@ fn Ground.horizon(self, top: Depth, bottom: Depth) -> Horizon? {
     :measured(density) => horizon(top, bottom, "{density}", "{density + 4}")
     :lost(is_rich) => horizon(top, bottom, "", if is_rich { "9" } else { "1" })
     :lost_with_stones => horizon(top, bottom, "", "1", "")
+    :all_lost => horizon(top, bottom, "", "", "")
   }
 }
 
-// The model joins the layers that are the same, and types in each density by hand.
+fn Ground.is_lost(self) -> Bool { self is :lost(_) | :lost_with_stones | :all_lost }
+
+// The model looks past the other layers that lost theirs, and types in each density by hand.
 test "matches densities that are typed in, except in their own mean" (column: Column) {
   var horizons = List<Horizon>()
   for at, ground in column {
@@ -92,14 +97,12 @@ test "matches densities that are typed in, except in their own mean" (column: Co
     horizons.insert(horizons.size / 2, layer)
   }
 
-  runs = column.chunks_by(ground => ground).map(run => (run[0], run.size))
-  var typed = List<Horizon>(), top = 0
-  for at, (ground, size) in runs {
-    top += size
-    var layer = ground.horizon(Depth(top - size), Depth(top)) else continue
-    if ground is :lost(_) | :lost_with_stones
-        and runs.get(at - 1) is some((:measured(upper), _))
-        and runs.get(at + 1) is some((:measured(lower), _)) {
+  var typed = List<Horizon>()
+  for at, ground in column {
+    var layer = ground.horizon(Depth(at), Depth(at + 1)) else continue
+    if ground.is_lost()
+        and column[..at].last_where(other => not other.is_lost()) is some(:measured(upper))
+        and column[at..].first_where(other => not other.is_lost()) is some(:measured(lower)) {
       layer.measurements["bd"] = Number.whole(upper + lower).divided_by(2)
     }
 

@@ -634,16 +634,6 @@ test "a filled density survives a split, rounding and rows with no thickness" wi
   })
 }
 
-test "only the columns that are read tell two horizons from the halves of one" with scenarios {
-  input = "pit,top,bottom,soc,pH,bd\na,0,1,2,5,1\na,1,2,2,6,\na,2,3,2,7,\na,3,4,2,8,3\n"
-  with_tool(() => {
-    command = "- --intervals 0-4 --density bd --stock soc=% --fill-density"
-    expect run_command(command, input: input).stdout.lines()[1] == "a,0,4,soc,2,0.5,"
-    expect run_command("{command} --property soc", input: input).stdout.lines()[1]
-      == "a,0,4,soc,2,1,16"
-  })
-}
-
 test "a run of lost densities is filled alike with and without --property" with scenarios {
   input = """
     pit,top,bottom,soc,clay,bd

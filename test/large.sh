@@ -44,10 +44,10 @@ awk 'BEGIN {
 "$PROGRAM" stony.csv --intervals 0-600000 --property soc --density bd --stones stones --stock soc=% > out
 test "$(tail -n 1 out)" = "core,0,600000,soc,2,0.25,360000"
 
-# One density is filled into 300,000 parts of a horizon, which are listed from the bottom up.
+# One density is filled into a run of 300,000 horizons, which are listed from the bottom up.
 awk 'BEGIN {
   print "pit,top,bottom,soc,bd\ncore,-1,0,2,1\ncore,300000,300001,2,2"
-  for (top = 299999; top >= 0; top--) print "core," top "," top + 1 ",2,"
+  for (top = 299999; top >= 0; top--) print "core," top "," top + 1 "," (top % 2 ? 1 : 3) ","
 }' > lost.csv
 "$PROGRAM" lost.csv --intervals 0-300000 --property soc --density bd --stock soc=% --fill-density > out
 test "$(tail -n 1 out)" = "core,0,300000,soc,2,1,900000"

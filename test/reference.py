@@ -7,6 +7,7 @@ Then it loses some of that survey's densities, and fills them in.
 """
 import csv
 import decimal
+import itertools
 import os
 import random
 import subprocess
@@ -138,13 +139,15 @@ def read_slice(cells, has_stones):
 
 
 def filled_slices(pit, slices):
-    """Returns the slices, with a density in each horizon that touches two measured ones."""
+    """Returns the slices, with a density in each run of them that touches two measured ones."""
+    lost = {at for at, made in slices.items() if made is not None and "bd" not in made}
     filled = dict(slices)
-    for top, bottom, _ in pit:
-        own, above, below = (slices.get(at) or {} for at in (top, top - 1, bottom))
-        if own and "bd" not in own and "bd" in above and "bd" in below:
+    for top in (at for at in lost if at - 1 not in lost):
+        bottom = next(at for at in itertools.count(top) if at not in lost)
+        above, below = (slices.get(at) or {} for at in (top - 1, bottom))
+        if "bd" in above and "bd" in below:
             density = (above["bd"] + below["bd"]) / 2
-            filled.update(dict.fromkeys(range(top, bottom), {**own, "bd": density}))
+            filled.update({at: {**slices[at], "bd": density} for at in range(top, bottom)})
     return filled
 
 
