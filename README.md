@@ -129,7 +129,7 @@ For the library, with any horizons and any interval:
 - A stock that's asked for is given exactly when every depth in the interval has data or is rock. It's the sum of measurement × mass, times its unit's factor, cut off after 40 decimal places.
 - Stocks add up. Wherever an interval is cut, it has a stock exactly when both parts do. It's their sum before it's cut off, and within one unit of the 40th decimal place after.
 - A weighing is refused exactly when it has one property for both the density and the stones, a stock of either, or two stocks of one property. A pit can be weighed exactly when each density and figure for stones outside its rock is in range.
-- If the weighing asks for it, a missing density between two touching horizons of soil that have theirs is filled with their average, cut off after 40 decimal places. Touching horizons with the same values count as one, and no other density is filled.
+- If the weighing asks for it, a run of touching horizons that lack a density, between two horizons of soil that touch it and have theirs, is filled with their average, cut off after 40 decimal places. No other density is filled.
 - A measured density is never replaced, and a filled one lies between the two that it came from.
 - Filling changes no mean or coverage of the density or the stones, nor whether a pit can be weighed. It changes no result for an interval whose horizons all have a measured density.
 - `harmonize` gives each interval and property a row of its own, in the order given.
@@ -148,6 +148,7 @@ For the command's input, with any text that's valid CSV. A row here is what CSV 
 - Otherwise each row that has a thickness becomes one horizon, with that row's rounded depths and its measurements and no others. So does rock with no bottom, which goes down to the deepest depth. An empty cell, `NA` or a named code becomes no measurement.
 - Among a pit's rows, writing a measurement as a named code gives the same means, coverages, stocks and refusal as leaving it empty.
 - Filling densities doesn't change whether the file or a pit is refused.
+- Choosing other properties to read changes no mean, coverage or stock of one that's chosen both times, if the pit is accepted both times.
 - Adding a bedrock row changes none of a pit's means or coverages, if the pit is still accepted. Unless it's rock, it changes no stock either.
 - Splitting a row into two with the same values changes no mean, coverage or stock, nor whether the pit is refused, at any depth inside it that can be read.
 

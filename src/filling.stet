@@ -115,13 +115,17 @@ pub spec fn soil_at(horizons: [Horizon], weighing: Weighing?, depth: Int) -> Map
   if is_rock(horizon, weighing) { none } else { horizon.measurements }
 }
 
+pub spec fn lacks_density(horizons: [Horizon], weighing: Weighing, depth: Int) -> Bool {
+  soil_at(horizons, weighing, depth) is some(own) and not own.has(weighing.density)
+}
+
 const deepest = Distance(max_depth).units
 
 pub spec fn next_slice(side: Side, depth: Int) -> Int {
   if side is :above { depth - 1 } else { depth + 1 }
 }
 
-// The measured density of the soil that's met where a slice's values end, on one side of it.
+// The first measured density that's met from a slice toward one side, going only through soil.
 pub spec fn density_beside(
   side: Side,
   horizons: [Horizon],
@@ -131,15 +135,13 @@ pub spec fn density_beside(
   decreases if side is :above { deepest + depth } else { deepest - depth }
 
   own = try soil_at(horizons, weighing, depth)
-  next = try soil_at(horizons, weighing, next_slice(side, depth))
-  if next != own { return next.get(weighing.density) }
-  density_beside(side, horizons, weighing, next_slice(side, depth))
+  own.get(weighing.density) else density_beside(side, horizons, weighing, next_slice(side, depth))
 }
 
 // The density that's filled into a slice, in units of a Number's last place.
 pub spec fn fill_at(horizons: [Horizon], weighing: Weighing?, depth: Int) -> Int? {
   own = try weighing
-  if not own.fill_density or (try soil_at(horizons, own, depth)).has(own.density) { return none }
+  if not own.fill_density or not lacks_density(horizons, own, depth) { return none }
   upper = try density_beside(:above, horizons, own, depth)
   lower = try density_beside(:below, horizons, own, depth)
   (upper.exact() + lower.exact()) / 2
@@ -165,8 +167,8 @@ pub spec fn are_filled(
     }
 }
 
-// Whether `source` is soil on that side of a slice, with only soil of the slice's values between
-// them.
+// Whether `source` is soil on that side of a slice, with only soil that lacks a density from the
+// slice to it.
 pub spec fn is_source(
   side: Side,
   source: Horizon,
@@ -176,7 +178,7 @@ pub spec fn is_source(
 ) -> Bool {
   top = if side is :above { source.depths.bottom.units } else { depth }
   bottom = if side is :above { depth + 1 } else { source.depths.top.units }
-  top < bottom and not is_rock(source, weighing) and every slice in top..bottom {
-    soil_at(horizons, weighing, slice) == soil_at(horizons, weighing, depth)
-  }
+  top < bottom
+    and not is_rock(source, weighing)
+    and every slice in top..bottom { lacks_density(horizons, weighing, slice) }
 }

@@ -8,7 +8,7 @@ import ./averages {
 }
 import ./depths { Interval }
 import ./filling {
-  fill_at, have_same_soil, holds, horizon_at, is_found_at, is_rock, is_source, soil_at,
+  depends_on, fill_at, have_same_soil, holds, horizon_at, is_found_at, is_rock, is_source, soil_at,
 }
 import ./numbers { Number }
 import ./pits { Horizon, Pit, are_apart, can_all_be_weighed }
@@ -85,22 +85,48 @@ pub proof fn a_missing_density_takes_the_average(
     pit.filled_densities.get(middle.depths.top)?.exact() == (a.exact() + b.exact()) / 2
   }
 
+  prove every depth in middle.depths.top.units..middle.depths.bottom.units {
+    filling.lacks_density(pit.horizons, weighing, depth)
+  } by {
+    is_found_at(pit.horizons, middle, depth)
+  }
+
+  a_run_takes_the_average(pit, weighing, upper, middle, lower)
+}
+
+// The same for each horizon of a longer run, whatever else was measured in it.
+pub proof fn a_run_takes_the_average(
+  pit: Pit,
+  weighing: Weighing,
+  upper: Horizon,
+  middle: Horizon,
+  lower: Horizon,
+) {
+  require identical(pit.weighing, weighing), weighing.fill_density
+  require is_soil_in(pit, upper), is_soil_in(pit, middle), is_soil_in(pit, lower)
+  require upper.depths.bottom <= middle.depths.top, middle.depths.bottom <= lower.depths.top
+  require every depth in upper.depths.bottom.units..lower.depths.top.units {
+    filling.lacks_density(pit.horizons, weighing, depth)
+  }
+
+  claim if upper.measurements.get(weighing.density) is some(a)
+      and lower.measurements.get(weighing.density) is some(b) {
+    pit.filled_densities.get(middle.depths.top)?.exact() == (a.exact() + b.exact()) / 2
+  }
+
   top = middle.depths.top.units
-  bottom = middle.depths.bottom.units
-  is_found_at(pit.horizons, upper, top - 1)
-  is_found_at(pit.horizons, middle, top)
-  is_found_at(pit.horizons, middle, bottom - 1)
-  is_found_at(pit.horizons, lower, bottom)
-  filling.is_the_same_throughout(:below, pit.horizons, weighing, middle, bottom - 1)
-  prove filling.has_its_fill(middle, pit.filled_densities, pit.horizons, pit.weighing)
+  if upper.measurements.has(weighing.density) and lower.measurements.has(weighing.density) {
+    filling.source_gives_its_density(:above, upper, pit.horizons, weighing, top)
+    filling.source_gives_its_density(:below, lower, pit.horizons, weighing, top)
+    prove filling.has_its_fill(middle, pit.filled_densities, pit.horizons, pit.weighing)
+  }
 }
 
 pub spec fn is_soil_in(pit: Pit, horizon: Horizon) -> Bool {
   not is_rock(horizon, pit.weighing) and any own in pit.horizons { identical(own, horizon) }
 }
 
-// So nothing is filled at either end of a pit, or next to a gap, rock or a different horizon that
-// has no density.
+// So nothing is filled in a run that ends at a gap, rock, or the pit's top or bottom.
 pub proof fn a_filled_density_lies_between_two_measured_ones(
   pit: Pit,
   weighing: Weighing,

@@ -6,7 +6,7 @@ import unicode
 import ./averages { Amount, amount_in_horizons, amount_in_layer, amount_in_pit, average, stock }
 import ./bedrock { Bottomless }
 import ./depths { Depth, Interval, WrittenDepth, max_depth }
-import ./filling { soil_at }
+import ./filling { depends_on, is_below_densities, is_soil_at, soil_at }
 import ./laws { is_rock_at }
 import ./missing { Code, is_absent, is_unmeasured }
 import ./numbers { Number, Numeral }

@@ -55,11 +55,13 @@ pub proof fn a_code_is_an_empty_cell(
       }
     }
 
-    prove every depth: Int { is_rock_at(a, depth) == is_rock_at(b, depth) } by {
-      rows_give_rock(a, before, depth, columns, codes)
-      rows_give_rock(b, after, depth, columns, [])  // Each pit has just its own rows' rock.
+    prove every depth: Int { have_same_ground(a, b, depth) } by {
+      rows_give_ground(a, before, depth, columns, codes)
+      rows_give_ground(b, after, depth, columns, [])
       prove every at, row in before {
         row_has_rock(row, depth, columns, codes) == row_has_rock(after[at], depth, columns, [])
+          and row_has_soil(row, depth, columns, codes)
+            == row_has_soil(after[at], depth, columns, [])
       } by {
         emptied_row_is_the_same(row, after[at], columns, codes)
       }
@@ -100,10 +102,11 @@ pub proof fn bedrock_changes_no_average(
   }
 
   prove every depth: Int {
-    is_rock_row(after[at], columns, codes) or is_rock_at(a, depth) == is_rock_at(b, depth)
+    is_soil_at(a.horizons, a.weighing, depth) == is_soil_at(b.horizons, a.weighing, depth)
+      and (is_rock_row(after[at], columns, codes) or is_rock_at(a, depth) == is_rock_at(b, depth))
   } by {
-    rows_give_rock(a, before, depth, columns, codes)
-    rows_give_rock(b, after, depth, columns, codes)  // Each pit has just its own rows' rock.
+    rows_give_ground(a, before, depth, columns, codes)
+    rows_give_ground(b, after, depth, columns, codes)
   }
 
   laws.same_soil_gives_same_results(a, b, interval, property)
@@ -197,10 +200,21 @@ pub proof fn splitting_a_row_changes_no_result(
     halves_have_same_soil(before[at], after[at], after[at + 1], depth, name, columns, codes)
   }
 
-  prove every depth: Int { is_rock_at(a, depth) == is_rock_at(b, depth) } by {
-    rows_give_rock(a, before, depth, columns, codes)
-    rows_give_rock(b, after, depth, columns, codes)
-    halves_have_same_rock(before[at], after[at], after[at + 1], depth, columns, codes)
+  if bottomless_top(before[at], columns) is some(top) {
+    no_soil_is_below_bedrock(a, before, at, top, columns, codes)
+    prove every depth: Int {
+      depth < top.units or is_below_densities(a.horizons, a.weighing, depth)
+    }
+  }
+
+  prove every depth: Int {
+    is_rock_at(a, depth) == is_rock_at(b, depth)
+      and (is_soil_at(a.horizons, a.weighing, depth) == is_soil_at(b.horizons, a.weighing, depth)
+        or is_below_densities(a.horizons, a.weighing, depth))
+  } by {
+    rows_give_ground(a, before, depth, columns, codes)
+    rows_give_ground(b, after, depth, columns, codes)
+    halves_have_same_ground(before[at], after[at], after[at + 1], depth, columns, codes)
   }
 
   laws.same_soil_gives_same_results(a, b, interval, property)
@@ -227,6 +241,38 @@ pub proof fn other_columns_change_no_result(
   require is_pit_of(a, rows, one, codes), is_pit_of(b, rows, other, codes)
   claim average(a, interval, property) == average(b, interval, property)
   claim stock(a, interval, property) == stock(b, interval, property)
+
+  prove every name: Text {
+    if depends_on(property, a.weighing, name) {
+      one.properties.get(name) == other.properties.get(name)
+    }
+  }
+
+  prove every row in rows { stones_in(row, one, codes) == stones_in(row, other, codes) }
+  prove every depth: Int {
+    every name: Text {
+      if depends_on(property, a.weighing, name) {
+        soil_at(a.horizons, a.weighing, depth)?.get(name)
+          == soil_at(b.horizons, a.weighing, depth)?.get(name)
+      }
+    }
+  } by {
+    rows_give_soil(a, rows, depth, name, one, codes)
+    rows_give_soil(b, rows, depth, name, other, codes)
+    prove every row in rows {
+      row_soil(row, depth, name, one, codes) == row_soil(row, depth, name, other, codes)
+    }
+  }
+
+  prove every depth: Int { have_same_ground(a, b, depth) } by {
+    rows_give_ground(a, rows, depth, one, codes)
+    rows_give_ground(b, rows, depth, other, codes)
+    prove every row in rows {
+      row_holds(row, depth, one, codes) == row_holds(row, depth, other, codes)
+    }
+  }
+
+  laws.same_soil_gives_same_results(a, b, interval, property)
 }
 
 pub proof fn filling_refuses_no_file(

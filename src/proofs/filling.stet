@@ -28,7 +28,8 @@ pub proof fn is_the_same_throughout(
 
 pub proof fn density_has_a_source(side: Side, horizons: [Horizon], weighing: Weighing, depth: Int) {
   require are_apart(horizons)
-  claim if density_beside(side, horizons, weighing, depth) is some(density) {
+  claim if lacks_density(horizons, weighing, depth)
+      and density_beside(side, horizons, weighing, depth) is some(density) {
     any source in horizons {
       source.measurements.get(weighing.density) == density
         and is_source(side, source, horizons, weighing, depth)
@@ -38,15 +39,37 @@ pub proof fn density_has_a_source(side: Side, horizons: [Horizon], weighing: Wei
   decreases if side is :above { deepest + depth } else { deepest - depth }
 
   next = next_slice(side, depth)
-  if density_beside(side, horizons, weighing, depth) is not none {
-    if soil_at(horizons, weighing, next) == soil_at(horizons, weighing, depth) {
-      density_has_a_source(side, horizons, weighing, next)
-      prove every source in horizons {
-        if is_source(side, source, horizons, weighing, next) {
-          is_source(side, source, horizons, weighing, depth)
-        }
+  if lacks_density(horizons, weighing, depth) and lacks_density(horizons, weighing, next) {
+    density_has_a_source(side, horizons, weighing, next)
+    prove every source in horizons {
+      if is_source(side, source, horizons, weighing, next) {
+        is_source(side, source, horizons, weighing, depth)
       }
     }
+  }
+}
+
+pub proof fn source_gives_its_density(
+  side: Side,
+  source: Horizon,
+  horizons: [Horizon],
+  weighing: Weighing,
+  depth: Int,
+) {
+  require are_apart(horizons), any own in horizons { identical(own, source) }
+  require is_source(side, source, horizons, weighing, depth)
+  require source.measurements.has(weighing.density)
+  claim density_beside(side, horizons, weighing, depth) == source.measurements.get(weighing.density)
+  decreases if side is :above { deepest + depth } else { deepest - depth }
+
+  next = next_slice(side, depth)
+  prove lacks_density(horizons, weighing, depth)
+  if holds(source, next) {
+    is_found_at(horizons, source, next)
+    prove density_beside(side, horizons, weighing, next)
+      == source.measurements.get(weighing.density)
+  } else {
+    source_gives_its_density(side, source, horizons, weighing, next)
   }
 }
 
@@ -101,10 +124,9 @@ proof fn wanted_from_neighbor(
         or is_rock(horizon, weighing)
         or is_rock(neighbor, weighing) {
           none
-        } else if neighbor.measurements == horizon.measurements {
-          wanted_beside(side, horizons, weighing, neighbor)
         } else {
           neighbor.measurements.get(weighing.density)
+            else wanted_beside(side, horizons, weighing, neighbor)
         }
 
   edge = if side is :above { horizon.depths.top.units } else { horizon.depths.bottom.units - 1 }
@@ -120,52 +142,88 @@ proof fn wanted_from_neighbor(
   }
 }
 
-// Whether the two have the same measurements at every depth, outside their rock.
-pub spec fn have_same_soil(a: [Horizon], b: [Horizon], weighing: Weighing?) -> Bool {
+// Whether a property's results are worked out from the measurements of this name.
+pub spec fn depends_on(property: Str, weighing: Weighing?, name: Str) -> Bool {
+  name == property or (weighing is some(own) and (name == own.density or own.stones == name))
+}
+
+// Whether the two agree at every depth, outside their rock, on all that a property depends on. A
+// gap ends a run and a horizon with no measurements doesn't, but that only matters above a density.
+pub spec fn have_same_soil(a: [Horizon], b: [Horizon], weighing: Weighing?, property: Str) -> Bool {
   every depth: Int {
     every name: Text {
-      soil_at(a, weighing, depth)?.get(name) == soil_at(b, weighing, depth)?.get(name)
+      if depends_on(property, weighing, name) {
+        soil_at(a, weighing, depth)?.get(name) == soil_at(b, weighing, depth)?.get(name)
+      }
+    }
+  }
+    and every depth: Int {
+      is_soil_at(a, weighing, depth) == is_soil_at(b, weighing, depth)
+        or is_below_densities(a, weighing, depth)
+    }
+}
+
+pub spec fn is_soil_at(horizons: [Horizon], weighing: Weighing?, depth: Int) -> Bool {
+  soil_at(horizons, weighing, depth) is not none
+}
+
+pub spec fn is_below_densities(horizons: [Horizon], weighing: Weighing?, depth: Int) -> Bool {
+  every deeper: Int {
+    if deeper >= depth and weighing is some(own) {
+      soil_at(horizons, weighing, deeper)?.get(own.density) is none
     }
   }
 }
 
-// It needs some measurement, since `have_same_soil` can't tell a horizon that has none from a gap.
-pub proof fn same_soil_has_same_density_beside(
+pub proof fn same_soil_has_same_fill(
+  a: [Horizon],
+  b: [Horizon],
+  weighing: Weighing,
+  property: Str,
+  depth: Int,
+) {
+  require have_same_soil(a, b, weighing, property)
+  claim fill_at(a, weighing, depth) == fill_at(b, weighing, depth)
+
+  prove every slice: Int {
+    soil_at(a, weighing, slice)?.get(weighing.density)
+      == soil_at(b, weighing, slice)?.get(weighing.density)
+  }
+
+  if is_below_densities(a, weighing, depth) {
+    no_density_is_met(a, weighing, depth)
+    no_density_is_met(b, weighing, depth)
+  } else {
+    same_soil_has_same_density_beside(:above, a, b, weighing, property, depth)
+    same_soil_has_same_density_beside(:below, a, b, weighing, property, depth)
+  }
+}
+
+proof fn no_density_is_met(horizons: [Horizon], weighing: Weighing, depth: Int) {
+  require is_below_densities(horizons, weighing, depth)
+  claim density_beside(:below, horizons, weighing, depth) is none
+  decreases deepest - depth
+
+  if is_soil_at(horizons, weighing, depth) { no_density_is_met(horizons, weighing, depth + 1) }
+}
+
+proof fn same_soil_has_same_density_beside(
   side: Side,
   a: [Horizon],
   b: [Horizon],
   weighing: Weighing,
-  depth: Int,
   property: Str,
+  depth: Int,
 ) {
-  require have_same_soil(a, b, weighing), soil_at(a, weighing, depth)?.get(property) is not none
+  require have_same_soil(a, b, weighing, property), not is_below_densities(a, weighing, depth)
   claim density_beside(side, a, weighing, depth) == density_beside(side, b, weighing, depth)
   decreases if side is :above { deepest + depth } else { deepest - depth }
 
-  next = next_slice(side, depth)
-  prove every name: Text {
-    soil_at(a, weighing, depth)?.get(name) == soil_at(b, weighing, depth)?.get(name)
-  }
+  prove is_soil_at(a, weighing, depth) == is_soil_at(b, weighing, depth)
+  prove soil_at(a, weighing, depth)?.get(weighing.density)
+    == soil_at(b, weighing, depth)?.get(weighing.density)
 
-  prove every name: Text {
-    soil_at(a, weighing, next)?.get(name) == soil_at(b, weighing, next)?.get(name)
-  }
-
-  prove soil_at(a, weighing, depth) == soil_at(b, weighing, depth)
-  if soil_at(a, weighing, next)?.get(property) is not none {
-    prove soil_at(a, weighing, next) == soil_at(b, weighing, next)
-    same_soil_has_same_density_beside(side, a, b, weighing, next, property)
-    prove (soil_at(a, weighing, next) == soil_at(a, weighing, depth))
-      == (soil_at(b, weighing, next) == soil_at(b, weighing, depth))
-    prove soil_at(a, weighing, next)?.get(weighing.density)
-      == soil_at(b, weighing, next)?.get(weighing.density)
-  } else {
-    prove soil_at(a, weighing, next)?.get(weighing.density)
-      == soil_at(b, weighing, next)?.get(weighing.density)
-    prove soil_at(b, weighing, next)?.get(property) is none
-    prove density_beside(side, a, weighing, depth)
-      == soil_at(a, weighing, next)?.get(weighing.density)
-    prove density_beside(side, b, weighing, depth)
-      == soil_at(b, weighing, next)?.get(weighing.density)
+  if lacks_density(a, weighing, depth) {
+    same_soil_has_same_density_beside(side, a, b, weighing, property, next_slice(side, depth))
   }
 }

@@ -81,6 +81,10 @@ spec fn row_has_rock(row: [Text], depth: Int, columns: Columns, codes: [Code]) -
   row_holds(row, depth, columns, codes) and is_rock_row(row, columns, codes)
 }
 
+spec fn row_has_soil(row: [Text], depth: Int, columns: Columns, codes: [Code]) -> Bool {
+  row_holds(row, depth, columns, codes) and not is_rock_row(row, columns, codes)
+}
+
 spec fn row_soil(
   row: [Text],
   depth: Int,
@@ -90,6 +94,11 @@ spec fn row_soil(
 ) -> Number? {
   if not row_holds(row, depth, columns, codes) or is_rock_row(row, columns, codes) { return none }
   measurement_in(row, property, columns, codes)
+}
+
+spec fn have_same_ground(a: Pit, b: Pit, depth: Int) -> Bool {
+  is_rock_at(a, depth) == is_rock_at(b, depth)
+    and is_soil_at(a.horizons, a.weighing, depth) == is_soil_at(b.horizons, a.weighing, depth)
 }
 
 proof fn rows_give_slice(
@@ -134,9 +143,17 @@ proof fn rows_give_slice(
   }
 }
 
-proof fn rows_give_rock(pit: Pit, rows: [List<Text>], depth: Int, columns: Columns, codes: [Code]) {
+proof fn rows_give_ground(
+  pit: Pit,
+  rows: [List<Text>],
+  depth: Int,
+  columns: Columns,
+  codes: [Code],
+) {
   require is_pit_of(pit, rows, columns, codes)
   claim laws.is_rock_at(pit, depth) == any row in rows { row_has_rock(row, depth, columns, codes) }
+  claim is_soil_at(pit.horizons, pit.weighing, depth)
+    == any row in rows { row_has_soil(row, depth, columns, codes) }
 
   rows_give_slice(pit, rows, depth, columns, codes)
 }
@@ -162,11 +179,35 @@ proof fn rows_give_soil(
   rows_give_slice(pit, rows, depth, columns, codes)
 }
 
+proof fn no_soil_is_below_bedrock(
+  pit: Pit,
+  rows: [List<Text>],
+  at: Int,
+  top: Depth,
+  columns: Columns,
+  codes: [Code],
+) {
+  require is_pit_of(pit, rows, columns, codes), are_apart(rows, columns)
+  require 0 <= at < rows.size and bottomless_top(rows[at], columns) == top
+  claim every depth: Int {
+    depth < top.units or not is_soil_at(pit.horizons, pit.weighing, depth)
+  } by {
+    rows_give_ground(pit, rows, depth, columns, codes)
+    prove every other in 0..rows.size {
+      depth < top.units or not row_has_soil(rows[other], depth, columns, codes)
+    } by {
+      prove if other < at { not do_overlap(rows[other], rows[at], columns) }
+      prove if other > at { not do_overlap(rows[at], rows[other], columns) }
+    }
+  }
+}
+
 proof fn emptied_row_is_the_same(before: [Text], after: [Text], columns: Columns, codes: [Code]) {
   require is_emptied(before, after, columns, codes)
   claim is_readable(before, columns, codes) == is_readable(after, columns, [])
   claim every depth: Int {
     row_has_rock(before, depth, columns, codes) == row_has_rock(after, depth, columns, [])
+      and row_has_soil(before, depth, columns, codes) == row_has_soil(after, depth, columns, [])
   }
 
   claim every depth: Int {
@@ -205,7 +246,7 @@ proof fn halves_have_same_values(
   claim stones_in(lower, columns, codes) == stones_in(whole, columns, codes)
 }
 
-proof fn halves_have_same_rock(
+proof fn halves_have_same_ground(
   whole: [Text],
   upper: [Text],
   lower: [Text],
@@ -217,7 +258,13 @@ proof fn halves_have_same_rock(
   claim row_has_rock(whole, depth, columns, codes)
     == (row_has_rock(upper, depth, columns, codes) or row_has_rock(lower, depth, columns, codes))
 
-  if is_rock_row(whole, columns, codes) {
+  // Cutting a bedrock row that has no bottom makes a horizon of its upper half.
+  claim (bottomless_top(whole, columns) is some(top) and top.units <= depth)
+    or row_has_soil(whole, depth, columns, codes)
+      == (row_has_soil(upper, depth, columns, codes) or row_has_soil(lower, depth, columns, codes))
+
+  halves_have_same_values(whole, upper, lower, columns, codes)
+  if bottom_of(whole, columns) is not none or is_rock_row(whole, columns, codes) {
     halves_fill_the_whole(whole, upper, lower, depth, columns, codes)
   }
 }

@@ -6,7 +6,8 @@ pub spec fn is_rock_at(pit: Pit, depth: Int) -> Bool {
 }
 
 pub proof fn same_soil_gives_same_results(a: Pit, b: Pit, interval: Interval, property: Str) {
-  require identical(a.weighing, b.weighing), have_same_soil(a.horizons, b.horizons, a.weighing)
+  require identical(a.weighing, b.weighing)
+  require have_same_soil(a.horizons, b.horizons, a.weighing, property)
 
   spec have_same_rock = every depth: Int { is_rock_at(a, depth) == is_rock_at(b, depth) }
   claim average(a, interval, property) == average(b, interval, property)
@@ -81,7 +82,8 @@ proof fn same_soil_gives_same_amount(
   top: Int,
   bottom: Int,
 ) {
-  require identical(a.weighing, b.weighing), have_same_soil(a.horizons, b.horizons, a.weighing)
+  require identical(a.weighing, b.weighing)
+  require have_same_soil(a.horizons, b.horizons, a.weighing, property)
   require amount is not :known
     or every depth in top..bottom { is_rock_at(a, depth) == is_rock_at(b, depth) }
   require top <= bottom
@@ -119,7 +121,8 @@ proof fn last_slice_adds_its_amount(
 }
 
 proof fn same_soil_gives_same_sample(a: Pit, b: Pit, property: Str, depth: Int) {
-  require identical(a.weighing, b.weighing), have_same_soil(a.horizons, b.horizons, a.weighing)
+  require identical(a.weighing, b.weighing)
+  require have_same_soil(a.horizons, b.horizons, a.weighing, property)
 
   spec first = sample_at(a.horizons, a, property, depth)
   spec second = sample_at(b.horizons, b, property, depth)
@@ -127,21 +130,17 @@ proof fn same_soil_gives_same_sample(a: Pit, b: Pit, property: Str, depth: Int) 
   claim first == second or (first is not :measured(_, _) and second is not :measured(_, _))
 
   prove every name: Text {
-    soil_at(a.horizons, a.weighing, depth)?.get(name)
-      == soil_at(b.horizons, a.weighing, depth)?.get(name)
+    if depends_on(property, a.weighing, name) {
+      soil_at(a.horizons, a.weighing, depth)?.get(name)
+        == soil_at(b.horizons, a.weighing, depth)?.get(name)
+    }
   }
 
   if soil_at(a.horizons, a.weighing, depth)?.get(property) is not none
       and horizon_at(a.horizons, depth) is some(x)
       and horizon_at(b.horizons, depth) is some(y) {
     if a.weighing is some(weighing) {
-      filling.same_soil_has_same_density_beside(
-        :above, a.horizons, b.horizons, weighing, depth, property,
-      )
-      filling.same_soil_has_same_density_beside(
-        :below, a.horizons, b.horizons, weighing, depth, property,
-      )
-      prove fill_at(a.horizons, weighing, depth) == fill_at(b.horizons, weighing, depth)
+      filling.same_soil_has_same_fill(a.horizons, b.horizons, weighing, property, depth)
       is_filled_throughout(a, weighing, x, depth)
       is_filled_throughout(b, weighing, y, depth)
     }
