@@ -721,6 +721,41 @@ test "commas separate codes" with scenarios {
   })
 }
 
+test "a named code is no depth, unless it's a number that could be one" with scenarios {
+  input = """
+    pit,top,bottom,clay
+    a,0,10,4
+    a,10,999,6
+    b,-9999,80,4
+    c,0,20,4
+    c,20,-9999.0,-9999
+    d,0,99,5
+    d,99,n.d.,
+    999,0,9999,7
+    """
+
+  expected = """
+    pit,top,bottom,property,mean,coverage
+    c,0,30,clay,4,0.666666
+    c,100,200,clay,,0
+    d,0,30,clay,5,1
+    d,100,200,clay,,0
+    999,0,30,clay,7,1
+    999,100,200,clay,7,1
+
+    """
+
+  with_tool(() => {
+    codes = "--missing -9999 --missing 999 --missing 99 --missing n.d."
+    found = run_command("- --intervals 0-30,100-200 {codes}", input: input)
+    expect found.exit_code == 1 and found.stdout == expected
+    expect found.stderr.lines().map(line => line.trim_prefix("harmonize: pit ")) == [
+      "a is refused: line 3: it has a measurement, but no bottom",
+      `b is refused: line 4: top "-9999" is a code for a missing value`,
+    ]
+  })
+}
+
 // With so few names and depths, generated rows often share a pit, touch and overlap.
 type PitName = west | east | north
 type Top = Int where 0 <= it <= 11
