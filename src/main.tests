@@ -904,6 +904,35 @@ test "a named code gives just what an empty cell would" (lines: Lines) with scen
   })
 }
 
+type Unknown = neither | top | bottom
+type VagueLayers = List<(PitName, Top, Unknown, i8?)> where it.size <= 6
+
+fn vague_text(layers: VagueLayers, unknown_depth: Str) -> Text {
+  var text = "pit,top,bottom,clay\n"
+  for (pit, top, unknown, clay) in layers {
+    depths = match unknown {
+      :neither => "{top},{top + 1}"
+      :top => "{unknown_depth},{top + 1}"
+      :bottom => "{top},{unknown_depth}"
+    }
+
+    text.add("{pit.name},{depths},{clay.map(value => "{value}") else ""}\n")
+  }
+
+  text
+}
+
+test "a coded depth gives just the results that an empty one would" (layers: VagueLayers)
+    with scenarios {
+  code = each("999", "-999.0", "1e20", "n.d.")
+  with_tool(() => {
+    command = "- --intervals -5-0,0-12,100-200"
+    coded = run_command("{command} --missing 999,-999,1e20,n.d.", input: vague_text(layers, code))
+    empty = run_command(command, input: vague_text(layers, ""))
+    expect coded.stdout == empty.stdout and coded.exit_code == empty.exit_code
+  })
+}
+
 table Remark  | cell: Str           | is_ditto: Bool {
   plain       | "roots"             | false
   quoted      | `", as above"`      | false
