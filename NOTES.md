@@ -9,8 +9,8 @@ None.
 3. An interval with no data for a property gets no mean, and one with any data gets a mean. Rock is never data, and a mean by mass needs the horizon's density, measured or filled, and, with `--stones`, its stones.
 4. Coverage is the share of the interval's thickness that had data for that property.
 5. A pit is refused if its horizons overlap, and every offending layer is named. Layers that only touch are fine.
-6. Splitting a horizon or rock into two with the same values never changes a mean, a coverage or a stock, even at a depth with more than 6 decimal places, and even if its density is filled.
-7. A measurement written as a named code gives just the results that an empty cell would.
+6. Splitting a horizon or rock into two with the same values never changes a mean, a coverage or a stock, even at a depth with more than 6 decimal places, and even if its density is filled. A code that counts as an empty top or bottom is no depth to split at.
+7. A measurement written as a named code gives just the results that an empty cell would. So does a top or a bottom, unless the code is a number above -999 and below 999.
 8. Adding an accepted bedrock row to a pit changes none of its means or coverages. Unless it's rock, it changes no stock either.
 9. An interval has a stock exactly when every depth in it has data for the property or is rock.
 10. Stocks add up. Before any rounding, an interval has a stock exactly when both parts of it do, wherever it's cut, and it's their sum.

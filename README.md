@@ -19,7 +19,9 @@ A cell in quotes may span lines, as a spreadsheet's notes do. But if such a cell
 
 A depth in the file may have up to 40 decimal places, and is rounded to 6, with a tie going away from zero. So 83.82000000000001 is 83.82, for overlaps, means and coverage alike. A row whose top is above its bottom as written, but which rounds to no thickness, counts for nothing. Depths in `--intervals` and in the library are never rounded, and may have up to 6 places.
 
-A row for bedrock or an absent layer, such as `R,20,,` or `O,0,0,`, adds to no mean and no coverage. Unless it's rock, as described below, it refuses its pit if it has a measurement of a property that's being averaged. If its bottom equals its top, it overlaps nothing. If its bottom is empty or `NA`, it goes down without end, and overlaps whatever reaches below its top. A pit that has only such rows is printed, with no means and a coverage of 0.
+In the file's top and bottom, a code that you name with `--missing` counts as an empty cell, unless it's a number above -999 and below 999. It's matched before rounding. So with `--missing 999`, a row from 10 to 999 refuses its pit if it has a measurement, and is accepted if it's bedrock. Such a code is no depth, so no horizon can be split at it.
+
+A row for bedrock or an absent layer, such as `R,20,,` or `O,0,0,`, adds to no mean and no coverage. Unless it's rock, as described below, it refuses its pit if it has a measurement of a property that's being averaged. If its bottom equals its top, it overlaps nothing. If its bottom is empty, `NA` or a code, it goes down without end, and overlaps whatever reaches below its top. A pit that has only such rows is printed, with no means and a coverage of 0.
 
     $ tmp/harmonize examples/pits.csv --intervals 0-30,30-40,0-60
     pit,top,bottom,property,mean,coverage
@@ -35,7 +37,7 @@ A row for bedrock or an absent layer, such as `R,20,,` or `O,0,0,`, adds to no m
 |-|-|-|
 | `--intervals LIST` | The intervals, in the same unit as the file's depths | GlobalSoilMap's, in centimeters: `0-5,5-15,15-30,30-60,60-100,100-200` |
 | `--property NAME` | A column to average. Repeat it for more. Use it if the file also has columns of words | All of them |
-| `--missing LIST` | Codes for a missing measurement. Commas separate them, just as repeating the option does. Spaces around a code, and empty codes, are ignored. A code matches the same text, such as `n.d.`, or a number of equal value, so -9999 matches -9999.0. It never applies to a depth or a name | None |
+| `--missing LIST` | Codes for a missing measurement or depth. Commas separate them, just as repeating the option does. Spaces around a code, and empty codes, are ignored. A code matches the same text, such as `n.d.`, or a number of equal value, so -9999 matches -9999.0. It never applies to a name or to `--intervals` | None |
 | `--density NAME` | The column of fine-earth bulk density, in g/cm³, to weight by soil mass | Weight by thickness |
 | `--stones NAME` | The column of stones, in percent by volume. It needs `--density` | No stones |
 | `--stock NAME=UNIT` | A property whose stock to give, in t/ha, and the unit of its measurements: `%`, `g/kg` or `mg/kg`. Repeat it for more. It needs `--density` | None |
@@ -96,6 +98,7 @@ A run of touching horizons that lack a density is filled as one, whatever their 
 - A real note that spans lines is refused as a ditto mark if it begins with a comma or a line break. A quote that's left open before anything else, as in `"roots`, isn't a ditto mark, and can still hide the rows down to the next quote in its column.
 - Where files were joined, a later row counts as headings only if it has the cells pit, top and bottom. Otherwise it's refused as if it were a pit, and the rows below it are read by the first file's headings, even if their columns are in another order.
 - A code such as -9999 is averaged as a number unless you name it with `--missing`. A code can't hold a comma, and one that matches nothing isn't reported.
+- A code that's a number above -999 and below 999 stays a depth, since 0 or 99 may be real.
 - A pit can't be called `NA`. That's how R writes a missing name, so it refuses the file.
 - An overlap of under a millionth can go unseen, since the file's depths are rounded.
 - A stock takes depths as centimeters, and the program can't tell if they aren't. Depths in meters give a stock that's 100 times too small.
@@ -143,14 +146,14 @@ For the command's input, with any text that's valid CSV. A row here is what CSV 
   - a row has the wrong number of cells, a pit name that's empty or `NA`, or a number under an empty heading past the first column, or
   - a later row has the cells pit, top and bottom and no top depth, and differs from the first headings. Other rows of headings don't refuse it (see Limits).
 - Empty rows are ignored. Every other row below the headings goes to the pit that it names, once, and its cells are read by the first row of headings.
-- A depth is the number that was read, rounded to 6 decimal places, with a tie going away from zero.
+- A depth is the number that was read, rounded to 6 decimal places, with a tie going away from zero. An empty cell, `NA` or a code that applies to depths is a missing one.
 - A pit is refused, with at least one reason, exactly when two of its rows overlap or one is faulty. A row is faulty if its top is missing, if a depth that's given can't be read, or if its top is below its bottom as written. Unless it's rock, it's also faulty if a measurement can't be read, if its density or stones are out of range, or if it has a measurement but no bottom or no thickness. One that only rounding leaves with no thickness is never faulty.
 - Otherwise each row that has a thickness becomes one horizon, with that row's rounded depths and its measurements and no others. So does rock with no bottom, which goes down to the deepest depth. An empty cell, `NA` or a named code becomes no measurement.
-- Among a pit's rows, writing a measurement as a named code gives the same means, coverages, stocks and refusal as leaving it empty.
+- Among a pit's rows, writing a measurement as a named code gives the same means, coverages, stocks and refusal as leaving it empty. So does writing a depth as a code that applies to depths.
 - Filling densities doesn't change whether the file or a pit is refused.
 - Choosing other properties to read changes no mean, coverage or stock of one that's chosen both times, if the pit is accepted both times.
 - Adding a bedrock row changes none of a pit's means or coverages, if the pit is still accepted. Unless it's rock, it changes no stock either.
-- Splitting a row into two with the same values changes no mean, coverage or stock, nor whether the pit is refused, at any depth inside it that can be read.
+- Splitting a row into two with the same values changes no mean, coverage or stock, nor whether the pit is refused, at any depth inside it that can be read and isn't such a code.
 
 For its output, once the file has been read, with any `--digits`:
 - Unless the command reports that writing failed, it's the header and then the rows of each pit that wasn't refused, once each. They read back as CSV with the same cells, whatever is in the names.
@@ -161,7 +164,7 @@ The proofs are about runs that finish, and they rely on what Stet's own librarie
 
 ## What's only tested
 
-- Which texts count as a number or a depth, which number each one stands for, and whether a cell's number equals a code's. The proofs take those answers as given.
+- Which texts count as a number or a depth, which number each one stands for, whether a cell's number equals a code's, and which codes apply to depths. The proofs take those answers as given.
 - Which characters count as spaces, and reading a file that has spaces outside a cell's quotes, which isn't valid CSV. Refusing other invalid CSV is only tested too. So is the line that's given for a ditto mark.
 - That a refused pit's reasons are printed, how they're worded, and that they give the line of every faulty row and of no other. So the command's naming of overlapping layers, including those with no bottom, is tested, and only the library's is proved.
 - Which measurements the library names when a pit can't be weighed.

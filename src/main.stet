@@ -125,7 +125,7 @@ fn run(options: Options) -> Outcome {
     return :bad_input
   }
 
-  file = PitFile.read(text, options.properties, weighing) catch e {
+  file = PitFile.read(text, options.properties, weighing, options.codes()) catch e {
     complain("{options.file.text()}: {e}")
     return :bad_input
   }
@@ -172,20 +172,16 @@ fn print_results(file: PitFile, options: Options) -> Outcome {
 }
 
 fn results_text(file: PitFile, name: Str, options: Options) -> Text fails BadPit {
-  claim succeeds == (file.pit(name, options.codes()) succeeds)
+  claim succeeds == (file.pit(name) succeeds)
   claim if succeeds {
     result == report.rows_text(
       name,
-      averages.harmonize(
-        file.pit(name, options.codes()),
-        options.intervals.list,
-        file.properties(),
-      ),
+      averages.harmonize(file.pit(name), options.intervals.list, file.properties()),
       options.layout(),
     )
   }
 
-  pit = file.pit(name, options.codes())
+  pit = file.pit(name)
   rows = averages.harmonize(pit, options.intervals.list, file.properties())
   report.rows_text(name, rows, options.layout())
 }

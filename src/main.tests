@@ -118,7 +118,7 @@ test "two joined files aren't read by the first one's headings" with scenarios {
   })
 }
 
-test "a named code is a missing measurement, but never a missing depth" with scenarios {
+test "a named code is a missing measurement, but a small one is still a depth" with scenarios {
   input = "pit,top,bottom,clay,pH\na,0,10,4,n.d.\na,10,20,-9999,6\na,20,30,-9999.0,7\n"
   expected = """
     pit,top,bottom,property,mean,coverage

@@ -2,13 +2,18 @@
 import unicode
 import ./numbers { Numeral }
 
-// A survey's own mark for a measurement that wasn't made, such as -9999 or n.d.
-pub data Code { spelling: Text, number: Numeral? }
+// A survey's own mark for a value that isn't known, such as -9999 or n.d.
+pub data Code { spelling: Text, number: Numeral?, could_be_depth: Bool }
+
+// A code that's nearer zero than this, such as 0 or 99, may also be a real depth.
+const least_depth_code = 999
 
 // A cell is read without the spaces around it, so a code that kept its own would match nothing.
 pub fn Code.new(text: Str) -> Code {
   spelling = unicode.trim(text)
-  Code { spelling, number: Numeral.read(spelling) }
+  number = Numeral.read(spelling)
+  could_be_depth = number is some(own) and own.is_nearer_zero_than(least_depth_code)
+  Code { spelling, number, could_be_depth }
 }
 
 // Any number of codes, with commas between them.
@@ -26,12 +31,21 @@ pub Codes is Shown, FromText {
 // NA is how R writes an empty cell.
 pub fn is_absent(cell: Str) -> Bool { cell.is_empty() or cell == "NA" }
 
-// This is only for measurements, since a depth or a name may well look like a code.
 pub fn is_unmeasured(cell: Str, codes: [Code]) -> Bool {
-  is_absent(cell) or codes.any(code => code.matches(cell))
+  number = number_to_match(cell, codes)
+  is_absent(cell) or codes.any(code => code.matches(cell, number))
 }
 
-fn Code.matches(self, cell: Str) -> Bool {
-  if cell == @spelling { return true }
-  @number is some(own) and Numeral.read(cell) is some(other) and own.has_value_of(other)
+pub fn is_unknown_depth(cell: Str, codes: [Code]) -> Bool {
+  number = number_to_match(cell, codes)
+  is_absent(cell) or codes.any(code => not code.could_be_depth and code.matches(cell, number))
+}
+
+// Reading a number is slow, so it's done once for all the codes, and only if one needs it.
+fn number_to_match(cell: Str, codes: [Code]) -> Numeral? {
+  if codes.any(code => code.number is not none) { Numeral.read(cell) } else { none }
+}
+
+fn Code.matches(self, cell: Str, number: Numeral?) -> Bool {
+  cell == @spelling or (@number is some(own) and number is some(other) and own.has_value_of(other))
 }

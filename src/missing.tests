@@ -15,3 +15,11 @@ test "a code may have more decimal places than a measurement" {
   expect is_missing_with("1.17549435e-38", "1.175494350E-38")
   expect not is_missing_with("1.17549435e-38", each("1.17549436e-38", "0"))
 }
+
+test "a code is no depth, unless it's a number above -999 and below 999" {
+  far = each("999", "-999", "999.000", "-9.99e2", "1e3", "1e999", "n.d.")
+  expect is_unknown_depth(far, [Code(far)])
+
+  near = each("0", "99", "9.9e2", "-998.9999999", "998.{"9".repeat(50)}", "1e-999")
+  expect not is_unknown_depth(near, [Code(near), Code(far)])
+}

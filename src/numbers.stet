@@ -86,6 +86,12 @@ pub fn Numeral.has_value_of(self, other: Numeral) -> Bool {
   }
 }
 
+// Whether it's above minus the limit and below the limit.
+pub fn Numeral.is_nearer_zero_than(self, limit: Size) -> Bool {
+  magnitude = @digits.abs().mul(power_of_ten(max(@exponent, 0)))
+  magnitude.compare(power_of_ten(max(-@exponent, 0)).mul_int(limit)) < 0
+}
+
 // As in a Decimal, so that a few bytes of input can't ask for a number that fills the memory.
 type Exponent = Int where -999 <= it <= 999
 

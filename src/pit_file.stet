@@ -8,7 +8,7 @@ import ./bedrock { Bottomless }
 import ./depths { Depth, Interval, WrittenDepth, max_depth }
 import ./filling { depends_on, is_below_densities, is_soil_at, soil_at }
 import ./laws { is_rock_at }
-import ./missing { Code, is_absent, is_unmeasured }
+import ./missing { Code, is_absent, is_unknown_depth, is_unmeasured }
 import ./numbers { Number, Numeral }
 import ./pits { Horizon, Pit }
 import ./sheets { DittoMark, has_ditto, is_csv, next_row, rows_in }
@@ -20,7 +20,7 @@ import ./weighing {
 const layout_columns: List<Text> = ["pit", "horizon", "top", "bottom"]
 
 // The cells stay as text until their pit is asked for, which takes much less memory.
-pub type PitFile { columns: Columns, records_by_pit: Map<Text, List<Record>> }
+pub type PitFile { columns: Columns, codes: List<Code>, records_by_pit: Map<Text, List<Record>> }
 
 type Columns {
   pit: Size,
@@ -62,43 +62,47 @@ pub data BadPit { reasons: List<Text> }
 
 // Reads the properties that are chosen, in that order, or all of them if none is. The pits get
 // the weighing, and its properties are read even if they aren't chosen.
-pub fn PitFile.read(text: Str, chosen: [Text] = [], weighing: Weighing? = none) -> PitFile
-    fails csv.ParseError | DittoMark | BadFile {
+pub fn PitFile.read(
+  text: Str,
+  chosen: [Text] = [],
+  weighing: Weighing? = none,
+  codes: [Code] = [],
+) -> PitFile fails csv.ParseError | DittoMark | BadFile {
   spec body = csv.without_bom(text, true)
 
   // No file is refused without cause, and no row is lost, repeated or given to another pit.
   claim if is_csv(body) {
-    succeeds == (not has_ditto(body) and is_usable(rows_in(body), chosen, weighing))
+    succeeds == (not has_ditto(body) and is_usable(rows_in(body), chosen, weighing, codes))
   }
 
-  claim if is_csv(body) and succeeds { result.holds(rows_in(body), chosen, weighing) }
+  claim if is_csv(body) and succeeds { result.holds(rows_in(body), chosen, weighing, codes) }
 
   // Strict CSV has no spaces outside a cell's quotes. Only a file that has some pays for a copy.
-  PitFile.read_strict(text, chosen, weighing) catch csv.ParseError {
+  PitFile.read_strict(text, chosen, weighing, codes) catch csv.ParseError {
     kind: :bare_quote | :text_after_quote | :unclosed_quote,
     ..,
   } {
     trimmed = sheets.trim_around_quotes(text)
-    PitFile.read_strict(trimmed, chosen, weighing) catch csv.ParseError(mistake) {
+    PitFile.read_strict(trimmed, chosen, weighing, codes) catch csv.ParseError(mistake) {
       sheets.check_for_ditto(trimmed, mistake)
       fail mistake
     }
   }
 }
 
-fn PitFile.read_strict(text: Str, chosen: [Text], weighing: Weighing?) -> PitFile
+fn PitFile.read_strict(text: Str, chosen: [Text], weighing: Weighing?, codes: [Code]) -> PitFile
     fails csv.ParseError | DittoMark | BadFile {
   spec body = csv.without_bom(text, true)
   spec rows = rows_in(body)
   claim if is_csv(body) {
-    succeeds == (not has_ditto(body) and is_usable(rows, chosen, weighing))
+    succeeds == (not has_ditto(body) and is_usable(rows, chosen, weighing, codes))
   }
 
   claim if is_csv(body) and fails csv.ParseError { kind, .. } {
     kind is :duplicate_column | :wrong_cell_count
   }
 
-  claim if succeeds { result.holds(rows, chosen, weighing) }
+  claim if succeeds { result.holds(rows, chosen, weighing, codes) }
 
   var reader = csv.reader(text, ',')
   headings = next_row(edit reader) else fail BadFile.missing_column("pit")
@@ -117,7 +121,7 @@ fn PitFile.read_strict(text: Str, chosen: [Text], weighing: Weighing?) -> PitFil
     invariant sheets.is_plain(reader) and if is_csv(body) { is_csv(reader.remaining()) }
     invariant 1 <= done <= rows.size and rows[done..] == rows_in(reader.remaining())
     invariant has_ditto(reader.remaining()) == has_ditto(body)
-    invariant every at in 1..done { fits_under(rows[at], names) }
+    invariant every at in 1..done { fits_under(rows[at], names, codes) }
     invariant are_grouped(records_by_pit, rows[1..done], columns.pit)
 
     prove cells == rows[done]
@@ -126,7 +130,7 @@ fn PitFile.read_strict(text: Str, chosen: [Text], weighing: Weighing?) -> PitFil
     line = reader.line
     if cells.size != names.size { fail csv.ParseError { line, kind: :wrong_cell_count } }
     if is_absent(cells[columns.pit]) { fail BadFile.unnamed_pit(line) }
-    if WrittenDepth.read(cells[columns.top]) is none and are_other_headings(cells, names) {
+    if not gives_a_depth(cells[columns.top], codes) and are_other_headings(cells, names) {
       fail BadFile.other_headings(line)
     }
 
@@ -135,7 +139,7 @@ fn PitFile.read_strict(text: Str, chosen: [Text], weighing: Weighing?) -> PitFil
     records_by_pit.get_or_insert(cells[columns.pit], []).push(Record { line, cells })
   }
 
-  PitFile { columns, records_by_pit }
+  PitFile { columns, codes: copy codes, records_by_pit }
 }
 
 // Any number of columns may have no name.
@@ -147,6 +151,10 @@ fn has_repeat(names: [Text]) -> Bool {
   }
 
   false
+}
+
+fn gives_a_depth(cell: Str, codes: [Code]) -> Bool {
+  not is_unknown_depth(cell, codes) and WrittenDepth.read(cell) is not none
 }
 
 // Where two files were joined, the second one's rows would be read by the wrong headings. It may
@@ -233,26 +241,26 @@ pub fn PitFile.pit_names(self) -> List<Text> {
 }
 
 // The name has to be one of `pit_names`.
-pub fn PitFile.pit(self, name: Str, codes: [Code] = []) -> Pit fails BadPit {
+pub fn PitFile.pit(self, name: Str) -> Pit fails BadPit {
   spec rows = @rows_of(name)
 
   // Each row that has a thickness becomes a horizon, and so does rock with no bottom, or else the
   // pit is refused with a reason.
-  claim succeeds == make_a_pit(rows, @columns, codes)
+  claim succeeds == make_a_pit(rows, @columns, @codes)
   claim if fails BadPit { reasons } { reasons.size > 0 }
-  claim if succeeds { is_pit_of(result, rows, @columns, codes) }
+  claim if succeeds { is_pit_of(result, rows, @columns, @codes) }
 
   records = @records_by_pit.get(name) else panic("the file has a pit of this name")
   var horizons = List<Horizon>(), bottomless = List<Bottomless>(), reasons = List<Text>()
   var deep_rock = List<Horizon>()
   for at, record in records {
     invariant reasons.is_empty()
-      == every done in 0..at { is_readable(records[done].cells, @columns, codes) }
-    invariant if reasons.is_empty() { are_horizons_of(horizons, rows[..at], @columns, codes) }
-    invariant if reasons.is_empty() { are_bottomless_in(bottomless, rows[..at], @columns) }
-    invariant if reasons.is_empty() { are_deep_rock_of(deep_rock, rows[..at], @columns, codes) }
+      == every done in 0..at { is_readable(records[done].cells, @columns, @codes) }
+    invariant if reasons.is_empty() { are_horizons_of(horizons, rows[..at], @columns, @codes) }
+    invariant if reasons.is_empty() { are_bottomless_in(bottomless, rows[..at], @columns, @codes) }
+    invariant if reasons.is_empty() { are_deep_rock_of(deep_rock, rows[..at], @columns, @codes) }
 
-    match record.layer(@columns, codes, edit reasons) {
+    match record.layer(@columns, @codes, edit reasons) {
       :horizon(horizon) => horizons.push(horizon)
       :bottomless(row, rock) => {
         bottomless.push(row)
@@ -263,10 +271,10 @@ pub fn PitFile.pit(self, name: Str, codes: [Code] = []) -> Pit fails BadPit {
   }
 
   // Without these steps, the claim about refusals needs a long search.
-  prove reasons.is_empty() == every row in rows { is_readable(row, @columns, codes) }
+  prove reasons.is_empty() == every row in rows { is_readable(row, @columns, @codes) }
   spec thick = horizons
   proof if reasons.is_empty() {
-    layers_overlap_as_rows_do(horizons, bottomless, rows, @columns, codes)
+    layers_overlap_as_rows_do(horizons, bottomless, rows, @columns, @codes)
   }
 
   reasons.append(bedrock.overlaps(bottomless, horizons))
@@ -279,7 +287,7 @@ pub fn PitFile.pit(self, name: Str, codes: [Code] = []) -> Pit fails BadPit {
 
   if not reasons.is_empty() { fail BadPit { reasons } }
   prove pits.are_apart(thick)
-  prove make_a_pit(rows, @columns, codes)
+  prove make_a_pit(rows, @columns, @codes)
   some(weighing) = @columns.weighing else return pit
   pit.weighed(weighing) catch _ { panic("a row that's out of range gives a reason") }
 }
@@ -295,7 +303,7 @@ fn Record.layer(self, columns: Columns, codes: [Code], edit reasons: List<Text>)
   claim if is_readable(@cells, columns, codes) { is_layer_of(result, @cells, columns, codes) }
 
   name = @horizon_name(columns)
-  extent = @extent(columns) catch mistake {
+  extent = @extent(columns, codes) catch mistake {
     reasons.push("{name}: {mistake}")
     return :nothing
   }
@@ -410,9 +418,12 @@ type Extent =
   | flat               // its bottom is its top
   | sliver             // it has a thickness as written, but none once it's rounded
 
-fn Record.extent(self, columns: Columns) -> Extent fails Mistake {
-  top = depth_in("top", @cells[columns.top])
-  if is_absent(@cells[columns.bottom]) { return :below(top.rounded) }
+fn Record.extent(self, columns: Columns, codes: [Code]) -> Extent fails Mistake {
+  top_cell = @cells[columns.top]
+  if is_absent(top_cell) { fail :bad_depth("top", top_cell) }
+  if is_unknown_depth(top_cell, codes) { fail :coded_top(top_cell) }
+  top = depth_in("top", top_cell)
+  if is_unknown_depth(@cells[columns.bottom], codes) { return :below(top.rounded) }
   bottom = depth_in("bottom", @cells[columns.bottom])
   if Interval.between(top.rounded, bottom.rounded) is some(interval) { return :between(interval) }
 
@@ -428,6 +439,7 @@ fn depth_in(column: Str, cell: Str) -> WrittenDepth fails Mistake {
 type Mistake =
   | bad_depth(column: Text, cell: Text)
   | bad_number(column: Text, cell: Text)
+  | coded_top(cell: Text)
   | no_thickness
   | no_bottom
 
@@ -437,6 +449,7 @@ Mistake is Shown {
       :bad_depth(column, cell) => "{column} \"{cell}\" isn't a number of up to {numbers.places} decimal places, within {max_depth.with_commas()} of 0"
       :bad_number(column, cell) =>
         "{column} \"{cell}\" isn't NA or a number of up to {numbers.places} decimal places"
+      :coded_top(cell) => "top \"{cell}\" is a code for a missing value"
       :no_thickness => "the top isn't above the bottom"
       :no_bottom => "it has a measurement, but no bottom"
     }

@@ -1,8 +1,8 @@
 import random
 
 // Describes each of a pit's horizons, or else gives the reasons why it's refused.
-fn described(text: Str, name: Str, weighing: Weighing? = none) -> List<Text> {
-  file = PitFile.read(text, [], weighing)
+fn described(text: Str, name: Str, weighing: Weighing? = none, codes: [Code] = []) -> List<Text> {
+  file = PitFile.read(text, [], weighing, codes)
   pit = file.pit(name) catch refusal { return refusal.reasons }
   pit.horizons.map(horizon => {
     values = horizon.measurements.map((property, value) => " {property}={value}")
@@ -271,10 +271,37 @@ test "rock needs good depths, and nothing less than 100 is rock" {
 test "stones of 100 aren't rock if that's a code, or if they aren't named as the stones" {
   text = "pit,top,bottom,bd,stones\np,0,10,2650,100\n"
   codes = [Code("100")]
-  expect PitFile.read(text, [], Weighing("bd", "stones")).pit("p", codes) fails BadPit { .. }
+  expect PitFile.read(text, [], Weighing("bd", "stones"), codes).pit("p") fails BadPit { .. }
   expect PitFile.read(text, [], Weighing("bd")).pit("p") fails BadPit { .. }
 }
 
 test "a row that rounds to no thickness isn't weighed" {
   expect weighed_rows("p,5,5.0000004,2,1400,101\n").is_empty()
+}
+
+fn coded_rows(rows: Str) -> List<Text> {
+  described("pit,top,bottom,bd,stones\n{rows}", "p", Weighing("bd", "stones"), [Code("999")])
+}
+
+test "a depth is matched with the codes before it's rounded" {
+  expect coded_rows("p,0,{each("999.0000001", "998.9999999")},1,\n") == ["line 2 (0-999) bd=1"]
+}
+
+test "a row with a coded bottom goes down without end" {
+  expect coded_rows("p,10,999,,100\n") == ["line 2 (10-1000000000000) stones=100"]
+  expect coded_rows("p,10,999,,\np,1000,1010,1,\n")
+    == ["line 3 (1000-1010) overlaps line 2 (10 and below)"]
+}
+
+test "a horizon may reach past a code, but can't be split at it" {
+  expect coded_rows("p,0,1000,1,\n") == ["line 2 (0-1000) bd=1"]
+  expect coded_rows("p,0,999,1,\np,999,1000,1,\n") == [
+    "line 2: it has a measurement, but no bottom",
+    `line 3: top "999" is a code for a missing value`,
+  ]
+}
+
+test "a code under top doesn't hide a second row of headings" {
+  text = "pit,top,bottom,999\npit,999,top,bottom\n"
+  expect PitFile.read(text, codes: [Code("999")]) fails BadFile.other_headings(2)
 }

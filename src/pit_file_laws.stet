@@ -3,14 +3,18 @@
 // `is_pit_of` them. So `a` and `b` stand for what it returns before and after each edit.
 part of pit_file
 
-// Whether `after` is `before` with each missing measurement, however it's written, left empty.
+// Whether `after` is `before` with each missing value, however it's written, left empty.
 spec fn is_emptied(before: [Text], after: [Text], columns: Columns, codes: [Code]) -> Bool {
-  cell_at(after, columns.top) == cell_at(before, columns.top)
-    and cell_at(after, columns.bottom) == cell_at(before, columns.bottom)
+  cell_at(after, columns.top) == emptied_depth(cell_at(before, columns.top), codes)
+    and cell_at(after, columns.bottom) == emptied_depth(cell_at(before, columns.bottom), codes)
     and every _, at in columns.properties {
       cell = cell_at(before, at)
       cell_at(after, at) == if is_missing(cell, codes) { "" } else { cell }
     }
+}
+
+spec fn emptied_depth(cell: Str, codes: [Code]) -> Str {
+  if is_missing_depth(cell, codes) { "" } else { cell }
 }
 
 pub proof fn a_code_is_an_empty_cell(
@@ -33,12 +37,13 @@ pub proof fn a_code_is_an_empty_cell(
 
   prove every at, row in before {
     is_readable(row, columns, codes) == is_readable(after[at], columns, [])
-      and depths_of(row, columns) == depths_of(after[at], columns)
-      and bottomless_top(row, columns) == bottomless_top(after[at], columns)
+      and depths_of(row, columns, codes) == depths_of(after[at], columns, [])
+      and bottomless_top(row, columns, codes) == bottomless_top(after[at], columns, [])
   } by {
     emptied_row_is_the_same(row, after[at], columns, codes)
   }
 
+  same_depths_overlap_alike(before, columns, codes, after, columns, [])
   if is_pit_of(a, before, columns, codes) and is_pit_of(b, after, columns, []) {
     prove every depth: Int {
       every name: Text {
@@ -113,21 +118,36 @@ pub proof fn bedrock_changes_no_average(
 }
 
 // Whether `after` is `before` with the row at `at` cut in two.
-spec fn is_split(before: [List<Text>], after: [List<Text>], at: Int, columns: Columns) -> Bool {
+spec fn is_split(
+  before: [List<Text>],
+  after: [List<Text>],
+  at: Int,
+  columns: Columns,
+  codes: [Code],
+) -> Bool {
   0 <= at < before.size
     and after.size == before.size + 1
     and after == before[..at] + [after[at], after[at + 1]] + before[at + 1..]
-    and are_halves(before[at], after[at], after[at + 1], columns)
+    and are_halves(before[at], after[at], after[at + 1], columns, codes)
 }
 
-// Whether `upper` and `lower` are `whole`, cut at any depth that's inside it as written.
-spec fn are_halves(whole: [Text], upper: [Text], lower: [Text], columns: Columns) -> Bool {
-  top = top_of(whole, columns) else return false
-  cut = bottom_of(upper, columns) else return false
+// Whether `upper` and `lower` are `whole`, cut at any depth that's inside it as written. A code
+// is no depth.
+spec fn are_halves(
+  whole: [Text],
+  upper: [Text],
+  lower: [Text],
+  columns: Columns,
+  codes: [Code],
+) -> Bool {
+  top = top_of(whole, columns, codes) else return false
+  cut = bottom_of(upper, columns, codes) else return false
   top.number.exact() < cut.number.exact()
-    and if bottom_of(whole, columns) is some(bottom) { cut.number.exact() < bottom.number.exact() }
-    and top_of(upper, columns) == top
-    and top_of(lower, columns) == cut
+    and if bottom_of(whole, columns, codes) is some(bottom) {
+      cut.number.exact() < bottom.number.exact()
+    }
+    and top_of(upper, columns, codes) == top
+    and top_of(lower, columns, codes) == cut
     and cell_at(lower, columns.bottom) == cell_at(whole, columns.bottom)
     and every _, at in columns.properties {
       cell_at(upper, at) == cell_at(whole, at) and cell_at(lower, at) == cell_at(whole, at)
@@ -141,31 +161,29 @@ pub proof fn splitting_a_row_changes_no_refusal(
   columns: Columns,
   codes: [Code],
 ) {
-  require is_split(before, after, at, columns)
+  require is_split(before, after, at, columns, codes)
   claim make_a_pit(after, columns, codes) == make_a_pit(before, columns, codes)
 
   whole = before[at]
   upper = after[at]
   lower = after[at + 1]
   halves_are_readable(whole, upper, lower, columns, codes)
+  other_rows_stay_readable(before, after, at, columns, codes)
   prove every i in 0..at { after[i] == before[i] }
   prove every i in at + 1..before.size { after[i + 1] == before[i] }
   prove every i in at + 2..after.size { after[i] == before[i - 1] }
   if is_readable(whole, columns, codes) {
     halves_overlap(whole, upper, lower, whole, columns, codes)
     prove every other in before {
-      do_overlap(whole, other, columns)
-          == (do_overlap(upper, other, columns) or do_overlap(lower, other, columns))
-        and do_overlap(other, whole, columns)
-          == (do_overlap(other, upper, columns) or do_overlap(other, lower, columns))
+      do_overlap(whole, other, columns, codes)
+          == (do_overlap(upper, other, columns, codes) or do_overlap(lower, other, columns, codes))
+        and do_overlap(other, whole, columns, codes)
+          == (do_overlap(other, upper, columns, codes) or do_overlap(other, lower, columns, codes))
     } by {
       halves_overlap(whole, upper, lower, other, columns, codes)
     }
 
-    prove are_apart(after, columns) == are_apart(before, columns)
-    prove if every row in after { is_readable(row, columns, codes) } {
-      every i in 0..before.size { is_readable(before[i], columns, codes) }
-    }
+    prove are_apart(after, columns, codes) == are_apart(before, columns, codes)
   }
 }
 
@@ -180,7 +198,7 @@ pub proof fn splitting_a_row_changes_no_result(
   interval: Interval,
   property: Str,
 ) {
-  require is_split(before, after, at, columns) and make_a_pit(before, columns, codes)
+  require is_split(before, after, at, columns, codes) and make_a_pit(before, columns, codes)
   require is_pit_of(a, before, columns, codes)
   require is_pit_of(b, after, columns, codes)
   claim average(a, interval, property) == average(b, interval, property)
@@ -200,7 +218,7 @@ pub proof fn splitting_a_row_changes_no_result(
     halves_have_same_soil(before[at], after[at], after[at + 1], depth, name, columns, codes)
   }
 
-  if bottomless_top(before[at], columns) is some(top) {
+  if bottomless_top(before[at], columns, codes) is some(top) {
     no_soil_is_below_bedrock(a, before, at, top, columns, codes)
     prove every depth: Int {
       depth < top.units or is_below_densities(a.horizons, a.weighing, depth)
@@ -280,9 +298,10 @@ pub proof fn filling_refuses_no_file(
   chosen: [Text],
   a: Weighing,
   b: Weighing,
+  codes: [Code],
 ) {
   require laws.weigh_alike(a, b)
-  claim is_usable(rows, chosen, a) == is_usable(rows, chosen, b)
+  claim is_usable(rows, chosen, a, codes) == is_usable(rows, chosen, b, codes)
 }
 
 pub proof fn filling_refuses_no_pit(rows: [List<Text>], a: Columns, b: Columns, codes: [Code]) {
@@ -290,10 +309,8 @@ pub proof fn filling_refuses_no_pit(rows: [List<Text>], a: Columns, b: Columns, 
   require a.top == b.top, a.bottom == b.bottom, a.properties == b.properties
   claim make_a_pit(rows, a, codes) == make_a_pit(rows, b, codes)
 
+  same_depths_overlap_alike(rows, a, codes, rows, b, codes)
   prove every row in rows { is_readable(row, a, codes) == is_readable(row, b, codes) } by {
-    prove stones_in(row, a, codes) == stones_in(row, b, codes)
-    prove density_in(row, a, codes) == density_in(row, b, codes)
-    prove has_readable_cells(row, a, codes) == has_readable_cells(row, b, codes)
-    prove is_all_missing(row, a, codes) == is_all_missing(row, b, codes)
+    filling_refuses_no_row(row, a, b, codes)
   }
 }

@@ -5,20 +5,25 @@ part of pit_file
 // A row is its cells, as `sheets.rows_in` gives them. The first row has the headings.
 
 // Whether the file has none of the mistakes that refuse all of it.
-spec fn is_usable(rows: [List<List<u8>>], chosen: [Text], weighing: Weighing?) -> Bool {
+spec fn is_usable(
+  rows: [List<List<u8>>],
+  chosen: [Text],
+  weighing: Weighing?,
+  codes: [Code],
+) -> Bool {
   headings = rows.first() else return false
   names = names_in(headings)
   are_distinct(names)
     and has_columns(names, chosen, weighing)
-    and every at in 1..rows.size { fits_under(rows[at], names) }
+    and every at in 1..rows.size { fits_under(rows[at], names, codes) }
 }
 
-spec fn fits_under(row: [List<u8>], names: [List<u8>]) -> Bool {
+spec fn fits_under(row: [List<u8>], names: [List<u8>], codes: [Code]) -> Bool {
   row.size == names.size
     and names.find("pit") is some(pit)
     and not is_blank(row[pit])
     and names.find("top") is some(top)
-    and if not is_depth(row[top]) { not gives_other_names(row, names) }
+    and if not is_depth(row[top], codes) { not gives_other_names(row, names) }
     and not hides_a_number(row, names)
 }
 
@@ -40,14 +45,24 @@ spec fn as_headings(row: [List<u8>]) -> [List<u8>] {
   row.map(cell => sheets.trimmed(csv.without_bom(cell, true)))
 }
 
-spec fn is_depth(cell: [u8]) -> Bool { is_text(cell) and WrittenDepth.read(cell) is not none }
+spec fn is_depth(cell: [u8], codes: [Code]) -> Bool {
+  is_text(cell) and depth_from(cell, codes) is not none
+}
+
 spec fn is_number(cell: [u8]) -> Bool { is_text(cell) and Numeral.read(cell) is not none }
 
 // Every cell is text. The test is only there for the prover.
 spec fn is_text(cell: [u8]) -> Bool { is_utf8(cell) and cell.size <= Size.max_items() }
 
-spec fn PitFile.holds(self, rows: [List<List<u8>>], chosen: [Text], weighing: Weighing?) -> Bool {
+spec fn PitFile.holds(
+  self,
+  rows: [List<List<u8>>],
+  chosen: [Text],
+  weighing: Weighing?,
+  codes: [Code],
+) -> Bool {
   rows.size > 0
+    and identical(@codes, codes)
     and @columns.are_found_in(names_in(rows[0]), chosen, weighing)
     and are_grouped(@records_by_pit, rows[1..], @columns.pit)
 }
@@ -127,31 +142,32 @@ spec fn PitFile.rows_of(self, name: Str) -> [List<Text>] {
 
 // Whether every row can be read, and no two overlap.
 spec fn make_a_pit(rows: [List<Text>], columns: Columns, codes: [Code]) -> Bool {
-  are_apart(rows, columns) and every row in rows { is_readable(row, columns, codes) }
+  are_apart(rows, columns, codes) and every row in rows { is_readable(row, columns, codes) }
 }
 
-spec fn are_apart(rows: [List<Text>], columns: Columns) -> Bool {
+spec fn are_apart(rows: [List<Text>], columns: Columns, codes: [Code]) -> Bool {
   every j in 0..rows.size {
-    every i in 0..j { not do_overlap(rows[i], rows[j], columns) }
+    every i in 0..j { not do_overlap(rows[i], rows[j], columns, codes) }
   }
 }
 
-spec fn do_overlap(a: [Text], b: [Text], columns: Columns) -> Bool {
-  if bottomless_top(a, columns) is some(top) { return reaches_below(b, top, columns) }
-  if bottomless_top(b, columns) is some(top) { return reaches_below(a, top, columns) }
-  depths_of(a, columns) is some(x)
-    and depths_of(b, columns) is some(y)
+spec fn do_overlap(a: [Text], b: [Text], columns: Columns, codes: [Code]) -> Bool {
+  if bottomless_top(a, columns, codes) is some(top) { return reaches_below(b, top, columns, codes) }
+  if bottomless_top(b, columns, codes) is some(top) { return reaches_below(a, top, columns, codes) }
+  depths_of(a, columns, codes) is some(x)
+    and depths_of(b, columns, codes) is some(y)
     and max(x.top, y.top) < min(x.bottom, y.bottom)
 }
 
-spec fn reaches_below(row: [Text], depth: Depth, columns: Columns) -> Bool {
-  bottomless_top(row, columns) is not none
-    or (depths_of(row, columns) is some(own) and own.bottom > depth)
+spec fn reaches_below(row: [Text], depth: Depth, columns: Columns, codes: [Code]) -> Bool {
+  bottomless_top(row, columns, codes) is not none
+    or (depths_of(row, columns, codes) is some(own) and own.bottom > depth)
 }
 
 spec fn is_readable(row: [Text], columns: Columns, codes: [Code]) -> Bool {
-  if is_bedrock(row, columns, codes) or is_sliver(row, columns) { return true }
-  depths_of(row, columns) is not none and has_good_cells(row, columns, codes)
+  opaque
+  if is_bedrock(row, columns, codes) or is_sliver(row, columns, codes) { return true }
+  depths_of(row, columns, codes) is not none and has_good_cells(row, columns, codes)
 }
 
 spec fn has_good_cells(row: [Text], columns: Columns, codes: [Code]) -> Bool {
@@ -180,10 +196,11 @@ spec fn has_readable_cells(row: [Text], columns: Columns, codes: [Code]) -> Bool
 
 // Whether the row has a top, no bottom or no thickness, and is rock or has no measurement.
 spec fn is_bedrock(row: [Text], columns: Columns, codes: [Code]) -> Bool {
-  top = top_of(row, columns) else return false
-  is_flat = bottom_of(row, columns) is some(bottom) and bottom.number.exact() == top.number.exact()
+  top = top_of(row, columns, codes) else return false
+  is_flat =
+    bottom_of(row, columns, codes) is some(bottom) and bottom.number.exact() == top.number.exact()
 
-  (is_flat or is_blank(cell_at(row, columns.bottom)))
+  (is_flat or is_missing_depth(cell_at(row, columns.bottom), codes))
     and (is_rock_row(row, columns, codes) or is_all_missing(row, columns, codes))
 }
 
@@ -192,15 +209,15 @@ spec fn is_all_missing(row: [Text], columns: Columns, codes: [Code]) -> Bool {
 }
 
 // Whether the row's top is above its bottom as written, but not once they're rounded.
-spec fn is_sliver(row: [Text], columns: Columns) -> Bool {
-  top_of(row, columns) is some(top)
-    and bottom_of(row, columns) is some(bottom)
+spec fn is_sliver(row: [Text], columns: Columns, codes: [Code]) -> Bool {
+  top_of(row, columns, codes) is some(top)
+    and bottom_of(row, columns, codes) is some(bottom)
     and top.number.exact() < bottom.number.exact()
     and top.rounded == bottom.rounded
 }
 
 spec fn is_pit_of(pit: Pit, rows: [List<Text>], columns: Columns, codes: [Code]) -> Bool {
-  thick = rows.filter(row => depths_of(row, columns) is not none).size
+  thick = rows.filter(row => depths_of(row, columns, codes) is not none).size
   identical(pit.weighing, columns.weighing)
     and thick <= pit.horizons.size
     and are_horizons_of(pit.horizons[..thick], rows, columns, codes)
@@ -214,7 +231,7 @@ spec fn are_horizons_of(
   columns: Columns,
   codes: [Code],
 ) -> Bool {
-  thick = rows.filter(row => depths_of(row, columns) is not none)
+  thick = rows.filter(row => depths_of(row, columns, codes) is not none)
   horizons.size == thick.size
     and every at, row in thick { is_horizon_of(horizons[at], row, columns, codes) }
 }
@@ -231,25 +248,32 @@ spec fn are_deep_rock_of(
     and every at, row in deep { is_deep_rock_of(horizons[at], row, columns, codes) }
 }
 
-spec fn are_bottomless_in(found: [Bottomless], rows: [List<Text>], columns: Columns) -> Bool {
-  own = rows.filter(row => bottomless_top(row, columns) is not none)
-  found.size == own.size and every at, row in own { bottomless_top(row, columns) == found[at].top }
+spec fn are_bottomless_in(
+  found: [Bottomless],
+  rows: [List<Text>],
+  columns: Columns,
+  codes: [Code],
+) -> Bool {
+  own = rows.filter(row => bottomless_top(row, columns, codes) is not none)
+  found.size == own.size
+    and every at, row in own { bottomless_top(row, columns, codes) == found[at].top }
 }
 
 spec fn is_layer_of(layer: Layer, row: [Text], columns: Columns, codes: [Code]) -> Bool {
   match layer {
     :horizon(horizon) => is_horizon_of(horizon, row, columns, codes)
-    :bottomless(own, rock) => bottomless_top(row, columns) == own.top and match rock {
+    :bottomless(own, rock) => bottomless_top(row, columns, codes) == own.top and match rock {
       some(horizon) => is_deep_rock_of(horizon, row, columns, codes)
       none => deep_rock_in(row, columns, codes) is none
     }
-    :nothing => depths_of(row, columns) is none and bottomless_top(row, columns) is none
+    :nothing =>
+      depths_of(row, columns, codes) is none and bottomless_top(row, columns, codes) is none
   }
 }
 
 // Whether the horizon has the row's depths and measurements, and no others.
 spec fn is_horizon_of(horizon: Horizon, row: [Text], columns: Columns, codes: [Code]) -> Bool {
-  depths_of(row, columns) == horizon.depths and has_values_of(horizon, row, columns, codes)
+  depths_of(row, columns, codes) == horizon.depths and has_values_of(horizon, row, columns, codes)
 }
 
 spec fn is_deep_rock_of(horizon: Horizon, row: [Text], columns: Columns, codes: [Code]) -> Bool {
@@ -268,15 +292,15 @@ spec fn measurement_in(row: [Text], property: Str, columns: Columns, codes: [Cod
   if is_missing(cell, codes) { none } else { Number.read(cell) }
 }
 
-spec fn depths_of(row: [Text], columns: Columns) -> Interval? {
-  top = (try top_of(row, columns)).rounded
-  bottom = (try bottom_of(row, columns)).rounded
+spec fn depths_of(row: [Text], columns: Columns, codes: [Code]) -> Interval? {
+  top = (try top_of(row, columns, codes)).rounded
+  bottom = (try bottom_of(row, columns, codes)).rounded
   if top < bottom { Interval { top, bottom } } else { none }
 }
 
 // The depths that a row of rock with no bottom fills. No interval reaches below them.
 spec fn deep_rock_in(row: [Text], columns: Columns, codes: [Code]) -> Interval? {
-  top = try bottomless_top(row, columns)
+  top = try bottomless_top(row, columns, codes)
   if is_rock_row(row, columns, codes) and top < max_depth {
     Interval { top, bottom: max_depth }
   } else {
@@ -284,17 +308,24 @@ spec fn deep_rock_in(row: [Text], columns: Columns, codes: [Code]) -> Interval? 
   }
 }
 
-spec fn bottomless_top(row: [Text], columns: Columns) -> Depth? {
-  if is_blank(cell_at(row, columns.bottom)) { top_of(row, columns)?.rounded } else { none }
+spec fn bottomless_top(row: [Text], columns: Columns, codes: [Code]) -> Depth? {
+  if is_missing_depth(cell_at(row, columns.bottom), codes) {
+    top_of(row, columns, codes)?.rounded
+  } else {
+    none
+  }
 }
 
-spec fn top_of(row: [Text], columns: Columns) -> WrittenDepth? {
-  WrittenDepth.read(cell_at(row, columns.top))
+spec fn top_of(row: [Text], columns: Columns, codes: [Code]) -> WrittenDepth? {
+  depth_from(cell_at(row, columns.top), codes)
 }
 
-spec fn bottom_of(row: [Text], columns: Columns) -> WrittenDepth? {
-  cell = cell_at(row, columns.bottom)
-  if is_blank(cell) { none } else { WrittenDepth.read(cell) }
+spec fn bottom_of(row: [Text], columns: Columns, codes: [Code]) -> WrittenDepth? {
+  depth_from(cell_at(row, columns.bottom), codes)
+}
+
+spec fn depth_from(cell: Str, codes: [Code]) -> WrittenDepth? {
+  if is_missing_depth(cell, codes) { none } else { WrittenDepth.read(cell) }
 }
 
 // The test of its size is only there for the prover.
@@ -303,8 +334,14 @@ spec fn cell_at(row: [Text], at: Int) -> Str {
 }
 
 spec fn is_missing(cell: Str, codes: [Code]) -> Bool {
-  is_blank(cell) or any code in codes {
-    cell == code.spelling
-      or (code.number is some(a) and Numeral.read(cell) is some(b) and a.has_value_of(b))
-  }
+  is_blank(cell) or any code in codes { is_written_as(cell, code) }
+}
+
+spec fn is_missing_depth(cell: Str, codes: [Code]) -> Bool {
+  is_blank(cell) or any code in codes { not code.could_be_depth and is_written_as(cell, code) }
+}
+
+spec fn is_written_as(cell: Str, code: Code) -> Bool {
+  cell == code.spelling
+    or (code.number is some(a) and Numeral.read(cell) is some(b) and a.has_value_of(b))
 }
