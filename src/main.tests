@@ -756,6 +756,40 @@ test "a named code is no depth, unless it's a number that could be one" with sce
   })
 }
 
+test "an impossible measurement refuses its pit, if its stock is asked for" with scenarios {
+  input = """
+    pit,top,bottom,soc,N,d13C,bd,stones
+    a,0,10,380,1,-27,1,0
+    b,0,10,2,1,-27,1,0
+    b,10,20,-9999,1,-27,,0
+    c,0,10,100,1000,-27,1,0
+    d,0,10,0,-99,-25,1,0
+    d,10,,-9999,,,,100
+    e,0,10,2,1000.1,-27,1,0
+    """
+
+  expected = """
+    {stock_header}c,0,10,soc,100,1,1000
+    c,0,10,N,1000,1,1000
+    c,0,10,d13C,-27,1,
+    d,0,10,soc,0,1,0
+    d,0,10,N,,0,
+    d,0,10,d13C,-25,1,
+
+    """
+
+  with_tool(() => {
+    options = "--intervals 0-10 --property soc --property N --property d13C --missing -99"
+    found = run_command("- {options} {by_mass} --stock soc=% --stock N=g/kg", input: input)
+    expect found.exit_code == 1 and found.stdout == expected
+    expect found.stderr.lines().map(line => line.trim_prefix("harmonize: pit ")) == [
+      "a is refused: line 2: soc 380 isn't from 0 to 100 %",
+      "b is refused: line 4: soc -9999 isn't from 0 to 100 %",
+      "e is refused: line 8: N 1000.1 isn't from 0 to 1,000 g/kg",
+    ]
+  })
+}
+
 // With so few names and depths, generated rows often share a pit, touch and overlap.
 type PitName = west | east | north
 type Top = Int where 0 <= it <= 11
