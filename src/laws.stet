@@ -6,7 +6,7 @@ import ./averages {
   Amount, Row, amount_in_horizons, amount_in_layer, amount_in_pit, average, sample_of, stock,
   stock_unit, thickness_between,
 }
-import ./depths { Interval }
+import ./depths { Distance, Interval }
 import ./filling {
   depends_on, fill_at, have_same_soil, holds, horizon_at, is_found_at, is_rock, is_source, soil_at,
 }
@@ -301,6 +301,14 @@ pub proof fn a_stock_needs_every_depth(pit: Pit, interval: Interval, property: S
     == (stock_unit(pit, property) is not none and has_no_gap(:known, pit, interval, property))
 
   thickness_counts_slices(:known, pit.horizons, pit, interval, property)
+}
+
+pub proof fn a_stock_is_part_of_its_fine_earth(pit: Pit, interval: Interval, property: Str) {
+  // Density × percent of fine earth × thickness is already in t/ha, with the places of all three.
+  spec fine_earth = amount_in_pit(:weight, pit, interval, property)
+  claim if stock(pit, interval, property) is some(tonnes) {
+    0 <= tonnes.exact() * pow10(numbers.places + Distance.places) <= fine_earth
+  }
 }
 
 pub spec fn is_cut(whole: Interval, upper: Interval, lower: Interval) -> Bool {
