@@ -1,7 +1,7 @@
 # Notes
 
 ## Open questions about the spec
-None.
+- **Does rule 15 cover a printed stock's last digit?** It's taken to be about the exact stock, since the ticket leaves printing as it is. So 100% of 999.9996 t/ha of fine earth prints as 1000. Rounding stocks down would prevent that, but would change the last digit of many others.
 
 ## Rules that must always hold
 1. An average weights each horizon by how much of its thickness lies inside the interval. With `--density`, it weights it by its mass of fine earth there, except in the means of the density and the stones themselves.
@@ -18,11 +18,12 @@ None.
 12. `--fill-density` changes no pit's refusal, and no mean or coverage of the density or the stones.
 13. A bare ditto mark never hides a row, or gives one pit another's measurement.
 14. Leaving other columns out with `--property` changes no mean, coverage or stock of a pit that's accepted either way.
+15. A stock is never negative, nor more than the mass of fine earth that holds it.
 
 ## Other rules
 - A depth may be negative, for litter above the mineral surface. Once it's rounded, it has to be within 10^12 of 0. A refusal shows the rounded depths of layers that overlap.
 - A measurement has up to 40 decimal places and 5,000 digits, and may have an exponent from -999 to 999.
-- A measurement is never rounded or guessed at. A depth or a measurement that can't be read, such as `<0.1`, refuses its pit, unless it's a measurement in rock, or in a row that only rounding leaves with no thickness. Nor is a density or a figure for stones checked for its range in such a row.
+- A measurement is never rounded or guessed at. A depth or a measurement that can't be read, such as `<0.1`, refuses its pit, unless it's a measurement in rock, or in a row that only rounding leaves with no thickness. Nor is a density, a figure for stones or a measurement for a stock checked for its range in such a row.
 - A top below its bottom as written refuses its pit, even if the two round to the same depth, and even in rock.
 - A code comes before any other meaning of a number, so with `--missing 100` no row is rock.
 - In a row with no bottom or no thickness, a cell that can't be read, such as `<0.1` or `granite`, counts as a measurement if its column is being averaged, or is the density or the stones. It refuses the pit, unless the row is rock.

@@ -71,6 +71,8 @@ With `--stones`, a row whose stones are 100 is rock. Its other measurements are 
 
 A stock is the sum of measurement × mass. It's given only if every depth in the interval has data or is rock, so a bedrock row without stones of 100 leaves a gap. The `stock` column is empty for the other properties. There can't be a stock of the density, of the stones or of a property that `--property` leaves out, nor two of one property.
 
+A measurement of a property whose stock is asked for must be from 0 to 100%, 1,000 g/kg or 1,000,000 mg/kg, by its unit, ends included. Otherwise it refuses its pit, with its line and its column named, even if the horizon has no density or is outside the intervals. Rock, named codes and other properties aren't checked.
+
 ## Filling in a density
 
 This is examples/core.csv, whose middle density was lost:
@@ -103,6 +105,7 @@ A run of touching horizons that lack a density is filled as one, whatever their 
 - An overlap of under a millionth can go unseen, since the file's depths are rounded.
 - A stock takes depths as centimeters, and the program can't tell if they aren't. Depths in meters give a stock that's 100 times too small.
 - It can't tell if stones are a fraction either, so 0.4 is taken as 0.4%.
+- A stock's wrong unit goes unseen if the measurements are still in range, so 45 g/kg can be taken as 45%.
 - `--fill-density` gives a whole run one density, however long it is, so a long run gets a poor estimate.
 - `--density` also reweights properties that were measured per volume, such as water content. Average those in a run without it.
 
@@ -116,7 +119,7 @@ In your own project, run `stet add DIR soil/harmonizer`, where DIR is this folde
 | `average(pit, interval, property)` | One mean and its coverage |
 | `harmonize(pit, intervals, properties)` | A whole table of them |
 | `Weighing(density, stones, stocks, fill_density)` | What `--density`, `--stones`, `--stock` and `--fill-density` say. The last three are optional, and each `Stock` is a property and its `Unit` |
-| `pit.weighed(weighing)` | The same pit, for averaging by mass. It fails with each density or figure for stones that's out of range |
+| `pit.weighed(weighing)` | The same pit, for averaging by mass. It fails with each density, figure for stones or measurement for a stock that's out of range |
 | `pit.filled_densities` | Each density that the weighing filled in, by its horizon's top. The horizons keep just what was measured |
 | `stock(pit, interval, property)` | One of the stocks that the pit's weighing asks for. The rows of `harmonize` have them too |
 | `max_depth` | The bottom to give a horizon of rock that has none |
@@ -130,8 +133,9 @@ For the library, with any horizons and any interval:
 - There's a mean exactly when some of the interval has data. Rock isn't data, but a horizon with a filled density can be.
 - Coverage is the thickness that had data over the interval's thickness, cut off in the same way. It's from 0 to 1. It's 0 exactly when there's no mean, and 1 exactly when every depth in the interval has data.
 - A stock that's asked for is given exactly when every depth in the interval has data or is rock. It's the sum of measurement × mass, times its unit's factor, cut off after 40 decimal places.
+- A stock is never negative, nor more than the mass of fine earth in its interval. That's before it's rounded for printing.
 - Stocks add up. Wherever an interval is cut, it has a stock exactly when both parts do. It's their sum before it's cut off, and within one unit of the 40th decimal place after.
-- A weighing is refused exactly when it has one property for both the density and the stones, a stock of either, or two stocks of one property. A pit can be weighed exactly when each density and figure for stones outside its rock is in range.
+- A weighing is refused exactly when it has one property for both the density and the stones, a stock of either, or two stocks of one property. A pit can be weighed exactly when each density, figure for stones and measurement for a stock outside its rock is in range.
 - If the weighing asks for it, a run of touching horizons that lack a density, between two horizons of soil that touch it and have theirs, is filled with their average, cut off after 40 decimal places. No other density is filled.
 - A measured density is never replaced, and a filled one lies between the two that it came from.
 - Filling changes no mean or coverage of the density or the stones, nor whether a pit can be weighed. It changes no result for an interval whose horizons all have a measured density.
@@ -147,7 +151,7 @@ For the command's input, with any text that's valid CSV. A row here is what CSV 
   - a later row has the cells pit, top and bottom and no top depth, and differs from the first headings. Other rows of headings don't refuse it (see Limits).
 - Empty rows are ignored. Every other row below the headings goes to the pit that it names, once, and its cells are read by the first row of headings.
 - A depth is the number that was read, rounded to 6 decimal places, with a tie going away from zero. An empty cell, `NA` or a code that applies to depths is a missing one.
-- A pit is refused, with at least one reason, exactly when two of its rows overlap or one is faulty. A row is faulty if its top is missing, if a depth that's given can't be read, or if its top is below its bottom as written. Unless it's rock, it's also faulty if a measurement can't be read, if its density or stones are out of range, or if it has a measurement but no bottom or no thickness. One that only rounding leaves with no thickness is never faulty.
+- A pit is refused, with at least one reason, exactly when two of its rows overlap or one is faulty. A row is faulty if its top is missing, if a depth that's given can't be read, or if its top is below its bottom as written. Unless it's rock, it's also faulty if a measurement can't be read, if its density, its stones or a measurement for a stock is out of range, or if it has a measurement but no bottom or no thickness. One that only rounding leaves with no thickness is never faulty.
 - Otherwise each row that has a thickness becomes one horizon, with that row's rounded depths and its measurements and no others. So does rock with no bottom, which goes down to the deepest depth. An empty cell, `NA` or a named code becomes no measurement.
 - Among a pit's rows, writing a measurement as a named code gives the same means, coverages, stocks and refusal as leaving it empty. So does writing a depth as a code that applies to depths.
 - Filling densities doesn't change whether the file or a pit is refused.

@@ -181,7 +181,8 @@ test "the thinnest gap or missing figure leaves no stock, but rock holds 0" {
 
 type Density = Int where 1 <= it <= 5
 type Quarters = Int where 0 <= it <= 3
-type Ground = unsampled | rock | soil(soc: i8?, density: Density?, stones: Quarters?)
+type Percent = Int where 0 <= it <= 100
+type Ground = unsampled | rock | soil(soc: Percent?, density: Density?, stones: Quarters?)
 
 // The model weighs slices that are 1 cm thick, in quarters of a g/cm².
 test "matches the mean and the stock of thin slices, by mass" (
@@ -210,7 +211,7 @@ test "matches the mean and the stock of thin slices, by mass" (
   var carbon = 0, mass = 0, sampled = 0, is_complete = true
   for slice in slices[top..top + thickness] {
     if slice is :soil(some(soc), some(density), some(stones)) {
-      carbon += Int(soc) * density * (4 - stones)
+      carbon += soc * density * (4 - stones)
       mass += density * (4 - stones)
       sampled += 1
     } else if slice is not :rock {

@@ -309,6 +309,17 @@ pub proof fn a_stock_is_part_of_its_fine_earth(pit: Pit, interval: Interval, pro
   claim if stock(pit, interval, property) is some(tonnes) {
     0 <= tonnes.exact() * pow10(numbers.places + Distance.places) <= fine_earth
   }
+
+  if stock_unit(pit, property) is some(unit) {
+    most = 100 * unit.in_one_percent * pow10(numbers.places)
+    total_is_within(pit.horizons, pit, interval, property, 0, most)
+    if stock(pit, interval, property) is some(tonnes) {
+      total = amount_in_pit(:total, pit, interval, property)
+      prove 0 <= tonnes.exact()
+        and tonnes.exact() * stock_divisor(unit) <= total <= most * fine_earth
+      prove tonnes.exact() * pow10(numbers.places + Distance.places) <= fine_earth by { cases unit }
+    }
+  }
 }
 
 pub spec fn is_cut(whole: Interval, upper: Interval, lower: Interval) -> Bool {

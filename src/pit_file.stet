@@ -13,7 +13,7 @@ import ./numbers { Number, Numeral }
 import ./pits { Horizon, Pit }
 import ./sheets { DittoMark, has_ditto, is_csv, next_row, rows_in }
 import ./weighing {
-  Sample, Weighing, are_in_range, by_mass, by_thickness, is_all_stones, means_rock,
+  Sample, Weighing, are_in_range, by_mass, by_thickness, fits_unit, is_all_stones, means_rock,
 }
 
 // Any other column that has a name is a property.
@@ -419,6 +419,8 @@ type Extent =
   | sliver             // it has a thickness as written, but none once it's rounded
 
 fn Record.extent(self, columns: Columns, codes: [Code]) -> Extent fails Mistake {
+  claim (succeeds and result is :sliver) == is_sliver(@cells, columns, codes)
+
   top_cell = @cells[columns.top]
   if is_absent(top_cell) { fail :bad_depth("top", top_cell) }
   if is_unknown_depth(top_cell, codes) { fail :coded_top(top_cell) }

@@ -173,7 +173,15 @@ spec fn is_readable(row: [Text], columns: Columns, codes: [Code]) -> Bool {
 spec fn has_good_cells(row: [Text], columns: Columns, codes: [Code]) -> Bool {
   is_rock_row(row, columns, codes)
     or (has_readable_cells(row, columns, codes)
-      and are_in_range(density_in(row, columns, codes), stones_in(row, columns, codes)))
+      and are_in_range(density_in(row, columns, codes), stones_in(row, columns, codes))
+      and has_possible_contents(row, columns, codes))
+}
+
+spec fn has_possible_contents(row: [Text], columns: Columns, codes: [Code]) -> Bool {
+  weighing = columns.weighing else return true
+  every property, unit in weighing.stocks {
+    fits_unit(measurement_in(row, property, columns, codes), unit)
+  }
 }
 
 spec fn is_rock_row(row: [Text], columns: Columns, codes: [Code]) -> Bool {

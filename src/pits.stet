@@ -71,7 +71,7 @@ pub fn Pit.new(horizons: [Horizon]) -> Pit fails Overlapping {
 
 pub data Implausible { horizon: Horizon, measurement: OutOfRange }
 
-// Why a pit can't be weighed: each density, and each figure for stones, that's out of range.
+// Why a pit can't be weighed: each measurement that's out of range.
 pub data Unweighable { faults: List<Implausible> }
 
 Unweighable is Shown {

@@ -1,4 +1,5 @@
 import ./depths { Depth }
+import ./weighing { Stock, Unit }
 
 fn horizon(name: Str, top: Depth, bottom: Depth) -> Horizon {
   Horizon { name, depths: Interval { top, bottom }, measurements: Map() }
@@ -64,4 +65,22 @@ test "a pit that can't be weighed gives each measurement that's out of range" {
   }
 
   panic("the pit should have been refused")
+}
+
+fn weighed_carbon(soc: Str, unit: Unit, density: Str, stones: Str) -> Pit {
+  var layer = soil("A", 0, density, stones)
+  layer.measurements["soc"] = Number.read(soc) else panic("the test's number is valid")
+  layer.measurements["d13C"] = Number.whole(-27)
+  Pit([layer]).weighed(Weighing("bd", "stones", [Stock { property: "soc", unit }]))
+}
+
+test "outside rock, a stock's measurement is from none to all of the fine earth" {
+  (unit, most) = each((Unit.percent, 100), (Unit.g_per_kg, 1000), (Unit.mg_per_kg, 1_000_000))
+  density = each("1", "")
+  expect weighed_carbon("0", unit, density, "0") succeeds
+  expect weighed_carbon("{most}", unit, density, "0") succeeds
+
+  impossible: Text = each("-1e-40", "{most}.{"0".repeat(39)}1")
+  expect weighed_carbon(impossible, unit, density, each("0", "")) fails Unweighable { .. }
+  expect weighed_carbon(impossible, unit, density, "100") succeeds
 }

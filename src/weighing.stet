@@ -81,6 +81,15 @@ const all_stones = Number.whole(100)
 // No soil is this dense, so a larger figure is in another unit, such as kg/m³.
 const max_density = Number.whole(5)
 
+// The measurement of a property that makes up all of the fine earth.
+fn Unit.max_content(self) -> Int { 100 * @in_one_percent }
+
+fn Unit.allows(self, value: Number) -> Bool {
+  claim result == fits_unit(value, self)
+
+  value.compare(Number.whole(0)) >= 0 and value.compare(Number.whole(@max_content())) <= 0
+}
+
 // The density and the stones are themselves averaged by thickness.
 internal fn Weighing.applies_to(self, property: Str) -> Bool {
   property != @density and @stones != property
@@ -119,7 +128,10 @@ internal fn Unit.tonnes_per_hectare(self, total: Number) -> Number {
 const mass_of_one_gram = numbers.power_of_ten(2 * numbers.places + Distance.places).mul_int(100)
 
 // A measurement that no soil could have.
-pub type OutOfRange = density(property: Text, value: Number) | stones(property: Text, value: Number)
+pub type OutOfRange =
+  | density(property: Text, value: Number)
+  | stones(property: Text, value: Number)
+  | content(property: Text, value: Number, unit: Unit)  // of a property whose stock is wanted
 
 pub OutOfRange is Shown {
   fn text(self) -> Text {
@@ -127,6 +139,8 @@ pub OutOfRange is Shown {
       :density(property, value) =>
         "{property} {value} isn't a density above 0 and up to {max_density} g/cm³"
       :stones(property, value) => "{property} {value} isn't a percentage from 0 to 100"
+      :content(property, value, unit) =>
+        "{property} {value} isn't from 0 to {unit.max_content().with_commas()} {unit.symbol}"
     }
   }
 }
@@ -145,6 +159,18 @@ internal fn Weighing.out_of_range(self, measurements: Map<Text, Number>) -> List
       and measurements.get(name) is some(stones)
       and (stones.compare(no_stones) < 0 or stones.compare(all_stones) > 0) {
     found.push(:stones(name, stones))
+  }
+
+  spec others = found.size
+  prove (others == 0) == are_in_range(measurements.get(@density), stones_among(measurements, self))
+  for property, unit in @stocks {
+    invariant found.size >= others
+    invariant (found.size == others)
+      == every name, own in @stocks { _rest.has(name) or fits_unit(measurements.get(name), own) }
+
+    if measurements.get(property) is some(value) and not unit.allows(value) {
+      found.push(:content(property, value, unit))
+    }
   }
 
   found
@@ -184,15 +210,27 @@ pub spec fn stock_divisor(unit: Unit) -> Int {
 }
 
 pub spec fn can_be_weighed(measurements: Map<Text, Number>, weighing: Weighing) -> Bool {
-  are_in_range(measurements.get(weighing.density), stones_among(measurements, weighing))
+  stones = stones_among(measurements, weighing)
+  if is_all_stones(stones) { return true }
+  are_in_range(measurements.get(weighing.density), stones)
+    and every property, unit in weighing.stocks { fits_unit(measurements.get(property), unit) }
 }
 
-// Either may be missing, and the density of rock is ignored.
+// Either may be missing.
 pub spec fn are_in_range(density: Number?, stones: Number?) -> Bool {
   one = pow10(numbers.places)
-  is_all_stones(stones)
-    or (if density is some(own) { 0 < own.exact() <= 5 * one }
-      and if stones is some(own) { 0 <= own.exact() <= 100 * one })
+  (if density is some(own) { 0 < own.exact() <= 5 * one })
+    and if stones is some(own) { 0 <= own.exact() <= 100 * one }
+}
+
+pub spec fn fits_unit(value: Number?, unit: Unit) -> Bool {
+  own = value else return true
+  one = pow10(numbers.places)
+  match unit {
+    :percent => 0 <= own.exact() <= 100 * one
+    :g_per_kg => 0 <= own.exact() <= 1000 * one
+    :mg_per_kg => 0 <= own.exact() <= 1_000_000 * one
+  }
 }
 
 pub spec fn is_all_stones(stones: Number?) -> Bool {

@@ -249,6 +249,7 @@ proof fn emptied_row_is_the_same(before: [Text], after: [Text], columns: Columns
 
   prove stones_in(before, columns, codes) == stones_in(after, columns, [])
   prove has_readable_cells(before, columns, codes) == has_readable_cells(after, columns, [])
+  prove has_possible_contents(before, columns, codes) == has_possible_contents(after, columns, [])
   prove is_all_missing(before, columns, codes) == is_all_missing(after, columns, [])
 }
 
@@ -353,6 +354,8 @@ proof fn halves_are_readable(
   halves_have_same_values(whole, upper, lower, columns, codes)
   prove has_readable_cells(upper, columns, codes) == has_readable_cells(whole, columns, codes)
   prove has_readable_cells(lower, columns, codes) == has_readable_cells(whole, columns, codes)
+  prove has_possible_contents(upper, columns, codes) == has_possible_contents(whole, columns, codes)
+  prove has_possible_contents(lower, columns, codes) == has_possible_contents(whole, columns, codes)
   prove is_all_missing(upper, columns, codes) == is_all_missing(whole, columns, codes)
   prove is_all_missing(lower, columns, codes) == is_all_missing(whole, columns, codes)
 }
@@ -397,10 +400,13 @@ proof fn filling_refuses_no_row(row: [Text], a: Columns, b: Columns, codes: [Cod
   require a.top == b.top, a.bottom == b.bottom, a.properties == b.properties
   claim is_readable(row, a, codes) == is_readable(row, b, codes)
 
+  prove every name, at in a.properties { b.properties.get(name) == at }
+  prove every name, at in b.properties { a.properties.get(name) == at }
   prove stones_in(row, a, codes) == stones_in(row, b, codes)
   prove density_in(row, a, codes) == density_in(row, b, codes)
   prove has_readable_cells(row, a, codes) == has_readable_cells(row, b, codes)
   prove is_all_missing(row, a, codes) == is_all_missing(row, b, codes)
+  prove has_possible_contents(row, a, codes) == has_possible_contents(row, b, codes)
   prove has_good_cells(row, a, codes) == has_good_cells(row, b, codes)
   prove is_bedrock(row, a, codes) == is_bedrock(row, b, codes)
   prove is_sliver(row, a, codes) == is_sliver(row, b, codes)
