@@ -85,12 +85,6 @@ pub proof fn a_missing_density_takes_the_average(
     pit.filled_densities.get(middle.depths.top)?.exact() == (a.exact() + b.exact()) / 2
   }
 
-  prove every depth in middle.depths.top.units..middle.depths.bottom.units {
-    filling.lacks_density(pit.horizons, weighing, depth)
-  } by {
-    is_found_at(pit.horizons, middle, depth)
-  }
-
   a_run_takes_the_average(pit, weighing, upper, middle, lower)
 }
 
@@ -118,7 +112,6 @@ pub proof fn a_run_takes_the_average(
   if upper.measurements.has(weighing.density) and lower.measurements.has(weighing.density) {
     filling.source_gives_its_density(:above, upper, pit.horizons, weighing, top)
     filling.source_gives_its_density(:below, lower, pit.horizons, weighing, top)
-    prove filling.has_its_fill(middle, pit.filled_densities, pit.horizons, pit.weighing)
   }
 }
 

@@ -169,11 +169,7 @@ pub proof fn splitting_a_row_changes_no_refusal(
   lower = after[at + 1]
   halves_are_readable(whole, upper, lower, columns, codes)
   other_rows_stay_readable(before, after, at, columns, codes)
-  prove every i in 0..at { after[i] == before[i] }
-  prove every i in at + 1..before.size { after[i + 1] == before[i] }
-  prove every i in at + 2..after.size { after[i] == before[i - 1] }
   if is_readable(whole, columns, codes) {
-    halves_overlap(whole, upper, lower, whole, columns, codes)
     prove every other in before {
       do_overlap(whole, other, columns, codes)
           == (do_overlap(upper, other, columns, codes) or do_overlap(lower, other, columns, codes))
@@ -182,8 +178,6 @@ pub proof fn splitting_a_row_changes_no_refusal(
     } by {
       halves_overlap(whole, upper, lower, other, columns, codes)
     }
-
-    prove are_apart(after, columns, codes) == are_apart(before, columns, codes)
   }
 }
 
@@ -206,7 +200,6 @@ pub proof fn splitting_a_row_changes_no_result(
 
   prove before == before[..at] + [before[at]] + before[at + 1..]
   prove every row in before { row == before[at] or after.has(row) }
-  prove every row in after { row == after[at] or row == after[at + 1] or before.has(row) }
   prove every depth: Int {
     every name: Text {
       soil_at(a.horizons, a.weighing, depth)?.get(name)
@@ -218,11 +211,9 @@ pub proof fn splitting_a_row_changes_no_result(
     halves_have_same_soil(before[at], after[at], after[at + 1], depth, name, columns, codes)
   }
 
+  // Cutting bedrock adds a horizon with no measurements, but there's no density below to fill from.
   if bottomless_top(before[at], columns, codes) is some(top) {
     no_soil_is_below_bedrock(a, before, at, top, columns, codes)
-    prove every depth: Int {
-      depth < top.units or is_below_densities(a.horizons, a.weighing, depth)
-    }
   }
 
   prove every depth: Int {

@@ -41,11 +41,6 @@ pub proof fn density_has_a_source(side: Side, horizons: [Horizon], weighing: Wei
   next = next_slice(side, depth)
   if lacks_density(horizons, weighing, depth) and lacks_density(horizons, weighing, next) {
     density_has_a_source(side, horizons, weighing, next)
-    prove every source in horizons {
-      if is_source(side, source, horizons, weighing, next) {
-        is_source(side, source, horizons, weighing, depth)
-      }
-    }
   }
 }
 
@@ -63,12 +58,7 @@ pub proof fn source_gives_its_density(
   decreases if side is :above { deepest + depth } else { deepest - depth }
 
   next = next_slice(side, depth)
-  prove lacks_density(horizons, weighing, depth)
-  if holds(source, next) {
-    is_found_at(horizons, source, next)
-    prove density_beside(side, horizons, weighing, next)
-      == source.measurements.get(weighing.density)
-  } else {
+  if not holds(source, next) {
     source_gives_its_density(side, source, horizons, weighing, next)
   }
 }
@@ -185,14 +175,9 @@ pub proof fn same_soil_has_same_fill(
   require have_same_soil(a, b, weighing, property)
   claim fill_at(a, weighing, depth) == fill_at(b, weighing, depth)
 
-  prove every slice: Int {
-    soil_at(a, weighing, slice)?.get(weighing.density)
-      == soil_at(b, weighing, slice)?.get(weighing.density)
-  }
-
   if is_below_densities(a, weighing, depth) {
     no_density_is_met(a, weighing, depth)
-    no_density_is_met(b, weighing, depth)
+    no_density_is_met(b, weighing, depth)  // So neither is filled here.
   } else {
     same_soil_has_same_density_beside(:above, a, b, weighing, property, depth)
     same_soil_has_same_density_beside(:below, a, b, weighing, property, depth)
@@ -218,10 +203,6 @@ proof fn same_soil_has_same_density_beside(
   require have_same_soil(a, b, weighing, property), not is_below_densities(a, weighing, depth)
   claim density_beside(side, a, weighing, depth) == density_beside(side, b, weighing, depth)
   decreases if side is :above { deepest + depth } else { deepest - depth }
-
-  prove is_soil_at(a, weighing, depth) == is_soil_at(b, weighing, depth)
-  prove soil_at(a, weighing, depth)?.get(weighing.density)
-    == soil_at(b, weighing, depth)?.get(weighing.density)
 
   if lacks_density(a, weighing, depth) {
     same_soil_has_same_density_beside(side, a, b, weighing, property, next_slice(side, depth))

@@ -87,12 +87,6 @@ proof fn same_depths_overlap_alike(
   }
 
   claim are_apart(a, a_columns, a_codes) == are_apart(b, b_columns, b_codes)
-
-  prove every j in 0..a.size {
-    every i in 0..j {
-      do_overlap(a[i], a[j], a_columns, a_codes) == do_overlap(b[i], b[j], b_columns, b_codes)
-    }
-  }
 }
 
 spec fn is_within(depth: Int, layer: Interval?) -> Bool {
@@ -220,12 +214,6 @@ proof fn no_soil_is_below_bedrock(
     depth < top.units or not is_soil_at(pit.horizons, pit.weighing, depth)
   } by {
     rows_give_ground(pit, rows, depth, columns, codes)
-    prove every other in 0..rows.size {
-      depth < top.units or not row_has_soil(rows[other], depth, columns, codes)
-    } by {
-      prove if other < at { not do_overlap(rows[other], rows[at], columns, codes) }
-      prove if other > at { not do_overlap(rows[at], rows[other], columns, codes) }
-    }
   }
 }
 
@@ -373,10 +361,6 @@ proof fn other_rows_stay_readable(
     == (is_readable(after[at], columns, codes) and is_readable(after[at + 1], columns, codes))
   claim (every row in after { is_readable(row, columns, codes) })
     == every row in before { is_readable(row, columns, codes) }
-
-  prove before == before[..at] + [before[at]] + before[at + 1..]
-  prove every row in before { row == before[at] or after.has(row) }
-  prove every row in after { row == after[at] or row == after[at + 1] or before.has(row) }
 }
 
 proof fn halves_overlap(
