@@ -419,7 +419,12 @@ type Extent =
   | sliver             // it has a thickness as written, but none once it's rounded
 
 fn Record.extent(self, columns: Columns, codes: [Code]) -> Extent fails Mistake {
-  claim (succeeds and result is :sliver) == is_sliver(@cells, columns, codes)
+  claim depths_of(@cells, columns, codes)
+    == if succeeds and result is :between(interval) { interval } else { none }
+  claim bottomless_top(@cells, columns, codes)
+    == if succeeds and result is :below(top) { top } else { none }
+  claim is_flat(@cells, columns, codes) == (succeeds and result is :flat)
+  claim is_sliver(@cells, columns, codes) == (succeeds and result is :sliver)
 
   top_cell = @cells[columns.top]
   if is_absent(top_cell) { fail :bad_depth("top", top_cell) }

@@ -95,6 +95,9 @@ pub proof fn bedrock_changes_no_average(
   claim is_rock_row(after[at], columns, codes)
     or stock(a, interval, property) == stock(b, interval, property)
 
+  prove every row in before { after.has(row) }
+  prove every row in after { row == after[at] or before.has(row) }
+  prove every depth: Int { not row_has_soil(after[at], depth, columns, codes) }
   prove every depth: Int {
     every name: Text {
       soil_at(a.horizons, a.weighing, depth)?.get(name)

@@ -204,12 +204,14 @@ spec fn has_readable_cells(row: [Text], columns: Columns, codes: [Code]) -> Bool
 
 // Whether the row has a top, no bottom or no thickness, and is rock or has no measurement.
 spec fn is_bedrock(row: [Text], columns: Columns, codes: [Code]) -> Bool {
-  top = top_of(row, columns, codes) else return false
-  is_flat =
-    bottom_of(row, columns, codes) is some(bottom) and bottom.number.exact() == top.number.exact()
-
-  (is_flat or is_missing_depth(cell_at(row, columns.bottom), codes))
+  (is_flat(row, columns, codes) or bottomless_top(row, columns, codes) is not none)
     and (is_rock_row(row, columns, codes) or is_all_missing(row, columns, codes))
+}
+
+spec fn is_flat(row: [Text], columns: Columns, codes: [Code]) -> Bool {
+  top_of(row, columns, codes) is some(top)
+    and bottom_of(row, columns, codes) is some(bottom)
+    and top.number.exact() == bottom.number.exact()
 }
 
 spec fn is_all_missing(row: [Text], columns: Columns, codes: [Code]) -> Bool {
