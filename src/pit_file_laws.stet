@@ -95,8 +95,6 @@ pub proof fn bedrock_changes_no_average(
   claim is_rock_row(after[at], columns, codes)
     or stock(a, interval, property) == stock(b, interval, property)
 
-  prove every row in before { after.has(row) }
-  prove every row in after { row == after[at] or before.has(row) }
   prove every depth: Int { not row_has_soil(after[at], depth, columns, codes) }
   prove every depth: Int {
     every name: Text {
@@ -106,7 +104,6 @@ pub proof fn bedrock_changes_no_average(
   } by {
     rows_give_soil(a, before, depth, name, columns, codes)
     rows_give_soil(b, after, depth, name, columns, codes)
-    prove row_soil(after[at], depth, name, columns, codes) is none
   }
 
   prove every depth: Int {
@@ -303,7 +300,6 @@ pub proof fn filling_refuses_no_pit(rows: [List<Text>], a: Columns, b: Columns, 
   require a.top == b.top, a.bottom == b.bottom, a.properties == b.properties
   claim make_a_pit(rows, a, codes) == make_a_pit(rows, b, codes)
 
-  same_depths_overlap_alike(rows, a, codes, rows, b, codes)
   prove every row in rows { is_readable(row, a, codes) == is_readable(row, b, codes) } by {
     filling_refuses_no_row(row, a, b, codes)
   }
