@@ -1,6 +1,7 @@
 # Notes
 
 ## Open questions about the spec
+- **Does rule 13 cover a ditto mark that closes a quote left open above it?** After a note typed as `"roots`, a later ditto mark in that column ends the cell, and the rows between are hidden. That's taken to be the open quote's fault, and isn't refused, since the ticket accepts a note that ends in a line break and a quote.
 - **Does rule 15 cover a printed stock's last digit?** It's taken to be about the exact stock, since the ticket leaves printing as it is. So 100% of 999.9996 t/ha of fine earth prints as 1000. Rounding stocks down would prevent that, but would change the last digit of many others.
 
 ## Rules that must always hold
@@ -34,7 +35,7 @@
 - A number under an empty heading refuses the whole file, even with `--property`, and even if it's a named code. The first column is exempt. Any other cell with no heading is ignored.
 - Spaces around a cell are ignored.
 - Outside a cell's quotes, that covers just plain spaces and tabs, in a row that's on one line. Any others refuse the file, so that a stray quote can't swallow the rows below it.
-- The message mentions a ditto mark even if its cell is never closed, or is closed wrongly on a later line. A mark that has a space before it, or that a quote on its own line closes, refuses the file with CSV's own message. Only plain spaces and tabs may come between a ditto mark and its comma or line's end.
+- The message mentions a ditto mark even if its cell is never closed, or is closed wrongly on a later line. A mark that has a space before it, or that a quote on the same line closes, refuses the file with CSV's own message. Only plain spaces and tabs may come between a ditto mark and its comma or line's end.
 - A row with nothing but spaces and commas is ignored, however many cells it has, even above the headings. A row of `NA`s or codes isn't empty, so `,,,-9999` refuses the file for having no pit name.
 - The headings pit, horizon, top and bottom may have any capitals. The names of pits and properties have to match exactly, in their capitals and in how Unicode spells an accent.
 - The intervals may overlap each other, and are printed in the order given. If `--intervals`, `--density` or `--stones` is repeated, only the last one counts.

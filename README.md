@@ -97,7 +97,7 @@ A run of touching horizons that lack a density is filled as one, whatever their 
 
 ## Limits
 
-- A real note that spans lines is refused as a ditto mark if it begins with a comma or a line break. A quote that's left open before anything else, as in `"roots`, isn't a ditto mark, and can still hide the rows down to the next quote in its column.
+- A real note that spans lines is refused as a ditto mark if it begins, spaces and tabs aside, with a comma or a line break. A quote that's left open before anything else, as in `"roots`, isn't a ditto mark, and can still hide the rows down to the next quote in its column, even if that one is a ditto mark.
 - Where files were joined, a later row counts as headings only if it has the cells pit, top and bottom. Otherwise it's refused as if it were a pit, and the rows below it are read by the first file's headings, even if their columns are in another order.
 - A code such as -9999 is averaged as a number unless you name it with `--missing`. A code can't hold a comma, and one that matches nothing isn't reported.
 - A code that's a number above -999 and below 999 stays a depth, since 0 or 99 may be real.
@@ -174,6 +174,6 @@ The proofs are about runs that finish, and they rely on what Stet's own librarie
 - Which measurements the library names when a pit can't be weighed.
 - The order of the pits and of the properties, and how the header and the depths are printed.
 - That another project can add and use the library.
-- The options, including how they become a weighing and whether there's a `stock` column, the exit codes, and the few lines of src/main.stet that load the file and hand it to the proved steps.
+- The options, including how they become a weighing, how a list of codes is split and whether there's a `stock` column, the exit codes, and the few lines of src/main.stet that load the file and hand it to the proved steps.
 
 One test compares the built command's output for 1,000 pits with exact fractions in Python, and then splits their horizons and adds bedrock rows. It also compares the results by mass for 200 pits that have rock and stocks, whole and split, and again with some densities lost and filled in. Another runs the command on generated files that have gaps, overlaps, bedrock rows, converted depths, mistyped cells and empty rows, and compares its rows, refusals and exit code with a plain model's.

@@ -46,3 +46,7 @@ These add to the nine above, and are written in the same way, worst first. The i
 14. **Only its name tells one pit from another.** `site,pit,top,bottom,clay / north,1,0,10,5 / south,1,10,30,50`, with `--property clay`, is one pit with a mean of 35 and a coverage of 1. The other way round, a zero-width space or a byte-order mark in a name makes a second pit that looks the same, so an overlap of `a,0,20,4` and `a,10,30,6` isn't seen.
 15. **A finely scanned core is slow on many intervals,** as README.md warns. One of 100,000 layers and 20 properties took 1 s for one interval, 11 s for 2,000 and 53 s for 10,000, though each list covered the core just once.
 16. **The library takes a misspelled name for missing data.** `Weighing("BD")` on horizons that have `bd` succeeds, and leaves every mean and stock empty. The command refuses such a name.
+
+## Since these reviews
+
+The ticket "Five wrong answers that come with no warning" settled gaps 1, 3, 4, 5, 10 and 11. README.md gives the limits that remain.
