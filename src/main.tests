@@ -1038,3 +1038,122 @@ test "a cell is missing just if its code is named, however the codes are listed"
       == CommandResult { stdout: expected }
   })
 }
+
+test "an untidy export is put on the standard intervals" with scenarios {
+  input = """
+    \u{feff}BOTTOM,clay, Pit ,Top
+    10,20,"hill, top",-2
+    ,,
+    120,8,low,50
+    50,35, "hill, top" ,10
+
+    """
+
+  expected = """
+    pit,top,bottom,property,mean,coverage
+    "hill, top",0,5,clay,20,1
+    "hill, top",5,15,clay,27.5,1
+    "hill, top",15,30,clay,35,1
+    "hill, top",30,60,clay,35,0.666666
+    "hill, top",60,100,clay,,0
+    "hill, top",100,200,clay,,0
+    low,0,5,clay,,0
+    low,5,15,clay,,0
+    low,15,30,clay,,0
+    low,30,60,clay,8,0.333333
+    low,60,100,clay,8,1
+    low,100,200,clay,8,0.2
+
+    """
+
+  with_tool(() => {
+    write_file("pits.csv", input.replace("\n", "\r\n"))
+    expect run_command("pits.csv") == CommandResult { stdout: expected }
+  })
+}
+
+test "only the last --intervals counts, but each --property does" with scenarios {
+  input = "pit,top,bottom,d13C,k\na,-2,0,-26.5,1.25e-9\na,0,29.999999,-24,NA\n"
+  expected = """
+    pit,top,bottom,property,mean,coverage
+    a,0,30,k,,0
+    a,0,30,d13C,-24,0.99
+    a,-5,0,k,0.0000000013,0.4
+    a,-5,0,d13C,-27,0.4
+
+    """
+
+  with_tool(() => {
+    options = "--intervals 0-5 --intervals 0-30,-5-0 --digits 2 --property k --property d13C"
+    expect run_command("- {options}", input: input) == CommandResult { stdout: expected }
+  })
+}
+
+test "a second row of the same headings is refused as a pit" with scenarios {
+  input = "pit,top,bottom,clay\na,0,10,4\npit,top,bottom,clay\nb,0,30,9\na,10,30,7\n"
+  with_tool(() => {
+    found = run_command("- --intervals 0-30", input: input)
+    expect found.exit_code == 1
+    expect found.stdout
+      == "pit,top,bottom,property,mean,coverage\na,0,30,clay,6,1\nb,0,30,clay,9,1\n"
+    expect found.stderr.starts_with(`harmonize: pit pit is refused: line 3: top "top" isn't`)
+  })
+}
+
+test "a cell that can't be read hides no overlap, and is ignored in a row that rounds away"
+    with scenarios {
+  input = """
+    pit,horizon,top,bottom,clay
+    a,A,0,12,<1
+    a,B,10,30,35
+    b,A,0,30,9
+    b,X,5,5.0000004,<1
+    """
+
+  with_tool(() => {
+    found = run_command("- --intervals 0-30", input: input)
+    expect found.exit_code == 1
+    expect found.stdout == "pit,top,bottom,property,mean,coverage\nb,0,30,clay,9,1\n"
+    expect found.stderr.contains("A on line 2 (0-12) overlaps B on line 3 (10-30)")
+  })
+}
+
+test "a ditto mark refuses the file, even if no later quote closes its cell" with scenarios {
+  input = "pit,top,bottom,c,note\na,0,10,4,x\na,10,20,6,\"\nb,0,30,9,y\n"
+  with_tool(() => {
+    expect names_ditto_mark(run_command("- --intervals 0-30 --property c", input: input), 3)
+  })
+}
+
+test "codes may stand for a density that's filled and for the bottom of rock" with scenarios {
+  input = """
+    pit,top,bottom,soc,bd,stones
+    a,0,10,4,1,0
+    a,10,10,,,100
+    a,10,20,2,999,50
+    a,20,30,1,1.4,0
+    a,30,999,,,100
+    """
+
+  expected = """
+    {stock_header}a,0,2000,soc,2.2,0.015,66
+    a,0,2000,bd,1.2,0.01,
+    a,0,2000,stones,16.6667,0.015,
+
+    """
+
+  with_tool(() => {
+    options = "--intervals 0-2000 --missing 999 {by_mass} --stock soc=% --fill-density"
+    expect run_command("- {options}", input: input) == CommandResult { stdout: expected }
+  })
+}
+
+test "coded stones of 100 leave no stock, and a printed stock may round past its fine earth"
+    with scenarios {
+  input = "pit,top,bottom,soc,bd,stones\na,0,10,2,1,0\na,10,30,,,100\nb,0,30,1000,0.3333332,0\n"
+  expected = "{stock_header}a,0,30,soc,2,0.333333,\nb,0,30,soc,1000,1,1000\n"
+  with_tool(() => {
+    options = "--intervals 0-30 --property soc --missing 100 {by_mass} --stock soc=g/kg"
+    expect run_command("- {options}", input: input) == CommandResult { stdout: expected }
+  })
+}
