@@ -20,7 +20,10 @@ import ./weighing {
 const layout_columns: List<Text> = ["pit", "horizon", "top", "bottom"]
 
 // The cells stay as text until their pit is asked for, which takes much less memory.
-pub type PitFile { columns: Columns, codes: List<Code>, records_by_pit: Map<Text, List<Record>> }
+pub type PitFile { format: RowFormat, records_by_pit: Map<Text, List<Record>> }
+
+// All that it takes to read one of a file's rows.
+type RowFormat { columns: Columns, weighing: Weighing?, codes: List<Code> }
 
 type Columns {
   pit: Size,
@@ -29,7 +32,6 @@ type Columns {
   bottom: Size,
   properties: Map<Text, Size>,  // those that are read
   printed: Set<Text>,           // the same, less any that are only read for the weighing
-  weighing: Weighing?,
 }
 
 type Record { line: Size, cells: List<Text> }
@@ -139,7 +141,7 @@ fn PitFile.read_strict(text: Str, chosen: [Text], weighing: Weighing?, codes: [C
     records_by_pit.get_or_insert(cells[columns.pit], []).push(Record { line, cells })
   }
 
-  PitFile { columns, codes: copy codes, records_by_pit }
+  PitFile { format: RowFormat { columns, weighing, codes: copy codes }, records_by_pit }
 }
 
 // Any number of columns may have no name.
@@ -198,7 +200,6 @@ fn Columns.find(names: [Text], chosen: [Text], weighing: Weighing?) -> Columns f
     bottom: required_column(names, "bottom"),
     properties: Map(),
     printed: Set(),
-    weighing,
   }
 
   available = names.filter(name => not name.is_empty() and not layout_columns.has(name))
@@ -228,9 +229,11 @@ fn required_column(names: [Text], name: Str) -> Size fails BadFile {
 }
 
 pub fn PitFile.properties(self) -> List<Text> {
-  claim every name: Text { result.count_of(name) == Int(@columns.printed.has(name)) }
+  claim every name: Text {
+    result.count_of(name) == Int(@format.columns.printed.has(name))
+  }
 
-  @columns.printed.keys()
+  @format.columns.printed.keys()
 }
 
 // Returns the names in the order that they first appear.
@@ -246,21 +249,21 @@ pub fn PitFile.pit(self, name: Str) -> Pit fails BadPit {
 
   // Each row that has a thickness becomes a horizon, and so does rock with no bottom, or else the
   // pit is refused with a reason.
-  claim succeeds == make_a_pit(rows, @columns, @codes)
+  claim succeeds == make_a_pit(rows, @format)
   claim if fails BadPit { reasons } { reasons.size > 0 }
-  claim if succeeds { is_pit_of(result, rows, @columns, @codes) }
+  claim if succeeds { is_pit_of(result, rows, @format) }
 
   records = @records_by_pit.get(name) else panic("the file has a pit of this name")
   var horizons = List<Horizon>(), bottomless = List<Bottomless>(), reasons = List<Text>()
   var deep_rock = List<Horizon>()
   for at, record in records {
     invariant reasons.is_empty()
-      == every done in 0..at { is_readable(records[done].cells, @columns, @codes) }
-    invariant if reasons.is_empty() { are_horizons_of(horizons, rows[..at], @columns, @codes) }
-    invariant if reasons.is_empty() { are_bottomless_in(bottomless, rows[..at], @columns, @codes) }
-    invariant if reasons.is_empty() { are_deep_rock_of(deep_rock, rows[..at], @columns, @codes) }
+      == every done in 0..at { is_readable(records[done].cells, @format) }
+    invariant if reasons.is_empty() { are_horizons_of(horizons, rows[..at], @format) }
+    invariant if reasons.is_empty() { are_bottomless_in(bottomless, rows[..at], @format) }
+    invariant if reasons.is_empty() { are_deep_rock_of(deep_rock, rows[..at], @format) }
 
-    match record.layer(@columns, @codes, edit reasons) {
+    match record.layer(@format, edit reasons) {
       :horizon(horizon) => horizons.push(horizon)
       :bottomless(row, rock) => {
         bottomless.push(row)
@@ -271,10 +274,10 @@ pub fn PitFile.pit(self, name: Str) -> Pit fails BadPit {
   }
 
   // Without these steps, the claim about refusals needs a long search.
-  prove reasons.is_empty() == every row in rows { is_readable(row, @columns, @codes) }
+  prove reasons.is_empty() == every row in rows { is_readable(row, @format) }
   spec thick = horizons
   proof if reasons.is_empty() {
-    layers_overlap_as_rows_do(horizons, bottomless, rows, @columns, @codes)
+    layers_overlap_as_rows_do(horizons, bottomless, rows, @format)
   }
 
   reasons.append(bedrock.overlaps(bottomless, horizons))
@@ -287,8 +290,8 @@ pub fn PitFile.pit(self, name: Str) -> Pit fails BadPit {
 
   if not reasons.is_empty() { fail BadPit { reasons } }
   prove pits.are_apart(thick)
-  prove make_a_pit(rows, @columns, @codes)
-  some(weighing) = @columns.weighing else return pit
+  prove make_a_pit(rows, @format)
+  some(weighing) = @format.weighing else return pit
   pit.weighed(weighing) catch _ { panic("a row that's out of range gives a reason") }
 }
 
@@ -297,35 +300,35 @@ type Layer = horizon(Horizon) | bottomless(Bottomless, rock: Horizon?) | nothing
 
 // Adds each mistake to `reasons`. If the depths are good, it still returns the layer, so that a
 // mistake in a measurement doesn't hide an overlap.
-fn Record.layer(self, columns: Columns, codes: [Code], edit reasons: List<Text>) -> Layer {
+fn Record.layer(self, format: RowFormat, edit reasons: List<Text>) -> Layer {
   claim reasons.size >= old reasons.size
-  claim (reasons.size == old reasons.size) == is_readable(@cells, columns, codes)
-  claim if is_readable(@cells, columns, codes) { is_layer_of(result, @cells, columns, codes) }
+  claim (reasons.size == old reasons.size) == is_readable(@cells, format)
+  claim if is_readable(@cells, format) { is_layer_of(result, @cells, format) }
 
-  name = @horizon_name(columns)
-  extent = @extent(columns, codes) catch mistake {
+  name = @horizon_name(format.columns)
+  extent = @extent(format) catch mistake {
     reasons.push("{name}: {mistake}")
     return :nothing
   }
 
   match extent {
     :between(interval) => {
-      measurements = @checked_measurements(name, columns, codes, edit reasons)
+      measurements = @checked_measurements(name, format, edit reasons)
       :horizon(Horizon { name, depths: interval, measurements })
     }
     :below(top) => {
-      if @is_rock(columns, codes) {
-        measurements = @checked_measurements(name, columns, codes, edit reasons)
+      if @is_rock(format) {
+        measurements = @checked_measurements(name, format, edit reasons)
         rock = Interval.between(top, max_depth)
           .map(interval => Horizon { name, depths: interval, measurements })
         return :bottomless(Bottomless { name, top }, rock)
       }
 
-      if @has_measurement(columns, codes) { reasons.push("{name}: {Mistake.no_bottom}") }
+      if @has_measurement(format) { reasons.push("{name}: {Mistake.no_bottom}") }
       :bottomless(Bottomless { name, top }, none)
     }
     :flat => {
-      if @has_measurement(columns, codes) and not @is_rock(columns, codes) {
+      if @has_measurement(format) and not @is_rock(format) {
         reasons.push("{name}: {Mistake.no_thickness}")
       }
 
@@ -339,19 +342,18 @@ fn Record.layer(self, columns: Columns, codes: [Code], edit reasons: List<Text>)
 fn Record.checked_measurements(
   self,
   name: Str,
-  columns: Columns,
-  codes: [Code],
+  format: RowFormat,
   edit reasons: List<Text>,
 ) -> Map<Text, Number> {
   claim reasons.size >= old reasons.size
-  claim (reasons.size == old reasons.size) == has_good_cells(@cells, columns, codes)
+  claim (reasons.size == old reasons.size) == has_good_cells(@cells, format)
   claim every property: Text {
-    result.get(property) == measurement_in(@cells, property, columns, codes)
+    result.get(property) == measurement_in(@cells, property, format)
   }
 
   var mistakes = List<Text>()
-  measurements = @measurements(name, columns, codes, edit mistakes)
-  if columns.weighing is some(weighing) {
+  measurements = @measurements(name, format, edit mistakes)
+  if format.weighing is some(weighing) {
     if weighing.is_rock(measurements) { return measurements }
     mistakes.append(weighing.out_of_range(measurements).map(mistake => "{name}: {mistake}"))
   }
@@ -364,20 +366,19 @@ fn Record.checked_measurements(
 fn Record.measurements(
   self,
   name: Str,
-  columns: Columns,
-  codes: [Code],
+  format: RowFormat,
   edit reasons: List<Text>,
 ) -> Map<Text, Number> {
   claim reasons.size >= old reasons.size
-  claim (reasons.size == old reasons.size) == has_readable_cells(@cells, columns, codes)
+  claim (reasons.size == old reasons.size) == has_readable_cells(@cells, format)
   claim every property: Text {
-    result.get(property) == measurement_in(@cells, property, columns, codes)
+    result.get(property) == measurement_in(@cells, property, format)
   }
 
   var measurements = Map<Text, Number>()
-  for property, at in columns.properties {
+  for property, at in format.columns.properties {
     cell = @cells[at]
-    if is_unmeasured(cell, codes) { continue }
+    if is_unmeasured(cell, format.codes) { continue }
     match Number.read(cell) {
       some(value) => measurements[property] = value
       none => reasons.push("{name}: {Mistake.bad_number(property, cell)}")
@@ -387,19 +388,19 @@ fn Record.measurements(
   measurements
 }
 
-fn Record.is_rock(self, columns: Columns, codes: [Code]) -> Bool {
-  claim result == is_rock_row(@cells, columns, codes)
+fn Record.is_rock(self, format: RowFormat) -> Bool {
+  claim result == is_rock_row(@cells, format)
 
-  some(Weighing { stones: some(name), .. }) = columns.weighing else return false
-  cell = @cells[columns.properties[name]]
-  not is_unmeasured(cell, codes) and Number.read(cell) is some(stones) and means_rock(stones)
+  some(Weighing { stones: some(name), .. }) = format.weighing else return false
+  cell = @cells[format.columns.properties[name]]
+  not is_unmeasured(cell, format.codes) and Number.read(cell) is some(stones) and means_rock(stones)
 }
 
 // A measurement counts even if it can't be read.
-fn Record.has_measurement(self, columns: Columns, codes: [Code]) -> Bool {
-  claim result == not is_all_missing(@cells, columns, codes)
+fn Record.has_measurement(self, format: RowFormat) -> Bool {
+  claim result == not is_all_missing(@cells, format)
 
-  columns.properties.any((_, at) => not is_unmeasured(@cells[at], codes))
+  format.columns.properties.any((_, at) => not is_unmeasured(@cells[at], format.codes))
 }
 
 // The line is always included, since a pit can have two horizons with the same name.
@@ -418,20 +419,20 @@ type Extent =
   | flat               // its bottom is its top
   | sliver             // it has a thickness as written, but none once it's rounded
 
-fn Record.extent(self, columns: Columns, codes: [Code]) -> Extent fails Mistake {
-  claim depths_of(@cells, columns, codes)
+fn Record.extent(self, format: RowFormat) -> Extent fails Mistake {
+  claim depths_of(@cells, format)
     == if succeeds and result is :between(interval) { interval } else { none }
-  claim bottomless_top(@cells, columns, codes)
+  claim bottomless_top(@cells, format)
     == if succeeds and result is :below(top) { top } else { none }
-  claim is_flat(@cells, columns, codes) == (succeeds and result is :flat)
-  claim is_sliver(@cells, columns, codes) == (succeeds and result is :sliver)
+  claim is_flat(@cells, format) == (succeeds and result is :flat)
+  claim is_sliver(@cells, format) == (succeeds and result is :sliver)
 
-  top_cell = @cells[columns.top]
+  top_cell = @cells[format.columns.top]
   if is_absent(top_cell) { fail :bad_depth("top", top_cell) }
-  if is_unknown_depth(top_cell, codes) { fail :coded_top(top_cell) }
+  if is_unknown_depth(top_cell, format.codes) { fail :coded_top(top_cell) }
   top = depth_in("top", top_cell)
-  if is_unknown_depth(@cells[columns.bottom], codes) { return :below(top.rounded) }
-  bottom = depth_in("bottom", @cells[columns.bottom])
+  if is_unknown_depth(@cells[format.columns.bottom], format.codes) { return :below(top.rounded) }
+  bottom = depth_in("bottom", @cells[format.columns.bottom])
   if Interval.between(top.rounded, bottom.rounded) is some(interval) { return :between(interval) }
 
   order = top.number.compare(bottom.number)

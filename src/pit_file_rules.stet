@@ -62,9 +62,10 @@ spec fn PitFile.holds(
   codes: [Code],
 ) -> Bool {
   rows.size > 0
-    and identical(@codes, codes)
-    and @columns.are_found_in(names_in(rows[0]), chosen, weighing)
-    and are_grouped(@records_by_pit, rows[1..], @columns.pit)
+    and identical(@format.weighing, weighing)
+    and identical(@format.codes, codes)
+    and @format.columns.are_found_in(names_in(rows[0]), chosen, weighing)
+    and are_grouped(@records_by_pit, rows[1..], @format.columns.pit)
 }
 
 // Whether each name has just the rows with that name in `column`, in their order.
@@ -83,7 +84,6 @@ spec fn Columns.are_found_in(self, names: [List<u8>], chosen: [Text], weighing: 
     and names.find("top") == @top
     and names.find("bottom") == @bottom
     and names.find("horizon") == @horizon
-    and identical(@weighing, weighing)
     and every name: Text { @printed.has(name) == is_wanted(names, chosen, name) }
     and every name: Text {
       is_read = is_wanted(names, chosen, name) or is_needed(weighing, name)
@@ -141,197 +141,177 @@ spec fn PitFile.rows_of(self, name: Str) -> [List<Text>] {
 }
 
 // Whether every row can be read, and no two overlap.
-spec fn make_a_pit(rows: [List<Text>], columns: Columns, codes: [Code]) -> Bool {
-  are_apart(rows, columns, codes) and every row in rows { is_readable(row, columns, codes) }
+spec fn make_a_pit(rows: [List<Text>], format: RowFormat) -> Bool {
+  are_apart(rows, format) and every row in rows { is_readable(row, format) }
 }
 
-spec fn are_apart(rows: [List<Text>], columns: Columns, codes: [Code]) -> Bool {
+spec fn are_apart(rows: [List<Text>], format: RowFormat) -> Bool {
   every j in 0..rows.size {
-    every i in 0..j { not do_overlap(rows[i], rows[j], columns, codes) }
+    every i in 0..j { not do_overlap(rows[i], rows[j], format) }
   }
 }
 
-spec fn do_overlap(a: [Text], b: [Text], columns: Columns, codes: [Code]) -> Bool {
-  if bottomless_top(a, columns, codes) is some(top) { return reaches_below(b, top, columns, codes) }
-  if bottomless_top(b, columns, codes) is some(top) { return reaches_below(a, top, columns, codes) }
-  depths_of(a, columns, codes) is some(x)
-    and depths_of(b, columns, codes) is some(y)
+spec fn do_overlap(a: [Text], b: [Text], format: RowFormat) -> Bool {
+  if bottomless_top(a, format) is some(top) { return reaches_below(b, top, format) }
+  if bottomless_top(b, format) is some(top) { return reaches_below(a, top, format) }
+  depths_of(a, format) is some(x)
+    and depths_of(b, format) is some(y)
     and max(x.top, y.top) < min(x.bottom, y.bottom)
 }
 
-spec fn reaches_below(row: [Text], depth: Depth, columns: Columns, codes: [Code]) -> Bool {
-  bottomless_top(row, columns, codes) is not none
-    or (depths_of(row, columns, codes) is some(own) and own.bottom > depth)
+spec fn reaches_below(row: [Text], depth: Depth, format: RowFormat) -> Bool {
+  bottomless_top(row, format) is not none
+    or (depths_of(row, format) is some(own) and own.bottom > depth)
 }
 
-spec fn is_readable(row: [Text], columns: Columns, codes: [Code]) -> Bool {
+spec fn is_readable(row: [Text], format: RowFormat) -> Bool {
   opaque
-  if is_bedrock(row, columns, codes) or is_sliver(row, columns, codes) { return true }
-  depths_of(row, columns, codes) is not none and has_good_cells(row, columns, codes)
+  if is_bedrock(row, format) or is_sliver(row, format) { return true }
+  depths_of(row, format) is not none and has_good_cells(row, format)
 }
 
-spec fn has_good_cells(row: [Text], columns: Columns, codes: [Code]) -> Bool {
-  is_rock_row(row, columns, codes)
-    or (has_readable_cells(row, columns, codes)
-      and are_in_range(density_in(row, columns, codes), stones_in(row, columns, codes))
-      and has_possible_contents(row, columns, codes))
+spec fn has_good_cells(row: [Text], format: RowFormat) -> Bool {
+  is_rock_row(row, format)
+    or (has_readable_cells(row, format)
+      and are_in_range(density_in(row, format), stones_in(row, format))
+      and has_possible_contents(row, format))
 }
 
-spec fn has_possible_contents(row: [Text], columns: Columns, codes: [Code]) -> Bool {
-  weighing = columns.weighing else return true
-  every property, unit in weighing.stocks {
-    fits_unit(measurement_in(row, property, columns, codes), unit)
-  }
+spec fn has_possible_contents(row: [Text], format: RowFormat) -> Bool {
+  weighing = format.weighing else return true
+  every property, unit in weighing.stocks { fits_unit(measurement_in(row, property, format), unit) }
 }
 
-spec fn is_rock_row(row: [Text], columns: Columns, codes: [Code]) -> Bool {
-  is_all_stones(stones_in(row, columns, codes))
+spec fn is_rock_row(row: [Text], format: RowFormat) -> Bool {
+  is_all_stones(stones_in(row, format))
 }
 
-spec fn density_in(row: [Text], columns: Columns, codes: [Code]) -> Number? {
-  measurement_in(row, (try columns.weighing).density, columns, codes)
+spec fn density_in(row: [Text], format: RowFormat) -> Number? {
+  measurement_in(row, (try format.weighing).density, format)
 }
 
-spec fn stones_in(row: [Text], columns: Columns, codes: [Code]) -> Number? {
-  measurement_in(row, try (try columns.weighing).stones, columns, codes)
+spec fn stones_in(row: [Text], format: RowFormat) -> Number? {
+  measurement_in(row, try (try format.weighing).stones, format)
 }
 
-spec fn has_readable_cells(row: [Text], columns: Columns, codes: [Code]) -> Bool {
-  every _, at in columns.properties {
-    is_missing(cell_at(row, at), codes) or Number.read(cell_at(row, at)) is not none
+spec fn has_readable_cells(row: [Text], format: RowFormat) -> Bool {
+  every _, at in format.columns.properties {
+    is_missing(cell_at(row, at), format.codes) or Number.read(cell_at(row, at)) is not none
   }
 }
 
 // Whether the row has a top, no bottom or no thickness, and is rock or has no measurement.
-spec fn is_bedrock(row: [Text], columns: Columns, codes: [Code]) -> Bool {
-  (is_flat(row, columns, codes) or bottomless_top(row, columns, codes) is not none)
-    and (is_rock_row(row, columns, codes) or is_all_missing(row, columns, codes))
+spec fn is_bedrock(row: [Text], format: RowFormat) -> Bool {
+  (is_flat(row, format) or bottomless_top(row, format) is not none)
+    and (is_rock_row(row, format) or is_all_missing(row, format))
 }
 
-spec fn is_flat(row: [Text], columns: Columns, codes: [Code]) -> Bool {
-  top_of(row, columns, codes) is some(top)
-    and bottom_of(row, columns, codes) is some(bottom)
+spec fn is_flat(row: [Text], format: RowFormat) -> Bool {
+  top_of(row, format) is some(top)
+    and bottom_of(row, format) is some(bottom)
     and top.number.exact() == bottom.number.exact()
 }
 
-spec fn is_all_missing(row: [Text], columns: Columns, codes: [Code]) -> Bool {
-  every _, at in columns.properties { is_missing(cell_at(row, at), codes) }
+spec fn is_all_missing(row: [Text], format: RowFormat) -> Bool {
+  every _, at in format.columns.properties { is_missing(cell_at(row, at), format.codes) }
 }
 
 // Whether the row's top is above its bottom as written, but not once they're rounded.
-spec fn is_sliver(row: [Text], columns: Columns, codes: [Code]) -> Bool {
-  top_of(row, columns, codes) is some(top)
-    and bottom_of(row, columns, codes) is some(bottom)
+spec fn is_sliver(row: [Text], format: RowFormat) -> Bool {
+  top_of(row, format) is some(top)
+    and bottom_of(row, format) is some(bottom)
     and top.number.exact() < bottom.number.exact()
     and top.rounded == bottom.rounded
 }
 
-spec fn is_pit_of(pit: Pit, rows: [List<Text>], columns: Columns, codes: [Code]) -> Bool {
-  thick = rows.filter(row => depths_of(row, columns, codes) is not none).size
-  identical(pit.weighing, columns.weighing)
+spec fn is_pit_of(pit: Pit, rows: [List<Text>], format: RowFormat) -> Bool {
+  thick = rows.filter(row => depths_of(row, format) is not none).size
+  identical(pit.weighing, format.weighing)
     and thick <= pit.horizons.size
-    and are_horizons_of(pit.horizons[..thick], rows, columns, codes)
-    and are_deep_rock_of(pit.horizons[thick..], rows, columns, codes)
+    and are_horizons_of(pit.horizons[..thick], rows, format)
+    and are_deep_rock_of(pit.horizons[thick..], rows, format)
 }
 
 // Whether there's a horizon for each row that has a thickness, in their order, and no other.
-spec fn are_horizons_of(
-  horizons: [Horizon],
-  rows: [List<Text>],
-  columns: Columns,
-  codes: [Code],
-) -> Bool {
-  thick = rows.filter(row => depths_of(row, columns, codes) is not none)
+spec fn are_horizons_of(horizons: [Horizon], rows: [List<Text>], format: RowFormat) -> Bool {
+  thick = rows.filter(row => depths_of(row, format) is not none)
   horizons.size == thick.size
-    and every at, row in thick { is_horizon_of(horizons[at], row, columns, codes) }
+    and every at, row in thick { is_horizon_of(horizons[at], row, format) }
 }
 
 // Whether there's a horizon for each row of rock that has no bottom, and no other.
-spec fn are_deep_rock_of(
-  horizons: [Horizon],
-  rows: [List<Text>],
-  columns: Columns,
-  codes: [Code],
-) -> Bool {
-  deep = rows.filter(row => deep_rock_in(row, columns, codes) is not none)
+spec fn are_deep_rock_of(horizons: [Horizon], rows: [List<Text>], format: RowFormat) -> Bool {
+  deep = rows.filter(row => deep_rock_in(row, format) is not none)
   horizons.size == deep.size
-    and every at, row in deep { is_deep_rock_of(horizons[at], row, columns, codes) }
+    and every at, row in deep { is_deep_rock_of(horizons[at], row, format) }
 }
 
-spec fn are_bottomless_in(
-  found: [Bottomless],
-  rows: [List<Text>],
-  columns: Columns,
-  codes: [Code],
-) -> Bool {
-  own = rows.filter(row => bottomless_top(row, columns, codes) is not none)
-  found.size == own.size
-    and every at, row in own { bottomless_top(row, columns, codes) == found[at].top }
+spec fn are_bottomless_in(found: [Bottomless], rows: [List<Text>], format: RowFormat) -> Bool {
+  own = rows.filter(row => bottomless_top(row, format) is not none)
+  found.size == own.size and every at, row in own { bottomless_top(row, format) == found[at].top }
 }
 
-spec fn is_layer_of(layer: Layer, row: [Text], columns: Columns, codes: [Code]) -> Bool {
+spec fn is_layer_of(layer: Layer, row: [Text], format: RowFormat) -> Bool {
   match layer {
-    :horizon(horizon) => is_horizon_of(horizon, row, columns, codes)
-    :bottomless(own, rock) => bottomless_top(row, columns, codes) == own.top and match rock {
-      some(horizon) => is_deep_rock_of(horizon, row, columns, codes)
-      none => deep_rock_in(row, columns, codes) is none
+    :horizon(horizon) => is_horizon_of(horizon, row, format)
+    :bottomless(own, rock) => bottomless_top(row, format) == own.top and match rock {
+      some(horizon) => is_deep_rock_of(horizon, row, format)
+      none => deep_rock_in(row, format) is none
     }
-    :nothing =>
-      depths_of(row, columns, codes) is none and bottomless_top(row, columns, codes) is none
+    :nothing => depths_of(row, format) is none and bottomless_top(row, format) is none
   }
 }
 
 // Whether the horizon has the row's depths and measurements, and no others.
-spec fn is_horizon_of(horizon: Horizon, row: [Text], columns: Columns, codes: [Code]) -> Bool {
-  depths_of(row, columns, codes) == horizon.depths and has_values_of(horizon, row, columns, codes)
+spec fn is_horizon_of(horizon: Horizon, row: [Text], format: RowFormat) -> Bool {
+  depths_of(row, format) == horizon.depths and has_values_of(horizon, row, format)
 }
 
-spec fn is_deep_rock_of(horizon: Horizon, row: [Text], columns: Columns, codes: [Code]) -> Bool {
-  deep_rock_in(row, columns, codes) == horizon.depths
-    and has_values_of(horizon, row, columns, codes)
+spec fn is_deep_rock_of(horizon: Horizon, row: [Text], format: RowFormat) -> Bool {
+  deep_rock_in(row, format) == horizon.depths and has_values_of(horizon, row, format)
 }
 
-spec fn has_values_of(horizon: Horizon, row: [Text], columns: Columns, codes: [Code]) -> Bool {
+spec fn has_values_of(horizon: Horizon, row: [Text], format: RowFormat) -> Bool {
   every property: Text {
-    horizon.measurements.get(property) == measurement_in(row, property, columns, codes)
+    horizon.measurements.get(property) == measurement_in(row, property, format)
   }
 }
 
-spec fn measurement_in(row: [Text], property: Str, columns: Columns, codes: [Code]) -> Number? {
-  cell = cell_at(row, try columns.properties.get(property))
-  if is_missing(cell, codes) { none } else { Number.read(cell) }
+spec fn measurement_in(row: [Text], property: Str, format: RowFormat) -> Number? {
+  cell = cell_at(row, try format.columns.properties.get(property))
+  if is_missing(cell, format.codes) { none } else { Number.read(cell) }
 }
 
-spec fn depths_of(row: [Text], columns: Columns, codes: [Code]) -> Interval? {
-  top = (try top_of(row, columns, codes)).rounded
-  bottom = (try bottom_of(row, columns, codes)).rounded
+spec fn depths_of(row: [Text], format: RowFormat) -> Interval? {
+  top = (try top_of(row, format)).rounded
+  bottom = (try bottom_of(row, format)).rounded
   if top < bottom { Interval { top, bottom } } else { none }
 }
 
 // The depths that a row of rock with no bottom fills. No interval reaches below them.
-spec fn deep_rock_in(row: [Text], columns: Columns, codes: [Code]) -> Interval? {
-  top = try bottomless_top(row, columns, codes)
-  if is_rock_row(row, columns, codes) and top < max_depth {
+spec fn deep_rock_in(row: [Text], format: RowFormat) -> Interval? {
+  top = try bottomless_top(row, format)
+  if is_rock_row(row, format) and top < max_depth {
     Interval { top, bottom: max_depth }
   } else {
     none
   }
 }
 
-spec fn bottomless_top(row: [Text], columns: Columns, codes: [Code]) -> Depth? {
-  if is_missing_depth(cell_at(row, columns.bottom), codes) {
-    top_of(row, columns, codes)?.rounded
+spec fn bottomless_top(row: [Text], format: RowFormat) -> Depth? {
+  if is_missing_depth(cell_at(row, format.columns.bottom), format.codes) {
+    top_of(row, format)?.rounded
   } else {
     none
   }
 }
 
-spec fn top_of(row: [Text], columns: Columns, codes: [Code]) -> WrittenDepth? {
-  depth_from(cell_at(row, columns.top), codes)
+spec fn top_of(row: [Text], format: RowFormat) -> WrittenDepth? {
+  depth_from(cell_at(row, format.columns.top), format.codes)
 }
 
-spec fn bottom_of(row: [Text], columns: Columns, codes: [Code]) -> WrittenDepth? {
-  depth_from(cell_at(row, columns.bottom), codes)
+spec fn bottom_of(row: [Text], format: RowFormat) -> WrittenDepth? {
+  depth_from(cell_at(row, format.columns.bottom), format.codes)
 }
 
 spec fn depth_from(cell: Str, codes: [Code]) -> WrittenDepth? {
