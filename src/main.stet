@@ -4,9 +4,9 @@ import io
 import system
 import ./averages
 import ./depths { Interval }
-import ./missing { Code, Codes }
+import ./missing { Codes }
 import ./numbers { SignificantDigits }
-import ./pit_file { BadPit, PitFile }
+import ./pit_file { BadPit, PitFile, Settings }
 import ./report
 import ./weighing { Stock, Unit, Weighing }
 
@@ -66,6 +66,14 @@ BadOptions is Shown {
   }
 }
 
+fn Options.settings(self) -> Settings {
+  Settings {
+    chosen: @properties,
+    weighing: @weighing(),
+    codes: @missing.flat_map(codes => codes.list),
+  }
+}
+
 // Returns none if the horizons are to count by their thickness.
 fn Options.weighing(self) -> Weighing? {
   density = @density else {
@@ -91,8 +99,6 @@ fn read_stock(text: Str) -> Stock? {
   Stock { property, unit: try Unit.all.first_where(unit => unit.symbol == symbol) }
 }
 
-fn Options.codes(self) -> List<Code> { @missing.flat_map(codes => codes.list) }
-
 fn Options.layout(self) -> report.Layout {
   report.Layout { digits: @digits, has_stock: not @stocks.is_empty() }
 }
@@ -110,7 +116,7 @@ fn main() -> u8 {
 }
 
 fn run(options: Options) -> Outcome {
-  weighing = options.weighing() catch e {
+  settings = options.settings() catch e {
     complain("{e}")
     return :bad_input
   }
@@ -125,7 +131,7 @@ fn run(options: Options) -> Outcome {
     return :bad_input
   }
 
-  file = PitFile.read(text, options.properties, weighing, options.codes()) catch e {
+  file = PitFile.read(text, settings) catch e {
     complain("{options.file.text()}: {e}")
     return :bad_input
   }

@@ -22,6 +22,13 @@ const layout_columns: List<Text> = ["pit", "horizon", "top", "bottom"]
 // The cells stay as text until their pit is asked for, which takes much less memory.
 pub type PitFile { format: RowFormat, records_by_pit: Map<Text, List<Record>> }
 
+// What the user asks of a file. The weighing's properties are read even if they aren't chosen.
+pub data Settings {
+  chosen: List<Text> = [],  // the properties to print, in order, or all of them if it's empty
+  weighing: Weighing? = none,
+  codes: List<Code> = [],
+}
+
 // All that it takes to read one of a file's rows.
 type RowFormat { columns: Columns, weighing: Weighing?, codes: List<Code> }
 
@@ -62,49 +69,43 @@ BadFile is Shown {
 // All that's wrong with one pit, with a sentence for each mistake.
 pub data BadPit { reasons: List<Text> }
 
-// Reads the properties that are chosen, in that order, or all of them if none is. The pits get
-// the weighing, and its properties are read even if they aren't chosen.
-pub fn PitFile.read(
-  text: Str,
-  chosen: [Text] = [],
-  weighing: Weighing? = none,
-  codes: [Code] = [],
-) -> PitFile fails csv.ParseError | DittoMark | BadFile {
+pub fn PitFile.read(text: Str, settings: Settings = Settings {}) -> PitFile
+    fails csv.ParseError | DittoMark | BadFile {
   spec body = csv.without_bom(text, true)
 
   // No file is refused without cause, and no row is lost, repeated or given to another pit.
   claim if is_csv(body) {
-    succeeds == (not has_ditto(body) and is_usable(rows_in(body), chosen, weighing, codes))
+    succeeds == (not has_ditto(body) and is_usable(rows_in(body), settings))
   }
 
-  claim if is_csv(body) and succeeds { result.holds(rows_in(body), chosen, weighing, codes) }
+  claim if is_csv(body) and succeeds { result.holds(rows_in(body), settings) }
 
   // Strict CSV has no spaces outside a cell's quotes. Only a file that has some pays for a copy.
-  PitFile.read_strict(text, chosen, weighing, codes) catch csv.ParseError {
+  PitFile.read_strict(text, settings) catch csv.ParseError {
     kind: :bare_quote | :text_after_quote | :unclosed_quote,
     ..,
   } {
     trimmed = sheets.trim_around_quotes(text)
-    PitFile.read_strict(trimmed, chosen, weighing, codes) catch csv.ParseError(mistake) {
+    PitFile.read_strict(trimmed, settings) catch csv.ParseError(mistake) {
       sheets.check_for_ditto(trimmed, mistake)
       fail mistake
     }
   }
 }
 
-fn PitFile.read_strict(text: Str, chosen: [Text], weighing: Weighing?, codes: [Code]) -> PitFile
+fn PitFile.read_strict(text: Str, settings: Settings) -> PitFile
     fails csv.ParseError | DittoMark | BadFile {
   spec body = csv.without_bom(text, true)
   spec rows = rows_in(body)
   claim if is_csv(body) {
-    succeeds == (not has_ditto(body) and is_usable(rows, chosen, weighing, codes))
+    succeeds == (not has_ditto(body) and is_usable(rows, settings))
   }
 
   claim if is_csv(body) and fails csv.ParseError { kind, .. } {
     kind is :duplicate_column | :wrong_cell_count
   }
 
-  claim if succeeds { result.holds(rows, chosen, weighing, codes) }
+  claim if succeeds { result.holds(rows, settings) }
 
   var reader = csv.reader(text, ',')
   headings = next_row(edit reader) else fail BadFile.missing_column("pit")
@@ -115,7 +116,8 @@ fn PitFile.read_strict(text: Str, chosen: [Text], weighing: Weighing?, codes: [C
     fail csv.ParseError { line: reader.line, kind: :duplicate_column }
   }
 
-  columns = Columns.find(names, chosen, weighing)
+  format = RowFormat.find(names, settings)
+  columns = format.columns
 
   var records_by_pit = Map<Text, List<Record>>()
   spec var done = 1
@@ -123,7 +125,7 @@ fn PitFile.read_strict(text: Str, chosen: [Text], weighing: Weighing?, codes: [C
     invariant sheets.is_plain(reader) and if is_csv(body) { is_csv(reader.remaining()) }
     invariant 1 <= done <= rows.size and rows[done..] == rows_in(reader.remaining())
     invariant has_ditto(reader.remaining()) == has_ditto(body)
-    invariant every at in 1..done { fits_under(rows[at], names, codes) }
+    invariant every at in 1..done { fits_under(rows[at], names, settings.codes) }
     invariant are_grouped(records_by_pit, rows[1..done], columns.pit)
 
     prove cells == rows[done]
@@ -132,7 +134,7 @@ fn PitFile.read_strict(text: Str, chosen: [Text], weighing: Weighing?, codes: [C
     line = reader.line
     if cells.size != names.size { fail csv.ParseError { line, kind: :wrong_cell_count } }
     if is_absent(cells[columns.pit]) { fail BadFile.unnamed_pit(line) }
-    if not gives_a_depth(cells[columns.top], codes) and are_other_headings(cells, names) {
+    if not gives_a_depth(cells[columns.top], format.codes) and are_other_headings(cells, names) {
       fail BadFile.other_headings(line)
     }
 
@@ -141,7 +143,7 @@ fn PitFile.read_strict(text: Str, chosen: [Text], weighing: Weighing?, codes: [C
     records_by_pit.get_or_insert(cells[columns.pit], []).push(Record { line, cells })
   }
 
-  PitFile { format: RowFormat { columns, weighing, codes: copy codes }, records_by_pit }
+  PitFile { format, records_by_pit }
 }
 
 // Any number of columns may have no name.
@@ -189,9 +191,17 @@ fn column_name(heading: Str) -> Text {
   if layout_columns.has(heading.lower_ascii()) { heading.lower_ascii() } else { heading }
 }
 
-fn Columns.find(names: [Text], chosen: [Text], weighing: Weighing?) -> Columns fails BadFile {
-  claim succeeds == has_columns(names, chosen, weighing)
-  claim if succeeds { result.are_found_in(names, chosen, weighing) }
+fn RowFormat.find(names: [Text], settings: Settings) -> RowFormat fails BadFile {
+  claim succeeds == has_columns(names, settings)
+  claim if succeeds { result.is_found_in(names, settings) }
+
+  columns = Columns.find(names, settings)
+  RowFormat { columns, weighing: settings.weighing, codes: settings.codes }
+}
+
+fn Columns.find(names: [Text], settings: Settings) -> Columns fails BadFile {
+  claim succeeds == has_columns(names, settings)
+  claim if succeeds { result.are_found_in(names, settings) }
 
   var columns = Columns {
     pit: required_column(names, "pit"),
@@ -204,12 +214,13 @@ fn Columns.find(names: [Text], chosen: [Text], weighing: Weighing?) -> Columns f
 
   available = names.filter(name => not name.is_empty() and not layout_columns.has(name))
   if available.is_empty() { fail :no_properties }
-  needed = weighing?.properties() else []
+  chosen = settings.chosen
+  needed = settings.weighing?.properties() else []
   if (chosen + needed).first_where(name => not available.has(name)) is some(name) {
     fail :unknown_property(name)
   }
 
-  wanted = if chosen.is_empty() { available[..] } else { chosen }
+  wanted = if chosen.is_empty() { available } else { chosen }
   prove every name: Text { wanted.has(name) == is_wanted(names, chosen, name) }
   all = wanted + needed
   for at, name in all {

@@ -1,14 +1,16 @@
 import random
 
 // Describes each of a pit's horizons, or else gives the reasons why it's refused.
-fn described(text: Str, name: Str, weighing: Weighing? = none, codes: [Code] = []) -> List<Text> {
-  file = PitFile.read(text, [], weighing, codes)
+fn described(text: Str, name: Str, settings: Settings = Settings {}) -> List<Text> {
+  file = PitFile.read(text, settings)
   pit = file.pit(name) catch refusal { return refusal.reasons }
   pit.horizons.map(horizon => {
     values = horizon.measurements.map((property, value) => " {property}={value}")
     "{horizon.name} ({horizon.depths}){values.join("")}"
   })
 }
+
+fn just_clay() -> Settings { Settings { chosen: ["clay"] } }
 
 test "a pit's rows needn't be together, and columns may be in any order" {
   text = "clay,bottom,top,pit\n20,10,0,west\n5,8,0,east\n35,30,10,west\n"
@@ -49,7 +51,7 @@ test "two ditto marks don't hide the row between them" {
     a, 20, 30, 60, "
     """
 
-  expect PitFile.read(text, ["clay"]) fails csv.ParseError { line: 3, kind: :bare_quote }
+  expect PitFile.read(text, just_clay()) fails csv.ParseError { line: 3, kind: :bare_quote }
 }
 
 test "a ditto mark is named by its row's line, however its cell ends" {
@@ -87,7 +89,7 @@ test "every typed row becomes a horizon, or the first stray quote is named" (not
     text.add("a,{at},{at + 1},4,{note.cell}{line_end}")
   }
 
-  file = PitFile.read(text, ["clay"]) catch csv.ParseError(error) {
+  file = PitFile.read(text, just_clay()) catch csv.ParseError(error) {
     expect error.line == stray_lines.first()
     return
   }
@@ -189,7 +191,7 @@ test "joined files are read just if their headings are the same" (seed: u64) {
 
 test "a horizon isn't taken for headings because of its words" {
   text = "pit,horizon,top,bottom,clay,slope\npit,top,0,5,1,bottom\ntop,bottom,?,5,1,\n"
-  file = PitFile.read(text.replace(",0,", each(",0,", ",0.00000001,")), ["clay"])
+  file = PitFile.read(text.replace(",0,", each(",0,", ",0.00000001,")), just_clay())
   expect file.pit("pit").horizons.size == 1
   expect file.pit("top") fails BadPit { .. }
 }
@@ -215,7 +217,7 @@ test "a cell with no heading refuses the file just if it's a number past the fir
   text = "{headings.join(",")}\n{cells.join(",")}\n"
   if is_number and column > 0 {
     expect PitFile.read(text) fails BadFile(_)
-    expect PitFile.read(text, ["clay"]) fails BadFile(_)
+    expect PitFile.read(text, just_clay()) fails BadFile(_)
   } else {
     expect described(text, "p") == ["line 2 (0-5) clay=1 sand=2"]
   }
@@ -244,7 +246,8 @@ test "a row with no bottom starts at its rounded top" {
 }
 
 fn weighed_rows(rows: Str) -> List<Text> {
-  described("pit,top,bottom,soc,bd,stones\n{rows}", "p", Weighing("bd", "stones"))
+  settings = Settings { weighing: Weighing("bd", "stones") }
+  described("pit,top,bottom,soc,bd,stones\n{rows}", "p", settings)
 }
 
 test "rock may have no bottom or no thickness, whatever its other cells say" {
@@ -270,9 +273,9 @@ test "rock needs good depths, and nothing less than 100 is rock" {
 
 test "stones of 100 aren't rock if that's a code, or if they aren't named as the stones" {
   text = "pit,top,bottom,bd,stones\np,0,10,2650,100\n"
-  codes = [Code("100")]
-  expect PitFile.read(text, [], Weighing("bd", "stones"), codes).pit("p") fails BadPit { .. }
-  expect PitFile.read(text, [], Weighing("bd")).pit("p") fails BadPit { .. }
+  coded = Settings { weighing: Weighing("bd", "stones"), codes: [Code("100")] }
+  expect PitFile.read(text, coded).pit("p") fails BadPit { .. }
+  expect PitFile.read(text, Settings { weighing: Weighing("bd") }).pit("p") fails BadPit { .. }
 }
 
 test "a row that rounds to no thickness isn't weighed" {
@@ -280,7 +283,8 @@ test "a row that rounds to no thickness isn't weighed" {
 }
 
 fn coded_rows(rows: Str) -> List<Text> {
-  described("pit,top,bottom,bd,stones\n{rows}", "p", Weighing("bd", "stones"), [Code("999")])
+  settings = Settings { weighing: Weighing("bd", "stones"), codes: [Code("999")] }
+  described("pit,top,bottom,bd,stones\n{rows}", "p", settings)
 }
 
 test "a depth is matched with the codes before it's rounded" {
@@ -303,5 +307,5 @@ test "a horizon may reach past a code, but can't be split at it" {
 
 test "a code under top doesn't hide a second row of headings" {
   text = "pit,top,bottom,999\npit,999,top,bottom\n"
-  expect PitFile.read(text, codes: [Code("999")]) fails BadFile.other_headings(2)
+  expect PitFile.read(text, Settings { codes: [Code("999")] }) fails BadFile.other_headings(2)
 }

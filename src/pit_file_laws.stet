@@ -223,17 +223,16 @@ pub proof fn other_columns_change_no_result(
   rows: [List<Text>],
   one: RowFormat,
   other: RowFormat,
-  chosen: [Text],
-  other_chosen: [Text],
+  settings: Settings,
+  other_chosen: List<Text>,
   a: Pit,
   b: Pit,
   interval: Interval,
   property: Str,
 ) {
-  require one.columns.are_found_in(names, chosen, one.weighing), is_wanted(names, chosen, property)
-  require other.columns.are_found_in(names, other_chosen, one.weighing)
-  require is_wanted(names, other_chosen, property)
-  require identical(one.weighing, other.weighing), identical(one.codes, other.codes)
+  require one.is_found_in(names, settings)
+  require other.is_found_in(names, Settings { ..settings, chosen: other_chosen })
+  require is_wanted(names, settings.chosen, property), is_wanted(names, other_chosen, property)
   require is_pit_of(a, rows, one), is_pit_of(b, rows, other)
   claim average(a, interval, property) == average(b, interval, property)
   claim stock(a, interval, property) == stock(b, interval, property)
@@ -271,13 +270,13 @@ pub proof fn other_columns_change_no_result(
 
 pub proof fn filling_refuses_no_file(
   rows: [List<List<u8>>],
-  chosen: [Text],
+  settings: Settings,
   a: Weighing,
   b: Weighing,
-  codes: [Code],
 ) {
   require laws.weigh_alike(a, b)
-  claim is_usable(rows, chosen, a, codes) == is_usable(rows, chosen, b, codes)
+  claim is_usable(rows, Settings { ..settings, weighing: a })
+    == is_usable(rows, Settings { ..settings, weighing: b })
 }
 
 // Whether the two read a row's depths and measurements alike, though only one may fill densities.

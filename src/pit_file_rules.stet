@@ -5,17 +5,12 @@ part of pit_file
 // A row is its cells, as `sheets.rows_in` gives them. The first row has the headings.
 
 // Whether the file has none of the mistakes that refuse all of it.
-spec fn is_usable(
-  rows: [List<List<u8>>],
-  chosen: [Text],
-  weighing: Weighing?,
-  codes: [Code],
-) -> Bool {
+spec fn is_usable(rows: [List<List<u8>>], settings: Settings) -> Bool {
   headings = rows.first() else return false
   names = names_in(headings)
   are_distinct(names)
-    and has_columns(names, chosen, weighing)
-    and every at in 1..rows.size { fits_under(rows[at], names, codes) }
+    and has_columns(names, settings)
+    and every at in 1..rows.size { fits_under(rows[at], names, settings.codes) }
 }
 
 spec fn fits_under(row: [List<u8>], names: [List<u8>], codes: [Code]) -> Bool {
@@ -54,17 +49,9 @@ spec fn is_number(cell: [u8]) -> Bool { is_text(cell) and Numeral.read(cell) is 
 // Every cell is text. The test is only there for the prover.
 spec fn is_text(cell: [u8]) -> Bool { is_utf8(cell) and cell.size <= Size.max_items() }
 
-spec fn PitFile.holds(
-  self,
-  rows: [List<List<u8>>],
-  chosen: [Text],
-  weighing: Weighing?,
-  codes: [Code],
-) -> Bool {
+spec fn PitFile.holds(self, rows: [List<List<u8>>], settings: Settings) -> Bool {
   rows.size > 0
-    and identical(@format.weighing, weighing)
-    and identical(@format.codes, codes)
-    and @format.columns.are_found_in(names_in(rows[0]), chosen, weighing)
+    and @format.is_found_in(names_in(rows[0]), settings)
     and are_grouped(@records_by_pit, rows[1..], @format.columns.pit)
 }
 
@@ -79,26 +66,34 @@ spec fn are_grouped(groups: Map<Text, List<Record>>, rows: [List<List<u8>>], col
   }
 }
 
-spec fn Columns.are_found_in(self, names: [List<u8>], chosen: [Text], weighing: Weighing?) -> Bool {
+spec fn RowFormat.is_found_in(self, names: [List<u8>], settings: Settings) -> Bool {
+  @columns.are_found_in(names, settings)
+    and identical(@weighing, settings.weighing)
+    and identical(@codes, settings.codes)
+}
+
+spec fn Columns.are_found_in(self, names: [List<u8>], settings: Settings) -> Bool {
   names.find("pit") == @pit
     and names.find("top") == @top
     and names.find("bottom") == @bottom
     and names.find("horizon") == @horizon
-    and every name: Text { @printed.has(name) == is_wanted(names, chosen, name) }
     and every name: Text {
-      is_read = is_wanted(names, chosen, name) or is_needed(weighing, name)
+      @printed.has(name) == is_wanted(names, settings.chosen, name)
+    }
+    and every name: Text {
+      is_read = is_wanted(names, settings.chosen, name) or is_needed(settings.weighing, name)
       @properties.get(name) == if is_read { names.find(name) } else { none }
     }
 }
 
-spec fn has_columns(names: [List<u8>], chosen: [Text], weighing: Weighing?) -> Bool {
+spec fn has_columns(names: [List<u8>], settings: Settings) -> Bool {
   names.has("pit")
     and names.has("top")
     and names.has("bottom")
     and any name in names { is_property(names, name) }
-    and every name in chosen { is_property(names, name) }
+    and every name in settings.chosen { is_property(names, name) }
     and every name: Text {
-      if is_needed(weighing, name) { is_property(names, name) }
+      if is_needed(settings.weighing, name) { is_property(names, name) }
     }
 }
 
