@@ -80,17 +80,7 @@ pub fn PitFile.read(text: Str, settings: Settings = Settings {}) -> PitFile
 
   claim if is_csv(body) and succeeds { result.holds(rows_in(body), settings) }
 
-  // Strict CSV has no spaces outside a cell's quotes. Only a file that has some pays for a copy.
-  PitFile.read_strict(text, settings) catch csv.ParseError {
-    kind: :bare_quote | :text_after_quote | :unclosed_quote,
-    ..,
-  } {
-    trimmed = sheets.trim_around_quotes(text)
-    PitFile.read_strict(trimmed, settings) catch csv.ParseError(mistake) {
-      sheets.check_for_ditto(trimmed, mistake)
-      fail mistake
-    }
-  }
+  sheets.read_leniently(text, strict => PitFile.read_strict(strict, settings))
 }
 
 fn PitFile.read_strict(text: Str, settings: Settings) -> PitFile

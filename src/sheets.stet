@@ -13,6 +13,29 @@ DittoMark is Shown {
   }
 }
 
+// Returns what `read_strict` makes of the text, once any spaces outside its quotes are dropped.
+// Valid CSV is read just once. Other text is read again from a trimmed copy, and if that fails too,
+// a third time, to see whether a ditto mark is the real mistake.
+pub fn read_leniently<T: Owned, E>(
+  text: Str,
+  read_strict: fn(Str) -> T fails csv.ParseError | E,
+) -> T {
+  read_strict(text) catch csv.ParseError {
+    kind: :bare_quote | :text_after_quote | :unclosed_quote,
+    ..,
+  } {
+    read_trimmed(text, read_strict)
+  }
+}
+
+fn read_trimmed<T: Owned, E>(text: Str, read_strict: fn(Str) -> T fails csv.ParseError | E) -> T {
+  strict = trim_around_quotes(text)
+  read_strict(strict) catch csv.ParseError(mistake) {
+    check_for_ditto(strict, mistake)
+    fail mistake
+  }
+}
+
 // Returns the next row that isn't empty, without the spaces around its cells. An empty row may have
 // any number of cells, so this needs a `csv.reader`, which doesn't count them.
 pub fn next_row(edit reader: csv.Reader) -> List<Text>? fails csv.ParseError | DittoMark {
@@ -69,7 +92,7 @@ const spaces_and_tabs = ascii_set(" \t")
 
 // A ditto mark's cell may never be closed, or be closed wrongly on some later line, which CSV then
 // blames. To find the mark, this closes the cell just above that mistake.
-pub fn check_for_ditto(text: Str, mistake: csv.ParseError) fails DittoMark {
+fn check_for_ditto(text: Str, mistake: csv.ParseError) fails DittoMark {
   lines = text.lines()
   above = if mistake.kind is :unclosed_quote {
     lines[..]
@@ -87,7 +110,7 @@ pub fn check_for_ditto(text: Str, mistake: csv.ParseError) fails DittoMark {
 
 // Drops the spaces and tabs outside a cell's quotes, but only in rows that are on one line.
 // Otherwise a stray quote after a space, such as a ditto mark, would swallow the rows below it.
-pub fn trim_around_quotes(text: Str) -> Text {
+fn trim_around_quotes(text: Str) -> Text {
   var output = "", ends_in_quotes = false
   for line in text.split('\n') {
     starts_in_quotes = ends_in_quotes
