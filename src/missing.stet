@@ -29,16 +29,17 @@ pub Codes is Shown, FromText {
 }
 
 // NA is how R writes an empty cell.
-pub fn is_absent(cell: Str) -> Bool { cell.is_empty() or cell == "NA" }
+pub fn is_empty_or_na(cell: Str) -> Bool { cell.is_empty() or cell == "NA" }
 
-pub fn is_unmeasured(cell: Str, codes: [Code]) -> Bool {
+pub fn is_empty_na_or_code(cell: Str, codes: [Code]) -> Bool {
   number = number_to_match(cell, codes)
-  is_absent(cell) or codes.any(code => code.matches(cell, number))
+  is_empty_or_na(cell) or codes.any(code => code.matches(cell, number))
 }
 
-pub fn is_unknown_depth(cell: Str, codes: [Code]) -> Bool {
+// Whether the cell is one of the codes that also apply to a top or a bottom.
+pub fn is_depth_code(cell: Str, codes: [Code]) -> Bool {
   number = number_to_match(cell, codes)
-  is_absent(cell) or codes.any(code => not code.could_be_depth and code.matches(cell, number))
+  codes.any(code => not code.could_be_depth and code.matches(cell, number))
 }
 
 // Reading a number is slow, so it's done once for all the codes, and only if one needs it.
@@ -48,4 +49,22 @@ fn number_to_match(cell: Str, codes: [Code]) -> Numeral? {
 
 fn Code.matches(self, cell: Str, number: Numeral?) -> Bool {
   cell == @spelling or (@number is some(own) and number is some(other) and own.has_value_of(other))
+}
+
+// Claims about a file's cells are written in these terms, which call none of the code above.
+
+pub spec fn spells_empty_or_na(cell: [u8]) -> Bool { cell == "" or cell == "NA" }
+
+pub spec fn spells_empty_na_or_code(cell: Str, codes: [Code]) -> Bool {
+  spells_empty_or_na(cell) or any code in codes { is_written_as(cell, code) }
+}
+
+pub spec fn spells_empty_na_or_depth_code(cell: Str, codes: [Code]) -> Bool {
+  spells_empty_or_na(cell)
+    or any code in codes { not code.could_be_depth and is_written_as(cell, code) }
+}
+
+spec fn is_written_as(cell: Str, code: Code) -> Bool {
+  cell == code.spelling
+    or (code.number is some(a) and Numeral.read(cell) is some(b) and a.has_value_of(b))
 }

@@ -1,4 +1,4 @@
-fn is_missing_with(code: Str, cell: Str) -> Bool { is_unmeasured(cell, [Code(code)]) }
+fn is_missing_with(code: Str, cell: Str) -> Bool { is_empty_na_or_code(cell, [Code(code)]) }
 
 test "a code in words matches just its own text" {
   expect is_missing_with(each("n.d.", " n.d. "), each("n.d.", "", "NA"))
@@ -18,8 +18,8 @@ test "a code may have more decimal places than a measurement" {
 
 test "a code is no depth, unless it's a number above -999 and below 999" {
   far = each("999", "-999", "999.000", "-9.99e2", "1e3", "1e999", "n.d.")
-  expect is_unknown_depth(far, [Code(far)])
+  expect is_depth_code(far, [Code(far)])
 
   near = each("0", "99", "9.9e2", "-998.9999999", "998.{"9".repeat(50)}", "1e-999")
-  expect not is_unknown_depth(near, [Code(near), Code(far)])
+  expect not is_depth_code(near, [Code(near), Code(far)])
 }

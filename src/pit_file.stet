@@ -8,7 +8,10 @@ import ./bedrock { Bottomless }
 import ./depths { Depth, Interval, WrittenDepth, max_depth }
 import ./filling { depends_on, is_below_densities, is_soil_at, soil_at }
 import ./laws { is_rock_at }
-import ./missing { Code, is_absent, is_unknown_depth, is_unmeasured }
+import ./missing {
+  Code, is_empty_or_na, is_depth_code, is_empty_na_or_code, spells_empty_na_or_code,
+  spells_empty_na_or_depth_code, spells_empty_or_na,
+}
 import ./numbers { Number, Numeral }
 import ./pits { Horizon, Pit }
 import ./sheets { DittoMark, has_ditto, is_csv, next_row, rows_in }
@@ -123,8 +126,9 @@ fn PitFile.read_strict(text: Str, settings: Settings) -> PitFile
     spec done += 1
     line = reader.line
     if cells.size != names.size { fail csv.ParseError { line, kind: :wrong_cell_count } }
-    if is_absent(cells[columns.pit]) { fail BadFile.unnamed_pit(line) }
-    if not gives_a_depth(cells[columns.top], format.codes) and are_other_headings(cells, names) {
+    if is_empty_or_na(cells[columns.pit]) { fail BadFile.unnamed_pit(line) }
+    top = DepthCell.read(cells[columns.top], format.codes)
+    if top is not :depth(_) and are_other_headings(cells, names) {
       fail BadFile.other_headings(line)
     }
 
@@ -145,10 +149,6 @@ fn has_repeat(names: [Text]) -> Bool {
   }
 
   false
-}
-
-fn gives_a_depth(cell: Str, codes: [Code]) -> Bool {
-  not is_unknown_depth(cell, codes) and WrittenDepth.read(cell) is not none
 }
 
 // Where two files were joined, the second one's rows would be read by the wrong headings. It may
@@ -379,7 +379,7 @@ fn Record.measurements(
   var measurements = Map<Text, Number>()
   for property, at in format.columns.properties {
     cell = @cells[at]
-    if is_unmeasured(cell, format.codes) { continue }
+    if is_empty_na_or_code(cell, format.codes) { continue }
     match Number.read(cell) {
       some(value) => measurements[property] = value
       none => reasons.push("{name}: {Mistake.bad_number(property, cell)}")
@@ -394,14 +394,16 @@ fn Record.is_rock(self, format: RowFormat) -> Bool {
 
   some(Weighing { stones: some(name), .. }) = format.weighing else return false
   cell = @cells[format.columns.properties[name]]
-  not is_unmeasured(cell, format.codes) and Number.read(cell) is some(stones) and means_rock(stones)
+  not is_empty_na_or_code(cell, format.codes)
+    and Number.read(cell) is some(stones)
+    and means_rock(stones)
 }
 
 // A measurement counts even if it can't be read.
 fn Record.has_measurement(self, format: RowFormat) -> Bool {
   claim result == not is_all_missing(@cells, format)
 
-  format.columns.properties.any((_, at) => not is_unmeasured(@cells[at], format.codes))
+  format.columns.properties.any((_, at) => not is_empty_na_or_code(@cells[at], format.codes))
 }
 
 // The line is always included, since a pit can have two horizons with the same name.
@@ -429,11 +431,19 @@ fn Record.extent(self, format: RowFormat) -> Extent fails Mistake {
   claim is_sliver(@cells, format) == (succeeds and result is :sliver)
 
   top_cell = @cells[format.columns.top]
-  if is_absent(top_cell) { fail :bad_depth("top", top_cell) }
-  if is_unknown_depth(top_cell, format.codes) { fail :coded_top(top_cell) }
-  top = depth_in("top", top_cell)
-  if is_unknown_depth(@cells[format.columns.bottom], format.codes) { return :below(top.rounded) }
-  bottom = depth_in("bottom", @cells[format.columns.bottom])
+  top = match DepthCell.read(top_cell, format.codes) {
+    :depth(depth) => depth
+    :code => fail :coded_top(top_cell)
+    :empty_or_na | :unreadable => fail :bad_depth("top", top_cell)
+  }
+
+  bottom_cell = @cells[format.columns.bottom]
+  bottom = match DepthCell.read(bottom_cell, format.codes) {
+    :depth(depth) => depth
+    :empty_or_na | :code => return :below(top.rounded)
+    :unreadable => fail :bad_depth("bottom", bottom_cell)
+  }
+
   if Interval.between(top.rounded, bottom.rounded) is some(interval) { return :between(interval) }
 
   order = top.number.compare(bottom.number)
@@ -441,8 +451,14 @@ fn Record.extent(self, format: RowFormat) -> Extent fails Mistake {
   if order == 0 { :flat } else { :sliver }
 }
 
-fn depth_in(column: Str, cell: Str) -> WrittenDepth fails Mistake {
-  WrittenDepth.read(cell) else fail :bad_depth(column, cell)
+// What a cell under top or bottom says.
+type DepthCell = depth(WrittenDepth) | empty_or_na | code | unreadable
+
+fn DepthCell.read(cell: Str, codes: [Code]) -> DepthCell {
+  if is_empty_or_na(cell) { return :empty_or_na }
+  if is_depth_code(cell, codes) { return :code }
+  depth = WrittenDepth.read(cell) else return :unreadable
+  :depth(depth)
 }
 
 type Mistake =

@@ -11,12 +11,12 @@ spec fn is_emptied(before: [Text], after: [Text], format: RowFormat) -> Bool {
       == emptied_depth(cell_at(before, format.columns.bottom), format.codes)
     and every _, at in format.columns.properties {
       cell = cell_at(before, at)
-      cell_at(after, at) == if is_missing(cell, format.codes) { "" } else { cell }
+      cell_at(after, at) == if spells_empty_na_or_code(cell, format.codes) { "" } else { cell }
     }
 }
 
 spec fn emptied_depth(cell: Str, codes: [Code]) -> Str {
-  if is_missing_depth(cell, codes) { "" } else { cell }
+  if spells_empty_na_or_depth_code(cell, codes) { "" } else { cell }
 }
 
 spec fn RowFormat.without_codes(self) -> RowFormat { RowFormat { ..self, codes: [] } }

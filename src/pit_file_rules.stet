@@ -16,7 +16,7 @@ spec fn is_usable(rows: [List<List<u8>>], settings: Settings) -> Bool {
 spec fn fits_under(row: [List<u8>], names: [List<u8>], codes: [Code]) -> Bool {
   row.size == names.size
     and names.find("pit") is some(pit)
-    and not is_blank(row[pit])
+    and not spells_empty_or_na(row[pit])
     and names.find("top") is some(top)
     and if not is_depth(row[top], codes) { not gives_other_names(row, names) }
     and not hides_a_number(row, names)
@@ -26,9 +26,6 @@ spec fn fits_under(row: [List<u8>], names: [List<u8>], codes: [Code]) -> Bool {
 spec fn hides_a_number(row: [List<u8>], names: [List<u8>]) -> Bool {
   any at in 1..min(row.size, names.size) { names[at] == "" and is_number(row[at]) }
 }
-
-// Whether the cell says that it has no value, whichever column it's in.
-spec fn is_blank(cell: [u8]) -> Bool { cell == "" or cell == "NA" }
 
 // Whether the row could be the headings of another file, whose columns aren't these.
 spec fn gives_other_names(row: [List<u8>], names: [List<u8>]) -> Bool {
@@ -191,7 +188,8 @@ spec fn stones_in(row: [Text], format: RowFormat) -> Number? {
 
 spec fn has_readable_cells(row: [Text], format: RowFormat) -> Bool {
   every _, at in format.columns.properties {
-    is_missing(cell_at(row, at), format.codes) or Number.read(cell_at(row, at)) is not none
+    spells_empty_na_or_code(cell_at(row, at), format.codes)
+      or Number.read(cell_at(row, at)) is not none
   }
 }
 
@@ -208,7 +206,9 @@ spec fn is_flat(row: [Text], format: RowFormat) -> Bool {
 }
 
 spec fn is_all_missing(row: [Text], format: RowFormat) -> Bool {
-  every _, at in format.columns.properties { is_missing(cell_at(row, at), format.codes) }
+  every _, at in format.columns.properties {
+    spells_empty_na_or_code(cell_at(row, at), format.codes)
+  }
 }
 
 // Whether the row's top is above its bottom as written, but not once they're rounded.
@@ -274,7 +274,7 @@ spec fn has_values_of(horizon: Horizon, row: [Text], format: RowFormat) -> Bool 
 
 spec fn measurement_in(row: [Text], property: Str, format: RowFormat) -> Number? {
   cell = cell_at(row, try format.columns.properties.get(property))
-  if is_missing(cell, format.codes) { none } else { Number.read(cell) }
+  if spells_empty_na_or_code(cell, format.codes) { none } else { Number.read(cell) }
 }
 
 spec fn depths_of(row: [Text], format: RowFormat) -> Interval? {
@@ -294,7 +294,7 @@ spec fn deep_rock_in(row: [Text], format: RowFormat) -> Interval? {
 }
 
 spec fn bottomless_top(row: [Text], format: RowFormat) -> Depth? {
-  if is_missing_depth(cell_at(row, format.columns.bottom), format.codes) {
+  if spells_empty_na_or_depth_code(cell_at(row, format.columns.bottom), format.codes) {
     top_of(row, format)?.rounded
   } else {
     none
@@ -310,23 +310,10 @@ spec fn bottom_of(row: [Text], format: RowFormat) -> WrittenDepth? {
 }
 
 spec fn depth_from(cell: Str, codes: [Code]) -> WrittenDepth? {
-  if is_missing_depth(cell, codes) { none } else { WrittenDepth.read(cell) }
+  if spells_empty_na_or_depth_code(cell, codes) { none } else { WrittenDepth.read(cell) }
 }
 
 // The test of its size is only there for the prover.
 spec fn cell_at(row: [Text], at: Int) -> Str {
   if row.get(at) is some(cell) and cell.size <= Size.max_items() { cell } else { "" }
-}
-
-spec fn is_missing(cell: Str, codes: [Code]) -> Bool {
-  is_blank(cell) or any code in codes { is_written_as(cell, code) }
-}
-
-spec fn is_missing_depth(cell: Str, codes: [Code]) -> Bool {
-  is_blank(cell) or any code in codes { not code.could_be_depth and is_written_as(cell, code) }
-}
-
-spec fn is_written_as(cell: Str, code: Code) -> Bool {
-  cell == code.spelling
-    or (code.number is some(a) and Numeral.read(cell) is some(b) and a.has_value_of(b))
 }
