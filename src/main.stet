@@ -4,9 +4,10 @@ import io
 import system
 import ./averages
 import ./depths { Interval }
+import ./headings { Settings }
 import ./missing { Codes }
 import ./numbers { SignificantDigits }
-import ./pit_file { BadPit, PitFile, Settings }
+import ./pit_file { BadPit, PitFile }
 import ./report
 import ./weighing { Stock, Unit, Weighing }
 

@@ -2,65 +2,40 @@
 part pit_file_rules, pit_file_laws, proofs/layers
 
 import csv
-import unicode
 import ./averages { Amount, amount_in_horizons, amount_in_layer, amount_in_pit, average, stock }
 import ./bedrock { Bottomless }
 import ./depths { Depth, Interval, WrittenDepth, max_depth }
 import ./filling { depends_on, is_below_densities, is_soil_at, soil_at }
+import ./headings {
+  BadHeadings, Columns, RowFormat, Settings, are_distinct, gives_other_names, has_columns,
+  hides_a_number, is_wanted, names_in,
+}
 import ./laws { is_rock_at }
 import ./missing {
   Code, is_empty_or_na, is_depth_code, is_empty_na_or_code, spells_empty_na_or_code,
   spells_empty_na_or_depth_code, spells_empty_or_na,
 }
-import ./numbers { Number, Numeral }
+import ./numbers { Number }
 import ./pits { Horizon, Pit }
-import ./sheets { DittoMark, has_ditto, is_csv, next_row, rows_in }
+import ./sheets { DittoMark, has_ditto, is_csv, is_text, next_row, rows_in }
 import ./weighing {
   Sample, Weighing, are_in_range, by_mass, by_thickness, fits_unit, is_all_stones, means_rock,
 }
 
-// Any other column that has a name is a property.
-const layout_columns: List<Text> = ["pit", "horizon", "top", "bottom"]
-
 // The cells stay as text until their pit is asked for, which takes much less memory.
 pub type PitFile { format: RowFormat, records_by_pit: Map<Text, List<Record>> }
-
-// What the user asks of a file. The weighing's properties are read even if they aren't chosen.
-pub data Settings {
-  chosen: List<Text> = [],  // the properties to print, in order, or all of them if it's empty
-  weighing: Weighing? = none,
-  codes: List<Code> = [],
-}
-
-// All that it takes to read one of a file's rows.
-type RowFormat { columns: Columns, weighing: Weighing?, codes: List<Code> }
-
-type Columns {
-  pit: Size,
-  horizon: Size?,
-  top: Size,
-  bottom: Size,
-  properties: Map<Text, Size>,  // those that are read
-  printed: Set<Text>,           // the same, less any that are only read for the weighing
-}
 
 type Record { line: Size, cells: List<Text> }
 
 // A mistake that can't be put down to one pit, so that no pit's result could be trusted.
-pub type BadFile =
-  | missing_column(Text)
-  | no_properties
-  | unknown_property(Text)
+pub type BadRow =
   | unnamed_pit(line: Size)
   | other_headings(line: Size)
   | stray_number(cell: Text, line: Size)
 
-BadFile is Shown {
+BadRow is Shown {
   fn text(self) -> Text {
     match self {
-      :missing_column(name) => "there's no column named \"{name}\""
-      :no_properties => "there's no column of measurements"
-      :unknown_property(name) => "there's no property named \"{name}\""
       :unnamed_pit(line) => "the pit has no name, on line {line}"
       :other_headings(line) =>
         "there's a second row of headings, on line {line}, and it differs from the first"
@@ -73,7 +48,7 @@ BadFile is Shown {
 pub data BadPit { reasons: List<Text> }
 
 pub fn PitFile.read(text: Str, settings: Settings = Settings {}) -> PitFile
-    fails csv.ParseError | DittoMark | BadFile {
+    fails csv.ParseError | DittoMark | BadHeadings | BadRow {
   spec body = csv.without_bom(text, true)
 
   // No file is refused without cause, and no row is lost, repeated or given to another pit.
@@ -87,7 +62,7 @@ pub fn PitFile.read(text: Str, settings: Settings = Settings {}) -> PitFile
 }
 
 fn PitFile.read_strict(text: Str, settings: Settings) -> PitFile
-    fails csv.ParseError | DittoMark | BadFile {
+    fails csv.ParseError | DittoMark | BadHeadings | BadRow {
   spec body = csv.without_bom(text, true)
   spec rows = rows_in(body)
   claim if is_csv(body) {
@@ -101,11 +76,10 @@ fn PitFile.read_strict(text: Str, settings: Settings) -> PitFile
   claim if succeeds { result.holds(rows, settings) }
 
   var reader = csv.reader(text, ',')
-  headings = next_row(edit reader) else fail BadFile.missing_column("pit")
-  names = headings.map(heading => column_name(heading))
-  prove headings == rows[0]
-  prove names == names_in(rows[0])
-  if has_repeat(names) {
+  first_row = next_row(edit reader) else fail BadHeadings.missing_column("pit")
+  names = headings.column_names(first_row)
+  prove first_row == rows[0]
+  if headings.has_repeat(names) {
     fail csv.ParseError { line: reader.line, kind: :duplicate_column }
   }
 
@@ -126,107 +100,20 @@ fn PitFile.read_strict(text: Str, settings: Settings) -> PitFile
     spec done += 1
     line = reader.line
     if cells.size != names.size { fail csv.ParseError { line, kind: :wrong_cell_count } }
-    if is_empty_or_na(cells[columns.pit]) { fail BadFile.unnamed_pit(line) }
+    if is_empty_or_na(cells[columns.pit]) { fail BadRow.unnamed_pit(line) }
     top = DepthCell.read(cells[columns.top], format.codes)
-    if top is not :depth(_) and are_other_headings(cells, names) {
-      fail BadFile.other_headings(line)
+    if top is not :depth(_) and headings.are_other_headings(cells, names) {
+      fail BadRow.other_headings(line)
     }
 
-    if find_stray_number(cells, names) is some(at) { fail BadFile.stray_number(cells[at], line) }
+    if headings.find_stray_number(cells, names) is some(at) {
+      fail BadRow.stray_number(cells[at], line)
+    }
 
     records_by_pit.get_or_insert(cells[columns.pit], []).push(Record { line, cells })
   }
 
   PitFile { format, records_by_pit }
-}
-
-// Any number of columns may have no name.
-fn has_repeat(names: [Text]) -> Bool {
-  claim result == not are_distinct(names)
-
-  for at, name in names {
-    if not name.is_empty() and names[..at].has(name) { return true }
-  }
-
-  false
-}
-
-// Where two files were joined, the second one's rows would be read by the wrong headings. It may
-// have brought its byte-order mark along.
-fn are_other_headings(cells: [Text], names: [Text]) -> Bool {
-  claim result == gives_other_names(cells, names)
-
-  headings = cells.map(cell => Text(unicode.trim(cell.trim_prefix("\u{feff}"))))
-  own = headings.map(heading => column_name(heading))
-  prove headings == as_headings(cells)
-  prove own == names_in(as_headings(cells))
-  own != names and own.has("pit") and own.has("top") and own.has("bottom")
-}
-
-// A number with no heading may be the rest of one with a decimal comma, as in 4,5. The first column
-// is left out, since R and pandas put row numbers there.
-fn find_stray_number(cells: [Text], names: [Text]) -> Size? {
-  require cells.size == names.size
-  claim (result is not none) == hides_a_number(cells, names)
-
-  for at in 1..names.size {
-    if names[at].is_empty() and Numeral.read(cells[at]) is not none { return at }
-  }
-
-  none
-}
-
-// A property keeps its capitals, as in pH.
-fn column_name(heading: Str) -> Text {
-  if layout_columns.has(heading.lower_ascii()) { heading.lower_ascii() } else { heading }
-}
-
-fn RowFormat.find(names: [Text], settings: Settings) -> RowFormat fails BadFile {
-  claim succeeds == has_columns(names, settings)
-  claim if succeeds { result.is_found_in(names, settings) }
-
-  columns = Columns.find(names, settings)
-  RowFormat { columns, weighing: settings.weighing, codes: settings.codes }
-}
-
-fn Columns.find(names: [Text], settings: Settings) -> Columns fails BadFile {
-  claim succeeds == has_columns(names, settings)
-  claim if succeeds { result.are_found_in(names, settings) }
-
-  var columns = Columns {
-    pit: required_column(names, "pit"),
-    horizon: names.find("horizon"),
-    top: required_column(names, "top"),
-    bottom: required_column(names, "bottom"),
-    properties: Map(),
-    printed: Set(),
-  }
-
-  available = names.filter(name => not name.is_empty() and not layout_columns.has(name))
-  if available.is_empty() { fail :no_properties }
-  chosen = settings.chosen
-  needed = settings.weighing?.properties() else []
-  if (chosen + needed).first_where(name => not available.has(name)) is some(name) {
-    fail :unknown_property(name)
-  }
-
-  wanted = if chosen.is_empty() { available } else { chosen }
-  prove every name: Text { wanted.has(name) == is_wanted(names, chosen, name) }
-  all = wanted + needed
-  for at, name in all {
-    invariant every other: Text {
-      columns.properties.get(other) == if all[..at].has(other) { names.find(other) } else { none }
-    }
-
-    columns.properties[name] = required_column(names, name)
-  }
-
-  columns.printed = Set.of(wanted)
-  columns
-}
-
-fn required_column(names: [Text], name: Str) -> Size fails BadFile {
-  names.find(name) else fail :missing_column(name)
 }
 
 pub fn PitFile.properties(self) -> List<Text> {

@@ -105,7 +105,7 @@ test "an empty row is ignored, wherever it is and however many cells it has" {
   expect described("{header}\na,0,10,4\n{empty}", "a") == ["line 2 (0-10) clay=4"]
   expect described("{header}\n{empty}\na,0,10,4\n", "a") == ["line 3 (0-10) clay=4"]
   expect described("{empty}\n{header}\na,0,10,4\n", "a") == ["line 3 (0-10) clay=4"]
-  expect PitFile.read("{empty}\n") fails BadFile.missing_column("pit")
+  expect PitFile.read("{empty}\n") fails BadHeadings.missing_column("pit")
 }
 
 test "a row that isn't empty needs a cell for each heading" {
@@ -149,10 +149,10 @@ test "one bad cell is enough to refuse a pit" {
 }
 
 test "a mistake that belongs to no pit refuses the file" {
-  expect PitFile.read("") fails BadFile.missing_column("pit")
-  expect PitFile.read("pit,top,clay\n") fails BadFile.missing_column("bottom")
-  expect PitFile.read("pit,horizon,top,bottom\n") fails BadFile.no_properties
-  expect PitFile.read("pit,top,bottom,clay\np,0,5,1\n,5,9,1\n") fails BadFile.unnamed_pit(3)
+  expect PitFile.read("") fails BadHeadings.missing_column("pit")
+  expect PitFile.read("pit,top,clay\n") fails BadHeadings.missing_column("bottom")
+  expect PitFile.read("pit,horizon,top,bottom\n") fails BadHeadings.no_properties
+  expect PitFile.read("pit,top,bottom,clay\np,0,5,1\n,5,9,1\n") fails BadRow.unnamed_pit(3)
   expect PitFile.read("pit,top,bottom,clay\np,0,5\n") fails csv.ParseError { line: 2, .. }
   expect PitFile.read("pit,top,Top,bottom,clay\n") fails csv.ParseError { line: 1, .. }
 }
@@ -185,7 +185,7 @@ test "joined files are read just if their headings are the same" (seed: u64) {
   if first == second {
     expect described(text, "b") == described("\n\n{survey("b", second)}", "b")
   } else {
-    expect PitFile.read(text) fails BadFile(_)
+    expect PitFile.read(text) fails BadRow(_)
   }
 }
 
@@ -199,7 +199,7 @@ test "a horizon isn't taken for headings because of its words" {
 test "a name is missing just if it's empty or NA" {
   start = "pit,top,bottom,clay\np,0,5,1\n"
   blank = each("", "NA", " NA ", `"NA"`)
-  expect PitFile.read("{start}{blank},5,9,1\n") fails BadFile.unnamed_pit(3)
+  expect PitFile.read("{start}{blank},5,9,1\n") fails BadRow.unnamed_pit(3)
 
   name = each("na", "Na", "NA1", "N A", "-9999")
   expect PitFile.read("{start}{name},5,9,1\n").pit_names() == ["p", name]
@@ -216,8 +216,8 @@ test "a cell with no heading refuses the file just if it's a number past the fir
 
   text = "{headings.join(",")}\n{cells.join(",")}\n"
   if is_number and column > 0 {
-    expect PitFile.read(text) fails BadFile(_)
-    expect PitFile.read(text, just_clay()) fails BadFile(_)
+    expect PitFile.read(text) fails BadRow(_)
+    expect PitFile.read(text, just_clay()) fails BadRow(_)
   } else {
     expect described(text, "p") == ["line 2 (0-5) clay=1 sand=2"]
   }
@@ -307,5 +307,5 @@ test "a horizon may reach past a code, but can't be split at it" {
 
 test "a code under top doesn't hide a second row of headings" {
   text = "pit,top,bottom,999\npit,999,top,bottom\n"
-  expect PitFile.read(text, Settings { codes: [Code("999")] }) fails BadFile.other_headings(2)
+  expect PitFile.read(text, Settings { codes: [Code("999")] }) fails BadRow.other_headings(2)
 }

@@ -19,7 +19,7 @@ spec fn emptied_depth(cell: Str, codes: [Code]) -> Str {
   if spells_empty_na_or_depth_code(cell, codes) { "" } else { cell }
 }
 
-spec fn RowFormat.without_codes(self) -> RowFormat { RowFormat { ..self, codes: [] } }
+spec fn without_codes(format: RowFormat) -> RowFormat { RowFormat { ..format, codes: [] } }
 
 pub proof fn a_code_is_an_empty_cell(
   before: [List<Text>],
@@ -33,7 +33,7 @@ pub proof fn a_code_is_an_empty_cell(
   require after.size == before.size
   require every at, row in before { is_emptied(row, after[at], format) }
 
-  spec uncoded = format.without_codes()
+  spec uncoded = without_codes(format)
   claim make_a_pit(before, format) == make_a_pit(after, uncoded)
   claim if is_pit_of(a, before, format) and is_pit_of(b, after, uncoded) {
     average(a, interval, property) == average(b, interval, property)

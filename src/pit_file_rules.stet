@@ -22,29 +22,9 @@ spec fn fits_under(row: [List<u8>], names: [List<u8>], codes: [Code]) -> Bool {
     and not hides_a_number(row, names)
 }
 
-// Whether some number has no heading. The first column may have row numbers.
-spec fn hides_a_number(row: [List<u8>], names: [List<u8>]) -> Bool {
-  any at in 1..min(row.size, names.size) { names[at] == "" and is_number(row[at]) }
-}
-
-// Whether the row could be the headings of another file, whose columns aren't these.
-spec fn gives_other_names(row: [List<u8>], names: [List<u8>]) -> Bool {
-  own = names_in(as_headings(row))
-  own != names and own.has("pit") and own.has("top") and own.has("bottom")
-}
-
-spec fn as_headings(row: [List<u8>]) -> [List<u8>] {
-  row.map(cell => sheets.trimmed(csv.without_bom(cell, true)))
-}
-
 spec fn is_depth(cell: [u8], codes: [Code]) -> Bool {
   is_text(cell) and depth_from(cell, codes) is not none
 }
-
-spec fn is_number(cell: [u8]) -> Bool { is_text(cell) and Numeral.read(cell) is not none }
-
-// Every cell is text. The test is only there for the prover.
-spec fn is_text(cell: [u8]) -> Bool { is_utf8(cell) and cell.size <= Size.max_items() }
 
 spec fn PitFile.holds(self, rows: [List<List<u8>>], settings: Settings) -> Bool {
   rows.size > 0
@@ -61,68 +41,6 @@ spec fn are_grouped(groups: Map<Text, List<Record>>, rows: [List<List<u8>>], col
       none => own.size == 0
     }
   }
-}
-
-spec fn RowFormat.is_found_in(self, names: [List<u8>], settings: Settings) -> Bool {
-  @columns.are_found_in(names, settings)
-    and identical(@weighing, settings.weighing)
-    and identical(@codes, settings.codes)
-}
-
-spec fn Columns.are_found_in(self, names: [List<u8>], settings: Settings) -> Bool {
-  names.find("pit") == @pit
-    and names.find("top") == @top
-    and names.find("bottom") == @bottom
-    and names.find("horizon") == @horizon
-    and every name: Text {
-      @printed.has(name) == is_wanted(names, settings.chosen, name)
-    }
-    and every name: Text {
-      is_read = is_wanted(names, settings.chosen, name) or is_needed(settings.weighing, name)
-      @properties.get(name) == if is_read { names.find(name) } else { none }
-    }
-}
-
-spec fn has_columns(names: [List<u8>], settings: Settings) -> Bool {
-  names.has("pit")
-    and names.has("top")
-    and names.has("bottom")
-    and any name in names { is_property(names, name) }
-    and every name in settings.chosen { is_property(names, name) }
-    and every name: Text {
-      if is_needed(settings.weighing, name) { is_property(names, name) }
-    }
-}
-
-spec fn is_needed(weighing: Weighing?, name: Str) -> Bool {
-  weighing is some(own) and own.names(name)
-}
-
-spec fn names_in(headings: [List<u8>]) -> [List<u8>] {
-  headings.map(heading => if is_layout(heading.lower_ascii()) {
-    heading.lower_ascii()
-  } else {
-    heading
-  })
-}
-
-// Any number of columns may have no name.
-spec fn are_distinct(names: [List<u8>]) -> Bool {
-  every j in 0..names.size {
-    every i in 0..j { names[j] == "" or names[i] != names[j] }
-  }
-}
-
-spec fn is_layout(name: [u8]) -> Bool {
-  name == "pit" or name == "horizon" or name == "top" or name == "bottom"
-}
-
-spec fn is_property(names: [List<u8>], name: [u8]) -> Bool {
-  names.has(name) and name != "" and not is_layout(name)
-}
-
-spec fn is_wanted(names: [List<u8>], chosen: [Text], name: Str) -> Bool {
-  is_property(names, name) and (chosen.size == 0 or chosen.has(name))
 }
 
 // ## From a pit's rows to its horizons

@@ -165,10 +165,12 @@ spec fn is_filled(row: [List<u8>]) -> Bool {
 
 spec fn trimmed_row(row: [List<u8>]) -> [List<u8>] { row.map(cell => trimmed(cell)) }
 
-// Every cell is text. The test is only there for the prover.
 pub spec fn trimmed(cell: [u8]) -> [u8] {
-  if is_utf8(cell) and cell.size <= Size.max_items() { unicode.trim(cell) } else { cell }
+  if is_text(cell) { unicode.trim(cell) } else { cell }
 }
+
+// Every cell is text. The test is only there for the prover.
+pub spec fn is_text(cell: [u8]) -> Bool { is_utf8(cell) and cell.size <= Size.max_items() }
 
 proof fn first_row_is_kept_if_filled(text: [u8], first: [List<u8>], rest: [u8]) {
   require csv.table_of(text, ',') == [first] + csv.table_of(rest, ',')

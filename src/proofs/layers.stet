@@ -193,7 +193,7 @@ proof fn no_soil_is_below_bedrock(
 proof fn emptied_row_is_the_same(before: [Text], after: [Text], format: RowFormat) {
   require is_emptied(before, after, format)
 
-  spec uncoded = format.without_codes()
+  spec uncoded = without_codes(format)
   claim is_readable(before, format) == is_readable(after, uncoded)
   claim every depth: Int {
     row_has_rock(before, depth, format) == row_has_rock(after, depth, uncoded)
