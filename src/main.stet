@@ -7,7 +7,8 @@ import ./depths { Interval }
 import ./headings { Settings }
 import ./missing { Codes }
 import ./numbers { SignificantDigits }
-import ./pit_file { BadPit, PitFile }
+import ./pit_file { PitFile }
+import ./pit_rows { BadPit }
 import ./report
 import ./weighing { Stock, Unit, Weighing }
 

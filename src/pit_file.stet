@@ -1,31 +1,18 @@
-// Reads a CSV file that has a row for each horizon.
-part pit_file_rules, pit_file_laws, proofs/layers
-
+// Reads a CSV file that has a row for each horizon, and groups its rows by their pit.
 import csv
-import ./averages { Amount, amount_in_horizons, amount_in_layer, amount_in_pit, average, stock }
-import ./bedrock { Bottomless }
-import ./depths { Depth, Interval, WrittenDepth, max_depth }
-import ./filling { depends_on, is_below_densities, is_soil_at, soil_at }
 import ./headings {
-  BadHeadings, Columns, RowFormat, Settings, are_distinct, gives_other_names, has_columns,
-  hides_a_number, is_wanted, names_in,
+  BadHeadings, RowFormat, Settings, are_distinct, gives_other_names, has_columns, hides_a_number,
+  names_in,
 }
-import ./laws { is_rock_at }
-import ./missing {
-  Code, is_empty_or_na, is_depth_code, is_empty_na_or_code, spells_empty_na_or_code,
-  spells_empty_na_or_depth_code, spells_empty_or_na,
-}
-import ./numbers { Number }
-import ./pits { Horizon, Pit }
+import ./laws
+import ./missing { Code, is_empty_or_na, spells_empty_or_na }
+import ./pit_rows { BadPit, DepthCell, Record, depth_from, is_pit_of, make_a_pit }
+import ./pits { Pit }
 import ./sheets { DittoMark, has_ditto, is_csv, is_text, next_row, rows_in }
-import ./weighing {
-  Sample, Weighing, are_in_range, by_mass, by_thickness, fits_unit, is_all_stones, means_rock,
-}
+import ./weighing { Weighing }
 
 // The cells stay as text until their pit is asked for, which takes much less memory.
 pub type PitFile { format: RowFormat, records_by_pit: Map<Text, List<Record>> }
-
-type Record { line: Size, cells: List<Text> }
 
 // A mistake that can't be put down to one pit, so that no pit's result could be trusted.
 pub type BadRow =
@@ -43,9 +30,6 @@ BadRow is Shown {
     }
   }
 }
-
-// All that's wrong with one pit, with a sentence for each mistake.
-pub data BadPit { reasons: List<Text> }
 
 pub fn PitFile.read(text: Str, settings: Settings = Settings {}) -> PitFile
     fails csv.ParseError | DittoMark | BadHeadings | BadRow {
@@ -142,228 +126,63 @@ pub fn PitFile.pit(self, name: Str) -> Pit fails BadPit {
   claim if succeeds { is_pit_of(result, rows, @format) }
 
   records = @records_by_pit.get(name) else panic("the file has a pit of this name")
-  var horizons = List<Horizon>(), bottomless = List<Bottomless>(), reasons = List<Text>()
-  var deep_rock = List<Horizon>()
-  for at, record in records {
-    invariant reasons.is_empty()
-      == every done in 0..at { is_readable(records[done].cells, @format) }
-    invariant if reasons.is_empty() { are_horizons_of(horizons, rows[..at], @format) }
-    invariant if reasons.is_empty() { are_bottomless_in(bottomless, rows[..at], @format) }
-    invariant if reasons.is_empty() { are_deep_rock_of(deep_rock, rows[..at], @format) }
+  pit_rows.build_pit(records, @format)
+}
 
-    match record.layer(@format, edit reasons) {
-      :horizon(horizon) => horizons.push(horizon)
-      :bottomless(row, rock) => {
-        bottomless.push(row)
-        if rock is some(horizon) { deep_rock.push(horizon) }
-      }
-      :nothing => {}
+// The claims are written in these terms. A row is its cells, as `sheets.rows_in` gives them, and
+// the first row has the headings.
+
+// Whether the file has none of the mistakes that refuse all of it.
+spec fn is_usable(rows: [List<List<u8>>], settings: Settings) -> Bool {
+  headings = rows.first() else return false
+  names = names_in(headings)
+  are_distinct(names)
+    and has_columns(names, settings)
+    and every at in 1..rows.size { fits_under(rows[at], names, settings.codes) }
+}
+
+spec fn fits_under(row: [List<u8>], names: [List<u8>], codes: [Code]) -> Bool {
+  row.size == names.size
+    and names.find("pit") is some(pit)
+    and not spells_empty_or_na(row[pit])
+    and names.find("top") is some(top)
+    and if not is_depth(row[top], codes) { not gives_other_names(row, names) }
+    and not hides_a_number(row, names)
+}
+
+spec fn is_depth(cell: [u8], codes: [Code]) -> Bool {
+  is_text(cell) and depth_from(cell, codes) is not none
+}
+
+spec fn PitFile.holds(self, rows: [List<List<u8>>], settings: Settings) -> Bool {
+  rows.size > 0
+    and @format.is_found_in(names_in(rows[0]), settings)
+    and are_grouped(@records_by_pit, rows[1..], @format.columns.pit)
+}
+
+// Whether each name has just the rows with that name in `column`, in their order.
+spec fn are_grouped(groups: Map<Text, List<Record>>, rows: [List<List<u8>>], column: Int) -> Bool {
+  every name: Text {
+    own = rows.filter(row => row.get(column) == name)
+    match groups.get(name) {
+      some(records) => own.size > 0 and records.map(record => record.cells) == own
+      none => own.size == 0
     }
   }
-
-  // Without these steps, the claim about refusals needs a long search.
-  prove reasons.is_empty() == every row in rows { is_readable(row, @format) }
-  spec thick = horizons
-  proof if reasons.is_empty() {
-    layers_overlap_as_rows_do(horizons, bottomless, rows, @format)
-  }
-
-  reasons.append(bedrock.overlaps(bottomless, horizons))
-
-  // If the rock overlapped anything, that's been reported, and `Pit` would report it again.
-  if reasons.is_empty() { horizons.append(deep_rock) }
-  pit = Pit(horizons) catch overlapping {
-    fail BadPit { reasons: reasons + overlapping.pairs.map(pair => pair.text()) }
-  }
-
-  if not reasons.is_empty() { fail BadPit { reasons } }
-  prove pits.are_apart(thick)
-  prove make_a_pit(rows, @format)
-  some(weighing) = @format.weighing else return pit
-  pit.weighed(weighing) catch _ { panic("a row that's out of range gives a reason") }
 }
 
-// What a row adds to its pit. Rock that has no bottom is also a horizon, down to the deepest depth.
-type Layer = horizon(Horizon) | bottomless(Bottomless, rock: Horizon?) | nothing
-
-// Adds each mistake to `reasons`. If the depths are good, it still returns the layer, so that a
-// mistake in a measurement doesn't hide an overlap.
-fn Record.layer(self, format: RowFormat, edit reasons: List<Text>) -> Layer {
-  claim reasons.size >= old reasons.size
-  claim (reasons.size == old reasons.size) == is_readable(@cells, format)
-  claim if is_readable(@cells, format) { is_layer_of(result, @cells, format) }
-
-  name = @horizon_name(format.columns)
-  extent = @extent(format) catch mistake {
-    reasons.push("{name}: {mistake}")
-    return :nothing
-  }
-
-  match extent {
-    :between(interval) => {
-      measurements = @checked_measurements(name, format, edit reasons)
-      :horizon(Horizon { name, depths: interval, measurements })
-    }
-    :below(top) => {
-      if @is_rock(format) {
-        measurements = @checked_measurements(name, format, edit reasons)
-        rock = Interval.between(top, max_depth)
-          .map(interval => Horizon { name, depths: interval, measurements })
-        return :bottomless(Bottomless { name, top }, rock)
-      }
-
-      if @has_measurement(format) { reasons.push("{name}: {Mistake.no_bottom}") }
-      :bottomless(Bottomless { name, top }, none)
-    }
-    :flat => {
-      if @has_measurement(format) and not @is_rock(format) {
-        reasons.push("{name}: {Mistake.no_thickness}")
-      }
-
-      :nothing
-    }
-    :sliver => :nothing
-  }
+spec fn PitFile.rows_of(self, name: Str) -> [List<Text>] {
+  records = @records_by_pit.get(name) else return []
+  records.map(record => record.cells)
 }
 
-// Adds a reason for each cell that can't be read or is out of range, unless the row is rock.
-fn Record.checked_measurements(
-  self,
-  name: Str,
-  format: RowFormat,
-  edit reasons: List<Text>,
-) -> Map<Text, Number> {
-  claim reasons.size >= old reasons.size
-  claim (reasons.size == old reasons.size) == has_good_cells(@cells, format)
-  claim every property: Text {
-    result.get(property) == measurement_in(@cells, property, format)
-  }
-
-  var mistakes = List<Text>()
-  measurements = @measurements(name, format, edit mistakes)
-  if format.weighing is some(weighing) {
-    if weighing.is_rock(measurements) { return measurements }
-    mistakes.append(weighing.out_of_range(measurements).map(mistake => "{name}: {mistake}"))
-  }
-
-  reasons.append(mistakes)
-  measurements
-}
-
-// Adds a reason for each cell that can't be read.
-fn Record.measurements(
-  self,
-  name: Str,
-  format: RowFormat,
-  edit reasons: List<Text>,
-) -> Map<Text, Number> {
-  claim reasons.size >= old reasons.size
-  claim (reasons.size == old reasons.size) == has_readable_cells(@cells, format)
-  claim every property: Text {
-    result.get(property) == measurement_in(@cells, property, format)
-  }
-
-  var measurements = Map<Text, Number>()
-  for property, at in format.columns.properties {
-    cell = @cells[at]
-    if is_empty_na_or_code(cell, format.codes) { continue }
-    match Number.read(cell) {
-      some(value) => measurements[property] = value
-      none => reasons.push("{name}: {Mistake.bad_number(property, cell)}")
-    }
-  }
-
-  measurements
-}
-
-fn Record.is_rock(self, format: RowFormat) -> Bool {
-  claim result == is_rock_row(@cells, format)
-
-  some(Weighing { stones: some(name), .. }) = format.weighing else return false
-  cell = @cells[format.columns.properties[name]]
-  not is_empty_na_or_code(cell, format.codes)
-    and Number.read(cell) is some(stones)
-    and means_rock(stones)
-}
-
-// A measurement counts even if it can't be read.
-fn Record.has_measurement(self, format: RowFormat) -> Bool {
-  claim result == not is_all_missing(@cells, format)
-
-  format.columns.properties.any((_, at) => not is_empty_na_or_code(@cells[at], format.codes))
-}
-
-// The line is always included, since a pit can have two horizons with the same name.
-fn Record.horizon_name(self, columns: Columns) -> Text {
-  if columns.horizon is some(at) and not @cells[at].is_empty() {
-    "{@cells[at]} on line {@line}"
-  } else {
-    "line {@line}"
-  }
-}
-
-// Where a row's depths put it.
-type Extent =
-  | between(Interval)
-  | below(top: Depth)  // it has no bottom
-  | flat               // its bottom is its top
-  | sliver             // it has a thickness as written, but none once it's rounded
-
-fn Record.extent(self, format: RowFormat) -> Extent fails Mistake {
-  claim depths_of(@cells, format)
-    == if succeeds and result is :between(interval) { interval } else { none }
-  claim bottomless_top(@cells, format)
-    == if succeeds and result is :below(top) { top } else { none }
-  claim is_flat(@cells, format) == (succeeds and result is :flat)
-  claim is_sliver(@cells, format) == (succeeds and result is :sliver)
-
-  top_cell = @cells[format.columns.top]
-  top = match DepthCell.read(top_cell, format.codes) {
-    :depth(depth) => depth
-    :code => fail :coded_top(top_cell)
-    :empty_or_na | :unreadable => fail :bad_depth("top", top_cell)
-  }
-
-  bottom_cell = @cells[format.columns.bottom]
-  bottom = match DepthCell.read(bottom_cell, format.codes) {
-    :depth(depth) => depth
-    :empty_or_na | :code => return :below(top.rounded)
-    :unreadable => fail :bad_depth("bottom", bottom_cell)
-  }
-
-  if Interval.between(top.rounded, bottom.rounded) is some(interval) { return :between(interval) }
-
-  order = top.number.compare(bottom.number)
-  if order > 0 { fail :no_thickness }
-  if order == 0 { :flat } else { :sliver }
-}
-
-// What a cell under top or bottom says.
-type DepthCell = depth(WrittenDepth) | empty_or_na | code | unreadable
-
-fn DepthCell.read(cell: Str, codes: [Code]) -> DepthCell {
-  if is_empty_or_na(cell) { return :empty_or_na }
-  if is_depth_code(cell, codes) { return :code }
-  depth = WrittenDepth.read(cell) else return :unreadable
-  :depth(depth)
-}
-
-type Mistake =
-  | bad_depth(column: Text, cell: Text)
-  | bad_number(column: Text, cell: Text)
-  | coded_top(cell: Text)
-  | no_thickness
-  | no_bottom
-
-Mistake is Shown {
-  fn text(self) -> Text {
-    match self {
-      :bad_depth(column, cell) => "{column} \"{cell}\" isn't a number of up to {numbers.places} decimal places, within {max_depth.with_commas()} of 0"
-      :bad_number(column, cell) =>
-        "{column} \"{cell}\" isn't NA or a number of up to {numbers.places} decimal places"
-      :coded_top(cell) => "top \"{cell}\" is a code for a missing value"
-      :no_thickness => "the top isn't above the bottom"
-      :no_bottom => "it has a measurement, but no bottom"
-    }
-  }
+pub proof fn filling_refuses_no_file(
+  rows: [List<List<u8>>],
+  settings: Settings,
+  a: Weighing,
+  b: Weighing,
+) {
+  require laws.weigh_alike(a, b)
+  claim is_usable(rows, Settings { ..settings, weighing: a })
+    == is_usable(rows, Settings { ..settings, weighing: b })
 }

@@ -1,5 +1,5 @@
 // Lemmas about a pit's rows, and the layers that they become. Nothing here is compiled.
-part of pit_file
+part of pit_rows
 
 proof fn layers_overlap_as_rows_do(
   horizons: [Horizon],

@@ -1,7 +1,7 @@
 // Edits to a pit's rows that change none of its results. Nothing here is compiled.
 // `PitFile.pit` claims to succeed just when the rows `make_a_pit`, and then to return a pit that
 // `is_pit_of` them. So `a` and `b` stand for what it returns before and after each edit.
-part of pit_file
+part of pit_rows
 
 // Whether `after` is `before` with each missing value, however it's written, left empty.
 spec fn is_emptied(before: [Text], after: [Text], format: RowFormat) -> Bool {
@@ -266,17 +266,6 @@ pub proof fn other_columns_change_no_result(
   }
 
   laws.same_soil_gives_same_results(a, b, interval, property)
-}
-
-pub proof fn filling_refuses_no_file(
-  rows: [List<List<u8>>],
-  settings: Settings,
-  a: Weighing,
-  b: Weighing,
-) {
-  require laws.weigh_alike(a, b)
-  claim is_usable(rows, Settings { ..settings, weighing: a })
-    == is_usable(rows, Settings { ..settings, weighing: b })
 }
 
 // Whether the two read a row's depths and measurements alike, though only one may fill densities.

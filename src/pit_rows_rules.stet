@@ -1,57 +1,8 @@
-// The terms that pit_file's claims are written in. Nothing here is compiled.
-part of pit_file
-
-// ## From the file to each pit's rows
-// A row is its cells, as `sheets.rows_in` gives them. The first row has the headings.
-
-// Whether the file has none of the mistakes that refuse all of it.
-spec fn is_usable(rows: [List<List<u8>>], settings: Settings) -> Bool {
-  headings = rows.first() else return false
-  names = names_in(headings)
-  are_distinct(names)
-    and has_columns(names, settings)
-    and every at in 1..rows.size { fits_under(rows[at], names, settings.codes) }
-}
-
-spec fn fits_under(row: [List<u8>], names: [List<u8>], codes: [Code]) -> Bool {
-  row.size == names.size
-    and names.find("pit") is some(pit)
-    and not spells_empty_or_na(row[pit])
-    and names.find("top") is some(top)
-    and if not is_depth(row[top], codes) { not gives_other_names(row, names) }
-    and not hides_a_number(row, names)
-}
-
-spec fn is_depth(cell: [u8], codes: [Code]) -> Bool {
-  is_text(cell) and depth_from(cell, codes) is not none
-}
-
-spec fn PitFile.holds(self, rows: [List<List<u8>>], settings: Settings) -> Bool {
-  rows.size > 0
-    and @format.is_found_in(names_in(rows[0]), settings)
-    and are_grouped(@records_by_pit, rows[1..], @format.columns.pit)
-}
-
-// Whether each name has just the rows with that name in `column`, in their order.
-spec fn are_grouped(groups: Map<Text, List<Record>>, rows: [List<List<u8>>], column: Int) -> Bool {
-  every name: Text {
-    own = rows.filter(row => row.get(column) == name)
-    match groups.get(name) {
-      some(records) => own.size > 0 and records.map(record => record.cells) == own
-      none => own.size == 0
-    }
-  }
-}
-
-// ## From a pit's rows to its horizons
-
-spec fn PitFile.rows_of(self, name: Str) -> [List<Text>] {
-  records = @records_by_pit.get(name) else return []
-  records.map(record => record.cells)
-}
+// The terms that the claims of pit_rows are written in. Nothing here is compiled.
+part of pit_rows
 
 // Whether every row can be read, and no two overlap.
-spec fn make_a_pit(rows: [List<Text>], format: RowFormat) -> Bool {
+pub spec fn make_a_pit(rows: [List<Text>], format: RowFormat) -> Bool {
   are_apart(rows, format) and every row in rows { is_readable(row, format) }
 }
 
@@ -137,7 +88,7 @@ spec fn is_sliver(row: [Text], format: RowFormat) -> Bool {
     and top.rounded == bottom.rounded
 }
 
-spec fn is_pit_of(pit: Pit, rows: [List<Text>], format: RowFormat) -> Bool {
+pub spec fn is_pit_of(pit: Pit, rows: [List<Text>], format: RowFormat) -> Bool {
   thick = rows.filter(row => depths_of(row, format) is not none).size
   identical(pit.weighing, format.weighing)
     and thick <= pit.horizons.size
@@ -227,7 +178,7 @@ spec fn bottom_of(row: [Text], format: RowFormat) -> WrittenDepth? {
   depth_from(cell_at(row, format.columns.bottom), format.codes)
 }
 
-spec fn depth_from(cell: Str, codes: [Code]) -> WrittenDepth? {
+pub spec fn depth_from(cell: Str, codes: [Code]) -> WrittenDepth? {
   if spells_empty_na_or_depth_code(cell, codes) { none } else { WrittenDepth.read(cell) }
 }
 
