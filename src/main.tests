@@ -858,8 +858,8 @@ fn is_at_fault(layer: Layer, layers: [Layer]) -> Bool {
     return layer.top_noise > layer.bottom_noise
   }
 
-  is_bedrock = layer.thickness is none | some(0)
-  layer.clay is :mistyped or (is_bedrock and layer.clay is :measured(_))
+  has_no_extent = layer.thickness is none | some(0)
+  layer.clay is :mistyped or (has_no_extent and layer.clay is :measured(_))
 }
 
 // The mean and the coverage from 2 to 12, from slices that are one unit thick.

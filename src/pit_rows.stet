@@ -2,7 +2,7 @@
 part pit_rows_rules, pit_rows_laws, proofs/layers
 
 import ./averages { average, stock }
-import ./bedrock { Bottomless }
+import ./bottomless { Bottomless }
 import ./depths { Depth, Interval, WrittenDepth, max_depth }
 import ./filling { depends_on, is_below_densities, is_soil_at, soil_at }
 import ./headings { Columns, RowFormat, Settings, is_wanted }
@@ -27,18 +27,19 @@ pub fn build_pit(records: [Record], format: RowFormat) -> Pit fails BadPit {
   claim if fails BadPit { reasons } { reasons.size > 0 }
   claim if succeeds { is_pit_of(result, rows, format) }
 
-  var horizons = List<Horizon>(), bottomless = List<Bottomless>(), reasons = List<Text>()
+  var horizons = List<Horizon>(), bottomless_rows = List<Bottomless>(), reasons = List<Text>()
   var deep_rock = List<Horizon>()
   for at, record in records {
-    invariant reasons.is_empty() == every done in 0..at { is_readable(records[done].cells, format) }
+    invariant reasons.is_empty()
+      == every done in 0..at { is_faultless(records[done].cells, format) }
     invariant if reasons.is_empty() { are_horizons_of(horizons, rows[..at], format) }
-    invariant if reasons.is_empty() { are_bottomless_in(bottomless, rows[..at], format) }
+    invariant if reasons.is_empty() { are_bottomless_in(bottomless_rows, rows[..at], format) }
     invariant if reasons.is_empty() { are_deep_rock_of(deep_rock, rows[..at], format) }
 
     match record.layer(format, edit reasons) {
       :horizon(horizon) => horizons.push(horizon)
       :bottomless(row, rock) => {
-        bottomless.push(row)
+        bottomless_rows.push(row)
         if rock is some(horizon) { deep_rock.push(horizon) }
       }
       :nothing => {}
@@ -46,13 +47,13 @@ pub fn build_pit(records: [Record], format: RowFormat) -> Pit fails BadPit {
   }
 
   // Without these steps, the claim about refusals needs a long search.
-  prove reasons.is_empty() == every row in rows { is_readable(row, format) }
+  prove reasons.is_empty() == every row in rows { is_faultless(row, format) }
   spec thick = horizons
   proof if reasons.is_empty() {
-    layers_overlap_as_rows_do(horizons, bottomless, rows, format)
+    layers_overlap_as_rows_do(horizons, bottomless_rows, rows, format)
   }
 
-  reasons.append(bedrock.overlaps(bottomless, horizons))
+  reasons.append(bottomless.overlaps(bottomless_rows, horizons))
 
   // If the rock overlapped anything, that's been reported, and `Pit` would report it again.
   if reasons.is_empty() { horizons.append(deep_rock) }
@@ -74,8 +75,8 @@ type Layer = horizon(Horizon) | bottomless(Bottomless, rock: Horizon?) | nothing
 // mistake in a measurement doesn't hide an overlap.
 fn Record.layer(self, format: RowFormat, edit reasons: List<Text>) -> Layer {
   claim reasons.size >= old reasons.size
-  claim (reasons.size == old reasons.size) == is_readable(@cells, format)
-  claim if is_readable(@cells, format) { is_layer_of(result, @cells, format) }
+  claim (reasons.size == old reasons.size) == is_faultless(@cells, format)
+  claim if is_faultless(@cells, format) { is_layer_of(result, @cells, format) }
 
   name = @horizon_name(format.columns)
   extent = @extent(format) catch mistake {

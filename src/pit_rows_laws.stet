@@ -41,7 +41,7 @@ pub proof fn a_code_is_an_empty_cell(
   }
 
   prove every at, row in before {
-    is_readable(row, format) == is_readable(after[at], uncoded)
+    is_faultless(row, format) == is_faultless(after[at], uncoded)
       and depths_of(row, format) == depths_of(after[at], uncoded)
       and bottomless_top(row, format) == bottomless_top(after[at], uncoded)
   } by {
@@ -80,7 +80,7 @@ pub proof fn a_code_is_an_empty_cell(
   }
 }
 
-pub proof fn bedrock_changes_no_average(
+pub proof fn a_marker_row_changes_no_average(
   before: [List<Text>],
   after: [List<Text>],
   at: Int,
@@ -90,7 +90,7 @@ pub proof fn bedrock_changes_no_average(
   interval: Interval,
   property: Str,
 ) {
-  require 0 <= at < after.size and is_bedrock(after[at], format)
+  require 0 <= at < after.size and is_marker_row(after[at], format)
   require before == after[..at] + after[at + 1..]
   require is_pit_of(a, before, format)
   require is_pit_of(b, after, format)
@@ -155,9 +155,9 @@ pub proof fn splitting_a_row_changes_no_refusal(
   whole = before[at]
   upper = after[at]
   lower = after[at + 1]
-  halves_are_readable(whole, upper, lower, format)
-  other_rows_stay_readable(before, after, at, format)
-  if is_readable(whole, format) {
+  halves_are_faultless(whole, upper, lower, format)
+  other_rows_stay_faultless(before, after, at, format)
+  if is_faultless(whole, format) {
     prove every other in before {
       do_overlap(whole, other, format)
           == (do_overlap(upper, other, format) or do_overlap(lower, other, format))
@@ -198,9 +198,10 @@ pub proof fn splitting_a_row_changes_no_result(
     halves_have_same_soil(before[at], after[at], after[at + 1], depth, name, format)
   }
 
-  // Cutting bedrock adds a horizon with no measurements, but there's no density below to fill from.
+  // Cutting a marker row may add a horizon with no measurements, but there's no density below it to
+  // fill from.
   if bottomless_top(before[at], format) is some(top) {
-    no_soil_is_below_bedrock(a, before, at, top, format)
+    no_soil_is_below_a_bottomless_row(a, before, at, top, format)
   }
 
   prove every depth: Int {
@@ -283,7 +284,7 @@ pub proof fn filling_refuses_no_pit(rows: [List<Text>], a: RowFormat, b: RowForm
   require read_alike(a, b)
   claim make_a_pit(rows, a) == make_a_pit(rows, b)
 
-  prove every row in rows { is_readable(row, a) == is_readable(row, b) } by {
+  prove every row in rows { is_faultless(row, a) == is_faultless(row, b) } by {
     filling_refuses_no_row(row, a, b)
   }
 }

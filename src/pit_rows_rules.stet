@@ -1,9 +1,9 @@
 // The terms that the claims of pit_rows are written in. Nothing here is compiled.
 part of pit_rows
 
-// Whether every row can be read, and no two overlap.
+// Whether no row has a fault of its own, and no two overlap.
 pub spec fn make_a_pit(rows: [List<Text>], format: RowFormat) -> Bool {
-  are_apart(rows, format) and every row in rows { is_readable(row, format) }
+  are_apart(rows, format) and every row in rows { is_faultless(row, format) }
 }
 
 spec fn are_apart(rows: [List<Text>], format: RowFormat) -> Bool {
@@ -25,9 +25,10 @@ spec fn reaches_below(row: [Text], depth: Depth, format: RowFormat) -> Bool {
     or (depths_of(row, format) is some(own) and own.bottom > depth)
 }
 
-spec fn is_readable(row: [Text], format: RowFormat) -> Bool {
+// Whether the row is a marker, a sliver, or a horizon whose cells can be read and are in range.
+spec fn is_faultless(row: [Text], format: RowFormat) -> Bool {
   opaque
-  if is_bedrock(row, format) or is_sliver(row, format) { return true }
+  if is_marker_row(row, format) or is_sliver(row, format) { return true }
   depths_of(row, format) is not none and has_good_cells(row, format)
 }
 
@@ -62,8 +63,9 @@ spec fn has_readable_cells(row: [Text], format: RowFormat) -> Bool {
   }
 }
 
-// Whether the row has a top, no bottom or no thickness, and is rock or has no measurement.
-spec fn is_bedrock(row: [Text], format: RowFormat) -> Bool {
+// Whether the row just marks a depth, as one for bedrock or for an absent layer does. It has no
+// bottom or no thickness, and is rock or has no measurement.
+spec fn is_marker_row(row: [Text], format: RowFormat) -> Bool {
   (is_flat(row, format) or bottomless_top(row, format) is not none)
     and (is_rock_row(row, format) or is_all_missing(row, format))
 }

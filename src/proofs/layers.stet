@@ -3,21 +3,21 @@ part of pit_rows
 
 proof fn layers_overlap_as_rows_do(
   horizons: [Horizon],
-  bottomless: [Bottomless],
+  bottomless_rows: [Bottomless],
   rows: [List<Text>],
   format: RowFormat,
 ) {
   require are_horizons_of(horizons, rows, format)
-  require are_bottomless_in(bottomless, rows, format)
+  require are_bottomless_in(bottomless_rows, rows, format)
   claim are_apart(rows, format)
-    == (pits.are_apart(horizons) and bedrock.are_clear(bottomless, horizons))
+    == (pits.are_apart(horizons) and bottomless.are_clear(bottomless_rows, horizons))
   decreases rows.size
 
   if rows.last() is some(last) {
     others = rows[..rows.size - 1]
     earlier = horizons[..horizons.size - Int(depths_of(last, format) is not none)]
     earlier_bottomless =
-      bottomless[..bottomless.size - Int(bottomless_top(last, format) is not none)]
+      bottomless_rows[..bottomless_rows.size - Int(bottomless_top(last, format) is not none)]
     prove rows == others + [last]
     layers_overlap_as_rows_do(earlier, earlier_bottomless, others, format)
     prove are_apart(rows, format)
@@ -45,25 +45,25 @@ proof fn layers_overlap_as_rows_do(
     if bottomless_top(last, format) is some(top) {
       prove depths_of(last, format) is none
       prove identical(earlier, horizons)
-      prove bottomless.size == earlier_bottomless.size + 1
-        and bottomless[bottomless.size - 1].top == top
+      prove bottomless_rows.size == earlier_bottomless.size + 1
+        and bottomless_rows[bottomless_rows.size - 1].top == top
       prove if earlier_bottomless.size > 0 {
         any row in others { bottomless_top(row, format) == earlier_bottomless[0].top }
       }
 
       prove (every row in others { not do_overlap(row, last, format) })
-        == bedrock.are_clear(bottomless, horizons)
+        == bottomless.are_clear(bottomless_rows, horizons)
     } else if depths_of(last, format) is some(own) {
-      prove identical(earlier_bottomless, bottomless)
+      prove identical(earlier_bottomless, bottomless_rows)
       prove horizons.size == earlier.size + 1 and horizons[horizons.size - 1].depths == own
       prove (every row in others { not do_overlap(row, last, format) })
-        == (every row in bottomless { own.bottom <= row.top }
+        == (every row in bottomless_rows { own.bottom <= row.top }
           and every horizon in earlier { not horizon.depths.overlaps(own) })
-      prove bedrock.are_clear(bottomless, horizons)
-        == (bedrock.are_clear(bottomless, earlier)
-          and every row in bottomless { own.bottom <= row.top })
+      prove bottomless.are_clear(bottomless_rows, horizons)
+        == (bottomless.are_clear(bottomless_rows, earlier)
+          and every row in bottomless_rows { own.bottom <= row.top })
     } else {
-      prove identical(earlier, horizons) and identical(earlier_bottomless, bottomless)
+      prove identical(earlier, horizons) and identical(earlier_bottomless, bottomless_rows)
     }
   }
 }
@@ -174,7 +174,7 @@ proof fn rows_give_soil(
   rows_give_slice(pit, rows, depth, format)
 }
 
-proof fn no_soil_is_below_bedrock(
+proof fn no_soil_is_below_a_bottomless_row(
   pit: Pit,
   rows: [List<Text>],
   at: Int,
@@ -194,7 +194,7 @@ proof fn emptied_row_is_the_same(before: [Text], after: [Text], format: RowForma
   require is_emptied(before, after, format)
 
   spec uncoded = without_codes(format)
-  claim is_readable(before, format) == is_readable(after, uncoded)
+  claim is_faultless(before, format) == is_faultless(after, uncoded)
   claim every depth: Int {
     row_has_rock(before, depth, format) == row_has_rock(after, depth, uncoded)
       and row_has_soil(before, depth, format) == row_has_soil(after, depth, uncoded)
@@ -236,11 +236,11 @@ proof fn halves_have_same_ground(
   depth: Int,
   format: RowFormat,
 ) {
-  require are_halves(whole, upper, lower, format), is_readable(whole, format)
+  require are_halves(whole, upper, lower, format), is_faultless(whole, format)
   claim row_has_rock(whole, depth, format)
     == (row_has_rock(upper, depth, format) or row_has_rock(lower, depth, format))
 
-  // Cutting a bedrock row that has no bottom makes a horizon of its upper half.
+  // Cutting a marker row that has no bottom makes a horizon of its upper half.
   claim (bottomless_top(whole, format) is some(top) and top.units <= depth)
     or row_has_soil(whole, depth, format)
       == (row_has_soil(upper, depth, format) or row_has_soil(lower, depth, format))
@@ -259,7 +259,7 @@ proof fn halves_have_same_soil(
   property: Str,
   format: RowFormat,
 ) {
-  require are_halves(whole, upper, lower, format), is_readable(whole, format)
+  require are_halves(whole, upper, lower, format), is_faultless(whole, format)
   claim row_soil(whole, depth, property, format)
     == (row_soil(upper, depth, property, format) else row_soil(lower, depth, property, format))
 
@@ -290,9 +290,9 @@ proof fn halves_fill_the_whole(
   }
 }
 
-proof fn halves_are_readable(whole: [Text], upper: [Text], lower: [Text], format: RowFormat) {
+proof fn halves_are_faultless(whole: [Text], upper: [Text], lower: [Text], format: RowFormat) {
   require are_halves(whole, upper, lower, format)
-  claim is_readable(whole, format) == (is_readable(upper, format) and is_readable(lower, format))
+  claim is_faultless(whole, format) == (is_faultless(upper, format) and is_faultless(lower, format))
 
   halves_have_same_values(whole, upper, lower, format)
   prove has_readable_cells(upper, format) == has_readable_cells(whole, format)
@@ -303,7 +303,7 @@ proof fn halves_are_readable(whole: [Text], upper: [Text], lower: [Text], format
   prove is_all_missing(lower, format) == is_all_missing(whole, format)
 }
 
-proof fn other_rows_stay_readable(
+proof fn other_rows_stay_faultless(
   before: [List<Text>],
   after: [List<Text>],
   at: Int,
@@ -311,10 +311,10 @@ proof fn other_rows_stay_readable(
 ) {
   require 0 <= at < before.size, after.size == before.size + 1
   require after == before[..at] + [after[at], after[at + 1]] + before[at + 1..]
-  require is_readable(before[at], format)
-    == (is_readable(after[at], format) and is_readable(after[at + 1], format))
-  claim (every row in after { is_readable(row, format) })
-    == every row in before { is_readable(row, format) }
+  require is_faultless(before[at], format)
+    == (is_faultless(after[at], format) and is_faultless(after[at + 1], format))
+  claim (every row in after { is_faultless(row, format) })
+    == every row in before { is_faultless(row, format) }
 }
 
 proof fn halves_overlap(
@@ -324,7 +324,7 @@ proof fn halves_overlap(
   other: [Text],
   format: RowFormat,
 ) {
-  require are_halves(whole, upper, lower, format), is_readable(whole, format)
+  require are_halves(whole, upper, lower, format), is_faultless(whole, format)
   claim not do_overlap(upper, lower, format)
   claim do_overlap(whole, other, format)
     == (do_overlap(upper, other, format) or do_overlap(lower, other, format))
@@ -334,7 +334,7 @@ proof fn halves_overlap(
 
 proof fn filling_refuses_no_row(row: [Text], a: RowFormat, b: RowFormat) {
   require read_alike(a, b)
-  claim is_readable(row, a) == is_readable(row, b)
+  claim is_faultless(row, a) == is_faultless(row, b)
 
   prove every name, at in a.columns.properties { b.columns.properties.get(name) == at }
   prove every name, at in b.columns.properties { a.columns.properties.get(name) == at }
@@ -344,6 +344,6 @@ proof fn filling_refuses_no_row(row: [Text], a: RowFormat, b: RowFormat) {
   prove is_all_missing(row, a) == is_all_missing(row, b)
   prove has_possible_contents(row, a) == has_possible_contents(row, b)
   prove has_good_cells(row, a) == has_good_cells(row, b)
-  prove is_bedrock(row, a) == is_bedrock(row, b)
+  prove is_marker_row(row, a) == is_marker_row(row, b)
   prove is_sliver(row, a) == is_sliver(row, b)
 }
