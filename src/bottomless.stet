@@ -1,11 +1,21 @@
-// Rows that have a top but no bottom, and so go down without end. This finds what they overlap.
-import ./depths { Depth, depth_text }
+// Rows that have a top but no bottom, and so go down without end.
+import ./depths { Depth, Interval, depth_text, max_depth }
+import ./numbers { Number }
 import ./pits { Horizon }
 
-pub data Bottomless { name: Text, top: Depth }
+pub data Bottomless {
+  name: Text,
+  top: Depth,
+  rock: Map<Text, Number>?,  // its measurements, if it's rock
+}
 
 pub Bottomless is Shown {
   fn text(self) -> Text { "{@name} ({depth_text(@top)} and below)" }
+}
+
+// Rock is a horizon down to the deepest depth. Any other such row leaves a gap.
+pub fn Bottomless.horizon(self) -> Horizon? {
+  Horizon { name: @name, depths: try Interval.between(@top, max_depth), measurements: try @rock }
 }
 
 // Returns sentences that between them name every layer in an overlap with one of these rows.

@@ -28,20 +28,15 @@ pub fn build_pit(records: [Record], format: RowFormat) -> Pit fails BadPit {
   claim if succeeds { is_pit_of(result, rows, format) }
 
   var horizons = List<Horizon>(), bottomless_rows = List<Bottomless>(), reasons = List<Text>()
-  var deep_rock = List<Horizon>()
   for at, record in records {
     invariant reasons.is_empty()
       == every done in 0..at { is_faultless(records[done].cells, format) }
     invariant if reasons.is_empty() { are_horizons_of(horizons, rows[..at], format) }
     invariant if reasons.is_empty() { are_bottomless_in(bottomless_rows, rows[..at], format) }
-    invariant if reasons.is_empty() { are_deep_rock_of(deep_rock, rows[..at], format) }
 
     match record.layer(format, edit reasons) {
       :horizon(horizon) => horizons.push(horizon)
-      :bottomless(row, rock) => {
-        bottomless_rows.push(row)
-        if rock is some(horizon) { deep_rock.push(horizon) }
-      }
+      :bottomless(row) => bottomless_rows.push(row)
       :nothing => {}
     }
   }
@@ -51,12 +46,16 @@ pub fn build_pit(records: [Record], format: RowFormat) -> Pit fails BadPit {
   spec thick = horizons
   proof if reasons.is_empty() {
     layers_overlap_as_rows_do(horizons, bottomless_rows, rows, format)
+    deep_rock_is_bottomless(rows, format)
   }
 
   reasons.append(bottomless.overlaps(bottomless_rows, horizons))
 
-  // If the rock overlapped anything, that's been reported, and `Pit` would report it again.
-  if reasons.is_empty() { horizons.append(deep_rock) }
+  // If such a row overlapped anything, that's been reported, and `Pit` would report it again.
+  if reasons.is_empty() and bottomless_rows is [row] and row.horizon() is some(rock) {
+    horizons.push(rock)
+  }
+
   pit = Pit(horizons) catch overlapping {
     fail BadPit { reasons: reasons + overlapping.pairs.map(pair => pair.text()) }
   }
@@ -68,8 +67,8 @@ pub fn build_pit(records: [Record], format: RowFormat) -> Pit fails BadPit {
   pit.weighed(weighing) catch _ { panic("a row that's out of range gives a reason") }
 }
 
-// What a row adds to its pit. Rock that has no bottom is also a horizon, down to the deepest depth.
-type Layer = horizon(Horizon) | bottomless(Bottomless, rock: Horizon?) | nothing
+// What a row adds to its pit.
+type Layer = horizon(Horizon) | bottomless(Bottomless) | nothing
 
 // Adds each mistake to `reasons`. If the depths are good, it still returns the layer, so that a
 // mistake in a measurement doesn't hide an overlap.
@@ -79,96 +78,84 @@ fn Record.layer(self, format: RowFormat, edit reasons: List<Text>) -> Layer {
   claim if is_faultless(@cells, format) { is_layer_of(result, @cells, format) }
 
   name = @horizon_name(format.columns)
-  extent = @extent(format) catch mistake {
+  found = @extent(format) catch mistake {
     reasons.push("{name}: {mistake}")
     return :nothing
   }
 
-  match extent {
+  extent = found else return :nothing
+  stones = @stones(format)
+  is_rock = stones is some(share) and means_rock(share)
+  var mistakes = List<Text>()
+  layer: Layer = match extent {
     :between(interval) => {
-      measurements = @checked_measurements(name, format, edit reasons)
+      measurements = @measurements(name, stones, format, edit mistakes)
+      if format.weighing is some(weighing) {
+        mistakes.append(weighing.out_of_range(measurements).map(mistake => "{name}: {mistake}"))
+      }
+
       :horizon(Horizon { name, depths: interval, measurements })
     }
+    :below(top) if is_rock => {
+      rock = @measurements(name, stones, format, edit mistakes)
+      :bottomless(Bottomless { name, top, rock })
+    }
     :below(top) => {
-      if @is_rock(format) {
-        measurements = @checked_measurements(name, format, edit reasons)
-        rock = Interval.between(top, max_depth)
-          .map(interval => Horizon { name, depths: interval, measurements })
-        return :bottomless(Bottomless { name, top }, rock)
-      }
-
-      if @has_measurement(format) { reasons.push("{name}: {Mistake.no_bottom}") }
-      :bottomless(Bottomless { name, top }, none)
+      if @has_measurement(format) { mistakes.push("{name}: {Mistake.no_bottom}") }
+      :bottomless(Bottomless { name, top, rock: none })
     }
     :flat => {
-      if @has_measurement(format) and not @is_rock(format) {
-        reasons.push("{name}: {Mistake.no_thickness}")
-      }
-
+      if @has_measurement(format) { mistakes.push("{name}: {Mistake.no_thickness}") }
       :nothing
     }
-    :sliver => :nothing
   }
+
+  // Only its depths can be wrong with rock, whatever its other cells say.
+  if not is_rock { reasons.append(mistakes) }
+  layer
 }
 
-// Adds a reason for each cell that can't be read or is out of range, unless the row is rock.
-fn Record.checked_measurements(
-  self,
-  name: Str,
-  format: RowFormat,
-  edit reasons: List<Text>,
-) -> Map<Text, Number> {
-  claim reasons.size >= old reasons.size
-  claim (reasons.size == old reasons.size) == has_good_cells(@cells, format)
-  claim every property: Text {
-    result.get(property) == measurement_in(@cells, property, format)
-  }
+// Returns none if they're missing or can't be read, or if no column is named for them.
+fn Record.stones(self, format: RowFormat) -> Number? {
+  claim result == stones_in(@cells, format)
 
-  var mistakes = List<Text>()
-  measurements = @measurements(name, format, edit mistakes)
-  if format.weighing is some(weighing) {
-    if weighing.is_rock(measurements) { return measurements }
-    mistakes.append(weighing.out_of_range(measurements).map(mistake => "{name}: {mistake}"))
-  }
-
-  reasons.append(mistakes)
-  measurements
+  some(Weighing { stones: some(name), .. }) = format.weighing else return none
+  cell = @cells[format.columns.properties[name]]
+  if is_empty_na_or_code(cell, format.codes) { none } else { Number.read(cell) }
 }
 
-// Adds a reason for each cell that can't be read.
+// Adds a mistake for each cell that can't be read. Reading a number is slow, so it takes the stones
+// that were read already.
 fn Record.measurements(
   self,
   name: Str,
+  stones: Number?,
   format: RowFormat,
-  edit reasons: List<Text>,
+  edit mistakes: List<Text>,
 ) -> Map<Text, Number> {
-  claim reasons.size >= old reasons.size
-  claim (reasons.size == old reasons.size) == has_readable_cells(@cells, format)
+  proved require stones == stones_in(@cells, format)
+  claim mistakes.size >= old mistakes.size
+  claim (mistakes.size == old mistakes.size) == has_readable_cells(@cells, format)
   claim every property: Text {
     result.get(property) == measurement_in(@cells, property, format)
   }
 
   var measurements = Map<Text, Number>()
   for property, at in format.columns.properties {
+    if stones is some(value) and format.weighing?.stones == property {
+      measurements[property] = value
+      continue
+    }
+
     cell = @cells[at]
     if is_empty_na_or_code(cell, format.codes) { continue }
     match Number.read(cell) {
       some(value) => measurements[property] = value
-      none => reasons.push("{name}: {Mistake.bad_number(property, cell)}")
+      none => mistakes.push("{name}: {Mistake.bad_number(property, cell)}")
     }
   }
 
   measurements
-}
-
-fn Record.is_rock(self, format: RowFormat) -> Bool {
-  claim result == is_rock_row(@cells, format)
-
-  some(Weighing { stones: some(name), .. }) = format.weighing else return false
-  cell = @cells[format.columns.properties[name]]
-  not is_empty_na_or_code(cell, format.codes)
-    and Number.read(cell) is some(stones)
-    and means_rock(stones)
 }
 
 // A measurement counts even if it can't be read.
@@ -192,15 +179,15 @@ type Extent =
   | between(Interval)
   | below(top: Depth)  // it has no bottom
   | flat               // its bottom is its top
-  | sliver             // it has a thickness as written, but none once it's rounded
 
-fn Record.extent(self, format: RowFormat) -> Extent fails Mistake {
+// Returns none for a sliver, which has a thickness as written, but none once it's rounded.
+fn Record.extent(self, format: RowFormat) -> Extent? fails Mistake {
   claim depths_of(@cells, format)
-    == if succeeds and result is :between(interval) { interval } else { none }
+    == if succeeds and result is some(:between(interval)) { interval } else { none }
   claim bottomless_top(@cells, format)
-    == if succeeds and result is :below(top) { top } else { none }
-  claim is_flat(@cells, format) == (succeeds and result is :flat)
-  claim is_sliver(@cells, format) == (succeeds and result is :sliver)
+    == if succeeds and result is some(:below(top)) { top } else { none }
+  claim is_flat(@cells, format) == (succeeds and result is some(:flat))
+  claim is_sliver(@cells, format) == (succeeds and result is none)
 
   top_cell = @cells[format.columns.top]
   top = match DepthCell.read(top_cell, format.codes) {
@@ -220,7 +207,7 @@ fn Record.extent(self, format: RowFormat) -> Extent fails Mistake {
 
   order = top.number.compare(bottom.number)
   if order > 0 { fail :no_thickness }
-  if order == 0 { :flat } else { :sliver }
+  if order == 0 { :flat } else { none }
 }
 
 // What a cell under top or bottom says.

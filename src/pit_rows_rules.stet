@@ -114,32 +114,35 @@ spec fn are_deep_rock_of(horizons: [Horizon], rows: [List<Text>], format: RowFor
 
 spec fn are_bottomless_in(found: [Bottomless], rows: [List<Text>], format: RowFormat) -> Bool {
   own = rows.filter(row => bottomless_top(row, format) is not none)
-  found.size == own.size and every at, row in own { bottomless_top(row, format) == found[at].top }
+  found.size == own.size and every at, row in own { is_bottomless_of(found[at], row, format) }
 }
 
 spec fn is_layer_of(layer: Layer, row: [Text], format: RowFormat) -> Bool {
   match layer {
     :horizon(horizon) => is_horizon_of(horizon, row, format)
-    :bottomless(own, rock) => bottomless_top(row, format) == own.top and match rock {
-      some(horizon) => is_deep_rock_of(horizon, row, format)
-      none => deep_rock_in(row, format) is none
-    }
+    :bottomless(own) => is_bottomless_of(own, row, format)
     :nothing => depths_of(row, format) is none and bottomless_top(row, format) is none
   }
 }
 
 // Whether the horizon has the row's depths and measurements, and no others.
 spec fn is_horizon_of(horizon: Horizon, row: [Text], format: RowFormat) -> Bool {
-  depths_of(row, format) == horizon.depths and has_values_of(horizon, row, format)
+  depths_of(row, format) == horizon.depths and are_values_of(horizon.measurements, row, format)
+}
+
+spec fn is_bottomless_of(own: Bottomless, row: [Text], format: RowFormat) -> Bool {
+  bottomless_top(row, format) == own.top
+    and (own.rock is not none) == is_rock_row(row, format)
+    and if own.rock is some(measurements) { are_values_of(measurements, row, format) }
 }
 
 spec fn is_deep_rock_of(horizon: Horizon, row: [Text], format: RowFormat) -> Bool {
-  deep_rock_in(row, format) == horizon.depths and has_values_of(horizon, row, format)
+  deep_rock_in(row, format) == horizon.depths and are_values_of(horizon.measurements, row, format)
 }
 
-spec fn has_values_of(horizon: Horizon, row: [Text], format: RowFormat) -> Bool {
+spec fn are_values_of(measurements: Map<Text, Number>, row: [Text], format: RowFormat) -> Bool {
   every property: Text {
-    horizon.measurements.get(property) == measurement_in(row, property, format)
+    measurements.get(property) == measurement_in(row, property, format)
   }
 }
 

@@ -68,6 +68,12 @@ proof fn layers_overlap_as_rows_do(
   }
 }
 
+proof fn deep_rock_is_bottomless(rows: [List<Text>], format: RowFormat) {
+  spec own = rows.filter(row => bottomless_top(row, format) is not none)
+  spec deep = rows.filter(row => deep_rock_in(row, format) is not none)
+  claim deep == own.filter(row => deep_rock_in(row, format) is not none)
+}
+
 proof fn same_depths_overlap_alike(
   a: [List<Text>],
   a_format: RowFormat,
@@ -115,7 +121,7 @@ proof fn rows_give_slice(pit: Pit, rows: [List<Text>], depth: Int, format: RowFo
   spec found = filling.horizon_at(pit.horizons, depth)
   claim every row in rows {
     if row_holds(row, depth, format) {
-      found is some(horizon) and has_values_of(horizon, row, format)
+      found is some(horizon) and are_values_of(horizon.measurements, row, format)
     }
   }
 
@@ -127,7 +133,7 @@ proof fn rows_give_slice(pit: Pit, rows: [List<Text>], depth: Int, format: RowFo
   deep = rows.filter(row => deep_rock_in(row, format) is not none)
   prove every row in rows {
     if row_holds(row, depth, format) {
-      found is some(horizon) and has_values_of(horizon, row, format)
+      found is some(horizon) and are_values_of(horizon.measurements, row, format)
     }
   } by {
     if depths_of(row, format) is not none {
