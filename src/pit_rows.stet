@@ -1,5 +1,5 @@
 // Turns one pit's rows into a Pit, or into the reasons why it's refused.
-part pit_rows_rules, pit_rows_laws, proofs/layers
+part pit_rows_rules, pit_rows_laws, proofs/ground, proofs/layers
 
 import ./averages { average, stock }
 import ./bottomless { Bottomless }

@@ -1,7 +1,9 @@
-// Edits to a pit's rows that change none of its results. Nothing here is compiled.
-// `PitFile.pit` claims to succeed just when the rows `make_a_pit`, and then to return a pit that
-// `is_pit_of` them. So `a` and `b` stand for what it returns before and after each edit.
+// Rules that follow from what `build_pit` claims. Nothing here is compiled.
+// It succeeds just when the rows `make_a_pit`, and then returns a pit that `is_pit_of` them. So the
+// pits `a` and `b` stand for what it returns before and after a change to the rows or the settings.
 part of pit_rows
+
+// ## Edits to the rows
 
 // Whether `after` is `before` with each missing value, however it's written, left empty.
 spec fn is_emptied(before: [Text], after: [Text], format: RowFormat) -> Bool {
@@ -44,39 +46,14 @@ pub proof fn a_code_is_an_empty_cell(
     is_faultless(row, format) == is_faultless(after[at], uncoded)
       and depths_of(row, format) == depths_of(after[at], uncoded)
       and bottomless_top(row, format) == bottomless_top(after[at], uncoded)
+      and have_same_ground(row, after[at], format, uncoded)
   } by {
     emptied_row_is_the_same(row, after[at], format)
   }
 
   same_depths_overlap_alike(before, format, after, uncoded)
   if is_pit_of(a, before, format) and is_pit_of(b, after, uncoded) {
-    prove every depth: Int {
-      every name: Text {
-        soil_at(a.horizons, a.weighing, depth)?.get(name)
-          == soil_at(b.horizons, a.weighing, depth)?.get(name)
-      }
-    } by {
-      rows_give_soil(a, before, depth, name, format)
-      rows_give_soil(b, after, depth, name, uncoded)
-      prove every at, row in before {
-        row_soil(row, depth, name, format) == row_soil(after[at], depth, name, uncoded)
-      } by {
-        emptied_row_is_the_same(row, after[at], format)
-      }
-    }
-
-    prove every depth: Int { have_same_ground(a, b, depth) } by {
-      rows_give_ground(a, before, depth, format)
-      rows_give_ground(b, after, depth, uncoded)
-      prove every at, row in before {
-        row_has_rock(row, depth, format) == row_has_rock(after[at], depth, uncoded)
-          and row_has_soil(row, depth, format) == row_has_soil(after[at], depth, uncoded)
-      } by {
-        emptied_row_is_the_same(row, after[at], format)
-      }
-    }
-
-    laws.same_soil_gives_same_results(a, b, interval, property)
+    same_ground_gives_same_results(before, after, format, uncoded, a, b, interval, property)
   }
 }
 
@@ -99,25 +76,8 @@ pub proof fn a_marker_row_changes_no_average(
     or stock(a, interval, property) == stock(b, interval, property)
 
   prove every depth: Int { not row_has_soil(after[at], depth, format) }
-  prove every depth: Int {
-    every name: Text {
-      soil_at(a.horizons, a.weighing, depth)?.get(name)
-        == soil_at(b.horizons, a.weighing, depth)?.get(name)
-    }
-  } by {
-    rows_give_soil(a, before, depth, name, format)
-    rows_give_soil(b, after, depth, name, format)
-  }
 
-  prove every depth: Int {
-    is_soil_at(a.horizons, a.weighing, depth) == is_soil_at(b.horizons, a.weighing, depth)
-      and (is_rock_row(after[at], format) or is_rock_at(a, depth) == is_rock_at(b, depth))
-  } by {
-    rows_give_ground(a, before, depth, format)
-    rows_give_ground(b, after, depth, format)
-  }
-
-  laws.same_soil_gives_same_results(a, b, interval, property)
+  same_ground_gives_same_results(before, after, format, format, a, b, interval, property)
 }
 
 // Whether `after` is `before` with the row at `at` cut in two.
@@ -189,12 +149,10 @@ pub proof fn splitting_a_row_changes_no_result(
   prove every row in before { row == before[at] or after.has(row) }
   prove every depth: Int {
     every name: Text {
-      soil_at(a.horizons, a.weighing, depth)?.get(name)
-        == soil_at(b.horizons, a.weighing, depth)?.get(name)
+      keeps_soil(before, after, depth, name, format, format)
+        and keeps_soil(after, before, depth, name, format, format)
     }
   } by {
-    rows_give_soil(a, before, depth, name, format)
-    rows_give_soil(b, after, depth, name, format)
     halves_have_same_soil(before[at], after[at], after[at + 1], depth, name, format)
   }
 
@@ -205,17 +163,17 @@ pub proof fn splitting_a_row_changes_no_result(
   }
 
   prove every depth: Int {
-    is_rock_at(a, depth) == is_rock_at(b, depth)
-      and (is_soil_at(a.horizons, a.weighing, depth) == is_soil_at(b.horizons, a.weighing, depth)
+    rows_have_rock(before, depth, format) == rows_have_rock(after, depth, format)
+      and (rows_have_soil(before, depth, format) == rows_have_soil(after, depth, format)
         or is_below_densities(a.horizons, a.weighing, depth))
   } by {
-    rows_give_ground(a, before, depth, format)
-    rows_give_ground(b, after, depth, format)
     halves_have_same_ground(before[at], after[at], after[at + 1], depth, format)
   }
 
-  laws.same_soil_gives_same_results(a, b, interval, property)
+  same_ground_gives_same_results(before, after, format, format, a, b, interval, property)
 }
+
+// ## Changes to the settings
 
 // `one` and `other` are what `PitFile.read` finds under the same headings, for two choices of
 // properties.
@@ -245,28 +203,12 @@ pub proof fn other_columns_change_no_result(
   }
 
   prove every row in rows { stones_in(row, one) == stones_in(row, other) }
-  prove every depth: Int {
-    every name: Text {
-      if depends_on(property, a.weighing, name) {
-        soil_at(a.horizons, a.weighing, depth)?.get(name)
-          == soil_at(b.horizons, a.weighing, depth)?.get(name)
-      }
-    }
-  } by {
-    rows_give_soil(a, rows, depth, name, one)
-    rows_give_soil(b, rows, depth, name, other)
-    prove every row in rows {
-      row_soil(row, depth, name, one) == row_soil(row, depth, name, other)
-    }
+  prove every row in rows {
+    depths_of(row, one) == depths_of(row, other)
+      and deep_rock_in(row, one) == deep_rock_in(row, other)
   }
 
-  prove every depth: Int { have_same_ground(a, b, depth) } by {
-    rows_give_ground(a, rows, depth, one)
-    rows_give_ground(b, rows, depth, other)
-    prove every row in rows { row_holds(row, depth, one) == row_holds(row, depth, other) }
-  }
-
-  laws.same_soil_gives_same_results(a, b, interval, property)
+  same_ground_gives_same_results(rows, rows, one, other, a, b, interval, property)
 }
 
 // Whether the two read a row's depths and measurements alike, though only one may fill densities.

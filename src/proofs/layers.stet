@@ -89,128 +89,12 @@ proof fn same_depths_overlap_alike(
   claim are_apart(a, a_format) == are_apart(b, b_format)
 }
 
-spec fn is_within(depth: Int, layer: Interval?) -> Bool {
-  layer is some(own) and own.top.units <= depth < own.bottom.units
-}
-
-spec fn row_holds(row: [Text], depth: Int, format: RowFormat) -> Bool {
-  is_within(depth, depths_of(row, format)) or is_within(depth, deep_rock_in(row, format))
-}
-
-spec fn row_has_rock(row: [Text], depth: Int, format: RowFormat) -> Bool {
-  row_holds(row, depth, format) and is_rock_row(row, format)
-}
-
-spec fn row_has_soil(row: [Text], depth: Int, format: RowFormat) -> Bool {
-  row_holds(row, depth, format) and not is_rock_row(row, format)
-}
-
-spec fn row_soil(row: [Text], depth: Int, property: Str, format: RowFormat) -> Number? {
-  if not row_holds(row, depth, format) or is_rock_row(row, format) { return none }
-  measurement_in(row, property, format)
-}
-
-spec fn have_same_ground(a: Pit, b: Pit, depth: Int) -> Bool {
-  is_rock_at(a, depth) == is_rock_at(b, depth)
-    and is_soil_at(a.horizons, a.weighing, depth) == is_soil_at(b.horizons, a.weighing, depth)
-}
-
-proof fn rows_give_slice(pit: Pit, rows: [List<Text>], depth: Int, format: RowFormat) {
-  require is_pit_of(pit, rows, format)
-
-  spec found = filling.horizon_at(pit.horizons, depth)
-  claim every row in rows {
-    if row_holds(row, depth, format) {
-      found is some(horizon) and are_values_of(horizon.measurements, row, format)
-    }
-  }
-
-  claim if found is not none {
-    any row in rows { row_holds(row, depth, format) }
-  }
-
-  thick = rows.filter(row => depths_of(row, format) is not none)
-  deep = rows.filter(row => deep_rock_in(row, format) is not none)
-  prove every row in rows {
-    if row_holds(row, depth, format) {
-      found is some(horizon) and are_values_of(horizon.measurements, row, format)
-    }
-  } by {
-    if depths_of(row, format) is not none {
-      if thick.find(row) is some(at) {
-        prove is_horizon_of(pit.horizons[..thick.size][at], row, format)
-      }
-    }
-  }
-
-  if pit.horizons.find_where(horizon => filling.holds(horizon, depth)) is some(at) {
-    if at >= thick.size {
-      row = deep[at - thick.size]
-      prove is_deep_rock_of(pit.horizons[thick.size..][at - thick.size], row, format)
-    }
-  }
-}
-
-proof fn rows_give_ground(pit: Pit, rows: [List<Text>], depth: Int, format: RowFormat) {
-  require is_pit_of(pit, rows, format)
-  claim laws.is_rock_at(pit, depth) == any row in rows { row_has_rock(row, depth, format) }
-  claim is_soil_at(pit.horizons, pit.weighing, depth)
-    == any row in rows { row_has_soil(row, depth, format) }
-
-  rows_give_slice(pit, rows, depth, format)
-}
-
-proof fn rows_give_soil(
-  pit: Pit,
-  rows: [List<Text>],
-  depth: Int,
-  property: Str,
-  format: RowFormat,
-) {
-  require is_pit_of(pit, rows, format)
-
-  spec found = filling.soil_at(pit.horizons, pit.weighing, depth)?.get(property)
-  claim every row in rows {
-    row_soil(row, depth, property, format) is none
-      or row_soil(row, depth, property, format) == found
-  }
-
-  claim found is none or any row in rows { row_soil(row, depth, property, format) == found }
-
-  rows_give_slice(pit, rows, depth, format)
-}
-
-proof fn no_soil_is_below_a_bottomless_row(
-  pit: Pit,
-  rows: [List<Text>],
-  at: Int,
-  top: Depth,
-  format: RowFormat,
-) {
-  require is_pit_of(pit, rows, format), are_apart(rows, format)
-  require 0 <= at < rows.size and bottomless_top(rows[at], format) == top
-  claim every depth: Int {
-    depth < top.units or not is_soil_at(pit.horizons, pit.weighing, depth)
-  } by {
-    rows_give_ground(pit, rows, depth, format)
-  }
-}
-
 proof fn emptied_row_is_the_same(before: [Text], after: [Text], format: RowFormat) {
   require is_emptied(before, after, format)
 
   spec uncoded = without_codes(format)
   claim is_faultless(before, format) == is_faultless(after, uncoded)
-  claim every depth: Int {
-    row_has_rock(before, depth, format) == row_has_rock(after, depth, uncoded)
-      and row_has_soil(before, depth, format) == row_has_soil(after, depth, uncoded)
-  }
-
-  claim every depth: Int {
-    every name: Text {
-      row_soil(before, depth, name, format) == row_soil(after, depth, name, uncoded)
-    }
-  }
+  claim have_same_ground(before, after, format, uncoded)
 
   prove every name: Text {
     measurement_in(before, name, format) == measurement_in(after, name, uncoded)
