@@ -1,8 +1,6 @@
 import ./depths { Depth }
+import ./samples { interval, number }
 import ./weighing { Stock }
-
-fn number(text: Str) -> Number { Number.read(text) else panic("the test's number is valid") }
-fn interval(top: Depth, bottom: Depth) -> Interval { Interval { top, bottom } }
 
 fn horizon(top: Depth, bottom: Depth, values: [(Str, Str)]) -> Horizon {
   measurements = Map<Text, Number>.of(values, ((property, value)) => (property, number(value)))

@@ -1,4 +1,4 @@
-fn interval(top: Depth, bottom: Depth) -> Interval { Interval { top, bottom } }
+import ./samples { interval }
 
 test "a depth is read exactly, or not at all" {
   expect read_depth("15.24") == 15.24

@@ -1,10 +1,7 @@
 import ./averages { average, harmonize, stock }
-import ./depths { Interval }
 import ./pits { Pit }
+import ./samples { interval, number }
 import ./weighing { Stock }
-
-fn number(text: Str) -> Number { Number.read(text) else panic("the test's number is valid") }
-fn interval(top: Depth, bottom: Depth) -> Interval { Interval { top, bottom } }
 
 // A figure that's left empty wasn't measured.
 fn horizon(top: Depth, bottom: Depth, bd: Str, soc: Str = "2", stones: Str = "0") -> Horizon {

@@ -4,6 +4,15 @@ import ./numbers { Number }
 
 fn with_tool(scene: fn()) { scenarios.run(main, autostart: false, scene) }
 
+fn bad_input(message: Str) -> CommandResult {
+  CommandResult { exit_code: 2, stderr: "harmonize: {message}\n" }
+}
+
+// Returns each line of standard error, from the name of its pit on.
+fn refusals(found: CommandResult) -> List<Text> {
+  found.stderr.lines().map(line => Text(line.trim_prefix("harmonize: pit ")))
+}
+
 test "a file is put on the standard intervals" with scenarios {
   with_tool(() => {
     write_file("pits.csv", "pit,top,bottom,clay\n\"a, b\",0,10,20\n\"a, b\",10,50,35\n")
@@ -87,10 +96,6 @@ test "a file with no pits gives just the header" with scenarios {
     expect run_command("-", input: "pit,top,bottom,clay\n")
       == CommandResult { stdout: "pit,top,bottom,property,mean,coverage\n" }
   })
-}
-
-fn bad_input(message: Str) -> CommandResult {
-  CommandResult { exit_code: 2, stderr: "harmonize: {message}\n" }
 }
 
 test "a file that can't be used prints no results" with scenarios {
@@ -209,7 +214,7 @@ test "a bedrock row that overlaps, has a measurement or is mistyped refuses its 
     found = run_command("- --intervals 0-40", input: input)
     expect found.exit_code == 1
     expect found.stdout == "pit,top,bottom,property,mean,coverage\nf,0,40,clay,7,0.25\n"
-    expect found.stderr.lines().map(line => line.trim_prefix("harmonize: pit ")) == [
+    expect refusals(found) == [
       "a is refused: Bw on line 2 (0-30) overlaps R on line 3 (20 and below)",
       "b is refused: C on line 5: it has a measurement, but no bottom",
       "c is refused: C on line 7: the top isn't above the bottom",
@@ -307,7 +312,7 @@ test "the density and the stones are read even if they aren't printed" with scen
     found = run_command("- --intervals 0-40 {options}", input: input)
     expect found.exit_code == 1
     expect found.stdout == "pit,top,bottom,property,mean,coverage\na,0,40,soc,6,0.5\n"
-    expect found.stderr.lines().map(line => line.trim_prefix("harmonize: pit ")) == [
+    expect refusals(found) == [
       `b is refused: line 6: bd "n.d." isn't NA or a number of up to 40 decimal places`,
       "b is refused: line 6: stones 101 isn't a percentage from 0 to 100",
       `c is refused: line 7: stones "few" isn't NA or a number of up to 40 decimal places`,
@@ -431,7 +436,7 @@ test "a density or stones out of range refuses its pit, and so does rock that ov
   with_tool(() => {
     found = run_command("- --intervals 0-10 --property soc {by_mass} --stock soc=%", input: input)
     expect found.exit_code == 1 and found.stdout == "{stock_header}g,0,10,soc,2,1,1\n"
-    expect found.stderr.lines().map(line => line.trim_prefix("harmonize: pit ")) == [
+    expect refusals(found) == [
       "a is refused: line 2: bd 1400 isn't a density above 0 and up to 5 g/cm³",
       "b is refused: line 3: bd 0 isn't a density above 0 and up to 5 g/cm³",
       "c is refused: line 4: stones 101 isn't a percentage from 0 to 100",
@@ -749,7 +754,7 @@ test "a named code is no depth, unless it's a number that could be one" with sce
     codes = "--missing -9999 --missing 999 --missing 99 --missing n.d."
     found = run_command("- --intervals 0-30,100-200 {codes}", input: input)
     expect found.exit_code == 1 and found.stdout == expected
-    expect found.stderr.lines().map(line => line.trim_prefix("harmonize: pit ")) == [
+    expect refusals(found) == [
       "a is refused: line 3: it has a measurement, but no bottom",
       `b is refused: line 4: top "-9999" is a code for a missing value`,
     ]
@@ -782,7 +787,7 @@ test "an impossible measurement refuses its pit, if its stock is asked for" with
     options = "--intervals 0-10 --property soc --property N --property d13C --missing -99"
     found = run_command("- {options} {by_mass} --stock soc=% --stock N=g/kg", input: input)
     expect found.exit_code == 1 and found.stdout == expected
-    expect found.stderr.lines().map(line => line.trim_prefix("harmonize: pit ")) == [
+    expect refusals(found) == [
       "a is refused: line 2: soc 380 isn't from 0 to 100 %",
       "b is refused: line 4: soc -9999 isn't from 0 to 100 %",
       "e is refused: line 8: N 1000.1 isn't from 0 to 1,000 g/kg",

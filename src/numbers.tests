@@ -1,4 +1,4 @@
-fn number(text: Str) -> Number { Number.read(text) else panic("the test's number is valid") }
+import ./samples { number }
 
 test "a number is read in any of its usual spellings" {
   expect number(each("12.5", "+12.50", "012.5", "1.25e1", "125E-1", ".125e+2")).text() == "12.5"

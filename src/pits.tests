@@ -1,4 +1,5 @@
 import ./depths { Depth }
+import ./samples { number }
 import ./weighing { Stock, Unit }
 
 fn horizon(name: Str, top: Depth, bottom: Depth) -> Horizon {
@@ -69,7 +70,7 @@ test "a pit that can't be weighed gives each measurement that's out of range" {
 
 fn weighed_carbon(soc: Str, unit: Unit, density: Str, stones: Str) -> Pit {
   var layer = soil("A", 0, density, stones)
-  layer.measurements["soc"] = Number.read(soc) else panic("the test's number is valid")
+  layer.measurements["soc"] = number(soc)
   layer.measurements["d13C"] = Number.whole(-27)
   Pit([layer]).weighed(Weighing("bd", "stones", [Stock { property: "soc", unit }]))
 }

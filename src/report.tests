@@ -1,7 +1,6 @@
 import ./averages { Average }
 import ./depths { Interval }
-
-fn number(text: Str) -> Number { Number.read(text) else panic("the test's number is valid") }
+import ./samples { number }
 
 fn row(property: Str, mean: Number?, coverage: Str) -> Row {
   average = Average { mean, coverage: number(coverage) }
