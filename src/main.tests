@@ -1,15 +1,16 @@
 // These tests run the real main on a simulated machine.
 import server/scenarios { CommandResult, run_command, write_file }
+import /tests/helpers { by_mass, stock_header }
 import ./numbers { Number }
 
-fn with_tool(scene: fn()) { scenarios.run(main, autostart: false, scene) }
+pub fn with_tool(scene: fn()) { scenarios.run(main, autostart: false, scene) }
 
-fn bad_input(message: Str) -> CommandResult {
+pub fn bad_input(message: Str) -> CommandResult {
   CommandResult { exit_code: 2, stderr: "harmonize: {message}\n" }
 }
 
 // Returns each line of standard error, from the name of its pit on.
-fn refusals(found: CommandResult) -> List<Text> {
+pub fn refusals(found: CommandResult) -> List<Text> {
   found.stderr.lines().map(line => Text(line.trim_prefix("harmonize: pit ")))
 }
 
@@ -344,9 +345,6 @@ const forest = """
   forest,Bw,20,55,9,1.4,40
   forest,R,55,,,,100
   """
-
-const by_mass = "--density bd --stones stones"
-const stock_header = "pit,top,bottom,property,mean,coverage,stock\n"
 
 test "a stock goes down into rock" with scenarios {
   expected = """
@@ -690,32 +688,6 @@ test "a run is filled through a horizon with no measurements, but not through a 
   })
 }
 
-fn names_ditto_mark(found: CommandResult, line: Int) -> Bool {
-  found.exit_code == 2
-    and found.stdout == ""
-    and found.stderr.contains("ditto mark")
-    and found.stderr.ends_with(", on line {line}\n")
-}
-
-test "a ditto mark refuses the file, even in a column that isn't read" with scenarios {
-  input = each(
-    "pit,horizon,top,bottom,c\na,A,0,10,4\na,\",10,20,5\nb,A,0,20,9\nb,\",20,30,60\n",
-    "pit,top,bottom,c,note\r\na,0,10,4,x\r\na,10,20,6,\" \r\nb,0,30,9,y\r\nb,30,40,9,roots to 5\"\r\n",
-  )
-
-  with_tool(() => {
-    expect names_ditto_mark(run_command("- --intervals 0-30 --property c", input: input), 3)
-  })
-}
-
-test "a note may span lines, or begin with a comma" with scenarios {
-  input = "pit,top,bottom,c,note\na,0,10,4,\"wet,\nroots to 5\"\"\n\"\na,10,30,7,\", as above\"\n"
-  with_tool(() => {
-    expect run_command("- --intervals 0-30 --property c", input: input)
-      == CommandResult { stdout: "pit,top,bottom,property,mean,coverage\na,0,30,c,6,1\n" }
-  })
-}
-
 test "commas separate codes" with scenarios {
   input = "pit,top,bottom,clay\na,0,10,4\na,10,20,-9999\na,20,30,-99.0\nb,0,15,n.d.\nb,15,30,0\n"
   expected = "pit,top,bottom,property,mean,coverage\na,0,30,clay,4,0.333333\nb,0,30,clay,0,0.5\n"
@@ -972,48 +944,6 @@ test "a coded depth gives just the results that an empty one would" (layers: Vag
   })
 }
 
-table Remark  | cell: Str           | is_ditto: Bool {
-  plain       | "roots"             | false
-  quoted      | `", as above"`      | false
-  on_3_lines  | "\"wet,\n\"\",\n\"" | false
-  after_quote | "\"\"\"\n,\""       | false
-  ditto       | `"`                 | true
-  loose_ditto | "\" \t"             | true
-}
-
-// For a row's first, middle and last cells.
-type Remarks = List<(Remark, Remark, Remark)> where it.size <= 5
-
-test "each typed row gives its own pit's result, or a ditto mark refuses the file" (rows: Remarks)
-    with scenarios {
-  var input = "left,pit,horizon,top,bottom,c,right\n"
-  var expected = "pit,top,bottom,property,mean,coverage\n"
-  var dittos = List<(Int, Bool)>()
-  for at, (left, middle, right) in rows {
-    remarks = [left, middle, right]
-    if remarks.find_where(remark => remark.is_ditto) is some(first) {
-      spans_lines = remarks[first + 1..].all(remark => remark is :plain)
-      dittos.push((input.count("\n") + 1, spans_lines))
-    }
-
-    input.add("{left.cell},p{at},{middle.cell},0,10,{at},{right.cell}\n")
-    expected.add("p{at},0,10,c,{at},1\n")
-  }
-
-  file = input.replace("\n", each("\n", "\r\n"))
-  with_tool(() => {
-    found = run_command("- --intervals 0-10 --property c", input: file)
-    if dittos.first() is some((line, spans_lines)) {
-      expect found.exit_code == 2 and found.stdout == ""
-
-      // If a quote on the same line closes the mark's cell, the row is refused for its shape.
-      if spans_lines { expect names_ditto_mark(found, line) }
-    } else {
-      expect found == CommandResult { stdout: expected }
-    }
-  })
-}
-
 table Mark | cell: Str {
   large    | "-9999"
   small    | "-99"
@@ -1120,13 +1050,6 @@ test "a cell that can't be read hides no overlap, and is ignored in a row that r
     expect found.exit_code == 1
     expect found.stdout == "pit,top,bottom,property,mean,coverage\nb,0,30,clay,9,1\n"
     expect found.stderr.contains("A on line 2 (0-12) overlaps B on line 3 (10-30)")
-  })
-}
-
-test "a ditto mark refuses the file, even if no later quote closes its cell" with scenarios {
-  input = "pit,top,bottom,c,note\na,0,10,4,x\na,10,20,6,\"\nb,0,30,9,y\n"
-  with_tool(() => {
-    expect names_ditto_mark(run_command("- --intervals 0-30 --property c", input: input), 3)
   })
 }
 

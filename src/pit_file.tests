@@ -1,16 +1,5 @@
 import random
-
-// Describes each of a pit's horizons, or else gives the reasons why it's refused.
-fn described(text: Str, name: Str, settings: Settings = Settings {}) -> List<Text> {
-  file = PitFile.read(text, settings)
-  pit = file.pit(name) catch refusal { return refusal.reasons }
-  pit.horizons.map(horizon => {
-    values = horizon.measurements.map((property, value) => " {property}={value}")
-    "{horizon.name} ({horizon.depths}){values.join("")}"
-  })
-}
-
-fn just_clay() -> Settings { Settings { chosen: ["clay"] } }
+import /tests/helpers { described, just_clay, weighed_rows }
 
 test "a pit's rows needn't be together, and columns may be in any order" {
   text = "clay,bottom,top,pit\n20,10,0,west\n5,8,0,east\n35,30,10,west\n"
@@ -26,76 +15,6 @@ test "a spreadsheet's export is read" {
   text = "\u{feff}Pit, Horizon ,TOP,Bottom,pH,\r\n,,,,,\r\n\"hill, top\u{a0}\",Ap, 0 ,5,6.5,\r\n"
   expect PitFile.read(text).properties() == ["pH"]
   expect described(text, "hill, top") == ["Ap on line 3 (0-5) pH=6.5"]
-}
-
-test "spaces outside a cell's quotes are ignored" {
-  cell = each(` "hill, top"`, `"hill, top" `, "\t\" hill, top\"  ")
-  text = "pit,top,bottom,clay\n\"hill, top\",0,5,1\n{cell}, 5, 9, 2\n"
-  expect described(text, "hill, top") == ["line 2 (0-5) clay=1", "line 3 (5-9) clay=2"]
-}
-
-test "any other stray quote refuses the file" {
-  start = "pit,top,bottom,clay\n \"a\",0,5,1\n"
-  expect PitFile.read("{start}a,5,9\",1\n") fails csv.ParseError { line: 3, kind: :bare_quote }
-  expect PitFile.read("{start}\"a\" b,5,9,1\n") fails csv.ParseError {
-    line: 3,
-    kind: :text_after_quote,
-  }
-}
-
-test "two ditto marks don't hide the row between them" {
-  text = """
-    pit, top, bottom, clay, notes
-    a, 0, 10, 4, roots
-    a, 10, 20, 5, "
-    a, 20, 30, 60, "
-    """
-
-  expect PitFile.read(text, just_clay()) fails csv.ParseError { line: 3, kind: :bare_quote }
-}
-
-test "a ditto mark is named by its row's line, however its cell ends" {
-  start = "pit,top,bottom,clay,a,b\n{each("", " ")}\"p\",0,5,1,,\np,5,9,1,\"wet\nroots\",\"\n"
-  ending = each(`"`, `" `, `5"`, `5" deep`, `"few"`, "")
-  expect PitFile.read("{start}q,0,5,1,,{ending}\n") fails DittoMark { line: 3 }
-}
-
-test "a ditto mark refuses the file in the headings, and in a row that's otherwise empty" {
-  expect PitFile.read("pit,top,bottom,clay,\"\np,0,5,1,\"\n") fails DittoMark { line: 1 }
-  expect PitFile.read("pit,top,bottom,clay\n,,,\"\n\",,,\n") fails DittoMark { line: 2 }
-}
-
-table Note   | cell: Str               | is_stray: Bool {
-  plain      | "roots"                 | false
-  quoted     | `"roots, few"`          | false
-  spaced     | ` "a ""B"", b" `        | false
-  on_3_lines | "\"a\n \"\"b\"\" \nc\"" | false
-  ditto      | ` "`                    | true
-  unclosed   | ` "roots`               | true
-  inches     | `stones to 2"`          | true
-}
-
-type Notes = List<Note> where 1 <= it.size <= 6
-
-test "every typed row becomes a horizon, or the first stray quote is named" (notes: Notes) {
-  line_end = each("\n", "\r\n")
-  var text = "pit,top,bottom,clay,notes{line_end}"
-  var expected = List<Text>()
-  var stray_lines = List<Int>()
-  for at, note in notes {
-    line = text.count("\n") + 1
-    if note.is_stray { stray_lines.push(line) }
-    expected.push("line {line}")
-    text.add("a,{at},{at + 1},4,{note.cell}{line_end}")
-  }
-
-  file = PitFile.read(text, just_clay()) catch csv.ParseError(error) {
-    expect error.line == stray_lines.first()
-    return
-  }
-
-  expect file.pit("a").horizons.map(horizon => horizon.name) == expected
-  expect stray_lines.is_empty()
 }
 
 test "an empty row is ignored, wherever it is and however many cells it has" {
@@ -243,11 +162,6 @@ test "a row with no bottom starts at its rounded top" {
   expect described("{start}p,9.9999995,,\n", "p") == ["line 2 (0-10) clay=4"]
   expect described("{start}p,9.9999994,,\n", "p")
     == ["line 2 (0-10) overlaps line 3 (9.999999 and below)"]
-}
-
-fn weighed_rows(rows: Str) -> List<Text> {
-  settings = Settings { weighing: Weighing("bd", "stones") }
-  described("pit,top,bottom,soc,bd,stones\n{rows}", "p", settings)
 }
 
 test "rock may have no bottom or no thickness, whatever its other cells say" {
