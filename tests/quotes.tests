@@ -76,17 +76,29 @@ test "a ditto mark refuses the file in the headings, and in a row that's otherwi
   expect PitFile.read("pit,top,bottom,clay\n,,,\"\n\",,,\n") fails DittoMark { line: 2 }
 }
 
-table Note   | cell: Str               | is_stray: Bool {
-  plain      | "roots"                 | false
-  quoted     | `"roots, few"`          | false
-  spaced     | ` "a ""B"", b" `        | false
-  on_3_lines | "\"a\n \"\"b\"\" \nc\"" | false
-  ditto      | ` "`                    | true
-  unclosed   | ` "roots`               | true
-  inches     | `stones to 2"`          | true
+type Quoting =
+  | valid
+  | loose  // it has spaces outside its quotes, so its row has to be on one line
+  | stray
+  | ditto
+
+table Note      | cell: Str               | quoting: Quoting {
+  plain         | "roots"                 | :valid
+  quoted        | `"roots, few"`          | :valid
+  comma_first   | `", as above"`          | :valid
+  on_3_lines    | "\"wet,\n\"\",\n\""     | :valid
+  spaced_inside | "\"a\n \"\"b\"\" \nc\"" | :valid
+  after_quote   | "\"\"\"\n,\""           | :valid
+  spaced        | ` "a ""B"", b" `        | :loose
+  spaced_ditto  | ` "`                    | :stray
+  unclosed      | ` "roots`               | :stray
+  inches        | `stones to 2"`          | :stray
+  ditto         | `"`                     | :ditto
+  padded_ditto  | "\" \t"                 | :ditto
 }
 
-type Notes = List<Note> where 1 <= it.size <= 6
+type AnyButDitto = Note where it.quoting is not :ditto
+type Notes = List<AnyButDitto> where 1 <= it.size <= 6
 
 test "every typed row becomes a horizon, or the first stray quote is named" (notes: Notes) {
   line_end = each("\n", "\r\n")
@@ -95,7 +107,7 @@ test "every typed row becomes a horizon, or the first stray quote is named" (not
   var stray_lines = List<Int>()
   for at, note in notes {
     line = text.count("\n") + 1
-    if note.is_stray { stray_lines.push(line) }
+    if note.quoting is :stray { stray_lines.push(line) }
     expected.push("line {line}")
     text.add("a,{at},{at + 1},4,{note.cell}{line_end}")
   }
@@ -109,27 +121,21 @@ test "every typed row becomes a horizon, or the first stray quote is named" (not
   expect stray_lines.is_empty()
 }
 
-table Remark  | cell: Str           | is_ditto: Bool {
-  plain       | "roots"             | false
-  quoted      | `", as above"`      | false
-  on_3_lines  | "\"wet,\n\"\",\n\"" | false
-  after_quote | "\"\"\"\n,\""       | false
-  ditto       | `"`                 | true
-  loose_ditto | "\" \t"             | true
-}
+type ValidOrDitto = Note where it.quoting is :valid | :ditto
 
 // For a row's first, middle and last cells.
-type Remarks = List<(Remark, Remark, Remark)> where it.size <= 5
+type RowsOfNotes = List<(ValidOrDitto, ValidOrDitto, ValidOrDitto)> where it.size <= 5
 
-test "each typed row gives its own pit's result, or a ditto mark refuses the file" (rows: Remarks)
-    with scenarios {
+test "each typed row gives its own pit's result, or a ditto mark refuses the file" (
+  rows: RowsOfNotes,
+) with scenarios {
   var input = "left,pit,horizon,top,bottom,c,right\n"
   var expected = "pit,top,bottom,property,mean,coverage\n"
   var dittos = List<(Int, Bool)>()
   for at, (left, middle, right) in rows {
-    remarks = [left, middle, right]
-    if remarks.find_where(remark => remark.is_ditto) is some(first) {
-      spans_lines = remarks[first + 1..].all(remark => remark is :plain)
+    notes = [left, middle, right]
+    if notes.find_where(note => note.quoting is :ditto) is some(first) {
+      spans_lines = notes[first + 1..].all(note => note is :plain)
       dittos.push((input.count("\n") + 1, spans_lines))
     }
 
