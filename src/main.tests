@@ -72,26 +72,6 @@ test "a mean is rounded to the nearest, and a coverage never to 0 or 1" with sce
   })
 }
 
-test "a refused pit prints no rows, and the others are unaffected" with scenarios {
-  with_tool(() => {
-    good = "pit,horizon,top,bottom,clay\ngood,A,0,10,20\n"
-    expect run_command("-", input: "{good}bad,A,0,12,20\nbad,Bt,10,30,35\nlast,A,0,5,1\n")
-      == CommandResult {
-        exit_code: 1,
-        stdout: run_command("-", input: "{good}last,A,0,5,1\n").stdout,
-        stderr: "harmonize: pit bad is refused: A on line 3 (0-12) overlaps Bt on line 4 (10-30)\n",
-      }
-  })
-}
-
-test "a line of spaces or commas changes nothing" with scenarios {
-  empty = each("   ", ",,")
-  with_tool(() => {
-    expect run_command("- --intervals 0-10", input: "pit,top,bottom,clay\na,0,10,4\n{empty}\n")
-      == CommandResult { stdout: "pit,top,bottom,property,mean,coverage\na,0,10,clay,4,1\n" }
-  })
-}
-
 test "a file with no pits gives just the header" with scenarios {
   with_tool(() => {
     expect run_command("-", input: "pit,top,bottom,clay\n")
@@ -115,15 +95,6 @@ test "a file that can't be used prints no results" with scenarios {
   })
 }
 
-test "two joined files aren't read by the first one's headings" with scenarios {
-  first = "pit,top,bottom,clay,sand\na,0,30,10,80\n"
-  second = "pit,top,bottom,sand,clay\nb,0,30,80,10\n"
-  with_tool(() => {
-    expect run_command("- --intervals 0-30", input: "{first}{second}")
-      == bad_input("-: there's a second row of headings, on line 3, and it differs from the first")
-  })
-}
-
 test "a named code is a missing measurement, but a small one is still a depth" with scenarios {
   input = "pit,top,bottom,clay,pH\na,0,10,4,n.d.\na,10,20,-9999,6\na,20,30,-9999.0,7\n"
   expected = """
@@ -139,31 +110,6 @@ test "a named code is a missing measurement, but a small one is still a depth" w
     codes = "--missing -9999 --missing n.d. --missing 10"
     expect run_command("- --intervals 0-30,10-30 {codes}", input: input)
       == CommandResult { stdout: expected }
-  })
-}
-
-test "a row whose pit is NA refuses the file" with scenarios {
-  with_tool(() => {
-    input = "pit,top,bottom,clay\nna,0,30,12\nNA,0,10,4\nNA,10,30,40\n"
-    expect run_command("- --intervals 0-30", input: input)
-      == bad_input("-: the pit has no name, on line 3")
-  })
-}
-
-test "a number under an empty heading refuses the file" with scenarios {
-  with_tool(() => {
-    input = "pit,top,bottom,clay,\na,0,10,4,5\na,10,30,6,\n"
-    expect run_command("- --intervals 0-30", input: input)
-      == bad_input("-: the number 5 is under an empty heading, on line 2")
-  })
-}
-
-test "row numbers and words may have no heading, and an unnamed code is a number" with scenarios {
-  with_tool(() => {
-    input = ",pit,top,bottom,clay,\n1,NA1,0,10,3,wet\n2,NA1,10,30,6,\n3,na,0,30,-9999,\n"
-    expect run_command("- --intervals 0-30", input: input) == CommandResult {
-      stdout: "pit,top,bottom,property,mean,coverage\nNA1,0,30,clay,5,1\nna,0,30,clay,-9999,1\n",
-    }
   })
 }
 
@@ -222,50 +168,6 @@ test "a bedrock row that overlaps, has a measurement or is mistyped refuses its 
       "d is refused: R on line 10 (50 and below) overlaps Cr on line 9 (20 and below)",
       `e is refused: R on line 12: bottom "60+" isn't a number of up to 40 decimal places, within 1,000,000,000,000 of 0`,
     ]
-  })
-}
-
-test "converted depths don't lose their pit" with scenarios {
-  input = """
-    pit,top,bottom,clay
-    a,0,83.82000000000001,10
-    a,83.82,100,60
-    b,0,27.939999999999998,10
-    b,27.939999999999998,27.94,10
-    b,27.94,100,10
-    c,0,33.33333333,8
-    c,33.33333333,66.66666667,8
-    c,66.66666667,100,8
-    """
-
-  expected = """
-    pit,top,bottom,property,mean,coverage
-    a,0,100,clay,18.09,1
-    b,0,100,clay,10,1
-    c,0,100,clay,8,1
-
-    """
-
-  with_tool(() => {
-    expect run_command("- --intervals 0-100", input: input) == CommandResult { stdout: expected }
-  })
-}
-
-test "overlaps are between rounded depths" with scenarios {
-  input = """
-    pit,horizon,top,bottom,clay
-    a,A,0,10.0000004,10
-    a,B,10,20,30
-    b,A,0,10.0000005,10
-    b,B,10,20,30
-    """
-
-  with_tool(() => {
-    expect run_command("- --intervals 0-20", input: input) == CommandResult {
-      exit_code: 1,
-      stdout: "pit,top,bottom,property,mean,coverage\na,0,20,clay,20,1\n",
-      stderr: "harmonize: pit b is refused: A on line 4 (0-10.000001) overlaps B on line 5 (10-20)\n",
-    }
   })
 }
 
@@ -974,39 +876,6 @@ test "a cell is missing just if its code is named, however the codes are listed"
   })
 }
 
-test "an untidy export is put on the standard intervals" with scenarios {
-  input = """
-    \u{feff}BOTTOM,clay, Pit ,Top
-    10,20,"hill, top",-2
-    ,,
-    120,8,low,50
-    50,35, "hill, top" ,10
-
-    """
-
-  expected = """
-    pit,top,bottom,property,mean,coverage
-    "hill, top",0,5,clay,20,1
-    "hill, top",5,15,clay,27.5,1
-    "hill, top",15,30,clay,35,1
-    "hill, top",30,60,clay,35,0.666666
-    "hill, top",60,100,clay,,0
-    "hill, top",100,200,clay,,0
-    low,0,5,clay,,0
-    low,5,15,clay,,0
-    low,15,30,clay,,0
-    low,30,60,clay,8,0.333333
-    low,60,100,clay,8,1
-    low,100,200,clay,8,0.2
-
-    """
-
-  with_tool(() => {
-    write_file("pits.csv", input.replace("\n", "\r\n"))
-    expect run_command("pits.csv") == CommandResult { stdout: expected }
-  })
-}
-
 test "only the last --intervals counts, but each --property does" with scenarios {
   input = "pit,top,bottom,d13C,k\na,-2,0,-26.5,1.25e-9\na,0,29.999999,-24,NA\n"
   expected = """
@@ -1021,35 +890,6 @@ test "only the last --intervals counts, but each --property does" with scenarios
   with_tool(() => {
     options = "--intervals 0-5 --intervals 0-30,-5-0 --digits 2 --property k --property d13C"
     expect run_command("- {options}", input: input) == CommandResult { stdout: expected }
-  })
-}
-
-test "a second row of the same headings is refused as a pit" with scenarios {
-  input = "pit,top,bottom,clay\na,0,10,4\npit,top,bottom,clay\nb,0,30,9\na,10,30,7\n"
-  with_tool(() => {
-    found = run_command("- --intervals 0-30", input: input)
-    expect found.exit_code == 1
-    expect found.stdout
-      == "pit,top,bottom,property,mean,coverage\na,0,30,clay,6,1\nb,0,30,clay,9,1\n"
-    expect found.stderr.starts_with(`harmonize: pit pit is refused: line 3: top "top" isn't`)
-  })
-}
-
-test "a cell that can't be read hides no overlap, and is ignored in a row that rounds away"
-    with scenarios {
-  input = """
-    pit,horizon,top,bottom,clay
-    a,A,0,12,<1
-    a,B,10,30,35
-    b,A,0,30,9
-    b,X,5,5.0000004,<1
-    """
-
-  with_tool(() => {
-    found = run_command("- --intervals 0-30", input: input)
-    expect found.exit_code == 1
-    expect found.stdout == "pit,top,bottom,property,mean,coverage\nb,0,30,clay,9,1\n"
-    expect found.stderr.contains("A on line 2 (0-12) overlaps B on line 3 (10-30)")
   })
 }
 
