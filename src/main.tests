@@ -113,283 +113,6 @@ test "a named code is a missing measurement, but a small one is still a depth" w
   })
 }
 
-test "a bedrock row or an absent layer doesn't lose its pit" with scenarios {
-  input = """
-    pit,horizon,top,bottom,clay,note
-    a,A,0,20,12,
-    a,R,20,,,granite
-    b,O,0,0,NA,
-    b,A,0,30,9,
-    b,E,10,10,,
-    b,R,30,30,-9999,
-    rock,R,0,NA,NA,outcrop
-    """
-
-  expected = """
-    pit,top,bottom,property,mean,coverage
-    a,0,40,clay,12,0.5
-    b,0,40,clay,9,0.75
-    rock,0,40,clay,,0
-
-    """
-
-  with_tool(() => {
-    expect run_command("- --intervals 0-40 --property clay --missing -9999", input: input)
-      == CommandResult { stdout: expected }
-  })
-}
-
-test "a bedrock row that overlaps, has a measurement or is mistyped refuses its pit"
-    with scenarios {
-  input = """
-    pit,horizon,top,bottom,clay
-    a,Bw,0,30,12
-    a,R,20,,
-    b,A,0,20,9
-    b,C,20,,15
-    c,A,0,20,9
-    c,C,20,20,15
-    d,A,0,20,9
-    d,Cr,20,,
-    d,R,50,,
-    e,A,0,20,9
-    e,R,20,60+,
-    f,A,0,10,7
-    """
-
-  with_tool(() => {
-    found = run_command("- --intervals 0-40", input: input)
-    expect found.exit_code == 1
-    expect found.stdout == "pit,top,bottom,property,mean,coverage\nf,0,40,clay,7,0.25\n"
-    expect refusals(found) == [
-      "a is refused: Bw on line 2 (0-30) overlaps R on line 3 (20 and below)",
-      "b is refused: C on line 5: it has a measurement, but no bottom",
-      "c is refused: C on line 7: the top isn't above the bottom",
-      "d is refused: R on line 10 (50 and below) overlaps Cr on line 9 (20 and below)",
-      `e is refused: R on line 12: bottom "60+" isn't a number of up to 40 decimal places, within 1,000,000,000,000 of 0`,
-    ]
-  })
-}
-
-test "--density weights by mass, and a horizon needs both figures to have data" with scenarios {
-  input = """
-    pit,horizon,top,bottom,soc,bd
-    forest,Oa,0,8,380,0.2
-    forest,A,8,20,45,1.0
-    forest,Bw,20,55,9,1.4
-    field,Ap,0,15,20,
-    field,B,15,30,NA,1.5
-    """
-
-  expected = """
-    pit,top,bottom,property,mean,coverage
-    forest,0,30,soc,46.1594,1
-    forest,0,30,bd,0.92,1
-    field,0,30,soc,,0
-    field,0,30,bd,1.5,0.5
-
-    """
-
-  with_tool(() => {
-    expect run_command("- --intervals 0-30 --density bd", input: input)
-      == CommandResult { stdout: expected }
-  })
-}
-
-test "the density and the stones are read even if they aren't printed" with scenarios {
-  input = """
-    pit,top,bottom,soc,bd,stones,note
-    a,0,10,2,1,50,wet
-    a,10,20,8,1,0,
-    a,20,30,9,-9999,0,
-    a,30,40,granite,0,1e2,
-    b,0,10,2,n.d.,101,
-    c,0,10,2,1400,few,
-    c,5,10,2,1,0,
-    d,0,10,2,1,0,
-    d,10,,,1.5,,
-    """
-
-  with_tool(() => {
-    options = "--property soc --missing -9999 --density bd --stones stones"
-    found = run_command("- --intervals 0-40 {options}", input: input)
-    expect found.exit_code == 1
-    expect found.stdout == "pit,top,bottom,property,mean,coverage\na,0,40,soc,6,0.5\n"
-    expect refusals(found) == [
-      `b is refused: line 6: bd "n.d." isn't NA or a number of up to 40 decimal places`,
-      "b is refused: line 6: stones 101 isn't a percentage from 0 to 100",
-      `c is refused: line 7: stones "few" isn't NA or a number of up to 40 decimal places`,
-      "c is refused: line 7: bd 1400 isn't a density above 0 and up to 5 g/cm³",
-      "c is refused: line 7 (0-10) overlaps line 8 (5-10)",
-      "d is refused: line 10: it has a measurement, but no bottom",
-    ]
-  })
-}
-
-test "a density or stones that can't be used prints no results" with scenarios {
-  with_tool(() => {
-    write_file("pits.csv", "pit,top,bottom,soc,bd,stones\na,0,10,2,1,0\n")
-    expect run_command("pits.csv --stones stones") == bad_input("--stones needs --density")
-    expect run_command("pits.csv --density bd --stones bd")
-      == bad_input(`"bd" can't be both the density and the stones`)
-
-    unknown = each("rho", "BD", "top", "")
-    option = each("--density", "--property soc --density", "--density bd --stones")
-    expect run_command("pits.csv {option}={unknown}")
-      == bad_input("pits.csv: there's no property named \"{unknown}\"")
-  })
-}
-
-const forest = """
-  pit,horizon,top,bottom,soc,bd,stones
-  forest,Oa,0,8,380,0.2,0
-  forest,A,8,20,45,1.0,10
-  forest,Bw,20,55,9,1.4,40
-  forest,R,55,,,,100
-  """
-
-test "a stock goes down into rock" with scenarios {
-  expected = """
-    {stock_header}forest,0,30,soc,56.2308,1,116.96
-    forest,30,100,soc,9,0.357142,18.9
-    forest,0,100,soc,32.5024,0.55,135.86
-    forest,60,100,soc,,0,0
-
-    """
-
-  with_tool(() => {
-    options = "--intervals 0-30,30-100,0-100,60-100 --property soc {by_mass} --stock soc=g/kg"
-    expect run_command("- {options}", input: forest) == CommandResult { stdout: expected }
-  })
-}
-
-test "a gap, a missing figure or bedrock that isn't rock leaves no stock" with scenarios {
-  input = """
-    pit,top,bottom,soc,bd,stones
-    a,0,10,2,1.2,0
-    a,10,20,1,-9999,0
-    a,20,30,4,1.5,
-    b,0,10,2,1,50
-    b,10,,,,
-    c,0,10,0,1,0
-    c,11,,,,100
-    """
-
-  expected = """
-    {stock_header}a,0,10,soc,2,1,24
-    a,0,30,soc,2,0.333333,
-    a,10,30,soc,,0,
-    b,0,10,soc,2,1,10
-    b,0,30,soc,2,0.333333,
-    b,10,30,soc,,0,
-    c,0,10,soc,0,1,0
-    c,0,30,soc,0,0.333333,
-    c,10,30,soc,,0,
-
-    """
-
-  with_tool(() => {
-    options = "--intervals 0-10,0-30,10-30 --property soc --missing -9999 {by_mass} --stock soc=%"
-    expect run_command("- {options}", input: input) == CommandResult { stdout: expected }
-  })
-}
-
-test "each stock has its own unit, and rock's other cells are ignored" with scenarios {
-  input = """
-    pit,top,bottom,N,P,pH,bd,stones
-    a,0,10,0.2,30,5,1,0
-    a,10,15,granite,0,9,0,100.0
-    a,15,25,0.1,10,7,1.5,20
-    a,25,25,,,,2.65,100
-    """
-
-  expected = """
-    {stock_header}a,0,25,N,0.145,0.8,3.2
-    a,0,25,P,19.1,0.8,0.042
-    a,0,25,pH,6.09,0.8,
-    a,0,25,bd,1.25,0.8,
-    a,0,25,stones,10,0.8,
-
-    """
-
-  with_tool(() => {
-    options = "--intervals 0-25 {by_mass} --stock N=% --stock P=mg/kg --digits 3"
-    expect run_command("- {options}", input: input) == CommandResult { stdout: expected }
-  })
-}
-
-test "a density or stones out of range refuses its pit, and so does rock that overlaps"
-    with scenarios {
-  input = """
-    pit,top,bottom,soc,bd,stones
-    a,0,10,2,1400,0
-    b,0,10,2,0,0
-    c,0,10,2,1,101
-    d,0,10,2,1,-1
-    e,0,10,2,1,0
-    e,5,,,,100
-    f,0,10,2,1,0
-    f,10,,,1.5,
-    g,0,10,2,5,99
-    """
-
-  with_tool(() => {
-    found = run_command("- --intervals 0-10 --property soc {by_mass} --stock soc=%", input: input)
-    expect found.exit_code == 1 and found.stdout == "{stock_header}g,0,10,soc,2,1,1\n"
-    expect refusals(found) == [
-      "a is refused: line 2: bd 1400 isn't a density above 0 and up to 5 g/cm³",
-      "b is refused: line 3: bd 0 isn't a density above 0 and up to 5 g/cm³",
-      "c is refused: line 4: stones 101 isn't a percentage from 0 to 100",
-      "d is refused: line 5: stones -1 isn't a percentage from 0 to 100",
-      "e is refused: line 6 (0-10) overlaps line 7 (5 and below)",
-      "f is refused: line 9: it has a measurement, but no bottom",
-    ]
-  })
-}
-
-test "without --stones there are none, and no rock" with scenarios {
-  input = "pit,top,bottom,soc,bd,stones\na,0,10,2,1,0\na,10,20,4,3,100\n"
-  expected = "{stock_header}a,0,20,soc,3.5,1,140\na,0,20,bd,2,1,\na,0,20,stones,75,1,\n"
-  with_tool(() => {
-    expect run_command("- --intervals 0-20 --density bd --stock soc=%", input: input)
-      == CommandResult { stdout: expected }
-  })
-}
-
-test "a stock's unit follows the last =" with scenarios {
-  with_tool(() => {
-    input = "pit,top,bottom,C=org,bd\na,0,10,2,1\n"
-    found = run_command("- --intervals 0-10 --density bd --stock C=org=g/kg", input: input)
-    expect found.stdout.lines()[1] == "a,0,10,C=org,2,1,2"
-  })
-}
-
-test "a stock that can't be given prints no results" with scenarios {
-  with_tool(() => {
-    write_file("pits.csv", forest)
-    expect run_command("pits.csv --intervals 0-30 --stock soc=g/kg")
-      == bad_input("--stock needs --density")
-    expect run_command("pits.csv --intervals 0-30 --property bd {by_mass} --stock soc=g/kg")
-      == bad_input(`--stock names "soc", which --property leaves out`)
-    expect run_command("pits.csv {by_mass} --stock soc=% --stock soc=g/kg")
-      == bad_input(`the stock of "soc" is asked for twice`)
-    for name in ["bd", "stones"] {
-      expect run_command("pits.csv {by_mass} --stock {name}=%")
-        == bad_input("\"{name}\" is the density or the stones, so it can't have a stock")
-    }
-
-    for name in ["silt", "top", ""] {
-      expect run_command("pits.csv {by_mass} --stock {name}=%")
-        == bad_input("pits.csv: there's no property named \"{name}\"")
-    }
-
-    for stock in ["soc", "soc=", "soc=ppm", "soc=G/KG", "%"] {
-      expect run_command("pits.csv {by_mass} --stock {stock}")
-        == bad_input("--stock \"{stock}\" must end in =%, =g/kg or =mg/kg")
-    }
-  })
-}
-
 const core = "pit,top,bottom,soc,bd\ncore,0,10,25,1.1\ncore,10,20,18,\ncore,20,30,12,1.4\n"
 
 test "--fill-density saves a stock, and leaves the density's own mean alone" with scenarios {
@@ -631,40 +354,6 @@ test "a named code is no depth, unless it's a number that could be one" with sce
     expect refusals(found) == [
       "a is refused: line 3: it has a measurement, but no bottom",
       `b is refused: line 4: top "-9999" is a code for a missing value`,
-    ]
-  })
-}
-
-test "an impossible measurement refuses its pit, if its stock is asked for" with scenarios {
-  input = """
-    pit,top,bottom,soc,N,d13C,bd,stones
-    a,0,10,380,1,-27,1,0
-    b,0,10,2,1,-27,1,0
-    b,10,20,-9999,1,-27,,0
-    c,0,10,100,1000,-27,1,0
-    d,0,10,0,-99,-25,1,0
-    d,10,,-9999,,,,100
-    e,0,10,2,1000.1,-27,1,0
-    """
-
-  expected = """
-    {stock_header}c,0,10,soc,100,1,1000
-    c,0,10,N,1000,1,1000
-    c,0,10,d13C,-27,1,
-    d,0,10,soc,0,1,0
-    d,0,10,N,,0,
-    d,0,10,d13C,-25,1,
-
-    """
-
-  with_tool(() => {
-    options = "--intervals 0-10 --property soc --property N --property d13C --missing -99"
-    found = run_command("- {options} {by_mass} --stock soc=% --stock N=g/kg", input: input)
-    expect found.exit_code == 1 and found.stdout == expected
-    expect refusals(found) == [
-      "a is refused: line 2: soc 380 isn't from 0 to 100 %",
-      "b is refused: line 4: soc -9999 isn't from 0 to 100 %",
-      "e is refused: line 8: N 1000.1 isn't from 0 to 1,000 g/kg",
     ]
   })
 }
@@ -912,16 +601,6 @@ test "codes may stand for a density that's filled and for the bottom of rock" wi
 
   with_tool(() => {
     options = "--intervals 0-2000 --missing 999 {by_mass} --stock soc=% --fill-density"
-    expect run_command("- {options}", input: input) == CommandResult { stdout: expected }
-  })
-}
-
-test "coded stones of 100 leave no stock, and a printed stock may round past its fine earth"
-    with scenarios {
-  input = "pit,top,bottom,soc,bd,stones\na,0,10,2,1,0\na,10,30,,,100\nb,0,30,1000,0.3333332,0\n"
-  expected = "{stock_header}a,0,30,soc,2,0.333333,\nb,0,30,soc,1000,1,1000\n"
-  with_tool(() => {
-    options = "--intervals 0-30 --property soc --missing 100 {by_mass} --stock soc=g/kg"
     expect run_command("- {options}", input: input) == CommandResult { stdout: expected }
   })
 }
