@@ -1,9 +1,8 @@
 #!/usr/bin/env python3
-"""Runs the built program on a generated survey, and compares every row with exact fractions.
+"""Runs the built program on generated surveys, and compares every row with exact fractions.
 
-The reference cuts each pit into slices half a centimeter thick, and takes their plain mean.
-For a second survey, it weighs each slice, and adds up the stocks.
-Then it loses some of that survey's densities, and fills them in.
+A survey maps each pit's name to its rows. A row is a top, a bottom and its other cells, with its
+depths counted in slices half a centimeter thick. The reference works slice by slice.
 """
 import csv
 import decimal
@@ -13,10 +12,15 @@ import random
 import subprocess
 from fractions import Fraction
 
-PITS = 1000
-PROPERTIES = ["clay", "ksat", "cells", "d13C"]
 INTERVALS = [(-5, 0), (0, 5), (5, 15), (15, 30), (30, 60), (0, 100), (100, 200)]
+DEEPEST = 1000  # in slices, and below every interval
+PROPERTIES = ["clay", "ksat", "cells", "d13C"]  # of the survey that's weighted by thickness
+SOIL = ["soc", "N", "P=total", "pH", "bd", "stones"]  # of those that are weighted by mass
+STOCKS = {"soc": ("g/kg", "0.1"), "N": ("%", "1"), "P=total": ("mg/kg", "0.0001")}
 rng = random.Random(1)
+
+
+# Generating pits
 
 
 def measurements():
@@ -27,88 +31,6 @@ def measurements():
         repr(rng.uniform(-30, 5)),
     ]
     return [rng.choice(["", "NA"]) if rng.random() < 0.2 else cell for cell in cells]
-
-
-def horizons(cells=measurements):
-    """Yields a top, a bottom and the cells, with depths in slices."""
-    top = rng.randrange(-8, 4)
-    for _ in range(rng.randrange(1, 9)):
-        bottom = top + rng.randrange(1, 90)
-        yield top, bottom, cells()
-        top = bottom + rng.choice([0, 0, 0, 7])
-
-
-def rounded(fraction, rounding):
-    context = decimal.Context(prec=6, rounding=rounding)
-    return f"{context.divide(fraction.numerator, fraction.denominator).normalize():f}"
-
-
-def expected_rows(name, pit):
-    slices = {at: cells for top, bottom, cells in pit for at in range(top, bottom)}
-    for top, bottom in INTERVALS:
-        inside = [slices[at] for at in range(2 * top, 2 * bottom) if at in slices]
-        for column, prop in enumerate(PROPERTIES):
-            values = [Fraction(cells[column]) for cells in inside if cells[column] not in ("", "NA")]
-            mean = rounded(sum(values) / len(values), decimal.ROUND_HALF_UP) if values else ""
-            coverage = rounded(Fraction(len(values), 2 * (bottom - top)), decimal.ROUND_DOWN)
-            yield [name, str(top), str(bottom), prop, mean, coverage]
-
-
-def split(pit):
-    for top, bottom, cells in pit:
-        # The cut may have 40 decimal places, and be close enough to an end to round to it.
-        parts = 10 ** rng.choice([3, 7, 15, 39])
-        part = rng.choice([1, rng.randrange(1, parts), parts - 1])
-        cut = top + part * Fraction(bottom - top, parts)
-        yield from [(cut, bottom, cells), (top, cut, cells)]
-
-
-def with_bedrock(pit):
-    """Adds an absent layer anywhere, and a row with no bottom at or below the pit's end."""
-    absent = rng.randrange(-8, 400)
-    end = pit[-1][1] + rng.choice([0, 0, 7])
-    cells = [rng.choice(["", "NA"]) for _ in PROPERTIES]
-    rows = [*pit, (absent, absent, cells), (end, None, cells)]
-    return rng.sample(rows, len(rows))
-
-
-def depth_text(slices):
-    if slices is None:
-        return ""
-    return f"{decimal.Context(prec=50).divide(slices.numerator, 2 * slices.denominator):f}"
-
-
-def run(pits, properties=PROPERTIES, options=()):
-    with open("pits.csv", "w", newline="") as file:
-        writer = csv.writer(file)
-        writer.writerow(["pit", "top", "bottom", *properties])
-        for name, pit in pits.items():
-            for top, bottom, cells in pit:
-                writer.writerow([name, depth_text(top), depth_text(bottom), *cells])
-
-    intervals = ",".join(f"{top}-{bottom}" for top, bottom in INTERVALS)
-    command = [os.environ["PROGRAM"], "pits.csv", "--intervals", intervals, *options]
-    output = subprocess.run(command, check=True, stdout=subprocess.PIPE, text=True).stdout
-    return list(csv.reader(output.splitlines()))[1:]
-
-
-def compare(rows, expected):
-    assert len(rows) == len(expected), (len(rows), len(expected))
-    for row, expected_row in zip(rows, expected):
-        assert row == expected_row, (row, expected_row)
-
-
-pits = {f"P{number}": list(horizons()) for number in range(PITS)}
-rows = run(pits)
-compare(rows, [row for name, pit in pits.items() for row in expected_rows(name, pit)])
-
-assert run({name: split(pit) for name, pit in pits.items()}) == rows, "splitting changed a result"
-assert run({name: with_bedrock(pit) for name, pit in pits.items()}) == rows, "bedrock changed one"
-
-# The second survey is weighted by mass.
-SOIL = ["soc", "N", "P=total", "pH", "bd", "stones"]
-STOCKS = {"soc": ("g/kg", "0.1"), "N": ("%", "1"), "P=total": ("mg/kg", "0.0001")}
-DEEPEST = 1000  # in slices, and below every interval
 
 
 def rock():
@@ -125,9 +47,74 @@ def soil():
     return [rng.choice(["", "NA", "-9999"]) if rng.random() < 0.05 else cell for cell in cells]
 
 
+def horizons(cells):
+    """Yields a top, a bottom and the cells, with depths in slices."""
+    top = rng.randrange(-8, 4)
+    for _ in range(rng.randrange(1, 9)):
+        bottom = top + rng.randrange(1, 90)
+        yield top, bottom, cells()
+        top = bottom + rng.choice([0, 0, 0, 7])
+
+
 def weighed_pit():
     pit = list(horizons(soil))
     return pit + [(pit[-1][1] + rng.choice([0, 0, 7]), DEEPEST, rock())] * rng.randrange(2)
+
+
+# Editing pits
+
+
+def edited(survey, edit):
+    return {name: edit(pit) for name, pit in survey.items()}
+
+
+def split(pit):
+    for top, bottom, cells in pit:
+        # The cut may have 40 decimal places, and be close enough to an end to round to it.
+        parts = 10 ** rng.choice([3, 7, 15, 39])
+        part = rng.choice([1, rng.randrange(1, parts), parts - 1])
+        cut = top + part * Fraction(bottom - top, parts)
+        yield from [(cut, bottom, cells), (top, cut, cells)]
+
+
+def with_marker_rows(pit):
+    """Adds an absent layer anywhere, and a row with no bottom at or below the pit's end."""
+    absent = rng.randrange(-8, 400)
+    end = pit[-1][1] + rng.choice([0, 0, 7])
+    cells = [rng.choice(["", "NA"]) for _ in PROPERTIES]
+    rows = [*pit, (absent, absent, cells), (end, None, cells)]
+    return rng.sample(rows, len(rows))
+
+
+def without_rock(pit):
+    return [row for row in pit if read_slice(row[2], has_stones=True)]
+
+
+def with_lost_densities(pit):
+    rows = [
+        (top, bottom, [*cells[:4], "", cells[5]] if rng.random() < 0.25 else cells)
+        for top, bottom, cells in pit
+    ]
+    return rng.sample(rows, len(rows))
+
+
+# The reference
+
+
+def rounded(fraction, rounding):
+    context = decimal.Context(prec=6, rounding=rounding)
+    return f"{context.divide(fraction.numerator, fraction.denominator).normalize():f}"
+
+
+def rows_by_thickness(name, pit):
+    slices = {at: cells for top, bottom, cells in pit for at in range(top, bottom)}
+    for top, bottom in INTERVALS:
+        inside = [slices[at] for at in range(2 * top, 2 * bottom) if at in slices]
+        for column, prop in enumerate(PROPERTIES):
+            values = [Fraction(cells[column]) for cells in inside if cells[column] not in ("", "NA")]
+            mean = rounded(sum(values) / len(values), decimal.ROUND_HALF_UP) if values else ""
+            coverage = rounded(Fraction(len(values), 2 * (bottom - top)), decimal.ROUND_DOWN)
+            yield [name, str(top), str(bottom), prop, mean, coverage]
 
 
 def read_slice(cells, has_stones):
@@ -138,7 +125,7 @@ def read_slice(cells, has_stones):
     return {prop: Fraction(cell) for prop, cell in made.items()}
 
 
-def filled_slices(pit, slices):
+def filled_slices(slices):
     """Returns the slices, with a density in each run of them that touches two measured ones."""
     lost = {at for at, made in slices.items() if made is not None and "bd" not in made}
     filled = dict(slices)
@@ -151,12 +138,12 @@ def filled_slices(pit, slices):
     return filled
 
 
-def weighed_rows(name, pit, has_stones, fills):
+def rows_by_mass(name, pit, has_stones, fills):
     slices = {}
     for top, bottom, cells in pit:
         slices.update(dict.fromkeys(range(top, bottom), read_slice(cells, has_stones)))
 
-    filled = filled_slices(pit, slices) if fills else slices
+    filled = filled_slices(slices) if fills else slices
     figures = ["bd", "stones"] if has_stones else ["bd"]
     for top, bottom in INTERVALS:
         for prop in SOIL:
@@ -179,44 +166,82 @@ def weighed_rows(name, pit, has_stones, fills):
             yield [name, str(top), str(bottom), prop, mean, coverage, stock]
 
 
-def run_weighed(pits, has_stones, fills):
+# Running the program
+
+
+def depth_text(slices):
+    if slices is None:
+        return ""
+    return f"{decimal.Context(prec=50).divide(slices.numerator, 2 * slices.denominator):f}"
+
+
+def run(survey, properties=PROPERTIES, options=()):
+    with open("pits.csv", "w", newline="") as file:
+        writer = csv.writer(file)
+        writer.writerow(["pit", "top", "bottom", *properties])
+        for name, pit in survey.items():
+            for top, bottom, cells in pit:
+                writer.writerow([name, depth_text(top), depth_text(bottom), *cells])
+
+    intervals = ",".join(f"{top}-{bottom}" for top, bottom in INTERVALS)
+    command = [os.environ["PROGRAM"], "pits.csv", "--intervals", intervals, *options]
+    output = subprocess.run(command, check=True, stdout=subprocess.PIPE, text=True).stdout
+    return list(csv.reader(output.splitlines()))[1:]
+
+
+def run_weighed(survey, has_stones, fills):
     options = ["--missing", "-9999", "--density", "bd", *["--stones", "stones"] * has_stones]
     options += [f"--stock={prop}={unit}" for prop, (unit, _) in STOCKS.items()]
     options += ["--fill-density"] * fills
     written = {
         name: [(top, None if bottom == DEEPEST else bottom, cells) for top, bottom, cells in pit]
-        for name, pit in pits.items()
+        for name, pit in survey.items()
     }
     return run(written, SOIL, options)
 
 
-def check_weighed(pits, has_stones, fills=False):
+# The checks
+
+
+def compare(rows, expected):
+    assert len(rows) == len(expected), (len(rows), len(expected))
+    for row, expected_row in zip(rows, expected):
+        assert row == expected_row, (row, expected_row)
+
+
+def check_by_thickness(survey):
+    expected = [row for name, pit in survey.items() for row in rows_by_thickness(name, pit)]
+    compare(run(survey), expected)
+    compare(run(edited(survey, split)), expected)
+    compare(run(edited(survey, with_marker_rows)), expected)
+
+
+def check_by_mass(survey, has_stones, fills=False):
     expected = [
-        row for name, pit in pits.items() for row in weighed_rows(name, pit, has_stones, fills)
+        row for name, pit in survey.items() for row in rows_by_mass(name, pit, has_stones, fills)
     ]
-    compare(run_weighed(pits, has_stones, fills), expected)
-    halves = {name: split(pit) for name, pit in pits.items()}
-    compare(run_weighed(halves, has_stones, fills), expected)
+    compare(run_weighed(survey, has_stones, fills), expected)
+    compare(run_weighed(edited(survey, split), has_stones, fills), expected)
     return expected
 
 
-pits = {f"P{number}": weighed_pit() for number in range(200)}
-check_weighed(pits, has_stones=True)
-
-# Without --stones, rock's cells would refuse the pit.
-soils = {name: [row for row in pit if read_slice(row[2], True)] for name, pit in pits.items()}
-check_weighed({name: pit for name, pit in soils.items() if pit}, has_stones=False)
+def check_filling(survey, has_stones):
+    lost = edited(survey, with_lost_densities)
+    filled = check_by_mass(lost, has_stones, fills=True)
+    assert filled != run_weighed(lost, has_stones, fills=False), "nothing was filled"
 
 
-def with_lost_densities(pit):
-    rows = [
-        (top, bottom, [*cells[:4], "", cells[5]] if rng.random() < 0.25 else cells)
-        for top, bottom, cells in pit
-    ]
-    return rng.sample(rows, len(rows))
+def main():
+    check_by_thickness({f"P{number}": list(horizons(measurements)) for number in range(1000)})
+
+    stony = {f"P{number}": weighed_pit() for number in range(200)}
+    # Without --stones, rock's cells would refuse the pit.
+    rockless = {name: pit for name, pit in edited(stony, without_rock).items() if pit}
+    check_by_mass(stony, has_stones=True)
+    check_by_mass(rockless, has_stones=False)
+    check_filling(stony, has_stones=True)
+    check_filling(rockless, has_stones=False)
 
 
-for survey, has_stones in [(pits, True), (soils, False)]:
-    lost = {name: with_lost_densities(pit) for name, pit in survey.items() if pit}
-    rows = check_weighed(lost, has_stones, fills=True)
-    assert rows != run_weighed(lost, has_stones, fills=False), "nothing was filled"
+if __name__ == "__main__":
+    main()
