@@ -1,10 +1,10 @@
 # Soil horizon depth harmonizer
 
-A library and a small command that put soil horizons on common depth intervals, by thickness-weighted averaging. Each average comes with its coverage, the share of the interval that had data for that property. It can also weight by soil mass, and give stocks.
+Every soil pit has its own layers, so to compare sites you first have to put them on the same depth intervals. This program does that. It averages each property over the intervals that you choose, and weights each horizon by how much of its thickness lies inside. Each mean comes with its coverage, which is the share of the interval that had data for that property. The program can also weight by soil mass, and give stocks, such as tonnes of carbon per hectare. You can run it as a command on a CSV file, or call it as a library from Stet.
 
-## The command
+## A first run
 
-`stet build -o tmp/harmonize` builds it. It reads a CSV file, or `-` for standard input, with a row for each horizon. This is examples/pits.csv:
+The file has a row for each horizon. This is examples/pits.csv:
 
     pit,horizon,top,bottom,clay,pH
     meadow,A,0,10,20,6.0
@@ -13,16 +13,9 @@ A library and a small command that put soil horizons on common depth intervals, 
     ridge,A,0,12,18,5.1
     ridge,Bw,10,35,22,5.4
 
-The `horizon` column is optional, and every column besides the first four here is a property. A missing measurement is an empty cell, `NA` or a code that you name with `--missing`.
+In this folder, build the command and run it on that file:
 
-A cell in quotes may span lines, as a spreadsheet's notes do. But if such a cell's opening quote is followed, spaces and tabs aside, by a comma or the line's end, it's taken for a bare ditto mark (`"`), which would hide the rows below it. That refuses the whole file, even in a column that isn't read, and the message gives the row's line.
-
-A depth in the file may have up to 40 decimal places, and is rounded to 6, with a tie going away from zero. So 83.82000000000001 is 83.82, for overlaps, means and coverage alike. A row whose top is above its bottom as written, but which rounds to no thickness, counts for nothing. Depths in `--intervals` and in the library are never rounded, and may have up to 6 places.
-
-In the file's top and bottom, a code that you name with `--missing` counts as an empty cell, unless it's a number above -999 and below 999. It's matched before rounding. So with `--missing 999`, a row from 10 to 999 refuses its pit if it has a measurement, and is accepted if it's bedrock. Such a code is no depth, so no horizon can be split at it.
-
-A row for bedrock or an absent layer, such as `R,20,,` or `O,0,0,`, adds to no mean and no coverage. Unless it's rock, as described below, it refuses its pit if it has a measurement of a property that's being averaged. If its bottom equals its top, it overlaps nothing. If its bottom is empty, `NA` or a code, it goes down without end, and overlaps whatever reaches below its top. A pit that has only such rows is printed, with no means and a coverage of 0.
-
+    $ stet build -o tmp/harmonize
     $ tmp/harmonize examples/pits.csv --intervals 0-30,30-40,0-60
     pit,top,bottom,property,mean,coverage
     meadow,0,30,clay,30,1
@@ -32,6 +25,12 @@ A row for bedrock or an absent layer, such as `R,20,,` or `O,0,0,`, adds to no m
     meadow,0,60,clay,25.5,0.666666
     meadow,0,60,pH,6.75,0.333333
     harmonize: pit ridge is refused: A on line 5 (0-12) overlaps Bw on line 6 (10-35)
+
+From 0 to 30 cm, the meadow has 10 cm with 20% clay and 20 cm with 35%, so its mean is 30. Its pH was measured in only a third of that interval, as the coverage shows. Nothing was sampled from 30 to 40 cm, so there are no means there. The ridge is refused, because two of its horizons overlap.
+
+## The command
+
+The command reads a CSV file, or standard input if you give `-` as its name. The file needs the columns `pit`, `top` and `bottom`, and may name its layers in a `horizon` column. Every other column that has a heading is a property. A missing measurement is an empty cell, `NA` or a code that you name with `--missing`.
 
 | Option | What it sets | Default |
 |-|-|-|
@@ -95,8 +94,30 @@ A filled density counts as a measured one does in the other properties' means, c
 
 A run of touching horizons that lack a density is filled as one, whatever their values, from the two measured densities that touch the run. So neither splitting a horizon nor leaving other columns out with `--property` changes a fill. A run that ends at a gap, rock, or the pit's top or bottom stays missing.
 
+## Rules for unusual files
+
+### Bedrock and absent layers
+
+A row for bedrock or an absent layer, such as `R,20,,` or `O,0,0,`, adds to no mean and no coverage. Unless it's rock, it refuses its pit if it has a measurement of the density, the stones or a property that's being averaged. A cell that can't be read, such as `granite`, counts as a measurement. If its bottom equals its top, it overlaps nothing. If its bottom is empty, `NA` or a code, it goes down without end, and overlaps whatever reaches below its top. A pit that has only such rows is printed, with no means and a coverage of 0.
+
+### Codes in a depth
+
+In the file's top and bottom, a code that you name with `--missing` counts as an empty cell, unless it's a number above -999 and below 999. It's matched before rounding. So with `--missing 999`, a row from 10 to 999 refuses its pit if it has a measurement, and is accepted if it's bedrock. Such a code is no depth, so no horizon can be split at it.
+
+### Depths with many decimal places
+
+A depth in the file may have up to 40 decimal places, and is rounded to 6, with a tie going away from zero. So 83.82000000000001 is 83.82, for overlaps, means and coverage alike. A row whose top is above its bottom as written, but which rounds to no thickness, counts for nothing. Depths in `--intervals` and in the library are never rounded, and may have up to 6 places.
+
+### Ditto marks
+
+A cell in quotes may span lines, as a spreadsheet's notes do. But if such a cell's opening quote is followed, spaces and tabs aside, by a comma or the line's end, it's taken for a bare ditto mark (`"`), which would hide the rows below it. That refuses the whole file, even in a column that isn't read, and the message gives the row's line.
+
 ## Limits
 
+- Stones that are mistyped as 100 make a horizon rock, whatever else was measured in it, and so lower a stock with no warning.
+- Without `--stones`, rock counts as soil. Its measurements go into the means, and `--fill-density` may fill a horizon from its density.
+- Only its name tells one pit from another, so pit 1 at two sites is one pit. Give each a name of its own, such as `north-1`.
+- The library takes a misspelled property for missing data. The command refuses such a name.
 - A real note that spans lines is refused as a ditto mark if it begins, spaces and tabs aside, with a comma or a line break. A quote that's left open before anything else, as in `"roots`, isn't a ditto mark, and can still hide the rows down to the next quote in its column, even if that one is a ditto mark.
 - Where files were joined, a later row counts as headings only if it has the cells pit, top and bottom. Otherwise it's refused as if it were a pit, and the rows below it are read by the first file's headings, even if their columns are in another order.
 - A code such as -9999 is averaged as a number unless you name it with `--missing`. A code can't hold a comma, and one that matches nothing isn't reported.
@@ -128,7 +149,20 @@ In your own project, run `stet add DIR soil/harmonizer`, where DIR is this folde
 
 ## What's proved
 
-For the library, with any horizons and any interval:
+A test tries some examples, but a proof covers every possible input. Stet's compiler has checked proofs of these things:
+
+- Each mean is the weighted average of the horizons that have data, and its coverage is the share of the interval that they fill. A gap or a missing measurement never counts as zero, and an interval with no data gets no mean.
+- A pit whose horizons overlap is always refused, and horizons that only touch don't count as overlapping.
+- Describing one horizon as two with the same values changes no result.
+- You get a stock only if every depth in the interval has data or is rock. Before they're rounded, the stocks of 0-30 and 30-100 add up to that of 0-100.
+- A density that's filled in never replaces a measured one, and lies between the two that it came from.
+- In a valid CSV file that's accepted, each row goes to the pit that it names, and the printed results are the calculated ones, rounded.
+
+The proofs don't cover how a cell's digits become a number, how the options are read or how the messages are worded. Those are only tested. Nor can a proof tell that a plausible figure was mistyped, so read the limits above. The rest of this section gives the exact statements.
+
+### The library
+
+These hold for any horizons and any interval.
 - A mean is the average of the horizons that have data, cut off after 40 decimal places. They're weighted by thickness, or in a weighed pit by mass, as described above. It lies between the lowest and the highest of those inside the interval, so a gap, rock, or a missing measurement, density or stones can't pull it toward zero.
 - There's a mean exactly when some of the interval has data. Rock isn't data, but a horizon with a filled density can be.
 - Coverage is the thickness that had data over the interval's thickness, cut off in the same way. It's from 0 to 1. It's 0 exactly when there's no mean, and 1 exactly when every depth in the interval has data.
@@ -143,7 +177,9 @@ For the library, with any horizons and any interval:
 - `Pit(horizons)` fails exactly when two of the horizons overlap, and touching isn't overlapping. The refusal holds every horizon that overlaps another, and each of its pairs is two of the pit's horizons that do overlap.
 - Splitting a horizon or rock into two with the same values changes no mean, coverage or stock, nor whether the pit is refused or can be weighed. Reordering the horizons changes no mean, coverage or stock either. Both hold with filled densities too.
 
-For the command's input, with any text that's valid CSV. A row here is what CSV makes of the text, so these rules don't cover lines that a note's unclosed quote hides (see Limits). A measurement is a cell in a column that's read: one that's averaged, the density or the stones.
+### The command's input
+
+These hold for any text that's valid CSV. A row here is what CSV makes of the text, so these rules don't cover lines that a note's unclosed quote hides (see Limits). A measurement is a cell in a column that's read: one that's averaged, the density or the stones.
 - The file is refused exactly when:
   - any cell spans lines and begins, spaces and tabs aside, with a comma or a line's end, as after a ditto mark, or
   - it lacks pit, top, bottom or a column that you named, has no property, or repeats a heading, or
@@ -156,10 +192,12 @@ For the command's input, with any text that's valid CSV. A row here is what CSV 
 - Among a pit's rows, writing a measurement as a named code gives the same means, coverages, stocks and refusal as leaving it empty. So does writing a depth as a code that applies to depths.
 - Filling densities doesn't change whether the file or a pit is refused.
 - Choosing other properties to read changes no mean, coverage or stock of one that's chosen both times, if the pit is accepted both times.
-- Adding a bedrock row changes none of a pit's means or coverages, if the pit is still accepted. Unless it's rock, it changes no stock either.
+- Adding a row for bedrock or an absent layer changes none of a pit's means or coverages, if the pit is still accepted. Unless it's rock, it changes no stock either.
 - Splitting a row into two with the same values changes no mean, coverage or stock, nor whether the pit is refused, at any depth inside it that can be read and isn't such a code.
 
-For its output, once the file has been read, with any `--digits`:
+### The command's output
+
+These hold once the file has been read, for any `--digits`.
 - Unless the command reports that writing failed, it's the header and then the rows of each pit that wasn't refused, once each. They read back as CSV with the same cells, whatever is in the names.
 - A printed mean or stock is the library's, rounded to the nearest, and a printed coverage is the library's, rounded down. None rounds to 0 unless it was 0. A stock's cell is empty exactly when the library gives none.
 - The mean is empty, and the coverage prints as 0, exactly when there's no data. The coverage prints as 1 exactly when every depth in the interval has data.
@@ -168,12 +206,13 @@ The proofs are about runs that finish, and they rely on what Stet's own librarie
 
 ## What's only tested
 
-- Which texts count as a number or a depth, which number each one stands for, whether a cell's number equals a code's, and which codes apply to depths. The proofs take those answers as given.
-- Which characters count as spaces, and reading a file that has spaces outside a cell's quotes, which isn't valid CSV. Refusing other invalid CSV is only tested too. So is the line that's given for a ditto mark.
-- That a refused pit's reasons are printed, how they're worded, and that they give the line of every faulty row and of no other. So the command's naming of overlapping layers, including those with no bottom, is tested, and only the library's is proved.
-- Which measurements the library names when a pit can't be weighed.
-- The order of the pits and of the properties, and how the header and the depths are printed.
-- That another project can add and use the library.
-- The options, including how they become a weighing, how a list of codes is split and whether there's a `stock` column, the exit codes, and the few lines of src/main.stet that load the file and hand it to the proved steps.
+- The proofs take as given which texts count as a number or a depth, which number each one stands for, whether a cell's number equals a code's, and which codes apply to depths. Only tests check those answers.
+- Only tests check which characters count as spaces, how a file with spaces outside a cell's quotes is read, that other invalid CSV is refused, and which line is given for a ditto mark.
+- Tests check that a refused pit's reasons are printed, how they're worded, and that they give the line of every faulty row and of no other. So the command's naming of overlapping layers, including those with no bottom, is tested, and only the library's is proved.
+- Tests check which measurements the library names when a pit can't be weighed, and that another project can add and use the library.
+- Tests check the order of the pits and of the properties, and how the header and the depths are printed.
+- The options are only tested, including how they become a weighing, how a list of codes is split and whether there's a `stock` column. So are the exit codes, and the few lines of src/main.stet that load the file and hand it to the proved steps.
 
 One test compares the built command's output for 1,000 pits with exact fractions in Python, and then splits their horizons and adds bedrock rows. It also compares the results by mass for 200 pits that have rock and stocks, whole and split, and again with some densities lost and filled in. Another runs the command on generated files that have gaps, overlaps, bedrock rows, converted depths, mistyped cells and empty rows, and compares its rows, refusals and exit code with a plain model's.
+
+To check the proofs, run `stet prove --thorough`. To run all the tests, run `stet test --thorough --scripts`.
