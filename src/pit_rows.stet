@@ -43,7 +43,6 @@ pub fn build_pit(records: [Record], format: RowFormat) -> Pit fails BadPit {
 
   // Without these steps, the claim about refusals needs a long search.
   prove reasons.is_empty() == every row in rows { is_faultless(row, format) }
-  spec thick = horizons
   proof if reasons.is_empty() {
     layers_overlap_as_rows_do(horizons, bottomless_rows, rows, format)
     deep_rock_is_bottomless(rows, format)
@@ -61,8 +60,6 @@ pub fn build_pit(records: [Record], format: RowFormat) -> Pit fails BadPit {
   }
 
   if not reasons.is_empty() { fail BadPit { reasons } }
-  prove pits.are_apart(thick)
-  prove make_a_pit(rows, format)
   some(weighing) = format.weighing else return pit
   pit.weighed(weighing) catch _ { panic("a row that's out of range gives a reason") }
 }

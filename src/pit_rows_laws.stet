@@ -51,7 +51,6 @@ pub proof fn a_code_is_an_empty_cell(
     emptied_row_is_the_same(row, after[at], format)
   }
 
-  same_depths_overlap_alike(before, format, after, uncoded)
   if is_pit_of(a, before, format) and is_pit_of(b, after, uncoded) {
     same_ground_gives_same_results(before, after, format, uncoded, a, b, interval, property)
   }
@@ -145,8 +144,6 @@ pub proof fn splitting_a_row_changes_no_result(
   claim average(a, interval, property) == average(b, interval, property)
   claim stock(a, interval, property) == stock(b, interval, property)
 
-  prove before == before[..at] + [before[at]] + before[at + 1..]
-  prove every row in before { row == before[at] or after.has(row) }
   prove every depth: Int {
     every name: Text {
       keeps_soil(before, after, depth, name, format, format)

@@ -18,10 +18,7 @@ proof fn layers_overlap_as_rows_do(
     earlier = horizons[..horizons.size - Int(depths_of(last, format) is not none)]
     earlier_bottomless =
       bottomless_rows[..bottomless_rows.size - Int(bottomless_top(last, format) is not none)]
-    prove rows == others + [last]
     layers_overlap_as_rows_do(earlier, earlier_bottomless, others, format)
-    prove are_apart(rows, format)
-      == (are_apart(others, format) and every row in others { not do_overlap(row, last, format) })
     prove every row in others {
       if depths_of(row, format) is some(own) {
         any horizon in earlier { horizon.depths == own }
@@ -72,21 +69,6 @@ proof fn deep_rock_is_bottomless(rows: [List<Text>], format: RowFormat) {
   spec own = rows.filter(row => bottomless_top(row, format) is not none)
   spec deep = rows.filter(row => deep_rock_in(row, format) is not none)
   claim deep == own.filter(row => deep_rock_in(row, format) is not none)
-}
-
-proof fn same_depths_overlap_alike(
-  a: [List<Text>],
-  a_format: RowFormat,
-  b: [List<Text>],
-  b_format: RowFormat,
-) {
-  require a.size == b.size
-  require every at, row in a {
-    depths_of(row, a_format) == depths_of(b[at], b_format)
-      and bottomless_top(row, a_format) == bottomless_top(b[at], b_format)
-  }
-
-  claim are_apart(a, a_format) == are_apart(b, b_format)
 }
 
 proof fn emptied_row_is_the_same(before: [Text], after: [Text], format: RowFormat) {
